@@ -1,0 +1,74 @@
+fn likeness(a: Str, b: Str) -> Likeness { compare(Name.read(a), Name.read(b)) }
+
+test "case, accents, spaces and punctuation don't make another name" {
+  expect likeness("José", " JOSE ") == :same
+  expect likeness("Nguyễn", "Nguyen") == :same
+  expect likeness("Abdul-Rahman", "Abdulrahman") == :same
+  expect likeness("O’Neil", "O'neil") == :same
+  expect likeness("Олена", "ОЛЕНА") == :same
+}
+
+test "variants are told apart by kind" {
+  expect likeness("Peggy", "Margaret") == :nickname
+  expect likeness("Yusuf", "Youssef") == :nickname
+  expect likeness("Sofia", "Sophia") == :sounds_alike
+  expect likeness("Haddad", "Hadad") == :sounds_alike
+  expect likeness("Kristina", "Christina") == :sounds_alike
+  expect likeness("Lee", "Li") == :sounds_alike
+  expect likeness("Okafor", "Okafro") == :near
+  expect likeness("Kowalska", "Kovalski") == :near
+  expect likeness("García López", "Garcia") == :partial
+  expect likeness("M.", "Margaret") == :initial
+}
+
+test "names that only look a little alike are different" {
+  for (a, b) in [
+    ("Tom", "Tim"), ("Omar", "Mary"), ("de", "de Souza"), ("M", "Nora"), ("Ted", "Bob"),
+  ] {
+    expect likeness(a, b) == :different
+  }
+}
+
+test "a placeholder is a missing name" {
+  for text in ["", "  ", "?", "—", "Unknown", "not known", "N/A", "\u{a0}"] {
+    expect likeness(text, "Maria") == :missing
+  }
+
+  expect likeness("Na", "Na") == :same
+}
+
+test "names in different scripts can't be compared" {
+  expect likeness("يوسف", "Yusuf") == :other_script
+}
+
+test "the order of the two names makes no difference" (a: Text, b: Text) {
+  expect likeness(a, b) == likeness(b, a)
+}
+
+// The textbook table of distances, which is_within_slips takes a short cut to.
+fn distance(a: [Char], b: [Char]) -> Int {
+  var rows = List.filled_by(a.size + 1, i => List.filled_by(b.size + 1, j => Int(i) + j))
+  for i in 1..=a.size {
+    for j in 1..=b.size {
+      change = if a[i - 1] == b[j - 1] { 0 } else { 1 }
+      var best = min(rows[i - 1][j - 1] + change, min(rows[i - 1][j], rows[i][j - 1]) + 1)
+      if i > 1 and j > 1 and a[i - 1] == b[j - 2] and a[i - 2] == b[j - 1] {
+        best = min(best, rows[i - 2][j - 2] + 1)
+      }
+
+      rows[i][j] = best
+    }
+  }
+
+  rows[a.size][b.size]
+}
+
+type Letter = a | b | c
+
+test "slips are counted as the textbook counts them" (first: List<Letter>, second: List<Letter>) {
+  a = letters_of(first.map(letter => "{letter.name}").join(""))
+  b = letters_of(second.map(letter => "{letter.name}").join(""))
+  for allowed in 0..=2 {
+    expect is_within_slips(a, b, allowed) == (distance(a, b) <= allowed)
+  }
+}
