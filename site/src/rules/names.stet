@@ -51,7 +51,7 @@ pub fn Name.read(text: Str) -> Name? {
   Name { words, letters, sound, nickname_groups: nicknames.groups_of(joined), script }
 }
 
-pub fn compare(first: Name?, second: Name?) -> Likeness {
+pub fn compare(first: read Name?, second: read Name?) -> Likeness {
   claim (result == :missing) == (first is none or second is none)
   claim if first is not none and first == second { result == :same }
 

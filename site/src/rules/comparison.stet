@@ -1,0 +1,155 @@
+// Lays an inquiry's details beside an arrival's, and weighs them.
+import ./clues { Clue }
+import ./names { Name }
+import ./people { Details }
+
+// A person's details with the names read, ready to be compared many times.
+pub type Profile {
+  pub readonly details: Details,
+  given: Name?,
+  family: Name?,
+  companions: List<WholeName>,
+}
+  claim if @details.given_name.is_blank() { @given is none }
+  claim if @details.family_name.is_blank() { @family is none }
+
+pub fn Profile.new(details: Details) -> Profile {
+  claim result.details == details
+
+  Profile {
+    details,
+    given: Name.read(details.given_name),
+    family: Name.read(details.family_name),
+    companions: details.companions.filter_map(name => WholeName.read(name)),
+  }
+}
+
+// Whether this person is said to have been with someone of that name.
+pub fn Profile.mentions(self, other: WholeName) -> Bool {
+  @companions.any(companion => companion.fits(other))
+}
+
+// A name that was written in one box, so which word is the given name isn't known.
+pub type WholeName { text: Text, words: List<Name> }
+
+pub fn WholeName.read(text: Str) -> WholeName? {
+  if Name.read(text) is none { return none }
+  WholeName { text, words: names.words_of(text).filter_map(word => Name.read(word)) }
+}
+
+// Every word of the shorter name has to be like one in the longer, in any order. So "Amina" fits
+// "Haddad Amina", and "Amina Haddad" doesn't fit "Omar Haddad".
+pub fn WholeName.fits(self, other: WholeName) -> Bool {
+  if @words.size <= other.words.size { @is_within(other) } else { other.is_within(self) }
+}
+
+fn WholeName.is_within(self, other: WholeName) -> Bool {
+  not @words.is_empty()
+    and @words.all(word => other.words.any(theirs => names.compare(word, theirs).is_alike()))
+}
+
+pub data Comparison {
+  // Whether the names fit better with the register's two exchanged. If so, `given_name` compares
+  // the inquiry's given name with the register's family name, and the other way round.
+  is_swapped: Bool,
+  given_name: Clue,
+  family_name: Clue,
+  age: Clue,
+  gender: Clue,
+  home: Clue,
+  companions: Clue,
+  family: Clue,
+}
+
+pub fn compare(
+  asked: Profile,
+  registered: Profile,
+  confirmed_relative: Text? = none,
+) -> Comparison {
+  spec a = asked.details
+  spec b = registered.details
+  spec beside_given = if result.is_swapped { b.family_name } else { b.given_name }
+  spec beside_family = if result.is_swapped { b.given_name } else { b.family_name }
+
+  // A detail that either side lacks is never a conflict, and moves the score neither way.
+  claim if a.given_name.is_blank() or beside_given.is_blank() { result.given_name.points == 0 }
+  claim if a.family_name.is_blank() or beside_family.is_blank() { result.family_name.points == 0 }
+  claim if a.age is none or b.age is none { result.age.points == 0 }
+  claim if a.gender is none or b.gender is none { result.gender.points == 0 }
+  claim if a.home is none or b.home is none { result.home.points == 0 }
+  claim result.companions.points >= 0 and result.family.points >= 0
+
+  straight = name_clues(asked, registered.given, registered.family)
+  swapped = name_clues(asked, registered.family, registered.given)
+  is_swapped = (swapped.0.points >= 20 or swapped.1.points >= 20)
+    and swapped.0.points + swapped.1.points > straight.0.points + straight.1.points
+  (given_name, family_name) = if is_swapped { swapped } else { straight }
+
+  Comparison {
+    is_swapped,
+    given_name,
+    family_name,
+    age: clues.of_age(asked.details.age, registered.details.age),
+    gender: clues.of_gender(asked.details.gender, registered.details.gender),
+    home: clues.of_home(asked.details.home, registered.details.home),
+    companions: companion_clue(asked, registered),
+    family: clues.of_family(confirmed_relative),
+  }
+}
+
+fn name_clues(asked: Profile, given: read Name?, family: read Name?) -> (Clue, Clue) {
+  (
+    clues.of_name(names.compare(asked.given, given), :given),
+    clues.of_name(names.compare(asked.family, family), :family),
+  )
+}
+
+fn companion_clue(asked: Profile, registered: Profile) -> Clue {
+  in_common = asked.companions.filter(name => registered.mentions(name)).map(name => name.text)
+  are_both_known = not asked.companions.is_empty() and not registered.companions.is_empty()
+  clues.of_companions(in_common, are_both_known)
+}
+
+pub fn Comparison.clues(self) -> List<Clue> {
+  [@given_name, @family_name, @age, @gender, @home, @companions, @family]
+}
+
+pub fn Comparison.score(self) -> Int {
+  @given_name.points
+    + @family_name.points
+    + @age.points
+    + @gender.points
+    + @home.points
+    + @companions.points
+    + @family.points
+}
+
+pub fn Comparison.has_conflict(self) -> Bool { @clues().any(clue => clue.verdict == :conflicts) }
+
+// Age, gender and district fit too many people, so something personal has to point at this one.
+pub fn Comparison.is_worth_suggesting(self) -> Bool {
+  // One name that's alike is enough when nothing conflicts, however much else is missing.
+  claim if (@given_name.points >= 20 or @family_name.points >= 20)
+      and @clues().all(clue => clue.verdict != :conflicts) {
+    result
+  }
+
+  is_personal = @given_name.supports()
+    or @family_name.supports()
+    or @companions.supports()
+    or @family.supports()
+  is_personal and @score() >= if @has_conflict() { 35 } else { 20 }
+}
+
+pub table Strength | label: Str {
+  strong           | "Strong"
+  possible         | "Possible"
+  faint            | "Faint"
+}
+
+pub fn Comparison.strength(self) -> Strength {
+  claim if @clues().any(clue => clue.verdict == :conflicts) { result != :strong }
+
+  if @score() >= 70 and not @has_conflict() { return :strong }
+  if @score() >= 45 { :possible } else { :faint }
+}

@@ -1,0 +1,92 @@
+import ./clues { Verdict }
+import ./people { Age }
+
+fn weigh(asked: Details, registered: Details) -> Comparison {
+  compare(Profile(asked), Profile(registered))
+}
+
+fn named(given_name: Str, family_name: Str) -> Details { Details { given_name, family_name } }
+
+test "each detail gets its own verdict, and the points add up" {
+  asked = Details {
+    ..named("Yusuf", "Haddad"),
+    age: Age { years: 40, is_estimate: true },
+    gender: :male,
+    home: :millrace,
+    companions: ["Amina", "Rex"],
+  }
+
+  registered = Details {
+    ..named("Youssef", "Haddad"),
+    age: Age { years: 44 },
+    home: :old_wharf,
+    companions: ["Hadad Amina"],
+  }
+
+  found = weigh(asked, registered)
+  expect found.clues().map(clue => clue.verdict)
+    == [Verdict.close, :agrees, :close, :unknown, :conflicts, :agrees, :unknown]
+  expect found.score() == 25 + 30 + 10 - 8 + 18
+  expect found.companions.note == "Both have Amina"
+  expect found.strength() == :possible
+}
+
+test "names in the other order match, even if one is missing" {
+  both = weigh(named("Wei", "Chen"), named("Chen", "Wei"))
+  expect both.is_swapped and both.score() == 60
+  one = weigh(named("Wei", "Chen"), named("Chen", ""))
+  expect one.is_swapped and one.score() == 30 and not one.has_conflict()
+  expect not weigh(named("Wei", "Chen"), named("Wei", "Chen")).is_swapped
+  expect not weigh(named("Wei", "Chen"), named("Olga", "")).is_swapped
+}
+
+fn verdict(a: Age, b: Age) -> Verdict { clues.of_age(a, b).verdict }
+
+test "an estimate widens the ages that fit, and more so for the old" {
+  expect verdict(Age { years: 70, is_estimate: true }, Age { years: 79 }) == :close
+  expect verdict(Age { years: 70, is_estimate: true }, Age { years: 80 }) == :conflicts
+  expect verdict(Age { years: 8 }, Age { years: 6, is_estimate: true }) == :close
+  expect verdict(Age { years: 9 }, Age { years: 6, is_estimate: true }) == :conflicts
+  expect verdict(Age { years: 30 }, Age { years: 32 }) == :conflicts
+}
+
+test "sharing a family name doesn't make two companions one person" {
+  found = weigh(Details { companions: ["Amina Haddad"] }, Details { companions: ["Omar Haddad"] })
+  expect found.companions.verdict == :unknown
+}
+
+test "one name is enough for a suggestion, but age, gender and district aren't" {
+  expect weigh(named("Sofia", ""), named("Sophia", "Marin")).is_worth_suggesting()
+  common = Details { age: Age { years: 30 }, gender: :male, home: :millrace }
+  expect not weigh(common, common).is_worth_suggesting()
+  expect not weigh(named("Sofia", "Marin"), named("Luca", "Marin")).is_worth_suggesting()
+}
+
+type Word = blank | wei | chen | chan | olga
+
+fn Word.text(self) -> Text {
+  if self == :blank { "" } else { "{@name}" }
+}
+
+test "rubbing out part of a record that fits never makes a conflict" (
+  details: Details,
+  given: Word,
+  family: Word,
+  is_swapped: Bool,
+  keeps: [Bool; 6],
+) {
+  whole = Details { ..details, given_name: given.text(), family_name: family.text() }
+  var part = Details {}
+  if keeps[0] { part.given_name = whole.given_name }
+  if keeps[1] { part.family_name = whole.family_name }
+  if keeps[2] { part.age = whole.age }
+  if keeps[3] { part.gender = whole.gender }
+  if keeps[4] { part.home = whole.home }
+  if keeps[5] { part.companions = whole.companions }
+  if is_swapped {
+    part = Details { ..part, given_name: part.family_name, family_name: part.given_name }
+  }
+
+  expect not weigh(whole, part).has_conflict()
+  expect not weigh(part, whole).has_conflict()
+}
