@@ -1,0 +1,29 @@
+// A person who has registered at a shelter.
+import json { Json }
+import ./people { Details }
+import ./places { Shelter }
+
+pub type PersonId = distinct Int
+
+// Everyone is in exactly one family, which may have nobody else in it.
+pub type FamilyId = distinct Int
+
+pub data Stay { shelter: Shelter, since: Moment }
+
+pub data Arrival {
+  key id: PersonId,
+  details: Details,
+  family: FamilyId,
+  stay: Stay,
+  // Where they were before each transfer, from the first.
+  earlier_stays: List<Stay> = [],
+}
+
+pub Arrival is Json
+
+pub fn Arrival.reference(self) -> Text { "A-{Int(@id).zero_pad(3)}" }
+
+pub fn Arrival.stays(self) -> List<Stay> { @earlier_stays + [@stay] }
+
+// A person whose age nobody knows is treated as a child.
+pub fn Arrival.may_be_child(self) -> Bool { @details.age?.may_be_child() else true }

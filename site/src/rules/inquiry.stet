@@ -1,0 +1,97 @@
+// A relative's question, and what has been decided about it. The register makes the changes.
+import json { Json }
+import ./arrival { Arrival, PersonId }
+import ./people { Details, Stamp }
+import ./places { Shelter }
+
+pub type InquiryId = distinct Int
+
+pub data Inquirer {
+  name: Text,
+  // What they are to the person they're looking for, such as "sister".
+  relation: Text = "",
+  contact: Text = "",
+  is_child: Bool = false,
+}
+
+// A message is made of set phrases, so that it can't give away a place or another person.
+pub table Phrase | words: Str {
+  well           | "I am well."
+  cared_for      | "I am being looked after."
+  no_worry       | "Please don't worry."
+  in_touch       | "I will get in touch when I can."
+  medicines      | "I need my medicines."
+  love           | "I love you."
+}
+
+// What a person lets one inquirer be told. They agree to one shelter being named, so a transfer
+// means asking again.
+pub type Sharing = location(Shelter) | safe_only | nothing
+
+pub data Consent {
+  person: PersonId,
+  inquirer: Inquirer,
+  sharing: Sharing,
+  message: List<Phrase> = [],
+  taken: Stamp,
+}
+
+// All that a slip says about the person.
+pub type News = no_news | safe(List<Phrase>) | located(Shelter, List<Phrase>)
+
+// A supervisor's decision, which only matters in a child's case.
+pub type Review = pending | approved | refused
+
+pub data Match {
+  person: PersonId,
+  confirmed: Stamp,
+  review: Review = :pending,
+  consent: Consent? = none,
+  // What the last slip that was handed over said.
+  told: News? = none,
+}
+
+pub type Event =
+  | opened
+  | corrected
+  | ruled_out(PersonId)
+  | confirmed(PersonId)
+  | undone(PersonId)
+  | approved
+  | refused
+  | answered(Sharing)
+  | consent_withdrawn
+  | handed_over(News)
+
+pub data Entry { event: Event, stamp: Stamp }
+
+pub data Inquiry {
+  key id: InquiryId,
+  inquirer: Inquirer,
+  sought: Details,
+  opened_at: Moment,
+  // An inquiry is open for as long as this is none.
+  found: Match? = none,
+  ruled_out: List<PersonId> = [],
+  history: List<Entry> = [],
+}
+
+pub Inquiry is Json
+
+pub fn Inquiry.reference(self) -> Text { "Q-{Int(@id).zero_pad(3)}" }
+
+pub fn Inquiry.is_open(self) -> Bool { @found is none }
+
+// Whether the inquiry itself says that there may be a child on either end of it.
+pub fn Inquiry.involves_child(self) -> Bool {
+  @inquirer.is_child or (@sought.age is some(age) and age.may_be_child())
+}
+
+// Either side's word is enough, so calling a child an adult at the desk gets round nothing.
+pub fn is_childs_case(inquiry: Inquiry, person: Arrival) -> Bool {
+  claim if person.details.age is some(age) and age.years < 18 { result }
+  claim if inquiry.sought.age is some(age) and age.years < 18 { result }
+  claim if person.details.age is none or inquiry.inquirer.is_child { result }
+
+  inquiry.involves_child() or person.may_be_child()
+}

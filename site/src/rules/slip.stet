@@ -1,0 +1,115 @@
+// Decides what an inquirer may be told. Nothing else can make a Slip.
+import ./arrival { Arrival }
+import ./inquiry { Consent, Inquiry, News, is_childs_case }
+
+// Apart from the news, a slip only repeats what the inquirer said.
+pub type Slip {
+  pub readonly reference: Text,
+  pub readonly to: Text,
+  pub readonly about: Text,
+  pub readonly news: News,
+}
+
+// `person` is the arrival that the inquiry is matched to, if there is one.
+pub fn Slip.new(inquiry: Inquiry, person: Arrival?) -> Slip {
+  claim result.to == inquiry.inquirer.name and result.about == inquiry.sought.name()
+  claim if person is some(arrival) { result.news == news_of(inquiry, arrival) }
+  claim if person is none { result.news == :no_news }
+
+  Slip {
+    reference: inquiry.reference(),
+    to: inquiry.inquirer.name,
+    about: inquiry.sought.name(),
+    news: if person is some(arrival) { news_of(inquiry, arrival) } else { :no_news },
+  }
+}
+
+// The answer that this person gave about this inquirer, if it can be acted on. In a child's case
+// that takes a supervisor, both to approve the match and to hear the answer.
+pub fn valid_consent(inquiry: Inquiry, person: Arrival) -> Consent? {
+  found = try inquiry.found
+  consent = try found.consent
+  if found.person != person.id or consent.person != person.id { return none }
+  if consent.inquirer != inquiry.inquirer { return none }
+  is_supervised = found.review == :approved and consent.taken.by == :supervisor
+  if is_childs_case(inquiry, person) and not is_supervised { return none }
+  if found.review == :refused { return none }
+  consent
+}
+
+pub fn news_of(inquiry: Inquiry, person: Arrival) -> News {
+  // A place is named only if the person is there now, and agreed to this inquirer hearing of it.
+  claim if result is :located(shelter, _) {
+    shelter == person.stay.shelter
+      and inquiry.found?.consent is some(consent)
+      and consent.person == person.id
+      and consent.inquirer == inquiry.inquirer
+      and consent.sharing == :location(shelter)
+  }
+
+  // Someone who hasn't answered, or who said no, looks just like someone who was never found.
+  claim if result != :no_news {
+    inquiry.found?.consent is some(consent)
+      and consent.person == person.id
+      and consent.inquirer == inquiry.inquirer
+      and consent.sharing != :nothing
+  }
+
+  // No word of a child gets out without a supervisor.
+  claim if result != :no_news and is_childs_case(inquiry, person) {
+    inquiry.found is some(found)
+      and found.review == :approved
+      and found.consent is some(consent)
+      and consent.taken.by == :supervisor
+  }
+
+  // A person who wants to be found is, and their message goes with it.
+  claim if inquiry.found is some(found)
+      and found.consent is some(consent)
+      and found.person == person.id
+      and consent.person == person.id
+      and consent.inquirer == inquiry.inquirer
+      and consent.sharing == :location(person.stay.shelter)
+      and found.review != :refused
+      and (not is_childs_case(inquiry, person)
+        or (found.review == :approved and consent.taken.by == :supervisor)) {
+    result == :located(person.stay.shelter, consent.message)
+  }
+
+  consent = valid_consent(inquiry, person) else return :no_news
+  match consent.sharing {
+    :location(shelter) if shelter == person.stay.shelter => :located(shelter, consent.message)
+    :location(_) | :safe_only => :safe(consent.message)
+    :nothing => :no_news
+  }
+}
+
+pub fn Slip.headline(self) -> Text {
+  match @news {
+    :no_news => "We have no news of {@about} that we can pass on."
+    :safe(_) | :located(_, _) => "{@about} is safe."
+  }
+}
+
+pub fn Slip.detail(self) -> Text {
+  match @news {
+    :no_news =>
+      "This doesn't mean that they have come to harm. Please keep this slip, and ask again."
+    :safe(_) => "They have agreed to our telling you this. We can't tell you where they are."
+    :located(shelter, _) =>
+      "They have agreed to our telling you that they are at {shelter.label}, {shelter.address}."
+  }
+}
+
+pub fn Slip.message(self) -> Text? {
+  (:safe(phrases) | :located(_, phrases)) = @news else return none
+  if phrases.is_empty() { return none }
+  phrases.map(phrase => "{phrase.words}").join(" ")
+}
+
+// The whole slip, to paste into a text message.
+pub fn Slip.plain_text(self) -> Text {
+  var lines: List<Text> = ["For {@to} ({@reference})", @headline(), @detail()]
+  if @message() is some(message) { lines.push("Their message: {message}") }
+  lines.join("\n")
+}
