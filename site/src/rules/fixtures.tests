@@ -1,6 +1,7 @@
 // Short ways for the rules' tests to fill a register.
 import ./arrival { PersonId, Stay }
-import ./people { Age, Details, Years }
+import ./inquiry { Consent, Inquirer, InquiryId, Sharing }
+import ./people { Age, Details, Role, Stamp, Years }
 import ./places { Shelter }
 import ./register { Register }
 
@@ -12,4 +13,14 @@ pub fn aged(given_name: Str, family_name: Str, years: Years) -> Details {
 
 pub fn arrive(edit register: Register, details: Details, relative: PersonId? = none) -> PersonId {
   register.add_arrival(details, stay_at(:school), relative: relative)
+}
+
+pub fn stamp(by: Role = :volunteer) -> Stamp { Stamp { by, at: Clock.now() } }
+
+pub fn ask(edit register: Register, inquirer: Str, sought: Details) -> InquiryId {
+  register.add_inquiry(Inquirer { name: inquirer }, sought, stamp())
+}
+
+pub fn answer(person: PersonId, inquirer: Str, sharing: Sharing, by: Role = :volunteer) -> Consent {
+  Consent { person, inquirer: Inquirer { name: inquirer }, sharing, taken: stamp(by: by) }
 }

@@ -82,10 +82,16 @@ pub fn Inquiry.reference(self) -> Text { "Q-{Int(@id).zero_pad(3)}" }
 
 pub fn Inquiry.is_open(self) -> Bool { @found is none }
 
-// Whether the inquiry itself says that there may be a child on either end of it.
-pub fn Inquiry.involves_child(self) -> Bool {
-  @inquirer.is_child or (@sought.age is some(age) and age.may_be_child())
+pub fn Inquiry.noting(self, event: Event, stamp: Stamp) -> Inquiry {
+  Inquiry { ..self, history: @history + [Entry { event, stamp }] }
 }
+
+pub fn Inquiry.with_match(self, found: Match?, event: Event, stamp: Stamp) -> Inquiry {
+  Inquiry { ..self, found }.noting(event, stamp)
+}
+
+// Whether the inquiry itself says that there may be a child on either end of it.
+pub fn Inquiry.involves_child(self) -> Bool { @inquirer.is_child or @sought.has_childs_age() }
 
 // Either side's word is enough, so calling a child an adult at the desk gets round nothing.
 pub fn is_childs_case(inquiry: Inquiry, person: Arrival) -> Bool {

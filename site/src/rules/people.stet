@@ -50,6 +50,8 @@ pub fn Details.name(self) -> Text {
   if whole.is_blank() { "Name not known" } else { whole.trim() }
 }
 
+pub fn Details.has_childs_age(self) -> Bool { @age is some(age) and age.may_be_child() }
+
 pub fn Details.is_known_child(self) -> Bool { @age is some(age) and age.years < adult_age }
 
 // A line such as "Age about 40 · Female · From Millrace", with just the parts that are known.

@@ -1,27 +1,73 @@
 // The desk's records, and every change that can be made to them.
 import json { Json }
 import ./arrival { Arrival, FamilyId, PersonId, Stay }
-import ./people { Details, Role }
+import ./inquiry { Consent, Inquirer, Inquiry, InquiryId, Match, News, is_childs_case }
+import ./people { Details, Role, Stamp }
 import ./places { Shelter }
 import ./refusal { Refusal }
+import ./slip { Slip }
 
 pub type Register {
   pub readonly arrivals: Map<PersonId, Arrival> = Map(),
+  pub readonly inquiries: Map<InquiryId, Inquiry> = Map(),
   next_person: Int = 101,
+  next_inquiry: Int = 1,
   next_family: Int = 1,
 }
   // A number is never used twice, so a new arrival can't inherit another's match or family.
   claim every id, person in @arrivals {
     person.id == id and Int(id) < @next_person and Int(person.family) < @next_family
   }
+  claim every id, asked in @inquiries { asked.id == id and Int(id) < @next_inquiry }
+  // A match is with someone on the register, and its consent is theirs, about this inquirer.
+  claim every _, asked in @inquiries {
+    if asked.found is some(found) { @arrivals.has(found.person) }
+  }
+  claim every _, asked in @inquiries {
+    if asked.found is some(found) and found.consent is some(consent) {
+      consent.person == found.person and consent.inquirer == asked.inquirer
+    }
+  }
+  // Each of these has one way in, and nothing else can bring it about as a side effect.
+  claim every method except [confirm] { has_no_new_match(old self, self) }
+  claim every method except [record_consent] { has_no_new_consent(old self, self) }
+  claim every method except [review] { has_no_new_approval(old self, self) }
 
 pub Register is Json
+
+spec fn has_no_new_match(was: Register, now: Register) -> Bool {
+  every id, asked in now.inquiries {
+    if asked.found is some(found) { was.inquiries.get(id)?.found?.person == found.person }
+  }
+}
+
+spec fn has_no_new_consent(was: Register, now: Register) -> Bool {
+  every id, asked in now.inquiries {
+    if asked.found?.consent is some(consent) { was.inquiries.get(id)?.found?.consent == consent }
+  }
+}
+
+spec fn has_no_new_approval(was: Register, now: Register) -> Bool {
+  every id, asked in now.inquiries {
+    if asked.found is some(found) and found.review == :approved {
+      was.inquiries.get(id)?.found is some(earlier)
+        and earlier.review == :approved
+        and earlier.person == found.person
+    }
+  }
+}
 
 pub fn Register.new() -> Register { Register {} }
 
 fn Register.person(self, id: PersonId) -> read Arrival {
   @arrivals.get(id) else fail Refusal.no_such_record
 }
+
+fn Register.inquiry(self, id: InquiryId) -> read Inquiry {
+  @inquiries.get(id) else fail Refusal.no_such_record
+}
+
+// Arrivals
 
 // `relative` is someone on the register whose family group they join.
 pub fn Register.add_arrival(
@@ -44,12 +90,12 @@ pub fn Register.correct_arrival(edit self, id: PersonId, details: Details, by: R
   // A volunteer can't take a child away from the supervisor by changing their age.
   claim if by == :volunteer
       and (old @arrivals).get(id) is some(was)
-      and was.details.is_known_child() {
-    @arrivals.get(id) is some(now) and now.details.is_known_child()
+      and was.details.has_childs_age() {
+    @arrivals.get(id) is some(now) and now.details.has_childs_age()
   }
 
   person = @person(id)
-  if person.details.is_known_child() and not details.is_known_child() and by != :supervisor {
+  if person.details.has_childs_age() and not details.has_childs_age() and by != :supervisor {
     fail Refusal.needs_supervisor
   }
 
@@ -58,6 +104,7 @@ pub fn Register.correct_arrival(edit self, id: PersonId, details: Details, by: R
 
 pub fn Register.remove_arrival(edit self, id: PersonId, by: Role) {
   if @person(id).may_be_child() and by != :supervisor { fail Refusal.needs_supervisor }
+  if @inquiries.any((_, asked) => asked.found?.person == id) { fail Refusal.person_matched }
   _ = @arrivals.swap_remove(id)
 }
 
@@ -77,6 +124,186 @@ pub fn Register.leave_family(edit self, id: PersonId) {
   person = Arrival { ..@person(id), family: FamilyId(@next_family) }
   @next_family += 1
   @arrivals[id] = person
+}
+
+// Inquiries
+
+pub fn Register.add_inquiry(
+  edit self,
+  inquirer: Inquirer,
+  sought: Details,
+  stamp: Stamp,
+) -> InquiryId {
+  id = InquiryId(@next_inquiry)
+  @next_inquiry += 1
+  @inquiries[id] = Inquiry { id, inquirer, sought, opened_at: stamp.at }.noting(:opened, stamp)
+  id
+}
+
+// Only an open inquiry can be corrected, since a match and a consent rest on what it said.
+pub fn Register.correct_inquiry(
+  edit self,
+  id: InquiryId,
+  inquirer: Inquirer,
+  sought: Details,
+  stamp: Stamp,
+) {
+  claim if stamp.by == :volunteer
+      and (old @inquiries).get(id) is some(was)
+      and was.involves_child() {
+    @inquiries.get(id) is some(now) and now.involves_child()
+  }
+
+  was = @open_inquiry(id)
+  now = Inquiry { ..was, inquirer, sought }
+  if was.involves_child() and not now.involves_child() and stamp.by != :supervisor {
+    fail Refusal.needs_supervisor
+  }
+
+  @inquiries[id] = now.noting(:corrected, stamp)
+}
+
+pub fn Register.remove_inquiry(edit self, id: InquiryId, by: Role) {
+  if @open_inquiry(id).involves_child() and by != :supervisor { fail Refusal.needs_supervisor }
+  _ = @inquiries.swap_remove(id)
+}
+
+pub fn Register.rule_out(edit self, id: InquiryId, person: PersonId, stamp: Stamp) {
+  asked = @open_inquiry(id)
+  if asked.ruled_out.has(person) { return }
+  @inquiries[id] =
+    Inquiry { ..asked, ruled_out: asked.ruled_out + [person] }.noting(:ruled_out(person), stamp)
+}
+
+pub fn Register.reconsider(edit self, id: InquiryId, person: PersonId) {
+  asked = @open_inquiry(id)
+  @inquiries[id] = Inquiry { ..asked, ruled_out: asked.ruled_out.filter(other => other != person) }
+}
+
+fn Register.open_inquiry(self, id: InquiryId) -> read Inquiry {
+  asked = @inquiry(id)
+  if not asked.is_open() { fail Refusal.already_matched }
+  asked
+}
+
+// Matches. Each change names the person that it's meant for, in case the match has been undone and
+// another made since the screen was drawn.
+
+pub fn Register.confirm(edit self, id: InquiryId, person: PersonId, stamp: Stamp) {
+  claim succeeds == (old @arrivals.has(person) and (old @inquiries).get(id)?.is_open() == true)
+
+  // A match starts with no approval and no consent, whatever an earlier one had.
+  claim if succeeds {
+    @inquiries.get(id)?.found == Match { person, confirmed: stamp }
+  }
+
+  claim changes_only(id, old self, self)
+
+  asked = @open_inquiry(id)
+  if not @arrivals.has(person) { fail Refusal.no_such_record }
+  @inquiries[id] = asked.with_match(Match { person, confirmed: stamp }, :confirmed(person), stamp)
+}
+
+pub fn Register.undo_match(edit self, id: InquiryId, person: PersonId, stamp: Stamp) {
+  claim succeeds == ((old @inquiries).get(id)?.found?.person == person)
+  claim if succeeds { @inquiries.get(id) is some(asked) and asked.is_open() }
+  claim changes_only(id, old self, self)
+
+  _ = @match_with(id, person)
+  @inquiries[id] = @inquiry(id).with_match(none, :undone(person), stamp)
+}
+
+// Any earlier answer is dropped, so that the supervisor hears it for themselves.
+pub fn Register.review(
+  edit self,
+  id: InquiryId,
+  person: PersonId,
+  is_approved: Bool,
+  stamp: Stamp,
+) {
+  claim if stamp.by != :supervisor { fails and identical(self, old self) }
+  claim if succeeds {
+    (@inquiries.get(id)?.found?.review == :approved) == is_approved
+  }
+
+  claim changes_only(id, old self, self)
+
+  if stamp.by != :supervisor { fail Refusal.needs_supervisor }
+  review = if is_approved { inquiry.Review.approved } else { :refused }
+  found = Match { ..@match_with(id, person), review, consent: none }
+  @inquiries[id] =
+    @inquiry(id).with_match(found, if is_approved { :approved } else { :refused }, stamp)
+}
+
+pub fn Register.record_consent(edit self, id: InquiryId, consent: Consent) {
+  claim if succeeds { @inquiries.get(id)?.found?.consent == consent }
+  claim if fails { identical(self, old self) }
+  claim changes_only(id, old self, self)
+
+  found = @match_with(id, consent.person)
+  asked = @inquiry(id)
+  person = @person(consent.person)
+  is_for_child = is_childs_case(asked, person)
+  if is_for_child and consent.taken.by != :supervisor { fail Refusal.needs_supervisor }
+  if found.review == :refused or (is_for_child and found.review != :approved) {
+    fail Refusal.needs_approval
+  }
+
+  has_moved = consent.sharing is :location(shelter) and shelter != person.stay.shelter
+  if has_moved or consent.inquirer != asked.inquirer { fail Refusal.out_of_date }
+  @inquiries[id] =
+    asked.with_match(Match { ..found, consent }, :answered(consent.sharing), consent.taken)
+}
+
+// Anyone at the desk may take a withdrawal, even a child's, since it only ever shares less.
+pub fn Register.withdraw_consent(edit self, id: InquiryId, person: PersonId, stamp: Stamp) {
+  claim succeeds == ((old @inquiries).get(id)?.found?.person == person)
+  claim if succeeds {
+    @inquiries.get(id) is some(asked) and asked.found?.consent is none
+  }
+
+  found = Match { ..@match_with(id, person), consent: none }
+  @inquiries[id] = @inquiry(id).with_match(found, :consent_withdrawn, stamp)
+}
+
+// `news` is what the slip in the volunteer's hand says.
+pub fn Register.hand_over(edit self, id: InquiryId, person: PersonId, news: News, stamp: Stamp) {
+  found = Match { ..@match_with(id, person), told: news }
+  asked = @inquiry(id)
+  if @slip_for(asked).news != news { fail Refusal.out_of_date }
+  @inquiries[id] = asked.with_match(found, :handed_over(news), stamp)
+}
+
+fn Register.match_with(self, id: InquiryId, person: PersonId) -> Match {
+  found = @inquiry(id).found else fail Refusal.not_matched
+  if found.person != person { fail Refusal.out_of_date }
+  found
+}
+
+spec fn changes_only(id: InquiryId, was: Register, now: Register) -> Bool {
+  every other: InquiryId {
+    other == id or now.inquiries.get(other) == was.inquiries.get(other)
+  }
+}
+
+// Reading
+
+pub fn Register.matched_person(self, asked: Inquiry) -> Arrival? {
+  @arrivals.get((try asked.found).person)
+}
+
+pub fn Register.slip_for(self, asked: Inquiry) -> Slip {
+  claim if asked.is_open() { result.news == :no_news }
+  claim if asked.found is some(found) and @arrivals.get(found.person) is some(person) {
+    result.news == slip.news_of(asked, person)
+  }
+
+  Slip(asked, @matched_person(asked))
+}
+
+// In the order that they were opened.
+pub fn Register.all_inquiries(self) -> List<Inquiry> {
+  @inquiries.values().sorted_by(asked => Int(asked.id))
 }
 
 // In the order that they registered.

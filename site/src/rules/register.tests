@@ -1,4 +1,4 @@
-import ./fixtures { aged, arrive, stay_at }
+import ./fixtures { aged, answer, arrive, ask, stamp, stay_at }
 
 fn relatives(register: Register, id: PersonId) -> List<PersonId> {
   register.relatives_of(register.person(id)).map(person => person.id)
@@ -38,4 +38,83 @@ test "only a supervisor can remove a child, or make them an adult" {
   register.remove_arrival(leo, :volunteer)
   expect register.people().is_empty()
   expect arrive(edit register, aged("Ana", "Silva", 40)) != leo
+}
+
+fn news(register: Register, id: InquiryId) -> News { register.slip_for(register.inquiry(id)).news }
+
+test "consent belongs to one inquirer, one shelter and one match" {
+  var register = Register()
+  ana = arrive(edit register, aged("Ana", "Silva", 40))
+  by_rui = ask(edit register, "Rui", aged("Ana", "Silva", 40))
+  by_max = ask(edit register, "Max", aged("Ana", "Silva", 40))
+  for id in [by_rui, by_max] { register.confirm(id, ana, stamp()) }
+
+  yes_to_rui = answer(ana, "Rui", :location(:school))
+  expect register.record_consent(by_max, yes_to_rui) fails Refusal.out_of_date
+  register.record_consent(by_rui, yes_to_rui)
+  expect news(register, by_rui) == :located(:school, []) and news(register, by_max) == :no_news
+
+  register.transfer(ana, stay_at(:clinic))
+  expect news(register, by_rui) == :safe([])
+  expect register.record_consent(by_rui, yes_to_rui) fails Refusal.out_of_date
+  expect register.hand_over(by_rui, ana, :located(:school, []), stamp()) fails Refusal.out_of_date
+
+  register.undo_match(by_rui, ana, stamp())
+  expect register.inquiry(by_rui).is_open()
+  register.confirm(by_rui, ana, stamp())
+  expect news(register, by_rui) == :no_news
+}
+
+test "a matched inquiry can't be changed under its match" {
+  var register = Register()
+  ana = arrive(edit register, aged("Ana", "Silva", 40))
+  eva = arrive(edit register, aged("Eva", "Silva", 40))
+  id = ask(edit register, "Rui", aged("Ana", "Silva", 40))
+  register.confirm(id, ana, stamp())
+  expect register.confirm(id, eva, stamp()) fails Refusal.already_matched
+  expect register.undo_match(id, eva, stamp()) fails Refusal.out_of_date
+  expect register.remove_arrival(ana, :supervisor) fails Refusal.person_matched
+  expect register.remove_inquiry(id, :supervisor) fails Refusal.already_matched
+  expect register.correct_inquiry(
+    id,
+    Inquirer { name: "Max" },
+    Details {},
+    stamp(),
+  ) fails Refusal.already_matched
+}
+
+test "an adult who turns out to be a child goes back to a supervisor" {
+  var register = Register()
+  leo = arrive(edit register, aged("Leo", "Silva", 19))
+  id = ask(edit register, "Rui", aged("Leo", "Silva", 19))
+  register.confirm(id, leo, stamp())
+  register.record_consent(id, answer(leo, "Rui", :location(:school)))
+  register.correct_arrival(leo, aged("Leo", "Silva", 16), :volunteer)
+  expect news(register, id) == :no_news
+
+  supervised = answer(leo, "Rui", :location(:school), by: :supervisor)
+  expect register.review(id, leo, true, stamp()) fails Refusal.needs_supervisor
+  expect register.record_consent(id, supervised) fails Refusal.needs_approval
+  register.review(id, leo, true, stamp(by: :supervisor))
+  expect news(register, id) == :no_news
+  expect register.record_consent(id, answer(leo, "Rui", :safe_only)) fails Refusal.needs_supervisor
+  register.record_consent(id, supervised)
+  expect news(register, id) == :located(:school, [])
+  expect json.try_decode<Register>(json.encode(register)) == register
+}
+
+test "a volunteer can't edit the child out of an inquiry, or remove it" {
+  var register = Register()
+  id = ask(edit register, "Rui", aged("Leo", "Silva", 9))
+  rui = Inquirer { name: "Rui" }
+  expect register.correct_inquiry(
+    id,
+    rui,
+    aged("Leo", "Silva", 29),
+    stamp(),
+  ) fails Refusal.needs_supervisor
+  expect register.remove_inquiry(id, :volunteer) fails Refusal.needs_supervisor
+  register.correct_inquiry(id, rui, aged("Leo", "Silva", 29), stamp(by: :supervisor))
+  register.remove_inquiry(id, :volunteer)
+  expect register.all_inquiries().is_empty()
 }
