@@ -45,9 +45,10 @@ pub data Details {
 
 pub Details is Json
 
+pub fn Details.has_name(self) -> Bool { not @given_name.is_blank() or not @family_name.is_blank() }
+
 pub fn Details.name(self) -> Text {
-  whole = "{@given_name} {@family_name}"
-  if whole.is_blank() { "Name not known" } else { whole.trim() }
+  if @has_name() { "{@given_name} {@family_name}".trim() } else { "Name not known" }
 }
 
 pub fn Details.has_childs_age(self) -> Bool { @age is some(age) and age.may_be_child() }

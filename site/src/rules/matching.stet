@@ -1,0 +1,124 @@
+// Suggests who an inquiry may be about. Nothing here can change the register.
+import ./arrival { Arrival }
+import ./comparison { Comparison, Profile, Strength, WholeName }
+import ./inquiry { Inquirer, Inquiry, InquiryId }
+import ./names { Name }
+import ./people { Details }
+import ./register { Register }
+
+pub data Suggestion { person: Arrival, comparison: Comparison }
+
+// An arrival, ready to be compared. Their family group counts among their companions.
+pub type Candidate { person: Arrival, profile: Profile }
+
+pub fn Candidate.new(register: Register, person: Arrival) -> Candidate {
+  companions = companions_of(register, person)
+  Candidate { person, profile: Profile(Details { ..person.details, companions }) }
+}
+
+pub fn companions_of(register: Register, person: Arrival) -> List<Text> {
+  named = register.relatives_of(person).filter(relative => relative.details.has_name())
+  named.map(relative => relative.details.name()) + person.details.companions
+}
+
+pub fn candidates(register: Register) -> List<Candidate> {
+  register.people().map(person => Candidate(register, person))
+}
+
+// An inquiry, ready to be compared.
+pub type Search {
+  pub readonly inquiry: Inquiry,
+  profile: Profile,
+  // People who are confirmed, and whom the inquirer also asked for or named as a companion.
+  ties: List<Arrival>,
+}
+
+// With `ignoring`, this is the search as it would be if that inquiry had no match.
+pub fn Search.new(register: Register, inquiry: Inquiry, ignoring: InquiryId? = none) -> Search {
+  profile = Profile(inquiry.sought)
+  var ties = List<Arrival>()
+  for id, other in register.inquiries {
+    if id == inquiry.id or id == ignoring or other.found?.review == :refused { continue }
+    person = register.matched_person(other) else continue
+    is_tied = is_same_inquirer(inquiry.inquirer, other.inquirer)
+      or mentions(profile, other.sought)
+      or mentions(profile, person.details)
+    if is_tied { ties.push(person) }
+  }
+
+  Search { inquiry, profile, ties }
+}
+
+fn mentions(profile: Profile, details: Details) -> Bool {
+  if profile.details.companions.is_empty() or not details.has_name() { return false }
+  WholeName.read(details.name()) is some(name) and profile.mentions(name)
+}
+
+// This only finds leads. Consent is never carried from one inquiry to another.
+fn is_same_inquirer(a: Inquirer, b: Inquirer) -> Bool {
+  names.compare(Name.read(a.name), Name.read(b.name)) == :same
+}
+
+pub fn Search.weigh(self, candidate: Candidate) -> Comparison {
+  person = candidate.person
+
+  // Someone who is accounted for as a companion is no lead to themselves.
+  relative = if @ties.any(tie => tie.id == person.id) {
+    none
+  } else {
+    @ties.first_where(tie => tie.family == person.family)?.details.name()
+  }
+
+  comparison.compare(@profile, candidate.profile, confirmed_relative: relative)
+}
+
+// The likeliest come first, and people who tie stay in the order that they registered.
+pub fn Search.suggestions(self, among: [Candidate]) -> List<Suggestion> {
+  claim every it in result {
+    it.comparison.is_worth_suggesting() and not @inquiry.ruled_out.has(it.person.id)
+  }
+
+  claim every i in 1..result.size {
+    result[i - 1].comparison.score() >= result[i].comparison.score()
+  }
+
+  among.filter_map(candidate => @suggest(candidate)).sorted_by(it => -it.comparison.score())
+}
+
+fn Search.suggest(self, candidate: Candidate) -> Suggestion? {
+  if @inquiry.ruled_out.has(candidate.person.id) { return none }
+  comparison = @weigh(candidate)
+  if not comparison.is_worth_suggesting() { return none }
+  Suggestion { person: candidate.person, comparison }
+}
+
+// An open inquiry that may be about a relative of someone who has been confirmed. `before` is none
+// if the relative wouldn't have been suggested without that confirmation.
+pub data Lead { inquiry: Inquiry, before: Strength?, now: Strength }
+
+pub data Rechecked { relative: Arrival, leads: List<Lead>, matched: List<Inquiry> }
+
+// Goes through the inquiries again for each other member of a confirmed person's family.
+pub fn recheck(register: Register, confirmed: Inquiry) -> List<Rechecked> {
+  person = register.matched_person(confirmed) else return []
+  inquiries = register.all_inquiries()
+  searches = inquiries.filter(asked => asked.is_open()).map(asked => Search(register, asked))
+  register.relatives_of(person).map(relative => {
+    candidate = Candidate(register, relative)
+    Rechecked {
+      relative,
+      leads: searches.filter_map(search => lead(register, search, candidate, confirmed.id)),
+      matched: inquiries.filter(asked => asked.found?.person == relative.id),
+    }
+  })
+}
+
+fn lead(register: Register, search: Search, candidate: Candidate, confirmed: InquiryId) -> Lead? {
+  now = try search.suggest(candidate)
+  before = Search(register, search.inquiry, ignoring: confirmed).suggest(candidate)
+  Lead {
+    inquiry: search.inquiry,
+    before: before?.comparison.strength(),
+    now: now.comparison.strength(),
+  }
+}

@@ -1,0 +1,67 @@
+import ./fixtures { aged, arrive, ask, stamp }
+
+fn suggested(register: Register, id: InquiryId) -> List<(Text, Int)> {
+  asked = register.inquiries.get(id) else panic("no such inquiry")
+  Search(register, asked)
+    .suggestions(candidates(register))
+    .map(it => (it.person.details.name(), it.comparison.score()))
+}
+
+fn leads(register: Register, id: InquiryId) -> List<(InquiryId, Strength?, Strength)> {
+  recheck(register, register.inquiries.get(id) else panic("no such inquiry"))
+    .flat_map(it => it.leads.map(lead => (lead.inquiry.id, lead.before, lead.now)))
+}
+
+test "the likeliest is first, and someone ruled out stays out until reconsidered" {
+  var register = Register()
+  _ = arrive(edit register, Details { given_name: "Anna" })
+  _ = arrive(edit register, aged("Olga", "Novak", 40))
+  ana = arrive(edit register, aged("Ana", "Silva", 40))
+  id = ask(edit register, "Rui", aged("Ana", "Silva", 40))
+  expect suggested(register, id) == [("Ana Silva", 75), ("Anna", 25)]
+
+  register.rule_out(id, ana, stamp())
+  expect suggested(register, id) == [("Anna", 25)]
+  register.reconsider(id, ana)
+  expect suggested(register, id).size == 2
+}
+
+test "a family group counts as companions" {
+  var register = Register()
+  ana = arrive(edit register, aged("Ana", "Silva", 40))
+  _ = arrive(edit register, aged("Eva", "Costa", 70), relative: ana)
+  id = ask(edit register, "Rui", Details { given_name: "Eva", companions: ["Ana"] })
+  expect suggested(register, id) == [("Eva Costa", 48)]
+}
+
+test "a confirmation turns up a relative who had no name, and undoing it takes that back" {
+  var register = Register()
+  ana = arrive(edit register, aged("Ana", "Silva", 40))
+  _ = arrive(edit register, aged("", "", 3), relative: ana)
+  _ = arrive(edit register, aged("", "", 3))
+  for_ana = ask(edit register, "Rui Silva", aged("Ana", "Silva", 40))
+  for_leo = ask(edit register, "rui silva", aged("Leo", "Silva", 3))
+  by_stranger = ask(edit register, "Max", aged("Tim", "Berg", 3))
+  expect suggested(register, for_leo).is_empty()
+
+  register.confirm(for_ana, ana, stamp())
+  expect suggested(register, for_leo) == [("Name not known", 40)]
+  expect suggested(register, by_stranger).is_empty()
+  expect leads(register, for_ana) == [(for_leo, none, :faint)]
+
+  register.undo_match(for_ana, ana, stamp())
+  expect suggested(register, for_leo).is_empty() and leads(register, for_ana).is_empty()
+}
+
+test "another inquirer's search gains from a companion being confirmed" {
+  var register = Register()
+  ana = arrive(edit register, aged("Ana", "Silva", 40))
+  _ = arrive(edit register, Details { given_name: "Eva" }, relative: ana)
+  for_ana = ask(edit register, "Rui", aged("Ana", "Silva", 40))
+  for_eva = ask(edit register, "Max", Details { given_name: "Eva", companions: ["Anna Silva"] })
+  register.confirm(for_ana, ana, stamp())
+  expect leads(register, for_ana) == [(for_eva, :possible, :strong)]
+
+  register.review(for_ana, ana, false, stamp(by: :supervisor))
+  expect suggested(register, for_eva) == [("Eva", 48)]
+}

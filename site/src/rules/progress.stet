@@ -1,0 +1,50 @@
+// Works out what an inquiry is waiting for. It's never stored, so it can't fall behind the records.
+import ./arrival { Arrival }
+import ./inquiry { Inquiry, is_childs_case }
+import ./register { Register }
+import ./slip
+
+// In the order that the desk should attend to them.
+pub table Stage   | label: Str {
+  slip_ready      | "Slip ready"
+  needs_consent   | "Needs consent"
+  with_supervisor | "With supervisor"
+  to_review       | "Match to review"
+  searching       | "Still searching"
+  answered        | "Answered"
+}
+
+pub fn stage_of(register: Register, asked: Inquiry, has_suggestions: Bool) -> Stage {
+  claim if asked.is_open() {
+    result == if has_suggestions { Stage.to_review } else { Stage.searching }
+  }
+
+  // A child's case stays with the supervisor until they've refused it or heard the answer.
+  claim if asked.found is some(found)
+      and register.arrivals.get(found.person) is some(person)
+      and is_childs_case(asked, person)
+      and found.review != :refused
+      and (found.review == :pending or found.consent?.taken.by != :supervisor) {
+    result == :with_supervisor
+  }
+
+  claim if result == :answered { asked.found?.told == register.slip_for(asked).news }
+
+  (some(found), some(person)) = (asked.found, register.matched_person(asked)) else {
+    return if has_suggestions { :to_review } else { :searching }
+  }
+
+  if found.review != :refused and needs_asking(asked, person) {
+    return if is_childs_case(asked, person) { :with_supervisor } else { :needs_consent }
+  }
+
+  if found.told == register.slip_for(asked).news { :answered } else { :slip_ready }
+}
+
+pub fn needs_asking(asked: Inquiry, person: Arrival) -> Bool {
+  slip.valid_consent(asked, person) is none or has_moved_since_consent(asked, person)
+}
+
+pub fn has_moved_since_consent(asked: Inquiry, person: Arrival) -> Bool {
+  asked.found?.consent?.sharing is some(:location(shelter)) and shelter != person.stay.shelter
+}

@@ -1,0 +1,38 @@
+import ./fixtures { aged, answer, arrive, ask, stamp, stay_at }
+import ./inquiry { InquiryId }
+
+fn stage(register: Register, id: InquiryId) -> Stage {
+  stage_of(register, register.inquiries.get(id) else panic("no such inquiry"), true)
+}
+
+test "an answered inquiry comes back after a transfer" {
+  var register = Register()
+  ana = arrive(edit register, aged("Ana", "Silva", 40))
+  id = ask(edit register, "Rui", aged("Ana", "Silva", 40))
+  expect stage(register, id) == :to_review
+  register.confirm(id, ana, stamp())
+  expect stage(register, id) == :needs_consent
+  register.record_consent(id, answer(ana, "Rui", :location(:school)))
+  expect stage(register, id) == :slip_ready
+  register.hand_over(id, ana, :located(:school, []), stamp())
+  expect stage(register, id) == :answered
+
+  register.transfer(ana, stay_at(:clinic))
+  expect stage(register, id) == :needs_consent
+  register.record_consent(id, answer(ana, "Rui", :location(:clinic)))
+  expect stage(register, id) == :slip_ready
+}
+
+test "a child's case waits for the supervisor, whose refusal leaves a slip with no news" {
+  var register = Register()
+  leo = arrive(edit register, aged("Leo", "Silva", 9))
+  id = ask(edit register, "Rui", aged("Leo", "Silva", 30))
+  register.confirm(id, leo, stamp())
+  expect stage(register, id) == :with_supervisor
+  register.review(id, leo, true, stamp(by: :supervisor))
+  expect stage(register, id) == :with_supervisor
+  register.review(id, leo, false, stamp(by: :supervisor))
+  expect stage(register, id) == :slip_ready
+  register.hand_over(id, leo, :no_news, stamp())
+  expect stage(register, id) == :answered
+}
