@@ -25,5 +25,7 @@ pub fn Arrival.reference(self) -> Text { "A-{Int(@id).zero_pad(3)}" }
 
 pub fn Arrival.stays(self) -> List<Stay> { @earlier_stays + [@stay] }
 
+pub fn Arrival.arrived_at(self) -> Moment { @earlier_stays.first()?.since else @stay.since }
+
 // A person whose age nobody knows is treated as a child.
 pub fn Arrival.may_be_child(self) -> Bool { @details.age?.may_be_child() else true }

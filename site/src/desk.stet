@@ -1,0 +1,54 @@
+// The register as this browser keeps it, and who is working on it.
+import json { Json }
+import storage
+import widgets/toasts
+import ./practice/flood
+import ./rules/people { Role, Stamp }
+import ./rules/refusal { Refusal }
+import ./rules/register { Register }
+
+data Saved { register: Register, has_practice_cases: Bool }
+Saved is Json
+
+var opened_at = Clock.now()
+
+live store = storage.slot("desk", practice_desk(@opened_at))
+
+// This isn't saved, so a supervisor who reloads or opens another tab leaves a volunteer's desk.
+pub var role = Role.volunteer
+
+pub live register = @store.value.register
+pub live has_practice_cases = @store.value.has_practice_cases
+pub live is_unreadable = @store.is_unreadable
+pub live people = @register.people()
+
+fn practice_desk(now: Moment) -> Saved {
+  Saved { register: flood.register(now), has_practice_cases: true }
+}
+
+pub fn work_as(role: Role) { @role = role }
+
+pub fn restart_practice() { @store.set(practice_desk(Clock.now())) }
+
+pub fn clear() {
+  @store.set(Saved { register: Register(), has_practice_cases: false })
+}
+
+// Makes a change to the newest saved register. If that's refused, it says why and returns none.
+pub fn try_change<R: Owned>(make: pure fn(edit Register, Stamp) -> R fails Refusal) -> R? {
+  stamp = Stamp { by: @role, at: Clock.now() }
+  @store.change(saved => make(edit saved.register, stamp)) catch refusal {
+    toasts.show(refusal.message, kind: :error)
+    return none
+  }
+}
+
+// The same, for a change that has no result. It returns whether the change was made.
+pub fn change(make: pure fn(edit Register, Stamp) fails Refusal) -> ignorable Bool {
+  outcome = try_change((edit register, stamp) => {
+    make(edit register, stamp)
+    true
+  })
+
+  outcome is not none
+}
