@@ -1,8 +1,10 @@
 // Everyone who has registered at a shelter.
 import fields
+import icons { Icon }
 import extra/data_table { DataTable }
 import widgets/relative_time { RelativeTime }
 import ../desk
+import ../forms/arrival_form { NewArrival }
 import ../parts/badges { ChildBadge }
 import ../rules/arrival { Arrival, PersonId }
 import ./shell { Shell }
@@ -32,6 +34,8 @@ fn row_of(person: Arrival) -> Row {
 }
 
 view Arrivals() at "/arrivals" in Shell {
+  var is_registering = false
+
   live columns = [
     data_table.column("name", "Name"),
     data_table.column("reference", "Number"),
@@ -49,7 +53,11 @@ view Arrivals() at "/arrivals" in Shell {
       <h1>"Arrivals"</h1>
       <p>"For staff only. Never read a shelter out to an inquirer."</p>
     </hgroup>
+    <button class="primary" on.click={@is_registering = true}>
+      <Icon name={icons.user_plus}/>"Register an arrival"
+    </button>
   </header>
+  if @is_registering { <NewArrival on.close={@is_registering = false}/> }
   <DataTable table={@table} label="Arrivals" empty="Nobody has registered yet.">
     view cell(row, field) {
       person = desk.register.arrivals.get(PersonId(row.id)) else return

@@ -1,0 +1,85 @@
+// The fields that describe a person, which an arrival and an inquiry share.
+import unicode
+import widgets/combobox
+import ../rules/people { Age, Details, Gender, Years }
+import ../rules/places { District }
+
+// Details as they stand in a form, where "a guess" can be ticked before there's an age.
+pub data Entered { details: Details = Details {}, years: Years? = none, is_estimate: Bool = false }
+
+pub fn Entered.of(details: Details) -> Entered {
+  Entered { details, years: details.age?.years, is_estimate: details.age?.is_estimate else false }
+}
+
+pub fn Entered.finished(self) -> Details {
+  Details {
+    ..@details,
+    given_name: unicode.trim(@details.given_name),
+    family_name: unicode.trim(@details.family_name),
+    age: @years.map(years => Age { years, is_estimate: @is_estimate }),
+    description: unicode.trim(@details.description),
+  }
+}
+
+pub view DetailsFields(edit entered: Entered, takes_focus: Bool = false) {
+  live companions =
+    @entered.details.companions.map(name => combobox.Option { value: name, label: name })
+
+  <div class="field-pair">
+    <label>
+      "Given name"
+      <input
+        maxlength="60"
+        autocomplete="off"
+        autofocus={takes_focus}
+        value={edit @entered.details.given_name}
+      />
+    </label>
+    <label>
+      "Family name"
+      <input maxlength="60" autocomplete="off" value={edit @entered.details.family_name}/>
+    </label>
+  </div>
+  <div class="field-pair">
+    <label>"Age" <input inputmode="numeric" autocomplete="off" value={edit @entered.years}/></label>
+    <label class="beside-field">
+      <input type="checkbox" checked={edit @entered.is_estimate}/>
+      "The age is a guess"
+    </label>
+  </div>
+  <div class="field-pair">
+    <label>
+      "Gender"
+      <select value={edit @entered.details.gender}>
+        <option value="">"Not known"</option>
+        for gender in Gender.all { <option value={gender.name}>{gender.label}</option> }
+      </select>
+    </label>
+    <label>
+      "Home district"
+      <select value={edit @entered.details.home}>
+        <option value="">"Not known"</option>
+        for district in District.all { <option value={district.name}>{district.label}</option> }
+      </select>
+    </label>
+  </div>
+  <div class="field">
+    <label for="companions">"Last seen with"</label>
+    <combobox.MultiSelect
+      id="companions"
+      placeholder="Names, with commas between"
+      allows_custom={true}
+      options={[]}
+      chosen={@companions}
+      on.change={@entered.details.companions = value.map(option => option.label)}
+    />
+  </div>
+  <label>
+    "Description"
+    <textarea
+      maxlength="400"
+      placeholder="Clothes, marks, work: whatever someone might recognize"
+      value={edit @entered.details.description}
+    ></textarea>
+  </label>
+}
