@@ -32,3 +32,16 @@ h2 { font-size: 1.3rem }
 .field { display: grid; gap: 0.35rem }
 .field-pair { display: grid; grid-template-columns: 1fr 1fr; gap: 0.9rem; align-items: start }
 .beside-field { align-self: end; padding-block: 0.5rem }
+
+.cards { display: grid; grid-template-columns: repeat(auto-fill, minmax(min(24rem, 100%), 1fr)); gap: 1.25rem; align-items: start }
+.spread { display: flex; flex-wrap: wrap; align-items: center; justify-content: space-between; gap: 0.5rem 1rem }
+
+/* The newest entry comes first, and has the filled dot. */
+.timeline { margin: 0; padding: 0; list-style: none }
+.timeline li { position: relative; margin: 0; padding-block-end: 0.85rem; padding-inline-start: 1.4rem }
+.timeline li:last-child { padding-block-end: 0 }
+.timeline small { display: block; color: var(--muted-foreground) }
+.timeline li::before, .timeline li:not(:last-child)::after { content: ""; position: absolute }
+.timeline li::before { inset: 0.4rem auto auto 0; width: 0.65rem; height: 0.65rem; border: 2px solid var(--input); border-radius: 50% }
+.timeline li:first-child::before { border-color: var(--primary-text); background: var(--primary-text) }
+.timeline li:not(:last-child)::after { inset: 1.2rem auto -0.25rem 0.28rem; width: 1px; background: var(--input); opacity: 0.5 }

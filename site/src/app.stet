@@ -1,6 +1,7 @@
 // A relief desk's register of shelter arrivals, and of the relatives who are looking for them.
 import calls { CallError }
 import ./screens/arrivals
+import ./screens/families
 import ./screens/person
 import ./screens/shell { Shell }
 

@@ -14,7 +14,7 @@ fn problem_with(details: Details) -> Text? {
 }
 
 // With a `relative`, the new arrival joins that person's family group.
-pub view NewArrival(relative: Arrival? = none, on.close) {
+pub view NewArrival(relative: read Arrival? = none, on.close) {
   var entered = Entered {
     details: Details {
       family_name: relative?.details.family_name else "",

@@ -8,7 +8,7 @@ import ../rules/register { Register }
 
 pub fn register(now: Moment) -> Register {
   var flood = Flood { register: Register(), now }
-  { flood.fill() } catch refusal { panic("the practice cases break a rule") }
+  { flood.fill() } catch _ { panic("the practice cases break a rule") }
   flood.register
 }
 
@@ -81,7 +81,7 @@ fn Flood.add_chens(edit self) {
     :arena,
     person("Chen", "Wei", aged(67), :male, none, "Retired teacher. Uses a walking stick."),
   )
-  _ = @arrive(30, :library, person("Lin", "Mei", aged(65), :female, :old_wharf), relative: wei)
+  _ = @arrive(30, :library, person("Mei", "Lin", aged(65), :female, :old_wharf), relative: wei)
   _ = @arrive(38, :library, person("Wei", "Chan", aged(29), :male, :old_wharf, "Bicycle courier."))
 
   jun = Inquirer { name: "Jun Chen", relation: "daughter", contact: "555-0119" }

@@ -116,8 +116,12 @@ pub fn Register.transfer(edit self, id: PersonId, to: Stay) {
   @arrivals[id] = Arrival { ..person, stay: to, earlier_stays: person.stays() }
 }
 
-pub fn Register.join_family(edit self, id: PersonId, relative: PersonId) {
-  @arrivals[id] = Arrival { ..@person(id), family: @person(relative).family }
+// Everyone in the first person's family joins the second's, so that a link never splits a group.
+pub fn Register.join_families(edit self, first: PersonId, second: PersonId) {
+  (from, to) = (copy @person(first).family, copy @person(second).family)
+  for _, edit person in @arrivals {
+    if person.family == from { person.family = to }
+  }
 }
 
 pub fn Register.leave_family(edit self, id: PersonId) {

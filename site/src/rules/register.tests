@@ -4,14 +4,15 @@ fn relatives(register: Register, id: PersonId) -> List<PersonId> {
   register.relatives_of(register.person(id)).map(person => person.id)
 }
 
-test "people join and leave a family one at a time" {
+test "linking two people joins their whole families, and unlinking takes out just one" {
   var register = Register()
   ana = arrive(edit register, aged("Ana", "Silva", 40))
   rui = arrive(edit register, aged("Rui", "Silva", 42), relative: ana)
   eva = arrive(edit register, aged("Eva", "Costa", 70))
   expect relatives(register, ana) == [rui] and relatives(register, eva).is_empty()
 
-  register.join_family(eva, rui)
+  register.join_families(rui, eva)
+  expect relatives(register, eva) == [ana, rui]
   register.leave_family(ana)
   expect relatives(register, rui) == [eva] and relatives(register, ana).is_empty()
 }

@@ -1,11 +1,15 @@
 // One arrival's record.
 import icons { Icon }
+import locale
 import router
 import widgets/dialog
 import ../desk
-import ../forms/arrival_form { CorrectArrival }
+import ../forms/arrival_form { CorrectArrival, NewArrival }
+import ../forms/transfer_form { TransferForm }
 import ../parts/badges { ChildBadge }
 import ../parts/facts { Facts }
+import ../parts/person_picker { PersonPicker }
+import ../parts/person_row { PersonRow }
 import ../rules/arrival { Arrival, PersonId }
 import ./shell { Shell }
 
@@ -38,9 +42,79 @@ view Record(person: Arrival) {
     </div>
   </header>
   <div class="card"><Facts details={person.details}/></div>
+  <div class="cards">
+    <Whereabouts person={person}/>
+    <FamilyGroup person={person}/>
+  </div>
   if @is_correcting {
     <CorrectArrival person={person} on.close={@is_correcting = false}/>
   }
+}
+
+view Whereabouts(person: Arrival) {
+  var is_moving = false
+
+  live party = [person] + desk.register.relatives_of(person)
+    .filter(relative => relative.stay.shelter == person.stay.shelter)
+
+  <article class="card stack">
+    <header class="spread">
+      <h2>"Shelter"</h2>
+      <button on.click={@is_moving = true}><Icon name={icons.bus}/>"Transfer"</button>
+    </header>
+    <ol class="timeline stays">
+      for i, stay in person.stays().reversed() key i {
+        <li>{stay.shelter.label} " " <small>"From {locale.date_time(stay.since)}"</small></li>
+      }
+    </ol>
+    if @is_moving {
+      <TransferForm people={@party} on.close={@is_moving = false}/>
+    }
+  </article>
+}
+
+view FamilyGroup(person: Arrival) {
+  var is_registering = false
+
+  live relatives = desk.register.relatives_of(person)
+  live others = desk.people.filter(other => other.family != person.family)
+
+  fn link(other: PersonId) {
+    id = person.id
+    desk.change((edit register, _) => register.join_families(other, id))
+  }
+
+  fn unlink(id: PersonId) { desk.change((edit register, _) => register.leave_family(id)) }
+
+  <article class="card stack">
+    <header class="spread">
+      <h2>"Family group"</h2>
+      <button on.click={@is_registering = true}>
+        <Icon name={icons.user_plus}/>"Register a relative"
+      </button>
+    </header>
+    if @relatives.is_empty() {
+      <p class="muted">"No relatives are linked."</p>
+    } else {
+      <ul class="list relatives" tabindex="-1">
+        for relative in @relatives {
+          <PersonRow person={relative}>
+            <button
+              class="ghost small"
+              aria-label="Unlink {relative.details.name()}"
+              on.click={unlink(relative.id)}
+            >
+              "Unlink"
+            </button>
+          </PersonRow>
+        }
+      </ul>
+    }
+    <PersonPicker label="Link someone already registered" among={@others} on.pick={link(value.id)}/>
+    if @is_registering {
+      <NewArrival key={person.id} relative={person} on.close={@is_registering = false}/>
+    }
+  </article>
 }
 
 action remove(person: Arrival) {

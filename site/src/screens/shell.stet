@@ -18,6 +18,7 @@ pub view Shell(children: view()) {
         <NavLink href="/arrivals" section="arrivals" icon={icons.clipboard_list}>
           "Arrivals"
         </NavLink>
+        <NavLink href="/families" section="families" icon={icons.users}>"Families"</NavLink>
       </nav>
       <div class="row staff">
         <RoleSwitch/>
