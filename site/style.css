@@ -45,3 +45,14 @@ h2 { font-size: 1.3rem }
 .timeline li::before { inset: 0.4rem auto auto 0; width: 0.65rem; height: 0.65rem; border: 2px solid var(--input); border-radius: 50% }
 .timeline li:first-child::before { border-color: var(--primary-text); background: var(--primary-text) }
 .timeline li:not(:last-child)::after { inset: 1.2rem auto -0.25rem 0.28rem; width: 1px; background: var(--input); opacity: 0.5 }
+
+[data-stage] { --tone: var(--muted-foreground) }
+[data-stage="to_review"] { --tone: light-dark(#1f5fae, #86b8f5) }
+[data-stage="with_supervisor"] { --tone: var(--child) }
+[data-stage="needs_consent"] { --tone: var(--close) }
+[data-stage="slip_ready"] { --tone: var(--agrees) }
+.badge.stage { color: var(--tone); background: color-mix(in srgb, var(--tone) 12%, transparent) }
+
+dialog.two-part { width: min(52rem, 100vw - 1.5rem); max-width: none }
+.parts { display: grid; gap: 1.5rem 2.25rem; align-items: start }
+@media (width >= 46rem) { .parts { grid-template-columns: 2fr 3fr } }

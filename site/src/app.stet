@@ -1,7 +1,9 @@
 // A relief desk's register of shelter arrivals, and of the relatives who are looking for them.
 import calls { CallError }
+import ./case/case_screen
 import ./screens/arrivals
 import ./screens/families
+import ./screens/inquiries
 import ./screens/person
 import ./screens/shell { Shell }
 

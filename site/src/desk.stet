@@ -4,6 +4,7 @@ import storage
 import widgets/toasts
 import ./practice/flood
 import ./rules/people { Role, Stamp }
+import ./rules/progress
 import ./rules/refusal { Refusal }
 import ./rules/register { Register }
 
@@ -21,6 +22,7 @@ pub live register = @store.value.register
 pub live has_practice_cases = @store.value.has_practice_cases
 pub live is_unreadable = @store.is_unreadable
 pub live people = @register.people()
+pub live cases = progress.cases(@register)
 
 fn practice_desk(now: Moment) -> Saved {
   Saved { register: flood.register(now), has_practice_cases: true }

@@ -14,6 +14,11 @@ pub data Inquirer {
   is_child: Bool = false,
 }
 
+// Such as "Samira Haddad (sister)".
+pub fn Inquirer.label(self) -> Text {
+  if @relation.is_blank() { @name } else { "{@name} ({@relation})" }
+}
+
 // A message is made of set phrases, so that it can't give away a place or another person.
 pub table Phrase | words: Str {
   well           | "I am well."

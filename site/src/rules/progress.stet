@@ -1,6 +1,7 @@
 // Works out what an inquiry is waiting for. It's never stored, so it can't fall behind the records.
 import ./arrival { Arrival }
 import ./inquiry { Inquiry, is_childs_case }
+import ./matching { Search, Suggestion }
 import ./register { Register }
 import ./slip
 
@@ -12,6 +13,23 @@ pub table Stage   | label: Str {
   to_review       | "Match to review"
   searching       | "Still searching"
   answered        | "Answered"
+}
+
+// An inquiry as the desk sees it. Only an open one has suggestions, and only a matched one a
+// person.
+pub data Case { inquiry: Inquiry, person: Arrival?, suggestions: List<Suggestion>, stage: Stage }
+
+pub fn cases(register: Register) -> List<Case> {
+  everyone = matching.candidates(register)
+  register.all_inquiries().map(asked => {
+    suggestions = if asked.is_open() { Search(register, asked).suggestions(everyone) } else { [] }
+    stage = stage_of(register, asked, not suggestions.is_empty())
+    Case { inquiry: asked, person: register.matched_person(asked), suggestions, stage }
+  })
+}
+
+pub fn Case.is_for_child(self) -> Bool {
+  if @person is some(person) { is_childs_case(@inquiry, person) } else { @inquiry.involves_child() }
 }
 
 pub fn stage_of(register: Register, asked: Inquiry, has_suggestions: Bool) -> Stage {

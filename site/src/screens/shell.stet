@@ -15,6 +15,9 @@ pub view Shell(children: view()) {
         <span>"Family Reunification Desk"</span>
       </a>
       <nav aria-label="Screens">
+        <NavLink href="/inquiries" section="inquiries" icon={icons.user_search}>
+          "Inquiries"
+        </NavLink>
         <NavLink href="/arrivals" section="arrivals" icon={icons.clipboard_list}>
           "Arrivals"
         </NavLink>

@@ -1,0 +1,86 @@
+// One inquiry, from the first suggestion to the slip.
+import icons { Icon }
+import router
+import widgets/dialog
+import ../desk
+import ../forms/inquiry_form { CorrectInquiry, NewInquiry }
+import ../parts/badges { ChildsCaseBadge, StageBadge }
+import ../parts/facts { Facts }
+import ../rules/inquiry { Inquirer, Inquiry }
+import ../rules/progress { Case }
+import ../screens/shell { Shell }
+
+view CaseScreen(id: Int) at "/inquiries/{id}" in Shell {
+  if desk.cases.first_where(it => Int(it.inquiry.id) == id) is some(case) {
+    <title>"Looking for {case.inquiry.sought.name()}"</title>
+    <Heading key={id} case={case}/>
+    <div class="card"><Facts details={case.inquiry.sought}/></div>
+  } else {
+    <title>"No such inquiry"</title>
+    <div class="empty">
+      <h1>"No inquiry has this number"</h1>
+      <a class="button" href="/inquiries">"See all inquiries"</a>
+    </div>
+  }
+}
+
+view Heading(case: Case) {
+  var is_correcting = false
+  var is_asking_again = false
+
+  live asked = case.inquiry
+
+  <header>
+    <hgroup>
+      <p class="eyebrow">
+        "Inquiry {@asked.reference()} "
+        <StageBadge stage={case.stage}/>
+        " "
+        <ChildsCaseBadge case={case}/>
+      </p>
+      <h1>"Looking for {@asked.sought.name()}"</h1>
+      <p>
+        "Asked by {@asked.inquirer.label()}"
+        if @asked.inquirer.is_child { " · under 18" }
+        if not @asked.inquirer.contact.is_empty() { " · {@asked.inquirer.contact}" }
+      </p>
+    </hgroup>
+    <div class="row">
+      <button class="ghost" on.click={@is_asking_again = true}>
+        <Icon name={icons.plus}/>"Ask for someone else"
+      </button>
+      if @asked.is_open() {
+        <button class="ghost" on.click={@is_correcting = true}>
+          <Icon name={icons.pencil}/>"Correct"
+        </button>
+        <button class="ghost" on.click={remove(@asked)}>
+          <Icon name={icons.trash_2}/>"Remove"
+        </button>
+      }
+    </div>
+  </header>
+  if @is_correcting {
+    <CorrectInquiry asked={@asked} on.close={@is_correcting = false}/>
+  }
+  if @is_asking_again {
+    <NewInquiry
+      inquirer={Inquirer { ..@asked.inquirer, relation: "" }}
+      on.close={@is_asking_again = false}
+    />
+  }
+}
+
+action remove(asked: Inquiry) {
+  skip if running
+
+  id = asked.id
+  is_sure = await dialog.confirm(
+    "Remove the inquiry about {asked.sought.name()}?",
+    detail: "The desk will stop looking, and the inquiry's history will be erased.",
+    accept: "Remove the inquiry",
+    is_destructive: true,
+  )
+  if is_sure and desk.change((edit register, stamp) => register.remove_inquiry(id, stamp.by)) {
+    router.replace("/inquiries")
+  }
+}
