@@ -1,11 +1,19 @@
 // A relief desk's register of shelter arrivals, and of the relatives who are looking for them.
 import calls { CallError }
+import widgets/dialog
 import ./case/case_screen
+import ./desk
+import ./practice/flood
+import ./rules/register { Register }
 import ./screens/arrivals
 import ./screens/families
 import ./screens/inquiries
 import ./screens/person
 import ./screens/shell { Shell }
+
+// The page makes a match only after someone has said yes. The practice cases come with a few.
+claim before desk.confirm_match(_, _) { dialog.confirm returned true }
+claim never uses Register.confirm except [desk.confirm_match, flood.register]
 
 view NotFound(_error: CallError) at else in Shell {
   <title>"Not found"</title>

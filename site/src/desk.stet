@@ -3,6 +3,8 @@ import json { Json }
 import storage
 import widgets/toasts
 import ./practice/flood
+import ./rules/arrival { PersonId }
+import ./rules/inquiry { InquiryId }
 import ./rules/people { Role, Stamp }
 import ./rules/progress
 import ./rules/refusal { Refusal }
@@ -53,4 +55,9 @@ pub fn change(make: pure fn(edit Register, Stamp) fails Refusal) -> ignorable Bo
   })
 
   outcome is not none
+}
+
+// This has a name of its own so that app.stet can claim when it's called.
+pub fn confirm_match(id: InquiryId, person: PersonId) {
+  change((edit register, stamp) => register.confirm(id, person, stamp))
 }

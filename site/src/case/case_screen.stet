@@ -5,16 +5,25 @@ import widgets/dialog
 import ../desk
 import ../forms/inquiry_form { CorrectInquiry, NewInquiry }
 import ../parts/badges { ChildsCaseBadge, StageBadge }
-import ../parts/facts { Facts }
 import ../rules/inquiry { Inquirer, Inquiry }
 import ../rules/progress { Case }
 import ../screens/shell { Shell }
+import ./match_step { MatchStep }
+import ./review_step { ReviewStep }
 
 view CaseScreen(id: Int) at "/inquiries/{id}" in Shell {
   if desk.cases.first_where(it => Int(it.inquiry.id) == id) is some(case) {
     <title>"Looking for {case.inquiry.sought.name()}"</title>
     <Heading key={id} case={case}/>
-    <div class="card"><Facts details={case.inquiry.sought}/></div>
+    <div class="case">
+      <div class="stack steps" tabindex="-1">
+        if case.person is some(person) {
+          <MatchStep asked={case.inquiry} person={person}/>
+        } else {
+          <ReviewStep key={id} case={case}/>
+        }
+      </div>
+    </div>
   } else {
     <title>"No such inquiry"</title>
     <div class="empty">

@@ -1,4 +1,5 @@
 import ../rules/arrival { Arrival }
+import ../rules/comparison { Comparison }
 import ../rules/progress { Case, Stage }
 
 pub view ChildBadge(person: Arrival) {
@@ -15,4 +16,20 @@ pub view ChildsCaseBadge(case: Case) {
 
 pub view StageBadge(stage: Stage) {
   <span class="badge stage" data-stage={stage}>{stage.label}</span>
+}
+
+pub view StrengthBadge(comparison: Comparison) {
+  strength = comparison.strength()
+
+  if comparison.is_worth_suggesting() {
+    <span
+      class="badge strength"
+      class.success={strength == :strong}
+      class.warning={strength == :possible}
+    >
+      {strength.label}
+    </span>
+  } else {
+    <span class="badge strength">"Not suggested"</span>
+  }
 }

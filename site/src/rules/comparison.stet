@@ -126,6 +126,14 @@ pub fn Comparison.score(self) -> Int {
 
 pub fn Comparison.has_conflict(self) -> Bool { @clues().any(clue => clue.verdict == :conflicts) }
 
+// Such as "4 details fit, 1 conflicts".
+pub fn Comparison.tally(self) -> Text {
+  fitting = @clues().count(clue => clue.supports()).with_noun("detail fits", "details fit")
+  conflicting = @clues().count(clue => clue.verdict == :conflicts)
+  if conflicting == 0 { return "{fitting}, none conflict" }
+  "{fitting}, {conflicting.with_noun("conflicts", "conflict")}"
+}
+
 // Age, gender and district fit too many people, so something personal has to point at this one.
 pub fn Comparison.is_worth_suggesting(self) -> Bool {
   // One name that's alike is enough when nothing conflicts, however much else is missing.

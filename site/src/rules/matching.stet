@@ -92,6 +92,11 @@ fn Search.suggest(self, candidate: Candidate) -> Suggestion? {
   Suggestion { person: candidate.person, comparison }
 }
 
+// Compares an inquiry with one person, whether or not they'd be suggested.
+pub fn weigh_one(register: Register, asked: Inquiry, person: Arrival) -> Suggestion {
+  Suggestion { person, comparison: Search(register, asked).weigh(Candidate(register, person)) }
+}
+
 // An open inquiry that may be about a relative of someone who has been confirmed. `before` is none
 // if the relative wouldn't have been suggested without that confirmation.
 pub data Lead { inquiry: Inquiry, before: Strength?, now: Strength }

@@ -1,0 +1,69 @@
+import test_tabs { css, open_tab }
+
+with test_tabs
+
+test "swapped names are laid out crosswise, and a gap isn't counted" {
+  tab = open_tab("/inquiries/4")
+  expect tab.texts(css("[role=tab]")) == ["Chen Wei Strong", "Wei Chan Faint"]
+  expect tab.texts(css(".pair"))[..6] == [
+    "Given name Wei Agrees Entered as family name Wei",
+    "Family name Chen Agrees Entered as given name Chen",
+    "Age about 70 Close 3 years apart, which an estimate allows Age 67",
+    "Gender Male Agrees Gender Male",
+    "Home district Old Wharf Not counted Not known on both sides Home district Not known",
+    "Companions Not known Not counted Not known on both sides Companions Mei Lin",
+  ]
+  expect tab.texts(css(".tally")) == ["4 details fit, none conflict"]
+
+  tab.click(css("[role=tab]", showing: "Wei Chan"))
+  expect tab.texts(css(".pair[data-verdict=conflicts]"))
+    == ["Age about 70 Conflicts 41 years apart Age 29"]
+  expect tab.texts(css(".tally")) == ["4 details fit, 1 conflicts"]
+}
+
+test "a match takes a yes, and undoing it reopens the inquiry" {
+  tab = open_tab("/inquiries/1")
+  tab.click("Confirm match")
+  tab.click("Cancel")
+  expect tab.texts(css("main .stage")) == ["Match to review"]
+
+  tab.click("Confirm match")
+  tab.click("Yes, it's them")
+  expect tab.texts(css(".match h2")) == ["Matched to Youssef Haddad"]
+  expect tab.texts(css("main .stage")) == ["Needs consent"]
+
+  tab.click("Undo match")
+  tab.click("Undo and reopen")
+  expect tab.texts(css("main .stage")) == ["Match to review"]
+  expect tab.texts(css("[role=tab]")) == ["Youssef Haddad Strong"]
+}
+
+test "a double click rules out just one person, who can be reconsidered" {
+  tab = open_tab("/inquiries/4")
+  tab.double_click("Not this person")
+  expect tab.texts(css("[role=tab]")) == ["Wei Chan Faint"]
+  tab.click("Not this person")
+  expect tab.is_visible("Nobody on the register fits yet")
+  tab.click("Reconsider Chen Wei")
+  expect tab.texts(css("[role=tab]")) == ["Chen Wei Strong"]
+}
+
+test "anyone on the register can be compared by hand" {
+  tab = open_tab("/inquiries/11")
+  tab.type("Compare with anyone else on the register", "A-119")
+  tab.press("enter")
+  expect tab.texts(css("[role=tab]")) == ["Name not known Not suggested"]
+  expect tab.texts(css(".tally")) == ["1 detail fits, none conflict"]
+}
+
+test "when two tabs confirm different people, the first stands" {
+  first = open_tab("/inquiries/4")
+  second = open_tab("/inquiries/4")
+  second.click(css("[role=tab]", showing: "Wei Chan"))
+  second.click("Confirm match")
+  first.click("Confirm match")
+  first.click("Yes, it's them")
+  second.click("Yes, it's them")
+  expect second.is_visible("This inquiry already has a confirmed match. Undo that first.")
+  expect second.texts(css(".match h2")) == ["Matched to Chen Wei"]
+}
