@@ -26,7 +26,7 @@ h2 { font-size: 1.3rem }
 
 .badge.child { color: var(--child); background: color-mix(in srgb, var(--child) 13%, transparent) }
 
-.eyebrow { font-size: 0.8rem; font-weight: 600; letter-spacing: 0.05em; text-transform: uppercase; color: var(--muted-foreground) }
+.eyebrow { font: 600 0.78rem / 1.6 var(--font-sans); letter-spacing: 0.05em; text-transform: uppercase; color: var(--muted-foreground) }
 .eyebrow .badge { margin-inline-start: 0.4rem; letter-spacing: 0; text-transform: none }
 
 .field { display: grid; gap: 0.35rem }
@@ -56,3 +56,5 @@ h2 { font-size: 1.3rem }
 dialog.two-part { width: min(52rem, 100vw - 1.5rem); max-width: none }
 .parts { display: grid; gap: 1.5rem 2.25rem; align-items: start }
 @media (width >= 46rem) { .parts { grid-template-columns: 2fr 3fr } }
+
+.decision { margin-block-start: 0.5rem; padding-block-start: 1rem; border-top: 1px solid var(--border) }

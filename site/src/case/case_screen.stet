@@ -8,8 +8,10 @@ import ../parts/badges { ChildsCaseBadge, StageBadge }
 import ../rules/inquiry { Inquirer, Inquiry }
 import ../rules/progress { Case }
 import ../screens/shell { Shell }
+import ./history { History }
 import ./match_step { MatchStep }
 import ./review_step { ReviewStep }
+import ./slip_panel { SlipPanel }
 
 view CaseScreen(id: Int) at "/inquiries/{id}" in Shell {
   if desk.cases.first_where(it => Int(it.inquiry.id) == id) is some(case) {
@@ -23,6 +25,10 @@ view CaseScreen(id: Int) at "/inquiries/{id}" in Shell {
           <ReviewStep key={id} case={case}/>
         }
       </div>
+      <aside class="stack">
+        <SlipPanel case={case}/>
+        <History asked={case.inquiry}/>
+      </aside>
     </div>
   } else {
     <title>"No such inquiry"</title>

@@ -47,7 +47,7 @@ small { font-size: 0.78rem; color: var(--muted-foreground) }
 }
 
 .knot { grid-area: 1 / 2; padding: 0.1rem 0.65rem; border-radius: 1rem; font-weight: 600; white-space: nowrap }
-.swapped, .family-tie { margin-block: 0 0.6rem; padding: 0.45rem 0.75rem; border-radius: var(--radius) }
+.swapped, .family-tie { max-width: none; margin-block: 0 0.6rem; padding: 0.45rem 0.75rem; border-radius: var(--radius) }
 .swapped { --tone: var(--close) }
 .family-tie { font-weight: 600 }
 

@@ -10,8 +10,8 @@ test "swapped names are laid out crosswise, and a gap isn't counted" {
     "Family name Chen Agrees Entered as given name Chen",
     "Age about 70 Close 3 years apart, which an estimate allows Age 67",
     "Gender Male Agrees Gender Male",
-    "Home district Old Wharf Not counted Not known on both sides Home district Not known",
-    "Companions Not known Not counted Not known on both sides Companions Mei Lin",
+    "Home district Old Wharf Not counted A gap isn't a conflict Home district Not known",
+    "Companions Not known Not counted A gap isn't a conflict Companions Mei Lin",
   ]
   expect tab.texts(css(".tally")) == ["4 details fit, none conflict"]
 

@@ -18,7 +18,7 @@ pub type Clue { pub readonly verdict: Verdict, pub readonly points: Int, pub rea
 
 pub fn Clue.supports(self) -> Bool { @verdict is :agrees | :close }
 
-fn not_counted(note: Str = "Not known on both sides") -> Clue {
+fn not_counted(note: Str = "A gap isn't a conflict") -> Clue {
   Clue { verdict: :unknown, points: 0, note }
 }
 

@@ -87,8 +87,10 @@ pub fn Inquiry.reference(self) -> Text { "Q-{Int(@id).zero_pad(3)}" }
 
 pub fn Inquiry.is_open(self) -> Bool { @found is none }
 
-// Whether the last slip that the inquirer was handed said that the person is safe.
-pub fn Inquiry.has_had_news(self) -> Bool { @found?.told is some(news) and news != :no_news }
+// Whether the inquirer has ever been handed a slip which said that the person is safe.
+pub fn Inquiry.has_had_news(self) -> Bool {
+  @history.any(entry => entry.event is :handed_over(news) and news != :no_news)
+}
 
 pub fn Inquiry.noting(self, event: Event, stamp: Stamp) -> Inquiry {
   Inquiry { ..self, history: @history + [Entry { event, stamp }] }

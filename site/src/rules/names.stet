@@ -13,7 +13,7 @@ pub table Likeness | note: Str {
   initial          | "The initial fits"
   different        | "Different names"
   other_script     | "In different scripts, so ask someone who reads both"
-  missing          | "Not known on both sides"
+  missing          | "A gap isn't a conflict"
 }
 
 // Whether the two could well be one name. An initial says too little for that.

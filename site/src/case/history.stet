@@ -1,0 +1,44 @@
+// What has been done about an inquiry. It names no shelter, since an inquirer may see the screen.
+import widgets/relative_time { RelativeTime }
+import ../desk
+import ../rules/arrival { PersonId }
+import ../rules/inquiry { Event, Inquiry }
+
+pub view History(asked: Inquiry) {
+  <div class="stack history">
+    <h2 class="eyebrow">"History"</h2>
+    <ol class="timeline">
+      for i, entry in asked.history.reversed() key i {
+        <li>
+          <span>{describe(entry.event)}</span>
+          <small>
+            "{entry.stamp.by.label} · " <RelativeTime at={entry.stamp.at} is_past={true}/>
+          </small>
+        </li>
+      }
+    </ol>
+  </div>
+}
+
+fn describe(event: Event) -> Text {
+  match event {
+    :opened => "Inquiry taken"
+    :corrected => "Details corrected"
+    :ruled_out(person) => "Ruled out {name_of(person)}"
+    :confirmed(person) => "Confirmed {name_of(person)}"
+    :undone(person) => "Undid the match with {name_of(person)}"
+    :approved => "Approved by a supervisor"
+    :refused => "Refused by a supervisor"
+    :answered(:location(_)) => "Agreed to share their location"
+    :answered(:safe_only) => "Agreed to say only that they're safe"
+    :answered(:nothing) => "Asked that nothing be shared"
+    :consent_withdrawn => "Answer withdrawn"
+    :handed_over(:no_news) => "Slip handed over, with no news"
+    :handed_over(:safe(_)) => "Slip handed over, with no location"
+    :handed_over(:located(_, _)) => "Slip handed over, with a location"
+  }
+}
+
+fn name_of(id: PersonId) -> Text {
+  desk.register.arrivals.get(id)?.details.name() else "a record that was later removed"
+}
