@@ -8,10 +8,12 @@ import ../parts/badges { ChildsCaseBadge, StageBadge }
 import ../rules/inquiry { Inquirer, Inquiry }
 import ../rules/progress { Case }
 import ../screens/shell { Shell }
+import ./consent_step { ConsentStep }
 import ./history { History }
 import ./match_step { MatchStep }
 import ./review_step { ReviewStep }
 import ./slip_panel { SlipPanel }
+import ./supervisor_step { SupervisorStep }
 
 view CaseScreen(id: Int) at "/inquiries/{id}" in Shell {
   if desk.cases.first_where(it => Int(it.inquiry.id) == id) is some(case) {
@@ -19,11 +21,7 @@ view CaseScreen(id: Int) at "/inquiries/{id}" in Shell {
     <Heading key={id} case={case}/>
     <div class="case">
       <div class="stack steps" tabindex="-1">
-        if case.person is some(person) {
-          <MatchStep asked={case.inquiry} person={person}/>
-        } else {
-          <ReviewStep key={id} case={case}/>
-        }
+        <Steps key={id} case={case}/>
       </div>
       <aside class="stack">
         <SlipPanel case={case}/>
@@ -37,6 +35,22 @@ view CaseScreen(id: Int) at "/inquiries/{id}" in Shell {
       <a class="button" href="/inquiries">"See all inquiries"</a>
     </div>
   }
+}
+
+view Steps(case: Case) {
+  asked = case.inquiry
+
+  if asked.is_open() { <ReviewStep case={case}/> }
+
+  (some(found), some(person)) = (asked.found, case.person) else return
+
+  is_held = found.review == :refused or (case.is_for_child() and found.review == :pending)
+
+  <MatchStep asked={asked} person={person}/>
+  if case.is_for_child() or is_held {
+    <SupervisorStep key={person.id} asked={asked} person={person} review={found.review}/>
+  }
+  if not is_held { <ConsentStep asked={asked} person={person}/> }
 }
 
 view Heading(case: Case) {

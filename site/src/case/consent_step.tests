@@ -1,0 +1,92 @@
+import test_tabs { BrowserTab, css, open_tab }
+
+with test_tabs
+
+fn answer(tab: BrowserTab, choice: Str) {
+  tab.click(choice)
+  tab.click("Record their answer")
+}
+
+fn slip_text(tab: BrowserTab) -> Text { tab.texts(css(".slip")).join("") }
+
+test "confirming opens the consent step, and the answer makes the slip" {
+  tab = open_tab("/inquiries/1")
+  tab.click("Confirm match")
+  tab.click("Yes, it's them")
+  expect tab.is_disabled("Record their answer")
+  tab.click("Say that I'm safe, and where")
+  tab.click("I love you.")
+  tab.click("I am well.")
+  expect not tab.screen().contains("Hillcrest")
+
+  tab.click("Record their answer")
+  expect tab.texts(css(".slip .headline")) == ["Yusuf Hadad is safe."]
+  expect slip_text(tab).contains("at Hillcrest School, 14 Beacon Road")
+  expect tab.texts(css(".slip blockquote")) == ["“I am well. I love you.”"]
+
+  tab.click("Withdraw answer")
+  expect not tab.screen().contains("Hillcrest") and tab.is_disabled("Record their answer")
+  answer(tab, "Say only that I'm safe")
+  expect slip_text(tab).contains("is safe.") and not tab.screen().contains("Hillcrest")
+}
+
+test "a no leaves the slip as it was, even if a message had been ticked" {
+  tab = open_tab("/inquiries/6")
+  before = slip_text(tab)
+  tab.click("Show which shelter to call")
+  expect tab.is_visible("Call Upland Library")
+  tab.click("Say only that I'm safe")
+  tab.click("I am well.")
+  answer(tab, "Say nothing")
+  expect tab.is_visible("They asked that nothing be shared")
+  expect slip_text(tab) == before
+}
+
+test "after a transfer, the new shelter takes a new yes" {
+  tab = open_tab("/inquiries/7")
+  expect tab.is_visible("They have moved since they agreed")
+  expect not tab.screen().contains("Ridge Field Clinic")
+  answer(tab, "Say that I'm safe, and where")
+  expect slip_text(tab).contains("Ridge Field Clinic")
+}
+
+test "a transfer clears an answer that was ticked but not recorded" {
+  tab = open_tab("/inquiries/6")
+  tab.click("Say that I'm safe, and where")
+  shelter = open_tab("/arrivals/107")
+  shelter.click("Transfer")
+  shelter.type("Moving to", "Northgate Arena")
+  shelter.click("Record transfer")
+  expect tab.is_disabled("Record their answer")
+}
+
+test "in a child's case, a supervisor both approves and asks" {
+  tab = open_tab("/inquiries/9")
+  expect tab.is_visible("The register gives their age as 9.")
+  expect not tab.is_visible("Approve") and not tab.is_visible("Record their answer")
+
+  tab.type("Working as", "Supervisor")
+  expect tab.is_disabled("Approve") and not tab.is_visible("Record their answer")
+  tab.click("I have checked who the inquirer is, and that contact is safe for the child")
+  tab.click("Approve")
+  tab.type("Working as", "Volunteer")
+  expect tab.is_visible("In a child's case, a supervisor asks for the consent too.")
+
+  tab.type("Working as", "Supervisor")
+  answer(tab, "Say that I'm safe, and where")
+  expect slip_text(tab).contains("Northgate Arena")
+
+  tab.click("Refuse, and share nothing")
+  expect slip_text(tab).contains("We have no news") and not tab.is_visible("Record their answer")
+}
+
+test "a child who asks for an adult goes to a supervisor too" {
+  tab = open_tab("/inquiries/4")
+  tab.click("Correct")
+  tab.click("The inquirer is under 18")
+  tab.click("Save")
+  tab.click("Confirm match")
+  tab.click("Yes, it's them")
+  expect tab.texts(css("main .stage")) == ["With supervisor"]
+  expect tab.is_visible("The inquirer is under 18.")
+}
