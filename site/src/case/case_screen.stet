@@ -11,6 +11,7 @@ import ../screens/shell { Shell }
 import ./consent_step { ConsentStep }
 import ./history { History }
 import ./match_step { MatchStep }
+import ./recheck_step { RecheckStep }
 import ./review_step { ReviewStep }
 import ./slip_panel { SlipPanel }
 import ./supervisor_step { SupervisorStep }
@@ -51,6 +52,7 @@ view Steps(case: Case) {
     <SupervisorStep key={person.id} asked={asked} person={person} review={found.review}/>
   }
   if not is_held { <ConsentStep asked={asked} person={person}/> }
+  if found.review != :refused { <RecheckStep asked={asked}/> }
 }
 
 view Heading(case: Case) {

@@ -7,6 +7,7 @@ import ../desk
 import ../forms/arrival_form { CorrectArrival, NewArrival }
 import ../forms/transfer_form { TransferForm }
 import ../parts/badges { ChildBadge }
+import ../parts/case_row { CaseRow }
 import ../parts/facts { Facts }
 import ../parts/person_picker { PersonPicker }
 import ../parts/person_row { PersonRow }
@@ -42,6 +43,7 @@ view Record(person: Arrival) {
     </div>
   </header>
   <div class="card"><Facts details={person.details}/></div>
+  <Askers person={person}/>
   <div class="cards">
     <Whereabouts person={person}/>
     <FamilyGroup person={person}/>
@@ -49,6 +51,23 @@ view Record(person: Arrival) {
   if @is_correcting {
     <CorrectArrival person={person} on.close={@is_correcting = false}/>
   }
+}
+
+view Askers(person: Arrival) {
+  live cases = desk.cases.filter(
+    case => case.person?.id == person.id or case.suggestions.any(it => it.person.id == person.id)
+  )
+
+  <article class="card stack">
+    <h2>"Inquiries that are, or may be, about them"</h2>
+    if @cases.is_empty() {
+      <p class="muted">"No inquiry fits them so far."</p>
+    } else {
+      <ul class="list">
+        for case in @cases key case.inquiry.id { <CaseRow case={case}/> }
+      </ul>
+    }
+  </article>
 }
 
 view Whereabouts(person: Arrival) {

@@ -65,3 +65,14 @@ test "a record can be removed, unless an inquiry is matched to it" {
   tab.visit("/arrivals/106")
   expect tab.is_visible("Nobody on the register has this number")
 }
+
+test "a new arrival is checked against the open inquiries at once" {
+  tab = open_tab("/arrivals")
+  tab.click("Register an arrival")
+  tab.type("Given name", "Henrick")
+  tab.type("Family name", "Lindquist")
+  tab.type("Shelter", "Upland Library")
+  tab.click("Register")
+  expect tab.texts(css(".case-row"))
+    == ["Henrik Lindqvist Asked by Astrid Lindqvist (niece) Match to review 1 suggestion"]
+}

@@ -1,0 +1,66 @@
+// What a confirmed match means for the inquiries about the rest of that person's family.
+import avatar { Avatar }
+import ../desk
+import ../parts/badges { ChildBadge }
+import ../rules/inquiry { Inquiry }
+import ../rules/matching { Lead, Rechecked }
+
+pub view RecheckStep(asked: Inquiry) {
+  live rechecked = matching.recheck(desk.register, asked)
+
+  <article class="card stack recheck">
+    <div>
+      <h2>"The rest of the family, rechecked"</h2>
+      <p class="muted">
+        if @rechecked.is_empty() {
+          "They have no family group on the register, so there's nobody to recheck."
+        } else {
+          "For staff only. Each of them needs a confirmation and a consent of their own."
+        }
+      </p>
+    </div>
+    if not @rechecked.is_empty() {
+      <ul class="list">
+        for it in @rechecked key it.relative.id { <Relative rechecked={it}/> }
+      </ul>
+    }
+  </article>
+}
+
+view Relative(rechecked: Rechecked) {
+  relative = rechecked.relative
+
+  <li>
+    <Avatar name={relative.details.name()}/>
+    <div>
+      <span><strong>{relative.details.name()}</strong> " " <ChildBadge person={relative}/></span>
+      for lead in rechecked.leads key lead.inquiry.id {
+        <p class="finding"><InquiryLink asked={lead.inquiry}/> " " <LeadBadge lead={lead}/></p>
+      }
+      for other in rechecked.matched {
+        <p class="finding">
+          <InquiryLink asked={other}/> " " <span class="badge">"Already confirmed"</span>
+        </p>
+      }
+      if rechecked.leads.is_empty() and rechecked.matched.is_empty() {
+        <p class="finding muted">"No open inquiry fits them."</p>
+      }
+    </div>
+  </li>
+}
+
+view InquiryLink(asked: Inquiry) {
+  <a href="/inquiries/{Int(asked.id)}">
+    "{asked.inquirer.name} is looking for {asked.sought.name()}"
+  </a>
+}
+
+view LeadBadge(lead: Lead) {
+  match lead.before {
+    none => <span class="badge success">"New lead"</span>
+    some(before) if before != lead.now => <span class="badge success">
+      "{before.label} → {lead.now.label}"
+    </span>
+    some(_) => <span class="badge">{lead.now.label}</span>
+  }
+}

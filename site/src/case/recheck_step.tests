@@ -1,0 +1,34 @@
+import test_tabs { css, open_tab }
+
+with test_tabs
+
+test "confirming the father turns up his daughter, and strengthens the lead to his wife" {
+  tab = open_tab("/inquiries/1")
+  tab.click("Confirm match")
+  tab.click("Yes, it's them")
+
+  // Her brother gave her maiden name, so she scores 43 before this and 68 after.
+  expect tab.texts(css(".recheck li > div")) == [
+    "Amina Haddad Karim Nasser is looking for Ameena Nasser Faint → Possible",
+    "Lulu Haddad Child Samira Haddad is looking for Layla Haddad New lead",
+  ]
+
+  tab.click("Samira Haddad is looking for Layla Haddad")
+  expect tab.texts(css(".family-tie"))
+    == ["In the same family group as Youssef Haddad, who is confirmed"]
+  expect tab.texts(css("main .stage")) == ["Match to review"]
+
+  tab.back()
+  tab.click("Undo match")
+  tab.click("Undo and reopen")
+  tab.visit("/inquiries/2")
+  expect tab.is_visible("Nobody on the register fits yet")
+}
+
+test "a recheck says when there's nothing to find" {
+  tab = open_tab("/inquiries/10")
+  expect tab.texts(css(".recheck li > div"))
+    == ["Emeka Okafor No open inquiry fits them.", "Ada Okafor No open inquiry fits them."]
+  tab.visit("/inquiries/5")
+  expect tab.is_visible("They have no family group on the register, so there's nobody to recheck.")
+}
