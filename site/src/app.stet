@@ -7,6 +7,7 @@ import ./practice/flood
 import ./rules/register { Register }
 import ./screens/arrivals
 import ./screens/families
+import ./screens/home
 import ./screens/inquiries
 import ./screens/person
 import ./screens/shell { Shell }

@@ -15,6 +15,7 @@ pub view Shell(children: view()) {
         <span>"Family Reunification Desk"</span>
       </a>
       <nav aria-label="Screens">
+        <NavLink href="/" section="" icon={icons.lamp_desk}>"Desk"</NavLink>
         <NavLink href="/inquiries" section="inquiries" icon={icons.user_search}>
           "Inquiries"
         </NavLink>
@@ -84,5 +85,5 @@ action start_over(with_practice_cases: Bool) {
 
   if with_practice_cases { desk.restart_practice() } else { desk.clear() }
   desk.work_as(:volunteer)
-  router.push("/arrivals")
+  router.push("/")
 }
