@@ -11,6 +11,7 @@ import ./screens/home
 import ./screens/inquiries
 import ./screens/person
 import ./screens/shell { Shell }
+import ./screens/supervisor
 
 // The page makes a match only after someone has said yes. The practice cases come with a few.
 claim before desk.confirm_match(_, _) { dialog.confirm returned true }

@@ -28,3 +28,14 @@ pub fn Family.title(self) -> Text {
 pub fn Family.shelters(self) -> List<Shelter> {
   Shelter.all.filter(shelter => @members.any(member => member.stay.shelter == shelter))
 }
+
+// Those who may be children, and have nobody at their shelter who is family and surely an adult.
+pub fn children_alone(register: Register) -> List<Arrival> {
+  register.people()
+    .filter(person => person.may_be_child() and not has_adult_nearby(register, person))
+}
+
+fn has_adult_nearby(register: Register, child: Arrival) -> Bool {
+  register.relatives_of(child)
+    .any(relative => not relative.may_be_child() and relative.stay.shelter == child.stay.shelter)
+}

@@ -8,6 +8,8 @@ import ../desk
 import ../rules/people { Role }
 
 pub view Shell(children: view()) {
+  live with_supervisor = desk.cases.count(case => case.stage == :with_supervisor)
+
   <div class="shell side">
     <header>
       <a class="brand" href="/">
@@ -23,6 +25,12 @@ pub view Shell(children: view()) {
           "Arrivals"
         </NavLink>
         <NavLink href="/families" section="families" icon={icons.users}>"Families"</NavLink>
+        <NavLink href="/supervisor" section="supervisor" icon={icons.shield_check}>
+          "Supervisor"
+          if @with_supervisor > 0 {
+            " " <span class="badge child waiting">"{@with_supervisor}"</span>
+          }
+        </NavLink>
       </nav>
       <div class="row staff">
         <RoleSwitch/>
