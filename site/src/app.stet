@@ -11,6 +11,7 @@ import ./screens/home
 import ./screens/inquiries
 import ./screens/person
 import ./screens/shell { Shell }
+import ./screens/shelters
 import ./screens/supervisor
 
 // The page makes a match only after someone has said yes. The practice cases come with a few.

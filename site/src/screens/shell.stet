@@ -25,6 +25,7 @@ pub view Shell(children: view()) {
           "Arrivals"
         </NavLink>
         <NavLink href="/families" section="families" icon={icons.users}>"Families"</NavLink>
+        <NavLink href="/shelters" section="shelters" icon={icons.tent}>"Shelters"</NavLink>
         <NavLink href="/supervisor" section="supervisor" icon={icons.shield_check}>
           "Supervisor"
           if @with_supervisor > 0 {
