@@ -16,22 +16,32 @@
 }
 
 h1 { font-size: 2rem; letter-spacing: -0.01em }
-h2 { font-size: 1.3rem }
+h2 { font-family: var(--font-heading); font-size: 1.35rem }
 
 .brand { font-family: var(--font-heading); font-size: 1.15rem; line-height: 1.15; white-space: normal }
+@media (width < 30rem) { .brand { font-size: 0.95rem } }
 
 .staff { align-items: end; flex-wrap: nowrap }
-.role { flex: 1 }
+.role { flex: 1 0 8rem; min-width: 8rem }
 .role.supervising select { border-color: var(--child); color: var(--child); font-weight: 600 }
 
 .badge.child { color: var(--child); background: color-mix(in srgb, var(--child) 13%, transparent) }
 
 .eyebrow { font: 600 0.78rem / 1.6 var(--font-sans); letter-spacing: 0.05em; text-transform: uppercase; color: var(--muted-foreground) }
+hgroup .eyebrow { margin-block-end: 0.35rem }
 .eyebrow .badge { margin-inline-start: 0.4rem; letter-spacing: 0; text-transform: none }
 
 .field { display: grid; gap: 0.35rem }
 .field-pair { display: grid; grid-template-columns: 1fr 1fr; gap: 0.9rem; align-items: start }
-.beside-field { align-self: end; padding-block: 0.5rem }
+.beside-field { align-self: end; padding-block: 0.35rem }
+
+.card.stack { --gap: 0.75rem }
+.card > header { margin: 0 }
+.card h2, .card p { margin-block: 0 }
+.card div > h2 + p { margin-block-start: 0.15rem }
+.list small { white-space: normal }
+.list a { text-decoration: none }
+.list a:hover { text-decoration: underline }
 
 .cards { display: grid; grid-template-columns: repeat(auto-fill, minmax(min(24rem, 100%), 1fr)); gap: 1.25rem; align-items: start }
 .spread { display: flex; flex-wrap: wrap; align-items: center; justify-content: space-between; gap: 0.5rem 1rem }
@@ -54,7 +64,9 @@ h2 { font-size: 1.3rem }
 .badge.stage { color: var(--tone); background: color-mix(in srgb, var(--tone) 12%, transparent) }
 
 dialog.two-part { width: min(52rem, 100vw - 1.5rem); max-width: none }
-.parts { display: grid; gap: 1.5rem 2.25rem; align-items: start }
+.parts { --gap: 0.85rem; margin-block-start: 0.5rem; display: grid; gap: 1.5rem 2.25rem; align-items: start }
 @media (width >= 46rem) { .parts { grid-template-columns: 2fr 3fr } }
 
-.decision { margin-block-start: 0.5rem; padding-block-start: 1rem; border-top: 1px solid var(--border) }
+.decision { padding-block-start: 0.75rem; border-top: 1px solid var(--border) }
+
+@media print { .toasts, .shell > header { display: none } }

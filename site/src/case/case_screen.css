@@ -1,5 +1,9 @@
 .case { display: grid; grid-template-columns: minmax(0, 1fr); gap: 1.75rem; align-items: start }
-aside { --gap: 1.75rem }
+aside { gap: 1.75rem }
+aside > :global(.history) { --gap: 0.6rem }
+
+.hint { display: flex; gap: 0.6rem; align-items: center; max-width: none; padding: 0.55rem 0.9rem; border-radius: var(--radius); background: var(--selected) }
+.hint :global(svg) { flex: none; color: var(--primary-text) }
 
 @media screen and (width >= 70rem) {
   .case { grid-template-columns: minmax(0, 1fr) 19.5rem }
@@ -7,5 +11,5 @@ aside { --gap: 1.75rem }
 
 /* Whatever is printed here goes to the inquirer, so it's the slip and nothing else. */
 @media print {
-  header, .steps, aside > :global(.history) { display: none }
+  header, .hint, .steps, aside > :global(.history) { display: none }
 }

@@ -5,6 +5,7 @@ import widgets/dialog
 import ../desk
 import ../forms/inquiry_form { CorrectInquiry, NewInquiry }
 import ../parts/badges { ChildsCaseBadge, StageBadge }
+import ../practice/exercises { Exercise }
 import ../rules/inquiry { Inquirer, Inquiry }
 import ../rules/progress { Case }
 import ../screens/shell { Shell }
@@ -20,6 +21,7 @@ view CaseScreen(id: Int) at "/inquiries/{id}" in Shell {
   if desk.cases.first_where(it => Int(it.inquiry.id) == id) is some(case) {
     <title>"Looking for {case.inquiry.sought.name()}"</title>
     <Heading key={id} case={case}/>
+    if desk.has_practice_cases { <PracticeHint id={id}/> }
     <div class="case">
       <div class="stack steps" tabindex="-1">
         <Steps key={id} case={case}/>
@@ -36,6 +38,22 @@ view CaseScreen(id: Int) at "/inquiries/{id}" in Shell {
       <a class="button" href="/inquiries">"See all inquiries"</a>
     </div>
   }
+}
+
+view PracticeHint(id: Int) {
+  exercise = Exercise.all.first_where(it => it.inquiry_number == id) else return
+
+  <p class="hint">
+    if exercise.is_done(desk.register) {
+      <Icon name={icons.circle_check}/>
+      <span>
+        <strong>"{exercise.title}: done. "</strong><a href="/">"Back to the practice shift"</a>
+      </span>
+    } else {
+      <Icon name={icons.graduation_cap}/>
+      <span><strong>"{exercise.title}. "</strong>{exercise.task}</span>
+    }
+  </p>
 }
 
 view Steps(case: Case) {
@@ -77,14 +95,14 @@ view Heading(case: Case) {
       </p>
     </hgroup>
     <div class="row">
-      <button class="ghost" on.click={@is_asking_again = true}>
+      <button class="ghost small" on.click={@is_asking_again = true}>
         <Icon name={icons.plus}/>"Ask for someone else"
       </button>
       if @asked.is_open() {
-        <button class="ghost" on.click={@is_correcting = true}>
+        <button class="ghost small" on.click={@is_correcting = true}>
           <Icon name={icons.pencil}/>"Correct"
         </button>
-        <button class="ghost" on.click={remove(@asked)}>
+        <button class="ghost small" on.click={remove(@asked)}>
           <Icon name={icons.trash_2}/>"Remove"
         </button>
       }

@@ -1,3 +1,6 @@
+.slip-panel { --gap: 0.6rem }
+.primary { flex-basis: 100% }
+
 /* The slip is paper, so it keeps its colors in dark mode. The mask tears its lower edge. */
 .slip {
   --ink: #6b6253;

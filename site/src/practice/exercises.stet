@@ -8,7 +8,7 @@ import ../rules/register { Register }
 // The numbers are the ones that flood.stet's inquiries are given.
 pub table Exercise | inquiry_number: Int | title: Str                | task: Str {
   spelling         | 1                   | "See past a spelling"     | "Find Samira's brother, ask his consent, and hand her the slip."
-  family           | 2                   | "Follow the family"       | "Once he's confirmed, look again for her niece. This one takes a supervisor."
+  family           | 2                   | "Follow the family"       | "Confirm Samira's brother first, then look for her niece. It takes a supervisor."
   swapped          | 4                   | "Tell two Weis apart"     | "One of them wrote his family name first."
   refusal          | 6                   | "Take no for an answer"   | "Elena doesn't want her former husband told anything."
   transfer         | 7                   | "Ask again after a move"  | "Peggy agreed to one shelter, and is now at another."

@@ -49,7 +49,7 @@ fn practice(tab: BrowserTab, title: Str, steps: fn()) {
   before = tab.texts(css(".done a"))
   tab.click(title)
   steps()
-  tab.click("Desk")
+  tab.click("Back to the practice shift")
   expect tab.texts(css(".done a")) == before + [title]
 }
 

@@ -36,10 +36,12 @@ view Record(person: Arrival) {
       <h1>{person.details.name()}</h1>
     </hgroup>
     <div class="row">
-      <button class="ghost" on.click={@is_correcting = true}>
+      <button class="ghost small" on.click={@is_correcting = true}>
         <Icon name={icons.pencil}/>"Correct"
       </button>
-      <button class="ghost" on.click={remove(person)}><Icon name={icons.trash_2}/>"Remove"</button>
+      <button class="ghost small" on.click={remove(person)}>
+        <Icon name={icons.trash_2}/>"Remove"
+      </button>
     </div>
   </header>
   <div class="card"><Facts details={person.details}/></div>
@@ -121,7 +123,7 @@ view FamilyGroup(person: Arrival) {
             <button
               class="ghost small"
               aria-label="Unlink {relative.details.name()}"
-              on.click={unlink(relative.id)}
+              on.click={if event.click_count <= 1 { unlink(relative.id) }}
             >
               "Unlink"
             </button>

@@ -2,7 +2,7 @@
 .map-frame { overflow-x: auto }
 .map-frame > :global(svg) { min-width: 36rem }
 
-.rosters { display: grid; grid-template-columns: repeat(auto-fit, minmax(9.5rem, 1fr)); gap: 1.25rem }
+.rosters { margin-block-start: 1.75rem; display: grid; grid-template-columns: repeat(auto-fit, minmax(9.5rem, 1fr)); gap: 1.25rem }
 .roster { padding-block-start: 0.6rem; border-top: 2px solid var(--primary-text) }
 .roster h2 { margin: 0; font-size: 1.1rem }
 .roster p { margin: 0 0 0.4rem }

@@ -6,9 +6,9 @@ import ../rules/transfers { Route }
 data Point { x: F64, y: F64 }
 
 table site_of(shelter: Shelter) -> Point {
-  :school  => Point { x: 130.0, y: 105.0 }
-  :arena   => Point { x: 450.0, y: 85.0 }
-  :library => Point { x: 780.0, y: 100.0 }
+  :school  => Point { x: 120.0, y: 118.0 }
+  :arena   => Point { x: 450.0, y: 42.0 }
+  :library => Point { x: 780.0, y: 114.0 }
   :hall    => Point { x: 290.0, y: 345.0 }
   :clinic  => Point { x: 690.0, y: 350.0 }
 }
@@ -29,7 +29,7 @@ const most_dots = 40
 pub view ValleyMap(routes: [Route]) {
   <svg
     class="map"
-    viewBox="0 0 900 440"
+    viewBox="0 -40 900 480"
     role="img"
     aria-label="Map of the shelters. The lists below give the same figures."
   >
@@ -54,7 +54,7 @@ pub view ValleyMap(routes: [Route]) {
 }
 
 view Terrain() {
-  <path class="hill" d="M0 0H900V150C780 185 700 135 570 160S330 135 220 165S70 175 0 160Z"/>
+  <path class="hill" d="M0 -40H900V150C780 185 700 135 570 160S330 135 220 165S70 175 0 160Z"/>
   <path class="hill" d="M0 440H900V305C790 280 700 290 560 312S330 275 200 305S60 320 0 315Z"/>
   <path
     class="flood"
@@ -101,11 +101,9 @@ fn seat(center: Point, index: Int, count: Int) -> Point {
 // An arrow bends to one side of its way, so that the route back doesn't lie on top of it.
 view Arrow(route: Route) {
   (from, to) = (site_of(route.from), site_of(route.to))
-  bend = Point {
-    x: (from.x + to.x) / 2.0 - (to.y - from.y) * 0.14,
-    y: (from.y + to.y) / 2.0 + (to.x - from.x) * 0.14,
-  }
-
+  halfway = Point { x: (from.x + to.x) / 2.0, y: (from.y + to.y) / 2.0 }
+  bend =
+    toward(halfway, Point { x: halfway.x - (to.y - from.y), y: halfway.y + (to.x - from.x) }, 34.0)
   (start, end) = (toward(from, bend, radius + 4.0), toward(to, bend, radius + 10.0))
   middle = Point {
     x: (start.x + 2.0 * bend.x + end.x) / 4.0,

@@ -1,0 +1,53 @@
+import test_tabs { css, open_tab }
+
+with test_tabs
+
+const screens: List<Text> = [
+  "/", "/inquiries", "/inquiries/4", "/inquiries/7", "/inquiries/9", "/arrivals", "/arrivals/101",
+  "/families", "/shelters", "/supervisor",
+]
+
+test "every screen fits a phone" {
+  set_time_limit(120s)
+  tab = open_tab("/")
+  tab.resize(360, 740)
+  for screen in screens {
+    tab.visit(screen)
+    expect not tab.overflows_horizontally(css("html"))
+  }
+}
+
+test "a wrong address says so" {
+  tab = open_tab("/nowhere")
+  expect tab.is_visible("There's nothing at this address")
+  tab.visit("/inquiries/99")
+  expect tab.is_visible("No inquiry has this number")
+}
+
+test "a reload leaves a volunteer at the desk" {
+  tab = open_tab("/")
+  tab.type("Working as", "Supervisor")
+  expect tab.value("Working as") == "supervisor"
+  tab.reload()
+  expect tab.value("Working as") == "volunteer"
+}
+
+test "a saved register whose consent was moved to another inquirer isn't believed" {
+  tab = open_tab("/inquiries/10")
+  tab.click("Mark as handed over")
+  saved = tab.stored(:local, "desk") else panic("the change was saved")
+  (before, some(after)) = saved.cut_text("Marta Kowalska") else panic("Marta is an inquirer")
+  tab.store(:local, "desk", "{before}Victor Brandt{after}")
+  tab.visit("/inquiries/5")
+  expect tab.has_text(css("[role=alert]"), "can't be read")
+  expect tab.is_visible("For Marta Kowalska")
+}
+
+test "clicking and typing at random breaks nothing" {
+  set_time_limit(5m)
+  for screen in ["/", "/inquiries/1", "/inquiries/7", "/arrivals/101"] {
+    tab = open_tab(screen)
+    tab.run_random_steps(40)
+    tab.close()
+  }
+}
