@@ -109,5 +109,17 @@ pub fn is_childs_case(inquiry: Inquiry, person: Arrival) -> Bool {
   claim if inquiry.sought.age is some(age) and age.years < 18 { result }
   claim if person.details.age is none or inquiry.inquirer.is_child { result }
 
+  // A guess of 21 may be four years out.
+  claim if person.details.age is some(age) and age.is_estimate and age.years < 22 { result }
+  claim if inquiry.sought.age is some(age) and age.is_estimate and age.years < 22 { result }
+
+  // Two adults don't have to wait for a supervisor.
+  claim if person.details.age is some(age)
+      and age.years >= 22
+      and not inquiry.inquirer.is_child
+      and (inquiry.sought.age?.years else 22) >= 22 {
+    not result
+  }
+
   inquiry.involves_child() or person.may_be_child()
 }

@@ -78,6 +78,7 @@ pub fn Search.suggestions(self, among: [Candidate]) -> List<Suggestion> {
     it.comparison.is_worth_suggesting() and not @inquiry.ruled_out.has(it.person.id)
   }
 
+  claim result.size == among.count(candidate => @suggest(candidate) is not none)
   claim every i in 1..result.size {
     result[i - 1].comparison.score() >= result[i].comparison.score()
   }
@@ -86,6 +87,9 @@ pub fn Search.suggestions(self, among: [Candidate]) -> List<Suggestion> {
 }
 
 fn Search.suggest(self, candidate: Candidate) -> Suggestion? {
+  claim (result is none)
+    == (@inquiry.ruled_out.has(candidate.person.id) or not @weigh(candidate).is_worth_suggesting())
+
   if @inquiry.ruled_out.has(candidate.person.id) { return none }
   comparison = @weigh(candidate)
   if not comparison.is_worth_suggesting() { return none }

@@ -242,6 +242,19 @@ pub fn Register.review(
 pub fn Register.record_consent(edit self, id: InquiryId, consent: Consent) {
   claim if succeeds { @inquiries.get(id)?.found?.consent == consent }
   claim if fails { identical(self, old self) }
+
+  // An adult's refusal is never turned away.
+  claim if (old @inquiries).get(id) is some(asked)
+      and asked.found is some(found)
+      and found.person == consent.person
+      and found.review != :refused
+      and (old @arrivals).get(consent.person) is some(person)
+      and not is_childs_case(asked, person)
+      and consent.inquirer == asked.inquirer
+      and consent.sharing == :nothing {
+    succeeds
+  }
+
   claim changes_only(id, old self, self)
 
   found = @match_with(id, consent.person)
@@ -297,6 +310,7 @@ pub fn Register.matched_person(self, asked: Inquiry) -> Arrival? {
 }
 
 pub fn Register.slip_for(self, asked: Inquiry) -> Slip {
+  claim result.to == asked.inquirer.name
   claim if asked.is_open() { result.news == :no_news }
   claim if asked.found is some(found) and @arrivals.get(found.person) is some(person) {
     result.news == slip.news_of(asked, person)

@@ -63,6 +63,8 @@ pub fn news_of(inquiry: Inquiry, person: Arrival) -> News {
       and consent.taken.by == :supervisor
   }
 
+  claim if inquiry.found?.review == :refused { result == :no_news }
+
   // A person who wants to be found is, and their message goes with it.
   claim if inquiry.found is some(found)
       and found.consent is some(consent)
