@@ -14,6 +14,9 @@ test "confirming opens the consent step, and the answer makes the slip" {
   tab.click("Confirm match")
   tab.click("Yes, it's them")
   expect tab.is_disabled("Record their answer")
+  expect tab.texts(css(".consent blockquote")) == [
+    "“Samira Haddad, who says that they're your sister, is asking about you. What may we tell them? It's fine to say no.”",
+  ]
   tab.click("Say that I'm safe, and where")
   tab.click("I love you.")
   tab.click("I am well.")
@@ -75,6 +78,9 @@ test "in a child's case, a supervisor both approves and asks" {
   tab.type("Working as", "Supervisor")
   answer(tab, "Say that I'm safe, and where")
   expect slip_text(tab).contains("Northgate Arena")
+
+  expect tab.texts(css(".history small")).map(text => "{text.cut(' ').0}")
+    == ["Supervisor", "Supervisor", "Volunteer", "Volunteer"]
 
   tab.click("Refuse, and share nothing")
   expect slip_text(tab).contains("We have no news") and not tab.is_visible("Record their answer")

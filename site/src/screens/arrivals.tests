@@ -22,3 +22,9 @@ test "starting over asks first, and an empty register outlasts a reload" {
   tab.visit("/arrivals")
   expect tab.is_visible("Nobody has registered yet.")
 }
+
+test "a row has the shelter that the person is at now" {
+  tab = open_tab("/arrivals")
+  expect tab.texts(css("tbody tr:last-child td"))[..5]
+    == ["Margaret Doyle", "A-108", "78", "Willow Bank", "Ridge Field Clinic"]
+}

@@ -39,3 +39,13 @@ test "the map, the rosters and the table agree, before and after a transfer" {
   expect tab.texts(css(".roster:nth-child(2) a"))
     == ["Daniel Reyes", "Grace Okafor", "Emeka Okafor", "Ada Okafor"]
 }
+
+test "an arrow starts at the shelter that people left" {
+  tab = open_tab("/shelters")
+  path = tab.attribute(css(".route[data-from=hall][data-to=clinic] path"), "d")
+    else panic("a path has a shape")
+  start = path[1..].cut(' ').0.to_float() else panic("a path starts at a point")
+
+  // The hall is at x = 290, and the arrow leaves its rim on the clinic's side.
+  expect 290.0 < start < 340.0
+}
