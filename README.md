@@ -29,31 +29,37 @@ maps them. The arrow beside **Working as** restarts the practice, or empties the
 ## The rules that it keeps
 
 **A slip never reveals a location without that person's consent for that inquirer.**
-Proved: a slip's news names a shelter only if the person is there now, and agreed to this inquirer
-hearing of that shelter. An adult who did agree gets it named, unless a supervisor refused the
-match. Someone who said no, or hasn't answered, gets the same news as someone who was never found.
-No change to the register makes a consent, other than recording one.
-Only tested: that the form records the answer that was ticked, and the words that the news is put
-into, on screen and when copied. That printing gives the slip alone was checked by hand.
+
+- Proved: a slip's news names a shelter only if the person is there now, and agreed to this inquirer
+  hearing of that shelter. Someone who did agree gets it named, unless a supervisor is still needed or
+  has refused. Someone who said no, or hasn't answered, gets the same news as someone who was never
+  found. No change to the register makes a consent, other than recording one.
+- Only tested: that the form records the answer that was ticked, and the words that the news is put
+  into, on screen and when copied. That printing gives the slip alone was checked by hand.
 
 **Children's cases always go to a supervisor.**
-Proved: in a child's case the slip has no news until a supervisor has both approved the match and
-heard the answer, and a volunteer can't approve one. Nor can a volunteer correct a recorded age, or
-an inquiry, so that it stops being a child's.
-Only tested: the supervisor's lists, and that each change is put down to the role that's chosen.
+
+- Proved: in a child's case the slip has no news until a supervisor has both approved the match and
+  heard the answer, and a volunteer can't approve one. Nor can a volunteer correct a recorded age, or
+  an inquiry, so that it stops being a child's.
+- Only tested: the supervisor's lists, and that each change is put down to the role that's chosen.
 
 **Missing details never count as disagreement.**
-Proved: a name, age, gender or district that's blank on either side is never a conflict, and adds
-nothing to the score. Companions never count against a match. One name that's alike gets a person
-suggested, however much is missing, unless something conflicts or they've been ruled out.
-Only tested: which names are alike, that "?" and "unknown" are blanks, and the family recheck.
+
+- Proved: a name, age, gender or district that's blank on either side is never a conflict, and adds
+  nothing to the score. Companions never count against a match. Given names that are alike, or family
+  names, get a person suggested however much is missing, unless something conflicts or they've been
+  ruled out.
+- Only tested: which names are alike, swapped names, that "?" and "unknown" are blanks, that the right
+  records are fed to the comparison, and the family recheck.
 
 **Every match needs human confirmation, and undoing it reopens the inquiry.**
-Proved: no change to the register makes a match, other than confirming one, and the page confirms
-only after a yes in a dialog. (The practice cases come with six already made.) Undoing a match
-always works, reopens that inquiry and changes no other. A new match starts with no consent and no
-approval.
-Only tested: that the dialog names the person who is then matched.
+
+- Proved: no change to the register makes a match, other than confirming one, and the page confirms
+  only after a yes in a dialog. (The practice cases come with six already made.) Undoing a match
+  always works, reopens that inquiry and changes no other. A new match starts with no consent and no
+  approval.
+- Only tested: that the dialog names the person who is then matched.
 
 The proofs about the page's handlers rest on Stet's experimental model of a page.
 

@@ -79,6 +79,12 @@ pub fn compare(
   claim if a.home is none or b.home is none { result.home.points == 0 }
   claim result.companions.points >= 0 and result.family.points >= 0
 
+  // A name that's alike counts, whatever else is missing.
+  claim if names.compare(asked.given, registered.given).is_alike()
+      or names.compare(asked.family, registered.family).is_alike() {
+    result.given_name.points >= 20 or result.family_name.points >= 20
+  }
+
   straight = name_clues(asked, registered.given, registered.family)
   swapped = name_clues(asked, registered.family, registered.given)
   is_swapped = (swapped.0.points >= 20 or swapped.1.points >= 20)
