@@ -77,9 +77,7 @@ view Candidate(asked: Inquiry, suggestion: Suggestion) {
   <footer class="spread decision">
     <p class="muted tally">{suggestion.comparison.tally()}</p>
     <div class="row">
-      <button on.click={if event.click_count <= 1 { rule_out() }}>
-        "Not this person"
-      </button>
+      <button on.click={rule_out()}>"Not this person"</button>
       <button class="primary" on.click={confirm(asked, suggestion)}>
         <Icon name={icons.check}/>"Confirm match"
       </button>

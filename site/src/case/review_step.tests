@@ -1,4 +1,4 @@
-import test_tabs { css, open_tab }
+import test_tabs { css, open_tab, wait }
 
 with test_tabs
 
@@ -42,6 +42,7 @@ test "a double click rules out just one person, who can be reconsidered" {
   tab = open_tab("/inquiries/4")
   tab.double_click("Not this person")
   expect tab.texts(css("[role=tab]")) == ["Wei Chan Faint"]
+  wait(1s)
   tab.click("Not this person")
   expect tab.is_visible("Nobody on the register fits yet")
   tab.click("Reconsider Chen Wei")

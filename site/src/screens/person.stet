@@ -123,7 +123,7 @@ view FamilyGroup(person: Arrival) {
             <button
               class="ghost small"
               aria-label="Unlink {relative.details.name()}"
-              on.click={if event.click_count <= 1 { unlink(relative.id) }}
+              on.click={unlink(relative.id)}
             >
               "Unlink"
             </button>
