@@ -96,3 +96,99 @@ test "a child who asks for an adult goes to a supervisor too" {
   expect tab.texts(css("main .stage")) == ["With supervisor"]
   expect tab.is_visible("The inquirer is under 18.")
 }
+
+fn stage(tab: BrowserTab) -> Text { tab.texts(css("main .stage")).join("") }
+
+fn history(tab: BrowserTab) -> List<Text> { tab.texts(css(".history li > span")) }
+
+// Takes a new inquiry, with no relation and a new phone number, and confirms the first suggestion.
+fn ask_again(tab: BrowserTab, inquirer: Str, given_name: Str, family_name: Str) {
+  tab.visit("/inquiries")
+  tab.click("Take an inquiry")
+  tab.type("Inquirer's name", inquirer)
+  tab.type("How to reach them", "555-0199")
+  tab.type("Given name", given_name)
+  tab.type("Family name", family_name)
+  tab.click("Look for matches")
+  tab.click("Confirm match")
+  tab.click("Yes, it's them")
+}
+
+const no_news_of_elena = "We have no news of Elena Kowalska that we can pass on."
+
+test "a later no stops the earlier slip, and undoing its match brings nothing back" {
+  earlier = open_tab("/inquiries/5")
+  later = open_tab("/")
+  ask_again(later, "Marta Kowalska", "Elena", "Kowalska")
+  answer(later, "Say nothing")
+  expect earlier.is_visible(no_news_of_elena)
+  earlier.click("Copy")
+  expect earlier.copied()?.lines().get(1) == no_news_of_elena
+  expect stage(earlier) == "Needs consent"
+  expect earlier.is_visible("The last slip that Marta Kowalska was given is out of date.")
+  expect history(earlier)[0] == "Answer withdrawn, because of Q-012"
+
+  later.click("Undo match")
+  later.click("Undo and reopen")
+  earlier.reload()
+  expect earlier.is_visible(no_news_of_elena)
+}
+
+test "an answer that shares less withdraws a repeat's, and a new yes isn't passed on" {
+  tab = open_tab("/")
+  ask_again(tab, "marta  KOWALSKA", "Elena", "Kowalska")
+  answer(tab, "Say only that I'm safe")
+  (said, noted) = (slip_text(tab), history(tab))
+  expect said.contains("Elena Kowalska is safe.") and not said.contains("Upland Library")
+
+  tab.visit("/inquiries/5")
+  expect tab.is_visible(no_news_of_elena)
+  answer(tab, "Say that I'm safe, and where")
+  expect slip_text(tab).contains("Upland Library")
+  tab.visit("/inquiries/12")
+  expect slip_text(tab) == said and history(tab) == noted
+}
+
+test "a repeat needs a yes of its own, and a withdrawal takes back both" {
+  earlier = open_tab("/inquiries/5")
+  later = open_tab("/")
+  ask_again(later, "Marta Kowalska", "Elena", "Kowalska")
+  expect later.is_visible(no_news_of_elena) and slip_text(earlier).contains("Upland Library")
+  answer(later, "Say that I'm safe, and where")
+  for tab in [earlier, later] { expect slip_text(tab).contains("Upland Library") }
+
+  earlier.click("Withdraw answer")
+  for tab in [earlier, later] { expect tab.is_visible(no_news_of_elena) }
+  expect history(earlier)[0] == "Answer withdrawn"
+  expect history(later)[0] == "Answer withdrawn, because of Q-005"
+}
+
+test "a no to someone else, even with a like name, leaves a slip alone" {
+  tab = open_tab("/inquiries/5")
+  noted = history(tab)
+  tab.visit("/inquiries/6")
+  answer(tab, "Say nothing")
+  ask_again(tab, "Marta Kowalski", "Elena", "Kowalska")
+  answer(tab, "Say nothing")
+  tab.visit("/inquiries/5")
+  expect slip_text(tab).contains("Upland Library")
+  expect stage(tab) == "Answered" and history(tab) == noted
+}
+
+test "refusing a repeat about a child sends the approved case back to the supervisor" {
+  earlier = open_tab("/inquiries/9")
+  earlier.type("Working as", "Supervisor")
+  earlier.click("I have checked who the inquirer is, and that contact is safe for the child")
+  earlier.click("Approve")
+  answer(earlier, "Say that I'm safe, and where")
+
+  later = open_tab("/")
+  ask_again(later, "Rosa Garcia Lopez", "Mateo", "García")
+  later.type("Working as", "Supervisor")
+  later.click("Refuse, and share nothing")
+  expect earlier.is_visible("We have no news of Matteo García López that we can pass on.")
+  expect earlier.is_visible("A supervisor approved this match")
+  expect stage(earlier) == "With supervisor" and earlier.is_visible("Record their answer")
+  earlier.type("Working as", "Volunteer")
+  expect not earlier.is_visible("Record their answer")
+}
