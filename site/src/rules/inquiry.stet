@@ -1,6 +1,7 @@
 // A relative's question, and what has been decided about it. The register makes the changes.
 import json { Json }
 import ./arrival { Arrival, PersonId }
+import ./names
 import ./people { Details, Stamp }
 import ./places { Shelter }
 
@@ -86,6 +87,14 @@ pub Inquiry is Json
 pub fn Inquiry.reference(self) -> Text { "Q-{Int(@id).zero_pad(3)}" }
 
 pub fn Inquiry.is_open(self) -> Bool { @found is none }
+
+// The desk can't know that two inquirers are one person, so this goes by their names alone.
+pub fn Inquiry.is_repeat_of(self, other: Inquiry) -> Bool {
+  @id != other.id
+    and @found is some(found)
+    and other.found?.person == found.person
+    and names.bare(@inquirer.name) == names.bare(other.inquirer.name)
+}
 
 // Whether the inquirer has ever been handed a slip which said that the person is safe.
 pub fn Inquiry.has_had_news(self) -> Bool {

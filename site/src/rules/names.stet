@@ -67,6 +67,12 @@ pub fn compare(first: read Name?, second: read Name?) -> Likeness {
   :different
 }
 
+// A name without its capitals, accents, spaces and punctuation. Unlike a Name, it keeps digits and
+// vowel signs and has no placeholders, so "Caller 1" isn't "Caller 2", and "Unknown" is itself.
+pub fn bare(name: Str) -> Text {
+  unicode.split_where(text_search.fold(name), c => not unicode.is_word_char(c)).join("")
+}
+
 // Splits at spaces, hyphens and the like. An apostrophe is dropped, so "O'Neil" is one word.
 pub fn words_of(text: Str) -> List<Text> {
   plain = text.replace("'", "").replace("’", "")

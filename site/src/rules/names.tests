@@ -8,6 +8,28 @@ test "case, accents, spaces and punctuation don't make another name" {
   expect likeness("Олена", "ОЛЕНА") == :same
 }
 
+test "a bare name loses only its capitals, accents, spaces and punctuation" {
+  for (a, b) in [
+    ("Marta Kowalska", " marta\u{a0} KOWALSKA."),
+    ("García-López", "GarciaLopez"),
+    ("Jose\u{301}", "José"),
+    ("Łucja O’Neil", "Lucja O`Neil"),
+    ("Олена", "ОЛЕНА"),
+    ("Unknown", "unknown"),
+    ("?", "??"),
+  ] {
+    expect bare(a) == bare(b)
+  }
+
+  for (a, b) in [
+    ("Marta Kowalska", "Marta Kowalski"), ("Marta Kowalska", "Kowalska Marta"),
+    ("Peggy", "Margaret"), ("Caller 1", "Caller 2"), ("राम", "रमा"), ("王伟", "王芳"),
+    ("Unknown", "Not given"),
+  ] {
+    expect bare(a) != bare(b)
+  }
+}
+
 test "variants are told apart by kind" {
   expect likeness("Peggy", "Margaret") == :nickname
   expect likeness("Yusuf", "Youssef") == :nickname

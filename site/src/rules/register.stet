@@ -1,7 +1,7 @@
 // The desk's records, and every change that can be made to them.
 import json { Json }
 import ./arrival { Arrival, FamilyId, PersonId, Stay }
-import ./inquiry { Consent, Inquirer, Inquiry, InquiryId, Match, News, is_childs_case }
+import ./inquiry { Consent, Event, Inquirer, Inquiry, InquiryId, Match, News, is_childs_case }
 import ./people { Details, Role, Stamp }
 import ./places { Shelter }
 import ./refusal { Refusal }
@@ -32,6 +32,8 @@ pub type Register {
   claim every method except [confirm] { has_no_new_match(old self, self) }
   claim every method except [record_consent] { has_no_new_consent(old self, self) }
   claim every method except [review] { has_no_new_approval(old self, self) }
+  // Whichever inquiry a person's latest word is written on, no repeat of it goes on saying more.
+  claim every method { repeats_heed_what_is_new(old self, self) }
 
 pub Register is Json
 
@@ -54,6 +56,24 @@ spec fn has_no_new_approval(was: Register, now: Register) -> Bool {
         and earlier.review == :approved
         and earlier.person == found.person
     }
+  }
+}
+
+spec fn repeats_heed_what_is_new(was: Register, now: Register) -> Bool {
+  every id, asked in now.inquiries {
+    if asked.history != was.inquiries.get(id)?.history and asked.history.last() is some(entry) {
+      every _, other in now.inquiries {
+        if other.is_repeat_of(asked) { heeds(now.slip_for(other).news, entry.event) }
+      }
+    }
+  }
+}
+
+spec fn heeds(news: News, event: Event) -> Bool {
+  match event {
+    :answered(:nothing) | :consent_withdrawn | :refused => news == :no_news
+    :answered(:safe_only) => news is not :located(_, _)
+    else => true
   }
 }
 

@@ -1,0 +1,136 @@
+// Compares the register with a plain model of who may be told what, over any run of steps.
+import ./arrival { PersonId }
+import ./fixtures { aged, answer, arrive, ask, stamp }
+import ./inquiry { InquiryId, News, Sharing }
+import ./places { Shelter }
+import ./register { Register }
+
+// The first three are one inquirer, who has asked three times.
+table Asker | written: Str | is_rui: Bool {
+  rui       | "Rui Sá"     | true
+  rui_again | "rui  SA"    | true
+  rui_third | "Rui-Sa."    | true
+  ruy       | "Ruy Sá"     | false
+}
+
+type Sought = adult | child
+
+// From least to most.
+type Told = nothing | safe | place
+
+type Step = say(Told) | withdraw | approve | refuse | undo | confirm(Sought)
+
+// What the model knows of one inquiry.
+data Note { sought: Sought? = none, told: Told? = none, review: inquiry.Review = :pending }
+
+data Model { notes: List<Note> }
+
+// Returns false if the desk should turn the step down.
+fn Model.apply(edit self, asker: Asker, step: Step) -> Bool {
+  note = copy @notes[Int(asker)]
+  if (step is :confirm(_)) != (note.sought is none) { return false }
+  may_answer = note.review == :approved or (note.review == :pending and note.sought == :adult)
+  if step is :say(_) and not may_answer { return false }
+
+  @notes[Int(asker)] = match step {
+    :say(told) => Note { ..note, told }
+    :withdraw => Note { ..note, told: none }
+    :approve => Note { ..note, told: none, review: :approved }
+    :refuse => Note { ..note, told: none, review: :refused }
+    :undo => Note {}
+    :confirm(sought) => Note { sought }
+  }
+
+  most: Told = match step {
+    :say(told) => told
+    :withdraw | :refuse => :nothing
+    else => :place
+  }
+
+  for other in Asker.all {
+    edit repeat = @notes[Int(other)]
+    is_repeat = asker.is_rui and other.is_rui and repeat.sought == note.sought
+    if is_repeat and repeat.told is some(told) and Int(told) > Int(most) { repeat.told = none }
+  }
+
+  true
+}
+
+fn Model.news(self, asker: Asker) -> News {
+  match @notes[Int(asker)].told else :nothing {
+    :nothing => :no_news
+    :safe => :safe([])
+    :place => :located(:school, [])
+  }
+}
+
+// The real register, worked by a supervisor.
+data Desk { register: Register, people: List<PersonId>, inquiries: List<InquiryId> }
+
+fn Desk.new() -> Desk {
+  var register = Register()
+  people: List<PersonId> = [
+    arrive(edit register, aged("Ana", "Sá", 40)),
+    arrive(edit register, aged("Leo", "Sá", 9)),
+  ]
+  inquiries = Asker.all.map(asker => ask(edit register, asker.written, aged("", "Sá", 40)))
+  Desk { register, people, inquiries }
+}
+
+fn Desk.inquiry(self, asker: Asker) -> inquiry.Inquiry {
+  @register.inquiries.get(@inquiries[Int(asker)]) else panic("no inquiry is removed")
+}
+
+fn Desk.apply(edit self, asker: Asker, step: Step) {
+  (id, now) = (@inquiries[Int(asker)], stamp(by: :supervisor))
+  person = @inquiry(asker).found?.person else @people[0]
+  match step {
+    :say(told) => {
+      sharing: Sharing = match told {
+        :nothing => :nothing
+        :safe => :safe_only
+        :place => :location(:school)
+      }
+
+      @register.record_consent(id, answer(person, asker.written, sharing, by: :supervisor))
+    }
+    :withdraw => @register.withdraw_consent(id, person, now)
+    :approve => @register.review(id, person, true, now)
+    :refuse => @register.review(id, person, false, now)
+    :undo => @register.undo_match(id, person, now)
+    :confirm(sought) => @register.confirm(id, @people[Int(sought)], now)
+  }
+}
+
+// Each inquiry starts out matched, approved and answered, so that a step has something to take.
+test "every slip says what a plain model allows" (
+  start: [(Sought, Told); 4],
+  steps: List<(Asker, Step)>,
+) {
+  var desk = Desk(), model = Model { notes: Asker.all.map(_ => Note {}) }
+  var opening = List<(Asker, Step)>()
+  for asker in Asker.all {
+    (sought, told) = start[Int(asker)]
+    opening.push((asker, :confirm(sought)))
+    if sought == :child { opening.push((asker, :approve)) }
+    opening.push((asker, :say(told)))
+  }
+
+  for (asker, step) in opening + steps {
+    is_done = {
+      desk.apply(asker, step)
+      true
+    } catch _ {
+      false
+    }
+
+    expect is_done == model.apply(asker, step)
+    for other in Asker.all {
+      (asked, note) = (desk.inquiry(other), model.notes[Int(other)])
+      expect desk.register.slip_for(asked).news == model.news(other)
+      expect (asked.found?.consent is none) == (note.told is none)
+      expect asked.found?.person == note.sought.map(sought => desk.people[Int(sought)])
+      expect (asked.found?.review else :pending) == note.review
+    }
+  }
+}
