@@ -37,6 +37,18 @@ maps them. The arrow beside **Working as** restarts the practice, or empties the
 - Only tested: that the form records the answer that was ticked, and the words that the news is put
   into, on screen and when copied. That printing gives the slip alone was checked by hand.
 
+**A no counts on every repeat of an inquiry, and a yes only where it was given.**
+
+Two inquiries are repeats when they're matched to the same arrival, and the inquirers' names are the
+same apart from capitals, accents, spaces and punctuation. An answer shares nothing, only that they're
+safe, or where they are, and a withdrawal or a supervisor's refusal counts as sharing nothing.
+
+- Proved: when one of those is recorded, each repeat whose answer shares more loses that answer, so no
+  repeat's slip says more. It keeps its match and any approval, and its history names the cause. No
+  other inquiry changes, so an answer never makes another slip say more, and only recording a new
+  answer gives it one again.
+- Only tested: which inquiries are repeats, and the words in the History.
+
 **Children's cases always go to a supervisor.**
 
 - Proved: in a child's case the slip has no news until a supervisor has both approved the match and
@@ -82,6 +94,11 @@ The proofs about the page's handlers rest on Stet's experimental model of a page
 don't put real people in it. The five shelters and five districts are fixed. Nicknames come from a
 short list, the rules of sound suit Latin spellings, and names in different scripts are left for a
 person to compare. With 500 arrivals and 150 open inquiries, a change took about 0.7 seconds.
+
+The desk can't know that two inquirers are one person, so repeats go by the name alone, and not by the
+relation or the contact. A no to "Marta Kowalska" doesn't reach an inquiry from "Marta Kowalski", "M.
+Kowalska" or "Kowalska Marta", which has to be withdrawn by hand. Two people who share a name count as
+one, so a no to either withdraws the other's yes.
 
 ## The code
 

@@ -33,6 +33,7 @@ fn describe(event: Event) -> Text {
     :answered(:safe_only) => "Agreed to say only that they're safe"
     :answered(:nothing) => "Asked that nothing be shared"
     :consent_withdrawn => "Answer withdrawn"
+    :withdrawn_because_of(cause) => "Answer withdrawn, because of {cause.reference()}"
     :handed_over(:no_news) => "Slip handed over, with no news"
     :handed_over(:safe(_)) => "Slip handed over, with no location"
     :handed_over(:located(_, _)) => "Slip handed over, with a location"

@@ -7,6 +7,8 @@ import ./places { Shelter }
 
 pub type InquiryId = distinct Int
 
+pub fn InquiryId.reference(self) -> Text { "Q-{Int(self).zero_pad(3)}" }
+
 pub data Inquirer {
   name: Text,
   // What they are to the person they're looking for, such as "sister".
@@ -33,6 +35,12 @@ pub table Phrase | words: Str {
 // What a person lets one inquirer be told. They agree to one shelter being named, so a transfer
 // means asking again.
 pub type Sharing = location(Shelter) | safe_only | nothing
+
+pub table shares_more(first: Sharing, second: Sharing) -> Bool {
+  :location(_) | :safe_only or :nothing => true
+  :safe_only   | :nothing               => true
+  _            | _                      => false
+}
 
 pub data Consent {
   person: PersonId,
@@ -67,6 +75,7 @@ pub type Event =
   | refused
   | answered(Sharing)
   | consent_withdrawn
+  | withdrawn_because_of(InquiryId)
   | handed_over(News)
 
 pub data Entry { event: Event, stamp: Stamp }
@@ -84,7 +93,7 @@ pub data Inquiry {
 
 pub Inquiry is Json
 
-pub fn Inquiry.reference(self) -> Text { "Q-{Int(@id).zero_pad(3)}" }
+pub fn Inquiry.reference(self) -> Text { @id.reference() }
 
 pub fn Inquiry.is_open(self) -> Bool { @found is none }
 
@@ -107,6 +116,16 @@ pub fn Inquiry.noting(self, event: Event, stamp: Stamp) -> Inquiry {
 
 pub fn Inquiry.with_match(self, found: Match?, event: Event, stamp: Stamp) -> Inquiry {
   Inquiry { ..self, found }.noting(event, stamp)
+}
+
+// Withdraws the answer here if it shares more than `most`, which is what `cause` was given.
+pub fn Inquiry.heed(edit self, cause: InquiryId, most: Sharing, stamp: Stamp) {
+  if edit @found is some(found)
+      and found.consent is some(consent)
+      and shares_more(consent.sharing, most) {
+    found.consent = none
+    @history.push(Entry { event: :withdrawn_because_of(cause), stamp })
+  }
 }
 
 // Whether the inquiry itself says that there may be a child on either end of it.

@@ -1,7 +1,9 @@
 // The desk's records, and every change that can be made to them.
 import json { Json }
 import ./arrival { Arrival, FamilyId, PersonId, Stay }
-import ./inquiry { Consent, Event, Inquirer, Inquiry, InquiryId, Match, News, is_childs_case }
+import ./inquiry {
+  Consent, Entry, Event, Inquirer, Inquiry, InquiryId, Match, News, Sharing, is_childs_case,
+}
 import ./people { Details, Role, Stamp }
 import ./places { Shelter }
 import ./refusal { Refusal }
@@ -33,7 +35,16 @@ pub type Register {
   claim every method except [record_consent] { has_no_new_consent(old self, self) }
   claim every method except [review] { has_no_new_approval(old self, self) }
   // Whichever inquiry a person's latest word is written on, no repeat of it goes on saying more.
-  claim every method { repeats_heed_what_is_new(old self, self) }
+  claim every method {
+    every id, asked in @inquiries {
+      if asked.history != (old @inquiries).get(id)?.history
+          and asked.history.last() is some(entry) {
+        every _, other in @inquiries {
+          if other.is_repeat_of(asked) { heeds(@slip_for(other).news, entry.event) }
+        }
+      }
+    }
+  }
 
 pub Register is Json
 
@@ -55,16 +66,6 @@ spec fn has_no_new_approval(was: Register, now: Register) -> Bool {
       was.inquiries.get(id)?.found is some(earlier)
         and earlier.review == :approved
         and earlier.person == found.person
-    }
-  }
-}
-
-spec fn repeats_heed_what_is_new(was: Register, now: Register) -> Bool {
-  every id, asked in now.inquiries {
-    if asked.history != was.inquiries.get(id)?.history and asked.history.last() is some(entry) {
-      every _, other in now.inquiries {
-        if other.is_repeat_of(asked) { heeds(now.slip_for(other).news, entry.event) }
-      }
     }
   }
 }
@@ -250,13 +251,18 @@ pub fn Register.review(
     (@inquiries.get(id)?.found?.review == :approved) == is_approved
   }
 
-  claim changes_only(id, old self, self)
+  claim if succeeds and not is_approved {
+    limits_only_repeats(id, :nothing, stamp, old self, self)
+  } else {
+    changes_only(id, old self, self)
+  }
 
   if stamp.by != :supervisor { fail Refusal.needs_supervisor }
   review = if is_approved { inquiry.Review.approved } else { :refused }
   found = Match { ..@match_with(id, person), review, consent: none }
   @inquiries[id] =
     @inquiry(id).with_match(found, if is_approved { :approved } else { :refused }, stamp)
+  if not is_approved { @limit_repeats(id, :nothing, stamp) }
 }
 
 pub fn Register.record_consent(edit self, id: InquiryId, consent: Consent) {
@@ -275,7 +281,17 @@ pub fn Register.record_consent(edit self, id: InquiryId, consent: Consent) {
     succeeds
   }
 
-  claim changes_only(id, old self, self)
+  claim if succeeds {
+    limits_only_repeats(id, consent.sharing, consent.taken, old self, self)
+  }
+
+  // An answer never makes another inquiry's slip say more.
+  claim every other, asked in @inquiries {
+    other == id
+      or @slip_for(asked).news == :no_news
+      or ((old @inquiries).get(other) is some(was)
+        and @slip_for(asked).news == (old self).slip_for(was).news)
+  }
 
   found = @match_with(id, consent.person)
   asked = @inquiry(id)
@@ -290,6 +306,7 @@ pub fn Register.record_consent(edit self, id: InquiryId, consent: Consent) {
   if has_moved or consent.inquirer != asked.inquirer { fail Refusal.out_of_date }
   @inquiries[id] =
     asked.with_match(Match { ..found, consent }, :answered(consent.sharing), consent.taken)
+  @limit_repeats(id, consent.sharing, consent.taken)
 }
 
 // Anyone at the desk may take a withdrawal, even a child's, since it only ever shares less.
@@ -299,8 +316,22 @@ pub fn Register.withdraw_consent(edit self, id: InquiryId, person: PersonId, sta
     @inquiries.get(id) is some(asked) and asked.found?.consent is none
   }
 
+  claim if succeeds { limits_only_repeats(id, :nothing, stamp, old self, self) }
+
   found = Match { ..@match_with(id, person), consent: none }
   @inquiries[id] = @inquiry(id).with_match(found, :consent_withdrawn, stamp)
+  @limit_repeats(id, :nothing, stamp)
+}
+
+// Withdraws each repeat's answer that shares more than `most`. Those withdrawals go no further.
+fn Register.limit_repeats(edit self, id: InquiryId, most: Sharing, stamp: Stamp) {
+  claim limits_only_repeats(id, most, stamp, old self, self)
+  claim @inquiries.get(id) == (old @inquiries).get(id) and identical(@arrivals, old @arrivals)
+
+  cause = @inquiries.get(id) else panic("the inquiry was just changed")
+  for _, edit other in @inquiries {
+    if other.is_repeat_of(cause) { other.heed(id, most, stamp) }
+  }
 }
 
 // `news` is what the slip in the volunteer's hand says.
@@ -320,6 +351,39 @@ fn Register.match_with(self, id: InquiryId, person: PersonId) -> Match {
 spec fn changes_only(id: InquiryId, was: Register, now: Register) -> Bool {
   every other: InquiryId {
     other == id or now.inquiries.get(other) == was.inquiries.get(other)
+  }
+}
+
+// A repeat that shared more than `most` loses just its answer, and its history says why. Every
+// other inquiry is as it was.
+spec fn limits_only_repeats(
+  id: InquiryId,
+  most: Sharing,
+  stamp: Stamp,
+  was: Register,
+  now: Register,
+) -> Bool {
+  every other: InquiryId {
+    if was.inquiries.get(id) is some(cause)
+        and was.inquiries.get(other) is some(asked)
+        and asked.is_repeat_of(cause)
+        and asked.found is some(found)
+        and found.consent is some(consent)
+        and rank(consent.sharing) > rank(most) {
+      now.inquiries.get(other) is some(it)
+        and it == Inquiry { ..asked, found: Match { ..found, consent: none }, history: it.history }
+        and it.history == asked.history + [Entry { event: :withdrawn_because_of(id), stamp }]
+    } else {
+      other == id or now.inquiries.get(other) == was.inquiries.get(other)
+    }
+  }
+}
+
+spec fn rank(sharing: Sharing) -> Int {
+  match sharing {
+    :nothing => 0
+    :safe_only => 1
+    :location(_) => 2
   }
 }
 
