@@ -192,3 +192,46 @@ test "refusing a repeat about a child sends the approved case back to the superv
   earlier.type("Working as", "Volunteer")
   expect not earlier.is_visible("Record their answer")
 }
+
+fn transfer(tab: BrowserTab, arrival: Int, shelters: [Str]) {
+  tab.visit("/arrivals/{arrival}")
+  for shelter in shelters {
+    tab.click("Transfer")
+    tab.type("Moving to", shelter)
+    tab.click("Record transfer")
+  }
+}
+
+const no_place = "They have agreed to our telling you this. We can't tell you where they are."
+
+test "moving back to a shelter doesn't revive the yes that was given there" {
+  tab = open_tab("/inquiries/7")
+  transfer(open_tab("/"), 108, ["St Brendan's Hall"])
+  expect tab.texts(css(".slip > *"))[2..5]
+    == ["Peggy Doyle is safe.", no_place, "“I am well. Please don't worry.”"]
+  expect stage(tab) == "Needs consent" and not tab.is_visible("Ask again after a move: done.")
+
+  answer(tab, "Say that I'm safe, and where")
+  expect slip_text(tab).contains("St Brendan's Hall")
+  expect tab.is_visible("Ask again after a move: done.")
+}
+
+test "a quick move there and back takes a new yes too" {
+  tab = open_tab("/inquiries/1")
+  tab.click("Confirm match")
+  tab.click("Yes, it's them")
+  answer(tab, "Say that I'm safe, and where")
+  transfer(open_tab("/"), 101, ["Northgate Arena", "Hillcrest School"])
+  expect tab.is_visible("Yusuf Hadad is safe.") and tab.is_visible(no_place)
+  answer(tab, "Say that I'm safe, and where")
+  expect slip_text(tab).contains("Hillcrest School")
+}
+
+test "an answer that was ticked is cleared by a move there and back that's heard of at once" {
+  elsewhere = open_tab("/", browser: "elsewhere")
+  transfer(elsewhere, 107, ["Northgate Arena", "Upland Library"])
+  tab = open_tab("/inquiries/6")
+  tab.click("Say that I'm safe, and where")
+  tab.store(:local, "desk", elsewhere.stored(:local, "desk"))
+  expect tab.is_disabled("Record their answer")
+}

@@ -1,5 +1,6 @@
 import ./fixtures { aged, answer, arrive, ask, stamp, stay_at }
 import ./inquiry { InquiryId }
+import ./places { Shelter }
 
 fn stage(register: Register, id: InquiryId) -> Stage {
   stage_of(register, register.inquiries.get(id) else panic("no such inquiry"), true)
@@ -35,4 +36,15 @@ test "a child's case waits for the supervisor, whose refusal leaves a slip with 
   expect stage(register, id) == :slip_ready
   register.hand_over(id, leo, :no_news, stamp())
   expect stage(register, id) == :answered
+}
+
+test "a child who moves back waits for the supervisor again" {
+  var register = Register()
+  leo = arrive(edit register, aged("Leo", "Silva", 9))
+  id = ask(edit register, "Rui", aged("Leo", "Silva", 9))
+  register.confirm(id, leo, stamp())
+  register.review(id, leo, true, stamp(by: :supervisor))
+  register.record_consent(id, answer(leo, "Rui", :location(:school), by: :supervisor))
+  for shelter in [Shelter.arena, :school] { register.transfer(leo, stay_at(shelter)) }
+  expect stage(register, id) == :with_supervisor
 }
