@@ -1,6 +1,6 @@
 // Compares the register with a plain model of who may be told what, over any run of steps.
 import ./arrival { PersonId }
-import ./fixtures { aged, answer, arrive, ask, stamp }
+import ./fixtures { aged, answer, arrive, ask, stamp, stay_at }
 import ./inquiry { InquiryId, News, Sharing }
 import ./places { Shelter }
 import ./register { Register }
@@ -18,27 +18,47 @@ type Sought = adult | child
 // From least to most.
 type Told = nothing | safe | place
 
-type Step = say(Told) | withdraw | approve | refuse | undo | confirm(Sought)
+type Step = say(Told) | withdraw | approve | refuse | undo | confirm(Sought) | move(Sought)
 
 // What the model knows of one inquiry.
-data Note { sought: Sought? = none, told: Told? = none, review: inquiry.Review = :pending }
+data Note {
+  sought: Sought? = none,
+  told: Told? = none,
+  review: inquiry.Review = :pending,
+  has_moved_since: Bool = false,
+}
 
-data Model { notes: List<Note> }
+data Model { notes: List<Note>, shelters: List<Shelter> = [:school, :school] }
+
+// With just two shelters, every second move is a move back.
+fn opposite(shelter: Shelter) -> Shelter {
+  if shelter == :school { :hall } else { :school }
+}
 
 // Returns false if the desk should turn the step down.
 fn Model.apply(edit self, asker: Asker, step: Step) -> Bool {
+  if step is :move(moved) {
+    @shelters[Int(moved)] = opposite(@shelters[Int(moved)])
+    for edit it in @notes {
+      if it.sought == moved { it.has_moved_since = true }
+    }
+
+    return true
+  }
+
   note = copy @notes[Int(asker)]
   if (step is :confirm(_)) != (note.sought is none) { return false }
   may_answer = note.review == :approved or (note.review == :pending and note.sought == :adult)
   if step is :say(_) and not may_answer { return false }
 
   @notes[Int(asker)] = match step {
-    :say(told) => Note { ..note, told }
+    :say(told) => Note { ..note, told, has_moved_since: false }
     :withdraw => Note { ..note, told: none }
     :approve => Note { ..note, told: none, review: :approved }
     :refuse => Note { ..note, told: none, review: :refused }
     :undo => Note {}
     :confirm(sought) => Note { sought }
+    :move(_) => note
   }
 
   most: Told = match step {
@@ -57,10 +77,11 @@ fn Model.apply(edit self, asker: Asker, step: Step) -> Bool {
 }
 
 fn Model.news(self, asker: Asker) -> News {
-  match @notes[Int(asker)].told else :nothing {
+  note = @notes[Int(asker)]
+  match note.told else :nothing {
     :nothing => :no_news
-    :safe => :safe([])
-    :place => :located(:school, [])
+    :place if not note.has_moved_since => :located(@shelters[Int(note.sought else :adult)], [])
+    :safe | :place => :safe([])
   }
 }
 
@@ -81,6 +102,10 @@ fn Desk.inquiry(self, asker: Asker) -> inquiry.Inquiry {
   @register.inquiries.get(@inquiries[Int(asker)]) else panic("no inquiry is removed")
 }
 
+fn Desk.shelter(self, person: PersonId) -> Shelter {
+  @register.arrivals.get(person)?.stay.shelter else panic("no arrival is removed")
+}
+
 fn Desk.apply(edit self, asker: Asker, step: Step) {
   (id, now) = (@inquiries[Int(asker)], stamp(by: :supervisor))
   person = @inquiry(asker).found?.person else @people[0]
@@ -89,7 +114,7 @@ fn Desk.apply(edit self, asker: Asker, step: Step) {
       sharing: Sharing = match told {
         :nothing => :nothing
         :safe => :safe_only
-        :place => :location(:school)
+        :place => :location(@shelter(person))
       }
 
       @register.record_consent(id, answer(person, asker.written, sharing, by: :supervisor))
@@ -99,6 +124,10 @@ fn Desk.apply(edit self, asker: Asker, step: Step) {
     :refuse => @register.review(id, person, false, now)
     :undo => @register.undo_match(id, person, now)
     :confirm(sought) => @register.confirm(id, @people[Int(sought)], now)
+    :move(sought) => {
+      moved = @people[Int(sought)]
+      @register.transfer(moved, stay_at(opposite(@shelter(moved))))
+    }
   }
 }
 

@@ -45,6 +45,17 @@ pub type Register {
       }
     }
   }
+  // A slip that names a shelter did so before, and the person hasn't moved. Only an answer can make
+  // one start to, or a corrected age that frees an answer from waiting for a supervisor.
+  claim every method except [record_consent, correct_arrival] {
+    every id, asked in @inquiries {
+      if @slip_for(asked).news is :located(_, _) {
+        (old @inquiries).get(id) is some(was)
+          and (old self).slip_for(was).news == @slip_for(asked).news
+          and (old self).matched_person(was)?.stay == @matched_person(asked)?.stay
+      }
+    }
+  }
 
 pub Register is Json
 
