@@ -30,12 +30,14 @@ maps them. The arrow beside **Working as** restarts the practice, or empties the
 
 **A slip never reveals a location without that person's consent for that inquirer.**
 
-- Proved: a slip's news names a shelter only if the person is there now, and agreed to this inquirer
-  hearing of that shelter. Someone who did agree gets it named, unless a supervisor is still needed or
-  has refused. Someone who said no, or hasn't answered, gets the same news as someone who was never
+- Proved: a slip's news names a shelter only if the person is there now, and agreed during this stay to
+  this inquirer hearing of it. Someone who did agree gets it named, unless a supervisor is still needed
+  or has refused. After any transfer, even back again, such a slip says only that they're safe, with
+  their message. Someone who said no, or hasn't answered, gets the same news as someone who was never
   found. No change to the register makes a consent, other than recording one.
-- Only tested: that the form records the answer that was ticked, and the words that the news is put
-  into, on screen and when copied. That printing gives the slip alone was checked by hand.
+- Only tested: that the form records the answer that was ticked and the stay that it was asked in, that
+  a case waits for a new answer after a transfer, and the words that the news is put into, on screen and
+  when copied. That printing gives the slip alone was checked by hand.
 
 **A no counts on every repeat of an inquiry, and a yes only where it was given.**
 
@@ -80,8 +82,9 @@ The proofs about the page's handlers rest on Stet's experimental model of a page
 - A case is a child's if either side gives an age under 18 or a guess under 22, if the register has
   no age for the person, or if the inquirer is under 18. A volunteer may fill in a missing age.
 - A volunteer may confirm a child's match. The supervisor then approves or refuses it.
-- Consent covers one shelter. After a transfer, the slip says only that the person is safe, until
-  they're asked again. Anyone at the desk can record a withdrawal.
+- Consent covers one stay at one shelter. After a transfer, the slip says only that the person is safe,
+  until they're asked again. Their answer still counts as sharing where they are, so "Say only that I'm
+  safe" on a repeat withdraws it. Anyone at the desk can record a withdrawal.
 - A message is made of set phrases, so that it can't give away a place or another person.
 - A matched inquiry can't be corrected, and neither it nor its person can be removed, until the
   match is undone. Only a supervisor can remove a child's record or inquiry.

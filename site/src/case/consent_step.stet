@@ -16,9 +16,9 @@ pub view ConsentStep(asked: Inquiry, person: Arrival) {
   }
   if not progress.needs_asking(asked, person) { return }
   if @may_ask {
-    // The key clears a half-filled form if the person or their shelter changes under it.
+    // The key clears a half-filled form if the person or their stay changes under it.
     <Question
-      key={"{Int(asked.id)} {Int(person.id)} {person.stay.shelter.name}"}
+      key={"{Int(asked.id)} {Int(person.id)} {person.stay_number()}"}
       asked={asked}
       person={person}
     />
@@ -51,8 +51,10 @@ view Question(asked: Inquiry, person: Arrival) {
 
     message = if sharing == :nothing { [] } else { copy @phrases }
     (id, person_id, inquirer) = (asked.id, person.id, copy asked.inquirer)
+    stay_number = person.stay_number()
     desk.change((edit register, taken) => {
-      register.record_consent(id, Consent { person: person_id, inquirer, sharing, message, taken })
+      consent = Consent { person: person_id, inquirer, sharing, message, taken, stay_number }
+      register.record_consent(id, consent)
     })
   }
 

@@ -25,6 +25,9 @@ pub fn Arrival.reference(self) -> Text { "A-{Int(@id).zero_pad(3)}" }
 
 pub fn Arrival.stays(self) -> List<Stay> { @earlier_stays + [@stay] }
 
+// Tells the present stay from the earlier ones, which a shelter or a time can't. The first is 0.
+pub fn Arrival.stay_number(self) -> Int { @earlier_stays.size }
+
 pub fn Arrival.arrived_at(self) -> Moment { @earlier_stays.first()?.since else @stay.since }
 
 // A person whose age nobody knows is treated as a child.

@@ -102,8 +102,8 @@ fn Desk.inquiry(self, asker: Asker) -> inquiry.Inquiry {
   @register.inquiries.get(@inquiries[Int(asker)]) else panic("no inquiry is removed")
 }
 
-fn Desk.shelter(self, person: PersonId) -> Shelter {
-  @register.arrivals.get(person)?.stay.shelter else panic("no arrival is removed")
+fn Desk.arrival(self, person: PersonId) -> arrival.Arrival {
+  @register.arrivals.get(person) else panic("no arrival is removed")
 }
 
 fn Desk.apply(edit self, asker: Asker, step: Step) {
@@ -114,10 +114,12 @@ fn Desk.apply(edit self, asker: Asker, step: Step) {
       sharing: Sharing = match told {
         :nothing => :nothing
         :safe => :safe_only
-        :place => :location(@shelter(person))
+        :place => :location(@arrival(person).stay.shelter)
       }
 
-      @register.record_consent(id, answer(person, asker.written, sharing, by: :supervisor))
+      stay_number = @arrival(person).stay_number()
+      consent = answer(person, asker.written, sharing, by: :supervisor, stay_number: stay_number)
+      @register.record_consent(id, consent)
     }
     :withdraw => @register.withdraw_consent(id, person, now)
     :approve => @register.review(id, person, true, now)
@@ -126,7 +128,7 @@ fn Desk.apply(edit self, asker: Asker, step: Step) {
     :confirm(sought) => @register.confirm(id, @people[Int(sought)], now)
     :move(sought) => {
       moved = @people[Int(sought)]
-      @register.transfer(moved, stay_at(opposite(@shelter(moved))))
+      @register.transfer(moved, stay_at(opposite(@arrival(moved).stay.shelter)))
     }
   }
 }

@@ -32,8 +32,8 @@ pub table Phrase | words: Str {
   love           | "I love you."
 }
 
-// What a person lets one inquirer be told. They agree to one shelter being named, so a transfer
-// means asking again.
+// What a person lets one inquirer be told. They agree to a shelter being named for one stay, so
+// any transfer means asking again.
 pub type Sharing = location(Shelter) | safe_only | nothing
 
 pub table shares_more(first: Sharing, second: Sharing) -> Bool {
@@ -48,6 +48,14 @@ pub data Consent {
   sharing: Sharing,
   message: List<Phrase> = [],
   taken: Stamp,
+  // The stay during which they were asked.
+  stay_number: Int = 0,
+}
+
+// Whether this is a yes to naming a shelter, for some other stay than the person's present one.
+pub fn Consent.is_for_another_stay(self, person: Arrival) -> Bool {
+  @sharing is :location(shelter)
+    and (shelter != person.stay.shelter or @stay_number != person.stay_number())
 }
 
 // All that a slip says about the person.

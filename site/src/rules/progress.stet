@@ -64,5 +64,5 @@ pub fn needs_asking(asked: Inquiry, person: Arrival) -> Bool {
 }
 
 pub fn has_moved_since_consent(asked: Inquiry, person: Arrival) -> Bool {
-  asked.found?.consent?.sharing is some(:location(shelter)) and shelter != person.stay.shelter
+  asked.found?.consent is some(consent) and consent.is_for_another_stay(person)
 }

@@ -20,7 +20,7 @@ test "an answered inquiry comes back after a transfer" {
 
   register.transfer(ana, stay_at(:clinic))
   expect stage(register, id) == :needs_consent
-  register.record_consent(id, answer(ana, "Rui", :location(:clinic)))
+  register.record_consent(id, answer(ana, "Rui", :location(:clinic), stay_number: 1))
   expect stage(register, id) == :slip_ready
 }
 

@@ -30,6 +30,24 @@ pub type Register {
       consent.person == found.person and consent.inquirer == asked.inquirer
     }
   }
+  // No yes is for a stay that's still to come, so no transfer can bring one into force.
+  claim every _, asked in @inquiries {
+    if asked.found is some(found)
+        and found.consent is some(consent)
+        and consent.sharing is :location(_)
+        and @arrivals.get(found.person) is some(person) {
+      consent.stay_number <= person.stay_number()
+    }
+  }
+  // A stay that has ended never comes back.
+  claim every method {
+    every id, person in @arrivals {
+      if (old @arrivals).get(id) is some(was) {
+        person.stay_number() > was.stay_number()
+          or (person.stay_number() == was.stay_number() and person.stay == was.stay)
+      }
+    }
+  }
   // Each of these has one way in, and nothing else can bring it about as a side effect.
   claim every method except [confirm] { has_no_new_match(old self, self) }
   claim every method except [record_consent] { has_no_new_consent(old self, self) }
@@ -280,6 +298,13 @@ pub fn Register.record_consent(edit self, id: InquiryId, consent: Consent) {
   claim if succeeds { @inquiries.get(id)?.found?.consent == consent }
   claim if fails { identical(self, old self) }
 
+  // A yes to a shelter is turned away if they've moved since they were asked.
+  claim if succeeds and consent.sharing is :location(shelter) {
+    @arrivals.get(consent.person) is some(person)
+      and person.stay.shelter == shelter
+      and person.stay_number() == consent.stay_number
+  }
+
   // An adult's refusal is never turned away.
   claim if (old @inquiries).get(id) is some(asked)
       and asked.found is some(found)
@@ -313,7 +338,7 @@ pub fn Register.record_consent(edit self, id: InquiryId, consent: Consent) {
     fail Refusal.needs_approval
   }
 
-  has_moved = consent.sharing is :location(shelter) and shelter != person.stay.shelter
+  has_moved = consent.is_for_another_stay(person)
   if has_moved or consent.inquirer != asked.inquirer { fail Refusal.out_of_date }
   @inquiries[id] =
     asked.with_match(Match { ..found, consent }, :answered(consent.sharing), consent.taken)

@@ -66,6 +66,17 @@ test "consent belongs to one inquirer, one shelter and one match" {
   expect news(register, by_rui) == :no_news
 }
 
+test "after a move there and back, a yes that was asked for before it is turned away, but not a no" {
+  var register = Register()
+  ana = arrive(edit register, aged("Ana", "Silva", 40))
+  id = ask(edit register, "Rui", aged("Ana", "Silva", 40))
+  register.confirm(id, ana, stamp())
+  for shelter in [Shelter.clinic, :school] { register.transfer(ana, stay_at(shelter)) }
+  yes = answer(ana, "Rui", :location(:school))
+  expect register.record_consent(id, yes) fails Refusal.out_of_date
+  expect register.record_consent(id, answer(ana, "Rui", :nothing)) succeeds
+}
+
 test "a matched inquiry can't be changed under its match" {
   var register = Register()
   ana = arrive(edit register, aged("Ana", "Silva", 40))

@@ -38,13 +38,15 @@ pub fn valid_consent(inquiry: Inquiry, person: Arrival) -> Consent? {
 }
 
 pub fn news_of(inquiry: Inquiry, person: Arrival) -> News {
-  // A place is named only if the person is there now, and agreed to this inquirer hearing of it.
+  // A place is named only if the person is there now, and agreed during this stay to this inquirer
+  // hearing of it.
   claim if result is :located(shelter, _) {
     shelter == person.stay.shelter
       and inquiry.found?.consent is some(consent)
       and consent.person == person.id
       and consent.inquirer == inquiry.inquirer
       and consent.sharing == :location(shelter)
+      and consent.stay_number == person.earlier_stays.size
   }
 
   // Someone who hasn't answered, or who said no, looks just like someone who was never found.
@@ -65,22 +67,28 @@ pub fn news_of(inquiry: Inquiry, person: Arrival) -> News {
 
   claim if inquiry.found?.review == :refused { result == :no_news }
 
-  // A person who wants to be found is, and their message goes with it.
+  // A person who wants to be found is, with their message. After a move, they're only called safe.
   claim if inquiry.found is some(found)
       and found.consent is some(consent)
       and found.person == person.id
       and consent.person == person.id
       and consent.inquirer == inquiry.inquirer
-      and consent.sharing == :location(person.stay.shelter)
+      and consent.sharing != :nothing
       and found.review != :refused
       and (not is_childs_case(inquiry, person)
         or (found.review == :approved and consent.taken.by == :supervisor)) {
-    result == :located(person.stay.shelter, consent.message)
+    if consent.sharing == :location(person.stay.shelter)
+        and consent.stay_number == person.earlier_stays.size {
+      result == :located(person.stay.shelter, consent.message)
+    } else {
+      result == :safe(consent.message)
+    }
   }
 
   consent = valid_consent(inquiry, person) else return :no_news
   match consent.sharing {
-    :location(shelter) if shelter == person.stay.shelter => :located(shelter, consent.message)
+    :location(shelter) if not consent.is_for_another_stay(person) =>
+      :located(shelter, consent.message)
     :location(_) | :safe_only => :safe(consent.message)
     :nothing => :no_news
   }
