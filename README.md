@@ -103,6 +103,10 @@ relation or the contact. A no to "Marta Kowalska" doesn't reach an inquiry from 
 Kowalska" or "Kowalska Marta", which has to be withdrawn by hand. Two people who share a name count as
 one, so a no to either withdraws the other's yes.
 
+A register that was saved in the first version's format is brought into line as it opens: a yes from an
+earlier stay stops naming the shelter, and one that a repeat later overruled is withdrawn. That goes by
+the saved times and histories, so it can't see an inquiry that was removed, and it's only tested.
+
 ## The code
 
 | In site/src | |

@@ -11,7 +11,17 @@ import ./rules/refusal { Refusal }
 import ./rules/register { Register }
 
 data Saved { register: Register, has_practice_cases: Bool }
-Saved is Json
+
+Saved is Json {
+  is_saved = true
+  version = 2
+  fn upgrade(take old: SavedV1) -> Saved {
+    Saved { register: old.register.upgraded(), has_practice_cases: old.has_practice_cases }
+  }
+}
+
+data SavedV1 { register: Register, has_practice_cases: Bool }
+SavedV1 is Json
 
 var opened_at = Clock.now()
 

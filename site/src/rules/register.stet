@@ -4,6 +4,7 @@ import ./arrival { Arrival, FamilyId, PersonId, Stay }
 import ./inquiry {
   Consent, Entry, Event, Inquirer, Inquiry, InquiryId, Match, News, Sharing, is_childs_case,
 }
+import ./old_saves
 import ./people { Details, Role, Stamp }
 import ./places { Shelter }
 import ./refusal { Refusal }
@@ -108,6 +109,26 @@ spec fn heeds(news: News, event: Event) -> Bool {
 }
 
 pub fn Register.new() -> Register { Register {} }
+
+// Brings a register that the first version of the page saved into line with today's rules.
+pub fn Register.upgraded(self) -> Register {
+  var inquiries = copy @inquiries
+  for id, edit asked in inquiries {
+    if edit asked.found is some(found)
+        and edit found.consent is some(consent)
+        and @arrivals.get(found.person) is some(person)
+        and old_saves.is_from_present_stay(consent, person) {
+      consent.stay_number = person.stay_number()
+    }
+
+    if asked.found?.consent is some(consent)
+        and old_saves.first_limit(consent, id, @inquiries) is some(limit) {
+      asked.heed(limit.cause, limit.most, limit.stamp)
+    }
+  }
+
+  Register { ..self, inquiries }
+}
 
 fn Register.person(self, id: PersonId) -> read Arrival {
   @arrivals.get(id) else fail Refusal.no_such_record
