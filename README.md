@@ -81,6 +81,8 @@ The proofs about the page's handlers rest on Stet's experimental model of a page
 
 - A case is a child's if either side gives an age under 18 or a guess under 22, if the register has
   no age for the person, or if the inquirer is under 18. A volunteer may fill in a missing age.
+- An age is a whole number of years from 0 to 120, or a blank. A form explains anything else, and saves
+  nothing.
 - A volunteer may confirm a child's match. The supervisor then approves or refuses it.
 - Consent covers one stay at one shelter. After a transfer, the slip says only that the person is safe,
   until they're asked again. Their answer still counts as sharing where they are, so "Say only that I'm

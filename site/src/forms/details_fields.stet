@@ -22,6 +22,8 @@ pub fn Entered.finished(self) -> Details {
 }
 
 pub view DetailsFields(edit entered: Entered, takes_focus: Bool = false) {
+  var is_age_refused = false
+
   live companions =
     @entered.details.companions.map(name => combobox.Option { value: name, label: name })
 
@@ -41,12 +43,33 @@ pub view DetailsFields(edit entered: Entered, takes_focus: Bool = false) {
     </label>
   </div>
   <div class="field-pair">
-    <label>"Age" <input inputmode="numeric" autocomplete="off" value={edit @entered.years}/></label>
+    <label>
+      "Age"
+      // Text that isn't a Years stops the form. The browser's own bubble wouldn't say what's
+      // wanted.
+      <input
+        id="age"
+        inputmode="numeric"
+        autocomplete="off"
+        aria-describedby={if @is_age_refused { "age-help" }}
+        value={edit @entered.years}
+        on.input={@is_age_refused = false}
+        on.invalid.prevent={
+          @is_age_refused = true
+          Window.focus("age")
+        }
+      />
+    </label>
     <label class="beside-field">
       <input type="checkbox" checked={edit @entered.is_estimate}/>
       "The age is a guess"
     </label>
   </div>
+  if @is_age_refused {
+    <p id="age-help" class="alert danger" role="alert">
+      "Give the age in whole years, from 0 to 120. For a baby, put 0."
+    </p>
+  }
   <div class="field-pair">
     <label>
       "Gender"

@@ -37,7 +37,8 @@ fn open_form(form: Form) -> BrowserTab {
   tab
 }
 
-test "every form explains every kind of bad age, until it's put right" (form: Form) {
+test "every form explains every kind of bad age, until it's put right" {
+  form = Form.all[each(0..Form.all.size)]
   tab = open_form(form)
   for age in [
     "6 months", "about 40", "?", "121", "-1", "4.5", "4.0", "1,0", "4 0", "1e1",

@@ -21,6 +21,18 @@ pub fn ask(edit register: Register, inquirer: Str, sought: Details) -> InquiryId
   register.add_inquiry(Inquirer { name: inquirer }, sought, stamp())
 }
 
-pub fn answer(person: PersonId, inquirer: Str, sharing: Sharing, by: Role = :volunteer, stay_number: Int = 0) -> Consent {
-  Consent { person, inquirer: Inquirer { name: inquirer }, sharing, taken: stamp(by: by), stay_number }
+pub fn answer(
+  person: PersonId,
+  inquirer: Str,
+  sharing: Sharing,
+  by: Role = :volunteer,
+  stay_number: Int = 0,
+) -> Consent {
+  Consent {
+    person,
+    inquirer: Inquirer { name: inquirer },
+    sharing,
+    taken: stamp(by: by),
+    stay_number,
+  }
 }
