@@ -30,24 +30,25 @@ maps them. The arrow beside **Working as** restarts the practice, or empties the
 
 **A slip never reveals a location without that person's consent for that inquirer.**
 
-- Proved: a slip's news names a shelter only if the person is there now, and agreed during this stay to
-  this inquirer hearing of it. Someone who did agree gets it named, unless a supervisor is still needed
-  or has refused. After any transfer, even back again, such a slip says only that they're safe, with
-  their message. Someone who said no, or hasn't answered, gets the same news as someone who was never
-  found. No change to the register makes a consent, other than recording one.
-- Only tested: that the form records the answer that was ticked and the stay that it was asked in, that
-  a case waits for a new answer after a transfer, and the words that the news is put into, on screen and
-  when copied. That printing gives the slip alone was checked by hand.
+- Proved: a slip's news names a shelter only if the person is there now, and agreed during this stay
+  to this inquirer hearing of it. Someone who did agree gets it named, unless a supervisor is still
+  needed or has refused. After any transfer, even back again, such a slip says only that they're
+  safe, with their message. Someone who said no, or hasn't answered, gets the same news as someone
+  who was never found. No change to the register makes a consent, other than recording one.
+- Only tested: that the form records the answer that was ticked and the stay that it was asked in,
+  that a case waits for a new answer after a transfer, and the words that the news is put into, on
+  screen and when copied. That printing gives the slip alone was checked by hand.
 
 **A no counts on every repeat of an inquiry, and a yes only where it was given.**
 
 Two inquiries are repeats when they're matched to the same arrival, and the inquirers' names are the
-same apart from capitals, accents, spaces and punctuation. An answer shares nothing, only that they're
-safe, or where they are, and a withdrawal or a supervisor's refusal counts as sharing nothing.
+same apart from capitals, accents, spaces and punctuation. An answer shares nothing, only that
+they're safe, or where they are, and a withdrawal or a supervisor's refusal counts as sharing
+nothing.
 
-- Proved: when one of those is recorded, each repeat whose answer shares more loses that answer, so no
-  repeat's slip says more. It keeps its match and any approval, and its history names the cause. No
-  other inquiry changes, so an answer never makes another slip say more, and only recording a new
+- Proved: when one of those is recorded, each repeat whose answer shares more loses that answer, so
+  no repeat's slip says more. It keeps its match and any approval, and its history names the cause.
+  No other inquiry changes, so an answer never makes another slip say more, and only recording a new
   answer gives it one again.
 - Only tested: which inquiries are repeats, and the words in the History.
 
@@ -64,8 +65,8 @@ safe, or where they are, and a withdrawal or a supervisor's refusal counts as sh
   nothing to the score. Companions never count against a match. Given names that are alike, or family
   names, get a person suggested however much is missing, unless something conflicts or they've been
   ruled out.
-- Only tested: which names are alike, swapped names, that "?" and "unknown" are blanks, that the right
-  records are fed to the comparison, and the family recheck.
+- Only tested: which names are alike, swapped names, that "?" and "unknown" are blanks, that the
+  right records are fed to the comparison, and the family recheck.
 
 **Every match needs human confirmation, and undoing it reopens the inquiry.**
 
@@ -81,12 +82,12 @@ The proofs about the page's handlers rest on Stet's experimental model of a page
 
 - A case is a child's if either side gives an age under 18 or a guess under 22, if the register has
   no age for the person, or if the inquirer is under 18. A volunteer may fill in a missing age.
-- An age is a whole number of years from 0 to 120, or a blank. A form explains anything else, and saves
-  nothing.
+- An age is a whole number of years from 0 to 120, or a blank. A form explains anything else, and
+  saves nothing.
 - A volunteer may confirm a child's match. The supervisor then approves or refuses it.
-- Consent covers one stay at one shelter. After a transfer, the slip says only that the person is safe,
-  until they're asked again. Their answer still counts as sharing where they are, so "Say only that I'm
-  safe" on a repeat withdraws it. Anyone at the desk can record a withdrawal.
+- Consent covers one stay at one shelter. After a transfer, the slip says only that the person is
+  safe, until they're asked again. Their answer still counts as sharing where they are, so "Say only
+  that I'm safe" on a repeat withdraws it. Anyone at the desk can record a withdrawal.
 - A message is made of set phrases, so that it can't give away a place or another person.
 - A matched inquiry can't be corrected, and neither it nor its person can be removed, until the
   match is undone. Only a supervisor can remove a child's record or inquiry.
@@ -100,14 +101,15 @@ don't put real people in it. The five shelters and five districts are fixed. Nic
 short list, the rules of sound suit Latin spellings, and names in different scripts are left for a
 person to compare. With 500 arrivals and 150 open inquiries, a change took about 0.7 seconds.
 
-The desk can't know that two inquirers are one person, so repeats go by the name alone, and not by the
-relation or the contact. A no to "Marta Kowalska" doesn't reach an inquiry from "Marta Kowalski", "M.
-Kowalska" or "Kowalska Marta", which has to be withdrawn by hand. Two people who share a name count as
-one, so a no to either withdraws the other's yes.
+The desk can't know that two inquirers are one person, so repeats go by the name alone, and not by
+the relation or the contact. A no to "Marta Kowalska" doesn't reach an inquiry from "Marta
+Kowalski", "M. Kowalska" or "Kowalska Marta", which has to be withdrawn by hand. Two people who
+share a name count as one, so a no to either withdraws the other's yes.
 
-A register that was saved in the first version's format is brought into line as it opens: a yes from an
-earlier stay stops naming the shelter, and one that a repeat later overruled is withdrawn. That goes by
-the saved times and histories, so it can't see an inquiry that was removed, and it's only tested.
+A register that was saved in the first version's format is brought into line as it opens: a yes from
+an earlier stay stops naming the shelter, and one that a repeat later overruled is withdrawn. That
+goes by the saved times and histories, so it can't see an inquiry that was removed. It's proved
+never to make up an answer. Which answers it ends is only tested.
 
 ## The code
 

@@ -112,6 +112,14 @@ pub fn Register.new() -> Register { Register {} }
 
 // Brings a register that the first version of the page saved into line with today's rules.
 pub fn Register.upgraded(self) -> Register {
+  // It never makes up an answer, or changes what one shares.
+  claim every id, asked in result.inquiries {
+    if asked.found?.consent is some(consent) {
+      @inquiries.get(id)?.found?.consent is some(was)
+        and consent == Consent { ..was, stay_number: consent.stay_number }
+    }
+  }
+
   var inquiries = copy @inquiries
   for id, edit asked in inquiries {
     if edit asked.found is some(found)
@@ -181,6 +189,9 @@ pub fn Register.remove_arrival(edit self, id: PersonId, by: Role) {
 
 pub fn Register.transfer(edit self, id: PersonId, to: Stay) {
   claim if succeeds { @arrivals.get(id)?.stay == to }
+
+  // Every answer is kept, so a slip that said that they're safe still does.
+  claim identical(@inquiries, old @inquiries)
 
   person = @person(id)
   if person.stay.shelter == to.shelter { fail Refusal.same_shelter }
