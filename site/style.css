@@ -69,4 +69,9 @@ dialog.two-part { width: min(52rem, 100vw - 1.5rem); max-width: none }
 
 .decision { padding-block-start: 0.75rem; border-top: 1px solid var(--border) }
 
-@media print { .toasts, .shell > header { display: none } }
+@media print {
+  .toasts, .shell > header { display: none }
+
+  /* A page with a slip on it goes to the inquirer. All else is hidden, whatever is added later. */
+  body:has(.slip) :not(.slip, .slip *, :has(.slip)) { display: none !important }
+}

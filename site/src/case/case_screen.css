@@ -8,8 +8,3 @@ aside > :global(.history) { --gap: 0.6rem }
 @media screen and (width >= 70rem) {
   .case { grid-template-columns: minmax(0, 1fr) 19.5rem }
 }
-
-/* Whatever is printed here goes to the inquirer, so it's the slip and nothing else. */
-@media print {
-  header, .hint, .steps, aside > :global(.history) { display: none }
-}

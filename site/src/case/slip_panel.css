@@ -52,6 +52,5 @@ blockquote {
 }
 
 @media print {
-  .slip-panel > :not(.slip) { display: none }
   .slip { width: 11cm; border: 1px dashed; background: none; mask: none }
 }

@@ -1,4 +1,4 @@
-import test_tabs { css, open_tab }
+import test_tabs { BrowserTab, css, open_tab, role }
 
 with test_tabs
 
@@ -59,4 +59,75 @@ test "undoing a match warns of a slip that's already out, and takes back the new
   tab.click("Undo and reopen")
   expect tab.texts(css(".slip .headline"))
     == ["We have no news of Elena Kowalska that we can pass on."]
+}
+
+// `screen` starts with the tab's address, which a browser may print too, as it may the title.
+fn expect_slip_alone(tab: BrowserTab) {
+  slip = tab.texts(css(".slip > *"))
+  tab.set_printing(true)
+  printed = tab.screen().lines().map(line => "{line}")
+  tab.set_printing(false)
+  expect slip.size >= 5
+  expect printed == ["at {tab.address()}"] + slip
+}
+
+test "every practice case prints as its slip alone, whoever is at the desk" {
+  set_time_limit(120s)
+  tab = open_tab("/")
+  for number in 1..=11 {
+    tab.visit("/inquiries/{number}")
+    expect_slip_alone(tab)
+    tab.type("Working as", "Supervisor")
+    expect_slip_alone(tab)
+  }
+}
+
+test "the shelter that staff are to call isn't printed, and nor is the registered name" {
+  set_time_limit(120s)
+  tab = open_tab("/inquiries/6")
+  tab.click("Show which shelter to call")
+  for width in [1280, 360] {
+    tab.resize(width, 800)
+    expect tab.is_visible("Call Upland Library")
+    expect_slip_alone(tab)
+  }
+
+  expect tab.title() == "Looking for Helena Kovalska"
+}
+
+// The browser's own Print works while a dialog is open, and these two say that someone was found.
+test "a dialog isn't printed" {
+  set_time_limit(120s)
+  tab = open_tab("/")
+  for (number, button, words) in [
+    (6, "Undo match", "Undo the match with Elena Kowalska?"),
+    (1, "Confirm match", "Youssef Haddad (A-101)"),
+    (1, "Correct", "Correct Q-001"),
+    (1, "Ask for someone else", "Take an inquiry"),
+    (1, "Remove", "Remove the inquiry about Yusuf Hadad?"),
+  ] {
+    tab.visit("/inquiries/{number}")
+    tab.click(button)
+    expect tab.has_text(css("dialog"), words)
+    expect_slip_alone(tab)
+  }
+}
+
+test "a list of names, a toast or a warning isn't printed" {
+  set_time_limit(120s)
+  tab = open_tab("/inquiries/1")
+  tab.type("Compare with anyone else on the register", "Elena")
+  expect tab.has_text(role(:option), "Elena Kowalska")
+  expect_slip_alone(tab)
+
+  tab.visit("/inquiries/5")
+  tab.click("Withdraw answer")
+  expect tab.is_visible("The last slip that Marta Kowalska was given is out of date.")
+  expect tab.screen().contains("The answer is withdrawn")
+  expect_slip_alone(tab)
+
+  tab.store(:local, "desk", "damaged")
+  tab.reload()
+  expect tab.has_text(css("main > [role=alert]"), "can't be read")
+  expect_slip_alone(tab)
 }
