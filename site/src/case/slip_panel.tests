@@ -39,6 +39,27 @@ test "a slip is copied as it reads, and handed over once" {
   ]
 }
 
+// No claim says what a view draws, so this ties the paper to the text that the claims are about.
+test "on every practice case, the paper has the words that are copied and no others" {
+  tab = open_tab("/")
+  for number in 1..=11 {
+    tab.visit("/inquiries/{number}")
+    tab.click("Copy")
+    copied = tab.copied() else panic("the slip was copied")
+    lines = copied.lines()
+    (greeting, some(reference)) = lines[0].cut_text(" (") else panic("it starts with a reference")
+    var paper: List<Text> = [
+      "Family Reunification Desk {reference.replace(")", "")}",
+      greeting,
+      lines[1],
+      lines[2],
+    ]
+    for message in lines[3..] { paper.push("“{message.replace("Their message: ", "")}”") }
+    paper.push("Practice slip. The people and places are invented.")
+    expect tab.texts(css(".slip")) == [paper.join(" ")]
+  }
+}
+
 test "a transfer in another tab takes the location off the slip" {
   tab = open_tab("/inquiries/5")
   shelter = open_tab("/arrivals/107")

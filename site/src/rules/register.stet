@@ -462,7 +462,7 @@ pub fn Register.matched_person(self, asked: Inquiry) -> Arrival? {
 }
 
 pub fn Register.slip_for(self, asked: Inquiry) -> Slip {
-  claim result.to == asked.inquirer.name
+  claim result.to == asked.inquirer.name and result.about == asked.sought.name()
   claim if asked.is_open() { result.news == :no_news }
   claim if asked.found is some(found) and @arrivals.get(found.person) is some(person) {
     result.news == slip.news_of(asked, person)

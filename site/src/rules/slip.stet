@@ -1,6 +1,9 @@
 // Decides what an inquirer may be told. Nothing else can make a Slip.
 import ./arrival { Arrival }
-import ./inquiry { Consent, Inquiry, News, is_childs_case }
+import ./inquiry { Consent, Inquiry, News, Phrase, is_childs_case }
+import ./places { Shelter }
+
+part slip_lemmas
 
 // Apart from the news, a slip only repeats what the inquirer said.
 pub type Slip {
@@ -9,10 +12,12 @@ pub type Slip {
   pub readonly about: Text,
   pub readonly news: News,
 }
+  claim every c in @reference.bytes { c is 'Q' | '-' | '0'..='9' }
 
 // `person` is the arrival that the inquiry is matched to, if there is one.
 pub fn Slip.new(inquiry: Inquiry, person: Arrival?) -> Slip {
   claim result.to == inquiry.inquirer.name and result.about == inquiry.sought.name()
+  claim result.reference == inquiry.reference()
   claim if person is some(arrival) { result.news == news_of(inquiry, arrival) }
   claim if person is none { result.news == :no_news }
 
@@ -22,6 +27,13 @@ pub fn Slip.new(inquiry: Inquiry, person: Arrival?) -> Slip {
     about: inquiry.sought.name(),
     news: if person is some(arrival) { news_of(inquiry, arrival) } else { :no_news },
   }
+}
+
+// Two slips for one inquirer that have the same news are the same in every part. So nothing else
+// about the person or the case shows on one, not even whether anyone was found.
+pub proof fn shows_only_its_news(a: Inquiry, in_a: Arrival?, b: Inquiry, in_b: Arrival?) {
+  require a.id == b.id, a.inquirer == b.inquirer, a.sought == b.sought
+  claim if Slip(a, in_a).news == Slip(b, in_b).news { Slip(a, in_a) == Slip(b, in_b) }
 }
 
 // The answer that this person gave about this inquirer, if it can be acted on. In a child's case
@@ -94,7 +106,21 @@ pub fn news_of(inquiry: Inquiry, person: Arrival) -> News {
   }
 }
 
+spec fn tells_of(text: Str, shelter: Shelter) -> Bool {
+  text.contains(shelter.label) or text.contains(shelter.address)
+}
+
+spec fn locates_at(news: News, shelter: Shelter) -> Bool {
+  news is :located(at, _) and at == shelter
+}
+
 pub fn Slip.headline(self) -> Text {
+  claim every shelter: Shelter {
+    if tells_of(result, shelter) { tells_of(@about, shelter) }
+  }
+
+  claim (result == "{@about} is safe.") == (@news != :no_news)
+
   match @news {
     :no_news => "We have no news of {@about} that we can pass on."
     :safe(_) | :located(_, _) => "{@about} is safe."
@@ -102,6 +128,16 @@ pub fn Slip.headline(self) -> Text {
 }
 
 pub fn Slip.detail(self) -> Text {
+  claim every shelter: Shelter {
+    if tells_of(result, shelter) { locates_at(@news, shelter) }
+  } by {
+    if @news is :located(at, _) { directions_name_no_other(at, shelter) }
+  }
+
+  claim if @news is :located(shelter, _) {
+    result.contains(shelter.label) and result.contains(shelter.address)
+  }
+
   match @news {
     :no_news =>
       "This doesn't mean that they have come to harm. Please keep this slip, and ask again."
@@ -112,6 +148,12 @@ pub fn Slip.detail(self) -> Text {
 }
 
 pub fn Slip.message(self) -> Text? {
+  claim every shelter: Shelter {
+    if result is some(words) { not tells_of(words, shelter) }
+  } by {
+    if @news is :safe(phrases) | :located(_, phrases) { phrases_name_no_shelter(phrases, shelter) }
+  }
+
   (:safe(phrases) | :located(_, phrases)) = @news else return none
   if phrases.is_empty() { return none }
   phrases.map(phrase => "{phrase.words}").join(" ")
@@ -119,7 +161,33 @@ pub fn Slip.message(self) -> Text? {
 
 // The whole slip, to paste into a text message.
 pub fn Slip.plain_text(self) -> Text {
+  // It names no shelter but the one in its news, unless that was typed into one of the two names.
+  claim every shelter: Shelter {
+    if tells_of(result, shelter) {
+      locates_at(@news, shelter) or tells_of(@to, shelter) or tells_of(@about, shelter)
+    }
+  }
+
   var lines: List<Text> = ["For {@to} ({@reference})", @headline(), @detail()]
   if @message() is some(message) { lines.push("Their message: {message}") }
+  prove every shelter: Shelter {
+    if tells_of(lines[0], shelter) { tells_of(@to, shelter) }
+  } by {
+    greeting_adds_no_shelter(@to, @reference, shelter)
+  }
+
+  prove every shelter: Shelter {
+    if lines.size > 3 { not tells_of(lines[3], shelter) }
+  }
+
+  prove every shelter: Shelter {
+    if tells_of(lines.join("\n"), shelter) {
+      any line in lines { tells_of(line, shelter) }
+    }
+  } by {
+    is_within_a_line(lines, shelter.label)
+    is_within_a_line(lines, shelter.address)
+  }
+
   lines.join("\n")
 }
