@@ -105,8 +105,20 @@ pub fn Inquiry.reference(self) -> Text { @id.reference() }
 
 pub fn Inquiry.is_open(self) -> Bool { @found is none }
 
+// What the claims mean by repeats. It's kept apart from the code's test, so that it can judge it.
+pub spec fn are_repeats(a: Inquiry, b: Inquiry) -> Bool {
+  a.found is some(first)
+    and b.found is some(second)
+    and first.person == second.person
+    and a.id != b.id
+    and (a.inquirer.name == b.inquirer.name
+      or names.bare(a.inquirer.name) == names.bare(b.inquirer.name))
+}
+
 // The desk can't know that two inquirers are one person, so this goes by their names alone.
 pub fn Inquiry.is_repeat_of(self, other: Inquiry) -> Bool {
+  claim result == are_repeats(self, other)
+
   @id != other.id
     and @found is some(found)
     and other.found?.person == found.person

@@ -30,6 +30,40 @@ test "a bare name loses only its capitals, accents, spaces and punctuation" {
   }
 }
 
+// The ways that one letter of a name may be written down.
+table Sign | forms: List<Text> {
+  a        | ["a", "A", "á", "Ä", "a\u{301}"]
+  e        | ["e", "E", "è", "Ê", "ễ"]
+  l        | ["l", "L", "ł", "Ł", "ľ"]
+  n        | ["n", "N", "ñ", "Ń", "n\u{303}"]
+  o        | ["o", "O", "ø", "Ö", "ő"]
+  de       | ["д", "Д"]
+  wang     | ["王"]
+  one      | ["1"]
+  two      | ["2"]
+}
+
+const gaps: List<Text> = ["", " ", "  ", "\u{a0}", "-", ".", ", ", "'", "’", "_", "(", "—"]
+
+// A letter, which of its forms is used, and which gap comes after it.
+type Stroke = (Sign, u8, u8)
+
+fn written(strokes: [Stroke]) -> Text {
+  strokes
+    .map(((sign, form, gap)) => sign.forms[form % sign.forms.size] + gaps[gap % gaps.size])
+    .join("")
+}
+
+test "a name is the same however it's written" (strokes: List<Stroke>) {
+  expect bare(written(strokes)) == strokes.map(stroke => stroke.0.forms[0]).join("")
+}
+
+test "in plain ASCII, a bare name is its letters and digits in lower case" (bytes: List<u8>) {
+  name = bytes.map(byte => byte % 128).utf8() else panic("ASCII is UTF-8")
+  kept = name.lower_ascii().bytes.filter(byte => byte is 'a'..='z' | '0'..='9')
+  expect bare(name).bytes == kept
+}
+
 test "variants are told apart by kind" {
   expect likeness("Peggy", "Margaret") == :nickname
   expect likeness("Yusuf", "Youssef") == :nickname

@@ -2,7 +2,8 @@
 import json { Json }
 import ./arrival { Arrival, FamilyId, PersonId, Stay }
 import ./inquiry {
-  Consent, Entry, Event, Inquirer, Inquiry, InquiryId, Match, News, Sharing, is_childs_case,
+  Consent, Entry, Event, Inquirer, Inquiry, InquiryId, Match, News, Sharing, are_repeats,
+  is_childs_case,
 }
 import ./old_saves
 import ./people { Details, Role, Stamp }
@@ -59,7 +60,7 @@ pub type Register {
       if asked.history != (old @inquiries).get(id)?.history
           and asked.history.last() is some(entry) {
         every _, other in @inquiries {
-          if other.is_repeat_of(asked) { heeds(@slip_for(other).news, entry.event) }
+          if are_repeats(other, asked) { heeds(@slip_for(other).news, entry.event) }
         }
       }
     }
@@ -353,6 +354,15 @@ pub fn Register.record_consent(edit self, id: InquiryId, consent: Consent) {
     limits_only_repeats(id, consent.sharing, consent.taken, old self, self)
   }
 
+  // After a no, no slip that's made out to that name has news of them, whatever counts as a repeat.
+  claim if succeeds and consent.sharing == :nothing {
+    every _, asked in @inquiries {
+      if asked.found?.person == consent.person and @slip_for(asked).to == consent.inquirer.name {
+        @slip_for(asked).news == :no_news
+      }
+    }
+  }
+
   // An answer never makes another inquiry's slip say more.
   claim every other, asked in @inquiries {
     other == id
@@ -434,7 +444,7 @@ spec fn limits_only_repeats(
   every other: InquiryId {
     if was.inquiries.get(id) is some(cause)
         and was.inquiries.get(other) is some(asked)
-        and asked.is_repeat_of(cause)
+        and are_repeats(asked, cause)
         and asked.found is some(found)
         and found.consent is some(consent)
         and rank(consent.sharing) > rank(most) {
