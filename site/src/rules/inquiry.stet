@@ -149,7 +149,13 @@ pub fn Inquiry.heed(edit self, cause: InquiryId, most: Sharing, stamp: Stamp) {
 }
 
 // Whether the inquiry itself says that there may be a child on either end of it.
-pub fn Inquiry.involves_child(self) -> Bool { @inquirer.is_child or @sought.has_childs_age() }
+pub fn Inquiry.involves_child(self) -> Bool {
+  claim result
+    == (@inquirer.is_child
+      or (@sought.age is some(age) and age.years < if age.is_estimate { 22 } else { 18 }))
+
+  @inquirer.is_child or @sought.has_childs_age()
+}
 
 // Either side's word is enough, so calling a child an adult at the desk gets round nothing.
 pub fn is_childs_case(inquiry: Inquiry, person: Arrival) -> Bool {

@@ -51,7 +51,11 @@ pub fn Details.name(self) -> Text {
   if @has_name() { "{@given_name} {@family_name}".trim() } else { "Name not known" }
 }
 
-pub fn Details.has_childs_age(self) -> Bool { @age is some(age) and age.may_be_child() }
+pub fn Details.has_childs_age(self) -> Bool {
+  claim result == (@age is some(age) and age.years < if age.is_estimate { 22 } else { 18 })
+
+  @age is some(age) and age.may_be_child()
+}
 
 pub fn Details.is_known_child(self) -> Bool { @age is some(age) and age.years < adult_age }
 

@@ -54,6 +54,13 @@ pub type Register {
   claim every method except [confirm] { has_no_new_match(old self, self) }
   claim every method except [record_consent] { has_no_new_consent(old self, self) }
   claim every method except [review] { has_no_new_approval(old self, self) }
+  // A refusal stands until a supervisor approves after all, or the match is undone.
+  claim every method except [review, undo_match] { keeps_refusals(old self, self) }
+  // A record has one way to be corrected and one to be removed, and those ask who is doing it.
+  claim every method except [correct_arrival, remove_arrival] {
+    keeps_arrivals(old self, self, none)
+  }
+  claim every method except [correct_inquiry, remove_inquiry] { keeps_inquiries(old self, self) }
   // Whichever inquiry a person's latest word is written on, no repeat of it goes on saying more.
   claim every method {
     every id, asked in @inquiries {
@@ -101,6 +108,30 @@ spec fn has_no_new_approval(was: Register, now: Register) -> Bool {
   }
 }
 
+spec fn keeps_refusals(was: Register, now: Register) -> Bool {
+  every id, asked in was.inquiries {
+    if asked.found is some(found) and found.review == :refused {
+      now.inquiries.get(id)?.found is some(still)
+        and still.review == :refused
+        and still.person == found.person
+    }
+  }
+}
+
+spec fn keeps_arrivals(was: Register, now: Register, apart_from: PersonId?) -> Bool {
+  every id, person in was.arrivals {
+    id == apart_from or now.arrivals.get(id)?.details == person.details
+  }
+}
+
+spec fn keeps_inquiries(was: Register, now: Register) -> Bool {
+  every id, asked in was.inquiries {
+    now.inquiries.get(id) is some(still)
+      and still.inquirer == asked.inquirer
+      and still.sought == asked.sought
+  }
+}
+
 spec fn heeds(news: News, event: Event) -> Bool {
   match event {
     :answered(:nothing) | :consent_withdrawn | :refused => news == :no_news
@@ -120,6 +151,11 @@ pub fn Register.upgraded(self) -> Register {
         and consent == Consent { ..was, stay_number: consent.stay_number }
     }
   }
+
+  // Nor does it touch a record, a match or a supervisor's decision.
+  claim identical(result.arrivals, @arrivals) and keeps_inquiries(self, result)
+  claim has_no_new_match(self, result) and has_no_new_approval(self, result)
+  claim keeps_refusals(self, result)
 
   var inquiries = copy @inquiries
   for id, edit asked in inquiries {
@@ -174,6 +210,10 @@ pub fn Register.correct_arrival(edit self, id: PersonId, details: Details, by: R
     @arrivals.get(id) is some(now) and now.details.has_childs_age()
   }
 
+  claim if succeeds { @arrivals.get(id)?.details == details } else { identical(self, old self) }
+  claim if by == :supervisor and (old @arrivals).has(id) { succeeds }
+  claim keeps_arrivals(old self, self, id)
+
   person = @person(id)
   if person.details.has_childs_age() and not details.has_childs_age() and by != :supervisor {
     fail Refusal.needs_supervisor
@@ -183,6 +223,16 @@ pub fn Register.correct_arrival(edit self, id: PersonId, details: Details, by: R
 }
 
 pub fn Register.remove_arrival(edit self, id: PersonId, by: Role) {
+  // Only a supervisor removes someone who may be a child, and nobody removes a matched person.
+  claim succeeds
+    == ((old @arrivals).get(id) is some(person)
+      and (by == :supervisor
+        or (person.details.age is not none and not person.details.has_childs_age()))
+      and every _, asked in old @inquiries { asked.found?.person != id })
+
+  claim if succeeds { not @arrivals.has(id) } else { identical(self, old self) }
+  claim keeps_arrivals(old self, self, id)
+
   if @person(id).may_be_child() and by != :supervisor { fail Refusal.needs_supervisor }
   if @inquiries.any((_, asked) => asked.found?.person == id) { fail Refusal.person_matched }
   _ = @arrivals.swap_remove(id)
@@ -241,6 +291,18 @@ pub fn Register.correct_inquiry(
     @inquiries.get(id) is some(now) and now.involves_child()
   }
 
+  claim if succeeds {
+    (old @inquiries).get(id)?.is_open() == true
+      and @inquiries.get(id) is some(now)
+      and now.inquirer == inquirer
+      and now.sought == sought
+  } else {
+    identical(self, old self)
+  }
+
+  claim if stamp.by == :supervisor and (old @inquiries).get(id)?.is_open() == true { succeeds }
+  claim changes_only(id, old self, self)
+
   was = @open_inquiry(id)
   now = Inquiry { ..was, inquirer, sought }
   if was.involves_child() and not now.involves_child() and stamp.by != :supervisor {
@@ -251,6 +313,15 @@ pub fn Register.correct_inquiry(
 }
 
 pub fn Register.remove_inquiry(edit self, id: InquiryId, by: Role) {
+  // Only a supervisor removes a child's inquiry, and nobody removes a matched one.
+  claim succeeds
+    == ((old @inquiries).get(id) is some(asked)
+      and asked.found is none
+      and (by == :supervisor or not asked.involves_child()))
+
+  claim if succeeds { not @inquiries.has(id) } else { identical(self, old self) }
+  claim changes_only(id, old self, self)
+
   if @open_inquiry(id).involves_child() and by != :supervisor { fail Refusal.needs_supervisor }
   _ = @inquiries.swap_remove(id)
 }
@@ -294,6 +365,7 @@ pub fn Register.confirm(edit self, id: InquiryId, person: PersonId, stamp: Stamp
 pub fn Register.undo_match(edit self, id: InquiryId, person: PersonId, stamp: Stamp) {
   claim succeeds == ((old @inquiries).get(id)?.found?.person == person)
   claim if succeeds { @inquiries.get(id) is some(asked) and asked.is_open() }
+  claim if fails { identical(self, old self) }
   claim changes_only(id, old self, self)
 
   _ = @match_with(id, person)
@@ -308,9 +380,12 @@ pub fn Register.review(
   is_approved: Bool,
   stamp: Stamp,
 ) {
-  claim if stamp.by != :supervisor { fails and identical(self, old self) }
+  claim succeeds == (stamp.by == :supervisor and (old @inquiries).get(id)?.found?.person == person)
+  claim if fails { identical(self, old self) }
   claim if succeeds {
-    (@inquiries.get(id)?.found?.review == :approved) == is_approved
+    @inquiries.get(id)?.found is some(found)
+      and found.review == (if is_approved { inquiry.Review.approved } else { :refused })
+      and found.consent is none
   }
 
   claim if succeeds and not is_approved {
@@ -336,6 +411,14 @@ pub fn Register.record_consent(edit self, id: InquiryId, consent: Consent) {
     @arrivals.get(consent.person) is some(person)
       and person.stay.shelter == shelter
       and person.stay_number() == consent.stay_number
+  }
+
+  // In a child's case, only a supervisor takes the answer. After a refusal, nobody does.
+  claim if succeeds
+      and (old @inquiries).get(id) is some(asked)
+      and (old @arrivals).get(consent.person) is some(person) {
+    asked.found?.review != :refused
+      and (consent.taken.by == :supervisor or not is_childs_case(asked, person))
   }
 
   // An adult's refusal is never turned away.

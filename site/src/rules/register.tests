@@ -1,4 +1,5 @@
 import ./fixtures { aged, answer, arrive, ask, stamp, stay_at }
+import ./people { Age }
 
 fn relatives(register: Register, id: PersonId) -> List<PersonId> {
   register.relatives_of(register.person(id)).map(person => person.id)
@@ -129,4 +130,55 @@ test "a volunteer can't edit the child out of an inquiry, or remove it" {
   register.correct_inquiry(id, rui, aged("Leo", "Silva", 29), stamp(by: :supervisor))
   register.remove_inquiry(id, :volunteer)
   expect register.all_inquiries().is_empty()
+}
+
+test "only a supervisor removes someone whose age is unknown, or is a guess under 22" {
+  var register = Register()
+  ages: List<(Age?, Bool)> = [
+    (none, true),
+    (Age { years: 17 }, true),
+    (Age { years: 18 }, false),
+    (Age { years: 21, is_estimate: true }, true),
+    (Age { years: 22, is_estimate: true }, false),
+  ]
+  for (age, is_childs) in ages {
+    id = arrive(edit register, Details { given_name: "Leo", age })
+    if is_childs {
+      expect register.remove_arrival(id, :volunteer) fails Refusal.needs_supervisor
+    }
+
+    register.remove_arrival(id, if is_childs { :supervisor } else { :volunteer })
+    expect register.people().is_empty()
+  }
+}
+
+test "a refusal outlasts a new age, a move and a withdrawal, and ends when it's approved" {
+  var register = Register()
+  leo = arrive(edit register, Details { given_name: "Leo" })
+  id = ask(edit register, "Rui", Details { given_name: "Leo" })
+  register.confirm(id, leo, stamp())
+  register.review(id, leo, false, stamp(by: :supervisor))
+
+  register.correct_arrival(leo, aged("Leo", "Silva", 30), :volunteer)
+  register.transfer(leo, stay_at(:clinic))
+  register.withdraw_consent(id, leo, stamp())
+  yes = answer(leo, "Rui", :safe_only, by: :supervisor)
+  expect register.review(id, leo, true, stamp()) fails Refusal.needs_supervisor
+  expect register.record_consent(id, yes) fails Refusal.needs_approval
+
+  register.review(id, leo, true, stamp(by: :supervisor))
+  register.record_consent(id, yes)
+  expect news(register, id) == :safe([])
+}
+
+test "undoing a refused match and making it again sends a child back to a supervisor" {
+  var register = Register()
+  leo = arrive(edit register, aged("Leo", "Silva", 9))
+  id = ask(edit register, "Rui", aged("Leo", "Silva", 30))
+  register.confirm(id, leo, stamp())
+  register.review(id, leo, false, stamp(by: :supervisor))
+  register.undo_match(id, leo, stamp())
+  register.confirm(id, leo, stamp())
+  expect register.inquiry(id).found?.review == :pending
+  expect register.record_consent(id, answer(leo, "Rui", :safe_only)) fails Refusal.needs_supervisor
 }
