@@ -40,17 +40,35 @@ fn practice_desk(now: Moment) -> Saved {
   Saved { register: flood.register(now), has_practice_cases: true }
 }
 
-pub fn work_as(role: Role) { @role = role }
+pub fn work_as(role: Role) {
+  claim @role == role
 
-pub fn restart_practice() { @store.set(practice_desk(Clock.now())) }
+  @role = role
+}
+
+// This has a name of its own so that app.stet can claim that every stamp comes from it.
+fn stamp_now() -> Stamp {
+  claim result.by == @role and @role == old @role
+
+  Stamp { by: @role, at: Clock.now() }
+}
+
+pub fn restart_practice() { start_with(practice_desk(Clock.now())) }
 
 pub fn clear() {
-  @store.set(Saved { register: Register(), has_practice_cases: false })
+  start_with(Saved { register: Register(), has_practice_cases: false })
+}
+
+fn start_with(saved: Saved) {
+  claim @role == :volunteer
+
+  @store.set(saved)
+  @role = :volunteer
 }
 
 // Makes a change to the newest saved register. If that's refused, it says why and returns none.
 pub fn try_change<R: Owned>(make: pure fn(edit Register, Stamp) -> R fails Refusal) -> R? {
-  stamp = Stamp { by: @role, at: Clock.now() }
+  stamp = stamp_now()
   @store.change(saved => make(edit saved.register, stamp)) catch refusal {
     toasts.show(refusal.message, kind: :error)
     return none

@@ -35,3 +35,68 @@ test "an old save opens with the consents that still stand, and without those th
   expect tab.texts(css(".history li > span"))[..2]
     == ["Answer withdrawn, because of Q-004", "Agreed to share their location"]
 }
+
+const for_a_supervisor = "This is a child's case, so only a supervisor can do that."
+
+// Lulu (A-103) is about 6, and Layla (Q-002) is 7.
+test "removing a child's record or inquiry goes by this tab's latest choice of role" {
+  for (address, accept, list) in [
+    ("/arrivals/103", "Remove the record", "/arrivals"),
+    ("/inquiries/2", "Remove the inquiry", "/inquiries"),
+  ] {
+    (tab, other) = (open_tab(address), open_tab(address))
+    tab.type("Working as", "Supervisor")
+    other.type("Working as", "Supervisor")
+    tab.type("Working as", "Volunteer")
+    tab.click("Remove")
+    tab.click(accept)
+    expect tab.is_visible(for_a_supervisor) and tab.address() == address
+
+    other.click("Remove")
+    other.click(accept)
+    expect not other.is_visible(for_a_supervisor) and other.address() == list
+    expect not tab.is_visible("Remove")
+  }
+}
+
+test "only a supervisor corrects the child out of an inquiry, and the History says who did" {
+  tab = open_tab("/inquiries/2")
+  for role in ["Volunteer", "Supervisor"] {
+    tab.type("Working as", role)
+    tab.click("Correct")
+    tab.type("Age", "27")
+    tab.click("Save")
+    if role == "Volunteer" {
+      expect tab.is_visible(for_a_supervisor)
+      tab.click("Cancel")
+    }
+  }
+
+  expect tab.texts(css(".history li > span")) == ["Details corrected", "Inquiry taken"]
+  expect tab.texts(css(".history small"))[0].starts_with("Supervisor")
+}
+
+test "starting over leaves a volunteer at the desk" {
+  tab = open_tab("/")
+  for choice in ["Start with an empty register", "Restart the practice cases"] {
+    tab.type("Working as", "Supervisor")
+    tab.click("Start over")
+    tab.click(choice)
+    tab.click("Erase and start over")
+    expect tab.value("Working as") == "volunteer"
+  }
+}
+
+test "a volunteer's answer is turned away if another tab has made it a child's case unheard" {
+  elsewhere = open_tab("/arrivals/107", browser: "elsewhere")
+  elsewhere.click("Correct")
+  elsewhere.type("Age", "16")
+  elsewhere.click("Save")
+
+  tab = open_tab("/inquiries/6")
+  tab.click("Say that I'm safe, and where")
+  tab.store(:local, "desk", elsewhere.stored(:local, "desk"), is_heard: false)
+  tab.click("Record their answer")
+  expect tab.is_visible(for_a_supervisor)
+  expect tab.has_text(css(".slip"), "We have no news")
+}

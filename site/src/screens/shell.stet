@@ -93,6 +93,5 @@ action start_over(with_practice_cases: Bool) {
   }
 
   if with_practice_cases { desk.restart_practice() } else { desk.clear() }
-  desk.work_as(:volunteer)
   router.push("/")
 }
