@@ -32,3 +32,5 @@ pub fn Arrival.arrived_at(self) -> Moment { @earlier_stays.first()?.since else @
 
 // A person whose age nobody knows is treated as a child.
 pub fn Arrival.may_be_child(self) -> Bool { @details.age?.may_be_child() else true }
+
+pub spec fn are_relatives(a: Arrival, b: Arrival) -> Bool { a.family == b.family and a.id != b.id }

@@ -1,5 +1,5 @@
 // Suggests who an inquiry may be about. Nothing here can change the register.
-import ./arrival { Arrival }
+import ./arrival { Arrival, are_relatives }
 import ./comparison { Comparison, Profile, Strength, WholeName }
 import ./inquiry { Inquirer, Inquiry, InquiryId }
 import ./names { Name }
@@ -12,6 +12,8 @@ pub data Suggestion { person: Arrival, comparison: Comparison }
 pub type Candidate { person: Arrival, profile: Profile }
 
 pub fn Candidate.new(register: Register, person: Arrival) -> Candidate {
+  claim result.person == person
+
   companions = companions_of(register, person)
   Candidate { person, profile: Profile(Details { ..person.details, companions }) }
 }
@@ -35,6 +37,8 @@ pub type Search {
 
 // With `ignoring`, this is the search as it would be if that inquiry had no match.
 pub fn Search.new(register: Register, inquiry: Inquiry, ignoring: InquiryId? = none) -> Search {
+  claim result.inquiry == inquiry and result.profile == Profile(inquiry.sought)
+
   profile = Profile(inquiry.sought)
   var ties = List<Arrival>()
   for id, other in register.inquiries {
@@ -89,6 +93,9 @@ pub fn Search.suggestions(self, among: [Candidate]) -> List<Suggestion> {
 fn Search.suggest(self, candidate: Candidate) -> Suggestion? {
   claim (result is none)
     == (@inquiry.ruled_out.has(candidate.person.id) or not @weigh(candidate).is_worth_suggesting())
+  claim if result is some(it) {
+    it.person == candidate.person and it.comparison == @weigh(candidate)
+  }
 
   if @inquiry.ruled_out.has(candidate.person.id) { return none }
   comparison = @weigh(candidate)
@@ -109,20 +116,106 @@ pub data Rechecked { relative: Arrival, leads: List<Lead>, matched: List<Inquiry
 
 // Goes through the inquiries again for each other member of a confirmed person's family.
 pub fn recheck(register: Register, confirmed: Inquiry) -> List<Rechecked> {
+  // It covers everyone else in the family, and nobody outside it.
+  claim if register.matched_person(confirmed) is some(person) {
+    (every _, other in register.arrivals {
+      if are_relatives(other, person) {
+        any it in result { it.relative == other }
+      }
+    })
+      and every it in result {
+        register.arrivals.get(it.relative.id) == it.relative and are_relatives(it.relative, person)
+      }
+  } else {
+    result.is_empty()
+  }
+
+  // Each one's leads are just the open inquiries that fit them, at the strength that they have now.
+  claim every it in result {
+    every _, asked in register.inquiries {
+      if fit(register, asked, it.relative) is not none {
+        any found in it.leads { found.inquiry == asked }
+      }
+    }
+  }
+
+  claim every it in result {
+    every found in it.leads {
+      register.inquiries.get(found.inquiry.id) == found.inquiry
+        and fit(register, found.inquiry, it.relative) == found.now
+    }
+  }
+
+  claim every it in result {
+    every _, asked in register.inquiries {
+      it.matched.has(asked) == (asked.found?.person == it.relative.id)
+    }
+  }
+
   person = register.matched_person(confirmed) else return []
   inquiries = register.all_inquiries()
-  searches = inquiries.filter(asked => asked.is_open()).map(asked => Search(register, asked))
-  register.relatives_of(person).map(relative => {
-    candidate = Candidate(register, relative)
-    Rechecked {
-      relative,
-      leads: searches.filter_map(search => lead(register, search, candidate, confirmed.id)),
-      matched: inquiries.filter(asked => asked.found?.person == relative.id),
-    }
+  searches = open_searches(register)
+  register.relatives_of(person).map(relative => Rechecked {
+    relative,
+    leads: leads_to(register, relative, searches, confirmed.id),
+    matched: inquiries.filter(asked => asked.found?.person == relative.id),
   })
 }
 
+// How well an open inquiry fits a person, or none if they aren't to be suggested for it.
+spec fn fit(register: Register, asked: Inquiry, person: Arrival) -> Strength? {
+  if asked.found is not none or asked.ruled_out.has(person.id) { return none }
+  weighed = Search(register, asked).weigh(Candidate(register, person))
+  if weighed.is_worth_suggesting() { weighed.strength() } else { none }
+}
+
+spec fn are_open_searches(register: Register, searches: [Search]) -> Bool {
+  (every _, asked in register.inquiries {
+    if asked.found is none {
+      any it in searches { it.inquiry == asked }
+    }
+  })
+    and every it in searches {
+      register.inquiries.get(it.inquiry.id) == it.inquiry
+        and it.inquiry.found is none
+        and it == Search(register, it.inquiry)
+    }
+}
+
+fn open_searches(register: Register) -> List<Search> {
+  claim are_open_searches(register, result)
+
+  register.all_inquiries().filter(asked => asked.is_open()).map(asked => Search(register, asked))
+}
+
+fn leads_to(
+  register: Register,
+  relative: Arrival,
+  searches: [Search],
+  confirmed: InquiryId,
+) -> List<Lead> {
+  proved require are_open_searches(register, searches)
+  claim every _, asked in register.inquiries {
+    if fit(register, asked, relative) is not none {
+      any found in result { found.inquiry == asked }
+    }
+  }
+
+  claim every found in result {
+    register.inquiries.get(found.inquiry.id) == found.inquiry
+      and fit(register, found.inquiry, relative) == found.now
+  }
+
+  candidate = Candidate(register, relative)
+  searches.filter_map(search => lead(register, search, candidate, confirmed))
+}
+
 fn lead(register: Register, search: Search, candidate: Candidate, confirmed: InquiryId) -> Lead? {
+  claim (result is none) == (search.suggest(candidate) is none)
+  claim if result is some(it) {
+    it.inquiry == search.inquiry and it.now == search.weigh(candidate).strength()
+  }
+
   now = try search.suggest(candidate)
   before = Search(register, search.inquiry, ignoring: confirmed).suggest(candidate)
   Lead {

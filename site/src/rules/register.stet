@@ -1,6 +1,6 @@
 // The desk's records, and every change that can be made to them.
 import json { Json }
-import ./arrival { Arrival, FamilyId, PersonId, Stay }
+import ./arrival { Arrival, FamilyId, PersonId, Stay, are_relatives }
 import ./inquiry {
   Consent, Entry, Event, Inquirer, Inquiry, InquiryId, Match, News, Sharing, are_repeats,
   is_childs_case,
@@ -566,15 +566,29 @@ pub fn Register.slip_for(self, asked: Inquiry) -> Slip {
 
 // In the order that they were opened.
 pub fn Register.all_inquiries(self) -> List<Inquiry> {
+  claim every _, asked in @inquiries { result.has(asked) }
+  claim every asked in result { @inquiries.get(asked.id) == asked }
+
   @inquiries.values().sorted_by(asked => Int(asked.id))
 }
 
 // In the order that they registered.
 pub fn Register.people(self) -> List<Arrival> {
+  claim every _, person in @arrivals { result.has(person) }
+  claim every person in result { @arrivals.get(person.id) == person }
+
   @arrivals.values().sorted_by(person => Int(person.id))
 }
 
 pub fn Register.relatives_of(self, person: Arrival) -> List<Arrival> {
+  claim every _, other in @arrivals {
+    if are_relatives(other, person) { result.has(other) }
+  }
+
+  claim every other in result {
+    @arrivals.get(other.id) == other and are_relatives(other, person)
+  }
+
   var relatives = List<Arrival>()
   for id, other in @arrivals {
     if other.family == person.family and id != person.id { relatives.push(other) }
