@@ -32,3 +32,21 @@ test "a recheck says when there's nothing to find" {
   tab.visit("/inquiries/5")
   expect tab.is_visible("They have no family group on the register, so there's nobody to recheck.")
 }
+
+test "a relative who is already confirmed is no longer a lead, and gets no consent from it" {
+  tab = open_tab("/inquiries/3")
+  tab.click("Confirm match")
+  tab.click("Yes, it's them")
+  tab.visit("/inquiries/1")
+  tab.click("Confirm match")
+  tab.click("Yes, it's them")
+  tab.click("Say that I'm safe, and where")
+  tab.click("Record their answer")
+  expect tab.texts(css(".recheck li > div"))[0]
+    == "Amina Haddad Karim Nasser is looking for Ameena Nasser Already confirmed"
+
+  tab.click("Karim Nasser is looking for Ameena Nasser")
+  expect tab.texts(css("main .stage")) == ["Needs consent"]
+  expect tab.texts(css(".slip .headline"))
+    == ["We have no news of Ameena Nasser that we can pass on."]
+}

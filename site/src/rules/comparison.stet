@@ -79,6 +79,8 @@ pub fn compare(
   claim if a.home is none or b.home is none { result.home.points == 0 }
   claim result.companions.points >= 0 and result.family.points >= 0
 
+  claim result.family.points == if confirmed_relative is none { 0 } else { 25 }
+
   // A name that's alike counts, whatever else is missing.
   claim if names.compare(asked.given, registered.given).is_alike()
       or names.compare(asked.family, registered.family).is_alike() {
@@ -142,8 +144,9 @@ pub fn Comparison.tally(self) -> Text {
 
 // Age, gender and district fit too many people, so something personal has to point at this one.
 pub fn Comparison.is_worth_suggesting(self) -> Bool {
-  // One name that's alike is enough when nothing conflicts, however much else is missing.
-  claim if (@given_name.points >= 20 or @family_name.points >= 20)
+  // One name that's alike, or a confirmed relative, is enough when nothing conflicts, however much
+  // else is missing.
+  claim if (@given_name.points >= 20 or @family_name.points >= 20 or @family.points >= 20)
       and @clues().all(clue => clue.verdict != :conflicts) {
     result
   }

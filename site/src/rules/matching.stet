@@ -38,10 +38,33 @@ pub type Search {
 // With `ignoring`, this is the search as it would be if that inquiry had no match.
 pub fn Search.new(register: Register, inquiry: Inquiry, ignoring: InquiryId? = none) -> Search {
   claim result.inquiry == inquiry and result.profile == Profile(inquiry.sought)
+  claim every id, other in register.inquiries {
+    if id != ignoring
+        and register.matched_person(other) is some(person)
+        and is_tie(inquiry, other, person) {
+      result.ties.has(person)
+    }
+  }
+
+  claim every person in result.ties {
+    any id, other in register.inquiries {
+      id != ignoring and register.matched_person(other) == person and is_tie(inquiry, other, person)
+    }
+  }
 
   profile = Profile(inquiry.sought)
   var ties = List<Arrival>()
   for id, other in register.inquiries {
+    // Without this, the proof is found only after a long search.
+    invariant every done, earlier in register.inquiries {
+      if not _rest.has(done)
+          and done != ignoring
+          and register.matched_person(earlier) is some(person)
+          and is_tie(inquiry, earlier, person) {
+        ties.has(person)
+      }
+    }
+
     if id == inquiry.id or id == ignoring or other.found?.review == :refused { continue }
     person = register.matched_person(other) else continue
     is_tied = is_same_inquirer(inquiry.inquirer, other.inquirer)
@@ -51,6 +74,16 @@ pub fn Search.new(register: Register, inquiry: Inquiry, ignoring: InquiryId? = n
   }
 
   Search { inquiry, profile, ties }
+}
+
+// Whether matching `other` to this person bears on `asked`. It does if the two have the same
+// inquirer, or `asked` lists the person as a companion, unless a supervisor refused the match.
+spec fn is_tie(asked: Inquiry, other: Inquiry, person: Arrival) -> Bool {
+  other.id != asked.id
+    and other.found?.review != :refused
+    and (names.compare(Name.read(asked.inquirer.name), Name.read(other.inquirer.name)) == :same
+      or mentions(Profile(asked.sought), other.sought)
+      or mentions(Profile(asked.sought), person.details))
 }
 
 fn mentions(profile: Profile, details: Details) -> Bool {
@@ -64,6 +97,10 @@ fn is_same_inquirer(a: Inquirer, b: Inquirer) -> Bool {
 }
 
 pub fn Search.weigh(self, candidate: Candidate) -> Comparison {
+  claim result.family.supports()
+    == ((any tie in @ties { tie.family == candidate.person.family })
+      and every tie in @ties { tie.id != candidate.person.id })
+
   person = candidate.person
 
   // Someone who is accounted for as a companion is no lead to themselves.
@@ -167,6 +204,25 @@ spec fn fit(register: Register, asked: Inquiry, person: Arrival) -> Strength? {
   if asked.found is not none or asked.ruled_out.has(person.id) { return none }
   weighed = Search(register, asked).weigh(Candidate(register, person))
   if weighed.is_worth_suggesting() { weighed.strength() } else { none }
+}
+
+// Someone who has found one of a family, and is still looking, is pointed to each of the others who
+// is unmatched, even one with no name, unless something conflicts or they've been ruled out.
+pub proof fn match_leads_to_family(
+  register: Register,
+  confirmed: Inquiry,
+  asked: Inquiry,
+  person: Arrival,
+  relative: Arrival,
+) {
+  require register.inquiries.get(confirmed.id) == confirmed
+  require register.matched_person(confirmed) == person, confirmed.found?.review != :refused
+  require are_relatives(relative, person)
+  require every _, other in register.inquiries { other.found?.person != relative.id }
+  require asked.id != confirmed.id, asked.found is none, not asked.ruled_out.has(relative.id)
+  require asked.inquirer.name == confirmed.inquirer.name, Name.read(asked.inquirer.name) is not none
+  claim weigh_one(register, asked, relative).comparison.has_conflict()
+    or fit(register, asked, relative) is not none
 }
 
 spec fn are_open_searches(register: Register, searches: [Search]) -> Bool {

@@ -65,3 +65,31 @@ test "another inquirer's search gains from a companion being confirmed" {
   register.review(for_ana, ana, false, stamp(by: :supervisor))
   expect suggested(register, for_eva) == [("Eva", 48)]
 }
+
+test "a recheck passes over other families, and an inquiry that has ruled the relative out" {
+  var register = Register()
+  ana = arrive(edit register, aged("Ana", "Silva", 40))
+  leo = arrive(edit register, aged("Leo", "Silva", 3), relative: ana)
+  _ = arrive(edit register, aged("Leo", "Silva", 3))
+  for_ana = ask(edit register, "Rui", aged("Ana", "Silva", 40))
+  by_rui = ask(edit register, "Rui", Details { given_name: "Leo" })
+  by_max = ask(edit register, "Max", Details { given_name: "Leo" })
+  register.confirm(for_ana, ana, stamp())
+  expect leads(register, for_ana) == [(by_rui, :faint, :possible), (by_max, :faint, :faint)]
+
+  register.rule_out(by_rui, leo, stamp())
+  expect leads(register, for_ana) == [(by_max, :faint, :faint)]
+}
+
+test "a companion is a lead by either of their names, and a stranger with their surname isn't" {
+  var register = Register()
+  margaret = arrive(edit register, aged("Margaret", "Doyle", 78))
+  _ = arrive(edit register, Details { given_name: "Eva" }, relative: margaret)
+  for_nan = ask(edit register, "Tom", Details { given_name: "Nan", family_name: "Byrne" })
+  asked = ["Doyle Margaret", "Nan Byrne", "Sean Doyle"].map(
+    name => ask(edit register, "Max", Details { given_name: "Eva", companions: [name] })
+  )
+  register.confirm(for_nan, margaret, stamp())
+  expect leads(register, for_nan)
+    == [(asked[0], :possible, :strong), (asked[1], :faint, :possible), (asked[2], :faint, :faint)]
+}
