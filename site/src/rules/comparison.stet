@@ -15,6 +15,8 @@ pub type Profile {
 
 pub fn Profile.new(details: Details) -> Profile {
   claim result.details == details
+  claim result.given == Name.read(details.given_name)
+    and result.family == Name.read(details.family_name)
 
   Profile {
     details,
@@ -61,22 +63,23 @@ pub data Comparison {
   family: Clue,
 }
 
+// A detail that either side lacks is never a conflict, and moves the score neither way.
+pub spec fn Comparison.skips_gaps(self, a: Details, b: Details) -> Bool {
+  beside_given = if @is_swapped { b.family_name } else { b.given_name }
+  beside_family = if @is_swapped { b.given_name } else { b.family_name }
+  (if a.given_name.is_blank() or beside_given.is_blank() { @given_name.points == 0 })
+    and (if a.family_name.is_blank() or beside_family.is_blank() { @family_name.points == 0 })
+    and (if a.age is none or b.age is none { @age.points == 0 })
+    and (if a.gender is none or b.gender is none { @gender.points == 0 })
+    and (if a.home is none or b.home is none { @home.points == 0 })
+}
+
 pub fn compare(
   asked: Profile,
   registered: Profile,
   confirmed_relative: Text? = none,
 ) -> Comparison {
-  spec a = asked.details
-  spec b = registered.details
-  spec beside_given = if result.is_swapped { b.family_name } else { b.given_name }
-  spec beside_family = if result.is_swapped { b.given_name } else { b.family_name }
-
-  // A detail that either side lacks is never a conflict, and moves the score neither way.
-  claim if a.given_name.is_blank() or beside_given.is_blank() { result.given_name.points == 0 }
-  claim if a.family_name.is_blank() or beside_family.is_blank() { result.family_name.points == 0 }
-  claim if a.age is none or b.age is none { result.age.points == 0 }
-  claim if a.gender is none or b.gender is none { result.gender.points == 0 }
-  claim if a.home is none or b.home is none { result.home.points == 0 }
+  claim result.skips_gaps(asked.details, registered.details)
   claim result.companions.points >= 0 and result.family.points >= 0
 
   claim result.family.points == if confirmed_relative is none { 0 } else { 25 }

@@ -13,6 +13,8 @@ pub type Candidate { person: Arrival, profile: Profile }
 
 pub fn Candidate.new(register: Register, person: Arrival) -> Candidate {
   claim result.person == person
+  claim result.profile.details
+    == Details { ..person.details, companions: result.profile.details.companions }
 
   companions = companions_of(register, person)
   Candidate { person, profile: Profile(Details { ..person.details, companions }) }
@@ -24,6 +26,12 @@ pub fn companions_of(register: Register, person: Arrival) -> List<Text> {
 }
 
 pub fn candidates(register: Register) -> List<Candidate> {
+  claim every _, person in register.arrivals {
+    any it in result { it.person == person }
+  }
+
+  claim every it in result { register.arrivals.get(it.person.id) == it.person }
+
   register.people().map(person => Candidate(register, person))
 }
 
@@ -38,6 +46,7 @@ pub type Search {
 // With `ignoring`, this is the search as it would be if that inquiry had no match.
 pub fn Search.new(register: Register, inquiry: Inquiry, ignoring: InquiryId? = none) -> Search {
   claim result.inquiry == inquiry and result.profile == Profile(inquiry.sought)
+  claim result.profile.details == inquiry.sought
   claim every id, other in register.inquiries {
     if id != ignoring
         and register.matched_person(other) is some(person)
@@ -55,13 +64,21 @@ pub fn Search.new(register: Register, inquiry: Inquiry, ignoring: InquiryId? = n
   profile = Profile(inquiry.sought)
   var ties = List<Arrival>()
   for id, other in register.inquiries {
-    // Without this, the proof is found only after a long search.
+    // Without these, the proof is found only after a long search.
     invariant every done, earlier in register.inquiries {
       if not _rest.has(done)
           and done != ignoring
           and register.matched_person(earlier) is some(person)
           and is_tie(inquiry, earlier, person) {
         ties.has(person)
+      }
+    }
+
+    invariant every tie in ties {
+      any done, earlier in register.inquiries {
+        done != ignoring
+          and register.matched_person(earlier) == tie
+          and is_tie(inquiry, earlier, tie)
       }
     }
 
@@ -97,6 +114,7 @@ fn is_same_inquirer(a: Inquirer, b: Inquirer) -> Bool {
 }
 
 pub fn Search.weigh(self, candidate: Candidate) -> Comparison {
+  claim result.skips_gaps(@profile.details, candidate.profile.details)
   claim result.family.supports()
     == ((any tie in @ties { tie.family == candidate.person.family })
       and every tie in @ties { tie.id != candidate.person.id })
@@ -117,6 +135,10 @@ pub fn Search.weigh(self, candidate: Candidate) -> Comparison {
 pub fn Search.suggestions(self, among: [Candidate]) -> List<Suggestion> {
   claim every it in result {
     it.comparison.is_worth_suggesting() and not @inquiry.ruled_out.has(it.person.id)
+  }
+
+  claim every candidate in among {
+    if @suggest(candidate) is some(it) { result.has(it) }
   }
 
   claim result.size == among.count(candidate => @suggest(candidate) is not none)
@@ -142,6 +164,8 @@ fn Search.suggest(self, candidate: Candidate) -> Suggestion? {
 
 // Compares an inquiry with one person, whether or not they'd be suggested.
 pub fn weigh_one(register: Register, asked: Inquiry, person: Arrival) -> Suggestion {
+  claim result.person == person and result.comparison.skips_gaps(asked.sought, person.details)
+
   Suggestion { person, comparison: Search(register, asked).weigh(Candidate(register, person)) }
 }
 

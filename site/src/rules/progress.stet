@@ -20,6 +20,17 @@ pub table Stage   | label: Str {
 pub data Case { inquiry: Inquiry, person: Arrival?, suggestions: List<Suggestion>, stage: Stage }
 
 pub fn cases(register: Register) -> List<Case> {
+  // No inquiry drops off the desk's lists, and each has its own person and stage.
+  claim every _, asked in register.inquiries {
+    any case in result { case.inquiry == asked }
+  }
+
+  claim every case in result {
+    register.inquiries.get(case.inquiry.id) == case.inquiry
+      and case.person == register.matched_person(case.inquiry)
+      and case.stage == stage_of(register, case.inquiry, not case.suggestions.is_empty())
+  }
+
   everyone = matching.candidates(register)
   register.all_inquiries().map(asked => {
     suggestions = if asked.is_open() { Search(register, asked).suggestions(everyone) } else { [] }
@@ -29,6 +40,8 @@ pub fn cases(register: Register) -> List<Case> {
 }
 
 pub fn Case.is_for_child(self) -> Bool {
+  claim result == (@inquiry.involves_child() or (@person is some(person) and person.may_be_child()))
+
   if @person is some(person) { is_childs_case(@inquiry, person) } else { @inquiry.involves_child() }
 }
 
@@ -44,6 +57,17 @@ pub fn stage_of(register: Register, asked: Inquiry, has_suggestions: Bool) -> St
       and found.review != :refused
       and (found.review == :pending or found.consent?.taken.by != :supervisor) {
     result == :with_supervisor
+  }
+
+  // After a move, a yes to a shelter sends the case back to be asked again.
+  claim if asked.found is some(found)
+      and found.review != :refused
+      and found.consent is some(consent)
+      and consent.sharing is :location(_)
+      and register.arrivals.get(found.person) is some(person)
+      and consent.stay_number != person.earlier_stays.size {
+    result
+      == if is_childs_case(asked, person) { Stage.with_supervisor } else { Stage.needs_consent }
   }
 
   claim if result == :answered { asked.found?.told == register.slip_for(asked).news }

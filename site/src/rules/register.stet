@@ -497,6 +497,14 @@ fn Register.limit_repeats(edit self, id: InquiryId, most: Sharing, stamp: Stamp)
 
 // `news` is what the slip in the volunteer's hand says.
 pub fn Register.hand_over(edit self, id: InquiryId, person: PersonId, news: News, stamp: Stamp) {
+  // A slip that has gone out of date since it was drawn is turned away.
+  claim succeeds
+    == ((old @inquiries).get(id) is some(asked)
+      and asked.found?.person == person
+      and (old self).slip_for(asked).news == news)
+  claim if succeeds { @inquiries.get(id)?.found?.told == news }
+  claim changes_only(id, old self, self)
+
   found = Match { ..@match_with(id, person), told: news }
   asked = @inquiry(id)
   if @slip_for(asked).news != news { fail Refusal.out_of_date }
