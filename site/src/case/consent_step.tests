@@ -43,6 +43,9 @@ test "a no leaves the slip as it was, even if a message had been ticked" {
   answer(tab, "Say nothing")
   expect tab.is_visible("They asked that nothing be shared")
   expect slip_text(tab) == before
+
+  tab.click("Mark as handed over")
+  expect history(tab)[..2] == ["Slip handed over, with no news", "Asked that nothing be shared"]
 }
 
 test "after a transfer, the new shelter takes a new yes" {

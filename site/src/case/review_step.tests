@@ -38,6 +38,34 @@ test "a match takes a yes, and undoing it reopens the inquiry" {
   expect tab.texts(css("[role=tab]")) == ["Youssef Haddad Strong"]
 }
 
+test "the dialog names the person who is then matched, whichever was picked" {
+  tab = open_tab("/inquiries/4")
+  for (name, reference) in [("Wei Chan", "A-106"), ("Chen Wei", "A-104")] {
+    tab.click(css("[role=tab]", showing: name))
+    tab.click("Confirm match")
+    expect tab.is_visible("Is {name} ({reference}) the person Jun Chen is looking for?")
+    tab.click("Yes, it's them")
+    tab.click("Undo match")
+    tab.click("Cancel")
+    expect tab.texts(css(".match h2")) == ["Matched to {name}"]
+    expect tab.has_text(css(".match header"), reference)
+    tab.click("Undo match")
+    tab.click("Undo and reopen")
+  }
+}
+
+test "a yes makes no match if the person's record was removed while the dialog was open" {
+  tab = open_tab("/inquiries/4")
+  tab.click("Confirm match")
+  shelter = open_tab("/arrivals/104")
+  shelter.click("Remove")
+  shelter.click("Remove the record")
+  tab.click("Yes, it's them")
+  expect tab.is_visible("That record has been removed.")
+  expect tab.texts(css("main .stage")) == ["Match to review"]
+  expect tab.texts(css("[role=tab]")) == ["Wei Chan Faint"]
+}
+
 test "a double click rules out just one person, who can be reconsidered" {
   tab = open_tab("/inquiries/4")
   tab.double_click("Not this person")

@@ -182,3 +182,18 @@ test "undoing a refused match and making it again sends a child back to a superv
   expect register.inquiry(id).found?.review == :pending
   expect register.record_consent(id, answer(leo, "Rui", :safe_only)) fails Refusal.needs_supervisor
 }
+
+// README.md puts this to the owner as an open question.
+test "once a missing age is filled in as an adult's, a refused match can be made afresh" {
+  var register = Register()
+  leo = arrive(edit register, Details { given_name: "Leo" })
+  id = ask(edit register, "Rui", Details { given_name: "Leo" })
+  register.confirm(id, leo, stamp())
+  register.review(id, leo, false, stamp(by: :supervisor))
+  register.correct_arrival(leo, aged("Leo", "Silva", 30), :volunteer)
+  register.undo_match(id, leo, stamp())
+  register.confirm(id, leo, stamp())
+  expect news(register, id) == :no_news
+  register.record_consent(id, answer(leo, "Rui", :safe_only))
+  expect news(register, id) == :safe([])
+}
