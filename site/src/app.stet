@@ -52,7 +52,7 @@ claim before desk.restart_practice() { dialog.confirm returned true }
 claim never uses desk.start_with except [desk.clear, desk.restart_practice]
 claim never uses Register.new except [desk.clear, flood.register]
 
-// Every slip is the register's, and nothing but a slip's own text is ever copied.
+// Only the register makes a slip, and nothing but a slip's own text is ever copied.
 claim never uses Slip.new except [Register.slip_for]
 
 claim before Clipboard.write(text) {

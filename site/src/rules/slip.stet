@@ -172,8 +172,6 @@ pub fn Slip.plain_text(self) -> Text {
   if @message() is some(message) { lines.push("Their message: {message}") }
   prove every shelter: Shelter {
     if tells_of(lines[0], shelter) { tells_of(@to, shelter) }
-  } by {
-    greeting_adds_no_shelter(@to, @reference, shelter)
   }
 
   prove every shelter: Shelter {

@@ -23,30 +23,6 @@ proof fn phrases_name_no_shelter(phrases: [Phrase], shelter: Shelter) {
   prove not words.has(shelter.address[0])
 }
 
-proof fn greeting_adds_no_shelter(to: Str, reference: Str, shelter: Shelter) {
-  require every c in reference.bytes { c is 'Q' | '-' | '0'..='9' }
-  claim if tells_of("For {to} ({reference})", shelter) { tells_of(to, shelter) }
-
-  is_within_the_name(to, reference, shelter.label)
-  is_within_the_name(to, reference, shelter.address)
-}
-
-proof fn is_within_the_name(to: [u8], reference: [u8], words: [u8]) {
-  require words.has(' '), not words.has('('), not reference.has(' ')
-  require not "For ".has(words[0]), words[words.size - 1] != ' '
-  claim if ("For " + to + " (" + reference + ")").contains(words) { to.contains(words) }
-
-  is_on_one_side("For " + to + " ", '(', reference + ")", words)
-  prove not (reference + ")").contains(words)
-  prove if ("For " + to + " ").contains(words) { to.contains(words) }
-}
-
-proof fn is_on_one_side(left: [u8], between: u8, right: [u8], words: [u8]) {
-  require not words.has(between)
-  claim (left + [between] + right).contains(words)
-    == (left.contains(words) or right.contains(words))
-}
-
 proof fn is_within_a_line(lines: [Text], words: [u8]) {
   require not words.has('\n'), words.size > 0
   claim if lines.join("\n").contains(words) {
