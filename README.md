@@ -13,6 +13,14 @@ Stet, whose pages are experimental.
     stet test           # runs the tests, some of them in Chromium
     stet release        # writes site/dist, for a host that answers unknown paths with index.html
 
+## An open question
+
+**Should a supervisor's refusal outlast its match?** Today anyone may undo a match, and the refusal
+goes with it. If the match is made again, a child's case goes back to a supervisor. But if it was a
+child's only because the register had no age, a volunteer can fill in an adult's age, match it again
+and ask for consent with no supervisor. A volunteer can also remove the reopened inquiry, with its
+history, unless the inquiry itself says that there's a child on either end.
+
 ## Using it
 
 Start with the seven exercises under **Practice shift** on the first screen. A case goes like this:
@@ -33,11 +41,20 @@ maps them. The arrow beside **Working as** restarts the practice, or empties the
 - Proved: a slip's news names a shelter only if the person is there now, and agreed during this stay
   to this inquirer hearing of it. Someone who did agree gets it named, unless a supervisor is still
   needed or has refused. After any transfer, even back again, such a slip says only that they're
-  safe, with their message. Someone who said no, or hasn't answered, gets the same news as someone
-  who was never found. No change to the register makes a consent, other than recording one.
+  safe, with their message, and the case waits for a new answer. Someone who said no, or hasn't
+  answered, gets the very same slip as someone who was never found. No change to the register makes
+  a consent, other than recording one, and only the consent form and the practice cases do that. A
+  slip that's out of date can't be marked as handed over.
+- Proved of its words: the headline, the detail, the message and the copied text have no shelter's
+  name or address, other than the one in the news. The exception is one that someone has typed into
+  the inquirer's name or the name that they asked for, since a slip repeats those two. The page
+  copies nothing but a slip's text.
 - Only tested: that the form records the answer that was ticked and the stay that it was asked in,
-  that a case waits for a new answer after a transfer, and the words that the news is put into, on
-  screen and when copied. That printing gives the slip alone was checked by hand.
+  that a case shows and copies its own slip, and that the paper on screen has those words and just
+  its letterhead and small print besides.
+- Only tested, in Chromium: that printing a case gives the slip alone, even with a dialog open. The
+  browser may add the page's address and title, which have only the inquiry's number and the name
+  that was asked for. The other screens are for staff, and print as they show.
 
 **A no counts on every repeat of an inquiry, and a yes only where it was given.**
 
@@ -49,24 +66,47 @@ nothing.
 - Proved: when one of those is recorded, each repeat whose answer shares more loses that answer, so
   no repeat's slip says more. It keeps its match and any approval, and its history names the cause.
   No other inquiry changes, so an answer never makes another slip say more, and only recording a new
-  answer gives it one again.
-- Only tested: which inquiries are repeats, and the words in the History.
+  answer gives it one again. Two inquiries that are matched to one arrival are always repeats if the
+  names are written alike, letter for letter, and otherwise just when they're the same once stripped.
+- Only tested: that stripping a name takes off just its capitals, accents, spaces and punctuation,
+  and the words in the History.
 
 **Children's cases always go to a supervisor.**
 
 - Proved: in a child's case the slip has no news until a supervisor has both approved the match and
-  heard the answer, and a volunteer can't approve one. Nor can a volunteer correct a recorded age, or
-  an inquiry, so that it stops being a child's.
-- Only tested: the supervisor's lists, and that each change is put down to the role that's chosen.
+  heard the answer, and a volunteer can do neither. The case's stage is "With supervisor" until then,
+  unless they refuse it. Nor can a volunteer correct a recorded age, or an inquiry, so that it stops
+  being a child's.
+- Proved: only a supervisor can remove someone who may be a child, or an inquiry that gives a child's
+  age or comes from a child. No other change removes a record or alters an age, apart from starting
+  over, which anyone can do after a yes in a dialog.
+- Proved: while a refusal stands, the slip has no news and no answer is taken. Only two changes end
+  one: a supervisor's approval, and undoing the match.
+- Proved: each approval, refusal, answer, correction and removal is put down to the role that the
+  desk held when that handler made a change, and only the **Working as** switch asks the desk for
+  another role. (The practice cases are a volunteer's work.)
+- Only tested: that the switch passes on the role that was picked, that a reload or another tab
+  starts as a volunteer, the role beside the History's other entries, and the supervisor's lists.
 
 **Missing details never count as disagreement.**
 
-- Proved: a name, age, gender or district that's blank on either side is never a conflict, and adds
-  nothing to the score. Companions never count against a match. Given names that are alike, or family
-  names, get a person suggested however much is missing, unless something conflicts or they've been
-  ruled out.
-- Only tested: which names are alike, swapped names, that "?" and "unknown" are blanks, that the
-  right records are fed to the comparison, and the family recheck.
+- Proved: a name, age, gender or district that's blank on the inquiry or on the arrival's record is
+  never a conflict, and adds nothing to the score. Companions never count against a match. Given
+  names that are alike, or family names, get a person suggested however much is missing, unless
+  something conflicts or they've been ruled out.
+- Only tested: which names are alike, swapped names, that "?" and "unknown" are blanks, and that each
+  case is given its own suggestions, from among everyone on the register.
+
+**Confirming a match rechecks the inquiries about the rest of that family.**
+
+- Proved: the recheck lists everyone else in the person's family group, and nobody outside it. Each
+  one's leads are exactly the open inquiries that they'd be suggested for, at the strength that they
+  have now, and any inquiry that's already matched to them is listed too. Another open inquiry by the
+  same inquirer gets each unmatched relative as a lead, even one with no name, unless something
+  conflicts or they've been ruled out. That takes a real name for the inquirer, and not "unknown". A
+  match that a supervisor has refused is no lead to anyone.
+- Only tested: whether an inquiry lists the person as a companion, the strength that a lead had
+  before the match, and that the screen shows the recheck.
 
 **Every match needs human confirmation, and undoing it reopens the inquiry.**
 
@@ -76,7 +116,14 @@ nothing.
   approval.
 - Only tested: that the dialog names the person who is then matched.
 
-The proofs about the page's handlers rest on Stet's experimental model of a page.
+**Where the proofs stop.** They're about calls that return, and none says what a view draws. Those
+about the page's handlers rest on Stet's experimental model of a page. A "change" is one of the
+register's own methods, so they wouldn't notice code that put back an earlier copy of the whole
+register, or code in desk.stet that set the role directly.
+
+**Checked at run time,** as a saved register is read: each match is with someone on the register, and
+each answer is that person's, about that inquirer, and not for a stay that's still to come. If not,
+the page says that it can't read the register. A save that was edited in other ways is believed.
 
 ## Where the brief was silent
 
@@ -109,7 +156,8 @@ share a name count as one, so a no to either withdraws the other's yes.
 A register that was saved in the first version's format is brought into line as it opens: a yes from
 an earlier stay stops naming the shelter, and one that a repeat later overruled is withdrawn. That
 goes by the saved times and histories, so it can't see an inquiry that was removed. It's proved
-never to make up an answer. Which answers it ends is only tested.
+never to make up an answer, a match or an approval, or to end a refusal. Which answers it ends is
+only tested.
 
 ## The code
 
@@ -117,6 +165,7 @@ never to make up an answer. Which answers it ends is only tested.
 |-|-|
 | rules/ | The register, the matching and the slip, with their claims. It has no vars or views. |
 | practice/ | The invented flood, and the exercises. |
+| app.stet | The claims about what any handler may do. |
 | desk.stet | The saved register, and the role. |
 | case/, screens/, forms/, parts/ | The views. |
 
