@@ -24,10 +24,11 @@ test "a wrong address says so" {
   expect tab.is_visible("No inquiry has this number")
 }
 
-test "a reload leaves a volunteer at the desk" {
+test "a reload or another tab leaves a volunteer at the desk" {
   tab = open_tab("/")
   tab.type("Working as", "Supervisor")
   expect tab.value("Working as") == "supervisor"
+  expect open_tab("/").value("Working as") == "volunteer"
   tab.reload()
   expect tab.value("Working as") == "volunteer"
 }

@@ -12,11 +12,10 @@ pub type Profile {
 }
   claim if @details.given_name.is_blank() { @given is none }
   claim if @details.family_name.is_blank() { @family is none }
+  claim @given == Name.read(@details.given_name) and @family == Name.read(@details.family_name)
 
 pub fn Profile.new(details: Details) -> Profile {
   claim result.details == details
-  claim result.given == Name.read(details.given_name)
-    and result.family == Name.read(details.family_name)
 
   Profile {
     details,
@@ -74,6 +73,18 @@ pub spec fn Comparison.skips_gaps(self, a: Details, b: Details) -> Bool {
     and (if a.home is none or b.home is none { @home.points == 0 })
 }
 
+// A name that's alike counts, whatever else is missing.
+pub spec fn Comparison.counts_like_names(self, a: Details, b: Details) -> Bool {
+  if are_alike(a.given_name, b.given_name) or are_alike(a.family_name, b.family_name) {
+    @given_name.points >= 20 or @family_name.points >= 20
+  }
+}
+
+spec fn are_alike(a: Str, b: Str) -> Bool {
+  opaque
+  names.compare(Name.read(a), Name.read(b)).is_alike()
+}
+
 pub fn compare(
   asked: Profile,
   registered: Profile,
@@ -84,11 +95,7 @@ pub fn compare(
 
   claim result.family.points == if confirmed_relative is none { 0 } else { 25 }
 
-  // A name that's alike counts, whatever else is missing.
-  claim if names.compare(asked.given, registered.given).is_alike()
-      or names.compare(asked.family, registered.family).is_alike() {
-    result.given_name.points >= 20 or result.family_name.points >= 20
-  }
+  claim result.counts_like_names(asked.details, registered.details)
 
   straight = name_clues(asked, registered.given, registered.family)
   swapped = name_clues(asked, registered.family, registered.given)

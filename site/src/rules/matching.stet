@@ -30,7 +30,9 @@ pub fn candidates(register: Register) -> List<Candidate> {
     any it in result { it.person == person }
   }
 
-  claim every it in result { register.arrivals.get(it.person.id) == it.person }
+  claim every it in result {
+    register.arrivals.get(it.person.id) == it.person and it == Candidate(register, it.person)
+  }
 
   register.people().map(person => Candidate(register, person))
 }
@@ -115,6 +117,7 @@ fn is_same_inquirer(a: Inquirer, b: Inquirer) -> Bool {
 
 pub fn Search.weigh(self, candidate: Candidate) -> Comparison {
   claim result.skips_gaps(@profile.details, candidate.profile.details)
+  claim result.counts_like_names(@profile.details, candidate.profile.details)
   claim result.family.supports()
     == ((any tie in @ties { tie.family == candidate.person.family })
       and every tie in @ties { tie.id != candidate.person.id })
@@ -165,6 +168,7 @@ fn Search.suggest(self, candidate: Candidate) -> Suggestion? {
 // Compares an inquiry with one person, whether or not they'd be suggested.
 pub fn weigh_one(register: Register, asked: Inquiry, person: Arrival) -> Suggestion {
   claim result.person == person and result.comparison.skips_gaps(asked.sought, person.details)
+  claim result.comparison.counts_like_names(asked.sought, person.details)
 
   Suggestion { person, comparison: Search(register, asked).weigh(Candidate(register, person)) }
 }
