@@ -15,11 +15,12 @@ Stet, whose pages are experimental.
 
 ## An open question
 
-**Should a supervisor's refusal outlast its match?** Today anyone may undo a match, and the refusal
-goes with it. If the match is made again, a child's case goes back to a supervisor. But if it was a
-child's only because the register had no age, a volunteer can fill in an adult's age, match it again
-and ask for consent with no supervisor. A volunteer can also remove the reopened inquiry, with its
-history, unless the inquiry itself says that there's a child on either end.
+**Should a supervisor's refusal reach a new inquiry from the same person?** Today it stays with the
+inquiry that it was made on, since nothing passes between repeats but the loss of an answer. If the
+register gives a child's age, the new inquiry goes to a supervisor anyway. But the first may have
+been a child's case only because the register had no age, or because of what the inquirer said. A
+volunteer can then fill in the age, or take the inquiry again with other answers, and ask for consent
+with no supervisor. The alternative is that every repeat of a refused inquiry goes to a supervisor.
 
 ## Using it
 
@@ -80,8 +81,9 @@ nothing.
 - Proved: only a supervisor can remove someone who may be a child, or an inquiry that gives a child's
   age or comes from a child. No other change removes a record or alters an age, apart from starting
   over, which anyone can do after a yes in a dialog.
-- Proved: while a refusal stands, the slip has no news and no answer is taken. Only two changes end
-  one: a supervisor's approval, and undoing the match.
+- Proved: after a supervisor's refusal, that inquiry's slip has no news of that person, and no answer
+  is taken, until a supervisor approves. If the match is undone and made again, it's a child's case
+  whatever the ages are, and only a supervisor can remove the inquiry meanwhile.
 - Proved: each approval, refusal, answer, correction and removal is put down to the role that the
   desk held when that handler made a change, and only the **Working as** switch asks the desk for
   another role. (The practice cases are a volunteer's work.)

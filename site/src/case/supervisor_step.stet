@@ -57,5 +57,9 @@ fn reason(asked: Inquiry, person: Arrival) -> Text {
     return "The inquirer gave their age as {said.label()}."
   }
 
+  if asked.refused_earlier.has(person.id) {
+    return "A supervisor refused this match before it was undone."
+  }
+
   "It was a child's case when it was reviewed."
 }

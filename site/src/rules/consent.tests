@@ -26,6 +26,8 @@ data Note {
   told: Told? = none,
   review: inquiry.Review = :pending,
   has_moved_since: Bool = false,
+  // Those whom a supervisor has refused, and not approved since.
+  refused: List<Sought> = [],
 }
 
 data Model { notes: List<Note>, shelters: List<Shelter> = [:school, :school] }
@@ -48,16 +50,22 @@ fn Model.apply(edit self, asker: Asker, step: Step) -> Bool {
 
   note = copy @notes[Int(asker)]
   if (step is :confirm(_)) != (note.sought is none) { return false }
-  may_answer = note.review == :approved or (note.review == :pending and note.sought == :adult)
+  may_answer = note.review == :approved or (note.sought == :adult and not note.refused.has(:adult))
+  others_refused = note.refused.filter(it => it != note.sought)
   if step is :say(_) and not may_answer { return false }
 
   @notes[Int(asker)] = match step {
     :say(told) => Note { ..note, told, has_moved_since: false }
     :withdraw => Note { ..note, told: none }
-    :approve => Note { ..note, told: none, review: :approved }
-    :refuse => Note { ..note, told: none, review: :refused }
-    :undo => Note {}
-    :confirm(sought) => Note { sought }
+    :approve => Note { ..note, told: none, review: :approved, refused: others_refused }
+    :refuse => Note {
+      ..note,
+      told: none,
+      review: :refused,
+      refused: others_refused + [note.sought else :adult],
+    }
+    :undo => Note { refused: note.refused }
+    :confirm(sought) => Note { sought, refused: note.refused }
     :move(_) => note
   }
 

@@ -96,6 +96,9 @@ pub data Inquiry {
   // An inquiry is open for as long as this is none.
   found: Match? = none,
   ruled_out: List<PersonId> = [],
+  // Those whose match was undone while a supervisor's refusal stood, and hasn't been approved
+  // since.
+  refused_earlier: List<PersonId> = [],
   history: List<Entry> = [],
 }
 
@@ -104,6 +107,11 @@ pub Inquiry is Json
 pub fn Inquiry.reference(self) -> Text { @id.reference() }
 
 pub fn Inquiry.is_open(self) -> Bool { @found is none }
+
+// Whether a supervisor's last word on matching this person was no, even if the match was undone.
+pub spec fn Inquiry.is_refused(self, person: PersonId) -> Bool {
+  @refused_earlier.has(person) or (@found?.person == person and @found?.review == :refused)
+}
 
 // What the claims mean by repeats. It's kept apart from the code's test, so that it can judge it.
 pub spec fn are_repeats(a: Inquiry, b: Inquiry) -> Bool {
@@ -167,13 +175,17 @@ pub fn is_childs_case(inquiry: Inquiry, person: Arrival) -> Bool {
   claim if person.details.age is some(age) and age.is_estimate and age.years < 22 { result }
   claim if inquiry.sought.age is some(age) and age.is_estimate and age.years < 22 { result }
 
-  // Two adults don't have to wait for a supervisor.
+  // Undoing a refused match and making it again doesn't get round the supervisor.
+  claim if inquiry.refused_earlier.has(person.id) { result }
+
+  // Otherwise, two adults don't have to wait for one.
   claim if person.details.age is some(age)
       and age.years >= 22
       and not inquiry.inquirer.is_child
+      and not inquiry.refused_earlier.has(person.id)
       and (inquiry.sought.age?.years else 22) >= 22 {
     not result
   }
 
-  inquiry.involves_child() or person.may_be_child()
+  inquiry.involves_child() or person.may_be_child() or inquiry.refused_earlier.has(person.id)
 }

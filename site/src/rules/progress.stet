@@ -40,7 +40,10 @@ pub fn cases(register: Register) -> List<Case> {
 }
 
 pub fn Case.is_for_child(self) -> Bool {
-  claim result == (@inquiry.involves_child() or (@person is some(person) and person.may_be_child()))
+  claim result
+    == (@inquiry.involves_child()
+      or (@person is some(person)
+        and (person.may_be_child() or @inquiry.refused_earlier.has(person.id))))
 
   if @person is some(person) { is_childs_case(@inquiry, person) } else { @inquiry.involves_child() }
 }

@@ -5,6 +5,7 @@ pub table Refusal  | message: Str {
   not_matched      | "This inquiry has no confirmed match now."
   person_matched   | "An inquiry is matched to this person. Undo that match first."
   needs_supervisor | "This is a child's case, so only a supervisor can do that."
+  was_refused      | "A supervisor refused a match here, so only a supervisor can remove it."
   needs_approval   | "A supervisor has to approve this match first."
   out_of_date      | "The case changed while you were working on it. Please look again."
   same_shelter     | "They are already at that shelter."

@@ -54,8 +54,13 @@ pub type Register {
   claim every method except [confirm] { has_no_new_match(old self, self) }
   claim every method except [record_consent] { has_no_new_consent(old self, self) }
   claim every method except [review] { has_no_new_approval(old self, self) }
-  // A refusal stands until a supervisor approves after all, or the match is undone.
+  // A refused match stays refused until a supervisor approves after all, or it's undone.
   claim every method except [review, undo_match] { keeps_refusals(old self, self) }
+  // The refusal outlasts an undo. The two methods that can end it take a supervisor.
+  claim every method except [review, remove_inquiry] { remembers_refusals(old self, self) }
+  claim every _, asked in @inquiries {
+    if asked.found is some(found) and asked.is_refused(found.person) { found.review != :approved }
+  }
   // A record has one way to be corrected and one to be removed, and those ask who is doing it.
   claim every method except [correct_arrival, remove_arrival] {
     keeps_arrivals(old self, self, none)
@@ -118,6 +123,16 @@ spec fn keeps_refusals(was: Register, now: Register) -> Bool {
   }
 }
 
+spec fn remembers_refusals(was: Register, now: Register) -> Bool {
+  every id, asked in was.inquiries {
+    every person: PersonId {
+      if asked.is_refused(person) {
+        now.inquiries.get(id) is some(still) and still.is_refused(person)
+      }
+    }
+  }
+}
+
 spec fn keeps_arrivals(was: Register, now: Register, apart_from: PersonId?) -> Bool {
   every id, person in was.arrivals {
     id == apart_from or now.arrivals.get(id)?.details == person.details
@@ -155,7 +170,7 @@ pub fn Register.upgraded(self) -> Register {
   // Nor does it touch a record, a match or a supervisor's decision.
   claim identical(result.arrivals, @arrivals) and keeps_inquiries(self, result)
   claim has_no_new_match(self, result) and has_no_new_approval(self, result)
-  claim keeps_refusals(self, result)
+  claim keeps_refusals(self, result) and remembers_refusals(self, result)
 
   var inquiries = copy @inquiries
   for id, edit asked in inquiries {
@@ -313,16 +328,18 @@ pub fn Register.correct_inquiry(
 }
 
 pub fn Register.remove_inquiry(edit self, id: InquiryId, by: Role) {
-  // Only a supervisor removes a child's inquiry, and nobody removes a matched one.
+  // Only a supervisor removes a child's inquiry or a refusal, and nobody removes a matched one.
   claim succeeds
     == ((old @inquiries).get(id) is some(asked)
       and asked.found is none
-      and (by == :supervisor or not asked.involves_child()))
+      and (by == :supervisor or (not asked.involves_child() and asked.refused_earlier.is_empty())))
 
   claim if succeeds { not @inquiries.has(id) } else { identical(self, old self) }
   claim changes_only(id, old self, self)
 
-  if @open_inquiry(id).involves_child() and by != :supervisor { fail Refusal.needs_supervisor }
+  asked = @open_inquiry(id)
+  if asked.involves_child() and by != :supervisor { fail Refusal.needs_supervisor }
+  if not asked.refused_earlier.is_empty() and by != :supervisor { fail Refusal.was_refused }
   _ = @inquiries.swap_remove(id)
 }
 
@@ -368,8 +385,10 @@ pub fn Register.undo_match(edit self, id: InquiryId, person: PersonId, stamp: St
   claim if fails { identical(self, old self) }
   claim changes_only(id, old self, self)
 
-  _ = @match_with(id, person)
-  @inquiries[id] = @inquiry(id).with_match(none, :undone(person), stamp)
+  is_refused = @match_with(id, person).review == :refused
+  var asked = @inquiry(id).with_match(none, :undone(person), stamp)
+  if is_refused and not asked.refused_earlier.has(person) { asked.refused_earlier.push(person) }
+  @inquiries[id] = asked
 }
 
 // Any earlier answer is dropped, so that the supervisor hears it for themselves.
@@ -388,6 +407,13 @@ pub fn Register.review(
       and found.consent is none
   }
 
+  // It decides about this person, and leaves any refusal about another.
+  claim if succeeds and (old @inquiries).get(id) is some(was) and @inquiries.get(id) is some(now) {
+    every other: PersonId {
+      now.is_refused(other) == if other == person { not is_approved } else { was.is_refused(other) }
+    }
+  }
+
   claim if succeeds and not is_approved {
     limits_only_repeats(id, :nothing, stamp, old self, self)
   } else {
@@ -397,8 +423,9 @@ pub fn Register.review(
   if stamp.by != :supervisor { fail Refusal.needs_supervisor }
   review = if is_approved { inquiry.Review.approved } else { :refused }
   found = Match { ..@match_with(id, person), review, consent: none }
-  @inquiries[id] =
-    @inquiry(id).with_match(found, if is_approved { :approved } else { :refused }, stamp)
+  var asked = @inquiry(id).with_match(found, if is_approved { :approved } else { :refused }, stamp)
+  if is_approved { asked.refused_earlier.retain(other => other != person) }
+  @inquiries[id] = asked
   if not is_approved { @limit_repeats(id, :nothing, stamp) }
 }
 
@@ -567,6 +594,12 @@ pub fn Register.slip_for(self, asked: Inquiry) -> Slip {
   claim if asked.is_open() { result.news == :no_news }
   claim if asked.found is some(found) and @arrivals.get(found.person) is some(person) {
     result.news == slip.news_of(asked, person)
+  }
+
+  claim if @inquiries.get(asked.id) == asked
+      and asked.found is some(found)
+      and asked.is_refused(found.person) {
+    result.news == :no_news
   }
 
   Slip(asked, @matched_person(asked))

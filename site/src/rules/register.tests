@@ -184,16 +184,16 @@ test "undoing a refused match and making it again sends a child back to a superv
 }
 
 // README.md puts this to the owner as an open question.
-test "once a missing age is filled in as an adult's, a refused match can be made afresh" {
+test "once a missing age is filled in as an adult's, a refusal doesn't reach a new inquiry" {
   var register = Register()
   leo = arrive(edit register, Details { given_name: "Leo" })
-  id = ask(edit register, "Rui", Details { given_name: "Leo" })
-  register.confirm(id, leo, stamp())
-  register.review(id, leo, false, stamp(by: :supervisor))
+  first = ask(edit register, "Rui", Details { given_name: "Leo" })
+  register.confirm(first, leo, stamp())
+  register.review(first, leo, false, stamp(by: :supervisor))
   register.correct_arrival(leo, aged("Leo", "Silva", 30), :volunteer)
-  register.undo_match(id, leo, stamp())
-  register.confirm(id, leo, stamp())
-  expect news(register, id) == :no_news
-  register.record_consent(id, answer(leo, "Rui", :safe_only))
-  expect news(register, id) == :safe([])
+  second = ask(edit register, "Rui", Details { given_name: "Leo" })
+  register.confirm(second, leo, stamp())
+  expect news(register, second) == :no_news
+  register.record_consent(second, answer(leo, "Rui", :safe_only))
+  expect news(register, second) == :safe([]) and news(register, first) == :no_news
 }
