@@ -238,3 +238,22 @@ test "an answer that was ticked is cleared by a move there and back that's heard
   tab.store(:local, "desk", elsewhere.stored(:local, "desk"))
   expect tab.is_disabled("Record their answer")
 }
+
+fn set_elenas_age(years: Str) {
+  tab = open_tab("/arrivals/107")
+  tab.type("Working as", "Supervisor")
+  tab.click("Correct")
+  tab.type("Age", years)
+  tab.click("Save")
+  tab.close()
+}
+
+test "a yes can be taken back while it waits for a supervisor, and then stays withdrawn" {
+  tab = open_tab("/inquiries/5")
+  set_elenas_age("")
+  expect stage(tab) == "With supervisor" and tab.is_visible(no_news_of_elena)
+  expect tab.has_text(css(".answer"), "This answer is on hold")
+  tab.click("Withdraw answer")
+  set_elenas_age("36")
+  expect stage(tab) == "Needs consent" and tab.is_visible(no_news_of_elena)
+}
