@@ -257,3 +257,34 @@ test "a yes can be taken back while it waits for a supervisor, and then stays wi
   set_elenas_age("36")
   expect stage(tab) == "Needs consent" and tab.is_visible(no_news_of_elena)
 }
+
+// What has happened to the person since they answered.
+type Since = nothing | moved | age_blanked | found_to_be_a_child
+
+test "whatever has happened since an answer, a volunteer can withdraw it" {
+  choice = each("Say that I'm safe, and where", "Say only that I'm safe", "Say nothing")
+  since = each(Since.nothing, :moved, :age_blanked, :found_to_be_a_child)
+  was_approved = each(false, true)
+  tab = open_tab("/inquiries/6")
+  if was_approved {
+    set_elenas_age("")
+    tab.type("Working as", "Supervisor")
+    tab.click("I have checked who the inquirer is, and that contact is safe for the child")
+    tab.click("Approve")
+    tab.type("Working as", "Volunteer")
+    set_elenas_age("36")
+  }
+
+  answer(tab, choice)
+  match since {
+    :nothing => {}
+    :moved => transfer(open_tab("/"), 107, ["Northgate Arena"])
+    :age_blanked => set_elenas_age("")
+    :found_to_be_a_child => set_elenas_age("16")
+  }
+
+  tab.click("Withdraw answer")
+  set_elenas_age("36")
+  expect history(tab)[0] == "Answer withdrawn" and stage(tab) == "Needs consent"
+  expect slip_text(tab).contains("We have no news")
+}
