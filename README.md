@@ -137,6 +137,8 @@ the page says that it can't read the register. A save that was edited in other w
 - Consent covers one stay at one shelter. After a transfer, the slip says only that the person is
   safe, until they're asked again. Their answer still counts as sharing where they are, so "Say only
   that I'm safe" on a repeat withdraws it. Anyone at the desk can record a withdrawal.
+- If a correction makes a case a child's, an answer that a volunteer heard is put on hold. It counts
+  again if the age goes back to an adult's, unless it has been withdrawn or reviewed meanwhile.
 - A message is made of set phrases, so that it can't give away a place or another person.
 - A matched inquiry can't be corrected, and neither it nor its person can be removed, until the
   match is undone. Only a supervisor can remove a child's record or inquiry.

@@ -9,7 +9,7 @@ import ../practice/exercises { Exercise }
 import ../rules/inquiry { Inquirer, Inquiry }
 import ../rules/progress { Case }
 import ../screens/shell { Shell }
-import ./consent_step { ConsentStep }
+import ./consent_step { Answer, ConsentStep }
 import ./history { History }
 import ./match_step { MatchStep }
 import ./recheck_step { RecheckStep }
@@ -69,6 +69,7 @@ view Steps(case: Case) {
   if case.is_for_child() or is_held {
     <SupervisorStep key={person.id} asked={asked} person={person} review={found.review}/>
   }
+  if found.consent is some(consent) { <Answer asked={asked} person={person} consent={consent}/> }
   if not is_held { <ConsentStep asked={asked} person={person}/> }
   if found.review != :refused { <RecheckStep asked={asked}/> }
 }

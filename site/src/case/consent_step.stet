@@ -11,9 +11,6 @@ import ../rules/slip
 pub view ConsentStep(asked: Inquiry, person: Arrival) {
   live may_ask = desk.role == :supervisor or not is_childs_case(asked, person)
 
-  if slip.valid_consent(asked, person) is some(consent) {
-    <Answer asked={asked} person={person} consent={consent}/>
-  }
   if not progress.needs_asking(asked, person) { return }
   if @may_ask {
     // The key clears a half-filled form if the person or their stay changes under it.
@@ -120,7 +117,8 @@ fn script(asked: Inquiry) -> Text {
   "{who} is asking about you. What may we tell them? It's fine to say no."
 }
 
-view Answer(asked: Inquiry, person: Arrival, consent: Consent) {
+// An answer that's on hold is shown too. It can come back into force, so it has to be withdrawable.
+pub view Answer(asked: Inquiry, person: Arrival, consent: Consent) {
   live has_moved = progress.has_moved_since_consent(asked, person)
 
   fn withdraw() {
@@ -141,7 +139,11 @@ view Answer(asked: Inquiry, person: Arrival, consent: Consent) {
       </div>
       <button on.click={withdraw()}><Icon name={icons.shield_off}/>"Withdraw answer"</button>
     </header>
-    if @has_moved {
+    if slip.valid_consent(asked, person) is none {
+      <p class="alert warning">
+        "This answer is on hold while the case is a child's, and the slip has no news."
+      </p>
+    } else if @has_moved {
       <p class="alert warning">
         "They agreed to their last shelter being named. The new one stays off the slip until they agree again."
       </p>
