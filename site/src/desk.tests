@@ -100,3 +100,34 @@ test "a volunteer's answer is turned away if another tab has made it a child's c
   expect tab.is_visible(for_a_supervisor)
   expect tab.has_text(css(".slip"), "We have no news")
 }
+
+const changed_meanwhile = "That record has changed since you began. Please look at it again."
+
+fn correct(address: Str, field: Str, text: Str) {
+  tab = open_tab(address)
+  tab.click("Correct")
+  tab.type(field, text)
+  tab.click("Save")
+  tab.close()
+}
+
+test "a form that was left open doesn't put back the age that another tab has corrected" {
+  tab = open_tab("/arrivals/107")
+  tab.type("Working as", "Supervisor")
+  tab.click("Correct")
+  tab.type("Description", "Red scarf")
+  correct("/arrivals/107", "Age", "16")
+  tab.click("Save")
+  expect open_tab("/arrivals/107").texts(css(".facts dd"))[0] == "16"
+  expect open_tab("/inquiries/5").has_text(css(".slip"), "We have no news")
+  expect tab.is_visible(changed_meanwhile) and tab.value("Description") == "Red scarf"
+}
+
+test "a yes about Jun's father makes no match once the inquiry is Victor's" {
+  tab = open_tab("/inquiries/4")
+  tab.click("Confirm match")
+  correct("/inquiries/4", "Inquirer's name", "Victor Brandt")
+  tab.click("Yes, it's them")
+  expect tab.texts(css("main .stage")) == ["Match to review"]
+  expect tab.is_visible(changed_meanwhile)
+}
