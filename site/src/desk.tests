@@ -131,3 +131,39 @@ test "a yes about Jun's father makes no match once the inquiry is Victor's" {
   expect tab.texts(css("main .stage")) == ["Match to review"]
   expect tab.is_visible(changed_meanwhile)
 }
+
+// Every dialog that acts on what it showed of Chen Wei (A-104), or of the inquiry about him
+// (Q-004).
+table Asking      | address: Str    | opener: Str     | accept: Str          | shows: List<Text> {
+  correct_arrival | "/arrivals/104" | "Correct"       | "Save"               | ["/arrivals/104"]
+  remove_arrival  | "/arrivals/104" | "Remove"        | "Remove the record"  | ["/arrivals/104"]
+  correct_inquiry | "/inquiries/4"  | "Correct"       | "Save"               | ["/inquiries/4"]
+  remove_inquiry  | "/inquiries/4"  | "Remove"        | "Remove the inquiry" | ["/inquiries/4"]
+  confirm         | "/inquiries/4"  | "Confirm match" | "Yes, it's them"     | ["/arrivals/104", "/inquiries/4"]
+}
+
+test "a dialog goes ahead just when nobody has corrected what it showed" {
+  asking = Asking.all[each(0..5)]
+  (address, field) = each(
+    ("/arrivals/104", "Given name"),
+    ("/inquiries/4", "Description"),
+    ("/inquiries/4", "Inquirer's name"),
+  )
+  tab = open_tab(asking.address)
+  tab.click(asking.opener)
+  if asking.accept == "Save" { tab.type("Age", "68") }
+  correct(address, field, "Olga")
+  before = tab.stored(:local, "desk")
+  tab.click(asking.accept)
+  is_stale = asking.shows.has(address)
+  expect (tab.stored(:local, "desk") == before) == is_stale
+  expect tab.is_visible(changed_meanwhile) == is_stale
+}
+
+test "a yes makes no match with someone whom another tab has just ruled out" {
+  tab = open_tab("/inquiries/4")
+  tab.click("Confirm match")
+  open_tab("/inquiries/4").click("Not this person")
+  tab.click("Yes, it's them")
+  expect tab.texts(css("main .stage")) == ["Match to review"]
+}
