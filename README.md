@@ -116,7 +116,11 @@ nothing.
   only after a yes in a dialog. (The practice cases come with six already made.) Undoing a match
   always works, reopens that inquiry and changes no other. A new match starts with no consent and no
   approval.
-- Only tested: that the dialog names the person who is then matched.
+- Proved: a match, a correction or a removal is turned away if the details that it was given are no
+  longer the register's, as when another tab has corrected them. So is a match with someone who has
+  been ruled out.
+- Only tested: that the dialog names the person who is then matched, and that each dialog passes on
+  the details that it showed.
 
 **Where the proofs stop.** They're about calls that return, and none says what a view draws. Those
 about the page's handlers rest on Stet's experimental model of a page. A "change" is one of the

@@ -3,8 +3,8 @@ import json { Json }
 import storage
 import widgets/toasts
 import ./practice/flood
-import ./rules/arrival { PersonId }
-import ./rules/inquiry { InquiryId }
+import ./rules/arrival { Arrival }
+import ./rules/inquiry { Inquiry }
 import ./rules/people { Role, Stamp }
 import ./rules/progress
 import ./rules/refusal { Refusal }
@@ -86,6 +86,6 @@ pub fn change(make: pure fn(edit Register, Stamp) fails Refusal) -> ignorable Bo
 }
 
 // This has a name of its own so that app.stet can claim when it's called.
-pub fn confirm_match(id: InquiryId, person: PersonId) {
-  change((edit register, stamp) => register.confirm(id, person, stamp))
+pub fn confirm_match(asked: Inquiry, person: Arrival) {
+  change((edit register, stamp) => register.confirm(asked, person, stamp))
 }

@@ -167,3 +167,27 @@ test "a yes makes no match with someone whom another tab has just ruled out" {
   tab.click("Yes, it's them")
   expect tab.texts(css("main .stage")) == ["Match to review"]
 }
+
+// A tab that was asleep hears of the undo, the correction and the new match all at once.
+test "a tick that was made for one inquirer is cleared when the case becomes another's" {
+  (address, working_as, tick, accept) = each(
+    ("/inquiries/6", "Volunteer", "Say that I'm safe, and where", "Record their answer"),
+    (
+      "/inquiries/9",
+      "Supervisor",
+      "I have checked who the inquirer is, and that contact is safe for the child",
+      "Approve",
+    ),
+  )
+  elsewhere = open_tab(address, browser: "elsewhere")
+  for button in ["Undo match", "Undo and reopen", "Correct"] { elsewhere.click(button) }
+  elsewhere.type("Inquirer's name", "Olga Novak")
+  for button in ["Save", "Confirm match", "Yes, it's them"] { elsewhere.click(button) }
+
+  tab = open_tab(address)
+  tab.type("Working as", working_as)
+  tab.click(tick)
+  expect not tab.is_disabled(accept)
+  tab.store(:local, "desk", elsewhere.stored(:local, "desk"))
+  expect tab.is_disabled(accept)
+}

@@ -24,7 +24,8 @@ view CaseScreen(id: Int) at "/inquiries/{id}" in Shell {
     if desk.has_practice_cases { <PracticeHint id={id}/> }
     <div class="case">
       <div class="stack steps" tabindex="-1">
-        <Steps key={id} case={case}/>
+        // The key clears whatever was ticked for one inquirer, if the case becomes another's.
+        <Steps key={(id, case.inquiry.inquirer)} case={case}/>
       </div>
       <aside class="stack">
         <SlipPanel case={case}/>
@@ -69,7 +70,9 @@ view Steps(case: Case) {
   if case.is_for_child() or is_held {
     <SupervisorStep key={person.id} asked={asked} person={person} review={found.review}/>
   }
-  if found.consent is some(consent) { <Answer asked={asked} person={person} consent={consent}/> }
+  if found.consent is some(consent) {
+    <Answer asked={asked} person={person} consent={consent}/>
+  }
   if not is_held { <ConsentStep asked={asked} person={person}/> }
   if found.review != :refused { <RecheckStep asked={asked}/> }
 }
@@ -110,7 +113,7 @@ view Heading(case: Case) {
     </div>
   </header>
   if @is_correcting {
-    <CorrectInquiry asked={@asked} on.close={@is_correcting = false}/>
+    <CorrectInquiry key={@asked.id} asked={@asked} on.close={@is_correcting = false}/>
   }
   if @is_asking_again {
     <NewInquiry
@@ -123,14 +126,13 @@ view Heading(case: Case) {
 action remove(asked: Inquiry) {
   skip if running
 
-  id = asked.id
   is_sure = await dialog.confirm(
     "Remove the inquiry about {asked.sought.name()}?",
     detail: "The desk will stop looking, and the inquiry's history will be erased.",
     accept: "Remove the inquiry",
     is_destructive: true,
   )
-  if is_sure and desk.change((edit register, stamp) => register.remove_inquiry(id, stamp.by)) {
+  if is_sure and desk.change((edit register, stamp) => register.remove_inquiry(asked, stamp.by)) {
     router.replace("/inquiries")
   }
 }

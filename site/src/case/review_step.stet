@@ -98,7 +98,7 @@ action confirm(asked: Inquiry, suggestion: Suggestion) {
 
   detail = "{suggestion.comparison.tally()}. {next}"
   if await dialog.confirm(question, detail: detail, accept: "Yes, it's them") {
-    desk.confirm_match(asked.id, person.id)
+    desk.confirm_match(asked, person)
   }
 }
 

@@ -70,6 +70,8 @@ pub view NewArrival(relative: read Arrival? = none, on.close) {
 }
 
 pub view CorrectArrival(person: Arrival, on.close) {
+  // `person` follows the register, and this stays as it was when the form was filled in from it.
+  var seen = person
   var entered = Entered.of(person.details)
   var was_tried = false
 
@@ -78,8 +80,8 @@ pub view CorrectArrival(person: Arrival, on.close) {
   fn save() {
     @was_tried = true
     if @problem is not none { return }
-    (id, details) = (person.id, @entered.finished())
-    if desk.change((edit register, stamp) => register.correct_arrival(id, details, stamp.by)) {
+    (was, details) = (copy @seen, @entered.finished())
+    if desk.change((edit register, stamp) => register.correct_arrival(was, details, stamp.by)) {
       on.close()
     }
   }

@@ -29,11 +29,14 @@ pub view NewInquiry(inquirer: Inquirer = Inquirer { name: "" }, on.close) {
 }
 
 pub view CorrectInquiry(asked: Inquiry, on.close) {
+  // `asked` follows the register, and this stays as it was when the form was filled in from it.
+  var seen = asked
+
   fn save(answers: Answers) {
-    id = asked.id
+    was = copy @seen
     is_saved = desk.change(
       (edit register, stamp) => register.correct_inquiry(
-        id, answers.inquirer, answers.sought, stamp,
+        was, answers.inquirer, answers.sought, stamp,
       )
     )
     if is_saved { on.close() }

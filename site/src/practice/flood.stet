@@ -108,7 +108,7 @@ fn Flood.add_elena(edit self) {
     Inquirer { name: "Victor Brandt", relation: "former husband", contact: "555-0108" },
     person("Helena", "Kovalska", aged(35), :female, :tannery_row),
   )
-  @register.confirm(by_former_husband, elena, @stamp(3))
+  @confirm(3, by_former_husband, elena)
 }
 
 // She was moved after her son was told where she was.
@@ -145,7 +145,7 @@ fn Flood.add_daniels(edit self) {
     Inquirer { name: "Carmen Reyes", relation: "mother", contact: "555-0127" },
     person("Daniel", "Reyes", aged(24), :male, :ferry_end, "Has a bird tattoo on his wrist."),
   )
-  @register.confirm(id, older, @stamp(14))
+  @confirm(14, id, older)
 }
 
 fn Flood.add_mateo(edit self) {
@@ -166,7 +166,7 @@ fn Flood.add_mateo(edit self) {
       "Was at school when the water rose.",
     ),
   )
-  @register.confirm(id, mateo, @stamp(2))
+  @confirm(2, id, mateo)
 }
 
 fn Flood.add_okafors(edit self) {
@@ -225,11 +225,17 @@ fn Flood.ask(edit self, hours: Int, inquirer: Inquirer, sought: Details) -> Inqu
   @register.add_inquiry(inquirer, sought, @stamp(hours))
 }
 
+fn Flood.confirm(edit self, hours: Int, id: InquiryId, found: PersonId) {
+  asked = @register.inquiries.get(id) else panic("the inquiry was just added")
+  arrival = @register.arrivals.get(found) else panic("the arrival was just added")
+  @register.confirm(asked, arrival, @stamp(hours))
+}
+
 // Confirms the match, and records the person's answer.
 fn Flood.agree(edit self, hours: Int, id: InquiryId, found: PersonId, sharing: Sharing) {
   taken = @stamp(hours)
   inquirer = @register.inquiries.get(id)?.inquirer else panic("the inquiry was just added")
-  @register.confirm(id, found, taken)
+  @confirm(hours, id, found)
   @register.record_consent(id, Consent {
     person: found,
     inquirer,

@@ -1,6 +1,6 @@
 // Compares the register with a plain model of who may be told what, over any run of steps.
 import ./arrival { PersonId }
-import ./fixtures { aged, answer, arrive, ask, stamp, stay_at }
+import ./fixtures { aged, answer, arrive, ask, confirm, stamp, stay_at }
 import ./inquiry { InquiryId, News, Sharing }
 import ./places { Shelter }
 import ./register { Register }
@@ -133,7 +133,7 @@ fn Desk.apply(edit self, asker: Asker, step: Step) {
     :approve => @register.review(id, person, true, now)
     :refuse => @register.review(id, person, false, now)
     :undo => @register.undo_match(id, person, now)
-    :confirm(sought) => @register.confirm(id, @people[Int(sought)], now)
+    :confirm(sought) => confirm(edit @register, id, @people[Int(sought)])
     :move(sought) => {
       moved = @people[Int(sought)]
       @register.transfer(moved, stay_at(opposite(@arrival(moved).stay.shelter)))

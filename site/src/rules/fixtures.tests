@@ -1,6 +1,6 @@
 // Short ways for the rules' tests to fill a register.
-import ./arrival { PersonId, Stay }
-import ./inquiry { Consent, Inquirer, InquiryId, Sharing }
+import ./arrival { Arrival, PersonId, Stay }
+import ./inquiry { Consent, Inquirer, Inquiry, InquiryId, Sharing }
 import ./people { Age, Details, Role, Stamp, Years }
 import ./places { Shelter }
 import ./register { Register }
@@ -19,6 +19,18 @@ pub fn stamp(by: Role = :volunteer) -> Stamp { Stamp { by, at: Clock.now() } }
 
 pub fn ask(edit register: Register, inquirer: Str, sought: Details) -> InquiryId {
   register.add_inquiry(Inquirer { name: inquirer }, sought, stamp())
+}
+
+pub fn arrival_in(register: Register, id: PersonId) -> Arrival {
+  register.arrivals.get(id) else panic("no such arrival")
+}
+
+pub fn inquiry_in(register: Register, id: InquiryId) -> Inquiry {
+  register.inquiries.get(id) else panic("no such inquiry")
+}
+
+pub fn confirm(edit register: Register, id: InquiryId, person: PersonId) {
+  register.confirm(inquiry_in(register, id), arrival_in(register, person), stamp())
 }
 
 pub fn answer(

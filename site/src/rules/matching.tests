@@ -1,4 +1,4 @@
-import ./fixtures { aged, arrive, ask, stamp }
+import ./fixtures { aged, arrive, ask, confirm, stamp }
 
 fn suggested(register: Register, id: InquiryId) -> List<(Text, Int)> {
   asked = register.inquiries.get(id) else panic("no such inquiry")
@@ -44,7 +44,7 @@ test "a confirmation turns up a relative who had no name, and undoing it takes t
   by_stranger = ask(edit register, "Max", aged("Tim", "Berg", 3))
   expect suggested(register, for_leo).is_empty()
 
-  register.confirm(for_ana, ana, stamp())
+  confirm(edit register, for_ana, ana)
   expect suggested(register, for_leo) == [("Name not known", 40)]
   expect suggested(register, by_stranger).is_empty()
   expect leads(register, for_ana) == [(for_leo, none, :faint)]
@@ -59,7 +59,7 @@ test "another inquirer's search gains from a companion being confirmed" {
   _ = arrive(edit register, Details { given_name: "Eva" }, relative: ana)
   for_ana = ask(edit register, "Rui", aged("Ana", "Silva", 40))
   for_eva = ask(edit register, "Max", Details { given_name: "Eva", companions: ["Anna Silva"] })
-  register.confirm(for_ana, ana, stamp())
+  confirm(edit register, for_ana, ana)
   expect leads(register, for_ana) == [(for_eva, :possible, :strong)]
 
   register.review(for_ana, ana, false, stamp(by: :supervisor))
@@ -74,7 +74,7 @@ test "a recheck passes over other families, and an inquiry that has ruled the re
   for_ana = ask(edit register, "Rui", aged("Ana", "Silva", 40))
   by_rui = ask(edit register, "Rui", Details { given_name: "Leo" })
   by_max = ask(edit register, "Max", Details { given_name: "Leo" })
-  register.confirm(for_ana, ana, stamp())
+  confirm(edit register, for_ana, ana)
   expect leads(register, for_ana) == [(by_rui, :faint, :possible), (by_max, :faint, :faint)]
 
   register.rule_out(by_rui, leo, stamp())
@@ -89,7 +89,7 @@ test "a companion is a lead by either of their names, and a stranger with their 
   asked = ["Doyle Margaret", "Nan Byrne", "Sean Doyle"].map(
     name => ask(edit register, "Max", Details { given_name: "Eva", companions: [name] })
   )
-  register.confirm(for_nan, margaret, stamp())
+  confirm(edit register, for_nan, margaret)
   expect leads(register, for_nan)
     == [(asked[0], :possible, :strong), (asked[1], :faint, :possible), (asked[2], :faint, :faint)]
 }

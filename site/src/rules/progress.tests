@@ -1,4 +1,4 @@
-import ./fixtures { aged, answer, arrive, ask, stamp, stay_at }
+import ./fixtures { aged, answer, arrive, ask, confirm, stamp, stay_at }
 import ./inquiry { InquiryId }
 import ./places { Shelter }
 
@@ -11,7 +11,7 @@ test "an answered inquiry comes back after a transfer" {
   ana = arrive(edit register, aged("Ana", "Silva", 40))
   id = ask(edit register, "Rui", aged("Ana", "Silva", 40))
   expect stage(register, id) == :to_review
-  register.confirm(id, ana, stamp())
+  confirm(edit register, id, ana)
   expect stage(register, id) == :needs_consent
   register.record_consent(id, answer(ana, "Rui", :location(:school)))
   expect stage(register, id) == :slip_ready
@@ -28,7 +28,7 @@ test "a child's case waits for the supervisor, whose refusal leaves a slip with 
   var register = Register()
   leo = arrive(edit register, aged("Leo", "Silva", 9))
   id = ask(edit register, "Rui", aged("Leo", "Silva", 30))
-  register.confirm(id, leo, stamp())
+  confirm(edit register, id, leo)
   expect stage(register, id) == :with_supervisor
   register.review(id, leo, true, stamp(by: :supervisor))
   expect stage(register, id) == :with_supervisor
@@ -42,7 +42,7 @@ test "a child who moves back waits for the supervisor again" {
   var register = Register()
   leo = arrive(edit register, aged("Leo", "Silva", 9))
   id = ask(edit register, "Rui", aged("Leo", "Silva", 9))
-  register.confirm(id, leo, stamp())
+  confirm(edit register, id, leo)
   register.review(id, leo, true, stamp(by: :supervisor))
   register.record_consent(id, answer(leo, "Rui", :location(:school), by: :supervisor))
   for shelter in [Shelter.arena, :school] { register.transfer(leo, stay_at(shelter)) }

@@ -1,6 +1,6 @@
 // Tries whatever a volunteer can do to an inquiry, after a supervisor has refused its match.
 import ./arrival { PersonId }
-import ./fixtures { answer, arrive, ask, stamp, stay_at }
+import ./fixtures { answer, arrival_in, arrive, ask, confirm, inquiry_in, stamp, stay_at }
 import ./inquiry { Inquirer, InquiryId }
 import ./people { Age, Details }
 import ./places { Shelter }
@@ -33,15 +33,16 @@ fn Desk.apply(edit self, step: Step) {
   person = asked.found?.person else @refused
   match step {
     :undo => @register.undo_match(@id, person, stamp())
-    :confirm => @register.confirm(@id, @refused, stamp())
-    :confirm_another => @register.confirm(@id, @another, stamp())
-    :correct_record(said) => @register.correct_arrival(@refused, leo(said), :volunteer)
+    :confirm => confirm(edit @register, @id, @refused)
+    :confirm_another => confirm(edit @register, @id, @another)
+    :correct_record(said) =>
+      @register.correct_arrival(arrival_in(@register, @refused), leo(said), :volunteer)
     :correct_inquiry(said, is_child) =>
-      @register.correct_inquiry(@id, Inquirer { name: "Rui", is_child }, leo(said), stamp())
+      @register.correct_inquiry(asked, Inquirer { name: "Rui", is_child }, leo(said), stamp())
     :take_a_yes => @register.record_consent(@id, answer(person, "Rui", :safe_only))
     :withdraw => @register.withdraw_consent(@id, person, stamp())
     :move(shelter) => @register.transfer(@refused, stay_at(shelter))
-    :remove_inquiry => @register.remove_inquiry(@id, :volunteer)
+    :remove_inquiry => @register.remove_inquiry(asked, :volunteer)
   }
 }
 
@@ -57,7 +58,7 @@ test "nothing that a volunteer does to a refused inquiry erases it, or gives it 
   refused = arrive(edit register, leo(recorded))
   another = arrive(edit register, leo(:adult))
   id = ask(edit register, "Rui", leo(sought))
-  register.confirm(id, refused, stamp())
+  confirm(edit register, id, refused)
   register.review(id, refused, false, stamp(by: :supervisor))
 
   var desk = Desk { register, id, refused, another }

@@ -198,6 +198,35 @@ fn Register.inquiry(self, id: InquiryId) -> read Inquiry {
   @inquiries.get(id) else fail Refusal.no_such_record
 }
 
+// A dialog can stay open while another tab changes what it shows. So a correction, a removal or a
+// match is given the record as it was `seen`, and is turned away if that has been corrected since.
+
+spec fn still_has_person(register: Register, seen: Arrival) -> Bool {
+  register.arrivals.get(seen.id)?.details == seen.details
+}
+
+spec fn still_has_open(register: Register, seen: Inquiry) -> Bool {
+  register.inquiries.get(seen.id) is some(asked)
+    and asked.found is none
+    and asked.inquirer == seen.inquirer
+    and asked.sought == seen.sought
+}
+
+fn Register.person_as_seen(self, seen: Arrival) -> read Arrival {
+  person = @person(seen.id)
+  if person.details != seen.details { fail Refusal.changed_meanwhile }
+  person
+}
+
+fn Register.open_inquiry_as_seen(self, seen: Inquiry) -> read Inquiry {
+  asked = @open_inquiry(seen.id)
+  if asked.inquirer != seen.inquirer or asked.sought != seen.sought {
+    fail Refusal.changed_meanwhile
+  }
+
+  asked
+}
+
 // Arrivals
 
 // `relative` is someone on the register whose family group they join.
@@ -217,38 +246,45 @@ pub fn Register.add_arrival(
   id
 }
 
-pub fn Register.correct_arrival(edit self, id: PersonId, details: Details, by: Role) {
+pub fn Register.correct_arrival(edit self, seen: Arrival, details: Details, by: Role) {
   // A volunteer can't take a child away from the supervisor by changing their age.
   claim if by == :volunteer
-      and (old @arrivals).get(id) is some(was)
+      and (old @arrivals).get(seen.id) is some(was)
       and was.details.has_childs_age() {
-    @arrivals.get(id) is some(now) and now.details.has_childs_age()
+    @arrivals.get(seen.id) is some(now) and now.details.has_childs_age()
   }
 
-  claim if succeeds { @arrivals.get(id)?.details == details } else { identical(self, old self) }
-  claim if by == :supervisor and (old @arrivals).has(id) { succeeds }
-  claim keeps_arrivals(old self, self, id)
+  claim if succeeds {
+    @arrivals.get(seen.id)?.details == details
+  } else {
+    identical(self, old self)
+  }
 
-  person = @person(id)
+  claim if succeeds { still_has_person(old self, seen) }
+  claim if by == :supervisor and still_has_person(old self, seen) { succeeds }
+  claim keeps_arrivals(old self, self, seen.id)
+
+  person = @person_as_seen(seen)
   if person.details.has_childs_age() and not details.has_childs_age() and by != :supervisor {
     fail Refusal.needs_supervisor
   }
 
-  @arrivals[id] = Arrival { ..person, details }
+  @arrivals[seen.id] = Arrival { ..person, details }
 }
 
-pub fn Register.remove_arrival(edit self, id: PersonId, by: Role) {
+pub fn Register.remove_arrival(edit self, seen: Arrival, by: Role) {
   // Only a supervisor removes someone who may be a child, and nobody removes a matched person.
   claim succeeds
-    == ((old @arrivals).get(id) is some(person)
+    == (still_has_person(old self, seen)
       and (by == :supervisor
-        or (person.details.age is not none and not person.details.has_childs_age()))
-      and every _, asked in old @inquiries { asked.found?.person != id })
+        or (seen.details.age is not none and not seen.details.has_childs_age()))
+      and every _, asked in old @inquiries { asked.found?.person != seen.id })
 
-  claim if succeeds { not @arrivals.has(id) } else { identical(self, old self) }
-  claim keeps_arrivals(old self, self, id)
+  claim if succeeds { not @arrivals.has(seen.id) } else { identical(self, old self) }
+  claim keeps_arrivals(old self, self, seen.id)
 
-  if @person(id).may_be_child() and by != :supervisor { fail Refusal.needs_supervisor }
+  id = seen.id
+  if @person_as_seen(seen).may_be_child() and by != :supervisor { fail Refusal.needs_supervisor }
   if @inquiries.any((_, asked) => asked.found?.person == id) { fail Refusal.person_matched }
   _ = @arrivals.swap_remove(id)
 }
@@ -295,52 +331,52 @@ pub fn Register.add_inquiry(
 // Only an open inquiry can be corrected, since a match and a consent rest on what it said.
 pub fn Register.correct_inquiry(
   edit self,
-  id: InquiryId,
+  seen: Inquiry,
   inquirer: Inquirer,
   sought: Details,
   stamp: Stamp,
 ) {
   claim if stamp.by == :volunteer
-      and (old @inquiries).get(id) is some(was)
+      and (old @inquiries).get(seen.id) is some(was)
       and was.involves_child() {
-    @inquiries.get(id) is some(now) and now.involves_child()
+    @inquiries.get(seen.id) is some(now) and now.involves_child()
   }
 
   claim if succeeds {
-    (old @inquiries).get(id)?.is_open() == true
-      and @inquiries.get(id) is some(now)
+    still_has_open(old self, seen)
+      and @inquiries.get(seen.id) is some(now)
       and now.inquirer == inquirer
       and now.sought == sought
   } else {
     identical(self, old self)
   }
 
-  claim if stamp.by == :supervisor and (old @inquiries).get(id)?.is_open() == true { succeeds }
-  claim changes_only(id, old self, self)
+  claim if stamp.by == :supervisor and still_has_open(old self, seen) { succeeds }
+  claim changes_only(seen.id, old self, self)
 
-  was = @open_inquiry(id)
+  was = @open_inquiry_as_seen(seen)
   now = Inquiry { ..was, inquirer, sought }
   if was.involves_child() and not now.involves_child() and stamp.by != :supervisor {
     fail Refusal.needs_supervisor
   }
 
-  @inquiries[id] = now.noting(:corrected, stamp)
+  @inquiries[seen.id] = now.noting(:corrected, stamp)
 }
 
-pub fn Register.remove_inquiry(edit self, id: InquiryId, by: Role) {
+pub fn Register.remove_inquiry(edit self, seen: Inquiry, by: Role) {
   // Only a supervisor removes a child's inquiry or a refusal, and nobody removes a matched one.
   claim succeeds
-    == ((old @inquiries).get(id) is some(asked)
-      and asked.found is none
+    == (still_has_open(old self, seen)
+      and (old @inquiries).get(seen.id) is some(asked)
       and (by == :supervisor or (not asked.involves_child() and asked.refused_earlier.is_empty())))
 
-  claim if succeeds { not @inquiries.has(id) } else { identical(self, old self) }
-  claim changes_only(id, old self, self)
+  claim if succeeds { not @inquiries.has(seen.id) } else { identical(self, old self) }
+  claim changes_only(seen.id, old self, self)
 
-  asked = @open_inquiry(id)
+  asked = @open_inquiry_as_seen(seen)
   if asked.involves_child() and by != :supervisor { fail Refusal.needs_supervisor }
   if not asked.refused_earlier.is_empty() and by != :supervisor { fail Refusal.was_refused }
-  _ = @inquiries.swap_remove(id)
+  _ = @inquiries.swap_remove(seen.id)
 }
 
 pub fn Register.rule_out(edit self, id: InquiryId, person: PersonId, stamp: Stamp) {
@@ -364,19 +400,24 @@ fn Register.open_inquiry(self, id: InquiryId) -> read Inquiry {
 // Matches. Each change names the person that it's meant for, in case the match has been undone and
 // another made since the screen was drawn.
 
-pub fn Register.confirm(edit self, id: InquiryId, person: PersonId, stamp: Stamp) {
-  claim succeeds == (old @arrivals.has(person) and (old @inquiries).get(id)?.is_open() == true)
+pub fn Register.confirm(edit self, seen: Inquiry, seen_person: Arrival, stamp: Stamp) {
+  claim succeeds
+    == (still_has_open(old self, seen)
+      and still_has_person(old self, seen_person)
+      and (old @inquiries).get(seen.id)?.ruled_out.has(seen_person.id) == false)
 
   // A match starts with no approval and no consent, whatever an earlier one had.
   claim if succeeds {
-    @inquiries.get(id)?.found == Match { person, confirmed: stamp }
+    @inquiries.get(seen.id)?.found == Match { person: seen_person.id, confirmed: stamp }
   }
 
-  claim changes_only(id, old self, self)
+  claim changes_only(seen.id, old self, self)
 
-  asked = @open_inquiry(id)
-  if not @arrivals.has(person) { fail Refusal.no_such_record }
-  @inquiries[id] = asked.with_match(Match { person, confirmed: stamp }, :confirmed(person), stamp)
+  asked = @open_inquiry_as_seen(seen)
+  person = copy @person_as_seen(seen_person).id
+  if asked.ruled_out.has(person) { fail Refusal.changed_meanwhile }
+  @inquiries[seen.id] =
+    asked.with_match(Match { person, confirmed: stamp }, :confirmed(person), stamp)
 }
 
 pub fn Register.undo_match(edit self, id: InquiryId, person: PersonId, stamp: Stamp) {

@@ -1,4 +1,4 @@
-import ./fixtures { aged, answer, arrive, ask, stamp, stay_at }
+import ./fixtures { aged, answer, arrival_in, arrive, ask, confirm, inquiry_in, stamp, stay_at }
 import ./people { Age }
 
 fn relatives(register: Register, id: PersonId) -> List<PersonId> {
@@ -30,14 +30,21 @@ test "a transfer keeps the earlier stays, and has to go somewhere else" {
 test "only a supervisor can remove a child, or make them an adult" {
   var register = Register()
   leo = arrive(edit register, aged("Leo", "Silva", 9))
-  register.correct_arrival(leo, aged("Léo", "Silva", 10), :volunteer)
+  register.correct_arrival(arrival_in(register, leo), aged("Léo", "Silva", 10), :volunteer)
   for details in [aged("Leo", "Silva", 18), Details { given_name: "Leo" }] {
-    expect register.correct_arrival(leo, details, :volunteer) fails Refusal.needs_supervisor
+    expect register.correct_arrival(
+      arrival_in(register, leo),
+      details,
+      :volunteer,
+    ) fails Refusal.needs_supervisor
   }
 
-  expect register.remove_arrival(leo, :volunteer) fails Refusal.needs_supervisor
-  register.correct_arrival(leo, aged("Leo", "Silva", 19), :supervisor)
-  register.remove_arrival(leo, :volunteer)
+  expect register.remove_arrival(
+    arrival_in(register, leo),
+    :volunteer,
+  ) fails Refusal.needs_supervisor
+  register.correct_arrival(arrival_in(register, leo), aged("Leo", "Silva", 19), :supervisor)
+  register.remove_arrival(arrival_in(register, leo), :volunteer)
   expect register.people().is_empty()
   expect arrive(edit register, aged("Ana", "Silva", 40)) != leo
 }
@@ -49,7 +56,7 @@ test "consent belongs to one inquirer, one shelter and one match" {
   ana = arrive(edit register, aged("Ana", "Silva", 40))
   by_rui = ask(edit register, "Rui", aged("Ana", "Silva", 40))
   by_max = ask(edit register, "Max", aged("Ana", "Silva", 40))
-  for id in [by_rui, by_max] { register.confirm(id, ana, stamp()) }
+  for id in [by_rui, by_max] { confirm(edit register, id, ana) }
 
   yes_to_rui = answer(ana, "Rui", :location(:school))
   expect register.record_consent(by_max, yes_to_rui) fails Refusal.out_of_date
@@ -63,7 +70,7 @@ test "consent belongs to one inquirer, one shelter and one match" {
 
   register.undo_match(by_rui, ana, stamp())
   expect register.inquiry(by_rui).is_open()
-  register.confirm(by_rui, ana, stamp())
+  confirm(edit register, by_rui, ana)
   expect news(register, by_rui) == :no_news
 }
 
@@ -71,7 +78,7 @@ test "after a move there and back, a yes that was asked for before it is turned 
   var register = Register()
   ana = arrive(edit register, aged("Ana", "Silva", 40))
   id = ask(edit register, "Rui", aged("Ana", "Silva", 40))
-  register.confirm(id, ana, stamp())
+  confirm(edit register, id, ana)
   for shelter in [Shelter.clinic, :school] { register.transfer(ana, stay_at(shelter)) }
   yes = answer(ana, "Rui", :location(:school))
   expect register.record_consent(id, yes) fails Refusal.out_of_date
@@ -83,13 +90,19 @@ test "a matched inquiry can't be changed under its match" {
   ana = arrive(edit register, aged("Ana", "Silva", 40))
   eva = arrive(edit register, aged("Eva", "Silva", 40))
   id = ask(edit register, "Rui", aged("Ana", "Silva", 40))
-  register.confirm(id, ana, stamp())
-  expect register.confirm(id, eva, stamp()) fails Refusal.already_matched
+  confirm(edit register, id, ana)
+  expect confirm(edit register, id, eva) fails Refusal.already_matched
   expect register.undo_match(id, eva, stamp()) fails Refusal.out_of_date
-  expect register.remove_arrival(ana, :supervisor) fails Refusal.person_matched
-  expect register.remove_inquiry(id, :supervisor) fails Refusal.already_matched
+  expect register.remove_arrival(
+    arrival_in(register, ana),
+    :supervisor,
+  ) fails Refusal.person_matched
+  expect register.remove_inquiry(
+    inquiry_in(register, id),
+    :supervisor,
+  ) fails Refusal.already_matched
   expect register.correct_inquiry(
-    id,
+    inquiry_in(register, id),
     Inquirer { name: "Max" },
     Details {},
     stamp(),
@@ -100,9 +113,9 @@ test "an adult who turns out to be a child goes back to a supervisor" {
   var register = Register()
   leo = arrive(edit register, aged("Leo", "Silva", 19))
   id = ask(edit register, "Rui", aged("Leo", "Silva", 19))
-  register.confirm(id, leo, stamp())
+  confirm(edit register, id, leo)
   register.record_consent(id, answer(leo, "Rui", :location(:school)))
-  register.correct_arrival(leo, aged("Leo", "Silva", 16), :volunteer)
+  register.correct_arrival(arrival_in(register, leo), aged("Leo", "Silva", 16), :volunteer)
   expect news(register, id) == :no_news
 
   supervised = answer(leo, "Rui", :location(:school), by: :supervisor)
@@ -121,14 +134,22 @@ test "a volunteer can't edit the child out of an inquiry, or remove it" {
   id = ask(edit register, "Rui", aged("Leo", "Silva", 9))
   rui = Inquirer { name: "Rui" }
   expect register.correct_inquiry(
-    id,
+    inquiry_in(register, id),
     rui,
     aged("Leo", "Silva", 29),
     stamp(),
   ) fails Refusal.needs_supervisor
-  expect register.remove_inquiry(id, :volunteer) fails Refusal.needs_supervisor
-  register.correct_inquiry(id, rui, aged("Leo", "Silva", 29), stamp(by: :supervisor))
-  register.remove_inquiry(id, :volunteer)
+  expect register.remove_inquiry(
+    inquiry_in(register, id),
+    :volunteer,
+  ) fails Refusal.needs_supervisor
+  register.correct_inquiry(
+    inquiry_in(register, id),
+    rui,
+    aged("Leo", "Silva", 29),
+    stamp(by: :supervisor),
+  )
+  register.remove_inquiry(inquiry_in(register, id), :volunteer)
   expect register.all_inquiries().is_empty()
 }
 
@@ -144,10 +165,16 @@ test "only a supervisor removes someone whose age is unknown, or is a guess unde
   for (age, is_childs) in ages {
     id = arrive(edit register, Details { given_name: "Leo", age })
     if is_childs {
-      expect register.remove_arrival(id, :volunteer) fails Refusal.needs_supervisor
+      expect register.remove_arrival(
+        arrival_in(register, id),
+        :volunteer,
+      ) fails Refusal.needs_supervisor
     }
 
-    register.remove_arrival(id, if is_childs { :supervisor } else { :volunteer })
+    register.remove_arrival(
+      arrival_in(register, id),
+      if is_childs { :supervisor } else { :volunteer },
+    )
     expect register.people().is_empty()
   }
 }
@@ -156,10 +183,10 @@ test "a refusal outlasts a new age, a move and a withdrawal, and ends when it's 
   var register = Register()
   leo = arrive(edit register, Details { given_name: "Leo" })
   id = ask(edit register, "Rui", Details { given_name: "Leo" })
-  register.confirm(id, leo, stamp())
+  confirm(edit register, id, leo)
   register.review(id, leo, false, stamp(by: :supervisor))
 
-  register.correct_arrival(leo, aged("Leo", "Silva", 30), :volunteer)
+  register.correct_arrival(arrival_in(register, leo), aged("Leo", "Silva", 30), :volunteer)
   register.transfer(leo, stay_at(:clinic))
   register.withdraw_consent(id, leo, stamp())
   yes = answer(leo, "Rui", :safe_only, by: :supervisor)
@@ -175,10 +202,10 @@ test "undoing a refused match and making it again sends a child back to a superv
   var register = Register()
   leo = arrive(edit register, aged("Leo", "Silva", 9))
   id = ask(edit register, "Rui", aged("Leo", "Silva", 30))
-  register.confirm(id, leo, stamp())
+  confirm(edit register, id, leo)
   register.review(id, leo, false, stamp(by: :supervisor))
   register.undo_match(id, leo, stamp())
-  register.confirm(id, leo, stamp())
+  confirm(edit register, id, leo)
   expect register.inquiry(id).found?.review == :pending
   expect register.record_consent(id, answer(leo, "Rui", :safe_only)) fails Refusal.needs_supervisor
 }
@@ -188,11 +215,11 @@ test "once a missing age is filled in as an adult's, a refusal doesn't reach a n
   var register = Register()
   leo = arrive(edit register, Details { given_name: "Leo" })
   first = ask(edit register, "Rui", Details { given_name: "Leo" })
-  register.confirm(first, leo, stamp())
+  confirm(edit register, first, leo)
   register.review(first, leo, false, stamp(by: :supervisor))
-  register.correct_arrival(leo, aged("Leo", "Silva", 30), :volunteer)
+  register.correct_arrival(arrival_in(register, leo), aged("Leo", "Silva", 30), :volunteer)
   second = ask(edit register, "Rui", Details { given_name: "Leo" })
-  register.confirm(second, leo, stamp())
+  confirm(edit register, second, leo)
   expect news(register, second) == :no_news
   register.record_consent(second, answer(leo, "Rui", :safe_only))
   expect news(register, second) == :safe([]) and news(register, first) == :no_news

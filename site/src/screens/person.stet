@@ -141,14 +141,13 @@ view FamilyGroup(person: Arrival) {
 action remove(person: Arrival) {
   skip if running
 
-  id = person.id
   is_sure = await dialog.confirm(
     "Remove {person.details.name()} from the register?",
     detail: "This is for a record that was made by mistake. It can't be brought back.",
     accept: "Remove the record",
     is_destructive: true,
   )
-  if is_sure and desk.change((edit register, stamp) => register.remove_arrival(id, stamp.by)) {
+  if is_sure and desk.change((edit register, stamp) => register.remove_arrival(person, stamp.by)) {
     router.replace("/arrivals")
   }
 }
