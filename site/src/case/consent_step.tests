@@ -288,3 +288,12 @@ test "whatever has happened since an answer, a volunteer can withdraw it" {
   expect history(tab)[0] == "Answer withdrawn" and stage(tab) == "Needs consent"
   expect slip_text(tab).contains("We have no news")
 }
+
+test "a no reaches a repeat whose inquirer's name has another kind of apostrophe" {
+  (earlier, later) = (open_tab("/"), open_tab("/"))
+  ask_again(earlier, "\u{2bf}Ali Nasser", "Elena", "Kowalska")
+  answer(earlier, "Say that I'm safe, and where")
+  ask_again(later, "'Ali Nasser", "Elena", "Kowalska")
+  answer(later, "Say nothing")
+  expect earlier.is_visible(no_news_of_elena)
+}

@@ -8,6 +8,15 @@ test "case, accents, spaces and punctuation don't make another name" {
   expect likeness("Олена", "ОЛЕНА") == :same
 }
 
+test "a ring for an apostrophe doesn't make another script" {
+  expect likeness("\u{2bf}Ali", "Ali") == :same
+}
+
+test "a vowel sign is part of a name" {
+  expect likeness("मीना", "मोना") == :near
+  expect likeness("राम", "रमा") == :different
+}
+
 test "a bare name loses only its capitals, accents, spaces and punctuation" {
   for (a, b) in [
     ("Marta Kowalska", " marta\u{a0} KOWALSKA."),
