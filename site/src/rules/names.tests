@@ -48,11 +48,16 @@ table Sign | forms: List<Text> {
   o        | ["o", "O", "ø", "Ö", "ő"]
   de       | ["д", "Д"]
   wang     | ["王"]
+  ma       | ["म"]
+  long_a   | ["\u{93e}"]
   one      | ["1"]
   two      | ["2"]
 }
 
-const gaps: List<Text> = ["", " ", "  ", "\u{a0}", "-", ".", ", ", "'", "’", "_", "(", "—"]
+const gaps: List<Text> = [
+  "", " ", "  ", "\u{a0}", "-", ".", ", ", "'", "’", "_", "(", "—", "\u{2b9}", "\u{2bc}", "\u{2bd}",
+  "\u{2be}", "\u{2bf}", "\u{2c8}", "\u{a78b}", "\u{a78c}", "\u{200d}", "\u{fe0f}",
+]
 
 // A letter, which of its forms is used, and which gap comes after it.
 type Stroke = (Sign, u8, u8)
@@ -65,6 +70,21 @@ fn written(strokes: [Stroke]) -> Text {
 
 test "a name is the same however it's written" (strokes: List<Stroke>) {
   expect bare(written(strokes)) == strokes.map(stroke => stroke.0.forms[0]).join("")
+}
+
+test "the matcher reads the same letters, however a name is written" (strokes: List<Stroke>) {
+  letters = strokes.filter(stroke => stroke.0 is not :one | :two)
+  expected = letters_of(letters.map(stroke => stroke.0.forms[0]).join(""))
+  has_letter = letters.any(stroke => stroke.0 != :long_a)
+  name = Name.read(written(strokes))
+  is_placeholder = expected == letters_of("none")
+  expect name?.letters == if has_letter and not is_placeholder { some(expected) } else { none }
+}
+
+test "no letter of a name splits it into two words" (strokes: List<Stroke>) {
+  letters = strokes.filter(stroke => stroke.0 is not :one | :two)
+  expect words_of(written(letters.map(((sign, form, _)) => (sign, form, u8(0))))).size
+    == min(letters.size, 1)
 }
 
 test "in plain ASCII, a bare name is its letters and digits in lower case" (bytes: List<u8>) {
