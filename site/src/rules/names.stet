@@ -46,7 +46,7 @@ pub fn Name.read(text: Str) -> Name? {
   joined = words.join("")
   if placeholders.has(joined) or placeholders.has(folded.trim()) { return none }
   letters = letters_of(joined)
-  script = unicode.script(try letters.first())
+  script = unicode.script(try letters.first_where(letter => unicode.is_letter(letter)))
   sound = letters_of(sound_of(joined))
   Name { words, letters, sound, nickname_groups: nicknames.groups_of(joined), script }
 }
@@ -68,18 +68,26 @@ pub fn compare(first: read Name?, second: read Name?) -> Likeness {
 }
 
 // A name without its capitals, accents, spaces and punctuation. Unlike a Name, it keeps digits and
-// vowel signs and has no placeholders, so "Caller 1" isn't "Caller 2", and "Unknown" is itself.
+// has no placeholders, so "Caller 1" isn't "Caller 2", and "Unknown" is itself.
 pub fn bare(name: Str) -> Text {
-  unicode.split_where(text_search.fold(name), c => not unicode.is_word_char(c)).join("")
+  folded = text_search.fold(name)
+  unicode.split_where(folded, c => is_skipped(c) or not unicode.is_word_char(c)).join("")
 }
 
 // Splits at spaces, hyphens and the like. An apostrophe is dropped, so "O'Neil" is one word.
 pub fn words_of(text: Str) -> List<Text> {
-  plain = text.replace("'", "").replace("’", "")
+  plain = unicode.split_where(text, c => is_skipped(c)).join("")
   unicode
-    .split_where(plain, c => not unicode.is_letter(c))
+    .split_where(plain, c => not unicode.is_letter(c) and unicode.mark_category(c) is none)
     .filter(word => not word.is_empty())
     .map(word => "{word}")
+}
+
+// An apostrophe, or something that can't be seen. Unicode counts many of the former as letters,
+// such as the ring that starts a transcribed Arabic name.
+fn is_skipped(c: Char) -> Bool {
+  c is '\'' | '’' | '\u{2b9}'..='\u{2ff}' | '\u{a78b}' | '\u{a78c}'
+    or unicode.is_default_ignorable(c)
 }
 
 fn letters_of(text: Str) -> List<Char> {
