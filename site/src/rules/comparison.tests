@@ -40,6 +40,20 @@ test "names in the other order match, even if one is missing" {
   expect not weigh(named("Wei", "Chen"), named("Olga", "")).is_swapped
 }
 
+test "a missing second name isn't a conflict just because the first is spelled another way" {
+  found = weigh(named("Mohammed", "Rahman"), named("Muhammad Ali", "Rahman"))
+  expect found.given_name.verdict == :close and found.is_worth_suggesting()
+  expect not weigh(named("Rosa", "Garsia"), named("Rosa", "García López")).has_conflict()
+  expect not weigh(named("Maria J.", "Silva"), named("Maria José", "Silva")).has_conflict()
+}
+
+test "the page's own words for a missing name, and others like them, aren't a conflict" {
+  for gap in [Details {}.name(), "not sure", "No name", "N.A.", "N/A.", "Do not know", "unnamed"] {
+    found = weigh(named("Noor", "Haddad"), named(gap, "Haddad"))
+    expect found.given_name.verdict == :unknown and found.is_worth_suggesting()
+  }
+}
+
 fn verdict(a: Age, b: Age) -> Verdict { clues.of_age(a, b).verdict }
 
 test "an estimate widens the ages that fit, and more so for the old" {
