@@ -106,6 +106,38 @@ test "variants are told apart by kind" {
   expect likeness("M.", "Margaret") == :initial
 }
 
+// No form of one of these is like any form of another.
+table Part | forms: List<Text> {
+  muhammad | ["Muhammad", "Mohammed", "Mehmet"]
+  garcia   | ["García", "Garsia", "Gracia"]
+  sofia    | ["Sofia", "Sophia"]
+  william  | ["William", "Bill", "Guillermo"]
+  okafor   | ["Okafor", "Okafo"]
+}
+
+fn spelled(parts: [(Part, u8)]) -> Text {
+  parts.map(((part, form)) => part.forms[form % part.forms.size]).join(" ")
+}
+
+test "some of a name's words, in any spelling and order, are like it, and other words aren't" (
+  parts: [Part; 3],
+  asked: List<(Part, u8)>,
+) {
+  whole = spelled(parts.map(part => (part, u8(0))))
+  kept = asked.filter(it => parts.has(it.0))
+  others = asked.filter(it => not parts.has(it.0))
+  if not kept.is_empty() { expect likeness(spelled(kept), whole).is_alike() }
+  if not others.is_empty() { expect likeness(spelled(others), whole) == :different }
+}
+
+test "a placeholder is missing however it's punctuated" (gap: u8, end: u8, is_loud: Bool) {
+  marks: List<Text> = [" ", ".", ". ", "/", " / ", "-", "?"]
+  for words in ["n a", "not known", "name not known", "name unknown", "not sure", "no name"] {
+    text = words.replace(" ", marks[gap % marks.size]) + marks[end % marks.size]
+    expect likeness(if is_loud { unicode.upper(text) } else { text }, "Maria") == :missing
+  }
+}
+
 test "names that only look a little alike are different" {
   for (a, b) in [
     ("Tom", "Tim"), ("Omar", "Mary"), ("de", "de Souza"), ("M", "Nora"), ("Ted", "Bob"),
