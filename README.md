@@ -153,8 +153,9 @@ the page says that it can't read the register. A save that was edited in other w
 
 **Working as** is a switch and not a sign-in, and whoever has the browser can read the register, so
 don't put real people in it. The five shelters and five districts are fixed. Nicknames come from a
-short list, the rules of sound suit Latin spellings, and names in different scripts are left for a
-person to compare. With 500 arrivals and 150 open inquiries, a change took about 0.7 seconds.
+short list, as do the words that count as a blank, such as "unknown". The rules of sound suit Latin
+spellings, and names in different scripts are left for a person to compare. One or two letters are
+too few to be part of a longer name, so "Li" conflicts with "Li Wei". With 500 arrivals and 150 open inquiries, a change took about 0.7 seconds.
 
 The desk can't know that two inquirers are one person, so repeats go by the name alone, and not by
 the relation or the contact. A no to "Marta Kowalska" doesn't reach an inquiry from "Marta

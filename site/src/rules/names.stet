@@ -23,17 +23,22 @@ pub fn Likeness.is_alike(self) -> Bool {
 
 // A name in the forms that it's compared in. They're worked out once, since each name meets every
 // other.
-pub type Name {
-  words: List<Text>,
-  letters: List<Char>,
-  sound: List<Char>,
-  nickname_groups: List<Int>,
-  script: unicode.Script,
+pub type Name { whole: Spelling, words: List<Spelling>, script: unicode.Script }
+
+type Spelling { letters: List<Char>, sound: List<Char>, nickname_groups: List<Int> }
+
+fn Spelling.new(folded: Str) -> Spelling {
+  Spelling {
+    letters: letters_of(folded),
+    sound: letters_of(sound_of(folded)),
+    nickname_groups: nicknames.groups_of(folded),
+  }
 }
 
 // What people write in a box when they don't know what belongs there.
 const placeholders: List<Text> = [
-  "unknown", "notknown", "notgiven", "none", "n/a", "unk", "dontknow",
+  "unknown", "notknown", "notgiven", "none", "unk", "dontknow", "donotknow", "notsure", "unsure",
+  "noname", "unnamed", "namenotknown", "nameunknown",
 ]
 
 // Returns none if the text has no name in it, as when it's blank, "?" or "unknown".
@@ -41,14 +46,14 @@ pub fn Name.read(text: Str) -> Name? {
   claim if text.is_blank() { result is none }
 
   if text.is_blank() { return none }
-  folded = text_search.fold(text)
-  words = words_of(folded)
+  words = words_of(text_search.fold(text))
   joined = words.join("")
-  if placeholders.has(joined) or placeholders.has(folded.trim()) { return none }
-  letters = letters_of(joined)
-  script = unicode.script(try letters.first_where(letter => unicode.is_letter(letter)))
-  sound = letters_of(sound_of(joined))
-  Name { words, letters, sound, nickname_groups: nicknames.groups_of(joined), script }
+
+  // "N/A" is a placeholder, but "Na" is a name.
+  if placeholders.has(joined) or words == ["n", "a"] { return none }
+  whole = Spelling(joined)
+  script = unicode.script(try whole.letters.first_where(letter => unicode.is_letter(letter)))
+  Name { whole, words: words.map(word => Spelling(word)), script }
 }
 
 pub fn compare(first: read Name?, second: read Name?) -> Likeness {
@@ -57,13 +62,21 @@ pub fn compare(first: read Name?, second: read Name?) -> Likeness {
 
   a = first else return :missing
   b = second else return :missing
+  if a.whole.letters != b.whole.letters and a.script != b.script { return :other_script }
+  likeness = compare_spellings(a.whole, b.whole)
+  if likeness == :different and (is_part_of(a, b) or is_part_of(b, a)) {
+    :partial
+  } else {
+    likeness
+  }
+}
+
+fn compare_spellings(a: Spelling, b: Spelling) -> Likeness {
   if a.letters == b.letters { return :same }
-  if a.script != b.script { return :other_script }
   if is_initial_of(a, b) or is_initial_of(b, a) { return :initial }
   if a.nickname_groups.any(group => b.nickname_groups.has(group)) { return :nickname }
   if a.sound == b.sound { return :sounds_alike }
   if are_near(a.letters, b.letters) or are_near(a.sound, b.sound) { return :near }
-  if is_part_of(a, b) or is_part_of(b, a) { return :partial }
   :different
 }
 
@@ -96,13 +109,17 @@ fn letters_of(text: Str) -> List<Char> {
   letters
 }
 
-fn is_initial_of(short: Name, long: Name) -> Bool {
+fn is_initial_of(short: Spelling, long: Spelling) -> Bool {
   short.letters.size == 1 and short.letters.first() == long.letters.first()
 }
 
-// "Garcia" is part of "Garcia Lopez", but "de" alone doesn't tie "de Souza" to anything.
+// "Garsia" and "Garcia L." are part of "Garcia Lopez". But "de" alone doesn't tie "de Souza" to
+// anything, and nor do initials alone.
 fn is_part_of(short: Name, long: Name) -> Bool {
-  short.letters.size >= 3 and short.words.all(word => long.words.has(word))
+  short.whole.letters.size >= 3
+    and long.words.size > 1
+    and short.words.all(word => long.words.any(it => compare_spellings(word, it) != :different))
+    and short.words.any(word => long.words.any(it => compare_spellings(word, it).is_alike()))
 }
 
 // Spellings that stand for much the same sound, applied in this order.

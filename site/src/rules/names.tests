@@ -77,8 +77,10 @@ test "the matcher reads the same letters, however a name is written" (strokes: L
   expected = letters_of(letters.map(stroke => stroke.0.forms[0]).join(""))
   has_letter = letters.any(stroke => stroke.0 != :long_a)
   name = Name.read(written(strokes))
-  is_placeholder = expected == letters_of("none")
-  expect name?.letters == if has_letter and not is_placeholder { some(expected) } else { none }
+  is_placeholder =
+    expected == letters_of("none") or words_of(text_search.fold(written(strokes))) == ["n", "a"]
+  expect name?.whole.letters
+    == if has_letter and not is_placeholder { some(expected) } else { none }
 }
 
 test "no letter of a name splits it into two words" (strokes: List<Stroke>) {
