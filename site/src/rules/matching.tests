@@ -93,3 +93,19 @@ test "a companion is a lead by either of their names, and a stranger with their 
   expect leads(register, for_nan)
     == [(asked[0], :possible, :strong), (asked[1], :faint, :possible), (asked[2], :faint, :faint)]
 }
+
+test "naming a companion doesn't hide the person who fits" {
+  var register = Register()
+  ana = arrive(edit register, aged("Ana", "Costa", 40))
+  lulu = arrive(edit register, aged("Lulu", "Silva", 30), relative: ana)
+  for_ana = ask(edit register, "Rui", aged("Ana", "Costa", 40))
+  for_lulu = ask(edit register, "Max", aged("Lulu", "Silva", 30))
+  confirm(edit register, for_ana, ana)
+  confirm(edit register, for_lulu, lulu)
+
+  layla = aged("Layla", "Silva", 30)
+  alone = ask(edit register, "Rui", layla)
+  with_company = ask(edit register, "Rui", Details { ..layla, companions: ["Silva"] })
+  expect suggested(register, alone) == [("Lulu Silva", 40)]
+  expect suggested(register, with_company) == [("Lulu Silva", 40)]
+}
