@@ -1,4 +1,4 @@
-import ./fixtures { aged, arrive, ask, confirm, stamp }
+import ./fixtures { aged, arrive, ask, confirm, inquiry_in, stamp }
 
 fn suggested(register: Register, id: InquiryId) -> List<(Text, Int)> {
   asked = register.inquiries.get(id) else panic("no such inquiry")
@@ -108,4 +108,40 @@ test "naming a companion doesn't hide the person who fits" {
   with_company = ask(edit register, "Rui", Details { ..layla, companions: ["Silva"] })
   expect suggested(register, alone) == [("Lulu Silva", 40)]
   expect suggested(register, with_company) == [("Lulu Silva", 40)]
+}
+
+table Member | given: Str | family: Str {
+  ana        | "Ana"      | "Costa"
+  lulu       | "Lulu"     | "Silva"
+  omar       | "Omar"     | "Silva"
+}
+
+fn Member.details(self) -> Details { Details { given_name: @given, family_name: @family } }
+
+// Each of `found` is someone who has been confirmed, and whether that was for Rui.
+test "naming one more companion lowers nobody's score" (
+  found: List<(Member, Bool)>,
+  sought: Member,
+  named: List<Member>,
+  added: Member,
+) {
+  var register = Register(), ids = List<arrival.PersonId>()
+  for member in Member.all {
+    ids.push(arrive(edit register, member.details(), relative: ids.first()))
+  }
+
+  for (member, is_for_rui) in found {
+    id = ask(edit register, if is_for_rui { "Rui" } else { "Max" }, member.details())
+    confirm(edit register, id, ids[Int(member)])
+  }
+
+  companions = named.map(member => member.details().name())
+  id = ask(edit register, "Rui", Details { ..sought.details(), companions })
+  fewer = inquiry_in(register, id)
+  var more = copy fewer
+  more.sought.companions.push(added.details().name())
+  for person in register.people() {
+    expect weigh_one(register, more, person).comparison.score()
+      >= weigh_one(register, fewer, person).comparison.score()
+  }
 }
