@@ -93,18 +93,19 @@ nothing.
 **Missing details never count as disagreement.**
 
 - Proved: a name, age, gender or district that's blank on the inquiry or on the arrival's record is
-  never a conflict, and adds nothing to the score. Companions never count against a match. Given
+  never a conflict, and adds nothing to the score. Companions are never a conflict. Given
   names that are alike, or family names, get a person suggested however much is missing, unless
   something conflicts or they've been ruled out.
-- Only tested: which names are alike, swapped names, that "?" and "unknown" are blanks, and that each
-  case is given its own suggestions, from among everyone on the register.
+- Only tested: which names are alike, swapped names, names with a word left out, that "?" and
+  "unknown" are blanks, that naming a companion lowers nobody's score, and that each case is given
+  its own suggestions, from among everyone on the register.
 
 **Confirming a match rechecks the inquiries about the rest of that family.**
 
 - Proved: the recheck lists everyone else in the person's family group, and nobody outside it. Each
   one's leads are exactly the open inquiries that they'd be suggested for, at the strength that they
   have now, and any inquiry that's already matched to them is listed too. Another open inquiry by the
-  same inquirer gets each unmatched relative as a lead, even one with no name, unless something
+  same inquirer gets each relative as a lead, even one with no name, unless something
   conflicts or they've been ruled out. That takes a real name for the inquirer, and not "unknown". A
   match that a supervisor has refused is no lead to anyone.
 - Only tested: whether an inquiry lists the person as a companion, the strength that a lead had

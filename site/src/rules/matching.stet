@@ -118,19 +118,13 @@ fn is_same_inquirer(a: Inquirer, b: Inquirer) -> Bool {
 pub fn Search.weigh(self, candidate: Candidate) -> Comparison {
   claim result.skips_gaps(@profile.details, candidate.profile.details)
   claim result.counts_like_names(@profile.details, candidate.profile.details)
-  claim result.family.supports()
-    == ((any tie in @ties { tie.family == candidate.person.family })
-      and every tie in @ties { tie.id != candidate.person.id })
+  claim result.family.supports() == any tie in @ties { are_relatives(tie, candidate.person) }
 
   person = candidate.person
 
-  // Someone who is accounted for as a companion is no lead to themselves.
-  relative = if @ties.any(tie => tie.id == person.id) {
-    none
-  } else {
-    @ties.first_where(tie => tie.family == person.family)?.details.name()
-  }
-
+  // Nobody is a lead to themselves.
+  relative =
+    @ties.first_where(tie => tie.family == person.family and tie.id != person.id)?.details.name()
   comparison.compare(@profile, candidate.profile, confirmed_relative: relative)
 }
 
@@ -234,8 +228,8 @@ spec fn fit(register: Register, asked: Inquiry, person: Arrival) -> Strength? {
   if weighed.is_worth_suggesting() { weighed.strength() } else { none }
 }
 
-// Someone who has found one of a family, and is still looking, is pointed to each of the others who
-// is unmatched, even one with no name, unless something conflicts or they've been ruled out.
+// Someone who has found one of a family, and is still looking, is pointed to each of the others,
+// even one with no name, unless something conflicts or they've been ruled out.
 pub proof fn match_leads_to_family(
   register: Register,
   confirmed: Inquiry,
@@ -246,7 +240,6 @@ pub proof fn match_leads_to_family(
   require register.inquiries.get(confirmed.id) == confirmed
   require register.matched_person(confirmed) == person, confirmed.found?.review != :refused
   require are_relatives(relative, person)
-  require every _, other in register.inquiries { other.found?.person != relative.id }
   require asked.id != confirmed.id, asked.found is none, not asked.ruled_out.has(relative.id)
   require asked.inquirer.name == confirmed.inquirer.name, Name.read(asked.inquirer.name) is not none
   claim weigh_one(register, asked, relative).comparison.has_conflict()
