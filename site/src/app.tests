@@ -17,6 +17,34 @@ test "every screen fits a phone" {
   }
 }
 
+test "the longest words that the forms take still fit a phone" {
+  set_time_limit(120s)
+  tab = open_tab("/arrivals/107")
+  tab.click("Correct")
+  tab.type("Given name", "w".repeat(60))
+  tab.click("Save")
+  tab.visit("/")
+  tab.click("Take an inquiry")
+  for (field, size) in [
+    ("Inquirer's name", 80),
+    ("They are the person's", 40),
+    ("How to reach them", 80),
+    ("Given name", 60),
+  ] {
+    tab.type(field, "w".repeat(size))
+  }
+
+  tab.click("Look for matches")
+  tab.resize(360, 740)
+  expect not tab.overflows_horizontally(css("html"))
+  tab.click("Confirm match")
+  tab.click("Yes, it's them")
+  for screen in screens + ["/inquiries/5", "/inquiries/12", "/arrivals/107"] {
+    tab.visit(screen)
+    expect not tab.overflows_horizontally(css("html"))
+  }
+}
+
 test "a wrong address says so" {
   tab = open_tab("/nowhere")
   expect tab.is_visible("There's nothing at this address")
