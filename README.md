@@ -13,7 +13,7 @@ Stet, whose pages are experimental.
     stet test           # runs the tests, some of them in Chromium
     stet release        # writes site/dist, for a host that answers unknown paths with index.html
 
-## An open question
+## Open questions
 
 **Should a supervisor's refusal reach a new inquiry from the same person?** Today it stays with the
 inquiry that it was made on, since nothing passes between repeats but the loss of an answer. If the
@@ -21,6 +21,14 @@ register gives a child's age, the new inquiry goes to a supervisor anyway. But t
 been a child's case only because the register had no age, or because of what the inquirer said. A
 volunteer can then fill in the age, or take the inquiry again with other answers, and ask for consent
 with no supervisor. The alternative is that every repeat of a refused inquiry goes to a supervisor.
+
+**Should it take a supervisor to fill in a missing age as an adult's?** Today a volunteer may. That
+takes a case that's still waiting out of the supervisor's queue, with nothing in its History, and lets
+the volunteer remove the record. The alternative sends every such correction to a supervisor.
+
+**Should correcting a matched person's name end their answers?** Today it doesn't, so that mending a
+spelling costs nothing. But if a record is overwritten with someone else's name, its matches and
+consents stand. The alternative is to ask again after any change of name.
 
 ## Using it
 
@@ -46,10 +54,14 @@ maps them. The arrow beside **Working as** restarts the practice, or empties the
   answered, gets the very same slip as someone who was never found. No change to the register makes
   a consent, other than recording one, and only the consent form and the practice cases do that. A
   slip that's out of date can't be marked as handed over.
+- Proved: an answer is always taken from someone who may hear it, unless it's about another stay or
+  inquirer. Only another answer, a withdrawal, a supervisor's decision or an undo erases one. Only a
+  transfer moves anyone, and just the person that it's for.
 - Proved of its words: the headline, the detail, the message and the copied text have no shelter's
   name or address, other than the one in the news. The exception is one that someone has typed into
   the inquirer's name or the name that they asked for, since a slip repeats those two. The page
   copies nothing but a slip's text.
+- Only tested: that the page offers to withdraw every answer, even one that's on hold.
 - Only tested: that the form records the answer that was ticked and the stay that it was asked in,
   that a case shows and copies its own slip, and that the paper on screen has those words and just
   its letterhead and small print besides.
@@ -115,8 +127,8 @@ nothing.
 
 - Proved: no change to the register makes a match, other than confirming one, and the page confirms
   only after a yes in a dialog. (The practice cases come with six already made.) Undoing a match
-  always works, reopens that inquiry and changes no other. A new match starts with no consent and no
-  approval.
+  always works, reopens that inquiry and changes no other, and nothing else ends one. A new match
+  starts with no consent and no approval.
 - Proved: a match, a correction or a removal is turned away if the details that it was given are no
   longer the register's, as when another tab has corrected them. So is a match with someone who has
   been ruled out.
@@ -135,7 +147,8 @@ the page says that it can't read the register. A save that was edited in other w
 ## Where the brief was silent
 
 - A case is a child's if either side gives an age under 18 or a guess under 22, if the register has
-  no age for the person, or if the inquirer is under 18. A volunteer may fill in a missing age.
+  no age for the person, or if the inquirer is under 18. A volunteer may fill in a missing age. A
+  match that a supervisor refused is a child's case if it's made again, until they approve it.
 - An age is a whole number of years from 0 to 120, or a blank. A form explains anything else, and
   saves nothing.
 - A volunteer may confirm a child's match. The supervisor then approves or refuses it.
@@ -157,6 +170,10 @@ don't put real people in it. The five shelters and five districts are fixed. Nic
 short list, as do the words that count as a blank, such as "unknown". The rules of sound suit Latin
 spellings, and names in different scripts are left for a person to compare. One or two letters are
 too few to be part of a longer name, so "Li" conflicts with "Li Wei". With 500 arrivals and 150 open inquiries, a change took about 0.7 seconds.
+
+If the browser can't save, the page says so, and a reload then loses the change, even a withdrawal.
+Escape or a reload discards a form's typing. The exact time of an entry in a History shows only
+under the mouse.
 
 The desk can't know that two inquirers are one person, so repeats go by the name alone, and not by
 the relation or the contact. A no to "Marta Kowalska" doesn't reach an inquiry from "Marta

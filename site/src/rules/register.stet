@@ -54,6 +54,12 @@ pub type Register {
   claim every method except [confirm] { has_no_new_match(old self, self) }
   claim every method except [record_consent] { has_no_new_consent(old self, self) }
   claim every method except [review] { has_no_new_approval(old self, self) }
+  // Nor does a side effect end a match, erase an answer or move anyone.
+  claim every method except [undo_match] { keeps_matches(old self, self) }
+  claim every method except [undo_match, review, record_consent, withdraw_consent, limit_repeats] {
+    keeps_consents(old self, self)
+  }
+  claim every method except [transfer] { moves_nobody(old self, self, none) }
   // A refused match stays refused until a supervisor approves after all, or it's undone.
   claim every method except [review, undo_match] { keeps_refusals(old self, self) }
   // The refusal outlasts an undo. The two methods that can end it take a supervisor.
@@ -113,6 +119,10 @@ spec fn has_no_new_approval(was: Register, now: Register) -> Bool {
   }
 }
 
+spec fn keeps_matches(was: Register, now: Register) -> Bool { has_no_new_match(now, was) }
+
+spec fn keeps_consents(was: Register, now: Register) -> Bool { has_no_new_consent(now, was) }
+
 spec fn keeps_refusals(was: Register, now: Register) -> Bool {
   every id, asked in was.inquiries {
     if asked.found is some(found) and found.review == :refused {
@@ -136,6 +146,14 @@ spec fn remembers_refusals(was: Register, now: Register) -> Bool {
 spec fn keeps_arrivals(was: Register, now: Register, apart_from: PersonId?) -> Bool {
   every id, person in was.arrivals {
     id == apart_from or now.arrivals.get(id)?.details == person.details
+  }
+}
+
+spec fn moves_nobody(was: Register, now: Register, apart_from: PersonId?) -> Bool {
+  every id, person in now.arrivals {
+    if id != apart_from and was.arrivals.get(id) is some(before) {
+      person.stay == before.stay and person.earlier_stays == before.earlier_stays
+    }
   }
 }
 
@@ -290,7 +308,9 @@ pub fn Register.remove_arrival(edit self, seen: Arrival, by: Role) {
 }
 
 pub fn Register.transfer(edit self, id: PersonId, to: Stay) {
+  claim succeeds == ((old @arrivals).get(id) is some(was) and was.stay.shelter != to.shelter)
   claim if succeeds { @arrivals.get(id)?.stay == to }
+  claim moves_nobody(old self, self, id)
 
   // Every answer is kept, so a slip that said that they're safe still does.
   claim identical(@inquiries, old @inquiries)
@@ -485,19 +505,22 @@ pub fn Register.record_consent(edit self, id: InquiryId, consent: Consent) {
   claim if succeeds
       and (old @inquiries).get(id) is some(asked)
       and (old @arrivals).get(consent.person) is some(person) {
-    asked.found?.review != :refused
+    not asked.is_refused(consent.person)
       and (consent.taken.by == :supervisor or not is_childs_case(asked, person))
   }
 
-  // An adult's refusal is never turned away.
+  // An answer is taken from anyone who may hear it, if it's a no or is about where they are now.
   claim if (old @inquiries).get(id) is some(asked)
       and asked.found is some(found)
       and found.person == consent.person
       and found.review != :refused
       and (old @arrivals).get(consent.person) is some(person)
-      and not is_childs_case(asked, person)
+      and (not is_childs_case(asked, person)
+        or (found.review == :approved and consent.taken.by == :supervisor))
       and consent.inquirer == asked.inquirer
-      and consent.sharing == :nothing {
+      and (consent.sharing is not :location(_)
+        or (consent.sharing == :location(person.stay.shelter)
+          and consent.stay_number == person.earlier_stays.size)) {
     succeeds
   }
 
