@@ -23,8 +23,8 @@ volunteer can then fill in the age, or take the inquiry again with other answers
 with no supervisor. The alternative is that every repeat of a refused inquiry goes to a supervisor.
 
 **Should it take a supervisor to fill in a missing age as an adult's?** Today a volunteer may. That
-takes a case that's still waiting out of the supervisor's queue, with nothing in its History, and lets
-the volunteer remove the record. The alternative sends every such correction to a supervisor.
+takes a case that's still waiting out of the supervisor's queue, with nothing in its History, and
+lets the volunteer remove the record. The alternative sends every such correction to a supervisor.
 
 **Should correcting a matched person's name end their answers?** Today it doesn't, so that mending a
 spelling costs nothing. But if a record is overwritten with someone else's name, its matches and
@@ -169,7 +169,8 @@ the page says that it can't read the register. A save that was edited in other w
 don't put real people in it. The five shelters and five districts are fixed. Nicknames come from a
 short list, as do the words that count as a blank, such as "unknown". The rules of sound suit Latin
 spellings, and names in different scripts are left for a person to compare. One or two letters are
-too few to be part of a longer name, so "Li" conflicts with "Li Wei". With 500 arrivals and 150 open inquiries, a change took about 0.7 seconds.
+too few to be part of a longer name, so "Li" conflicts with "Li Wei". With 500 arrivals and 150 open
+inquiries, a change took about 0.7 seconds.
 
 If the browser can't save, the page says so, and a reload then loses the change, even a withdrawal.
 Escape or a reload discards a form's typing. The exact time of an entry in a History shows only
