@@ -1,0 +1,159 @@
+// What a supervisor's refusal does to the same inquirer's other matches with that arrival.
+import test_tabs { BrowserTab, css, open_tab }
+import ../desk_work {
+  ask_for_ivy, has_no_news, names_the_library, register_arrival, stage, take_inquiry,
+}
+
+with test_tabs
+
+fn open_with_ivy() -> BrowserTab {
+  tab = open_tab("/")
+  register_arrival(tab, "Ivy", "Marsh", "23")
+  tab
+}
+
+fn refuse_carl(tab: BrowserTab) {
+  ask_for_ivy(tab, "Carl Moss", age: "17")
+  tab.type("Working as", "Supervisor")
+  tab.click("Refuse, and share nothing")
+  tab.type("Working as", "Volunteer")
+}
+
+fn say_where(tab: BrowserTab) {
+  tab.click("Say that I'm safe, and where")
+  tab.click("Record their answer")
+}
+
+fn undo(tab: BrowserTab) {
+  tab.click("Undo match")
+  tab.click("Undo and reopen")
+}
+
+fn correct(tab: BrowserTab, field: Str, text: Str) {
+  tab.click("Correct")
+  tab.type(field, text)
+  tab.click("Save")
+}
+
+const refused_on_12 = "A supervisor refused this inquirer on Q-012."
+
+test "a refused inquirer who asks again needs a supervisor, to approve and to hear the answer" {
+  set_time_limit(120s)
+  tab = open_with_ivy()
+  refuse_carl(tab)
+  take_inquiry(tab, "carl MOSS", "Ivy", "Marsh", "")
+  tab.click("Confirm match")
+  expect tab.has_text(css("dialog"), "This is a child's case, so it goes to a supervisor next.")
+  tab.click("Yes, it's them")
+  expect stage(tab) == "With supervisor" and has_no_news(tab) and tab.is_visible("Child's case")
+  expect tab.texts(css(".review p:not(.muted)")) == [refused_on_12]
+  tab.visit("/supervisor")
+  expect tab.has_text(css(".deciding"), "Asked by carl MOSS")
+
+  tab.visit("/inquiries/13")
+  tab.type("Working as", "Supervisor")
+  tab.click("I have checked who the inquirer is, and that contact is safe for the child")
+  tab.click("Approve")
+  tab.type("Working as", "Volunteer")
+  expect not tab.is_visible("Record their answer")
+  tab.type("Working as", "Supervisor")
+  say_where(tab)
+  expect names_the_library(tab)
+  tab.visit("/inquiries/12")
+  expect tab.is_visible("A supervisor refused to share anything") and has_no_news(tab)
+  expect not tab.is_visible(refused_on_12)
+
+  // The approval counts only where it was given, and the refusal is named besides the age.
+  ask_for_ivy(tab, "Carl Moss", age: "16")
+  expect tab.is_visible("This case goes to a supervisor")
+  expect tab.texts(css(".review p:not(.muted)"))
+    == ["The inquirer gave their age as 16.", refused_on_12]
+}
+
+test "a refusal reaches that inquirer's earlier match, and nobody else's" {
+  set_time_limit(120s)
+  tab = open_with_ivy()
+  ask_for_ivy(tab, "Carl Moss")
+  say_where(tab)
+  refuse_carl(tab)
+  tab.visit("/inquiries/12")
+  expect stage(tab) == "With supervisor" and has_no_news(tab)
+  expect tab.is_visible("A supervisor refused this inquirer on Q-013.")
+  expect not tab.is_visible("Record their answer")
+
+  ask_for_ivy(tab, "Jo Marsh")
+  expect stage(tab) == "Needs consent" and not tab.is_visible("Child's case")
+}
+
+test "a refusal outlasts an undo, and a match that it has reached outlasts the refusal" {
+  set_time_limit(120s)
+  tab = open_with_ivy()
+  refuse_carl(tab)
+  undo(tab)
+  correct(tab, "How to reach them", "555-0101")
+  correct(tab, "Inquirer's name", "Carl Ross")
+  expect tab.is_visible(
+    "A supervisor refused a match here, so only a supervisor can change who is asking."
+  )
+  tab.click("Cancel")
+  expect tab.is_visible("Asked by Carl Moss · 555-0101")
+  correct(tab, "Inquirer's name", "Carl MOSS")
+  expect tab.is_visible("Asked by Carl MOSS · 555-0101")
+
+  ask_for_ivy(tab, "Carl Moss")
+  expect stage(tab) == "With supervisor"
+  tab.visit("/inquiries/12")
+  tab.type("Working as", "Supervisor")
+  tab.click("Remove")
+  tab.click("Remove the inquiry")
+  tab.visit("/inquiries/13")
+  tab.reload()
+  expect stage(tab) == "With supervisor" and tab.is_visible(refused_on_12)
+  ask_for_ivy(tab, "Carl Moss")
+  expect stage(tab) == "Needs consent"
+}
+
+test "a refusal goes with the name that a supervisor corrects it to" {
+  set_time_limit(120s)
+  tab = open_with_ivy()
+  refuse_carl(tab)
+  undo(tab)
+  ask_for_ivy(tab, "Carl Ross")
+  say_where(tab)
+  tab.visit("/inquiries/12")
+  tab.type("Working as", "Supervisor")
+  correct(tab, "Inquirer's name", "Carl Ross")
+  tab.visit("/inquiries/13")
+  expect stage(tab) == "With supervisor" and has_no_news(tab) and tab.is_visible(refused_on_12)
+}
+
+test "a volunteer's answer is turned away if another tab has refused that inquirer unheard" {
+  set_time_limit(120s)
+  elsewhere = open_tab("/", browser: "elsewhere")
+  register_arrival(elsewhere, "Ivy", "Marsh", "23")
+  ask_for_ivy(elsewhere, "Carl Moss")
+  tab = open_tab("/inquiries/12")
+  tab.store(:local, "desk", elsewhere.stored(:local, "desk"))
+  refuse_carl(elsewhere)
+  tab.store(:local, "desk", elsewhere.stored(:local, "desk"), is_heard: false)
+  say_where(tab)
+  expect tab.is_visible(desk_work.for_a_supervisor) and has_no_news(tab)
+}
+
+// The second version's own code wrote this register. It has the practice cases, and Ivy Marsh. Carl
+// Moss was refused on Q-012, and a volunteer then heard her yes to him on Q-013.
+const second_version: [u8] = embed "../desk_v2.json"
+
+test "an old save opens with a refused inquirer's other answer on hold" {
+  set_time_limit(120s)
+  tab = open_tab("/")
+  tab.store(:local, "desk", second_version.utf8())
+  tab.visit("/inquiries/13")
+  expect stage(tab) == "With supervisor" and has_no_news(tab) and tab.is_visible(refused_on_12)
+  expect tab.has_text(css(".answer"), "This answer is on hold")
+  tab.click("Withdraw answer")
+  tab.reload()
+  expect stage(tab) == "With supervisor" and not tab.is_visible("Withdraw answer")
+  tab.visit("/inquiries/5")
+  expect names_the_library(tab)
+}

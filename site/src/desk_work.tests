@@ -1,0 +1,38 @@
+// Short ways for the page's tests to work the desk, and to read a case back.
+import test_tabs { BrowserTab, css }
+
+pub const for_a_supervisor = "This is a child's case, so only a supervisor can do that."
+
+// The first arrival after the practice cases is A-120.
+pub fn register_arrival(tab: BrowserTab, given_name: Str, family_name: Str, age: Str) {
+  tab.visit("/arrivals")
+  tab.click("Register an arrival")
+  tab.type("Given name", given_name)
+  tab.type("Family name", family_name)
+  tab.type("Age", age)
+  tab.type("Shelter", "Upland Library")
+  tab.click("Register")
+}
+
+// The first inquiry after the practice cases is Q-012. This leaves a volunteer at its screen.
+pub fn take_inquiry(tab: BrowserTab, inquirer: Str, given_name: Str, family_name: Str, age: Str) {
+  tab.visit("/inquiries")
+  tab.click("Take an inquiry")
+  tab.type("Inquirer's name", inquirer)
+  tab.type("Given name", given_name)
+  tab.type("Family name", family_name)
+  tab.type("Age", age)
+  tab.click("Look for matches")
+}
+
+pub fn ask_for_ivy(tab: BrowserTab, inquirer: Str, age: Str = "") {
+  take_inquiry(tab, inquirer, "Ivy", "Marsh", age)
+  tab.click("Confirm match")
+  tab.click("Yes, it's them")
+}
+
+pub fn stage(tab: BrowserTab) -> Text { tab.texts(css("main .stage")).join("") }
+
+pub fn has_no_news(tab: BrowserTab) -> Bool { tab.has_text(css(".slip"), "We have no news") }
+
+pub fn names_the_library(tab: BrowserTab) -> Bool { tab.has_text(css(".slip"), "Upland Library") }
