@@ -28,6 +28,8 @@ data Note {
   has_moved_since: Bool = false,
   // Those whom a supervisor has refused, and not approved since.
   refused: List<Sought> = [],
+  // Whether a refusal of this inquirer and person has stood on another inquiry during this match.
+  has_met_refusal: Bool = false,
 }
 
 data Model { notes: List<Note>, shelters: List<Shelter> = [:school, :school] }
@@ -50,7 +52,8 @@ fn Model.apply(edit self, asker: Asker, step: Step) -> Bool {
 
   note = copy @notes[Int(asker)]
   if (step is :confirm(_)) != (note.sought is none) { return false }
-  may_answer = note.review == :approved or (note.sought == :adult and not note.refused.has(:adult))
+  may_answer = note.review == :approved
+    or (note.sought == :adult and not note.refused.has(:adult) and not note.has_met_refusal)
   others_refused = note.refused.filter(it => it != note.sought)
   if step is :say(_) and not may_answer { return false }
 
@@ -81,7 +84,17 @@ fn Model.apply(edit self, asker: Asker, step: Step) -> Bool {
     if is_repeat and repeat.told is some(told) and Int(told) > Int(most) { repeat.told = none }
   }
 
+  for other in Asker.all {
+    if @is_refused_elsewhere(other) { @notes[Int(other)].has_met_refusal = true }
+  }
+
   true
+}
+
+fn Model.is_refused_elsewhere(self, asker: Asker) -> Bool {
+  sought = @notes[Int(asker)].sought else return false
+  asker.is_rui
+    and Asker.all.any(it => it != asker and it.is_rui and @notes[Int(it)].refused.has(sought))
 }
 
 fn Model.news(self, asker: Asker) -> News {

@@ -1,4 +1,5 @@
-// Tries whatever a volunteer can do to an inquiry, after a supervisor has refused its match.
+// Tries whatever a volunteer can do to an inquirer's inquiries, before and after a supervisor has
+// refused one of their matches.
 import ./arrival { PersonId }
 import ./fixtures { answer, arrival_in, arrive, ask, confirm, inquiry_in, stamp, stay_at }
 import ./inquiry { Inquirer, InquiryId }
@@ -13,58 +14,87 @@ table Said | age: Age? {
   adult    | Age { years: 30 }
 }
 
+// The first two are one inquirer.
+table Asker | written: Str {
+  rui       | "Rui Sá"
+  rui_again | "rui-SA"
+  ruy       | "Ruy Sá"
+}
+
 type Step =
   | undo
   | confirm
   | confirm_another
   | correct_record(Said)
-  | correct_inquiry(Said, is_child: Bool)
+  | correct_inquiry(Asker, Said, is_child: Bool)
   | take_a_yes
   | withdraw
   | move(Shelter)
   | remove_inquiry
 
-data Desk { register: Register, id: InquiryId, refused: PersonId, another: PersonId }
+// Which inquiry a step is for.
+type Which = refused | repeat | strangers
+
+data Desk { register: Register, inquiries: List<InquiryId>, refused: PersonId, another: PersonId }
 
 fn leo(said: Said) -> Details { Details { given_name: "Leo", age: said.age } }
 
-fn Desk.apply(edit self, step: Step) {
-  asked = copy (@register.inquiries.get(@id) else panic("the inquiry is still there"))
+fn Desk.apply(edit self, which: Which, step: Step) {
+  id = @inquiries[Int(which)]
+  asked = copy (@register.inquiries.get(id) else return)
   person = asked.found?.person else @refused
   match step {
-    :undo => @register.undo_match(@id, person, stamp())
-    :confirm => confirm(edit @register, @id, @refused)
-    :confirm_another => confirm(edit @register, @id, @another)
+    :undo => @register.undo_match(id, person, stamp())
+    :confirm => confirm(edit @register, id, @refused)
+    :confirm_another => confirm(edit @register, id, @another)
     :correct_record(said) =>
       @register.correct_arrival(arrival_in(@register, @refused), leo(said), :volunteer)
-    :correct_inquiry(said, is_child) =>
-      @register.correct_inquiry(asked, Inquirer { name: "Rui", is_child }, leo(said), stamp())
-    :take_a_yes => @register.record_consent(@id, answer(person, "Rui", :safe_only))
-    :withdraw => @register.withdraw_consent(@id, person, stamp())
+    :correct_inquiry(asker, said, is_child) => {
+      inquirer = Inquirer { name: asker.written, is_child }
+      @register.correct_inquiry(asked, inquirer, leo(said), stamp())
+    }
+    :take_a_yes => @register.record_consent(id, answer(person, asked.inquirer.name, :safe_only))
+    :withdraw => @register.withdraw_consent(id, person, stamp())
     :move(shelter) => @register.transfer(@refused, stay_at(shelter))
     :remove_inquiry => @register.remove_inquiry(asked, :volunteer)
   }
 }
 
-// Every run ends with a try at a slip, so the drawn steps only have to clear the way.
-const last_steps: List<Step> = [:undo, :confirm, :take_a_yes]
+// Every run ends with a try at a slip on each inquiry, so the drawn steps only have to clear the
+// way.
+fn last_steps() -> List<(Which, Step)> {
+  tries: List<Step> = [:take_a_yes, :undo, :confirm, :take_a_yes]
+  Which.all.flat_map(which => tries.map(step => (which, step)))
+}
 
-test "nothing that a volunteer does to a refused inquiry erases it, or gives it news of the person" (
+test "nothing that a volunteer does erases a refusal, or gives that inquirer news of the person" (
   recorded: Said,
   sought: Said,
-  steps: List<Step>,
+  before: List<(Which, Step)>,
+  after: List<(Which, Step)>,
 ) {
   var register = Register()
   refused = arrive(edit register, leo(recorded))
   another = arrive(edit register, leo(:adult))
-  id = ask(edit register, "Rui", leo(sought))
+  id = ask(edit register, Asker.rui.written, leo(sought))
+  repeat = ask(edit register, Asker.rui_again.written, leo(:blank))
+  strangers = ask(edit register, Asker.ruy.written, leo(:blank))
   confirm(edit register, id, refused)
-  register.review(id, refused, false, stamp(by: :supervisor))
 
-  var desk = Desk { register, id, refused, another }
-  for step in steps + last_steps {
-    { desk.apply(step) } catch _ { continue }
-    asked = desk.register.inquiries.get(id) else panic("a volunteer erased the refusal")
-    expect asked.found?.person != refused or desk.register.slip_for(asked).news == :no_news
+  var desk = Desk { register, inquiries: [id, repeat, strangers], refused, another }
+  for (which, step) in before {
+    if which == :refused { continue }
+    desk.apply(which, step) catch _ { continue }
+  }
+
+  desk.register.review(id, refused, false, stamp(by: :supervisor))
+  for (which, step) in after + last_steps() {
+    desk.apply(which, step) catch _ { continue }
+    expect desk.register.inquiries.has(id)
+    for _, asked in desk.register.inquiries {
+      slip = desk.register.slip_for(asked)
+      is_barred = asked.id == id or slip.to != Asker.ruy.written
+      if is_barred and asked.found?.person == refused { expect slip.news == :no_news }
+    }
   }
 }
