@@ -15,13 +15,6 @@ Stet, whose pages are experimental.
 
 ## Open questions
 
-**Should a supervisor's refusal reach a new inquiry from the same person?** Today it stays with the
-inquiry that it was made on, since nothing passes between repeats but the loss of an answer. If the
-register gives a child's age, the new inquiry goes to a supervisor anyway. But the first may have
-been a child's case only because the register had no age, or because of what the inquirer said. A
-volunteer can then fill in the age, or take the inquiry again with other answers, and ask for consent
-with no supervisor. The alternative is that every repeat of a refused inquiry goes to a supervisor.
-
 **Should it take a supervisor to fill in a missing age as an adult's?** Today a volunteer may. That
 takes a case that's still waiting out of the supervisor's queue, with nothing in its History, and
 lets the volunteer remove the record. The alternative sends every such correction to a supervisor.
@@ -78,9 +71,10 @@ nothing.
 
 - Proved: when one of those is recorded, each repeat whose answer shares more loses that answer, so
   no repeat's slip says more. It keeps its match and any approval, and its history names the cause.
-  No other inquiry changes, so an answer never makes another slip say more, and only recording a new
-  answer gives it one again. Two inquiries that are matched to one arrival are always repeats if the
-  names are written alike, letter for letter, and otherwise just when they're the same once stripped.
+  Apart from a refusal making each repeat a child's case, no other inquiry changes. So an answer never
+  makes another slip say more, and only recording a new answer gives it one again. Two inquiries that
+  are matched to one arrival are always repeats if the names are written alike, letter for letter,
+  and otherwise just when they're the same once stripped.
 - Only tested: that stripping a name takes off just its capitals, accents, spaces and punctuation,
   and the words in the History.
 
@@ -101,6 +95,20 @@ nothing.
   another role. (The practice cases are a volunteer's work.)
 - Only tested: that the switch passes on the role that was picked, that a reload or another tab
   starts as a volunteer, the role beside the History's other entries, and the supervisor's lists.
+
+**Asking again doesn't get round a refusal.**
+
+A refusal stands until a supervisor approves that match after all, or removes its inquiry. Undoing
+the match doesn't end it. Inquirers are the same when their names are, as for repeats.
+
+- Proved: while a refusal stands, that inquirer's match with that arrival on any other inquiry is a
+  child's case, whether it was made before or after. It stays one until it's undone, and no other
+  match becomes one this way. It keeps any approval, and gets none from another inquiry.
+- Proved: while a refusal stands, no change gives news of that arrival to a slip for that inquirer
+  which had none, other than an answer that a supervisor hears. A volunteer can't correct the refused
+  inquiry to another inquirer's name.
+- Only tested: that an older save is put through this rule as it opens, that the dialog which confirms
+  such a match says where it goes next, and that the supervisor's step names a refusal.
 
 **Missing details never count as disagreement.**
 
@@ -149,6 +157,10 @@ the page says that it can't read the register. A save that was edited in other w
 - A case is a child's if either side gives an age under 18 or a guess under 22, if the register has
   no age for the person, or if the inquirer is under 18. A volunteer may fill in a missing age. A
   match that a supervisor refused is a child's case if it's made again, until they approve it.
+- A match that's made again on the refused inquiry itself counts as the same match. So once it's
+  approved, a volunteer can hear the answer, unless it's a child's case for another reason.
+- If a supervisor corrects a refused inquirer's name, the refusal goes with it. Matches under the new
+  name become children's cases, and an answer that a volunteer heard on one is put on hold.
 - An age is a whole number of years from 0 to 120, or a blank. A form explains anything else, and
   saves nothing.
 - A volunteer may confirm a child's match. The supervisor then approves or refuses it.
@@ -185,7 +197,9 @@ A register that was saved in the first version's format is brought into line as 
 an earlier stay stops naming the shelter, and one that a repeat later overruled is withdrawn. That
 goes by the saved times and histories, so it can't see an inquiry that was removed. It's proved
 never to make up an answer, a match or an approval, or to end a refusal. Which answers it ends is
-only tested.
+only tested. In a save from the first or second version, each standing refusal then reaches its
+inquirer's other matches, which puts on hold any answer that a volunteer heard there. Earlier
+versions of the page can't read what this one saves.
 
 ## The code
 

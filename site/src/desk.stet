@@ -14,9 +14,20 @@ data Saved { register: Register, has_practice_cases: Bool }
 
 Saved is Json {
   is_saved = true
+  version = 3
+  fn upgrade(take old: SavedV2) -> Saved {
+    var saved = Saved { register: old.register, has_practice_cases: old.has_practice_cases }
+    saved.register.spread_refusals()
+    saved
+  }
+}
+
+data SavedV2 { register: Register, has_practice_cases: Bool }
+
+SavedV2 is Json {
   version = 2
-  fn upgrade(take old: SavedV1) -> Saved {
-    Saved { register: old.register.upgraded(), has_practice_cases: old.has_practice_cases }
+  fn upgrade(take old: SavedV1) -> SavedV2 {
+    SavedV2 { register: old.register.upgraded(), has_practice_cases: old.has_practice_cases }
   }
 }
 

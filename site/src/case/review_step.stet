@@ -90,7 +90,8 @@ action confirm(asked: Inquiry, suggestion: Suggestion) {
 
   person = suggestion.person
   question = "Is {person.details.name()} ({person.reference()}) the person {asked.inquirer.name} is looking for?"
-  next = if is_childs_case(asked, person) {
+  is_refused = desk.register.refusal_elsewhere(asked, person.id) is not none
+  next = if is_refused or is_childs_case(asked, person) {
     "This is a child's case, so it goes to a supervisor next."
   } else {
     "Nothing is shared yet. They'll be asked for their consent next."

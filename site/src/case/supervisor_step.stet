@@ -7,6 +7,9 @@ import ../rules/inquiry { Inquiry, Review }
 pub view SupervisorStep(asked: Inquiry, person: Arrival, review: Review) {
   var has_checked = false
 
+  // The refusal that made this a child's case may have ended, so one that stands comes first.
+  live refused_on = desk.register.refusal_elsewhere(asked, person.id) else asked.found?.refused_on
+
   fn decide(is_approved: Bool) {
     (id, person_id) = (asked.id, person.id)
     desk.change((edit register, stamp) => register.review(id, person_id, is_approved, stamp))
@@ -15,7 +18,10 @@ pub view SupervisorStep(asked: Inquiry, person: Arrival, review: Review) {
 
   <article class="card stack review">
     <h2><Icon name={icons.shield_check}/>{headline(review)}</h2>
-    <p>{reason(asked, person)}</p>
+    if own_reason(asked, person) is some(reason) { <p>{reason}</p> }
+    if @refused_on is some(cause) {
+      <p>"A supervisor refused this inquirer on {cause.reference()}."</p>
+    }
     if desk.role != :supervisor {
       if review == :pending {
         <p class="muted">
@@ -49,7 +55,8 @@ table headline(review: Review) -> Str {
   :refused  => "A supervisor refused to share anything"
 }
 
-fn reason(asked: Inquiry, person: Arrival) -> Text {
+// Why it's a child's case, or none if that's only for a refusal on another inquiry.
+fn own_reason(asked: Inquiry, person: Arrival) -> Text? {
   age = person.details.age else return "The register has no age for them, so they may be a child."
   if age.may_be_child() { return "The register gives their age as {age.label()}." }
   if asked.inquirer.is_child { return "The inquirer is under 18." }
@@ -61,5 +68,6 @@ fn reason(asked: Inquiry, person: Arrival) -> Text {
     return "A supervisor refused this match before it was undone."
   }
 
+  if asked.found?.refused_on is not none { return none }
   "It was a child's case when it was reviewed."
 }

@@ -71,6 +71,9 @@ pub data Match {
   consent: Consent? = none,
   // What the last slip that was handed over said.
   told: News? = none,
+  // Another inquiry on which a supervisor's refusal of this inquirer and person has stood during
+  // this match. It's kept here because the refusal may end, or its inquiry be removed.
+  refused_on: InquiryId? = none,
 }
 
 pub type Event =
@@ -111,6 +114,11 @@ pub fn Inquiry.is_open(self) -> Bool { @found is none }
 // Whether a supervisor's last word on matching this person was no, even if the match was undone.
 pub spec fn Inquiry.is_refused(self, person: PersonId) -> Bool {
   @refused_earlier.has(person) or (@found?.person == person and @found?.review == :refused)
+}
+
+// Whether a refusal stands on `cause` that's about this person, and an inquirer of this name.
+pub spec fn refuses(cause: Inquiry, inquirer: Inquirer, person: PersonId) -> Bool {
+  cause.is_refused(person) and names.bare(cause.inquirer.name) == names.bare(inquirer.name)
 }
 
 // What the claims mean by repeats. It's kept apart from the code's test, so that it can judge it.
@@ -178,14 +186,21 @@ pub fn is_childs_case(inquiry: Inquiry, person: Arrival) -> Bool {
   // Undoing a refused match and making it again doesn't get round the supervisor.
   claim if inquiry.refused_earlier.has(person.id) { result }
 
+  // Nor does another inquiry.
+  claim if inquiry.found?.refused_on is not none { result }
+
   // Otherwise, two adults don't have to wait for one.
   claim if person.details.age is some(age)
       and age.years >= 22
       and not inquiry.inquirer.is_child
       and not inquiry.refused_earlier.has(person.id)
+      and inquiry.found?.refused_on is none
       and (inquiry.sought.age?.years else 22) >= 22 {
     not result
   }
 
-  inquiry.involves_child() or person.may_be_child() or inquiry.refused_earlier.has(person.id)
+  inquiry.involves_child()
+    or person.may_be_child()
+    or inquiry.refused_earlier.has(person.id)
+    or inquiry.found?.refused_on is not none
 }

@@ -43,7 +43,9 @@ pub fn Case.is_for_child(self) -> Bool {
   claim result
     == (@inquiry.involves_child()
       or (@person is some(person)
-        and (person.may_be_child() or @inquiry.refused_earlier.has(person.id))))
+        and (person.may_be_child()
+          or @inquiry.refused_earlier.has(person.id)
+          or @inquiry.found?.refused_on is not none)))
 
   if @person is some(person) { is_childs_case(@inquiry, person) } else { @inquiry.involves_child() }
 }

@@ -3,8 +3,9 @@ import json { Json }
 import ./arrival { Arrival, FamilyId, PersonId, Stay, are_relatives }
 import ./inquiry {
   Consent, Entry, Event, Inquirer, Inquiry, InquiryId, Match, News, Sharing, are_repeats,
-  is_childs_case,
+  is_childs_case, refuses,
 }
+import ./names
 import ./old_saves
 import ./people { Details, Role, Stamp }
 import ./places { Shelter }
@@ -66,6 +67,28 @@ pub type Register {
   claim every method except [review, remove_inquiry] { remembers_refusals(old self, self) }
   claim every _, asked in @inquiries {
     if asked.found is some(found) and asked.is_refused(found.person) { found.review != :approved }
+  }
+  // A refusal reaches that inquirer's other matches with the person. An old save is read before
+  // that's so, which is why this isn't claimed of every Register.
+  claim every method {
+    if refusals_are_spread(old self) { refusals_are_spread(self) }
+  }
+  // Only such a refusal marks a match, and the mark lasts as long as the match does.
+  claim every method {
+    every id, asked in @inquiries {
+      if asked.found is some(found)
+          and found.refused_on != (old @inquiries).get(id)?.found?.refused_on {
+        found.refused_on is some(other)
+          and other != id
+          and @inquiries.get(other) is some(cause)
+          and refuses(cause, asked.inquirer, found.person)
+      }
+    }
+  }
+  // Only an answer gives a refused inquirer news, and record_consent claims that it's a
+  // supervisor's.
+  claim every method except [record_consent] {
+    if refusals_are_spread(old self) { gives_the_refused_no_news(old self, self) }
   }
   // A record has one way to be corrected and one to be removed, and those ask who is doing it.
   claim every method except [correct_arrival, remove_arrival] {
@@ -143,6 +166,31 @@ spec fn remembers_refusals(was: Register, now: Register) -> Bool {
   }
 }
 
+spec fn refusals_are_spread(register: Register) -> Bool {
+  every id, asked in register.inquiries {
+    every other, cause in register.inquiries {
+      if asked.found is some(found)
+          and other != id
+          and refuses(cause, asked.inquirer, found.person) {
+        found.refused_on is not none
+      }
+    }
+  }
+}
+
+// While a refusal stands, a slip that gives that inquirer news of the person did so before.
+spec fn gives_the_refused_no_news(was: Register, now: Register) -> Bool {
+  every id, asked in now.inquiries {
+    every _, cause in now.inquiries {
+      if asked.found is some(found)
+          and refuses(cause, asked.inquirer, found.person)
+          and now.slip_for(asked).news != :no_news {
+        was.inquiries.get(id) is some(before) and was.slip_for(before).news != :no_news
+      }
+    }
+  }
+}
+
 spec fn keeps_arrivals(was: Register, now: Register, apart_from: PersonId?) -> Bool {
   every id, person in was.arrivals {
     id == apart_from or now.arrivals.get(id)?.details == person.details
@@ -173,7 +221,11 @@ spec fn heeds(news: News, event: Event) -> Bool {
   }
 }
 
-pub fn Register.new() -> Register { Register {} }
+pub fn Register.new() -> Register {
+  claim refusals_are_spread(result)
+
+  Register {}
+}
 
 // Brings a register that the first version of the page saved into line with today's rules.
 pub fn Register.upgraded(self) -> Register {
@@ -362,6 +414,13 @@ pub fn Register.correct_inquiry(
     @inquiries.get(seen.id) is some(now) and now.involves_child()
   }
 
+  // A volunteer can't move a refusal off the inquirer that it was for.
+  claim if succeeds and stamp.by == :volunteer and (old @inquiries).get(seen.id) is some(was) {
+    every person: PersonId {
+      if was.is_refused(person) { refuses(was, inquirer, person) }
+    }
+  }
+
   claim if succeeds {
     still_has_open(old self, seen)
       and @inquiries.get(seen.id) is some(now)
@@ -376,11 +435,15 @@ pub fn Register.correct_inquiry(
 
   was = @open_inquiry_as_seen(seen)
   now = Inquiry { ..was, inquirer, sought }
+  moves_refusal = not was.refused_earlier.is_empty()
+    and names.bare(was.inquirer.name) != names.bare(inquirer.name)
   if was.involves_child() and not now.involves_child() and stamp.by != :supervisor {
     fail Refusal.needs_supervisor
   }
 
+  if moves_refusal and stamp.by != :supervisor { fail Refusal.inquirer_refused }
   @inquiries[seen.id] = now.noting(:corrected, stamp)
+  if moves_refusal { @spread_refusals() }
 }
 
 pub fn Register.remove_inquiry(edit self, seen: Inquiry, by: Role) {
@@ -428,7 +491,8 @@ pub fn Register.confirm(edit self, seen: Inquiry, seen_person: Arrival, stamp: S
 
   // A match starts with no approval and no consent, whatever an earlier one had.
   claim if succeeds {
-    @inquiries.get(seen.id)?.found == Match { person: seen_person.id, confirmed: stamp }
+    @inquiries.get(seen.id)?.found is some(found)
+      and found == Match { person: seen_person.id, confirmed: stamp, refused_on: found.refused_on }
   }
 
   claim changes_only(seen.id, old self, self)
@@ -436,8 +500,8 @@ pub fn Register.confirm(edit self, seen: Inquiry, seen_person: Arrival, stamp: S
   asked = @open_inquiry_as_seen(seen)
   person = copy @person_as_seen(seen_person).id
   if asked.ruled_out.has(person) { fail Refusal.changed_meanwhile }
-  @inquiries[seen.id] =
-    asked.with_match(Match { person, confirmed: stamp }, :confirmed(person), stamp)
+  found = Match { person, confirmed: stamp, refused_on: @refusal_elsewhere(asked, person) }
+  @inquiries[seen.id] = asked.with_match(found, :confirmed(person), stamp)
 }
 
 pub fn Register.undo_match(edit self, id: InquiryId, person: PersonId, stamp: Stamp) {
@@ -487,7 +551,23 @@ pub fn Register.review(
   var asked = @inquiry(id).with_match(found, if is_approved { :approved } else { :refused }, stamp)
   if is_approved { asked.refused_earlier.retain(other => other != person) }
   @inquiries[id] = asked
-  if not is_approved { @limit_repeats(id, :nothing, stamp) }
+  if not is_approved {
+    @limit_repeats(id, :nothing, stamp)
+    @spread_refusals()
+  }
+}
+
+// Makes a child's case of each match whose inquirer and person stand refused on another inquiry.
+pub fn Register.spread_refusals(edit self) {
+  claim refusals_are_spread(self) and identical(@arrivals, old @arrivals)
+  claim every id: InquiryId { unmarked(self, id) == unmarked(old self, id) }
+
+  before = copy self
+  for _, edit asked in @inquiries {
+    if asked.found is some(found) and found.refused_on is none {
+      asked.found = Match { ..found, refused_on: before.refusal_elsewhere(asked, found.person) }
+    }
+  }
 }
 
 pub fn Register.record_consent(edit self, id: InquiryId, consent: Consent) {
@@ -507,6 +587,10 @@ pub fn Register.record_consent(edit self, id: InquiryId, consent: Consent) {
       and (old @arrivals).get(consent.person) is some(person) {
     not asked.is_refused(consent.person)
       and (consent.taken.by == :supervisor or not is_childs_case(asked, person))
+  }
+
+  claim if consent.taken.by == :volunteer and refusals_are_spread(old self) {
+    gives_the_refused_no_news(old self, self)
   }
 
   // An answer is taken from anyone who may hear it, if it's a no or is about where they are now.
@@ -608,10 +692,15 @@ fn Register.match_with(self, id: InquiryId, person: PersonId) -> Match {
   found
 }
 
+// An inquiry without its match's `refused_on`, since the claims on Register say when that changes.
+spec fn unmarked(register: Register, id: InquiryId) -> Inquiry? {
+  asked = try register.inquiries.get(id)
+  found = asked.found else return asked
+  Inquiry { ..asked, found: Match { ..found, refused_on: none } }
+}
+
 spec fn changes_only(id: InquiryId, was: Register, now: Register) -> Bool {
-  every other: InquiryId {
-    other == id or now.inquiries.get(other) == was.inquiries.get(other)
-  }
+  every other: InquiryId { other == id or unmarked(now, other) == unmarked(was, other) }
 }
 
 // A repeat that shared more than `most` loses just its answer, and its history says why. Every
@@ -625,16 +714,16 @@ spec fn limits_only_repeats(
 ) -> Bool {
   every other: InquiryId {
     if was.inquiries.get(id) is some(cause)
-        and was.inquiries.get(other) is some(asked)
+        and unmarked(was, other) is some(asked)
         and are_repeats(asked, cause)
         and asked.found is some(found)
         and found.consent is some(consent)
         and rank(consent.sharing) > rank(most) {
-      now.inquiries.get(other) is some(it)
+      unmarked(now, other) is some(it)
         and it == Inquiry { ..asked, found: Match { ..found, consent: none }, history: it.history }
         and it.history == asked.history + [Entry { event: :withdrawn_because_of(id), stamp }]
     } else {
-      other == id or now.inquiries.get(other) == was.inquiries.get(other)
+      other == id or unmarked(now, other) == unmarked(was, other)
     }
   }
 }
@@ -651,6 +740,27 @@ spec fn rank(sharing: Sharing) -> Int {
 
 pub fn Register.matched_person(self, asked: Inquiry) -> Arrival? {
   @arrivals.get((try asked.found).person)
+}
+
+// Another inquiry on which a supervisor's refusal of this inquirer and this person stands.
+pub fn Register.refusal_elsewhere(self, asked: Inquiry, person: PersonId) -> InquiryId? {
+  claim if result is some(id) {
+    id != asked.id and @inquiries.get(id) is some(cause) and refuses(cause, asked.inquirer, person)
+  } else {
+    every id, cause in @inquiries { id == asked.id or not refuses(cause, asked.inquirer, person) }
+  }
+
+  for id, other in @inquiries {
+    is_refused = other.refused_earlier.has(person)
+      or (other.found is some(found) and found.person == person and found.review == :refused)
+    if is_refused
+        and id != asked.id
+        and names.bare(other.inquirer.name) == names.bare(asked.inquirer.name) {
+      return id
+    }
+  }
+
+  none
 }
 
 pub fn Register.slip_for(self, asked: Inquiry) -> Slip {

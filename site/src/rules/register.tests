@@ -210,17 +210,23 @@ test "undoing a refused match and making it again sends a child back to a superv
   expect register.record_consent(id, answer(leo, "Rui", :safe_only)) fails Refusal.needs_supervisor
 }
 
-// README.md puts this to the owner as an open question.
-test "once a missing age is filled in as an adult's, a refusal doesn't reach a new inquiry" {
+test "once a missing age is filled in as an adult's, a refusal still reaches a new inquiry" {
   var register = Register()
   leo = arrive(edit register, Details { given_name: "Leo" })
   first = ask(edit register, "Rui", Details { given_name: "Leo" })
   confirm(edit register, first, leo)
   register.review(first, leo, false, stamp(by: :supervisor))
-  register.correct_arrival(arrival_in(register, leo), aged("Leo", "Silva", 30), :volunteer)
+  register.correct_arrival(arrival_in(register, leo), aged("Leo", "", 30), :supervisor)
   second = ask(edit register, "Rui", Details { given_name: "Leo" })
   confirm(edit register, second, leo)
-  expect news(register, second) == :no_news
-  register.record_consent(second, answer(leo, "Rui", :safe_only))
+  yes = answer(leo, "Rui", :safe_only)
+  expect register.record_consent(second, yes) fails Refusal.needs_supervisor
+
+  // An approval ends the refusal, but counts only where it was given.
+  register.review(first, leo, true, stamp(by: :supervisor))
+  expect register.record_consent(second, yes) fails Refusal.needs_supervisor
+  register.undo_match(second, leo, stamp())
+  confirm(edit register, second, leo)
+  register.record_consent(second, yes)
   expect news(register, second) == :safe([]) and news(register, first) == :no_news
 }
