@@ -1,4 +1,5 @@
 import test_tabs { BrowserTab, css, open_tab }
+import ./desk_work { for_a_supervisor }
 
 with test_tabs
 
@@ -35,8 +36,6 @@ test "an old save opens with the consents that still stand, and without those th
   expect tab.texts(css(".history li > span"))[..2]
     == ["Answer withdrawn, because of Q-004", "Agreed to share their location"]
 }
-
-const for_a_supervisor = "This is a child's case, so only a supervisor can do that."
 
 // Lulu (A-103) is about 6, and Layla (Q-002) is 7.
 test "removing a child's record or inquiry goes by this tab's latest choice of role" {

@@ -31,6 +31,12 @@ pub fn ask_for_ivy(tab: BrowserTab, inquirer: Str, age: Str = "") {
   tab.click("Yes, it's them")
 }
 
+pub fn correct(tab: BrowserTab, field: Str, text: Str) {
+  tab.click("Correct")
+  tab.type(field, text)
+  tab.click("Save")
+}
+
 pub fn stage(tab: BrowserTab) -> Text { tab.texts(css("main .stage")).join("") }
 
 pub fn has_no_news(tab: BrowserTab) -> Bool { tab.has_text(css(".slip"), "We have no news") }

@@ -1,7 +1,8 @@
 // What a supervisor's refusal does to the same inquirer's other matches with that arrival.
 import test_tabs { BrowserTab, css, open_tab }
 import ../desk_work {
-  ask_for_ivy, has_no_news, names_the_library, register_arrival, stage, take_inquiry,
+  ask_for_ivy, correct, for_a_supervisor, has_no_news, names_the_library, register_arrival, stage,
+  take_inquiry,
 }
 
 with test_tabs
@@ -27,12 +28,6 @@ fn say_where(tab: BrowserTab) {
 fn undo(tab: BrowserTab) {
   tab.click("Undo match")
   tab.click("Undo and reopen")
-}
-
-fn correct(tab: BrowserTab, field: Str, text: Str) {
-  tab.click("Correct")
-  tab.type(field, text)
-  tab.click("Save")
 }
 
 const refused_on_12 = "A supervisor refused this inquirer on Q-012."
@@ -137,7 +132,7 @@ test "a volunteer's answer is turned away if another tab has refused that inquir
   refuse_carl(elsewhere)
   tab.store(:local, "desk", elsewhere.stored(:local, "desk"), is_heard: false)
   say_where(tab)
-  expect tab.is_visible(desk_work.for_a_supervisor) and has_no_news(tab)
+  expect tab.is_visible(for_a_supervisor) and has_no_news(tab)
 }
 
 // The second version's own code wrote this register. It has the practice cases, and Ivy Marsh. Carl

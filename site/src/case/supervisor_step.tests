@@ -1,4 +1,5 @@
 import test_tabs { BrowserTab, css, open_tab }
+import ../desk_work { ask_for_ivy, correct, for_a_supervisor, register_arrival, stage }
 
 with test_tabs
 
@@ -81,4 +82,38 @@ test "a refusal about the wrong person doesn't hold up the right one" {
   tab.click("Confirm match")
   tab.click("Yes, it's them")
   expect tab.texts(css("main .stage")) == ["Needs consent"]
+}
+
+test "only a supervisor takes a case from the supervisor by filling in an age" {
+  set_time_limit(120s)
+  tab = open_tab("/")
+  register_arrival(tab, "Ivy", "Marsh", "")
+  ask_for_ivy(tab, "Carl Moss")
+  for (role, expected) in [("Volunteer", "With supervisor"), ("Supervisor", "Needs consent")] {
+    tab.visit("/arrivals/120")
+    tab.type("Working as", role)
+    correct(tab, "Age", "30")
+    expect tab.is_visible(for_a_supervisor) == (role == "Volunteer")
+    tab.visit("/inquiries/12")
+    expect stage(tab) == expected
+  }
+}
+
+test "with no age and no match, a volunteer can fill in anything but an adult's age" {
+  tab = open_tab("/arrivals/119")
+  correct(tab, "Age", "18")
+  expect tab.is_visible(for_a_supervisor)
+  tab.type("Age", "22")
+  tab.click("The age is a guess")
+  tab.click("Save")
+  expect tab.stored(:local, "desk") is none
+  tab.click("Cancel")
+
+  correct(tab, "Description", "Red scarf")
+  expect tab.texts(css(".facts dd")) == ["Not known", "Male", "Not known", "Not known", "Red scarf"]
+  tab.click("Correct")
+  tab.type("Age", "21")
+  tab.click("The age is a guess")
+  tab.click("Save")
+  expect tab.texts(css(".facts dd"))[0] == "about 21"
 }
