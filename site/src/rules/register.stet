@@ -324,6 +324,16 @@ pub fn Register.correct_arrival(edit self, seen: Arrival, details: Details, by: 
     @arrivals.get(seen.id) is some(now) and now.details.has_childs_age()
   }
 
+  // Nor can they make an adult of anyone who may be a child, or end any child's case.
+  claim if by == :volunteer
+      and (old @arrivals).get(seen.id) is some(was)
+      and @arrivals.get(seen.id) is some(now) {
+    (if was.may_be_child() { now.may_be_child() })
+      and every asked: Inquiry {
+        if is_childs_case(asked, was) { is_childs_case(asked, now) }
+      }
+  }
+
   claim if succeeds {
     @arrivals.get(seen.id)?.details == details
   } else {
