@@ -15,10 +15,6 @@ Stet, whose pages are experimental.
 
 ## Open questions
 
-**Should it take a supervisor to fill in a missing age as an adult's?** Today a volunteer may. That
-takes a case that's still waiting out of the supervisor's queue, with nothing in its History, and
-lets the volunteer remove the record. The alternative sends every such correction to a supervisor.
-
 **Should correcting a matched person's name end their answers?** Today it doesn't, so that mending a
 spelling costs nothing. But if a record is overwritten with someone else's name, its matches and
 consents stand. The alternative is to ask again after any change of name.
@@ -82,8 +78,10 @@ nothing.
 
 - Proved: in a child's case the slip has no news until a supervisor has both approved the match and
   heard the answer, and a volunteer can do neither. The case's stage is "With supervisor" until then,
-  unless they refuse it. Nor can a volunteer correct a recorded age, or an inquiry, so that it stops
-  being a child's.
+  unless they refuse it.
+- Proved: a volunteer can correct an arrival's age, if it's a child's or missing, only to a child's,
+  whether or not they're matched. Nor can a volunteer correct an inquiry so that it stops being a
+  child's.
 - Proved: only a supervisor can remove someone who may be a child, or an inquiry that gives a child's
   age or comes from a child. No other change removes a record or alters an age, apart from starting
   over, which anyone can do after a yes in a dialog.
@@ -155,8 +153,8 @@ the page says that it can't read the register. A save that was edited in other w
 ## Where the brief was silent
 
 - A case is a child's if either side gives an age under 18 or a guess under 22, if the register has
-  no age for the person, or if the inquirer is under 18. A volunteer may fill in a missing age. A
-  match that a supervisor refused is a child's case if it's made again, until they approve it.
+  no age for the person, or if the inquirer is under 18. A match that a supervisor refused is a
+  child's case if it's made again, until they approve it.
 - A match that's made again on the refused inquiry itself counts as the same match. So once it's
   approved, a volunteer can hear the answer, unless it's a child's case for another reason.
 - If a supervisor corrects a refused inquirer's name, the refusal goes with it. Matches under the new

@@ -26,9 +26,8 @@ test "a refused match that's made again goes back to a supervisor, even with an 
   tab = open_tab("/")
   refuse_and_undo(tab)
   tab.visit("/arrivals/119")
-  tab.click("Correct")
-  tab.type("Age", "30")
-  tab.click("Save")
+  tab.type("Working as", "Supervisor")
+  correct(tab, "Age", "30")
   match_the_unnamed_man(tab)
   expect tab.texts(css("main .stage")) == ["With supervisor"]
   expect tab.is_visible("A supervisor refused this match before it was undone.")

@@ -328,10 +328,9 @@ pub fn Register.correct_arrival(edit self, seen: Arrival, details: Details, by: 
   claim if by == :volunteer
       and (old @arrivals).get(seen.id) is some(was)
       and @arrivals.get(seen.id) is some(now) {
-    (if was.may_be_child() { now.may_be_child() })
-      and every asked: Inquiry {
-        if is_childs_case(asked, was) { is_childs_case(asked, now) }
-      }
+    (if was.may_be_child() { now.may_be_child() }) and every asked: Inquiry {
+      if is_childs_case(asked, was) { is_childs_case(asked, now) }
+    }
   }
 
   claim if succeeds {
@@ -341,15 +340,27 @@ pub fn Register.correct_arrival(edit self, seen: Arrival, details: Details, by: 
   }
 
   claim if succeeds { still_has_person(old self, seen) }
-  claim if by == :supervisor and still_has_person(old self, seen) { succeeds }
+  claim if still_has_person(old self, seen)
+      and (by == :supervisor or not age_takes_supervisor(seen.details, details)) {
+    succeeds
+  }
+
   claim keeps_arrivals(old self, self, seen.id)
 
   person = @person_as_seen(seen)
-  if person.details.has_childs_age() and not details.has_childs_age() and by != :supervisor {
+  if age_takes_supervisor(person.details, details) and by != :supervisor {
     fail Refusal.needs_supervisor
   }
 
   @arrivals[seen.id] = Arrival { ..person, details }
+}
+
+// A volunteer may change a child's age, or a missing one, only to a child's.
+fn age_takes_supervisor(was: Details, now: Details) -> Bool {
+  claim if now.age == was.age or now.has_childs_age() { not result }
+  claim if was.age is not none and not was.has_childs_age() { not result }
+
+  (was.age is none or was.has_childs_age()) and now.age != was.age and not now.has_childs_age()
 }
 
 pub fn Register.remove_arrival(edit self, seen: Arrival, by: Role) {

@@ -186,7 +186,7 @@ test "a refusal outlasts a new age, a move and a withdrawal, and ends when it's 
   confirm(edit register, id, leo)
   register.review(id, leo, false, stamp(by: :supervisor))
 
-  register.correct_arrival(arrival_in(register, leo), aged("Leo", "Silva", 30), :volunteer)
+  register.correct_arrival(arrival_in(register, leo), aged("Leo", "Silva", 30), :supervisor)
   register.transfer(leo, stay_at(:clinic))
   register.withdraw_consent(id, leo, stamp())
   yes = answer(leo, "Rui", :safe_only, by: :supervisor)
