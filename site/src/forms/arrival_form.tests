@@ -59,3 +59,50 @@ test "other corrections ask nothing, and change no History" {
   expect tab.texts(css("h1")) == ["Wen Zhao"]
   expect history(case) == noted
 }
+
+// Each kind of edit to one of a person's two names, and whether it makes another name.
+table Edit    | is_another: Bool {
+  capitals    | false
+  accent      | false
+  punctuation | false
+  letter      | true
+  blank       | true
+}
+
+fn Edit.applied_to(self, name: Str) -> Text {
+  match self {
+    :capitals => name.upper_ascii()
+    :accent => name.replace("a", "á")
+    :punctuation => name.replace("l", "l'- ")
+    :letter => name + "h"
+    :blank => ""
+  }
+}
+
+test "just a matched person's different name asks and is noted, and no entry is ever rewritten" {
+  set_time_limit(5m)
+  change = Edit.all[each(0..Edit.all.size)]
+  (given_name, family_name) =
+    each((change.applied_to("Elena"), "Kowalska"), ("Elena", change.applied_to("Kowalska")))
+
+  // Q-005 stays matched to her, and Q-006 no longer is.
+  (matched, undone) = (open_tab("/inquiries/5"), open_tab("/inquiries/6"))
+  for button in ["Undo match", "Undo and reopen", "Not this person"] { undone.click(button) }
+  var noted = history(matched)
+  noted_on_undone = history(undone)
+
+  // Changing it back fills in a name that was blanked.
+  tab = open_tab("/arrivals/107")
+  for (given, family) in [(given_name, family_name), ("Elena", "Kowalska")] {
+    (was, now) = (tab.texts(css("h1"))[0], "{given} {family}".trim())
+    rename(tab, given, family)
+    expect tab.is_visible(question) == change.is_another
+    if change.is_another {
+      tab.click(yes)
+      noted.insert(0, "Name corrected from {was} to {now}")
+    }
+
+    expect tab.texts(css("h1")) == [now]
+    expect history(matched) == noted and history(undone) == noted_on_undone
+  }
+}
