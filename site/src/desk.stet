@@ -16,7 +16,11 @@ Saved is Json {
   is_saved = true
   version = 3
   fn upgrade(take old: SavedV2) -> Saved {
-    var saved = Saved { register: old.register, has_practice_cases: old.has_practice_cases }
+    var saved = Saved {
+      register: old.register.with_names_in_histories(),
+      has_practice_cases: old.has_practice_cases,
+    }
+
     saved.register.spread_refusals()
     saved
   }

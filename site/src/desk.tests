@@ -37,6 +37,13 @@ test "an old save opens with the consents that still stand, and without those th
     == ["Answer withdrawn, because of Q-004", "Agreed to share their location"]
 }
 
+test "an old save's History keeps the names that it opened with" {
+  tab = open_tab("/inquiries/1")
+  tab.store(:local, "desk", first_version.utf8())
+  correct("/arrivals/101", "Given name", "PEGGY")
+  expect tab.is_visible("Matched to PEGGY") and tab.is_visible("Confirmed Peggy")
+}
+
 // Lulu (A-103) is about 6, and Layla (Q-002) is 7.
 test "removing a child's record or inquiry goes by this tab's latest choice of role" {
   for (address, accept, list) in [

@@ -2,7 +2,7 @@
 import widgets/relative_time { RelativeTime }
 import ../desk
 import ../rules/arrival { PersonId }
-import ../rules/inquiry { Event, Inquiry }
+import ../rules/inquiry { Entry, Inquiry }
 
 pub view History(asked: Inquiry) {
   <div class="stack history">
@@ -10,7 +10,7 @@ pub view History(asked: Inquiry) {
     <ol class="timeline">
       for i, entry in asked.history.reversed() key i {
         <li>
-          <span>{describe(entry.event)}</span>
+          <span>{describe(entry)}</span>
           <small>
             "{entry.stamp.by.label} · " <RelativeTime at={entry.stamp.at} is_past={true}/>
           </small>
@@ -20,13 +20,13 @@ pub view History(asked: Inquiry) {
   </div>
 }
 
-fn describe(event: Event) -> Text {
-  match event {
+fn describe(entry: Entry) -> Text {
+  match entry.event {
     :opened => "Inquiry taken"
     :corrected => "Details corrected"
-    :ruled_out(person) => "Ruled out {name_of(person)}"
-    :confirmed(person) => "Confirmed {name_of(person)}"
-    :undone(person) => "Undid the match with {name_of(person)}"
+    :ruled_out(person) => "Ruled out {name_in(entry, person)}"
+    :confirmed(person) => "Confirmed {name_in(entry, person)}"
+    :undone(person) => "Undid the match with {name_in(entry, person)}"
     :approved => "Approved by a supervisor"
     :refused => "Refused by a supervisor"
     :answered(:location(_)) => "Agreed to share their location"
@@ -40,6 +40,7 @@ fn describe(event: Event) -> Text {
   }
 }
 
-fn name_of(id: PersonId) -> Text {
-  desk.register.arrivals.get(id)?.details.name() else "a record that was later removed"
+fn name_in(entry: Entry, person: PersonId) -> Text {
+  if desk.register.arrivals.has(person) and entry.name is some(name) { return name }
+  "a record that was later removed"
 }

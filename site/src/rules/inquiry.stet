@@ -89,7 +89,12 @@ pub type Event =
   | withdrawn_because_of(InquiryId)
   | handed_over(News)
 
-pub data Entry { event: Event, stamp: Stamp }
+pub data Entry {
+  event: Event,
+  stamp: Stamp,
+  // If the event is about a person, what they were called at the time.
+  name: Text? = none,
+}
 
 pub data Inquiry {
   key id: InquiryId,
@@ -146,8 +151,8 @@ pub fn Inquiry.has_had_news(self) -> Bool {
   @history.any(entry => entry.event is :handed_over(news) and news != :no_news)
 }
 
-pub fn Inquiry.noting(self, event: Event, stamp: Stamp) -> Inquiry {
-  Inquiry { ..self, history: @history + [Entry { event, stamp }] }
+pub fn Inquiry.noting(self, event: Event, stamp: Stamp, name: Text? = none) -> Inquiry {
+  Inquiry { ..self, history: @history + [Entry { event, stamp, name }] }
 }
 
 pub fn Inquiry.with_match(self, found: Match?, event: Event, stamp: Stamp) -> Inquiry {

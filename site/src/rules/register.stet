@@ -260,6 +260,24 @@ pub fn Register.upgraded(self) -> Register {
   Register { ..self, inquiries }
 }
 
+// The first two versions saved no names in a history, so the present ones have to do.
+pub fn Register.with_names_in_histories(self) -> Register {
+  var inquiries = copy @inquiries
+  for _, edit asked in inquiries {
+    asked.history = asked.history.map(entry => match entry.event {
+      :ruled_out(person) | :confirmed(person) | :undone(person) => Entry {
+        ..entry,
+        name: @name_of(person),
+      }
+      else => entry
+    })
+  }
+
+  Register { ..self, inquiries }
+}
+
+fn Register.name_of(self, id: PersonId) -> Text? { @arrivals.get(id)?.details.name() }
+
 fn Register.person(self, id: PersonId) -> read Arrival {
   @arrivals.get(id) else fail Refusal.no_such_record
 }
@@ -486,8 +504,11 @@ pub fn Register.remove_inquiry(edit self, seen: Inquiry, by: Role) {
 pub fn Register.rule_out(edit self, id: InquiryId, person: PersonId, stamp: Stamp) {
   asked = @open_inquiry(id)
   if asked.ruled_out.has(person) { return }
-  @inquiries[id] =
-    Inquiry { ..asked, ruled_out: asked.ruled_out + [person] }.noting(:ruled_out(person), stamp)
+  @inquiries[id] = Inquiry { ..asked, ruled_out: asked.ruled_out + [person] }.noting(
+    :ruled_out(person),
+    stamp,
+    name: @name_of(person),
+  )
 }
 
 pub fn Register.reconsider(edit self, id: InquiryId, person: PersonId) {
@@ -522,7 +543,8 @@ pub fn Register.confirm(edit self, seen: Inquiry, seen_person: Arrival, stamp: S
   person = copy @person_as_seen(seen_person).id
   if asked.ruled_out.has(person) { fail Refusal.changed_meanwhile }
   found = Match { person, confirmed: stamp, refused_on: @refusal_elsewhere(asked, person) }
-  @inquiries[seen.id] = asked.with_match(found, :confirmed(person), stamp)
+  @inquiries[seen.id] =
+    Inquiry { ..asked, found }.noting(:confirmed(person), stamp, name: @name_of(person))
 }
 
 pub fn Register.undo_match(edit self, id: InquiryId, person: PersonId, stamp: Stamp) {
@@ -532,7 +554,8 @@ pub fn Register.undo_match(edit self, id: InquiryId, person: PersonId, stamp: St
   claim changes_only(id, old self, self)
 
   is_refused = @match_with(id, person).review == :refused
-  var asked = @inquiry(id).with_match(none, :undone(person), stamp)
+  var asked =
+    Inquiry { ..@inquiry(id), found: none }.noting(:undone(person), stamp, name: @name_of(person))
   if is_refused and not asked.refused_earlier.has(person) { asked.refused_earlier.push(person) }
   @inquiries[id] = asked
 }
