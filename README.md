@@ -13,12 +13,6 @@ Stet, whose pages are experimental.
     stet test           # runs the tests, some of them in Chromium
     stet release        # writes site/dist, for a host that answers unknown paths with index.html
 
-## Open questions
-
-**Should correcting a matched person's name end their answers?** Today it doesn't, so that mending a
-spelling costs nothing. But if a record is overwritten with someone else's name, its matches and
-consents stand. The alternative is to ask again after any change of name.
-
 ## Using it
 
 Start with the seven exercises under **Practice shift** on the first screen. A case goes like this:
@@ -141,6 +135,19 @@ the match doesn't end it. Inquirers are the same when their names are, as for re
 - Only tested: that the dialog names the person who is then matched, and that each dialog passes on
   the details that it showed.
 
+**A matched person never gets a different name without a yes, and the History shows it.**
+
+A name is different if the given name or the family name changes by more than capitals, accents,
+spaces and punctuation. Filling one in counts, and so does blanking it.
+
+- Proved: such a correction is saved only after a yes in a dialog, and is turned away if the person
+  has a match that wasn't agreed to, as when another tab has just made one. It adds both names to the
+  history of each inquiry that's matched to them. Apart from that, correcting an arrival changes no
+  inquiry, so every match, approval and answer is kept.
+- Only tested: which names are different, that the dialog shows both names and the inquiries that it
+  passes on as agreed, that a no leaves the form as it was typed, and that other corrections ask
+  nothing. So is that a History's earlier entries keep the name that the person had at the time.
+
 **Where the proofs stop.** They're about calls that return, and none says what a view draws. Those
 about the page's handlers rest on Stet's experimental model of a page. A "change" is one of the
 register's own methods, so they wouldn't notice code that put back an earlier copy of the whole
@@ -167,6 +174,7 @@ the page says that it can't read the register. A save that was edited in other w
   that I'm safe" on a repeat withdraws it. Anyone at the desk can record a withdrawal.
 - If a correction makes a case a child's, an answer that a volunteer heard is put on hold. It counts
   again if the age goes back to an adult's, unless it has been withdrawn or reviewed meanwhile.
+- A correction that's going to be refused anyway doesn't first ask about its name.
 - A message is made of set phrases, so that it can't give away a place or another person.
 - A matched inquiry can't be corrected, and neither it nor its person can be removed, until the
   match is undone. Only a supervisor can remove a child's record or inquiry.
@@ -196,8 +204,9 @@ an earlier stay stops naming the shelter, and one that a repeat later overruled 
 goes by the saved times and histories, so it can't see an inquiry that was removed. It's proved
 never to make up an answer, a match or an approval, or to end a refusal. Which answers it ends is
 only tested. In a save from the first or second version, each standing refusal then reaches its
-inquirer's other matches, which puts on hold any answer that a volunteer heard there. Earlier
-versions of the page can't read what this one saves.
+inquirer's other matches, which puts on hold any answer that a volunteer heard there. Its
+histories keep the names that people have as it opens. Earlier versions of the page can't read what
+this one saves.
 
 ## The code
 

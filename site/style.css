@@ -16,7 +16,7 @@
 }
 
 /* What people type may have no space in it, as an email address has none. */
-main :is(h1, h2, p, li, blockquote) { overflow-wrap: anywhere }
+:is(main, dialog) :is(h1, h2, p, li, blockquote) { overflow-wrap: anywhere }
 
 h1 { font-size: 2rem; letter-spacing: -0.01em }
 h2 { font-family: var(--font-heading); font-size: 1.35rem }

@@ -22,6 +22,11 @@ import ./screens/supervisor
 claim before desk.confirm_match(_, _) { dialog.confirm returned true }
 claim never uses Register.confirm except [desk.confirm_match, flood.register]
 
+// Nor does it give a matched person a different name without a yes.
+claim before Register.correct_arrival(agreed: agreed) {
+  agreed.is_empty() or dialog.confirm returned true
+}
+
 // Whether this was the choice under "Working as" when the handler made its change.
 spec fn is_chosen(role: Role) -> Bool {
   any desk.stamp_now returned stamp { stamp.by == role }
@@ -35,7 +40,7 @@ spec fn is_chosen_or_practice(role: Role) -> Bool {
 // Each change that depends on who makes it is put down to the role that's chosen.
 claim before Register.review(stamp: stamp) { is_chosen(stamp.by) }
 claim before Register.record_consent(consent: consent) { is_chosen_or_practice(consent.taken.by) }
-claim before Register.correct_arrival(by: by) { is_chosen(by) }
+claim before Register.correct_arrival(stamp: stamp) { is_chosen(stamp.by) }
 claim before Register.correct_inquiry(stamp: stamp) { is_chosen(stamp.by) }
 claim before Register.remove_arrival(by: by) { is_chosen(by) }
 claim before Register.remove_inquiry(by: by) { is_chosen(by) }

@@ -23,6 +23,9 @@ test "the longest words that the forms take still fit a phone" {
   tab.click("Correct")
   tab.type("Given name", "w".repeat(60))
   tab.click("Save")
+  tab.resize(360, 740)
+  expect not tab.overflows_horizontally(css("dialog", showing: "still the same person?"))
+  tab.click("Yes, the same person")
   tab.visit("/")
   tab.click("Take an inquiry")
   for (field, size) in [
@@ -35,7 +38,6 @@ test "the longest words that the forms take still fit a phone" {
   }
 
   tab.click("Look for matches")
-  tab.resize(360, 740)
   expect not tab.overflows_horizontally(css("html"))
   tab.click("Confirm match")
   tab.click("Yes, it's them")

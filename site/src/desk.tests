@@ -1,5 +1,5 @@
 import test_tabs { BrowserTab, css, open_tab }
-import ./desk_work { for_a_supervisor }
+import ./desk_work { changed_meanwhile, for_a_supervisor }
 
 with test_tabs
 
@@ -106,8 +106,6 @@ test "a volunteer's answer is turned away if another tab has made it a child's c
   expect tab.is_visible(for_a_supervisor)
   expect tab.has_text(css(".slip"), "We have no news")
 }
-
-const changed_meanwhile = "That record has changed since you began. Please look at it again."
 
 fn correct(address: Str, field: Str, text: Str) {
   tab = open_tab(address)

@@ -2,6 +2,7 @@
 import test_tabs { BrowserTab, css }
 
 pub const for_a_supervisor = "This is a child's case, so only a supervisor can do that."
+pub const changed_meanwhile = "That record has changed since you began. Please look at it again."
 
 // The first arrival after the practice cases is A-120.
 pub fn register_arrival(tab: BrowserTab, given_name: Str, family_name: Str, age: Str) {

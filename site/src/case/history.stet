@@ -27,6 +27,7 @@ fn describe(entry: Entry) -> Text {
     :ruled_out(person) => "Ruled out {name_in(entry, person)}"
     :confirmed(person) => "Confirmed {name_in(entry, person)}"
     :undone(person) => "Undid the match with {name_in(entry, person)}"
+    :renamed(from, to) => "Name corrected from {from} to {to}"
     :approved => "Approved by a supervisor"
     :refused => "Refused by a supervisor"
     :answered(:location(_)) => "Agreed to share their location"

@@ -1,8 +1,10 @@
 // Registers someone at a shelter, or corrects what was written down.
 import router
+import widgets/dialog
 import widgets/toasts
 import ../desk
 import ../rules/arrival { Arrival, Stay }
+import ../rules/inquiry { InquiryId }
 import ../rules/people { Details }
 import ../rules/places { Shelter }
 import ./details_fields { DetailsFields, Entered }
@@ -77,13 +79,20 @@ pub view CorrectArrival(person: Arrival, on.close) {
 
   live problem = problem_with(@entered.finished())
 
-  fn save() {
+  action save() {
+    skip if running
+
     @was_tried = true
     if @problem is not none { return }
     (was, details) = (copy @seen, @entered.finished())
-    if desk.change((edit register, stamp) => register.correct_arrival(was, details, stamp.by)) {
-      on.close()
-    }
+
+    // A correction that's going to be refused asks nothing, and the change below says why.
+    matched = desk.register.check_correction(was, details, desk.role) catch _ { [] }
+    if not matched.is_empty() and not await is_same_person(was, details, matched) { return }
+    is_saved = desk.change(
+      (edit register, stamp) => register.correct_arrival(was, details, stamp, agreed: matched)
+    )
+    if is_saved { await on.close() }
   }
 
   <FormDialog
@@ -95,4 +104,14 @@ pub view CorrectArrival(person: Arrival, on.close) {
   >
     <DetailsFields entered={edit @entered} takes_focus={true}/>
   </FormDialog>
+}
+
+fn is_same_person(was: Arrival, details: Details, matched: [InquiryId]) -> Bool {
+  references = matched.map(id => id.reference()).join(" and ")
+  await dialog.confirm(
+    "Is {was.reference()} still the same person?",
+    detail: "This changes the name from {was.details.name()} to {details.name()}, on a record that's matched to {references}.",
+    accept: "Yes, the same person",
+    decline: "No, go back",
+  )
 }

@@ -1,5 +1,5 @@
 import test_tabs { BrowserTab, css, open_tab }
-import ../desk_work { names_the_library, stage }
+import ../desk_work { changed_meanwhile, correct, for_a_supervisor, names_the_library, stage }
 
 with test_tabs
 
@@ -58,6 +58,52 @@ test "other corrections ask nothing, and change no History" {
   rename(tab, "Wen", "Zhao")
   expect tab.texts(css("h1")) == ["Wen Zhao"]
   expect history(case) == noted
+}
+
+test "a correction that's going to be refused asks nothing" {
+  tab = open_tab("/arrivals/111")
+  tab.click("Correct")
+  tab.type("Given name", "Marco")
+  tab.type("Age", "30")
+  tab.click("Save")
+  expect tab.is_visible(for_a_supervisor) and not tab.is_visible(yes)
+  expect tab.stored(:local, "desk") is none
+}
+
+test "Escape is a no, which leaves the form as it was typed" {
+  tab = open_tab("/arrivals/107")
+  rename(tab, "Nadia", "Petrov")
+  tab.press("escape")
+  expect not tab.is_visible(question) and tab.value("Given name") == "Nadia"
+  expect tab.stored(:local, "desk") is none
+}
+
+test "a yes doesn't overwrite what another tab has corrected since the question" {
+  tab = open_tab("/arrivals/107")
+  rename(tab, "Nadia", "Petrov")
+  correct(open_tab("/arrivals/107"), "Age", "16")
+  tab.click(yes)
+  expect tab.is_visible(changed_meanwhile)
+  tab.click("Cancel")
+  expect tab.texts(css("h1")) == ["Elena Kowalska"]
+}
+
+test "a match that another tab has made unheard has to be asked about too" {
+  set_time_limit(120s)
+  (number, matched) = each((106, "Q-011"), (107, "Q-005 and Q-006 and Q-011"))
+  elsewhere = open_tab("/inquiries/11", browser: "elsewhere")
+  elsewhere.type("Compare with anyone else on the register", "A-{number}")
+  elsewhere.press("enter")
+  for button in ["Confirm match", "Yes, it's them"] { elsewhere.click(button) }
+
+  tab = open_tab("/arrivals/{number}")
+  tab.store(:local, "desk", elsewhere.stored(:local, "desk"), is_heard: false)
+  rename(tab, "Nadia", "Petrov")
+  if number == 107 { tab.click(yes) }
+  expect tab.is_visible(changed_meanwhile)
+  expect tab.stored(:local, "desk") == elsewhere.stored(:local, "desk")
+  tab.click("Save")
+  expect tab.screen().contains("matched to {matched}.")
 }
 
 // Each kind of edit to one of a person's two names, and whether it makes another name.

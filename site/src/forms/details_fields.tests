@@ -21,7 +21,7 @@ test "a new arrival's bad age is explained, and stays in the form" {
 table Form        | address: Str    | opener: Str            | accept: Str {
   new_arrival     | "/arrivals"     | "Register an arrival"  | "Register"
   new_relative    | "/arrivals/107" | "Register a relative"  | "Register"
-  correct_arrival | "/arrivals/107" | "Correct"              | "Save"
+  correct_arrival | "/arrivals/106" | "Correct"              | "Save"
   new_inquiry     | "/inquiries"    | "Take an inquiry"      | "Look for matches"
   another_inquiry | "/inquiries/11" | "Ask for someone else" | "Look for matches"
   correct_inquiry | "/inquiries/11" | "Correct"              | "Save"

@@ -88,6 +88,7 @@ pub type Event =
   | consent_withdrawn
   | withdrawn_because_of(InquiryId)
   | handed_over(News)
+  | renamed(from: Text, to: Text)
 
 pub data Entry {
   event: Event,

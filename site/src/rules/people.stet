@@ -1,5 +1,6 @@
 // What's known about a person, whether they gave it at a shelter or a relative gave it at the desk.
 import json { Json }
+import ./names
 import ./places { District }
 
 pub const adult_age = 18
@@ -49,6 +50,12 @@ pub fn Details.has_name(self) -> Bool { not @given_name.is_blank() or not @famil
 
 pub fn Details.name(self) -> Text {
   if @has_name() { "{@given_name} {@family_name}".trim() } else { "Name not known" }
+}
+
+// Whether either name differs by more than capitals, accents, spaces and punctuation.
+pub fn Details.is_named_unlike(self, other: Details) -> Bool {
+  names.bare(@given_name) != names.bare(other.given_name)
+    or names.bare(@family_name) != names.bare(other.family_name)
 }
 
 pub fn Details.has_childs_age(self) -> Bool {

@@ -48,7 +48,7 @@ fn Desk.apply(edit self, which: Which, step: Step) {
     :confirm => confirm(edit @register, id, @refused)
     :confirm_another => confirm(edit @register, id, @another)
     :correct_record(said) =>
-      @register.correct_arrival(arrival_in(@register, @refused), leo(said), :volunteer)
+      @register.correct_arrival(arrival_in(@register, @refused), leo(said), stamp())
     :correct_inquiry(asker, said, is_child) => {
       inquirer = Inquirer { name: asker.written, is_child }
       @register.correct_inquiry(asked, inquirer, leo(said), stamp())

@@ -334,16 +334,23 @@ pub fn Register.add_arrival(
   id
 }
 
-pub fn Register.correct_arrival(edit self, seen: Arrival, details: Details, by: Role) {
+// `agreed` has the inquiries that were shown to someone who then said that it's the same person.
+pub fn Register.correct_arrival(
+  edit self,
+  seen: Arrival,
+  details: Details,
+  stamp: Stamp,
+  agreed: List<InquiryId> = [],
+) {
   // A volunteer can't take a child away from the supervisor by changing their age.
-  claim if by == :volunteer
+  claim if stamp.by == :volunteer
       and (old @arrivals).get(seen.id) is some(was)
       and was.details.has_childs_age() {
     @arrivals.get(seen.id) is some(now) and now.details.has_childs_age()
   }
 
   // Nor can they make an adult of anyone who may be a child, or end any child's case.
-  claim if by == :volunteer
+  claim if stamp.by == :volunteer
       and (old @arrivals).get(seen.id) is some(was)
       and @arrivals.get(seen.id) is some(now) {
     (if was.may_be_child() { now.may_be_child() }) and every asked: Inquiry {
@@ -359,18 +366,64 @@ pub fn Register.correct_arrival(edit self, seen: Arrival, details: Details, by: 
 
   claim if succeeds { still_has_person(old self, seen) }
   claim if still_has_person(old self, seen)
-      and (by == :supervisor or not age_takes_supervisor(seen.details, details)) {
+      and (stamp.by == :supervisor or not age_takes_supervisor(seen.details, details))
+      and every id, asked in old @inquiries {
+        if is_renamed_for(asked, seen, details) { agreed.has(id) }
+      } {
     succeeds
   }
 
   claim keeps_arrivals(old self, self, seen.id)
 
-  person = @person_as_seen(seen)
-  if age_takes_supervisor(person.details, details) and by != :supervisor {
-    fail Refusal.needs_supervisor
+  // A different name takes a yes for each matched inquiry, and goes in its history. Nothing else
+  // about any inquiry changes.
+  claim @inquiries.size == (old @inquiries).size
+  claim every id, was in old @inquiries {
+    if succeeds and is_renamed_for(was, seen, details) {
+      agreed.has(id)
+        and @inquiries.get(id) is some(now)
+        and now == Inquiry { ..was, history: now.history }
+        and now.history
+          == was.history + [Entry { event: :renamed(seen.details.name(), details.name()), stamp }]
+    } else {
+      @inquiries.get(id) == was
+    }
   }
 
-  @arrivals[seen.id] = Arrival { ..person, details }
+  matched = @check_correction(seen, details, stamp.by)
+  if not matched.all(id => agreed.has(id)) { fail Refusal.changed_meanwhile }
+  @arrivals[seen.id] = Arrival { ..@person(seen.id), details }
+  entry = Entry { event: :renamed(seen.details.name(), details.name()), stamp }
+  for id, edit asked in @inquiries {
+    if matched.has(id) { asked.history.push(entry) }
+  }
+}
+
+// Fails if the correction can't be made. Otherwise it returns the inquiries whose matched person
+// would get a different name, for which someone has to say that it's still the same person.
+pub fn Register.check_correction(
+  self,
+  seen: Arrival,
+  details: Details,
+  by: Role,
+) -> List<InquiryId> {
+  claim succeeds
+    == (still_has_person(self, seen)
+      and (by == :supervisor or not age_takes_supervisor(seen.details, details)))
+  claim if succeeds {
+    every id: InquiryId {
+      result.has(id) == (@inquiries.get(id) is some(asked) and is_renamed_for(asked, seen, details))
+    }
+  }
+
+  was = @person_as_seen(seen).details
+  if age_takes_supervisor(was, details) and by != :supervisor { fail Refusal.needs_supervisor }
+  if not details.is_named_unlike(was) { return [] }
+  @all_inquiries().filter(asked => asked.found?.person == seen.id).map(asked => asked.id)
+}
+
+spec fn is_renamed_for(asked: Inquiry, person: Arrival, details: Details) -> Bool {
+  asked.found?.person == person.id and details.is_named_unlike(person.details)
 }
 
 // A volunteer may change a child's age, or a missing one, only to a child's.

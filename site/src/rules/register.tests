@@ -30,12 +30,12 @@ test "a transfer keeps the earlier stays, and has to go somewhere else" {
 test "only a supervisor can remove a child, or make them an adult" {
   var register = Register()
   leo = arrive(edit register, aged("Leo", "Silva", 9))
-  register.correct_arrival(arrival_in(register, leo), aged("Léo", "Silva", 10), :volunteer)
+  register.correct_arrival(arrival_in(register, leo), aged("Léo", "Silva", 10), stamp())
   for details in [aged("Leo", "Silva", 18), Details { given_name: "Leo" }] {
     expect register.correct_arrival(
       arrival_in(register, leo),
       details,
-      :volunteer,
+      stamp(),
     ) fails Refusal.needs_supervisor
   }
 
@@ -43,7 +43,11 @@ test "only a supervisor can remove a child, or make them an adult" {
     arrival_in(register, leo),
     :volunteer,
   ) fails Refusal.needs_supervisor
-  register.correct_arrival(arrival_in(register, leo), aged("Leo", "Silva", 19), :supervisor)
+  register.correct_arrival(
+    arrival_in(register, leo),
+    aged("Leo", "Silva", 19),
+    stamp(by: :supervisor),
+  )
   register.remove_arrival(arrival_in(register, leo), :volunteer)
   expect register.people().is_empty()
   expect arrive(edit register, aged("Ana", "Silva", 40)) != leo
@@ -115,7 +119,7 @@ test "an adult who turns out to be a child goes back to a supervisor" {
   id = ask(edit register, "Rui", aged("Leo", "Silva", 19))
   confirm(edit register, id, leo)
   register.record_consent(id, answer(leo, "Rui", :location(:school)))
-  register.correct_arrival(arrival_in(register, leo), aged("Leo", "Silva", 16), :volunteer)
+  register.correct_arrival(arrival_in(register, leo), aged("Leo", "Silva", 16), stamp())
   expect news(register, id) == :no_news
 
   supervised = answer(leo, "Rui", :location(:school), by: :supervisor)
@@ -186,7 +190,12 @@ test "a refusal outlasts a new age, a move and a withdrawal, and ends when it's 
   confirm(edit register, id, leo)
   register.review(id, leo, false, stamp(by: :supervisor))
 
-  register.correct_arrival(arrival_in(register, leo), aged("Leo", "Silva", 30), :supervisor)
+  register.correct_arrival(
+    arrival_in(register, leo),
+    aged("Leo", "Silva", 30),
+    stamp(by: :supervisor),
+    agreed: [id],
+  )
   register.transfer(leo, stay_at(:clinic))
   register.withdraw_consent(id, leo, stamp())
   yes = answer(leo, "Rui", :safe_only, by: :supervisor)
@@ -216,7 +225,7 @@ test "once a missing age is filled in as an adult's, a refusal still reaches a n
   first = ask(edit register, "Rui", Details { given_name: "Leo" })
   confirm(edit register, first, leo)
   register.review(first, leo, false, stamp(by: :supervisor))
-  register.correct_arrival(arrival_in(register, leo), aged("Leo", "", 30), :supervisor)
+  register.correct_arrival(arrival_in(register, leo), aged("Leo", "", 30), stamp(by: :supervisor))
   second = ask(edit register, "Rui", Details { given_name: "Leo" })
   confirm(edit register, second, leo)
   yes = answer(leo, "Rui", :safe_only)
