@@ -1,4 +1,5 @@
 import test_tabs { css, open_tab, wait }
+import ../desk_work { register_arrival, take_inquiry }
 
 with test_tabs
 
@@ -19,6 +20,21 @@ test "swapped names are laid out crosswise, and a gap isn't counted" {
   expect tab.texts(css(".pair[data-verdict=conflicts]"))
     == ["Age about 70 Conflicts 41 years apart Age 29"]
   expect tab.texts(css(".tally")) == ["4 details fit, 1 conflicts"]
+}
+
+test "either part of Li Wei finds Li Wei Zhang, and another short name doesn't" {
+  set_time_limit(120s)
+  tab = open_tab("/")
+  register_arrival(tab, "Li Wei", "Zhang", "30")
+  for given_name in ["Wei", "Li"] {
+    take_inquiry(tab, "Mei Zhang", given_name, "Zhang", "30")
+    expect tab.texts(css("[role=tab]")).first() == "Li Wei Zhang Possible"
+    expect tab.texts(css(".pair"))[0]
+      == "Given name {given_name} Close One is part of the other Given name Li Wei"
+  }
+
+  take_inquiry(tab, "Mei Zhang", "Bo", "Zhang", "30")
+  expect tab.is_visible("Nobody on the register fits yet")
 }
 
 test "a match takes a yes, and undoing it reopens the inquiry" {
