@@ -115,6 +115,8 @@ table Part | forms: List<Text> {
   sofia    | ["Sofia", "Sophia"]
   william  | ["William", "Bill", "Guillermo"]
   okafor   | ["Okafor", "Okafo"]
+  li       | ["Li", "Lee", "Ly"]
+  jo       | ["Jo", "Jó"]
 }
 
 fn spelled(parts: [(Part, u8)]) -> Text {
@@ -132,6 +134,31 @@ test "some of a name's words, in any spelling and order, are like it, and other 
   if not others.is_empty() { expect likeness(spelled(others), whole) == :different }
 }
 
+test "any two letters or more are part of a longer name, but don't tie two longer ones" (
+  first: u8,
+  second: u8,
+  rest: List<u8>,
+) {
+  word = ([first, second] + rest).map(n => 'a' + n % 26).utf8() else panic("ASCII is UTF-8")
+  if placeholders.has(word) { return }
+  expect likeness(word, "{word} Margarita") == :partial
+  expect likeness(word, "Margarita-{word}") == :partial
+  if likeness(word, "Souza") == :different and likeness(word, "Margarita") == :different {
+    expect likeness("{word} Souza", "{word} Margarita") == :different
+  }
+}
+
+test "initials don't count as a part of two letters" {
+  expect likeness("Jo", "Jo Anne") == :partial
+  expect likeness("J.", "Jo Anne") == :initial
+  for (a, b) in [
+    ("A.", "Jo Anne"), ("J. A.", "Jo Anne"), ("J. A.", "J. A. Mary"), ("Yi", "E. Maria"),
+    ("Jo", "J. Anne"),
+  ] {
+    expect likeness(a, b) == :different
+  }
+}
+
 test "a placeholder is missing however it's punctuated" (gap: u8, end: u8, is_loud: Bool) {
   marks: List<Text> = [" ", ".", ". ", "/", " / ", "-", "?"]
   for words in ["n a", "not known", "name not known", "name unknown", "not sure", "no name"] {
@@ -142,7 +169,7 @@ test "a placeholder is missing however it's punctuated" (gap: u8, end: u8, is_lo
 
 test "names that only look a little alike are different" {
   for (a, b) in [
-    ("Tom", "Tim"), ("Omar", "Mary"), ("de", "de Souza"), ("M", "Nora"), ("Ted", "Bob"),
+    ("Tom", "Tim"), ("Omar", "Mary"), ("de Lima", "de Souza"), ("M", "Nora"), ("Ted", "Bob"),
   ] {
     expect likeness(a, b) == :different
   }
