@@ -186,8 +186,8 @@ the page says that it can't read the register. A save that was edited in other w
 **Working as** is a switch and not a sign-in, and whoever has the browser can read the register, so
 don't put real people in it. The five shelters and five districts are fixed. Nicknames come from a
 short list, as do the words that count as a blank, such as "unknown". The rules of sound suit Latin
-spellings, and names in different scripts are left for a person to compare. One or two letters are
-too few to be part of a longer name, so "Li" conflicts with "Li Wei". With 500 arrivals and 150 open
+spellings, and names in different scripts are left for a person to compare. Two letters are enough to
+be part of a longer name, so "Li" fits "Li Wei", and "de" alone fits "de Souza". With 500 arrivals and 150 open
 inquiries, a change took about 0.7 seconds.
 
 If the browser can't save, the page says so, and a reload then loses the change, even a withdrawal.

@@ -113,13 +113,16 @@ fn is_initial_of(short: Spelling, long: Spelling) -> Bool {
   short.letters.size == 1 and short.letters.first() == long.letters.first()
 }
 
-// "Garsia" and "Garcia L." are part of "Garcia Lopez". But "de" alone doesn't tie "de Souza" to
-// anything, and nor do initials alone.
+// "Garsia" and "Garcia L." are part of "Garcia Lopez", and "Li" of "Li Wei". Every word has to fit,
+// so "de" doesn't tie "de Lima" to "de Souza".
 fn is_part_of(short: Name, long: Name) -> Bool {
-  short.whole.letters.size >= 3
-    and long.words.size > 1
+  // A name of one or two letters is too little to rest on a shared initial.
+  fewest = if short.whole.letters.size <= 2 { 2 } else { 1 }
+  long.words.size > 1
     and short.words.all(word => long.words.any(it => compare_spellings(word, it) != :different))
-    and short.words.any(word => long.words.any(it => compare_spellings(word, it).is_alike()))
+    and short.words.any(word => long.words.any(it => {
+      min(word.letters.size, it.letters.size) >= fewest and compare_spellings(word, it).is_alike()
+    }))
 }
 
 // Spellings that stand for much the same sound, applied in this order.
