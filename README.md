@@ -96,11 +96,12 @@ the match doesn't end it. Inquirers are the same when their names are, as for re
 - Proved: while a refusal stands, that inquirer's match with that arrival on any other inquiry is a
   child's case, whether it was made before or after. It stays one until it's undone, and no other
   match becomes one this way. It keeps any approval, and gets none from another inquiry.
-- Proved: while a refusal stands, no change gives news of that arrival to a slip for that inquirer
-  which had none, other than an answer that a supervisor hears. A volunteer can't correct the refused
-  inquiry to another inquirer's name.
-- Only tested: that an older save is put through this rule as it opens, that the dialog which confirms
-  such a match says where it goes next, and that the supervisor's step names a refusal.
+- Proved: while a refusal stands, a slip for that inquirer has news of that arrival only if a
+  supervisor has both approved its own match and heard its answer. A volunteer can't correct the
+  refused inquiry to another inquirer's name.
+- Only tested: that an older save is put through this rule as it opens, which those proofs rest on.
+  So is that the dialog which confirms such a match says where it goes next, and that the
+  supervisor's step names a refusal.
 
 **Missing details never count as disagreement.**
 

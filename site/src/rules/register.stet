@@ -85,11 +85,6 @@ pub type Register {
       }
     }
   }
-  // Only an answer gives a refused inquirer news, and record_consent claims that it's a
-  // supervisor's.
-  claim every method except [record_consent] {
-    if refusals_are_spread(old self) { gives_the_refused_no_news(old self, self) }
-  }
   // A record has one way to be corrected and one to be removed, and those ask who is doing it.
   claim every method except [correct_arrival, remove_arrival] {
     keeps_arrivals(old self, self, none)
@@ -178,19 +173,6 @@ spec fn refusals_are_spread(register: Register) -> Bool {
   }
 }
 
-// While a refusal stands, a slip that gives that inquirer news of the person did so before.
-spec fn gives_the_refused_no_news(was: Register, now: Register) -> Bool {
-  every id, asked in now.inquiries {
-    every _, cause in now.inquiries {
-      if asked.found is some(found)
-          and refuses(cause, asked.inquirer, found.person)
-          and now.slip_for(asked).news != :no_news {
-        was.inquiries.get(id) is some(before) and was.slip_for(before).news != :no_news
-      }
-    }
-  }
-}
-
 spec fn keeps_arrivals(was: Register, now: Register, apart_from: PersonId?) -> Bool {
   every id, person in was.arrivals {
     id == apart_from or now.arrivals.get(id)?.details == person.details
@@ -262,6 +244,11 @@ pub fn Register.upgraded(self) -> Register {
 
 // The first two versions saved no names in a history, so the present ones have to do.
 pub fn Register.with_names_in_histories(self) -> Register {
+  claim identical(result.arrivals, @arrivals) and keeps_inquiries(self, result)
+  claim every id, now in result.inquiries {
+    @inquiries.get(id) is some(was) and now == Inquiry { ..was, history: now.history }
+  }
+
   var inquiries = copy @inquiries
   for _, edit asked in inquiries {
     asked.history = asked.history.map(entry => match entry.event {
@@ -661,6 +648,15 @@ pub fn Register.spread_refusals(edit self) {
 
   before = copy self
   for _, edit asked in @inquiries {
+    invariant every id: InquiryId { unmarked(self, id) == unmarked(before, id) }
+    invariant every id, now in @inquiries {
+      if _rest.has(id) or before.inquiries.get(id)?.found?.refused_on is not none {
+        before.inquiries.get(id) == now
+      } else if now.found is some(found) {
+        names_refusal(before, now, found.person, found.refused_on)
+      }
+    }
+
     if asked.found is some(found) and found.refused_on is none {
       asked.found = Match { ..found, refused_on: before.refusal_elsewhere(asked, found.person) }
     }
@@ -684,10 +680,6 @@ pub fn Register.record_consent(edit self, id: InquiryId, consent: Consent) {
       and (old @arrivals).get(consent.person) is some(person) {
     not asked.is_refused(consent.person)
       and (consent.taken.by == :supervisor or not is_childs_case(asked, person))
-  }
-
-  claim if consent.taken.by == :volunteer and refusals_are_spread(old self) {
-    gives_the_refused_no_news(old self, self)
   }
 
   // An answer is taken from anyone who may hear it, if it's a no or is about where they are now.
@@ -763,6 +755,22 @@ fn Register.limit_repeats(edit self, id: InquiryId, most: Sharing, stamp: Stamp)
 
   cause = @inquiries.get(id) else panic("the inquiry was just changed")
   for _, edit other in @inquiries {
+    invariant every it: InquiryId { @inquiries.has(it) == (old @inquiries).has(it) }
+    invariant every it, was in old @inquiries {
+      if not _rest.has(it)
+          and are_repeats(was, cause)
+          and was.found is some(found)
+          and found.consent is some(consent)
+          and rank(consent.sharing) > rank(most) {
+        @inquiries.get(it) is some(now)
+          and now
+            == Inquiry { ..was, found: Match { ..found, consent: none }, history: now.history }
+          and now.history == was.history + [Entry { event: :withdrawn_because_of(id), stamp }]
+      } else {
+        @inquiries.get(it) == was
+      }
+    }
+
     if other.is_repeat_of(cause) { other.heed(id, most, stamp) }
   }
 }
@@ -841,11 +849,7 @@ pub fn Register.matched_person(self, asked: Inquiry) -> Arrival? {
 
 // Another inquiry on which a supervisor's refusal of this inquirer and this person stands.
 pub fn Register.refusal_elsewhere(self, asked: Inquiry, person: PersonId) -> InquiryId? {
-  claim if result is some(id) {
-    id != asked.id and @inquiries.get(id) is some(cause) and refuses(cause, asked.inquirer, person)
-  } else {
-    every id, cause in @inquiries { id == asked.id or not refuses(cause, asked.inquirer, person) }
-  }
+  claim names_refusal(self, asked, person, result)
 
   for id, other in @inquiries {
     is_refused = other.refused_earlier.has(person)
@@ -860,6 +864,24 @@ pub fn Register.refusal_elsewhere(self, asked: Inquiry, person: PersonId) -> Inq
   none
 }
 
+// Whether `named` is another inquiry with such a refusal, or is none because no other has one.
+spec fn names_refusal(
+  register: Register,
+  asked: Inquiry,
+  person: PersonId,
+  named: InquiryId?,
+) -> Bool {
+  if named is some(id) {
+    id != asked.id
+      and register.inquiries.get(id) is some(cause)
+      and refuses(cause, asked.inquirer, person)
+  } else {
+    every id, cause in register.inquiries {
+      id == asked.id or not refuses(cause, asked.inquirer, person)
+    }
+  }
+}
+
 pub fn Register.slip_for(self, asked: Inquiry) -> Slip {
   claim result.to == asked.inquirer.name and result.about == asked.sought.name()
   claim if asked.is_open() { result.news == :no_news }
@@ -871,6 +893,18 @@ pub fn Register.slip_for(self, asked: Inquiry) -> Slip {
       and asked.found is some(found)
       and asked.is_refused(found.person) {
     result.news == :no_news
+  }
+
+  // While a refusal stands anywhere, that inquirer gets news of the person only from a supervisor.
+  claim if refusals_are_spread(self)
+      and @inquiries.get(asked.id) == asked
+      and asked.found is some(found)
+      and result.news != :no_news {
+    every _, cause in @inquiries {
+      if refuses(cause, asked.inquirer, found.person) {
+        found.review == :approved and found.consent?.taken.by == :supervisor
+      }
+    }
   }
 
   Slip(asked, @matched_person(asked))
