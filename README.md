@@ -13,6 +13,13 @@ Stet, whose pages are experimental.
     stet test           # runs the tests, some of them in Chromium
     stet release        # writes site/dist, for a host that answers unknown paths with index.html
 
+## Open question
+
+**Should a refusal reach a second record of the same person?** A refusal is about one arrival, and a
+volunteer may register a new arrival of any age. So they can register the same person again as an
+adult, and match the refused inquirer to that record with no supervisor. The alternative is that all
+of a refused inquirer's matches go to a supervisor, whoever they're with.
+
 ## Using it
 
 Start with the seven exercises under **Practice shift** on the first screen. A case goes like this:
@@ -167,6 +174,8 @@ the page says that it can't read the register. A save that was edited in other w
   approved, a volunteer can hear the answer, unless it's a child's case for another reason.
 - If a supervisor corrects a refused inquirer's name, the refusal goes with it. Matches under the new
   name become children's cases, and an answer that a volunteer heard on one is put on hold.
+- A volunteer may change the age that an inquiry gives, or whether its inquirer is under 18, so long
+  as an inquiry that was a child's still is.
 - An age is a whole number of years from 0 to 120, or a blank. A form explains anything else, and
   saves nothing.
 - A volunteer may confirm a child's match. The supervisor then approves or refuses it.
@@ -187,9 +196,9 @@ the page says that it can't read the register. A save that was edited in other w
 **Working as** is a switch and not a sign-in, and whoever has the browser can read the register, so
 don't put real people in it. The five shelters and five districts are fixed. Nicknames come from a
 short list, as do the words that count as a blank, such as "unknown". The rules of sound suit Latin
-spellings, and names in different scripts are left for a person to compare. Two letters are enough to
-be part of a longer name, so "Li" fits "Li Wei", and "de" alone fits "de Souza". With 500 arrivals and 150 open
-inquiries, a change took about 0.7 seconds.
+spellings, and names in different scripts are left for a person to compare. Two letters are enough
+to be part of a longer name, so "Li" fits "Li Wei", and "de" alone fits "de Souza". With 500
+arrivals and 150 open inquiries, a change took about 0.7 seconds.
 
 If the browser can't save, the page says so, and a reload then loses the change, even a withdrawal.
 Escape or a reload discards a form's typing. The exact time of an entry in a History shows only
