@@ -13,13 +13,6 @@ Stet, whose pages are experimental.
     stet test           # runs the tests, some of them in Chromium
     stet release        # writes site/dist, for a host that answers unknown paths with index.html
 
-## Open question
-
-**Should a refusal reach a second record of the same person?** A refusal is about one arrival, and a
-volunteer may register a new arrival of any age. So they can register the same person again as an
-adult, and match the refused inquirer to that record with no supervisor. The alternative is that all
-of a refused inquirer's matches go to a supervisor, whoever they're with.
-
 ## Using it
 
 Start with the seven exercises under **Practice shift** on the first screen. A case goes like this:
@@ -32,6 +25,26 @@ Start with the seven exercises under **Practice shift** on the first screen. A c
 
 Arrivals, family groups and transfers are kept under **Arrivals** and **Families**, and **Shelters**
 maps them. The arrow beside **Working as** restarts the practice, or empties the register.
+
+### One person with two records
+
+Two arrivals are **possible duplicates** if, compared as for an inquiry, both names agree or are
+close, even swapped, and nothing conflicts. **Arrivals** lists each pair, and both records and their
+matched cases say so. From a record, anyone can compare it with any other, and then merge the two or
+say that they're **Different people**. Either takes a supervisor if one of them may be a child, is
+matched in a child's case, or has a standing refusal about them. A merge can't be undone.
+
+- The lower number stays, and the other's address leads to it. A blank is filled from the other
+  record, and whoever merges chooses where the name, age, gender, district or shelter differs. The
+  companions, descriptions, stays and family groups of both are kept, and no transfer is added.
+- Every match carries over, and its History says so. An inquiry rules out the merged person only if
+  it had ruled out both.
+- A yes goes on naming a shelter only if it did just before, and that's the chosen one. An answer
+  that was on hold is withdrawn.
+- Where two inquiries become repeats, the latest answer or withdrawal on each match limits the
+  other, so whichever shares less wins, even if it came first.
+- A standing refusal about either record covers the merged one. That inquirer's matches with the
+  other record become children's cases, and lose any approval and answer.
 
 ## The rules that it keeps
 
@@ -190,6 +203,15 @@ the page says that it can't read the register. A save that was edited in other w
   match is undone. Only a supervisor can remove a child's record or inquiry.
 - A confirmed person is a lead to their family group, for any inquiry that has the same inquirer's
   name or lists them as a companion. Linking two people joins both of their groups.
+- In a merge, two names that differ only in capitals, accents, spaces and punctuation are one name,
+  spelled as on the lower number. A name such as "unknown" is a blank, but half a name isn't, so
+  "Elena" and "Elena Kowalska" take a choice. So do "36" and "about 36".
+- A merge is turned away if anything has been recorded on a matched inquiry since its dialog opened,
+  even an answer or a slip that was handed over.
+- Someone who was marked as different from either record stays different from the merged one.
+- An answer that was withdrawn because of a repeat limits a new repeat as much as its cause did. (In
+  an older save, that's taken to be a no.) One that a merge withdraws limits it only as the answer
+  itself would, since the person didn't take it back.
 
 ## Limits
 
@@ -208,6 +230,10 @@ The desk can't know that two inquirers are one person, so repeats go by the name
 the relation or the contact. A no to "Marta Kowalska" doesn't reach an inquiry from "Marta
 Kowalski", "M. Kowalska" or "Kowalska Marta", which has to be withdrawn by hand. Two people who
 share a name count as one, so a no to either withdraws the other's yes.
+
+A no or a refusal reaches a second record of the same person once the two are merged, and not before.
+Until then, a volunteer can match that inquirer to the second record and take a yes. A refused
+inquirer's matches with other people stay as they are.
 
 A register that was saved in the first version's format is brought into line as it opens: a yes from
 an earlier stay stops naming the shelter, and one that a repeat later overruled is withdrawn. That
