@@ -4,6 +4,7 @@ import storage
 import widgets/toasts
 import ./practice/flood
 import ./rules/arrival { Arrival }
+import ./rules/duplicates
 import ./rules/inquiry { Inquiry }
 import ./rules/people { Role, Stamp }
 import ./rules/progress
@@ -50,6 +51,7 @@ pub live has_practice_cases = @store.value.has_practice_cases
 pub live is_unreadable = @store.is_unreadable
 pub live people = @register.people()
 pub live cases = progress.cases(@register)
+pub live possible_duplicates = duplicates.pairs(@register)
 
 fn practice_desk(now: Moment) -> Saved {
   Saved { register: flood.register(now), has_practice_cases: true }

@@ -5,13 +5,13 @@ pub const for_a_supervisor = "This is a child's case, so only a supervisor can d
 pub const changed_meanwhile = "That record has changed since you began. Please look at it again."
 
 // The first arrival after the practice cases is A-120.
-pub fn register_arrival(tab: BrowserTab, given_name: Str, family_name: Str, age: Str) {
+pub fn register_arrival(tab: BrowserTab, given_name: Str, family_name: Str, age: Str, shelter: Str = "Upland Library") {
   tab.visit("/arrivals")
   tab.click("Register an arrival")
   tab.type("Given name", given_name)
   tab.type("Family name", family_name)
   tab.type("Age", age)
-  tab.type("Shelter", "Upland Library")
+  tab.type("Shelter", shelter)
   tab.click("Register")
 }
 
@@ -43,3 +43,13 @@ pub fn stage(tab: BrowserTab) -> Text { tab.texts(css("main .stage")).join("") }
 pub fn has_no_news(tab: BrowserTab) -> Bool { tab.has_text(css(".slip"), "We have no news") }
 
 pub fn names_the_library(tab: BrowserTab) -> Bool { tab.has_text(css(".slip"), "Upland Library") }
+
+// She is A-120, and may be Elena Kowalska (A-107).
+pub fn register_helena(tab: BrowserTab) {
+  register_arrival(tab, "Helena", "Kowalska", "36", shelter: "Northgate Arena")
+}
+
+pub fn listed_pairs(tab: BrowserTab, screen: Str = "/arrivals") -> List<Text> {
+  tab.visit(screen)
+  tab.texts(css(".duplicates a"))
+}

@@ -4,6 +4,7 @@ import icons { Icon }
 import widgets/dialog
 import widgets/toasts
 import ../desk
+import ../duplicates/notices { DuplicateNotices }
 import ../rules/arrival { Arrival }
 import ../rules/inquiry { Inquiry }
 import ../rules/matching
@@ -23,6 +24,7 @@ pub view MatchStep(asked: Inquiry, person: Arrival) {
       </div>
       <button on.click={undo(asked, person)}><Icon name={icons.undo_2}/>"Undo match"</button>
     </header>
+    <DuplicateNotices person={person}/>
     <details>
       <summary class.danger={@suggestion.comparison.has_conflict()}>
         {@suggestion.comparison.tally()}

@@ -23,6 +23,9 @@ pub Arrival is Json
 
 pub fn Arrival.reference(self) -> Text { "A-{Int(@id).zero_pad(3)}" }
 
+// Such as "Elena Kowalska (A-107)".
+pub fn Arrival.label(self) -> Text { "{@details.name()} ({@reference()})" }
+
 pub fn Arrival.stays(self) -> List<Stay> { @earlier_stays + [@stay] }
 
 // Tells the present stay from the earlier ones, which a shelter or a time can't. The first is 0.

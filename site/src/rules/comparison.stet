@@ -128,6 +128,18 @@ fn companion_clue(asked: Profile, registered: Profile) -> Clue {
   clues.of_companions(in_common, are_both_known)
 }
 
+// Whether both names agree or are close, even swapped, and nothing conflicts.
+pub fn may_be_one_person(a: Profile, b: Profile) -> Bool {
+  // Every arrival meets every other, and one name is enough to tell nearly all of them apart.
+  if names.compare(a.given, b.given) is :different | :missing
+      and names.compare(a.given, b.family) is :different | :missing {
+    return false
+  }
+
+  weighed = compare(a, b)
+  weighed.given_name.supports() and weighed.family_name.supports() and not weighed.has_conflict()
+}
+
 pub fn Comparison.clues(self) -> List<Clue> {
   [@given_name, @family_name, @age, @gender, @home, @companions, @family]
 }

@@ -4,6 +4,7 @@ import icons { Icon }
 import extra/data_table { DataTable }
 import widgets/relative_time { RelativeTime }
 import ../desk
+import ../duplicates/notices { PairList }
 import ../forms/arrival_form { NewArrival }
 import ../parts/badges { ChildBadge }
 import ../rules/arrival { Arrival, PersonId }
@@ -58,6 +59,7 @@ view Arrivals() at "/arrivals" in Shell {
     </button>
   </header>
   if @is_registering { <NewArrival on.close={@is_registering = false}/> }
+  <PairList pairs={desk.possible_duplicates}/>
   <DataTable table={@table} label="Arrivals" empty="Nobody has registered yet.">
     view cell(row, field) {
       person = desk.register.arrivals.get(PersonId(row.id)) else return

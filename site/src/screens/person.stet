@@ -4,6 +4,7 @@ import locale
 import router
 import widgets/dialog
 import ../desk
+import ../duplicates/notices { DuplicateNotices }
 import ../forms/arrival_form { CorrectArrival, NewArrival }
 import ../forms/transfer_form { TransferForm }
 import ../parts/badges { ChildBadge }
@@ -44,6 +45,7 @@ view Record(person: Arrival) {
       </button>
     </div>
   </header>
+  <DuplicateNotices person={person}/>
   <div class="card"><Facts details={person.details}/></div>
   <Askers person={person}/>
   <div class="cards">

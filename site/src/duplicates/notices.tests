@@ -1,0 +1,38 @@
+import test_tabs { BrowserTab, css, open_tab }
+import ../desk_work { listed_pairs, register_arrival, register_helena }
+
+with test_tabs
+
+const elena_and_helena = "Elena Kowalska (A-107) and Helena Kowalska (A-120)"
+
+fn notices(tab: BrowserTab, screen: Str) -> List<Text> {
+  tab.visit(screen)
+  tab.texts(css(".duplicate"))
+}
+
+test "a second record is pointed out on both records and their cases, and on no slip" {
+  set_time_limit(120s)
+  tab = open_tab("/inquiries/5")
+  slip = tab.texts(css(".slip"))
+  expect listed_pairs(tab).is_empty() and not tab.is_visible("Possible duplicates")
+
+  register_helena(tab)
+  expect notices(tab, "/arrivals/120") == ["May be the same person as A-107"]
+  for screen in ["/arrivals/107", "/inquiries/6", "/inquiries/5"] {
+    expect notices(tab, screen) == ["May be the same person as A-120"]
+  }
+
+  expect tab.texts(css(".slip")) == slip
+  register_arrival(tab, "Elena", "Kowalska", "60")
+  register_arrival(tab, "Elena", "", "36")
+  expect listed_pairs(tab) == [elena_and_helena] and tab.is_visible("Possible duplicates")
+}
+
+// The page wrote this before it knew of duplicates. It has the practice cases, and Helena.
+const before_duplicates: [u8] = embed "../desk_v3.json"
+
+test "an old save's pair is listed" {
+  tab = open_tab("/")
+  tab.store(:local, "desk", before_duplicates.utf8())
+  expect listed_pairs(tab) == [elena_and_helena]
+}
