@@ -5,6 +5,7 @@ import ./case/case_screen
 import ./case/consent_step
 import ./case/supervisor_step
 import ./desk
+import ./duplicates/compare_screen
 import ./practice/flood
 import ./rules/people { Role }
 import ./rules/register { Register }

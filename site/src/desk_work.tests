@@ -53,3 +53,10 @@ pub fn listed_pairs(tab: BrowserTab, screen: Str = "/arrivals") -> List<Text> {
   tab.visit(screen)
   tab.texts(css(".duplicates a"))
 }
+
+// Picks the pair by hand, from the first one's record.
+pub fn compare(tab: BrowserTab, number: Int, other: Int) {
+  tab.visit("/arrivals/{number}")
+  tab.type("Compare with another record", "A-{other}")
+  tab.press("enter")
+}

@@ -9,7 +9,9 @@ pub view DuplicateNotices(person: Arrival) {
 
   for other in @others {
     <p class="alert warning duplicate">
-      <a href="/arrivals/{Int(other.id)}">"May be the same person as {other.reference()}"</a>
+      <a href="/arrivals/{Int(person.id)}/compare/{Int(other.id)}">
+        "May be the same person as {other.reference()}"
+      </a>
     </p>
   }
 }
@@ -22,7 +24,7 @@ pub view PairList(pairs: [Pair]) {
     <ul class="list">
       for pair in pairs key (pair.first.id, pair.second.id) {
         <li>
-          <a href="/arrivals/{Int(pair.first.id)}">
+          <a href="/arrivals/{Int(pair.first.id)}/compare/{Int(pair.second.id)}">
             "{pair.first.label()} and {pair.second.label()}"
           </a>
         </li>

@@ -1,5 +1,5 @@
 import test_tabs { BrowserTab, css, open_tab }
-import ../desk_work { listed_pairs, register_arrival, register_helena }
+import ../desk_work { compare, listed_pairs, register_arrival, register_helena }
 
 with test_tabs
 
@@ -10,7 +10,7 @@ fn notices(tab: BrowserTab, screen: Str) -> List<Text> {
   tab.texts(css(".duplicate"))
 }
 
-test "a second record is pointed out on both records and their cases, and on no slip" {
+test "a second record is pointed out on both records and their cases, until it's dismissed" {
   set_time_limit(120s)
   tab = open_tab("/inquiries/5")
   slip = tab.texts(css(".slip"))
@@ -26,6 +26,20 @@ test "a second record is pointed out on both records and their cases, and on no 
   register_arrival(tab, "Elena", "Kowalska", "60")
   register_arrival(tab, "Elena", "", "36")
   expect listed_pairs(tab) == [elena_and_helena] and tab.is_visible("Possible duplicates")
+  expect listed_pairs(tab, screen: "/supervisor").is_empty()
+
+  tab.visit("/arrivals")
+  tab.click(elena_and_helena)
+  tab.click("Different people")
+  expect tab.address() == "/arrivals" and not tab.is_visible("Possible duplicates")
+  tab.reload()
+  expect listed_pairs(tab).is_empty()
+  for screen in ["/arrivals/120", "/arrivals/107", "/inquiries/5", "/inquiries/6"] {
+    expect notices(tab, screen).is_empty()
+  }
+
+  compare(tab, 120, 107)
+  expect tab.is_visible("These have been marked as different people.")
 }
 
 // The page wrote this before it knew of duplicates. It has the practice cases, and Helena.

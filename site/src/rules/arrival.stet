@@ -17,6 +17,8 @@ pub data Arrival {
   stay: Stay,
   // Where they were before each transfer, from the first.
   earlier_stays: List<Stay> = [],
+  // Those of whom someone has said "Different people". Only one of a pair lists the other.
+  different_from: List<PersonId> = [],
 }
 
 pub Arrival is Json
@@ -37,3 +39,7 @@ pub fn Arrival.arrived_at(self) -> Moment { @earlier_stays.first()?.since else @
 pub fn Arrival.may_be_child(self) -> Bool { @details.age?.may_be_child() else true }
 
 pub spec fn are_relatives(a: Arrival, b: Arrival) -> Bool { a.family == b.family and a.id != b.id }
+
+pub fn are_told_apart(a: Arrival, b: Arrival) -> Bool {
+  a.different_from.has(b.id) or b.different_from.has(a.id)
+}

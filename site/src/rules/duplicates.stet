@@ -1,10 +1,18 @@
 // Notices when two arrivals may be one person. Nothing here can change the register.
-import ./arrival { Arrival }
+import ./arrival { Arrival, are_told_apart }
 import ./comparison { Profile }
 import ./register { Register }
 
 // The first has the lower number.
 pub data Pair { first: Arrival, second: Arrival }
+
+pub fn Pair.of(a: Arrival, b: Arrival) -> Pair {
+  if Int(a.id) < Int(b.id) { Pair { first: a, second: b } } else { Pair { first: b, second: a } }
+}
+
+pub fn Pair.is_for_supervisor(self, register: Register) -> Bool {
+  register.is_for_supervisor(@first) or register.is_for_supervisor(@second)
+}
 
 // The possible duplicates, in the order that they registered.
 pub fn pairs(register: Register) -> List<Pair> {
@@ -13,7 +21,8 @@ pub fn pairs(register: Register) -> List<Pair> {
   var found = List<Pair>()
   for i, first in people {
     for j in i + 1..people.size {
-      if comparison.may_be_one_person(profiles[i], profiles[j]) {
+      if comparison.may_be_one_person(profiles[i], profiles[j])
+          and not are_told_apart(first, people[j]) {
         found.push(Pair { first, second: people[j] })
       }
     }
@@ -26,6 +35,8 @@ pub fn pairs(register: Register) -> List<Pair> {
 pub fn of(register: Register, person: Arrival) -> List<Arrival> {
   profile = Profile(person.details)
   register.people().filter(
-    other => other.id != person.id and comparison.may_be_one_person(profile, Profile(other.details))
+    other => other.id != person.id
+      and not are_told_apart(person, other)
+      and comparison.may_be_one_person(profile, Profile(other.details))
   )
 }

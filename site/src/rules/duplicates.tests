@@ -1,6 +1,7 @@
-import ./fixtures { aged, arrive }
+import ./fixtures { aged, arrival_in, arrive, ask, confirm, stamp }
 import ./people { Age, Details, Gender }
 import ./places { District }
+import ./refusal { Refusal }
 
 fn are_paired(a: Details, b: Details) -> Bool {
   var register = Register()
@@ -78,4 +79,34 @@ test "the list and each record's notices are what the whole comparison gives, ei
   }
 
   expect listed.size * 2 == count
+}
+
+type Concern = nothing | child | no_age | childs_case | refusal | undone_refusal
+
+test "a child, a child's case or a refusal on either record makes the pair a supervisor's" {
+  (concern, side) = (Concern.all[each(0..6)], each(0..2))
+  var register = Register()
+  ivy = aged("Ivy", "Marsh", 18)
+  odd = match concern {
+    :child => aged("Ivy", "Marsh", 17)
+    :no_age => Details { ..ivy, age: none }
+    else => ivy
+  }
+
+  ids = List.filled_by(2, i => arrive(edit register, if i == side { odd } else { ivy }))
+  id = ask(edit register, "Carl", if concern == :childs_case { aged("Ivy", "", 17) } else { ivy })
+  if concern is not :child | :no_age { confirm(edit register, id, ids[side]) }
+  if concern is :refusal | :undone_refusal {
+    register.review(id, ids[side], false, stamp(by: :supervisor))
+  }
+
+  if concern == :undone_refusal { register.undo_match(id, ids[side], stamp()) }
+  (first, second) = (arrival_in(register, ids[0]), arrival_in(register, ids[1]))
+  expect pairs(register).map(pair => pair.is_for_supervisor(register)) == [concern != :nothing]
+  if concern != :nothing {
+    expect register.tell_apart(first, second, :volunteer) fails Refusal.needs_supervisor
+  }
+
+  register.tell_apart(first, second, if concern == :nothing { :volunteer } else { :supervisor })
+  expect pairs(register).is_empty()
 }

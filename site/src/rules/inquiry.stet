@@ -122,6 +122,13 @@ pub spec fn Inquiry.is_refused(self, person: PersonId) -> Bool {
   @refused_earlier.has(person) or (@found?.person == person and @found?.review == :refused)
 }
 
+pub fn Inquiry.has_refusal_about(self, person: PersonId) -> Bool {
+  claim result == @is_refused(person)
+
+  @refused_earlier.has(person)
+    or (@found is some(found) and found.person == person and found.review == :refused)
+}
+
 // Whether a refusal stands on `cause` that's about this person, and an inquirer of this name.
 pub spec fn refuses(cause: Inquiry, inquirer: Inquirer, person: PersonId) -> Bool {
   cause.is_refused(person) and names.bare(cause.inquirer.name) == names.bare(inquirer.name)

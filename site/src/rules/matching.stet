@@ -167,6 +167,11 @@ pub fn weigh_one(register: Register, asked: Inquiry, person: Arrival) -> Suggest
   Suggestion { person, comparison: Search(register, asked).weigh(Candidate(register, person)) }
 }
 
+// Compares two arrivals, as if the first were being asked for.
+pub fn weigh_records(register: Register, first: Arrival, second: Arrival) -> Comparison {
+  comparison.compare(Candidate(register, first).profile, Candidate(register, second).profile)
+}
+
 // An open inquiry that may be about a relative of someone who has been confirmed. `before` is none
 // if the relative wouldn't have been suggested without that confirmation.
 pub data Lead { inquiry: Inquiry, before: Strength?, now: Strength }

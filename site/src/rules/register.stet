@@ -1,6 +1,6 @@
 // The desk's records, and every change that can be made to them.
 import json { Json }
-import ./arrival { Arrival, FamilyId, PersonId, Stay, are_relatives }
+import ./arrival { Arrival, FamilyId, PersonId, Stay, are_relatives, are_told_apart }
 import ./inquiry {
   Consent, Entry, Event, Inquirer, Inquiry, InquiryId, Match, News, Sharing, are_repeats,
   is_childs_case, refuses,
@@ -465,6 +465,28 @@ pub fn Register.leave_family(edit self, id: PersonId) {
   @arrivals[id] = person
 }
 
+// Two records that may be one person's
+
+// Whether only a supervisor may merge this record, or say that it's not another's.
+pub fn Register.is_for_supervisor(self, person: Arrival) -> Bool {
+  person.may_be_child()
+    or @inquiries.any((_, asked) => asked.has_refusal_about(person.id)
+      or (asked.found?.person == person.id and is_childs_case(asked, person)))
+}
+
+fn Register.check_role(self, first: Arrival, second: Arrival, by: Role) {
+  if by != :supervisor and (@is_for_supervisor(first) or @is_for_supervisor(second)) {
+    fail Refusal.needs_supervisor
+  }
+}
+
+pub fn Register.tell_apart(edit self, seen: Arrival, seen_other: Arrival, by: Role) {
+  (person, other) = (@person_as_seen(seen), @person_as_seen(seen_other))
+  @check_role(person, other, by)
+  if are_told_apart(person, other) { return }
+  @arrivals[seen.id] = Arrival { ..person, different_from: person.different_from + [other.id] }
+}
+
 // Inquiries
 
 pub fn Register.add_inquiry(
@@ -852,9 +874,7 @@ pub fn Register.refusal_elsewhere(self, asked: Inquiry, person: PersonId) -> Inq
   claim names_refusal(self, asked, person, result)
 
   for id, other in @inquiries {
-    is_refused = other.refused_earlier.has(person)
-      or (other.found is some(found) and found.person == person and found.review == :refused)
-    if is_refused
+    if other.has_refusal_about(person)
         and id != asked.id
         and names.bare(other.inquirer.name) == names.bare(asked.inquirer.name) {
       return id

@@ -19,16 +19,22 @@ view PersonScreen(id: Int) at "/arrivals/{id}" in Shell {
   if desk.register.arrivals.get(PersonId(id)) is some(person) {
     <Record key={person.id} person={person}/>
   } else {
-    <title>"No such arrival"</title>
-    <div class="empty">
-      <h1>"Nobody on the register has this number"</h1>
-      <a class="button" href="/arrivals">"See all arrivals"</a>
-    </div>
+    <NoSuchArrival/>
   }
+}
+
+pub view NoSuchArrival() {
+  <title>"No such arrival"</title>
+  <div class="empty">
+    <h1>"Nobody on the register has this number"</h1>
+    <a class="button" href="/arrivals">"See all arrivals"</a>
+  </div>
 }
 
 view Record(person: Arrival) {
   var is_correcting = false
+
+  live others = desk.people.filter(other => other.id != person.id)
 
   <title>{person.details.name()}</title>
   <header>
@@ -52,6 +58,11 @@ view Record(person: Arrival) {
     <Whereabouts person={person}/>
     <FamilyGroup person={person}/>
   </div>
+  <PersonPicker
+    label="Compare with another record"
+    among={@others}
+    on.pick={router.push("/arrivals/{Int(person.id)}/compare/{Int(value.id)}")}
+  />
   if @is_correcting {
     <CorrectArrival person={person} on.close={@is_correcting = false}/>
   }

@@ -1,5 +1,6 @@
 // Every child's case, from the moment that the inquiry is taken.
 import ../desk
+import ../duplicates/notices { PairList }
 import ../parts/case_row { CaseRow }
 import ../parts/person_row { PersonRow }
 import ../rules/families
@@ -9,6 +10,7 @@ import ./shell { Shell }
 view Supervisor() at "/supervisor" in Shell {
   live cases = desk.cases.filter(case => case.is_for_child())
   live alone = families.children_alone(desk.register)
+  live pairs = desk.possible_duplicates.filter(pair => pair.is_for_supervisor(desk.register))
 
   <title>"Supervisor"</title>
   <header>
@@ -25,6 +27,7 @@ view Supervisor() at "/supervisor" in Shell {
     cases={@cases.filter(case => case.stage == :with_supervisor)}
     if_empty="No decision is waiting."
   />
+  <PairList pairs={@pairs}/>
   <CaseList
     class="watching"
     title="Other children's cases"

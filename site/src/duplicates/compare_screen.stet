@@ -1,0 +1,50 @@
+// Two records side by side, for someone to decide whether they're one person's.
+import router
+import widgets/toasts
+import ../case/ledger { RecordsLedger }
+import ../desk
+import ../rules/arrival { PersonId, are_told_apart }
+import ../rules/duplicates { Pair }
+import ../screens/person { NoSuchArrival }
+import ../screens/shell { Shell }
+
+view CompareScreen(id: Int, other: Int) at "/arrivals/{id}/compare/{other}" in Shell {
+  if desk.register.arrivals.get(PersonId(id)) is some(a)
+      and desk.register.arrivals.get(PersonId(other)) is some(b)
+      and a.id != b.id {
+    <SideBySide pair={Pair.of(a, b)}/>
+  } else {
+    <NoSuchArrival/>
+  }
+}
+
+view SideBySide(pair: Pair) {
+  title = "Compare {pair.first.reference()} and {pair.second.reference()}"
+
+  <title>{title}</title>
+  <header>
+    <hgroup>
+      <h1>{title}</h1>
+      <p>"For staff only. Are these two records of one person?"</p>
+    </hgroup>
+    if not are_told_apart(pair.first, pair.second) {
+      <button on.click={tell_apart(pair)}>"Different people"</button>
+    }
+  </header>
+  if are_told_apart(pair.first, pair.second) {
+    <p class="alert">"These have been marked as different people."</p>
+  }
+  if desk.role != :supervisor and pair.is_for_supervisor(desk.register) {
+    <p class="alert">
+      "A child or a refusal is involved, so a supervisor decides about this pair."
+    </p>
+  }
+  <article class="card"><RecordsLedger first={pair.first} second={pair.second}/></article>
+}
+
+fn tell_apart(pair: Pair) {
+  if desk.change((edit register, stamp) => register.tell_apart(pair.first, pair.second, stamp.by)) {
+    toasts.show("Marked as different people.", kind: :success)
+    router.push("/arrivals")
+  }
+}
