@@ -4,15 +4,15 @@ import widgets/toasts
 import ../case/ledger { RecordsLedger }
 import ../desk
 import ../rules/arrival { PersonId, are_told_apart }
-import ../rules/duplicates { Pair }
+import ../rules/pair { Pair }
 import ../screens/person { NoSuchArrival }
 import ../screens/shell { Shell }
 
 view CompareScreen(id: Int, other: Int) at "/arrivals/{id}/compare/{other}" in Shell {
   if desk.register.arrivals.get(PersonId(id)) is some(a)
       and desk.register.arrivals.get(PersonId(other)) is some(b)
-      and a.id != b.id {
-    <SideBySide pair={Pair.of(a, b)}/>
+      and Pair.of(a, b) is some(pair) {
+    <SideBySide pair={pair}/>
   } else {
     <NoSuchArrival/>
   }
@@ -34,7 +34,7 @@ view SideBySide(pair: Pair) {
   if are_told_apart(pair.first, pair.second) {
     <p class="alert">"These have been marked as different people."</p>
   }
-  if desk.role != :supervisor and pair.is_for_supervisor(desk.register) {
+  if desk.role != :supervisor and desk.register.is_for_supervisor(pair) {
     <p class="alert">
       "A child or a refusal is involved, so a supervisor decides about this pair."
     </p>
@@ -43,7 +43,7 @@ view SideBySide(pair: Pair) {
 }
 
 fn tell_apart(pair: Pair) {
-  if desk.change((edit register, stamp) => register.tell_apart(pair.first, pair.second, stamp.by)) {
+  if desk.change((edit register, stamp) => register.tell_apart(pair, stamp.by)) {
     toasts.show("Marked as different people.", kind: :success)
     router.push("/arrivals")
   }

@@ -1,7 +1,8 @@
 // Points out the records that may be one person's.
 import ../desk
 import ../rules/arrival { Arrival }
-import ../rules/duplicates { Pair }
+import ../rules/duplicates
+import ../rules/pair { Pair }
 
 // It names no shelter, since it's on a case's screen too, which an inquirer may see.
 pub view DuplicateNotices(person: Arrival) {

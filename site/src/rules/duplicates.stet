@@ -1,18 +1,8 @@
 // Notices when two arrivals may be one person. Nothing here can change the register.
 import ./arrival { Arrival, are_told_apart }
 import ./comparison { Profile }
+import ./pair { Pair }
 import ./register { Register }
-
-// The first has the lower number.
-pub data Pair { first: Arrival, second: Arrival }
-
-pub fn Pair.of(a: Arrival, b: Arrival) -> Pair {
-  if Int(a.id) < Int(b.id) { Pair { first: a, second: b } } else { Pair { first: b, second: a } }
-}
-
-pub fn Pair.is_for_supervisor(self, register: Register) -> Bool {
-  register.is_for_supervisor(@first) or register.is_for_supervisor(@second)
-}
 
 // The possible duplicates, in the order that they registered.
 pub fn pairs(register: Register) -> List<Pair> {

@@ -72,7 +72,7 @@ test "the list and each record's notices are what the whole comparison gives, ei
 
     expect of(register, person) == expected
     for other in expected {
-      expect listed.has(Pair { first: person, second: other }) == (Int(person.id) < Int(other.id))
+      expect listed.count(pair => Pair.of(person, other) == pair) == 1
     }
 
     count += expected.size
@@ -101,12 +101,12 @@ test "a child, a child's case or a refusal on either record makes the pair a sup
   }
 
   if concern == :undone_refusal { register.undo_match(id, ids[side], stamp()) }
-  (first, second) = (arrival_in(register, ids[0]), arrival_in(register, ids[1]))
-  expect pairs(register).map(pair => pair.is_for_supervisor(register)) == [concern != :nothing]
+  pair = Pair { first: arrival_in(register, ids[0]), second: arrival_in(register, ids[1]) }
+  expect pairs(register) == [pair] and register.is_for_supervisor(pair) == (concern != :nothing)
   if concern != :nothing {
-    expect register.tell_apart(first, second, :volunteer) fails Refusal.needs_supervisor
+    expect register.tell_apart(pair, :volunteer) fails Refusal.needs_supervisor
   }
 
-  register.tell_apart(first, second, if concern == :nothing { :volunteer } else { :supervisor })
+  register.tell_apart(pair, if concern == :nothing { :volunteer } else { :supervisor })
   expect pairs(register).is_empty()
 }

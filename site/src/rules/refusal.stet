@@ -10,5 +10,6 @@ pub table Refusal   | message: Str {
   needs_approval    | "A supervisor has to approve this match first."
   out_of_date       | "The case changed while you were working on it. Please look again."
   changed_meanwhile | "That record has changed since you began. Please look at it again."
+  needs_choice      | "Choose what to keep wherever the two records differ."
   same_shelter      | "They are already at that shelter."
 }

@@ -7,6 +7,7 @@ import ./inquiry {
 }
 import ./names
 import ./old_saves
+import ./pair { Pair }
 import ./people { Details, Role, Stamp }
 import ./places { Shelter }
 import ./refusal { Refusal }
@@ -467,24 +468,28 @@ pub fn Register.leave_family(edit self, id: PersonId) {
 
 // Two records that may be one person's
 
-// Whether only a supervisor may merge this record, or say that it's not another's.
-pub fn Register.is_for_supervisor(self, person: Arrival) -> Bool {
+// Whether only a supervisor may merge the two, or say that they're different people.
+pub fn Register.is_for_supervisor(self, pair: Pair) -> Bool {
+  @is_protected(pair.first) or @is_protected(pair.second)
+}
+
+fn Register.is_protected(self, person: Arrival) -> Bool {
   person.may_be_child()
     or @inquiries.any((_, asked) => asked.has_refusal_about(person.id)
       or (asked.found?.person == person.id and is_childs_case(asked, person)))
 }
 
-fn Register.check_role(self, first: Arrival, second: Arrival, by: Role) {
-  if by != :supervisor and (@is_for_supervisor(first) or @is_for_supervisor(second)) {
-    fail Refusal.needs_supervisor
-  }
+// The two records as they are now, if `by` may decide about them.
+fn Register.pair_as_seen(self, seen: Pair, by: Role) -> Pair {
+  pair = Pair { first: @person_as_seen(seen.first), second: @person_as_seen(seen.second) }
+  if by != :supervisor and @is_for_supervisor(pair) { fail Refusal.needs_supervisor }
+  pair
 }
 
-pub fn Register.tell_apart(edit self, seen: Arrival, seen_other: Arrival, by: Role) {
-  (person, other) = (@person_as_seen(seen), @person_as_seen(seen_other))
-  @check_role(person, other, by)
-  if are_told_apart(person, other) { return }
-  @arrivals[seen.id] = Arrival { ..person, different_from: person.different_from + [other.id] }
+pub fn Register.tell_apart(edit self, seen: Pair, by: Role) {
+  Pair { first, second } = @pair_as_seen(seen, by)
+  if are_told_apart(first, second) { return }
+  @arrivals[first.id] = Arrival { ..first, different_from: first.different_from + [second.id] }
 }
 
 // Inquiries

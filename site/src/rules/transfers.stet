@@ -10,6 +10,7 @@ pub fn all(register: Register) -> List<Transfer> {
   for person in register.people() {
     stays = person.stays()
     for i in 1..stays.size {
+      if stays[i - 1].ended_by_merge { continue }
       transfers.push(Transfer {
         person,
         from: stays[i - 1].shelter,

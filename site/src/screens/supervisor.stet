@@ -10,7 +10,7 @@ import ./shell { Shell }
 view Supervisor() at "/supervisor" in Shell {
   live cases = desk.cases.filter(case => case.is_for_child())
   live alone = families.children_alone(desk.register)
-  live pairs = desk.possible_duplicates.filter(pair => pair.is_for_supervisor(desk.register))
+  live pairs = desk.possible_duplicates.filter(pair => desk.register.is_for_supervisor(pair))
 
   <title>"Supervisor"</title>
   <header>
