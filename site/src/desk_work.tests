@@ -5,7 +5,13 @@ pub const for_a_supervisor = "This is a child's case, so only a supervisor can d
 pub const changed_meanwhile = "That record has changed since you began. Please look at it again."
 
 // The first arrival after the practice cases is A-120.
-pub fn register_arrival(tab: BrowserTab, given_name: Str, family_name: Str, age: Str, shelter: Str = "Upland Library") {
+pub fn register_arrival(
+  tab: BrowserTab,
+  given_name: Str,
+  family_name: Str,
+  age: Str,
+  shelter: Str = "Upland Library",
+) {
   tab.visit("/arrivals")
   tab.click("Register an arrival")
   tab.type("Given name", given_name)

@@ -28,6 +28,7 @@ fn describe(entry: Entry) -> Text {
     :confirmed(person) => "Confirmed {name_in(entry, person)}"
     :undone(person) => "Undid the match with {name_in(entry, person)}"
     :renamed(from, to) => "Name corrected from {from} to {to}"
+    :merged(kept, gone) => "Records {kept.reference()} and {gone.reference()} merged"
     :approved => "Approved by a supervisor"
     :refused => "Refused by a supervisor"
     :answered(:location(_)) => "Agreed to share their location"
@@ -35,6 +36,7 @@ fn describe(entry: Entry) -> Text {
     :answered(:nothing) => "Asked that nothing be shared"
     :consent_withdrawn => "Answer withdrawn"
     :withdrawn_because_of(cause) => "Answer withdrawn, because of {cause.reference()}"
+    :withdrawn_by_merge => "Answer withdrawn, because of the merge"
     :handed_over(:no_news) => "Slip handed over, with no news"
     :handed_over(:safe(_)) => "Slip handed over, with no location"
     :handed_over(:located(_, _)) => "Slip handed over, with a location"
@@ -42,6 +44,6 @@ fn describe(entry: Entry) -> Text {
 }
 
 fn name_in(entry: Entry, person: PersonId) -> Text {
-  if desk.register.arrivals.has(person) and entry.name is some(name) { return name }
+  if desk.register.record_for(person) is not none and entry.name is some(name) { return name }
   "a record that was later removed"
 }

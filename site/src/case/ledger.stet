@@ -1,4 +1,5 @@
-// Shows an arrival beside an inquiry or another arrival, with a thread between each pair of details.
+// Shows an arrival beside an inquiry or another arrival, with a thread between each pair of
+// details.
 import icons { Icon }
 import ../desk
 import ../parts/badges { ChildBadge }
@@ -15,7 +16,9 @@ pub view Ledger(asked: Inquiry, suggestion: Suggestion) {
 
   <div class="ledger">
     <div class="sides">
-      <p><span class="eyebrow">"The inquirer said"</span> " " <strong>{asked.sought.name()}</strong></p>
+      <p>
+        <span class="eyebrow">"The inquirer said"</span> " " <strong>{asked.sought.name()}</strong>
+      </p>
       <Heading label="The register says" person={person}/>
     </div>
     <Rows

@@ -105,6 +105,7 @@ test "a child, a child's case or a refusal on either record makes the pair a sup
   expect pairs(register) == [pair] and register.is_for_supervisor(pair) == (concern != :nothing)
   if concern != :nothing {
     expect register.tell_apart(pair, :volunteer) fails Refusal.needs_supervisor
+    expect register.check_merge(pair, :volunteer) fails Refusal.needs_supervisor
   }
 
   register.tell_apart(pair, if concern == :nothing { :volunteer } else { :supervisor })

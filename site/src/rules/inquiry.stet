@@ -89,12 +89,16 @@ pub type Event =
   | withdrawn_because_of(InquiryId)
   | handed_over(News)
   | renamed(from: Text, to: Text)
+  | merged(PersonId, PersonId)
+  | withdrawn_by_merge
 
 pub data Entry {
   event: Event,
   stamp: Stamp,
   // If the event is about a person, what they were called at the time.
   name: Text? = none,
+  // If an answer was withdrawn because of a repeat, the most that the repeat allowed.
+  most: Sharing? = none,
 }
 
 pub data Inquiry {
@@ -173,7 +177,20 @@ pub fn Inquiry.heed(edit self, cause: InquiryId, most: Sharing, stamp: Stamp) {
       and found.consent is some(consent)
       and shares_more(consent.sharing, most) {
     found.consent = none
-    @history.push(Entry { event: :withdrawn_because_of(cause), stamp })
+    @history.push(Entry { event: :withdrawn_because_of(cause), stamp, most })
+  }
+}
+
+// The most that the latest answer or withdrawal on this match shares, even if it no longer stands.
+pub fn Inquiry.latest_word(self) -> Sharing? {
+  if (try @found).consent is some(consent) { return consent.sharing }
+  entry = try @history.last_where(
+    it => it.event is :confirmed(_) | :answered(_) | :consent_withdrawn | :withdrawn_because_of(_)
+  )
+  match entry.event {
+    :confirmed(_) => none
+    :answered(sharing) => sharing
+    else => entry.most else Sharing.nothing
   }
 }
 

@@ -1,5 +1,5 @@
 // Two arrivals that may be one person, and the one record that merging them makes.
-import ./arrival { Arrival, Stay }
+import ./arrival { Arrival, PersonId, Stay }
 import ./names { Name }
 import ./people { Details }
 import ./refusal { Refusal }
@@ -11,6 +11,8 @@ pub fn Pair.of(a: Arrival, b: Arrival) -> Pair? {
   if a.id == b.id { return none }
   if Int(a.id) < Int(b.id) { Pair { first: a, second: b } } else { Pair { first: b, second: a } }
 }
+
+pub fn Pair.has(self, id: PersonId) -> Bool { id == @first.id or id == @second.id }
 
 // What a merged record has only one of.
 pub table Topic | label: Str {

@@ -5,9 +5,10 @@ import ./inquiry {
   Consent, Entry, Event, Inquirer, Inquiry, InquiryId, Match, News, Sharing, are_repeats,
   is_childs_case, refuses,
 }
+import ./merging
 import ./names
 import ./old_saves
-import ./pair { Pair }
+import ./pair { Choices, Pair }
 import ./people { Details, Role, Stamp }
 import ./places { Shelter }
 import ./refusal { Refusal }
@@ -267,7 +268,8 @@ pub fn Register.with_names_in_histories(self) -> Register {
 fn Register.name_of(self, id: PersonId) -> Text? { @arrivals.get(id)?.details.name() }
 
 fn Register.person(self, id: PersonId) -> read Arrival {
-  @arrivals.get(id) else fail Refusal.no_such_record
+  if @arrivals.get(id) is some(person) { return person }
+  fail if @record_for(id) is none { Refusal.no_such_record } else { Refusal.changed_meanwhile }
 }
 
 fn Register.inquiry(self, id: InquiryId) -> read Inquiry {
@@ -475,8 +477,10 @@ pub fn Register.is_for_supervisor(self, pair: Pair) -> Bool {
 
 fn Register.is_protected(self, person: Arrival) -> Bool {
   person.may_be_child()
-    or @inquiries.any((_, asked) => asked.has_refusal_about(person.id)
-      or (asked.found?.person == person.id and is_childs_case(asked, person)))
+    or @inquiries.any(
+      (_, asked) => asked.has_refusal_about(person.id)
+        or (asked.found?.person == person.id and is_childs_case(asked, person))
+    )
 }
 
 // The two records as they are now, if `by` may decide about them.
@@ -490,6 +494,37 @@ pub fn Register.tell_apart(edit self, seen: Pair, by: Role) {
   Pair { first, second } = @pair_as_seen(seen, by)
   if are_told_apart(first, second) { return }
   @arrivals[first.id] = Arrival { ..first, different_from: first.different_from + [second.id] }
+}
+
+// Fails if `by` can't merge these records as they were seen. Otherwise it returns the inquiries
+// that are matched to either, which someone has to be shown.
+pub fn Register.check_merge(self, seen: Pair, by: Role) -> List<Inquiry> {
+  pair = @pair_as_seen(seen, by)
+  if not has_same_stays(pair.first, seen.first) or not has_same_stays(pair.second, seen.second) {
+    fail Refusal.changed_meanwhile
+  }
+
+  @all_inquiries().filter(asked => asked.found is some(found) and pair.has(found.person))
+}
+
+fn has_same_stays(a: Arrival, b: Arrival) -> Bool {
+  a.stay == b.stay and a.earlier_stays == b.earlier_stays
+}
+
+// `shown` has the matched inquiries as they were when someone was asked about this.
+pub fn Register.merge(edit self, seen: Pair, shown: [Inquiry], choices: Choices, stamp: Stamp) {
+  if @check_merge(seen, stamp.by) != shown { fail Refusal.changed_meanwhile }
+  pair = @pair_as_seen(seen, stamp.by)
+  merged = pair.merged(choices)
+
+  // Each inquiry is judged by the register as it was, so the order that they come in can't matter.
+  var inquiries = copy @inquiries
+  for _, edit asked in inquiries { asked = merging.carry_over(self, asked, pair, merged, stamp) }
+
+  @join_families(pair.second.id, pair.first.id)
+  @inquiries = inquiries
+  @arrivals[merged.id] = merged
+  _ = @arrivals.swap_remove(pair.second.id)
 }
 
 // Inquiries
@@ -792,7 +827,7 @@ fn Register.limit_repeats(edit self, id: InquiryId, most: Sharing, stamp: Stamp)
         @inquiries.get(it) is some(now)
           and now
             == Inquiry { ..was, found: Match { ..found, consent: none }, history: now.history }
-          and now.history == was.history + [Entry { event: :withdrawn_because_of(id), stamp }]
+          and now.history == was.history + [Entry { event: :withdrawn_because_of(id), stamp, most }]
       } else {
         @inquiries.get(it) == was
       }
@@ -853,7 +888,7 @@ spec fn limits_only_repeats(
         and rank(consent.sharing) > rank(most) {
       unmarked(now, other) is some(it)
         and it == Inquiry { ..asked, found: Match { ..found, consent: none }, history: it.history }
-        and it.history == asked.history + [Entry { event: :withdrawn_because_of(id), stamp }]
+        and it.history == asked.history + [Entry { event: :withdrawn_because_of(id), stamp, most }]
     } else {
       other == id or unmarked(now, other) == unmarked(was, other)
     }
@@ -869,6 +904,16 @@ spec fn rank(sharing: Sharing) -> Int {
 }
 
 // Reading
+
+// The record that has this number, or that it has been merged into.
+pub fn Register.record_for(self, id: PersonId) -> read Arrival? {
+  if @arrivals.get(id) is some(person) { return person }
+  for _, person in @arrivals {
+    if person.answers_to(id) { return person }
+  }
+
+  none
+}
 
 pub fn Register.matched_person(self, asked: Inquiry) -> Arrival? {
   @arrivals.get((try asked.found).person)
