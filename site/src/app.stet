@@ -28,6 +28,9 @@ claim before Register.correct_arrival(agreed: agreed) {
   agreed.is_empty() or dialog.confirm returned true
 }
 
+// Two records become one only after a yes.
+claim before Register.merge() { dialog.confirm returned true }
+
 // Whether this was the choice under "Working as" when the handler made its change.
 spec fn is_chosen(role: Role) -> Bool {
   any desk.stamp_now returned stamp { stamp.by == role }
@@ -45,6 +48,8 @@ claim before Register.correct_arrival(stamp: stamp) { is_chosen(stamp.by) }
 claim before Register.correct_inquiry(stamp: stamp) { is_chosen(stamp.by) }
 claim before Register.remove_arrival(by: by) { is_chosen(by) }
 claim before Register.remove_inquiry(by: by) { is_chosen(by) }
+claim before Register.merge(stamp: stamp) { is_chosen(stamp.by) }
+claim before Register.tell_apart(by: by) { is_chosen(by) }
 claim never uses desk.stamp_now except [desk.try_change]
 claim never uses desk.work_as except [shell.RoleSwitch]
 

@@ -4,7 +4,7 @@ with test_tabs
 
 const screens: List<Text> = [
   "/", "/inquiries", "/inquiries/4", "/inquiries/7", "/inquiries/9", "/arrivals", "/arrivals/101",
-  "/families", "/shelters", "/supervisor",
+  "/families", "/shelters", "/supervisor", "/arrivals/107/compare/111",
 ]
 
 test "every screen fits a phone" {
@@ -76,7 +76,9 @@ test "a saved register whose consent was moved to another inquirer isn't believe
 
 test "clicking and typing at random breaks nothing" {
   set_time_limit(5m)
-  for screen in ["/", "/inquiries/1", "/inquiries/7", "/arrivals/101"] {
+  for screen in [
+    "/", "/inquiries/1", "/inquiries/7", "/arrivals/101", "/arrivals/109/compare/110",
+  ] {
     tab = open_tab(screen)
     tab.run_random_steps(40)
     tab.close()

@@ -1,6 +1,7 @@
 // Shows an arrival beside an inquiry or another arrival, with a thread between each pair of
 // details.
 import icons { Icon }
+import locale
 import ../desk
 import ../parts/badges { ChildBadge }
 import ../parts/facts { Known }
@@ -42,9 +43,13 @@ pub view RecordsLedger(first: Arrival, second: Arrival) {
       weighed={matching.weigh_records(desk.register, first, second)}
       if_swapped="{second.reference()} has the names the other way round, so they're compared crosswise."
     >
-      <Unscored topic="Shelter" left={first.stay.shelter.label} right={second.stay.shelter.label}/>
+      <Unscored topic="Shelter" left={whereabouts(first)} right={whereabouts(second)}/>
     </Rows>
   </div>
+}
+
+fn whereabouts(person: Arrival) -> Text {
+  "{person.stay.shelter.label}, from {locale.date_time(person.stay.since)}"
 }
 
 fn with_family(person: Arrival) -> Details {

@@ -7,12 +7,21 @@ import ../rules/arrival { PersonId, are_told_apart }
 import ../rules/pair { Pair }
 import ../screens/person { NoSuchArrival }
 import ../screens/shell { Shell }
+import ./merge_form { MergeForm }
 
 view CompareScreen(id: Int, other: Int) at "/arrivals/{id}/compare/{other}" in Shell {
-  if desk.register.arrivals.get(PersonId(id)) is some(a)
-      and desk.register.arrivals.get(PersonId(other)) is some(b)
-      and Pair.of(a, b) is some(pair) {
-    <SideBySide pair={pair}/>
+  if desk.register.record_for(PersonId(id)) is some(a)
+      and desk.register.record_for(PersonId(other)) is some(b) {
+    if Pair.of(a, b) is some(pair) {
+      <SideBySide pair={pair}/>
+    } else {
+      // This stays put, since leaving would close a dialog whose yes has to be turned away.
+      <title>"One record"</title>
+      <div class="empty">
+        <h1>"These are one record"</h1>
+        <a class="button" href="/arrivals/{Int(a.id)}">"See {a.label()}"</a>
+      </div>
+    }
   } else {
     <NoSuchArrival/>
   }
@@ -40,6 +49,12 @@ view SideBySide(pair: Pair) {
     </p>
   }
   <article class="card"><RecordsLedger first={pair.first} second={pair.second}/></article>
+
+  // The key clears the choices if what they were made between changes.
+  <MergeForm
+    key={(copy pair.first.details, pair.first.stay, copy pair.second.details, pair.second.stay)}
+    pair={pair}
+  />
 }
 
 fn tell_apart(pair: Pair) {

@@ -12,9 +12,22 @@ test "a notice leads to the two records side by side, with the lower number firs
   tab.click("May be the same person as A-104")
   expect tab.texts(css(".sides p")) == ["A-104 Chen Wei", "A-120 Wei Chen"]
   expect tab.texts(css(".pair .value")) == [
-    "Chen", "Chen", "Wei", "Wei", "67", "68", "Male", "Not known", "Not known", "Not known",
-    "Mei Lin", "Not known", "Retired teacher. Uses a walking stick.", "Not known",
-    "Northgate Arena", "Upland Library",
+    "Chen",
+    "Chen",
+    "Wei",
+    "Wei",
+    "67",
+    "68",
+    "Male",
+    "Not known",
+    "Not known",
+    "Not known",
+    "Mei Lin",
+    "Not known",
+    "Retired teacher. Uses a walking stick.",
+    "Not known",
+    "Northgate Arena, from Feb 27, 2027, 4:00 PM",
+    "Upland Library, from Mar 1, 2027, 9:00 AM",
   ]
   expect tab.texts(css(".knot"))[..4] == ["Agrees", "Agrees", "Close", "Not counted"]
 }

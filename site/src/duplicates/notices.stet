@@ -25,9 +25,11 @@ pub view PairList(pairs: [Pair]) {
     <ul class="list">
       for pair in pairs key (pair.first.id, pair.second.id) {
         <li>
-          <a href="/arrivals/{Int(pair.first.id)}/compare/{Int(pair.second.id)}">
-            "{pair.first.label()} and {pair.second.label()}"
-          </a>
+          <div>
+            <a href="/arrivals/{Int(pair.first.id)}/compare/{Int(pair.second.id)}">
+              "{pair.first.label()} and {pair.second.label()}"
+            </a>
+          </div>
         </li>
       }
     </ul>

@@ -24,6 +24,10 @@ pub fn Entered.finished(self) -> Details {
 pub view DetailsFields(edit entered: Entered, takes_focus: Bool = false) {
   var is_age_refused = false
 
+  // A merged record has two descriptions, and the browser wouldn't save an edit to one that's too
+  // long.
+  var description_limit = max(400, @entered.details.description.char_count())
+
   live companions =
     @entered.details.companions.map(name => combobox.Option { value: name, label: name })
 
@@ -100,7 +104,7 @@ pub view DetailsFields(edit entered: Entered, takes_focus: Bool = false) {
   <label>
     "Description"
     <textarea
-      maxlength="400"
+      maxlength={@description_limit}
       placeholder="Clothes, marks, work: whatever someone might recognize"
       value={edit @entered.details.description}
     ></textarea>

@@ -18,9 +18,15 @@ import ./shell { Shell }
 view PersonScreen(id: Int) at "/arrivals/{id}" in Shell {
   if desk.register.arrivals.get(PersonId(id)) is some(person) {
     <Record key={person.id} person={person}/>
+  } else if desk.register.record_for(PersonId(id)) is some(merged) {
+    <GoToRecord key={merged.id} id={merged.id}/>
   } else {
     <NoSuchArrival/>
   }
+}
+
+view GoToRecord(id: PersonId) {
+  task go { router.replace("/arrivals/{Int(id)}") }
 }
 
 pub view NoSuchArrival() {
@@ -41,6 +47,9 @@ view Record(person: Arrival) {
     <hgroup>
       <p class="eyebrow">"Arrival {person.reference()} " <ChildBadge person={person}/></p>
       <h1>{person.details.name()}</h1>
+      if not person.former_ids.is_empty() {
+        <p>"Merged with {person.former_ids.map(id => id.reference()).join(" and ")}"</p>
+      }
     </hgroup>
     <div class="row">
       <button class="ghost small" on.click={@is_correcting = true}>
@@ -58,11 +67,14 @@ view Record(person: Arrival) {
     <Whereabouts person={person}/>
     <FamilyGroup person={person}/>
   </div>
-  <PersonPicker
-    label="Compare with another record"
-    among={@others}
-    on.pick={router.push("/arrivals/{Int(person.id)}/compare/{Int(value.id)}")}
-  />
+  <article class="card stack">
+    <h2>"Registered twice?"</h2>
+    <PersonPicker
+      label="Compare with another record"
+      among={@others}
+      on.pick={router.push("/arrivals/{Int(person.id)}/compare/{Int(value.id)}")}
+    />
+  </article>
   if @is_correcting {
     <CorrectArrival person={person} on.close={@is_correcting = false}/>
   }
@@ -97,7 +109,8 @@ view Whereabouts(person: Arrival) {
       <button on.click={@is_moving = true}><Icon name={icons.bus}/>"Transfer"</button>
     </header>
     <ol class="timeline stays">
-      for i, stay in person.stays().reversed() key i {
+      for i, stay in [person.stay] + person.earlier_stays.sorted_by(it => it.since).reversed()
+          key i {
         <li>{stay.shelter.label} " " <small>"From {locale.date_time(stay.since)}"</small></li>
       }
     </ol>

@@ -1,0 +1,1 @@
+.duplicate { max-width: none }
