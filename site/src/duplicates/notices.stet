@@ -22,8 +22,9 @@ pub view PairList(pairs: [Pair]) {
 
   <article class="card stack duplicates">
     <h2>"Possible duplicates"</h2>
+    // Many people of one name make thousands of pairs, so only those in sight are drawn.
     <ul class="list">
-      for pair in pairs key (pair.first.id, pair.second.id) {
+      for pair in pairs key (pair.first.id, pair.second.id) row_height 44 {
         <li>
           <div>
             <a href="/arrivals/{Int(pair.first.id)}/compare/{Int(pair.second.id)}">

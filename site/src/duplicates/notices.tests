@@ -1,5 +1,8 @@
-import test_tabs { BrowserTab, css, open_tab }
+import json
+import test_tabs { BrowserTab, css, open_tab, wait }
 import ../desk_work { compare, listed_pairs, register_arrival, register_helena }
+import ../rules/fixtures { aged, arrive }
+import ../rules/register { Register }
 
 with test_tabs
 
@@ -49,4 +52,17 @@ test "an old save's pair is listed" {
   tab = open_tab("/")
   tab.store(:local, "desk", before_duplicates.utf8())
   expect listed_pairs(tab) == [elena_and_helena]
+}
+
+test "a long list of pairs scrolls to its last, and isn't drawn all at once" {
+  set_time_limit(120s)
+  var register = Register()
+  for _ in 0..40 { _ = arrive(edit register, aged("Ann", "Lee", 30)) }
+  tab = open_tab("/arrivals")
+  saved = `{"stet_version":3,"has_practice_cases":false,"register":` + json.encode(register) + "}"
+  tab.store(:local, "desk", saved)
+  tab.scroll_by(css(".duplicates ul"), 0, 100_000)
+  wait(1s)
+  expect tab.texts(css(".duplicates a")).last() == "Ann Lee (A-139) and Ann Lee (A-140)"
+  expect tab.count(css(".duplicates a")) < 100
 }
