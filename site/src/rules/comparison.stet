@@ -130,6 +130,11 @@ fn companion_clue(asked: Profile, registered: Profile) -> Clue {
 
 // Whether both names agree or are close, even swapped, and nothing conflicts.
 pub fn may_be_one_person(a: Profile, b: Profile) -> Bool {
+  claim if compare(a, b) returns whole {
+    result
+      == (whole.given_name.supports() and whole.family_name.supports() and not whole.has_conflict())
+  }
+
   // Every arrival meets every other, and one name is enough to tell nearly all of them apart.
   if names.compare(a.given, b.given) is :different | :missing
       and names.compare(a.given, b.family) is :different | :missing {

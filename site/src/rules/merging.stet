@@ -1,10 +1,12 @@
 // What merging two records does to an inquiry. The register makes the change.
 import ./arrival { Arrival, PersonId }
-import ./inquiry { Entry, Inquiry, InquiryId, Match, Sharing }
+import ./inquiry {
+  Consent, Entry, Inquiry, InquiryId, Match, News, Sharing, is_childs_case, refuses, shares_more,
+}
 import ./names
 import ./pair { Pair, Side }
 import ./people { Stamp }
-import ./register { Register }
+import ./register { Register, names_refusal }
 import ./slip
 
 // `register` is as it was before `pair` became `merged`.
@@ -15,6 +17,11 @@ pub fn carry_over(
   merged: Arrival,
   stamp: Stamp,
 ) -> Inquiry {
+  proved require register.inquiries.get(asked.id) == asked and pair.may_become(merged)
+  proved require register.arrivals.get(pair.first.id) == pair.first
+  proved require register.arrivals.get(pair.second.id) == pair.second
+  claim is_carried_over(register, asked, pair, merged, stamp, result)
+
   (kept, gone) = (pair.first.id, pair.second.id)
   var now = copy asked
   if asked.found is some(found) and pair.has(found.person) {
@@ -78,6 +85,10 @@ fn move_match(
 
 // This inquirer's match with the other record, if there's one whose latest word was `word`.
 fn new_repeat(register: Register, asked: Inquiry, other: PersonId, word: Sharing) -> InquiryId? {
+  claim (result is not none) == any _, repeat in register.inquiries {
+    becomes_repeat(repeat, asked, other) and repeat.latest_word() == word
+  }
+
   for id, repeat in register.inquiries {
     if repeat.found?.person == other
         and repeat.latest_word() == word
@@ -87,4 +98,127 @@ fn new_repeat(register: Register, asked: Inquiry, other: PersonId, word: Sharing
   }
 
   none
+}
+
+// The rest is what the claims mean by a merge.
+
+pub spec fn is_matched_to(asked: Inquiry, pair: Pair) -> Bool {
+  asked.found?.person == pair.first.id or asked.found?.person == pair.second.id
+}
+
+pub spec fn says_no_more(now: News, was: News) -> Bool {
+  now == was or now == :no_news or (was is :located(_, message) and now == :safe(message))
+}
+
+spec fn becomes_repeat(repeat: Inquiry, asked: Inquiry, other: PersonId) -> Bool {
+  repeat.found?.person == other
+    and names.bare(repeat.inquirer.name) == names.bare(asked.inquirer.name)
+}
+
+pub spec fn is_carried_over(
+  register: Register,
+  was: Inquiry,
+  pair: Pair,
+  merged: Arrival,
+  stamp: Stamp,
+  now: Inquiry,
+) -> Bool {
+  (kept, gone) = (pair.first.id, pair.second.id)
+  (now.id, now.inquirer, now.sought, now.opened_at)
+      == (was.id, was.inquirer, was.sought, was.opened_at)
+    // A refusal about either record is about the merged one, which is ruled out only if both were.
+    and now.is_refused(kept) == (was.is_refused(kept) or was.is_refused(gone))
+    and not now.is_refused(gone)
+    and now.ruled_out.has(kept) == (was.ruled_out.has(kept) and was.ruled_out.has(gone))
+    and (every id: PersonId {
+      pair.has(id)
+        or (now.is_refused(id) == was.is_refused(id)
+          and now.ruled_out.has(id) == was.ruled_out.has(id))
+    })
+    and if is_matched_to(was, pair) {
+      is_first = was.found?.person == kept
+      (person, other) =
+        (pair.on(if is_first { :first } else { :second }), if is_first { gone } else { kept })
+      keeps_match(register, was, other, merged, now)
+        and limits_answer(register, was, person, other, merged, now)
+        and notes_merge(was, pair, person, merged, stamp, now)
+    } else {
+      now.found == was.found and now.history == was.history
+    }
+}
+
+spec fn is_refused_about(register: Register, asked: Inquiry, person: PersonId) -> Bool {
+  any _, cause in register.inquiries { refuses(cause, asked.inquirer, person) }
+}
+
+// A refusal about the other record makes it a child's case with no approval. Otherwise a
+// supervisor's decision is as it was.
+spec fn keeps_match(
+  register: Register,
+  was: Inquiry,
+  other: PersonId,
+  merged: Arrival,
+  now: Inquiry,
+) -> Bool {
+  was.found is some(before)
+    and now.found is some(after)
+    and (after.person, after.confirmed, after.told) == (merged.id, before.confirmed, before.told)
+    and (if before.refused_on is none {
+      names_refusal(register, was, other, after.refused_on)
+    } else {
+      after.refused_on == before.refused_on
+    })
+    and if is_refused_about(register, was, other) {
+      is_childs_case(now, merged)
+        and after.review
+          == if before.review == :refused { inquiry.Review.refused } else { :pending }
+    } else {
+      after.review == before.review
+    }
+}
+
+// An answer is lost just if it was on hold, or a refusal or a new repeat allows less. One that's
+// kept names the shelter only if it did before, and otherwise is for a stay that has ended.
+spec fn limits_answer(
+  register: Register,
+  was: Inquiry,
+  person: Arrival,
+  other: PersonId,
+  merged: Arrival,
+  now: Inquiry,
+) -> Bool {
+  before = slip.valid_consent(was, person) else return now.found?.consent is none
+  is_limited = is_refused_about(register, was, other) or any _, repeat in register.inquiries {
+    becomes_repeat(repeat, was, other)
+      and repeat.latest_word() is some(word)
+      and shares_more(before.sharing, word)
+  }
+
+  if is_limited { return now.found?.consent is none }
+  is_still_there = slip.news_of(was, person) == :located(merged.stay.shelter, before.message)
+  stay_number = if is_still_there { merged.stay_number() } else { before.stay_number }
+  now.found?.consent == Consent { ..before, person: merged.id, stay_number }
+}
+
+// The history gains the merge, then any different name, and then a withdrawal if the answer went.
+spec fn notes_merge(
+  was: Inquiry,
+  pair: Pair,
+  person: Arrival,
+  merged: Arrival,
+  stamp: Stamp,
+  now: Inquiry,
+) -> Bool {
+  noted = was.history
+    + [Entry { event: :merged(pair.first.id, pair.second.id), stamp }]
+    + if merged.details.is_named_unlike(person.details) {
+      [Entry { event: :renamed(person.details.name(), merged.details.name()), stamp }]
+    } else {
+      []
+    }
+
+  if was.found?.consent is none or now.found?.consent is not none { return now.history == noted }
+  now.history.last() is some(entry)
+    and entry.event is :withdrawn_because_of(_) | :withdrawn_by_merge
+    and now.history == noted + [entry]
 }

@@ -69,6 +69,9 @@ fn Pair.side_for(self, topic: Topic, choices: Choices) -> Side {
 }
 
 pub fn Pair.merged(self, choices: Choices) -> Arrival {
+  claim succeeds == @is_settled_by(choices)
+  claim if succeeds { @may_become(result) and @has_chosen_shelter(result, choices) }
+
   (a, b) = (@first.details, @second.details)
   named = @on(@side_for(:full_name, choices)).details
   details = Details {
@@ -97,6 +100,25 @@ pub fn Pair.merged(self, choices: Choices) -> Arrival {
     different_from: @first.different_from + @second.different_from,
     former_ids: @first.former_ids + [@second.id] + @second.former_ids,
   }
+}
+
+pub spec fn Pair.is_settled_by(self, choices: Choices) -> Bool {
+  every topic: Topic {
+    if @differs_in(topic) { choices.has(topic) }
+  }
+}
+
+pub spec fn Pair.has_chosen_shelter(self, merged: Arrival, choices: Choices) -> Bool {
+  merged.stay.shelter == @on(choices.get(:shelter) else :first).stay.shelter
+}
+
+// What the rules about answers rest on.
+pub spec fn Pair.may_become(self, merged: Arrival) -> Bool {
+  merged.id == @first.id
+    and merged.family == @first.family
+    and merged.stay_number() > max(@first.stay_number(), @second.stay_number())
+    and (merged.stay == @first.stay or merged.stay == @second.stay)
+    and (merged.details.age == @first.details.age or merged.details.age == @second.details.age)
 }
 
 fn both_descriptions(a: Str, b: Str) -> Text {

@@ -8,7 +8,7 @@ import ./inquiry {
 import ./merging
 import ./names
 import ./old_saves
-import ./pair { Choices, Pair }
+import ./pair { Choices, Pair, Side }
 import ./people { Details, Role, Stamp }
 import ./places { Shelter }
 import ./refusal { Refusal }
@@ -53,20 +53,27 @@ pub type Register {
       }
     }
   }
+  // A merge gives one record's matches, answers and refusals to another, so the claims below that
+  // leave it out are made again on `merge`, where they allow for that.
   // Each of these has one way in, and nothing else can bring it about as a side effect.
-  claim every method except [confirm] { has_no_new_match(old self, self) }
-  claim every method except [record_consent] { has_no_new_consent(old self, self) }
-  claim every method except [review] { has_no_new_approval(old self, self) }
+  claim every method except [confirm, merge] { has_no_new_match(old self, self) }
+  claim every method except [record_consent, merge] { has_no_new_consent(old self, self) }
+  claim every method except [review, merge] { has_no_new_approval(old self, self) }
   // Nor does a side effect end a match, erase an answer or move anyone.
-  claim every method except [undo_match] { keeps_matches(old self, self) }
-  claim every method except [undo_match, review, record_consent, withdraw_consent, limit_repeats] {
-    keeps_consents(old self, self)
-  }
-  claim every method except [transfer] { moves_nobody(old self, self, none) }
+  claim every method except [undo_match, merge] { keeps_matches(old self, self) }
+  claim every method except [
+    undo_match,
+    review,
+    record_consent,
+    withdraw_consent,
+    limit_repeats,
+    merge,
+  ] { keeps_consents(old self, self) }
+  claim every method except [transfer, merge] { moves_nobody(old self, self, none) }
   // A refused match stays refused until a supervisor approves after all, or it's undone.
-  claim every method except [review, undo_match] { keeps_refusals(old self, self) }
+  claim every method except [review, undo_match, merge] { keeps_refusals(old self, self) }
   // The refusal outlasts an undo. The two methods that can end it take a supervisor.
-  claim every method except [review, remove_inquiry] { remembers_refusals(old self, self) }
+  claim every method except [review, remove_inquiry, merge] { remembers_refusals(old self, self) }
   claim every _, asked in @inquiries {
     if asked.found is some(found) and asked.is_refused(found.person) { found.review != :approved }
   }
@@ -88,7 +95,7 @@ pub type Register {
     }
   }
   // A record has one way to be corrected and one to be removed, and those ask who is doing it.
-  claim every method except [correct_arrival, remove_arrival] {
+  claim every method except [correct_arrival, remove_arrival, merge] {
     keeps_arrivals(old self, self, none)
   }
   claim every method except [correct_inquiry, remove_inquiry] { keeps_inquiries(old self, self) }
@@ -105,7 +112,7 @@ pub type Register {
   }
   // A slip that names a shelter did so before, and the person hasn't moved. Only an answer can make
   // one start to, or a corrected age that frees an answer from waiting for a supervisor.
-  claim every method except [record_consent, correct_arrival] {
+  claim every method except [record_consent, correct_arrival, merge] {
     every id, asked in @inquiries {
       if @slip_for(asked).news is :located(_, _) {
         (old @inquiries).get(id) is some(was)
@@ -456,6 +463,15 @@ pub fn Register.transfer(edit self, id: PersonId, to: Stay) {
 
 // Everyone in the first person's family joins the second's, so that a link never splits a group.
 pub fn Register.join_families(edit self, first: PersonId, second: PersonId) {
+  claim succeeds == ((old @arrivals).has(first) and (old @arrivals).has(second))
+  claim identical(@inquiries, old @inquiries)
+  claim if (old @arrivals).get(first) is some(a) and (old @arrivals).get(second) is some(b) {
+    every id, was in old @arrivals {
+      @arrivals.get(id)
+        == Arrival { ..was, family: if was.family == a.family { b.family } else { was.family } }
+    }
+  }
+
   (from, to) = (copy @person(first).family, copy @person(second).family)
   for _, edit person in @arrivals {
     if person.family == from { person.family = to }
@@ -472,7 +488,27 @@ pub fn Register.leave_family(edit self, id: PersonId) {
 
 // Whether only a supervisor may merge the two, or say that they're different people.
 pub fn Register.is_for_supervisor(self, pair: Pair) -> Bool {
+  claim result == involves_child_or_refusal(self, pair)
+
   @is_protected(pair.first) or @is_protected(pair.second)
+}
+
+spec fn involves_child_or_refusal(register: Register, pair: Pair) -> Bool {
+  any side: Side {
+    person = pair.on(side)
+    person.details.age is none
+      or person.details.has_childs_age()
+      or any _, asked in register.inquiries {
+        asked.is_refused(person.id)
+          or (asked.found?.person == person.id and is_childs_case(asked, person))
+      }
+  }
+}
+
+spec fn may_decide(register: Register, seen: Pair, by: Role) -> Bool {
+  still_has_person(register, seen.first)
+    and still_has_person(register, seen.second)
+    and (by == :supervisor or not involves_child_or_refusal(register, seen))
 }
 
 fn Register.is_protected(self, person: Arrival) -> Bool {
@@ -485,12 +521,21 @@ fn Register.is_protected(self, person: Arrival) -> Bool {
 
 // The two records as they are now, if `by` may decide about them.
 fn Register.pair_as_seen(self, seen: Pair, by: Role) -> Pair {
+  claim succeeds == may_decide(self, seen, by)
+  claim if succeeds {
+    @arrivals.get(seen.first.id) == result.first and @arrivals.get(seen.second.id) == result.second
+  }
+
   pair = Pair { first: @person_as_seen(seen.first), second: @person_as_seen(seen.second) }
   if by != :supervisor and @is_for_supervisor(pair) { fail Refusal.needs_supervisor }
   pair
 }
 
 pub fn Register.tell_apart(edit self, seen: Pair, by: Role) {
+  claim succeeds == may_decide(old self, seen, by)
+  claim if fails { identical(self, old self) }
+  claim identical(@inquiries, old @inquiries)
+
   Pair { first, second } = @pair_as_seen(seen, by)
   if are_told_apart(first, second) { return }
   @arrivals[first.id] = Arrival { ..first, different_from: first.different_from + [second.id] }
@@ -499,6 +544,17 @@ pub fn Register.tell_apart(edit self, seen: Pair, by: Role) {
 // Fails if `by` can't merge these records as they were seen. Otherwise it returns the inquiries
 // that are matched to either, which someone has to be shown.
 pub fn Register.check_merge(self, seen: Pair, by: Role) -> List<Inquiry> {
+  claim succeeds
+    == (may_decide(self, seen, by)
+      and still_has_stays(self, seen.first)
+      and still_has_stays(self, seen.second))
+  claim if succeeds {
+    every asked: Inquiry {
+      result.has(asked)
+        == (@inquiries.get(asked.id) == asked and merging.is_matched_to(asked, seen))
+    }
+  }
+
   pair = @pair_as_seen(seen, by)
   if not has_same_stays(pair.first, seen.first) or not has_same_stays(pair.second, seen.second) {
     fail Refusal.changed_meanwhile
@@ -507,24 +563,97 @@ pub fn Register.check_merge(self, seen: Pair, by: Role) -> List<Inquiry> {
   @all_inquiries().filter(asked => asked.found is some(found) and pair.has(found.person))
 }
 
+spec fn still_has_stays(register: Register, seen: Arrival) -> Bool {
+  register.arrivals.get(seen.id) is some(person)
+    and person.stay == seen.stay
+    and person.earlier_stays == seen.earlier_stays
+}
+
 fn has_same_stays(a: Arrival, b: Arrival) -> Bool {
   a.stay == b.stay and a.earlier_stays == b.earlier_stays
 }
 
 // `shown` has the matched inquiries as they were when someone was asked about this.
 pub fn Register.merge(edit self, seen: Pair, shown: [Inquiry], choices: Choices, stamp: Stamp) {
+  // It takes a supervisor where it should, and both records and their inquiries as they were seen.
+  claim if succeeds {
+    may_decide(old self, seen, stamp.by)
+      and still_has_stays(old self, seen.first)
+      and still_has_stays(old self, seen.second)
+      and every asked: Inquiry {
+        shown.has(asked)
+          == ((old @inquiries).get(asked.id) == asked and merging.is_matched_to(asked, seen))
+      }
+  } else {
+    identical(self, old self)
+  }
+
+  // Given those, and a choice wherever the two differ, it goes ahead.
+  claim if (old self).check_merge(seen, stamp.by) returns matched {
+    if matched == shown and seen.is_settled_by(choices) { succeeds }
+  }
+
+  // The lower number stays, at the chosen shelter. Others only join the one family group.
+  claim if succeeds {
+    @arrivals.get(seen.first.id) is some(merged)
+      and seen.has_chosen_shelter(merged, choices)
+      and not @arrivals.has(seen.second.id)
+      and every id, was in old @arrivals {
+        is_joining = was.family == (old @arrivals).get(seen.second.id)?.family
+        seen.has(id)
+          or @arrivals.get(id)
+            == Arrival { ..was, family: if is_joining { merged.family } else { was.family } }
+      }
+  }
+
+  claim every id, _ in @arrivals { (old @arrivals).has(id) }
+
+  // No slip says more than it did.
+  claim every id, asked in @inquiries {
+    (old @inquiries).get(id) is some(was)
+      and merging.says_no_more(@slip_for(asked).news, (old self).slip_for(was).news)
+  }
+
+  claim if succeeds {
+    every id, was in old @inquiries {
+      @inquiries.get(id) is some(now)
+        and (old @arrivals).get(seen.first.id) is some(first)
+        and (old @arrivals).get(seen.second.id) is some(second)
+        and @arrivals.get(seen.first.id) is some(merged)
+        and merging.is_carried_over(old self, was, Pair { first, second }, merged, stamp, now)
+    }
+  }
+
   if @check_merge(seen, stamp.by) != shown { fail Refusal.changed_meanwhile }
   pair = @pair_as_seen(seen, stamp.by)
   merged = pair.merged(choices)
 
   // Each inquiry is judged by the register as it was, so the order that they come in can't matter.
   var inquiries = copy @inquiries
-  for _, edit asked in inquiries { asked = merging.carry_over(self, asked, pair, merged, stamp) }
+  for _, edit asked in inquiries {
+    invariant every id: InquiryId { inquiries.has(id) == @inquiries.has(id) }
+    invariant every id, now in inquiries {
+      @inquiries.get(id) is some(was)
+        and if _rest.has(id) {
+          now == was
+        } else {
+          merging.is_carried_over(self, was, pair, merged, stamp, now)
+        }
+    }
+
+    asked = merging.carry_over(self, asked, pair, merged, stamp)
+  }
 
   @join_families(pair.second.id, pair.first.id)
   @inquiries = inquiries
+  spec made = merged
   @arrivals[merged.id] = merged
   _ = @arrivals.swap_remove(pair.second.id)
+  prove @arrivals.get(seen.first.id) == made
+  prove every id, was in old @inquiries {
+    @inquiries.get(id) is some(now)
+      and merging.is_carried_over(old self, was, pair, made, stamp, now)
+  }
 }
 
 // Inquiries
@@ -935,7 +1064,7 @@ pub fn Register.refusal_elsewhere(self, asked: Inquiry, person: PersonId) -> Inq
 }
 
 // Whether `named` is another inquiry with such a refusal, or is none because no other has one.
-spec fn names_refusal(
+pub spec fn names_refusal(
   register: Register,
   asked: Inquiry,
   person: PersonId,
