@@ -48,6 +48,9 @@ matched in a child's case, or has a standing refusal about them. A merge can't b
 
 ## The rules that it keeps
 
+Where a rule here speaks of a person's matches, answers or refusals, those that a merge has carried
+over from their other record count as theirs, and not as new ones.
+
 **A slip never reveals a location without that person's consent for that inquirer.**
 
 - Proved: a slip's news names a shelter only if the person is there now, and agreed during this stay
@@ -58,8 +61,8 @@ matched in a child's case, or has a standing refusal about them. A merge can't b
   a consent, other than recording one, and only the consent form and the practice cases do that. A
   slip that's out of date can't be marked as handed over.
 - Proved: an answer is always taken from someone who may hear it, unless it's about another stay or
-  inquirer. Only another answer, a withdrawal, a supervisor's decision or an undo erases one. Only a
-  transfer moves anyone, and just the person that it's for.
+  inquirer. Only another answer, a withdrawal, a supervisor's decision, an undo or a merge erases
+  one. Only a transfer or a merge moves anyone, and just the person that it's for.
 - Proved of its words: the headline, the detail, the message and the copied text have no shelter's
   name or address, other than the one in the news. The exception is one that someone has typed into
   the inquirer's name or the name that they asked for, since a slip repeats those two. The page
@@ -97,14 +100,14 @@ nothing.
   whether or not they're matched. Nor can a volunteer correct an inquiry so that it stops being a
   child's.
 - Proved: only a supervisor can remove someone who may be a child, or an inquiry that gives a child's
-  age or comes from a child. No other change removes a record or alters an age, apart from starting
-  over, which anyone can do after a yes in a dialog.
+  age or comes from a child. No other change removes a record or alters an age, apart from a merge,
+  and starting over, which anyone can do after a yes in a dialog.
 - Proved: after a supervisor's refusal, that inquiry's slip has no news of that person, and no answer
   is taken, until a supervisor approves. If the match is undone and made again, it's a child's case
   whatever the ages are, and only a supervisor can remove the inquiry meanwhile.
-- Proved: each approval, refusal, answer, correction and removal is put down to the role that the
-  desk held when that handler made a change, and only the **Working as** switch asks the desk for
-  another role. (The practice cases are a volunteer's work.)
+- Proved: each approval, refusal, answer, correction, removal, merge and dismissal is put down to the
+  role that the desk held when that handler made a change, and only the **Working as** switch asks
+  the desk for another role. (The practice cases are a volunteer's work.)
 - Only tested: that the switch passes on the role that was picked, that a reload or another tab
   starts as a volunteer, the role beside the History's other entries, and the supervisor's lists.
 
@@ -115,7 +118,8 @@ the match doesn't end it. Inquirers are the same when their names are, as for re
 
 - Proved: while a refusal stands, that inquirer's match with that arrival on any other inquiry is a
   child's case, whether it was made before or after. It stays one until it's undone, and no other
-  match becomes one this way. It keeps any approval, and gets none from another inquiry.
+  match becomes one this way. It keeps any approval, unless a merge is what brought the refusal to
+  it, and gets none from another inquiry.
 - Proved: while a refusal stands, a slip for that inquirer has news of that arrival only if a
   supervisor has both approved its own match and heard its answer. A volunteer can't correct the
   refused inquiry to another inquirer's name.
@@ -169,6 +173,28 @@ spaces and punctuation. Filling one in counts, and so does blanking it.
   passes on as agreed, that a no leaves the form as it was typed, and that other corrections ask
   nothing. So is that a History's earlier entries keep the name that the person had at the time.
 
+**A merge never makes a slip say more, and never loses a match or a standing refusal.**
+
+- Proved: after a merge, each slip's news is as it was, or has lost its shelter, or is no news. Every
+  match with either record is with the merged one, and a refusal about either is about it. An inquiry
+  rules it out just if it had ruled out both.
+- Proved: an answer is withdrawn just if it was on hold, its inquirer stands refused about the other
+  record, or a new repeat's latest word shares less. Such a refusal also makes the match a child's
+  case with no approval, and every other approval is kept. A yes that's kept is good for the present
+  stay only if its slip named the chosen shelter just before. Each match's history gains the merge,
+  and any different name. Matches with other people don't change.
+- Proved: the page merges only after a yes in a dialog. Only a supervisor can merge or dismiss a pair
+  if either may be a child, is matched in a child's case or has a standing refusal about them, and a
+  volunteer can otherwise. A merge is turned away if the details, stays or matched inquiries that it
+  was given are no longer the register's, or if a choice is missing.
+- Proved: the lower number stays, at the chosen shelter, and the two family groups join. Nothing else
+  changes on anyone else's record. A slip is made of its inquiry's own number and names and its news,
+  so it can't show a second record or a merge.
+- Only tested: which word on a match is the latest, which details differ, the merged record's
+  details and earlier stays, the transfers that Shelters lists, and that an old number leads to the
+  merged record and isn't reused. So are the lists of possible duplicates, the notices, that a
+  dismissal lasts, and that the dialog shows the records and inquiries that it passes on.
+
 **Where the proofs stop.** They're about calls that return, and none says what a view draws. Those
 about the page's handlers rest on Stet's experimental model of a page. A "change" is one of the
 register's own methods, so they wouldn't notice code that put back an earlier copy of the whole
@@ -209,6 +235,8 @@ the page says that it can't read the register. A save that was edited in other w
 - A merge is turned away if anything has been recorded on a matched inquiry since its dialog opened,
   even an answer or a slip that was handed over.
 - Someone who was marked as different from either record stays different from the merged one.
+- If the refused inquiry itself has since been matched to the other record, a merge makes that the
+  refused match made again.
 - An answer that was withdrawn because of a repeat limits a new repeat as much as its cause did. (In
   an older save, that's taken to be a no.) One that a merge withdraws limits it only as the answer
   itself would, since the person didn't take it back.
@@ -220,7 +248,8 @@ don't put real people in it. The five shelters and five districts are fixed. Nic
 short list, as do the words that count as a blank, such as "unknown". The rules of sound suit Latin
 spellings, and names in different scripts are left for a person to compare. Two letters are enough
 to be part of a longer name, so "Li" fits "Li Wei", and "de" alone fits "de Souza". With 500
-arrivals and 150 open inquiries, a change took about 0.7 seconds.
+arrivals and 150 open inquiries, a change took about a quarter of a second, and a merge no longer.
+Looking for duplicates adds about 0.05 seconds to opening **Arrivals** or **Supervisor**.
 
 If the browser can't save, the page says so, and a reload then loses the change, even a withdrawal.
 Escape or a reload discards a form's typing. The exact time of an entry in a History shows only
@@ -241,21 +270,22 @@ goes by the saved times and histories, so it can't see an inquiry that was remov
 never to make up an answer, a match or an approval, or to end a refusal. Which answers it ends is
 only tested. In a save from the first or second version, each standing refusal then reaches its
 inquirer's other matches, which puts on hold any answer that a volunteer heard there. Its
-histories keep the names that people have as it opens. Earlier versions of the page can't read what
-this one saves.
+histories keep the names that people have as it opens. The first two versions of the page can't read
+what this one saves. The one before merges can't once a merge is in a History, and otherwise forgets
+dismissals and old numbers, and counts a merge as a transfer.
 
 ## The code
 
 | In site/src | |
 |-|-|
-| rules/ | The register, the matching and the slip, with their claims. It has no vars or views. |
+| rules/ | The register, the matching, the merge and the slip, with their claims. It has no vars or views. |
 | practice/ | The invented flood, and the exercises. |
 | app.stet | The claims about what any handler may do. |
 | desk.stet | The saved register, and the role. |
-| case/, screens/, forms/, parts/ | The views. |
+| case/, duplicates/, screens/, forms/, parts/ | The views. |
 
 The page uses Stet's look, data table, dialogs, tabs, menus, toasts, combobox, avatars and icons. The
 side-by-side comparison isn't a data table or a diff view, since its few rows are never sorted, and
-what it draws is a verdict between two values and not a change to a text. Family groups are flat, so
-they don't use the tree view, and a transfer is a form and not a drag with extra/sortable, since it
-has to ask who else is moving.
+what it draws is a verdict between two values and not a change to a text. Possible duplicates are a
+list of links, with no columns for a table. Family groups are flat, so they don't use the tree view,
+and a transfer is a form and not a drag with extra/sortable, since it has to ask who else is moving.

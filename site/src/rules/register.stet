@@ -55,6 +55,7 @@ pub type Register {
   }
   // A merge gives one record's matches, answers and refusals to another, so the claims below that
   // leave it out are made again on `merge`, where they allow for that.
+  //
   // Each of these has one way in, and nothing else can bring it about as a side effect.
   claim every method except [confirm, merge] { has_no_new_match(old self, self) }
   claim every method except [record_consent, merge] { has_no_new_consent(old self, self) }
