@@ -13,6 +13,16 @@ Stet, whose pages are experimental.
     stet test           # runs the tests, some of them in Chromium
     stet release        # writes site/dist, for a host that answers unknown paths with index.html
 
+## Open questions
+
+The warning about a wrong address clashes with older rules in two places. The older rules are kept.
+
+- **Should a merge be able to add the warning?** A merge never makes a slip say more, so it doesn't.
+  If Elena's two records are merged at Northgate Arena, Marta's slip loses Upland Library and staff
+  are told that her last one is out of date, but she isn't warned until Elena answers again.
+- **Should a slip with no news have it?** It has to read as if nobody was found, so it doesn't. If
+  Margaret Doyle withdraws her answer, Tom isn't warned about the address that he holds.
+
 ## Using it
 
 Start with the seven exercises under **Practice shift** on the first screen. A case goes like this:
@@ -25,6 +35,18 @@ Start with the seven exercises under **Practice shift** on the first screen. A c
 
 Arrivals, family groups and transfers are kept under **Arrivals** and **Families**, and **Shelters**
 maps them. The arrow beside **Working as** restarts the practice, or empties the register.
+
+### When the last slip has the wrong address
+
+If the last slip named a shelter and the person is now somewhere else, the slip has a line of its own
+before any message: "They have moved since your last slip, so don't rely on the address on it." The
+last slip is the latest that was marked as handed over on the present match, so the warning goes once
+the next one is. Printing or copying doesn't count.
+
+- A slip that says only that they're safe has it too. One with no news never does.
+- A merge never adds it. Where only a merge has put the person somewhere else, it waits for their
+  next answer on that inquiry, or their next transfer. A slip that already had it keeps it, unless
+  the chosen shelter is the one on the last slip.
 
 ### One person with two records
 
@@ -74,6 +96,10 @@ over from their other record count as theirs, and not as new ones.
 - Only tested, in Chromium: that printing a case gives the slip alone, even with a dialog open. The
   browser may add the page's address and title, which have only the inquiry's number and the name
   that was asked for. The other screens are for staff, and print as they show.
+
+**Nobody is told that a person has moved when they haven't.**
+
+**The slip on the screen, the printed one and the copied text always give the same news.**
 
 **A no counts on every repeat of an inquiry, and a yes only where it was given.**
 
