@@ -3,6 +3,8 @@ import test_tabs { BrowserTab, css }
 
 pub const for_a_supervisor = "This is a child's case, so only a supervisor can do that."
 pub const changed_meanwhile = "That record has changed since you began. Please look at it again."
+pub const moved = "They have moved since your last slip, so don't rely on the address on it."
+pub const yes = "Say that I'm safe, and where"
 
 // The first arrival after the practice cases is A-120.
 pub fn register_arrival(
@@ -42,6 +44,23 @@ pub fn correct(tab: BrowserTab, field: Str, text: Str) {
   tab.click("Correct")
   tab.type(field, text)
   tab.click("Save")
+}
+
+pub fn record(tab: BrowserTab, answer: Str) {
+  tab.click(answer)
+  tab.click("Record their answer")
+}
+
+pub fn transfer(tab: BrowserTab, number: Int, shelter: Str) {
+  tab.visit("/arrivals/{number}")
+  tab.click("Transfer")
+  tab.type("Moving to", shelter)
+  tab.click("Record transfer")
+}
+
+pub fn slip(tab: BrowserTab, number: Int) -> Text {
+  tab.visit("/inquiries/{number}")
+  tab.texts(css(".slip")).join("")
 }
 
 pub fn stage(tab: BrowserTab) -> Text { tab.texts(css("main .stage")).join("") }

@@ -34,6 +34,16 @@
 .good-news .headline { color: var(--ink) }
 .small-print { color: #6b6253; font-size: 0.72rem }
 
+/* Printers drop backgrounds and may have no color, so the border and the weight have to do. */
+.moved {
+  padding: 0.6rem 0.75rem;
+  border: 3px solid;
+  color: #8a2010;
+  background: #fffaf0;
+  font-size: 1.05rem;
+  font-weight: 700;
+}
+
 blockquote {
   margin: 0;
   padding-inline-start: 0.8rem;

@@ -1,4 +1,5 @@
 import test_tabs { BrowserTab, css, open_tab, role }
+import ../desk_work { moved }
 
 with test_tabs
 
@@ -54,7 +55,10 @@ test "on every practice case, the paper has the words that are copied and no oth
       lines[1],
       lines[2],
     ]
-    for message in lines[3..] { paper.push("“{message.replace("Their message: ", "")}”") }
+    for line in lines[3..] {
+      paper.push(if line == moved { moved } else { "“{line.replace("Their message: ", "")}”" })
+    }
+
     paper.push("Practice slip. The people and places are invented.")
     expect tab.texts(css(".slip")) == [paper.join(" ")]
   }

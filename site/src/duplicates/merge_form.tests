@@ -1,12 +1,11 @@
 import test_tabs { BrowserTab, css, open_tab }
 import ../desk_work {
   changed_meanwhile, compare, correct, for_a_supervisor, has_no_news, listed_pairs,
-  names_the_library, register_arrival, register_helena, stage, take_inquiry,
+  names_the_library, record, register_arrival, register_helena, slip, stage, take_inquiry, transfer,
+  yes,
 }
 
 with test_tabs
-
-const yes = "Say that I'm safe, and where"
 
 // Takes an inquiry for this name, and confirms the record with this number.
 fn ask(tab: BrowserTab, inquirer: Str, name: Str, number: Int, age: Str = "") {
@@ -18,11 +17,6 @@ fn ask(tab: BrowserTab, inquirer: Str, name: Str, number: Int, age: Str = "") {
   tab.click("Yes, it's them")
 }
 
-fn record(tab: BrowserTab, answer: Str) {
-  tab.click(answer)
-  tab.click("Record their answer")
-}
-
 fn begin(tab: BrowserTab, choices: [Str]) {
   for choice in choices { tab.click(choice) }
   tab.click("Merge")
@@ -31,18 +25,6 @@ fn begin(tab: BrowserTab, choices: [Str]) {
 fn merge(tab: BrowserTab, choices: [Str]) {
   begin(tab, choices)
   tab.click("Yes, merge them")
-}
-
-fn transfer(tab: BrowserTab, number: Int, shelter: Str) {
-  tab.visit("/arrivals/{number}")
-  tab.click("Transfer")
-  tab.type("Moving to", shelter)
-  tab.click("Record transfer")
-}
-
-fn slip(tab: BrowserTab, number: Int) -> Text {
-  tab.visit("/inquiries/{number}")
-  tab.texts(css(".slip")).join("")
 }
 
 fn says_only_safe(tab: BrowserTab, number: Int) -> Bool {

@@ -5,14 +5,17 @@ import ./places { Shelter }
 
 part slip_lemmas
 
-// Apart from the news, a slip only repeats what the inquirer said.
+// Apart from the news and the warning of a move, a slip only repeats what the inquirer said.
 pub type Slip {
   pub readonly reference: Text,
   pub readonly to: Text,
   pub readonly about: Text,
   pub readonly news: News,
+  pub readonly warns_of_move: Bool,
 }
   claim every c in @reference.bytes { c is 'Q' | '-' | '0'..='9' }
+  // Word of a move would show that someone was found.
+  claim if @news == :no_news { not @warns_of_move }
 
 // `person` is the arrival that the inquiry is matched to, if there is one.
 pub fn Slip.new(inquiry: Inquiry, person: Arrival?) -> Slip {
@@ -20,20 +23,28 @@ pub fn Slip.new(inquiry: Inquiry, person: Arrival?) -> Slip {
   claim result.reference == inquiry.reference()
   claim if person is some(arrival) { result.news == news_of(inquiry, arrival) }
   claim if person is none { result.news == :no_news }
+  claim result.warns_of_move == (person is some(arrival) and warns_of_move(inquiry, arrival))
 
   Slip {
     reference: inquiry.reference(),
     to: inquiry.inquirer.name,
     about: inquiry.sought.name(),
     news: if person is some(arrival) { news_of(inquiry, arrival) } else { :no_news },
+    warns_of_move: person is some(arrival) and warns_of_move(inquiry, arrival),
   }
 }
 
-// Two slips for one inquirer that have the same news are the same in every part. So nothing else
-// about the person or the case shows on one, not even whether anyone was found.
+// Two slips for one inquirer that have the same news and warning are the same in every part. So
+// nothing else about the person or the case shows on one, not even whether anyone was found.
 pub proof fn shows_only_its_news(a: Inquiry, in_a: Arrival?, b: Inquiry, in_b: Arrival?) {
   require a.id == b.id, a.inquirer == b.inquirer, a.sought == b.sought
-  claim if Slip(a, in_a).news == Slip(b, in_b).news { Slip(a, in_a) == Slip(b, in_b) }
+
+  spec first = Slip(a, in_a)
+  spec second = Slip(b, in_b)
+  claim if first.news == :no_news and second.news == :no_news { first == second }
+  claim if first.news == second.news and first.warns_of_move == second.warns_of_move {
+    first == second
+  }
 }
 
 // The answer that this person gave about this inquirer, if it can be acted on. In a child's case
@@ -106,6 +117,13 @@ pub fn news_of(inquiry: Inquiry, person: Arrival) -> News {
   }
 }
 
+// Whether the slip has to say that the address on the last one is wrong.
+pub fn warns_of_move(inquiry: Inquiry, person: Arrival) -> Bool {
+  inquiry.found?.told is some(:located(shelter, _))
+    and shelter != person.stay.shelter
+    and news_of(inquiry, person) != :no_news
+}
+
 spec fn tells_of(text: Str, shelter: Shelter) -> Bool {
   text.contains(shelter.label) or text.contains(shelter.address)
 }
@@ -147,6 +165,17 @@ pub fn Slip.detail(self) -> Text {
   }
 }
 
+const move_warning = "They have moved since your last slip, so don't rely on the address on it."
+
+pub fn Slip.warning(self) -> Text? {
+  claim (result is not none) == @warns_of_move
+  claim every shelter: Shelter {
+    if result is some(words) { not tells_of(words, shelter) }
+  }
+
+  if @warns_of_move { move_warning } else { none }
+}
+
 pub fn Slip.message(self) -> Text? {
   claim every shelter: Shelter {
     if result is some(words) { not tells_of(words, shelter) }
@@ -169,13 +198,14 @@ pub fn Slip.plain_text(self) -> Text {
   }
 
   var lines: List<Text> = ["For {@to} ({@reference})", @headline(), @detail()]
+  if @warning() is some(warning) { lines.push(warning) }
   if @message() is some(message) { lines.push("Their message: {message}") }
   prove every shelter: Shelter {
     if tells_of(lines[0], shelter) { tells_of(@to, shelter) }
   }
 
   prove every shelter: Shelter {
-    if lines.size > 3 { not tells_of(lines[3], shelter) }
+    every i in 3..lines.size { not tells_of(lines[i], shelter) }
   }
 
   prove every shelter: Shelter {

@@ -1,0 +1,125 @@
+// The warning on a slip whose inquirer was last handed another shelter's address.
+import test_tabs { BrowserTab, css, open_tab }
+import ../desk_work { correct, has_no_news, moved, record, slip, stage, transfer, yes }
+
+with test_tabs
+
+// Reads the screen, and checks that the copied text agrees.
+fn is_warned(tab: BrowserTab, number: Int) -> Bool {
+  is_shown = slip(tab, number).contains(moved)
+  tab.click("Copy")
+  expect tab.copied()?.contains(moved) == is_shown
+  is_shown
+}
+
+fn is_out_of_date(tab: BrowserTab) -> Bool { tab.screen().contains("was given is out of date.") }
+
+test "Tom's slip has the warning in the same place on screen, in print and when copied" {
+  set_time_limit(120s)
+  tab = open_tab("/inquiries/7")
+  expect stage(tab) == "Needs consent" and is_out_of_date(tab)
+  tab.click("Copy")
+  expect tab.copied() == """
+    For Tom Doyle (Q-007)
+    Peggy Doyle is safe.
+    They have agreed to our telling you this. We can't tell you where they are.
+    They have moved since your last slip, so don't rely on the address on it.
+    Their message: I am well. Please don't worry.
+    """
+
+  paper: List<Text> = [
+    "For Tom Doyle",
+    "Peggy Doyle is safe.",
+    "They have agreed to our telling you this. We can't tell you where they are.",
+    moved,
+    "“I am well. Please don't worry.”",
+  ]
+  expect tab.texts(css(".slip > *"))[1..6] == paper
+  tab.set_printing(true)
+  expect tab.screen().contains(paper.join("\n"))
+}
+
+test "the warning lasts until the next slip is handed over, and is back after another move" {
+  tab = open_tab("/inquiries/7")
+  record(tab, yes)
+  for _ in 0..2 {
+    expect is_warned(tab, 7) and stage(tab) == "Slip ready"
+    expect tab.has_text(css(".slip"), "Ridge Field Clinic")
+    tab.reload()
+  }
+
+  tab.click("Mark as handed over")
+  expect not is_warned(tab, 7) and stage(tab) == "Answered" and not is_out_of_date(tab)
+  transfer(tab, 108, "Northgate Arena")
+  expect is_warned(tab, 7)
+}
+
+test "a slip that was only copied isn't the last slip" {
+  tab = open_tab("/")
+  expect not is_warned(tab, 5) and slip(tab, 5).contains("Upland Library")
+  tab.visit("/inquiries/6")
+  record(tab, yes)
+  tab.click("Copy")
+  transfer(tab, 107, "Hillcrest School")
+  expect is_warned(tab, 5) and not is_warned(tab, 6)
+}
+
+test "there's no warning once they're back at the address on the last slip" {
+  tab = open_tab("/")
+  transfer(tab, 108, "St Brendan's Hall")
+  expect not is_warned(tab, 7)
+  record(tab, yes)
+  expect not is_warned(tab, 7) and slip(tab, 7).contains("St Brendan's Hall")
+}
+
+test "a move changes nothing if the last slip named no shelter" {
+  tab = open_tab("/inquiries/10")
+  tab.click("Mark as handed over")
+  before = slip(tab, 10)
+  transfer(tab, 112, "Hillcrest School")
+  expect slip(tab, 10) == before and not is_warned(tab, 10) and stage(tab) == "Answered"
+}
+
+test "only the latest slip on the present match counts" {
+  tab = open_tab("/inquiries/7")
+  if each(false, true) {
+    record(tab, "Say only that I'm safe")
+    expect is_warned(tab, 7)
+    tab.click("Mark as handed over")
+  } else {
+    for button in ["Undo match", "Undo and reopen", "Confirm match", "Yes, it's them"] {
+      tab.click(button)
+    }
+
+    record(tab, yes)
+  }
+
+  expect not is_warned(tab, 7) and not has_no_news(tab)
+}
+
+type Silence = no | withdrawal | on_hold
+
+test "a slip with no news reads as if nobody was found, whatever the last one said" {
+  tab = open_tab("/inquiries/7")
+  match Silence.all[each(0..3)] {
+    :no => record(tab, "Say nothing")
+    :withdrawal => tab.click("Withdraw answer")
+    :on_hold => correct(open_tab("/arrivals/108"), "Age", "16")
+  }
+
+  expect not is_warned(tab, 7) and is_out_of_date(tab)
+  silent = slip(tab, 7)
+  for button in ["Undo match", "Undo and reopen"] { tab.click(button) }
+  expect slip(tab, 7) == silent
+}
+
+// The page wrote this save of the practice cases before it had the warning.
+const before_warnings: [u8] = embed "../desk_v3_practice.json"
+
+test "in an old save of the practice cases, only Tom's slip has the warning" {
+  tab = open_tab("/inquiries/7")
+  tab.click("Withdraw answer")
+  tab.store(:local, "desk", before_warnings.utf8())
+  expect not tab.screen().contains("can't be read")
+  for number in 1..=11 { expect is_warned(tab, number) == (number == 7) }
+}
