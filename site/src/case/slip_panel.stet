@@ -10,8 +10,8 @@ pub view SlipPanel(case: Case) {
   live is_outdated = case.inquiry.found?.told is some(told) and told != @slip.news
 
   fn hand_over() {
-    (id, person, news) = (case.inquiry.id, case.person?.id else return, copy @slip.news)
-    if desk.change((edit register, stamp) => register.hand_over(id, person, news, stamp)) {
+    (id, person, seen) = (case.inquiry.id, case.person?.id else return, copy @slip)
+    if desk.change((edit register, stamp) => register.hand_over(id, person, seen, stamp)) {
       toasts.show("Slip handed over.", kind: :success)
     }
   }

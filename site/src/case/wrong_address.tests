@@ -123,3 +123,17 @@ test "in an old save of the practice cases, only Tom's slip has the warning" {
   expect not tab.screen().contains("can't be read")
   for number in 1..=11 { expect is_warned(tab, number) == (number == 7) }
 }
+
+// Both slips say only that she's safe, so it's just the warning that tells them apart.
+test "a slip that was drawn before an unheard transfer can't be marked as handed over" {
+  (tab, elsewhere) = (open_tab("/inquiries/5"), open_tab("/", browser: "elsewhere"))
+  tab.click("Withdraw answer")
+  record(tab, "Say only that I'm safe")
+  elsewhere.store(:local, "desk", tab.stored(:local, "desk"))
+  transfer(elsewhere, 107, "Hillcrest School")
+  tab.store(:local, "desk", elsewhere.stored(:local, "desk"), is_heard: false)
+  expect not tab.is_visible(moved)
+  tab.click("Mark as handed over")
+  expect tab.is_visible("The case changed while you were working on it. Please look again.")
+  expect is_warned(tab, 5) and stage(tab) == "Slip ready"
+}

@@ -101,7 +101,7 @@ fn Flood.add_elena(edit self) {
     person("Elena", "Kowalska", aged(36), :female, :tannery_row),
   )
   @agree(26, by_sister, elena, :location(:library))
-  @register.hand_over(by_sister, elena, :located(:library, [:well, :no_worry]), @stamp(25))
+  @hand_over(25, by_sister, elena)
 
   by_former_husband = @ask(
     4,
@@ -124,7 +124,7 @@ fn Flood.add_peggy(edit self) {
     person("Peggy", "Doyle", about(80), :female, :willow_bank),
   )
   @agree(30, id, margaret, :location(:hall))
-  @register.hand_over(id, margaret, :located(:hall, [:well, :no_worry]), @stamp(29))
+  @hand_over(29, id, margaret)
   @register.transfer(margaret, @stay(5, :clinic))
 }
 
@@ -243,6 +243,11 @@ fn Flood.agree(edit self, hours: Int, id: InquiryId, found: PersonId, sharing: S
     message: [:well, :no_worry],
     taken,
   })
+}
+
+fn Flood.hand_over(edit self, hours: Int, id: InquiryId, found: PersonId) {
+  asked = @register.inquiries.get(id) else panic("the inquiry was just added")
+  @register.hand_over(id, found, @register.slip_for(asked), @stamp(hours))
 }
 
 fn person(

@@ -4,6 +4,7 @@ import ./inquiry { Consent, Inquirer, Inquiry, InquiryId, Sharing }
 import ./people { Age, Details, Role, Stamp, Years }
 import ./places { Shelter }
 import ./register { Register }
+import ./slip { Slip }
 
 pub fn stay_at(shelter: Shelter) -> Stay { Stay { shelter, since: Clock.now() } }
 
@@ -27,6 +28,10 @@ pub fn arrival_in(register: Register, id: PersonId) -> Arrival {
 
 pub fn inquiry_in(register: Register, id: InquiryId) -> Inquiry {
   register.inquiries.get(id) else panic("no such inquiry")
+}
+
+pub fn slip_in(register: Register, id: InquiryId) -> Slip {
+  register.slip_for(inquiry_in(register, id))
 }
 
 pub fn confirm(edit register: Register, id: InquiryId, person: PersonId) {

@@ -1,4 +1,4 @@
-import ./fixtures { aged, answer, arrive, ask, confirm, stamp, stay_at }
+import ./fixtures { aged, answer, arrive, ask, confirm, slip_in, stamp, stay_at }
 import ./inquiry { InquiryId }
 import ./places { Shelter }
 
@@ -15,7 +15,8 @@ test "an answered inquiry comes back after a transfer" {
   expect stage(register, id) == :needs_consent
   register.record_consent(id, answer(ana, "Rui", :location(:school)))
   expect stage(register, id) == :slip_ready
-  register.hand_over(id, ana, :located(:school, []), stamp())
+  expect slip_in(register, id).news == :located(:school, [])
+  register.hand_over(id, ana, slip_in(register, id), stamp())
   expect stage(register, id) == :answered
 
   register.transfer(ana, stay_at(:clinic))
@@ -34,7 +35,8 @@ test "a child's case waits for the supervisor, whose refusal leaves a slip with 
   expect stage(register, id) == :with_supervisor
   register.review(id, leo, false, stamp(by: :supervisor))
   expect stage(register, id) == :slip_ready
-  register.hand_over(id, leo, :no_news, stamp())
+  expect slip_in(register, id).news == :no_news
+  register.hand_over(id, leo, slip_in(register, id), stamp())
   expect stage(register, id) == :answered
 }
 

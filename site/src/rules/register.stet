@@ -967,20 +967,24 @@ fn Register.limit_repeats(edit self, id: InquiryId, most: Sharing, stamp: Stamp)
   }
 }
 
-// `news` is what the slip in the volunteer's hand says.
-pub fn Register.hand_over(edit self, id: InquiryId, person: PersonId, news: News, stamp: Stamp) {
+// `seen` is the slip in the volunteer's hand.
+pub fn Register.hand_over(edit self, id: InquiryId, person: PersonId, seen: Slip, stamp: Stamp) {
   // A slip that has gone out of date since it was drawn is turned away.
   claim succeeds
     == ((old @inquiries).get(id) is some(asked)
       and asked.found?.person == person
-      and (old self).slip_for(asked).news == news)
-  claim if succeeds { @inquiries.get(id)?.found?.told == news }
+      and (old self).slip_for(asked) == seen)
+  claim if succeeds { @inquiries.get(id)?.found?.told == seen.news }
+  claim if succeeds {
+    @inquiries.get(id) is some(asked) and not @slip_for(asked).warns_of_move
+  }
+
   claim changes_only(id, old self, self)
 
-  found = Match { ..@match_with(id, person), told: news }
+  found = Match { ..@match_with(id, person), told: seen.news }
   asked = @inquiry(id)
-  if @slip_for(asked).news != news { fail Refusal.out_of_date }
-  @inquiries[id] = asked.with_match(found, :handed_over(news), stamp)
+  if @slip_for(asked) != seen { fail Refusal.out_of_date }
+  @inquiries[id] = asked.with_match(found, :handed_over(seen.news), stamp)
 }
 
 fn Register.match_with(self, id: InquiryId, person: PersonId) -> Match {

@@ -1,4 +1,6 @@
-import ./fixtures { aged, answer, arrival_in, arrive, ask, confirm, inquiry_in, stamp, stay_at }
+import ./fixtures {
+  aged, answer, arrival_in, arrive, ask, confirm, inquiry_in, slip_in, stamp, stay_at,
+}
 import ./people { Age }
 
 fn relatives(register: Register, id: PersonId) -> List<PersonId> {
@@ -67,10 +69,11 @@ test "consent belongs to one inquirer, one shelter and one match" {
   register.record_consent(by_rui, yes_to_rui)
   expect news(register, by_rui) == :located(:school, []) and news(register, by_max) == :no_news
 
+  drawn = slip_in(register, by_rui)
   register.transfer(ana, stay_at(:clinic))
   expect news(register, by_rui) == :safe([])
   expect register.record_consent(by_rui, yes_to_rui) fails Refusal.out_of_date
-  expect register.hand_over(by_rui, ana, :located(:school, []), stamp()) fails Refusal.out_of_date
+  expect register.hand_over(by_rui, ana, drawn, stamp()) fails Refusal.out_of_date
 
   register.undo_match(by_rui, ana, stamp())
   expect register.inquiry(by_rui).is_open()
