@@ -1,6 +1,6 @@
 import test_tabs { BrowserTab, css, open_tab }
 import ../desk_work {
-  changed_meanwhile, compare, correct, for_a_supervisor, has_no_news, listed_pairs,
+  changed_meanwhile, compare, correct, for_a_supervisor, has_no_news, listed_pairs, moved,
   names_the_library, record, register_arrival, register_helena, slip, stage, take_inquiry, transfer,
   yes,
 }
@@ -94,6 +94,29 @@ test "a merge doesn't bring back a yes from an earlier stay, or end one for the 
   merge(tab, [])
   tab.visit("/inquiries/5")
   expect names_the_library(tab) and stage(tab) == "Answered"
+}
+
+test "a merge adds no warning of a move, until the next answer or transfer" {
+  set_time_limit(120s)
+  tab = open_tab("/")
+  register_helena(tab)
+  compare(tab, 120, 107)
+  merge(tab, ["Elena Kowalska", "Northgate Arena"])
+  tab.reload()
+  expect says_only_safe(tab, 5) and not tab.is_visible(moved)
+  expect tab.is_visible("The last slip that Marta Kowalska was given is out of date.")
+  if each(false, true) { record(tab, yes) } else { transfer(tab, 107, "Hillcrest School") }
+  expect slip(tab, 5).contains(moved)
+}
+
+test "a merge keeps a warning, unless it puts the person at the address on the last slip" {
+  set_time_limit(120s)
+  shelter = each("St Brendan's Hall", "Northgate Arena")
+  tab = open_tab("/")
+  register_arrival(tab, "Peggy", "Doyle", "78", shelter: shelter)
+  compare(tab, 120, 108)
+  merge(tab, ["Peggy Doyle", shelter])
+  expect slip(tab, 7).contains(moved) == (shelter == "Northgate Arena")
 }
 
 test "an earlier no or withdrawal reaches the inquiry that becomes its repeat" {

@@ -28,6 +28,7 @@ type Step =
   | approve
   | refuse
   | undo
+  | hand_over
   | confirm(Sought)
   | move(Sought)
   | flip_age(Sought)
@@ -41,6 +42,10 @@ data Note {
   word: Told? = none,
   review: inquiry.Review = :pending,
   has_moved_since: Bool = false,
+  // The shelter on the last slip that was handed over on this match.
+  address: Shelter? = none,
+  // Whether a merge found the slip with no warning, and there's been no move or answer since.
+  is_just_merged: Bool = false,
   // Those whom a supervisor has refused, and not approved since.
   refused: List<Sought> = [],
   // Whether a refusal of this inquirer and person has stood on another inquiry during this match.
@@ -75,7 +80,7 @@ fn Model.apply(edit self, asker: Asker, step: Step) -> Bool {
     moved = @record(named)
     @shelters[Int(moved)] = opposite(@shelters[Int(moved)])
     for edit it in @notes {
-      if it.sought == moved { it.has_moved_since = true }
+      if it.sought == moved { (it.has_moved_since, it.is_just_merged) = (true, false) }
     }
 
     return true
@@ -87,7 +92,8 @@ fn Model.apply(edit self, asker: Asker, step: Step) -> Bool {
   if step is :say(_) and not @may_answer(note) { return false }
 
   @notes[Int(asker)] = match step {
-    :say(told) => Note { ..note, told, word: told, has_moved_since: false }
+    :say(told) => Note { ..note, told, word: told, has_moved_since: false, is_just_merged: false }
+    :hand_over => Note { ..note, address: if @news(asker) is :located(at, _) { at } else { none } }
     :withdraw => Note { ..note, told: none, word: :nothing }
     :approve => Note { ..note, told: none, review: :approved, refused: others_refused }
     :refuse => Note {
@@ -143,6 +149,7 @@ fn Model.merge(edit self, a: Sought, b: Sought, age: Side, shelter: Side) -> Boo
     other = if note.sought == kept { gone } else { kept }
     note.sought = kept
     note.has_moved_since = was.news(asker) != :located(@shelters[Int(kept)], [])
+    note.is_just_merged = not was.warns(asker)
 
     var is_refused = false, most = Told.place
     for it in Asker.all {
@@ -189,6 +196,12 @@ fn Model.news(self, asker: Asker) -> News {
   }
 }
 
+fn Model.warns(self, asker: Asker) -> Bool {
+  note = @notes[Int(asker)]
+  (some(sought), some(address)) = (note.sought, note.address) else return false
+  address != @shelters[Int(sought)] and @news(asker) != :no_news and not note.is_just_merged
+}
+
 // The real register, worked by a supervisor.
 data Desk { register: Register, people: List<PersonId>, inquiries: List<InquiryId> }
 
@@ -230,6 +243,7 @@ fn Desk.apply(edit self, asker: Asker, step: Step) {
     :approve => @register.review(id, person, true, now)
     :refuse => @register.review(id, person, false, now)
     :undo => @register.undo_match(id, person, now)
+    :hand_over => @register.hand_over(id, person, @register.slip_for(@inquiry(asker)), now)
     :confirm(sought) => confirm(edit @register, id, @arrival(@people[Int(sought)]).id)
     :move(sought) => {
       moved = @arrival(@people[Int(sought)])
@@ -249,8 +263,8 @@ fn Desk.apply(edit self, asker: Asker, step: Step) {
   }
 }
 
-// Each inquiry starts out matched, approved and answered, so that a step has something to take.
-// Every run ends by merging all that's left.
+// Each inquiry starts out matched, approved, answered and handed over, so that a step has something
+// to take. Every run ends by merging all that's left.
 test "every slip says what a plain model allows" (
   start: [(Sought, Told); 4],
   steps: List<(Asker, Step)>,
@@ -263,6 +277,7 @@ test "every slip says what a plain model allows" (
     opening.push((asker, :confirm(sought)))
     if sought == :child { opening.push((asker, :approve)) }
     opening.push((asker, :say(told)))
+    opening.push((asker, :hand_over))
   }
 
   closing: List<(Asker, Step)> = [
@@ -281,6 +296,7 @@ test "every slip says what a plain model allows" (
     for other in Asker.all {
       (asked, note) = (desk.inquiry(other), model.notes[Int(other)])
       expect desk.register.slip_for(asked).news == model.news(other)
+      expect desk.register.slip_for(asked).warns_of_move == model.warns(other)
       expect (asked.found?.consent is none) == (note.told is none)
       expect asked.found?.person == note.sought.map(sought => desk.people[Int(sought)])
       expect (asked.found?.review else :pending) == note.review

@@ -613,6 +613,7 @@ pub fn Register.merge(edit self, seen: Pair, shown: [Inquiry], choices: Choices,
   claim every id, asked in @inquiries {
     (old @inquiries).get(id) is some(was)
       and merging.says_no_more(@slip_for(asked).news, (old self).slip_for(was).news)
+      and (if @slip_for(asked).warns_of_move { (old self).slip_for(was).warns_of_move })
   }
 
   claim if succeeds {

@@ -122,6 +122,7 @@ pub fn warns_of_move(inquiry: Inquiry, person: Arrival) -> Bool {
   inquiry.found?.told is some(:located(shelter, _))
     and shelter != person.stay.shelter
     and news_of(inquiry, person) != :no_news
+    and inquiry.found?.consent?.unwarned_stay != person.stay_number()
 }
 
 spec fn tells_of(text: Str, shelter: Shelter) -> Bool {
