@@ -122,6 +122,20 @@ pub type Register {
       }
     }
   }
+  // Only a transfer starts a warning of a move, or an answer, or an age that takes one off hold.
+  claim every method except [transfer, record_consent, correct_arrival] {
+    every id, asked in @inquiries {
+      if @slip_for(asked).warns_of_move {
+        (old @inquiries).get(id) is some(was) and (old self).slip_for(was).warns_of_move
+      }
+    }
+  }
+  // The last slip is the one that was marked as handed over, and a new match has none.
+  claim every method except [hand_over] {
+    every id, asked in @inquiries {
+      if asked.found is some(found) { found.told == (old @inquiries).get(id)?.found?.told }
+    }
+  }
 
 pub Register is Json
 
@@ -908,7 +922,8 @@ pub fn Register.record_consent(edit self, id: InquiryId, consent: Consent) {
     other == id
       or @slip_for(asked).news == :no_news
       or ((old @inquiries).get(other) is some(was)
-        and @slip_for(asked).news == (old self).slip_for(was).news)
+        and @slip_for(asked).news == (old self).slip_for(was).news
+        and @slip_for(asked).warns_of_move == (old self).slip_for(was).warns_of_move)
   }
 
   found = @match_with(id, consent.person)
@@ -1092,6 +1107,7 @@ pub fn Register.slip_for(self, asked: Inquiry) -> Slip {
   claim if asked.is_open() { result.news == :no_news }
   claim if asked.found is some(found) and @arrivals.get(found.person) is some(person) {
     result.news == slip.news_of(asked, person)
+      and result.warns_of_move == slip.warns_of_move(asked, person)
   }
 
   claim if @inquiries.get(asked.id) == asked

@@ -119,6 +119,27 @@ pub fn news_of(inquiry: Inquiry, person: Arrival) -> News {
 
 // Whether the slip has to say that the address on the last one is wrong.
 pub fn warns_of_move(inquiry: Inquiry, person: Arrival) -> Bool {
+  // Nobody is told of a move unless they were handed an address that's no longer the person's.
+  claim if result {
+    any shelter: Shelter {
+      inquiry.found?.told is some(told)
+        and locates_at(told, shelter)
+        and shelter != person.stay.shelter
+    }
+  }
+
+  // Whoever was is warned, if the slip has any news and it isn't a merge that would add the
+  // warning.
+  claim every shelter: Shelter {
+    if inquiry.found is some(found)
+        and found.told is some(told)
+        and locates_at(told, shelter)
+        and shelter != person.stay.shelter
+        and found.consent?.unwarned_stay != person.earlier_stays.size {
+      result == (news_of(inquiry, person) != :no_news)
+    }
+  }
+
   inquiry.found?.told is some(:located(shelter, _))
     and shelter != person.stay.shelter
     and news_of(inquiry, person) != :no_news
@@ -197,6 +218,8 @@ pub fn Slip.plain_text(self) -> Text {
       locates_at(@news, shelter) or tells_of(@to, shelter) or tells_of(@about, shelter)
     }
   }
+
+  claim if @warns_of_move { result.contains("{@detail()}\n{move_warning}") }
 
   var lines: List<Text> = ["For {@to} ({@reference})", @headline(), @detail()]
   if @warning() is some(warning) { lines.push(warning) }
