@@ -78,17 +78,18 @@ over from their other record count as theirs, and not as new ones.
 - Proved: a slip's news names a shelter only if the person is there now, and agreed during this stay
   to this inquirer hearing of it. Someone who did agree gets it named, unless a supervisor is still
   needed or has refused. After any transfer, even back again, such a slip says only that they're
-  safe, with their message, and the case waits for a new answer. Someone who said no, or hasn't
-  answered, gets the very same slip as someone who was never found. No change to the register makes
-  a consent, other than recording one, and only the consent form and the practice cases do that. A
-  slip that's out of date can't be marked as handed over.
+  safe, with their message and any warning of a move, and the case waits for a new answer. Someone
+  who said no, or hasn't answered, gets the very same slip as someone who was never found. No change
+  to the register makes a consent, other than recording one, and only the consent form and the
+  practice cases do that. A slip that's out of date, even just in its warning, can't be marked as
+  handed over.
 - Proved: an answer is always taken from someone who may hear it, unless it's about another stay or
   inquirer. Only another answer, a withdrawal, a supervisor's decision, an undo or a merge erases
   one. Only a transfer or a merge moves anyone, and just the person that it's for.
-- Proved of its words: the headline, the detail, the message and the copied text have no shelter's
-  name or address, other than the one in the news. The exception is one that someone has typed into
-  the inquirer's name or the name that they asked for, since a slip repeats those two. The page
-  copies nothing but a slip's text.
+- Proved of its words: the headline, the detail, the warning, the message and the copied text have
+  no shelter's name or address, other than the one in the news. The exception is one that someone
+  has typed into the inquirer's name or the name that they asked for, since a slip repeats those
+  two. The page copies nothing but a slip's text.
 - Only tested: that the page offers to withdraw every answer, even one that's on hold.
 - Only tested: that the form records the answer that was ticked and the stay that it was asked in,
   that a case shows and copies its own slip, and that the paper on screen has those words and just
@@ -99,7 +100,19 @@ over from their other record count as theirs, and not as new ones.
 
 **Nobody is told that a person has moved when they haven't.**
 
+- Proved: a slip has the warning only if it has news, the last slip named a shelter, and the register
+  now has the person at another. Every such slip has it, unless it's being held back after a merge.
+  Only a handover changes which slip is the last, a new match starts with none, and a handover
+  always ends the warning.
+- Only tested: that nothing but a merge holds the warning back, and only until the next answer or
+  transfer. So is that an old save's slips get it.
+
 **The slip on the screen, the printed one and the copied text always give the same news.**
+
+- Proved: when a slip has the warning, the copied text has it at the start of the line after "They
+  have agreed to...".
+- Only tested: the warning's words, that the copied text doesn't have it otherwise, and that the
+  screen and the print have the same lines as that text, in the same order.
 
 **A no counts on every repeat of an inquiry, and a yes only where it was given.**
 
@@ -201,9 +214,9 @@ spaces and punctuation. Filling one in counts, and so does blanking it.
 
 **A merge never makes a slip say more, and never loses a match or a standing refusal.**
 
-- Proved: after a merge, each slip's news is as it was, or has lost its shelter, or is no news. Every
-  match with either record is with the merged one, and a refusal about either is about it. An inquiry
-  rules it out just if it had ruled out both.
+- Proved: after a merge, each slip's news is as it was, or has lost its shelter, or is no news, and it
+  warns of a move only if it did before. Every match with either record is with the merged one, and a
+  refusal about either is about it. An inquiry rules it out just if it had ruled out both.
 - Proved: an answer is withdrawn just if it was on hold, its inquirer stands refused about the other
   record, or a new repeat's latest word shares less. Such a refusal also makes the match a child's
   case with no approval, and every other approval is kept. A yes that's kept is good for the present
@@ -214,8 +227,8 @@ spaces and punctuation. Filling one in counts, and so does blanking it.
   volunteer can otherwise. A merge is turned away if the details, stays or matched inquiries that it
   was given are no longer the register's, or if a choice is missing.
 - Proved: the lower number stays, at the chosen shelter, and the two family groups join. Nothing else
-  changes on anyone else's record. A slip is made of its inquiry's own number and names and its news,
-  so it can't show a second record or a merge.
+  changes on anyone else's record. A slip is made of its inquiry's own number and names, its news and
+  any warning of a move, so it can't show a second record or a merge.
 - Only tested: which word on a match is the latest, which details differ, the merged record's
   details and earlier stays, the transfers that Shelters lists, and that an old number leads to the
   merged record and isn't reused. So are the lists of possible duplicates, the notices, that a
@@ -280,6 +293,10 @@ Looking for duplicates adds about 0.05 seconds to opening **Arrivals** or **Supe
 If the browser can't save, the page says so, and a reload then loses the change, even a withdrawal.
 Escape or a reload discards a form's typing. The exact time of an entry in a History shows only
 under the mouse.
+
+Someone who knows of the warning can tell, when a slip with news lacks it, that the person is
+probably at the address on their last one, even after a move there and back. A merge that was saved
+before there were warnings doesn't hold one back.
 
 The desk can't know that two inquirers are one person, so repeats go by the name alone, and not by
 the relation or the contact. A no to "Marta Kowalska" doesn't reach an inquiry from "Marta
