@@ -70,26 +70,28 @@ matched in a child's case, or has a standing refusal about them. A merge can't b
 
 ## The rules that it keeps
 
-Where a rule here speaks of a person's matches, answers or refusals, those that a merge has carried
-over from their other record count as theirs, and not as new ones.
+A slip's **news** is one of three things: where the person is, only that they're safe, or no news.
+
+The rules go by the record, so someone with two records counts as two people until they're merged.
+After that, the matches, answers and refusals of both count as theirs, and not as new ones.
 
 **A slip never reveals a location without that person's consent for that inquirer.**
 
 - Proved: a slip's news names a shelter only if the person is there now, and agreed during this stay
   to this inquirer hearing of it. Someone who did agree gets it named, unless a supervisor is still
-  needed or has refused. After any transfer, even back again, such a slip says only that they're
-  safe, with their message and any warning of a move, and the case waits for a new answer. Someone
-  who said no, or hasn't answered, gets the very same slip as someone who was never found. No change
-  to the register makes a consent, other than recording one, and only the consent form and the
-  practice cases do that. A slip that's out of date, even just in its warning, can't be marked as
-  handed over.
-- Proved: an answer is always taken from someone who may hear it, unless it's about another stay or
-  inquirer. Only another answer, a withdrawal, a supervisor's decision, an undo or a merge erases
-  one. Only a transfer or a merge moves anyone, and just the person that it's for.
-- Proved of its words: the headline, the detail, the warning, the message and the copied text have
-  no shelter's name or address, other than the one in the news. The exception is one that someone
-  has typed into the inquirer's name or the name that they asked for, since a slip repeats those
-  two. The page copies nothing but a slip's text.
+  needed or has refused.
+- Proved: after any transfer, even back again, a slip that named a shelter says only that they're
+  safe, with their message and any warning of a move. The case then waits for a new answer.
+- Proved: someone who said no, or hasn't answered, gets the very same slip as someone who was never
+  found. A slip that's out of date, even just in its warning, can't be marked as handed over.
+- Proved: answers come only from the consent form and the practice cases. The register accepts one
+  from any role that may hear it, unless it's about another inquirer, or names the shelter of another
+  stay. Only another answer, a withdrawal, a supervisor's decision, an undo or a merge erases one.
+- Proved: only a transfer or a merge moves anyone, and just the person that it's for.
+- Proved: neither a slip's words nor its copied text has a shelter's name or address, other than the
+  one in its news. The exception is a shelter that was typed into the inquirer's name or the name
+  that they asked for, since a slip repeats those two. The page copies nothing but a slip's text.
+- Only tested: whom the transfer form moves. Relatives at the same shelter start out ticked.
 - Only tested: that the page offers to withdraw every answer, even one that's on hold.
 - Only tested: that the form records the answer that was ticked and the stay that it was asked in,
   that a case shows and copies its own slip, and that the paper on screen has those words and just
@@ -102,10 +104,12 @@ over from their other record count as theirs, and not as new ones.
 
 - Proved: a slip has the warning only if it has news, the last slip named a shelter, and the register
   now has the person at another. Every such slip has it, unless it's being held back after a merge.
-  Only a handover changes which slip is the last, a new match starts with none, and a handover
-  always ends the warning.
-- Only tested: that nothing but a merge holds the warning back, and only until the next answer or
-  transfer. So is that an old save's slips get it.
+- Proved: only a handover changes which slip is the last, and it always ends the warning. A new match
+  starts with no last slip, so a relative who asks again isn't warned on the new inquiry.
+- Not proved: that the person really moved. If a merge picks another shelter than the one on the last
+  slip, their next answer brings the warning, even if they've been at that shelter all along.
+- Only tested: that nothing but a merge holds the warning back, that it does so only until the next
+  answer or transfer, and that an old save's slips get the warning.
 
 **The slip on the screen, the printed one and the copied text always give the same news.**
 
@@ -121,13 +125,13 @@ same apart from capitals, accents, spaces and punctuation. An answer shares noth
 they're safe, or where they are, and a withdrawal or a supervisor's refusal counts as sharing
 nothing.
 
-- Proved: when one of those is recorded, each repeat whose answer shares more loses that answer, so
-  no repeat's slip says more. It keeps its match and any approval, and its history names the cause.
-  Apart from a refusal making each repeat a child's case, no other inquiry changes. So an answer never
-  makes another slip say more, and only recording a new answer gives it one again. Two inquiries that
-  are matched to one arrival are always repeats if the names are written alike, letter for letter,
-  and otherwise just when they're the same once stripped.
-- Only tested: that stripping a name takes off just its capitals, accents, spaces and punctuation,
+- Proved: when one of those is recorded, each repeat whose answer shares more loses that answer. It
+  keeps its match and any approval, and its history names the cause. No other inquiry changes, except
+  that a refusal makes each repeat a child's case.
+- Proved: an answer never makes another inquiry's slip say more, and a repeat that lost its answer
+  has none until a new one is recorded on it.
+- Proved: inquirers' names that are the same letter for letter always count as the same.
+- Only tested: that comparing two names ignores just their capitals, accents, spaces and punctuation,
   and the words in the History.
 
 **Children's cases always go to a supervisor.**
@@ -139,14 +143,14 @@ nothing.
   whether or not they're matched. Nor can a volunteer correct an inquiry so that it stops being a
   child's.
 - Proved: only a supervisor can remove someone who may be a child, or an inquiry that gives a child's
-  age or comes from a child. No other change removes a record or alters an age, apart from a merge,
-  and starting over, which anyone can do after a yes in a dialog.
+  age or comes from a child. Only a correction or a merge alters an age, and only a removal or a merge
+  takes a record away. Starting over erases everything, and anyone can do it after a yes in a dialog.
 - Proved: after a supervisor's refusal, that inquiry's slip has no news of that person, and no answer
   is taken, until a supervisor approves. If the match is undone and made again, it's a child's case
   whatever the ages are, and only a supervisor can remove the inquiry meanwhile.
 - Proved: each approval, refusal, answer, correction, removal, merge and dismissal is put down to the
-  role that the desk held when that handler made a change, and only the **Working as** switch asks
-  the desk for another role. (The practice cases are a volunteer's work.)
+  desk's role at the time. Only the **Working as** switch picks a role, though starting over goes
+  back to a volunteer. (The practice cases are a volunteer's work.)
 - Only tested: that the switch passes on the role that was picked, that a reload or another tab
   starts as a volunteer, the role beside the History's other entries, and the supervisor's lists.
 
@@ -162,28 +166,32 @@ the match doesn't end it. Inquirers are the same when their names are, as for re
 - Proved: while a refusal stands, a slip for that inquirer has news of that arrival only if a
   supervisor has both approved its own match and heard its answer. A volunteer can't correct the
   refused inquiry to another inquirer's name.
-- Only tested: that an older save is put through this rule as it opens, which those proofs rest on.
-  So is that the dialog which confirms such a match says where it goes next, and that the
+- Not proved, and not so today: that a refusal outlasts the person's record. Once the match is undone,
+  a volunteer can remove a record with an adult's age, and the refusal doesn't reach a new record of
+  that person. REVIEWS.md has this as a bug.
+- Only tested: that this rule is applied to an older save as it opens, which the proofs above rely
+  on. Also that the dialog which confirms such a match says where it goes next, and that the
   supervisor's step names a refusal.
 
 **Missing details never count as disagreement.**
 
 - Proved: a name, age, gender or district that's blank on the inquiry or on the arrival's record is
-  never a conflict, and adds nothing to the score. Companions are never a conflict. Given
-  names that are alike, or family names, get a person suggested however much is missing, unless
-  something conflicts or they've been ruled out.
-- Only tested: which names are alike, swapped names, names with a word left out, that "?" and
-  "unknown" are blanks, that naming a companion lowers nobody's score, and that each case is given
-  its own suggestions, from among everyone on the register.
+  never a conflict, and adds nothing to the score. Companions are never a conflict.
+- Proved: if the desk finds the given names alike, or the family names, the person is suggested
+  however much is missing, unless something conflicts or they've been ruled out.
+- Only tested: which names the desk finds alike. It misses some, such as "Ann" and "Anne".
+- Only tested: swapped names, names with a word left out, that "?" and "unknown" are blanks, that
+  naming a companion lowers nobody's score, and that each case is given its own suggestions, from
+  among everyone on the register.
 
 **Confirming a match rechecks the inquiries about the rest of that family.**
 
 - Proved: the recheck lists everyone else in the person's family group, and nobody outside it. Each
   one's leads are exactly the open inquiries that they'd be suggested for, at the strength that they
-  have now, and any inquiry that's already matched to them is listed too. Another open inquiry by the
-  same inquirer gets each relative as a lead, even one with no name, unless something
-  conflicts or they've been ruled out. That takes a real name for the inquirer, and not "unknown". A
-  match that a supervisor has refused is no lead to anyone.
+  have now, and any inquiry that's already matched to them is listed too.
+- Proved: another open inquiry with the very same inquirer's name gets each relative as a lead, even
+  one with no name, unless something conflicts or they've been ruled out. That takes a real name for
+  the inquirer, and not "unknown". A match that a supervisor has refused is no lead to anyone.
 - Only tested: whether an inquiry lists the person as a companion, the strength that a lead had
   before the match, and that the screen shows the recheck.
 
@@ -193,9 +201,9 @@ the match doesn't end it. Inquirers are the same when their names are, as for re
   only after a yes in a dialog. (The practice cases come with six already made.) Undoing a match
   always works, reopens that inquiry and changes no other, and nothing else ends one. A new match
   starts with no consent and no approval.
-- Proved: a match, a correction or a removal is turned away if the details that it was given are no
-  longer the register's, as when another tab has corrected them. So is a match with someone who has
-  been ruled out.
+- Proved: a match, a correction or a removal is turned away if the record's details have changed
+  since it began, as when another tab has corrected them. So is a match with someone who has been
+  ruled out.
 - Only tested: that the dialog names the person who is then matched, and that each dialog passes on
   the details that it showed.
 
@@ -209,30 +217,33 @@ spaces and punctuation. Filling one in counts, and so does blanking it.
   history of each inquiry that's matched to them. Apart from that, correcting an arrival changes no
   inquiry, so every match, approval and answer is kept.
 - Only tested: which names are different, that the dialog shows both names and the inquiries that it
-  passes on as agreed, that a no leaves the form as it was typed, and that other corrections ask
-  nothing. So is that a History's earlier entries keep the name that the person had at the time.
+  passes on as agreed, that a no leaves the form as it was typed, that other corrections ask nothing,
+  and that a History's earlier entries keep the name that the person had at the time.
 
 **A merge never makes a slip say more, and never loses a match or a standing refusal.**
 
-- Proved: after a merge, each slip's news is as it was, or has lost its shelter, or is no news, and it
-  warns of a move only if it did before. Every match with either record is with the merged one, and a
-  refusal about either is about it. An inquiry rules it out just if it had ruled out both.
-- Proved: an answer is withdrawn just if it was on hold, its inquirer stands refused about the other
-  record, or a new repeat's latest word shares less. Such a refusal also makes the match a child's
-  case with no approval, and every other approval is kept. A yes that's kept is good for the present
-  stay only if its slip named the chosen shelter just before. Each match's history gains the merge,
-  and any different name. Matches with other people don't change.
+- Proved: just after a merge, each slip's news is as it was, or has lost its shelter, or is no news,
+  and it warns of a move only if it did before.
+- Proved: every match with either record is with the merged one, and a refusal about either is about
+  it. Each match's history gains the merge, and any different name. An inquiry rules out the merged
+  record just if it had ruled out both. Matches with other people don't change.
+- Proved: a merge withdraws an answer in just three cases. It was on hold, or its inquirer stands
+  refused about the other record, or that inquirer is matched to the other record too and the latest
+  answer or withdrawal there shares less. Such a refusal also makes the match a child's case with no
+  approval. Every other approval is kept.
+- Proved: a yes goes on naming a shelter only if its slip named the chosen one just before.
 - Proved: the page merges only after a yes in a dialog. Only a supervisor can merge or dismiss a pair
   if either may be a child, is matched in a child's case or has a standing refusal about them, and a
-  volunteer can otherwise. A merge is turned away if the details, stays or matched inquiries that it
-  was given are no longer the register's, or if a choice is missing.
+  volunteer can otherwise. A merge is turned away if the details, stays or matched inquiries have
+  changed since it began, or if a choice is missing.
 - Proved: the lower number stays, at the chosen shelter, and the two family groups join. Nothing else
   changes on anyone else's record. A slip is made of its inquiry's own number and names, its news and
-  any warning of a move, so it can't show a second record or a merge.
-- Only tested: which word on a match is the latest, which details differ, the merged record's
-  details and earlier stays, the transfers that Shelters lists, and that an old number leads to the
-  merged record and isn't reused. So are the lists of possible duplicates, the notices, that a
-  dismissal lasts, and that the dialog shows the records and inquiries that it passes on.
+  any warning of a move, so it never mentions a second record or a merge.
+- Only tested: which answer or withdrawal on a match is the latest, which details differ, the merged
+  record's details and earlier stays, the transfers that Shelters lists, and that an old number leads
+  to the merged record and isn't reused.
+- Only tested: the lists of possible duplicates, the notices, that a dismissal lasts, and that the
+  dialog shows the records and inquiries that are then merged.
 
 **Where the proofs stop.** They're about calls that return, and none says what a view draws. Those
 about the page's handlers rest on Stet's experimental model of a page. A "change" is one of the
