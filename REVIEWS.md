@@ -71,3 +71,65 @@ I saw each of these. They follow a written rule or look deliberate, but could hu
    Kowalska's Q-005 still names Upland Library.
 6. **A withdrawal that can't be saved is lost.** With storage full, withdraw Q-005's answer. The page
    says that it couldn't save, and after a reload the slip names Upland Library again.
+
+## 2027-01-09, a second review, of 1543e95
+
+The code is as it was for the review above, so I looked where that one didn't, and don't repeat its
+findings. I tried refusals against family leads, about 70 more pairs of names, blanks with ages that
+are a little out, ruling out and then correcting, companions, the tables' search, a damaged save, a
+phone's width, and 66 possible duplicates. For old saves, I worked five earlier versions of the page
+at random, and opened their 30 saves in this one. All opened, the warning was on just the right
+slips, and the eight cases that changed did so as README.md says. I didn't time anything.
+
+Each case starts from fresh practice cases, as a volunteer. "A yes" is "Say that I'm safe, and where".
+
+### Bugs
+
+**1. A refused match becomes a lead to the child's family again, once a volunteer undoes and remakes it.**
+
+1. Take an inquiry from Carl Moss for Arun Raman, 2, and confirm him (Q-012). As a supervisor, press
+   "Refuse, and share nothing".
+2. As a volunteer, take an inquiry from Carl Moss for Meera Raman, 33 (Q-013). It's rightly "Still
+   searching".
+3. On Q-012, undo the match, and confirm Arun again.
+
+Right answer: Q-013 is still "Still searching". README.md says that "a match that a supervisor has
+refused is no lead to anyone", that undoing the match doesn't end a refusal, and that a match made
+again on the refused inquiry counts as the same match.
+
+What happened: Q-012 showed "New lead" beside Priya Raman. Q-013 went to "Match to review", and
+offered her as "In the same family group as Arun Raman, who is confirmed". After confirming her and a
+yes, with no supervisor, Carl's slip named Hillcrest School, where Arun is. The lead also comes back
+if, in place of step 3, Carl asks for Arun again and that match is confirmed.
+
+### For the owner to decide
+
+I saw each of these. They follow a written rule or look deliberate, but could hurt someone.
+
+1. **A refused inquirer can reach a child through the parent, and nobody is warned.** After step 1
+   above, Carl asks for Priya Raman by name. The case is "Needs consent", and nothing on it mentions
+   the refusal. Its recheck lists his refused match with Arun as "Already confirmed". After her yes,
+   his slip names the shelter that she shares with Arun.
+2. **The supervisor's step can leave out a refusal that stands.** Refuse Q-009, undo it, and confirm
+   Mateo again. The step says only "The register gives their age as 9", above "Approve". The refusal
+   shows only in the History.
+3. **A volunteer can put an approval on another child.** Approve Q-009 and record a yes, as a
+   supervisor. A volunteer then corrects Mateo (A-111) to Ivy Marsh, and says that it's the same
+   person. Rosa's slip still names the shelter, and no supervisor is asked. A volunteer can also take
+   that child off the supervisor's list of children alone, by linking Danny Reyes, with no question.
+4. **With one name blank, an age that's two years out hides the person.** "Mateo, 11" doesn't find
+   Mateo García, 9, though "Mateo" and "Mateo García, 11" both do. Likewise "Peggy, 80" and Margaret
+   Doyle, 78. The ages weren't ticked as guesses. The page says "Nobody on the register fits yet",
+   while its form says that a blank never counts against a match. "Mrs" or "Can't remember" as the
+   given name hides her too, from an inquiry for Doyle, 78.
+5. **A merge forgets the name that wasn't chosen.** Register Elena Brandt, 36, and take an inquiry for
+   her, which is a strong match. Merge her with A-107 as Elena Kowalska. The inquiry goes to "Still
+   searching", and "Brandt" is nowhere on the record.
+6. **Someone who was ruled out with no name stays ruled out when they give it.** On Q-011, pick A-119
+   by hand, and press "Not this person". Correct A-119 to Henrik Lindqvist, the very name asked for.
+   Q-011 is "Still searching", and his record says "No inquiry fits them so far". Only the "Ruled out"
+   line on Q-011 shows it.
+7. **A refusal that was undone in an early save doesn't stand.** On the page from before 236835d, an
+   undo ended a refusal. Open a save in which Victor's match with Elena was refused and undone. The
+   History shows the refusal, but he asks again, a volunteer records a yes, and his slip names her
+   shelter.
