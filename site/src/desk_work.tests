@@ -36,8 +36,24 @@ pub fn take_inquiry(tab: BrowserTab, inquirer: Str, given_name: Str, family_name
 
 pub fn ask_for_ivy(tab: BrowserTab, inquirer: Str, age: Str = "") {
   take_inquiry(tab, inquirer, "Ivy", "Marsh", age)
+  confirm(tab)
+}
+
+pub fn confirm(tab: BrowserTab) {
   tab.click("Confirm match")
   tab.click("Yes, it's them")
+}
+
+pub fn undo(tab: BrowserTab) {
+  tab.click("Undo match")
+  tab.click("Undo and reopen")
+}
+
+// A supervisor does this, and then leaves a volunteer at the desk.
+pub fn refuse(tab: BrowserTab) {
+  tab.type("Working as", "Supervisor")
+  tab.click("Refuse, and share nothing")
+  tab.type("Working as", "Volunteer")
 }
 
 pub fn correct(tab: BrowserTab, field: Str, text: Str) {

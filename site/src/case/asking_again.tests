@@ -1,8 +1,8 @@
 // What a supervisor's refusal does to the same inquirer's other matches with that arrival.
 import test_tabs { BrowserTab, css, open_tab }
 import ../desk_work {
-  ask_for_ivy, correct, for_a_supervisor, has_no_news, names_the_library, register_arrival, stage,
-  take_inquiry,
+  ask_for_ivy, correct, for_a_supervisor, has_no_news, names_the_library, refuse, register_arrival,
+  stage, take_inquiry, undo,
 }
 
 with test_tabs
@@ -15,19 +15,12 @@ fn open_with_ivy() -> BrowserTab {
 
 fn refuse_carl(tab: BrowserTab) {
   ask_for_ivy(tab, "Carl Moss", age: "17")
-  tab.type("Working as", "Supervisor")
-  tab.click("Refuse, and share nothing")
-  tab.type("Working as", "Volunteer")
+  refuse(tab)
 }
 
 fn say_where(tab: BrowserTab) {
   tab.click("Say that I'm safe, and where")
   tab.click("Record their answer")
-}
-
-fn undo(tab: BrowserTab) {
-  tab.click("Undo match")
-  tab.click("Undo and reopen")
 }
 
 const refused_on_12 = "A supervisor refused this inquirer on Q-012."

@@ -1,0 +1,68 @@
+// What a supervisor's refusal does to that inquirer's search for the rest of the family.
+import test_tabs { BrowserTab, css, open_tab }
+import ../desk_work { confirm, record, refuse, stage, take_inquiry, undo, yes }
+
+with test_tabs
+
+const about_arun = "A supervisor refused this inquirer on Q-012, about Arun Raman. Speak to a supervisor before sharing anything."
+
+fn ask_for_arun(tab: BrowserTab, inquirer: Str) {
+  take_inquiry(tab, inquirer, "Arun", "Raman", "2")
+  confirm(tab)
+}
+
+fn ask_for_priya(tab: BrowserTab, inquirer: Str) {
+  take_inquiry(tab, inquirer, "Priya", "Raman", "33")
+  confirm(tab)
+}
+
+// This leaves a volunteer at Q-012.
+fn open_with_carl_refused() -> BrowserTab {
+  tab = open_tab("/")
+  ask_for_arun(tab, "Carl Moss")
+  refuse(tab)
+  tab
+}
+
+fn remove_inquiry(tab: BrowserTab) {
+  tab.type("Working as", "Supervisor")
+  tab.click("Remove")
+  tab.click("Remove the inquiry")
+}
+
+test "the parent's case tells staff of the refusal about the child, and her slip doesn't" {
+  set_time_limit(120s)
+  tab = open_with_carl_refused()
+  ask_for_priya(tab, "Carl Moss")
+  expect stage(tab) == "Needs consent" and tab.is_visible(about_arun)
+  expect tab.screen().contains("{about_arun}\nAsk Priya Raman for consent")
+  expect tab.texts(css(".finding")) == ["Carl Moss is looking for Arun Raman Refused"]
+
+  record(tab, yes)
+  expect stage(tab) == "Slip ready" and tab.is_visible(about_arun)
+  news: List<Text> = [
+    "Priya Raman is safe.",
+    "They have agreed to our telling you that they are at Hillcrest School, 14 Beacon Road, by the gym entrance.",
+  ]
+  paper = ["Family Reunification Desk Q-013", "For Carl Moss"]
+    + news
+    + ["Practice slip. The people and places are invented."]
+  expect tab.texts(css(".slip > *")) == paper
+  tab.click("Copy")
+  expect tab.copied() == "For Carl Moss (Q-013)\n{news.join("\n")}"
+  tab.set_printing(true)
+  expect tab.screen().lines().map(line => "{line}") == ["at /inquiries/13"] + paper
+  tab.set_printing(false)
+
+  tab.visit("/inquiries/12")
+  undo(tab)
+  tab.visit("/inquiries/13")
+  expect tab.is_visible(about_arun)
+  ask_for_priya(tab, "Jo Hale")
+  expect not tab.is_visible(about_arun)
+
+  tab.visit("/inquiries/12")
+  remove_inquiry(tab)
+  tab.visit("/inquiries/13")
+  expect stage(tab) == "Slip ready" and not tab.is_visible(about_arun)
+}
