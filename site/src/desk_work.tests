@@ -49,7 +49,14 @@ pub fn undo(tab: BrowserTab) {
   tab.click("Undo and reopen")
 }
 
-// A supervisor does this, and then leaves a volunteer at the desk.
+// A supervisor does each of these two, and then leaves a volunteer at the desk.
+pub fn approve(tab: BrowserTab) {
+  tab.type("Working as", "Supervisor")
+  tab.click("I have checked who the inquirer is, and that contact is safe for the child")
+  tab.click("Approve")
+  tab.type("Working as", "Volunteer")
+}
+
 pub fn refuse(tab: BrowserTab) {
   tab.type("Working as", "Supervisor")
   tab.click("Refuse, and share nothing")

@@ -1,6 +1,6 @@
 // What a supervisor's refusal does to that inquirer's search for the rest of the family.
 import test_tabs { BrowserTab, css, open_tab }
-import ../desk_work { confirm, record, refuse, stage, take_inquiry, undo, yes }
+import ../desk_work { approve, confirm, record, refuse, stage, take_inquiry, undo, yes }
 
 with test_tabs
 
@@ -65,4 +65,66 @@ test "the parent's case tells staff of the refusal about the child, and her slip
   remove_inquiry(tab)
   tab.visit("/inquiries/13")
   expect stage(tab) == "Slip ready" and not tab.is_visible(about_arun)
+}
+
+// What may come after a refusal, whether it stands then, and what a recheck says beside each of
+// that inquirer's inquiries for the person.
+table Sequel          | stands: Bool | findings: List<Text> {
+  nothing             | true         | ["Refused"]
+  undone              | true         | ["Refused"]
+  remade              | true         | ["Refused"]
+  asked_again         | true         | ["Refused", "Refused"]
+  approved_elsewhere  | true         | ["Refused", "Already confirmed"]
+  approved            | false        | ["Already confirmed"]
+  remade_and_approved | false        | ["Already confirmed"]
+  removed             | false        | []
+}
+
+fn notices(tab: BrowserTab) -> List<Text> { tab.texts(css(".family-refusal")) }
+
+test "staff are told of a refusal in the family for just as long as it stands" {
+  set_time_limit(120s)
+  sequel = Sequel.all[each(0..8)]
+  tab = open_with_carl_refused()
+  if sequel is :undone | :remade | :remade_and_approved | :removed { undo(tab) }
+  if sequel is :remade | :remade_and_approved { confirm(tab) }
+  if sequel is :asked_again | :approved_elsewhere { ask_for_arun(tab, "Carl Moss") }
+  if sequel is :approved_elsewhere | :approved | :remade_and_approved { approve(tab) }
+  if sequel == :removed { remove_inquiry(tab) }
+
+  // The refusal is about Arun, so his own cases leave it to the supervisor's step.
+  expect notices(tab).is_empty()
+  for (inquirer, is_carl) in [("carl MOSS", true), ("Carl Ross", false)] {
+    ask_for_priya(tab, inquirer)
+    expect notices(tab) == if sequel.stands and is_carl { [about_arun] } else { [] }
+    expect tab.texts(css(".finding .badge")) == sequel.findings and stage(tab) == "Needs consent"
+  }
+}
+
+test "each refusal shows on every match in the family, however old, and on none outside it" {
+  set_time_limit(120s)
+  tab = open_with_carl_refused()
+  undo(tab)
+  tab.type("Compare with anyone else on the register", "Priya")
+  tab.press("enter")
+  confirm(tab)
+  expect notices(tab) == [about_arun]
+
+  take_inquiry(tab, "Carl Moss", "Mateo", "García", "9")
+  confirm(tab)
+  refuse(tab)
+  expect notices(tab).is_empty()
+  tab.visit("/inquiries/12")
+  expect notices(tab) == [about_arun]
+
+  tab.visit("/arrivals/111")
+  tab.type("Link someone already registered", "Priya")
+  tab.press("enter")
+  tab.visit("/inquiries/13")
+  expect notices(tab) == [about_arun]
+  tab.visit("/inquiries/12")
+  expect notices(tab) == [
+    "A supervisor refused this inquirer on Q-013, about Mateo García. Speak to a supervisor before sharing anything.",
+    about_arun,
+  ]
 }
