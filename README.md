@@ -169,6 +169,10 @@ the match doesn't end it. Inquirers are the same when their names are, as for re
 - Not proved, and not so today: that a refusal outlasts the person's record. Once the match is undone,
   a volunteer can remove a record with an adult's age, and the refusal doesn't reach a new record of
   that person. REVIEWS.md has this as a bug.
+- Proved: the desk finds exactly the refusals that stand between an inquirer and the rest of a
+  person's family group. Only tested: that their match with that person names each one, above the
+  consent step, and that a recheck says "Refused" beside their inquiries for the relative, unless a
+  supervisor has approved that match. This is for staff, and changes no stage or slip.
 - Only tested: that this rule is applied to an older save as it opens, which the proofs above rely
   on. Also that the dialog which confirms such a match says where it goes next, and that the
   supervisor's step names a refusal.
@@ -316,7 +320,8 @@ share a name count as one, so a no to either withdraws the other's yes.
 
 A no or a refusal reaches a second record of the same person once the two are merged, and not before.
 Until then, a volunteer can match that inquirer to the second record and take a yes. A refused
-inquirer's matches with other people stay as they are.
+inquirer's matches with other people go ahead as usual, and staff are warned only on those in the
+same family group. That goes by the group as it is now, so unlinking someone takes the warning away.
 
 A register that was saved in the first version's format is brought into line as it opens: a yes from
 an earlier stay stops naming the shelter, and one that a repeat later overruled is withdrawn. That

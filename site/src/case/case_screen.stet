@@ -67,6 +67,12 @@ view Steps(case: Case) {
   is_held = found.review == :refused or (case.is_for_child() and found.review == :pending)
 
   <MatchStep asked={asked} person={person}/>
+  for (relative, cause) in desk.register.refusals_in_family(asked.inquirer, person)
+      key (relative.id, cause) {
+    <p class="alert danger family-refusal">
+      "A supervisor refused this inquirer on {cause.reference()}, about {relative.details.name()}. Speak to a supervisor before sharing anything."
+    </p>
+  }
   if case.is_for_child() or is_held {
     <SupervisorStep key={person.id} asked={asked} person={person} review={found.review}/>
   }

@@ -2,6 +2,7 @@
 import avatar { Avatar }
 import ../desk
 import ../parts/badges { ChildBadge }
+import ../rules/arrival { PersonId }
 import ../rules/inquiry { Inquiry }
 import ../rules/matching { Lead, Rechecked }
 
@@ -35,12 +36,12 @@ view Relative(rechecked: Rechecked) {
     <div>
       <span><strong>{relative.details.name()}</strong> " " <ChildBadge person={relative}/></span>
       for lead in rechecked.leads key lead.inquiry.id {
-        <p class="finding"><InquiryLink asked={lead.inquiry}/> " " <LeadBadge lead={lead}/></p>
+        <Finding asked={lead.inquiry} relative={relative.id}><LeadBadge lead={lead}/></Finding>
       }
       for other in rechecked.matched {
-        <p class="finding">
-          <InquiryLink asked={other}/> " " <span class="badge">"Already confirmed"</span>
-        </p>
+        <Finding asked={other} relative={relative.id}>
+          <span class="badge">"Already confirmed"</span>
+        </Finding>
       }
       if rechecked.leads.is_empty() and rechecked.matched.is_empty() {
         <p class="finding muted">"No open inquiry fits them."</p>
@@ -49,10 +50,19 @@ view Relative(rechecked: Rechecked) {
   </li>
 }
 
-view InquiryLink(asked: Inquiry) {
-  <a href="/inquiries/{Int(asked.id)}">
-    "{asked.inquirer.name} is looking for {asked.sought.name()}"
-  </a>
+// `children` is the badge to show, unless that inquirer stands refused about the relative.
+view Finding(asked: Inquiry, relative: PersonId, children: view()) {
+  <p class="finding">
+    <a href="/inquiries/{Int(asked.id)}">
+      "{asked.inquirer.name} is looking for {asked.sought.name()}"
+    </a>
+    " "
+    if desk.register.is_under_refusal(asked, relative) {
+      <span class="badge danger">"Refused"</span>
+    } else {
+      children()
+    }
+  </p>
 }
 
 view LeadBadge(lead: Lead) {

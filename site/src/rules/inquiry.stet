@@ -141,6 +141,12 @@ pub spec fn refuses(cause: Inquiry, inquirer: Inquirer, person: PersonId) -> Boo
   cause.is_refused(person) and names.bare(cause.inquirer.name) == names.bare(inquirer.name)
 }
 
+pub fn Inquiry.bars(self, inquirer: Inquirer, person: PersonId) -> Bool {
+  claim result == refuses(self, inquirer, person)
+
+  @has_refusal_about(person) and names.bare(@inquirer.name) == names.bare(inquirer.name)
+}
+
 // What the claims mean by repeats. It's kept apart from the code's test, so that it can judge it.
 pub spec fn are_repeats(a: Inquiry, b: Inquiry) -> Bool {
   a.found is some(first)

@@ -1,12 +1,12 @@
 // What merging two records does to an inquiry. The register makes the change.
 import ./arrival { Arrival, PersonId }
 import ./inquiry {
-  Consent, Entry, Inquiry, InquiryId, Match, News, Sharing, is_childs_case, refuses, shares_more,
+  Consent, Entry, Inquiry, InquiryId, Match, News, Sharing, is_childs_case, shares_more,
 }
 import ./names
 import ./pair { Pair, Side }
 import ./people { Stamp }
-import ./register { Register, names_refusal }
+import ./register { Register, is_refused_about, names_refusal }
 import ./slip
 
 // `register` is as it was before `pair` became `merged`.
@@ -147,10 +147,6 @@ pub spec fn is_carried_over(
     } else {
       now.found == was.found and now.history == was.history
     }
-}
-
-spec fn is_refused_about(register: Register, asked: Inquiry, person: PersonId) -> Bool {
-  any _, cause in register.inquiries { refuses(cause, asked.inquirer, person) }
 }
 
 // A refusal about the other record makes it a child's case with no approval. Otherwise a

@@ -1074,11 +1074,7 @@ pub fn Register.refusal_elsewhere(self, asked: Inquiry, person: PersonId) -> Inq
   claim names_refusal(self, asked, person, result)
 
   for id, other in @inquiries {
-    if other.has_refusal_about(person)
-        and id != asked.id
-        and names.bare(other.inquirer.name) == names.bare(asked.inquirer.name) {
-      return id
-    }
+    if id != asked.id and other.bars(asked.inquirer, person) { return id }
   }
 
   none
@@ -1100,6 +1096,53 @@ pub spec fn names_refusal(
       id == asked.id or not refuses(cause, asked.inquirer, person)
     }
   }
+}
+
+// Whether a refusal stands, on any inquiry, that's about this one's inquirer and this person.
+pub spec fn is_refused_about(register: Register, asked: Inquiry, person: PersonId) -> Bool {
+  any _, cause in register.inquiries { refuses(cause, asked.inquirer, person) }
+}
+
+// Whether such a refusal stands, and a supervisor hasn't approved this inquiry's match with them.
+pub fn Register.is_under_refusal(self, asked: Inquiry, person: PersonId) -> Bool {
+  claim result
+    == (is_refused_about(self, asked, person)
+      and not (asked.found?.person == person and asked.found?.review == :approved))
+
+  if asked.found is some(found) and found.person == person and found.review == :approved {
+    return false
+  }
+
+  @inquiries.any((_, cause) => cause.bars(asked.inquirer, person))
+}
+
+// Each relative of this person about whom this inquirer stands refused, and on which inquiry.
+pub fn Register.refusals_in_family(
+  self,
+  inquirer: Inquirer,
+  person: Arrival,
+) -> List<(Arrival, InquiryId)> {
+  claim every _, relative in @arrivals {
+    every id, cause in @inquiries {
+      if are_relatives(relative, person) and refuses(cause, inquirer, relative.id) {
+        result.has((relative, id))
+      }
+    }
+  }
+
+  claim every (relative, id) in result {
+    @arrivals.get(relative.id) == relative
+      and are_relatives(relative, person)
+      and @inquiries.get(id) is some(cause)
+      and refuses(cause, inquirer, relative.id)
+  }
+
+  inquiries = @all_inquiries()
+  @relatives_of(person).flat_map(
+    relative => inquiries
+      .filter(cause => cause.bars(inquirer, relative.id))
+      .map(cause => (relative, cause.id))
+  )
 }
 
 pub fn Register.slip_for(self, asked: Inquiry) -> Slip {
