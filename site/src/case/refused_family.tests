@@ -128,3 +128,31 @@ test "each refusal shows on every match in the family, however old, and on none 
     about_arun,
   ]
 }
+
+fn offers(tab: BrowserTab, number: Int) -> List<Text> {
+  tab.visit("/inquiries/{number}")
+  tab.texts(css("[role=tab]"))
+}
+
+test "a refused match that's made again is no lead to the parent, until a supervisor approves it" {
+  set_time_limit(120s)
+  tab = open_with_carl_refused()
+  take_inquiry(tab, "Carl Moss", "Meera", "Raman", "33")
+  expect stage(tab) == "Still searching"
+  number = each(12, 14)
+  if number == 12 {
+    tab.visit("/inquiries/12")
+    undo(tab)
+    confirm(tab)
+  } else {
+    ask_for_arun(tab, "Carl Moss")
+  }
+
+  expect tab.texts(css(".finding")) == ["No open inquiry fits them."]
+  expect offers(tab, 13).is_empty() and stage(tab) == "Still searching"
+
+  tab.visit("/inquiries/{number}")
+  approve(tab)
+  expect tab.texts(css(".finding")) == ["Carl Moss is looking for Meera Raman New lead"]
+  expect offers(tab, 13) == ["Priya Raman Faint"] and stage(tab) == "Match to review"
+}
