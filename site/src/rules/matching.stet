@@ -4,7 +4,7 @@ import ./comparison { Comparison, Profile, Strength, WholeName }
 import ./inquiry { Inquirer, Inquiry, InquiryId }
 import ./names { Name }
 import ./people { Details }
-import ./register { Register }
+import ./register { Register, is_refused_about }
 
 pub data Suggestion { person: Arrival, comparison: Comparison }
 
@@ -60,6 +60,15 @@ pub fn Search.new(register: Register, inquiry: Inquiry, ignoring: InquiryId? = n
   claim every person in result.ties {
     any id, other in register.inquiries {
       id != ignoring and register.matched_person(other) == person and is_tie(inquiry, other, person)
+    }
+  }
+
+  // Whoever is searching, no lead rests on a match whose inquirer stands refused about that person,
+  // unless a supervisor has approved it.
+  claim every person in result.ties {
+    any _, other in register.inquiries {
+      other.found?.person == person.id
+        and (other.found?.review == :approved or not is_refused_about(register, other, person.id))
     }
   }
 

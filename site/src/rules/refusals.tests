@@ -3,6 +3,7 @@
 import ./arrival { PersonId }
 import ./fixtures { answer, arrival_in, arrive, ask, confirm, inquiry_in, stamp, stay_at }
 import ./inquiry { Inquirer, InquiryId }
+import ./matching
 import ./people { Age, Details }
 import ./places { Shelter }
 import ./register { Register }
@@ -67,7 +68,15 @@ fn last_steps() -> List<(Which, Step)> {
   Which.all.flat_map(which => tries.map(step => (which, step)))
 }
 
-test "nothing that a volunteer does erases a refusal, or gives that inquirer news of the person" (
+fn is_led_to(register: Register, id: InquiryId, relative: PersonId) -> Bool {
+  matching.weigh_one(
+    register,
+    inquiry_in(register, id),
+    arrival_in(register, relative),
+  ).comparison.family.supports()
+}
+
+test "nothing that a volunteer does erases a refusal, gives that inquirer news, or makes it a lead" (
   recorded: Said,
   sought: Said,
   before: List<(Which, Step)>,
@@ -80,6 +89,11 @@ test "nothing that a volunteer does erases a refusal, or gives that inquirer new
   repeat = ask(edit register, Asker.rui_again.written, leo(:blank))
   strangers = ask(edit register, Asker.ruy.written, leo(:blank))
   confirm(edit register, id, refused)
+
+  // A match with him could lead either of these to his mother.
+  mother = arrive(edit register, Details {}, relative: refused)
+  by_rui = ask(edit register, Asker.rui.written, Details {})
+  by_neighbor = ask(edit register, "Max", Details { companions: ["Leo"] })
 
   var desk = Desk { register, inquiries: [id, repeat, strangers], refused, another }
   for (which, step) in before {
@@ -96,5 +110,11 @@ test "nothing that a volunteer does erases a refusal, or gives that inquirer new
       is_barred = asked.id == id or slip.to != Asker.ruy.written
       if is_barred and asked.found?.person == refused { expect slip.news == :no_news }
     }
+
+    is_found_by_stranger = desk.register.inquiries.any(
+      (_, asked) => asked.found?.person == refused and asked.inquirer.name == Asker.ruy.written
+    )
+    expect not is_led_to(desk.register, by_rui, mother)
+    expect is_led_to(desk.register, by_neighbor, mother) == is_found_by_stranger
   }
 }
