@@ -195,7 +195,9 @@ the match doesn't end it. Inquirers are the same when their names are, as for re
   have now, and any inquiry that's already matched to them is listed too.
 - Proved: another open inquiry with the very same inquirer's name gets each relative as a lead, even
   one with no name, unless something conflicts or they've been ruled out. That takes a real name for
-  the inquirer, and not "unknown". A match that a supervisor has refused is no lead to anyone.
+  the inquirer, and not "unknown", and a match that the next line doesn't rule out.
+- Proved: while a refusal stands, no match between that inquirer and that person is a lead to anyone,
+  unless a supervisor has approved that match.
 - Only tested: whether an inquiry lists the person as a companion, the strength that a lead had
   before the match, and that the screen shows the recheck.
 

@@ -52,14 +52,16 @@ pub fn Search.new(register: Register, inquiry: Inquiry, ignoring: InquiryId? = n
   claim every id, other in register.inquiries {
     if id != ignoring
         and register.matched_person(other) is some(person)
-        and is_tie(inquiry, other, person) {
+        and is_tie(register, inquiry, other, person) {
       result.ties.has(person)
     }
   }
 
   claim every person in result.ties {
     any id, other in register.inquiries {
-      id != ignoring and register.matched_person(other) == person and is_tie(inquiry, other, person)
+      id != ignoring
+        and register.matched_person(other) == person
+        and is_tie(register, inquiry, other, person)
     }
   }
 
@@ -80,7 +82,7 @@ pub fn Search.new(register: Register, inquiry: Inquiry, ignoring: InquiryId? = n
       if not _rest.has(done)
           and done != ignoring
           and register.matched_person(earlier) is some(person)
-          and is_tie(inquiry, earlier, person) {
+          and is_tie(register, inquiry, earlier, person) {
         ties.has(person)
       }
     }
@@ -89,26 +91,26 @@ pub fn Search.new(register: Register, inquiry: Inquiry, ignoring: InquiryId? = n
       any done, earlier in register.inquiries {
         done != ignoring
           and register.matched_person(earlier) == tie
-          and is_tie(inquiry, earlier, tie)
+          and is_tie(register, inquiry, earlier, tie)
       }
     }
 
-    if id == inquiry.id or id == ignoring or other.found?.review == :refused { continue }
+    if id == inquiry.id or id == ignoring { continue }
     person = register.matched_person(other) else continue
     is_tied = is_same_inquirer(inquiry.inquirer, other.inquirer)
       or mentions(profile, other.sought)
       or mentions(profile, person.details)
-    if is_tied { ties.push(person) }
+    if is_tied and not register.is_under_refusal(other, person.id) { ties.push(person) }
   }
 
   Search { inquiry, profile, ties }
 }
 
 // Whether matching `other` to this person bears on `asked`. It does if the two have the same
-// inquirer, or `asked` lists the person as a companion, unless a supervisor refused the match.
-spec fn is_tie(asked: Inquiry, other: Inquiry, person: Arrival) -> Bool {
+// inquirer, or `asked` lists the person as a companion, unless the match is under a refusal.
+spec fn is_tie(register: Register, asked: Inquiry, other: Inquiry, person: Arrival) -> Bool {
   other.id != asked.id
-    and other.found?.review != :refused
+    and not register.is_under_refusal(other, person.id)
     and (names.compare(Name.read(asked.inquirer.name), Name.read(other.inquirer.name)) == :same
       or mentions(Profile(asked.sought), other.sought)
       or mentions(Profile(asked.sought), person.details))
@@ -252,7 +254,9 @@ pub proof fn match_leads_to_family(
   relative: Arrival,
 ) {
   require register.inquiries.get(confirmed.id) == confirmed
-  require register.matched_person(confirmed) == person, confirmed.found?.review != :refused
+  require register.matched_person(confirmed) == person
+  require confirmed.found?.review == :approved
+    or not is_refused_about(register, confirmed, person.id)
   require are_relatives(relative, person)
   require asked.id != confirmed.id, asked.found is none, not asked.ruled_out.has(relative.id)
   require asked.inquirer.name == confirmed.inquirer.name, Name.read(asked.inquirer.name) is not none
