@@ -145,3 +145,40 @@ test "an old save opens with a refused inquirer's other answer on hold" {
   tab.visit("/inquiries/5")
   expect names_the_library(tab)
 }
+
+fn remove_record(tab: BrowserTab) {
+  tab.click("Remove")
+  tab.click("Remove the record")
+}
+
+const for_a_refusal =
+  "A supervisor refused a match with this person, so only a supervisor can remove them."
+
+test "only a supervisor removes someone about whom a refusal stands, and is told that it ends" {
+  set_time_limit(120s)
+  tab = open_with_ivy()
+  refuse_carl(tab)
+  undo(tab)
+  tab.visit("/arrivals/120")
+  remove_record(tab)
+  expect tab.address() == "/arrivals/120" and tab.is_visible(for_a_refusal)
+  tab.reload()
+  expect tab.texts(css("h1")) == ["Ivy Marsh"]
+
+  tab.visit("/arrivals/118")
+  tab.click("Remove")
+  expect not tab.has_text(css("dialog"), "refus")
+  tab.click("Remove the record")
+  expect tab.address() == "/arrivals"
+
+  tab.visit("/arrivals/120")
+  tab.type("Working as", "Supervisor")
+  tab.click("Remove")
+  expect tab.has_text(
+    css("dialog"),
+    "A supervisor refused a match with them on Q-012, and that refusal ends with the record.",
+  )
+  tab.click("Remove the record")
+  tab.visit("/arrivals/120")
+  expect tab.is_visible("Nobody on the register has this number")
+}
