@@ -32,6 +32,7 @@ type Step =
   | withdraw
   | move(Shelter)
   | remove_inquiry
+  | remove_record
 
 // Which inquiry a step is for.
 type Which = refused | repeat | strangers
@@ -58,13 +59,14 @@ fn Desk.apply(edit self, which: Which, step: Step) {
     :withdraw => @register.withdraw_consent(id, person, stamp())
     :move(shelter) => @register.transfer(@refused, stay_at(shelter))
     :remove_inquiry => @register.remove_inquiry(asked, :volunteer)
+    :remove_record => @register.remove_arrival(arrival_in(@register, @refused), :volunteer)
   }
 }
 
-// Every run ends with a try at a slip on each inquiry, so the drawn steps only have to clear the
-// way.
+// Every run ends with a try at a slip on each inquiry, and then at removing the record, so the
+// drawn steps only have to clear the way.
 fn last_steps() -> List<(Which, Step)> {
-  tries: List<Step> = [:take_a_yes, :undo, :confirm, :take_a_yes]
+  tries: List<Step> = [:take_a_yes, :undo, :confirm, :take_a_yes, :undo, :remove_record]
   Which.all.flat_map(which => tries.map(step => (which, step)))
 }
 
@@ -104,7 +106,7 @@ test "nothing that a volunteer does erases a refusal, gives that inquirer news, 
   desk.register.review(id, refused, false, stamp(by: :supervisor))
   for (which, step) in after + last_steps() {
     desk.apply(which, step) catch _ { continue }
-    expect desk.register.inquiries.has(id)
+    expect desk.register.inquiries.has(id) and desk.register.arrivals.has(refused)
     for _, asked in desk.register.inquiries {
       slip = desk.register.slip_for(asked)
       is_barred = asked.id == id or slip.to != Asker.ruy.written

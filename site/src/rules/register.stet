@@ -73,8 +73,8 @@ pub type Register {
   claim every method except [transfer, merge] { moves_nobody(old self, self, none) }
   // A refused match stays refused until a supervisor approves after all, or it's undone.
   claim every method except [review, undo_match, merge] { keeps_refusals(old self, self) }
-  // The refusal outlasts an undo. The two methods that can end it take a supervisor.
-  claim every method except [review, remove_inquiry, merge] { remembers_refusals(old self, self) }
+  // The refusal outlasts an undo. Each method that's left out claims this of a volunteer's call.
+  claim every method except [review, remove_inquiry, remove_arrival, merge] { remembers_refusals(old self, self) }
   claim every _, asked in @inquiries {
     if asked.found is some(found) and asked.is_refused(found.person) { found.review != :approved }
   }
@@ -175,11 +175,13 @@ spec fn keeps_refusals(was: Register, now: Register) -> Bool {
   }
 }
 
+// Each refusal is still on its inquiry, and the person that it's about is still on the register.
 spec fn remembers_refusals(was: Register, now: Register) -> Bool {
   every id, asked in was.inquiries {
     every person: PersonId {
       if asked.is_refused(person) {
         now.inquiries.get(id) is some(still) and still.is_refused(person)
+          and (now.arrivals.has(person) or not was.arrivals.has(person))
       }
     }
   }
@@ -456,6 +458,7 @@ pub fn Register.remove_arrival(edit self, seen: Arrival, by: Role) {
 
   claim if succeeds { not @arrivals.has(seen.id) } else { identical(self, old self) }
   claim keeps_arrivals(old self, self, seen.id)
+  claim if by == :volunteer { remembers_refusals(old self, self) }
 
   id = seen.id
   if @person_as_seen(seen).may_be_child() and by != :supervisor { fail Refusal.needs_supervisor }
@@ -622,6 +625,7 @@ pub fn Register.merge(edit self, seen: Pair, shown: [Inquiry], choices: Choices,
   }
 
   claim every id, _ in @arrivals { (old @arrivals).has(id) }
+  claim if stamp.by == :volunteer { remembers_refusals(old self, self) }
 
   // No slip says more than it did.
   claim every id, asked in @inquiries {
@@ -741,6 +745,7 @@ pub fn Register.remove_inquiry(edit self, seen: Inquiry, by: Role) {
 
   claim if succeeds { not @inquiries.has(seen.id) } else { identical(self, old self) }
   claim changes_only(seen.id, old self, self)
+  claim if by == :volunteer { remembers_refusals(old self, self) }
 
   asked = @open_inquiry_as_seen(seen)
   if asked.involves_child() and by != :supervisor { fail Refusal.needs_supervisor }
@@ -817,6 +822,7 @@ pub fn Register.review(
 ) {
   claim succeeds == (stamp.by == :supervisor and (old @inquiries).get(id)?.found?.person == person)
   claim if fails { identical(self, old self) }
+  claim if stamp.by == :volunteer { remembers_refusals(old self, self) }
   claim if succeeds {
     @inquiries.get(id)?.found is some(found)
       and found.review == (if is_approved { inquiry.Review.approved } else { :refused })
