@@ -156,8 +156,9 @@ nothing.
 
 **Asking again doesn't get round a refusal.**
 
-A refusal stands until a supervisor approves that match after all, or removes its inquiry. Undoing
-the match doesn't end it. Inquirers are the same when their names are, as for repeats.
+A refusal stands until a supervisor approves that match after all, or removes its inquiry or the
+person's record. Undoing the match doesn't end it. Inquirers are the same when their names are, as
+for repeats.
 
 - Proved: while a refusal stands, that inquirer's match with that arrival on any other inquiry is a
   child's case, whether it was made before or after. It stays one until it's undone, and no other
@@ -166,9 +167,11 @@ the match doesn't end it. Inquirers are the same when their names are, as for re
 - Proved: while a refusal stands, a slip for that inquirer has news of that arrival only if a
   supervisor has both approved its own match and heard its answer. A volunteer can't correct the
   refused inquiry to another inquirer's name.
-- Not proved, and not so today: that a refusal outlasts the person's record. Once the match is undone,
-  a volunteer can remove a record with an adult's age, and the refusal doesn't reach a new record of
-  that person. REVIEWS.md has this as a bug.
+- Proved: short of starting over, nothing that a volunteer does ends a refusal, or takes away the
+  record that it's about. A supervisor who removes that record ends just the refusals about it, and
+  is turned away if one stands that wasn't agreed to, as when another tab has just made it.
+- Only tested: that a volunteer is told why they can't remove the record, and that the dialog names
+  the refusals that it passes on as agreed.
 - Proved: the desk finds exactly the refusals that stand between an inquirer and the rest of a
   person's family group. Only tested: that their match with that person names each one, above the
   consent step, and that a recheck says "Refused" beside their inquiries for the relative, unless a

@@ -1,8 +1,8 @@
 // What a supervisor's refusal does to the same inquirer's other matches with that arrival.
 import test_tabs { BrowserTab, css, open_tab }
 import ../desk_work {
-  ask_for_ivy, correct, for_a_supervisor, has_no_news, names_the_library, refuse, register_arrival,
-  stage, take_inquiry, undo,
+  ask_for_ivy, changed_meanwhile, correct, for_a_supervisor, has_no_news, names_the_library, refuse,
+  register_arrival, stage, take_inquiry, undo,
 }
 
 with test_tabs
@@ -181,4 +181,18 @@ test "only a supervisor removes someone about whom a refusal stands, and is told
   tab.click("Remove the record")
   tab.visit("/arrivals/120")
   expect tab.is_visible("Nobody on the register has this number")
+}
+
+test "a removal is turned away if a refusal has come since its dialog opened" {
+  set_time_limit(120s)
+  tab = open_with_ivy()
+  tab.type("Working as", "Supervisor")
+  tab.click("Remove")
+  other = open_tab("/")
+  refuse_carl(other)
+  undo(other)
+  tab.click("Remove the record")
+  expect tab.address() == "/arrivals/120" and tab.is_visible(changed_meanwhile)
+  remove_record(tab)
+  expect tab.address() == "/arrivals"
 }

@@ -112,8 +112,8 @@ pub data Inquiry {
   // An inquiry is open for as long as this is none.
   found: Match? = none,
   ruled_out: List<PersonId> = [],
-  // Those whose match was undone while a supervisor's refusal stood, and hasn't been approved
-  // since.
+  // Those whose match was undone while a supervisor's refusal stood, and who haven't since been
+  // approved or removed.
   refused_earlier: List<PersonId> = [],
   history: List<Entry> = [],
 }

@@ -74,7 +74,9 @@ pub type Register {
   // A refused match stays refused until a supervisor approves after all, or it's undone.
   claim every method except [review, undo_match, merge] { keeps_refusals(old self, self) }
   // The refusal outlasts an undo. Each method that's left out claims this of a volunteer's call.
-  claim every method except [review, remove_inquiry, remove_arrival, merge] { remembers_refusals(old self, self) }
+  claim every method except [review, remove_inquiry, remove_arrival, merge] {
+    remembers_refusals(old self, self)
+  }
   claim every _, asked in @inquiries {
     if asked.found is some(found) and asked.is_refused(found.person) { found.review != :approved }
   }
@@ -180,7 +182,8 @@ spec fn remembers_refusals(was: Register, now: Register) -> Bool {
   every id, asked in was.inquiries {
     every person: PersonId {
       if asked.is_refused(person) {
-        now.inquiries.get(id) is some(still) and still.is_refused(person)
+        now.inquiries.get(id) is some(still)
+          and still.is_refused(person)
           and (now.arrivals.has(person) or not was.arrivals.has(person))
       }
     }
@@ -448,22 +451,52 @@ fn age_takes_supervisor(was: Details, now: Details) -> Bool {
   (was.age is none or was.has_childs_age()) and now.age != was.age and not now.has_childs_age()
 }
 
-pub fn Register.remove_arrival(edit self, seen: Arrival, by: Role) {
-  // Only a supervisor removes someone who may be a child, and nobody removes a matched person.
+// `agreed` has the inquiries whose refusals someone was told would end with the record.
+pub fn Register.remove_arrival(edit self, seen: Arrival, by: Role, agreed: List<InquiryId> = []) {
+  // Only a supervisor removes someone who may be a child, or about whom a refusal stands, and
+  // nobody removes a matched person.
   claim succeeds
     == (still_has_person(old self, seen)
       and (by == :supervisor
         or (seen.details.age is not none and not seen.details.has_childs_age()))
-      and every _, asked in old @inquiries { asked.found?.person != seen.id })
+      and every id, asked in old @inquiries {
+        asked.found?.person != seen.id
+          and (not asked.is_refused(seen.id) or (by == :supervisor and agreed.has(id)))
+      })
 
   claim if succeeds { not @arrivals.has(seen.id) } else { identical(self, old self) }
   claim keeps_arrivals(old self, self, seen.id)
   claim if by == :volunteer { remembers_refusals(old self, self) }
 
+  // The refusals about this person end, and nothing else about any inquiry changes.
+  claim if succeeds {
+    every id, was in old @inquiries {
+      @inquiries.get(id) is some(now) and ends_refusal(was, seen.id, now)
+    }
+  }
+
   id = seen.id
   if @person_as_seen(seen).may_be_child() and by != :supervisor { fail Refusal.needs_supervisor }
+  refusals = @refusals_about(id)
+  if not refusals.is_empty() and by != :supervisor { fail Refusal.person_refused }
   if @inquiries.any((_, asked) => asked.found?.person == id) { fail Refusal.person_matched }
+  if not refusals.all(cause => agreed.has(cause)) { fail Refusal.changed_meanwhile }
   _ = @arrivals.swap_remove(id)
+  for _, edit asked in @inquiries {
+    invariant every it: InquiryId { @inquiries.has(it) == (old @inquiries).has(it) }
+    invariant every it, now in @inquiries {
+      (old @inquiries).get(it) is some(was)
+        and if _rest.has(it) { now == was } else { ends_refusal(was, id, now) }
+    }
+
+    asked.refused_earlier.retain(other => other != id)
+  }
+}
+
+spec fn ends_refusal(was: Inquiry, about: PersonId, now: Inquiry) -> Bool {
+  now == Inquiry { ..was, refused_earlier: now.refused_earlier } and every person: PersonId {
+    now.is_refused(person) == (was.is_refused(person) and person != about)
+  }
 }
 
 pub fn Register.transfer(edit self, id: PersonId, to: Stay) {
@@ -1073,6 +1106,15 @@ pub fn Register.record_for(self, id: PersonId) -> read Arrival? {
 
 pub fn Register.matched_person(self, asked: Inquiry) -> Arrival? {
   @arrivals.get((try asked.found).person)
+}
+
+// The inquiries on which a refusal about this person stands, whoever the inquirer is.
+pub fn Register.refusals_about(self, person: PersonId) -> List<InquiryId> {
+  claim every id: InquiryId {
+    result.has(id) == (@inquiries.get(id) is some(cause) and cause.is_refused(person))
+  }
+
+  @all_inquiries().filter(cause => cause.has_refusal_about(person)).map(cause => cause.id)
 }
 
 // Another inquiry on which a supervisor's refusal of this inquirer and this person stands.

@@ -242,3 +242,18 @@ test "once a missing age is filled in as an adult's, a refusal still reaches a n
   register.record_consent(second, yes)
   expect news(register, second) == :safe([]) and news(register, first) == :no_news
 }
+
+test "a refusal ends with the record, and its inquiry is then a volunteer's to remove" {
+  var register = Register()
+  ivy = arrive(edit register, aged("Ivy", "Marsh", 23))
+  id = ask(edit register, "Carl", aged("Ivy", "Marsh", 23))
+  confirm(edit register, id, ivy)
+  register.review(id, ivy, false, stamp(by: :supervisor))
+  seen = arrival_in(register, ivy)
+  expect register.remove_arrival(seen, :volunteer, agreed: [id]) fails Refusal.person_refused
+  expect register.remove_arrival(seen, :supervisor, agreed: [id]) fails Refusal.person_matched
+
+  register.undo_match(id, ivy, stamp())
+  register.remove_arrival(seen, :supervisor, agreed: [id])
+  expect register.remove_inquiry(inquiry_in(register, id), :volunteer) succeeds
+}

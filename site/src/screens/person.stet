@@ -167,13 +167,22 @@ view FamilyGroup(person: Arrival) {
 action remove(person: Arrival) {
   skip if running
 
+  refusals = desk.register.refusals_about(person.id)
+  var detail: Text = "This is for a record that was made by mistake. It can't be brought back."
+  for cause in refusals {
+    detail += " A supervisor refused a match with them on {cause.reference()}, and that refusal ends with the record."
+  }
+
   is_sure = await dialog.confirm(
     "Remove {person.details.name()} from the register?",
-    detail: "This is for a record that was made by mistake. It can't be brought back.",
+    detail: detail,
     accept: "Remove the record",
     is_destructive: true,
   )
-  if is_sure and desk.change((edit register, stamp) => register.remove_arrival(person, stamp.by)) {
+  if is_sure
+      and desk.change(
+        (edit register, stamp) => register.remove_arrival(person, stamp.by, agreed: refusals)
+      ) {
     router.replace("/arrivals")
   }
 }
