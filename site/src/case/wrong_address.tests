@@ -72,6 +72,19 @@ test "there's no warning once they're back at the address on the last slip" {
   expect not is_warned(tab, 7) and slip(tab, 7).contains("St Brendan's Hall")
 }
 
+test "a slip that says only that she's safe is the same after a transfer" {
+  tab = open_tab("/")
+  expect not is_warned(tab, 5) and slip(tab, 5).contains("Upland Library")
+  tab.click("Withdraw answer")
+  expect not is_warned(tab, 5) and has_no_news(tab)
+  record(tab, "Say only that I'm safe")
+  before = slip(tab, 5)
+  transfer(tab, 107, "Hillcrest School")
+  expect slip(tab, 5) == before and is_warned(tab, 5)
+  tab.click("Mark as handed over")
+  expect not is_warned(tab, 5)
+}
+
 test "a move changes nothing if the last slip named no shelter" {
   tab = open_tab("/inquiries/10")
   tab.click("Mark as handed over")
