@@ -507,6 +507,12 @@ pub fn Register.transfer(edit self, id: PersonId, to: Stay) {
   // Every answer is kept, so a slip that said that they're safe still does.
   claim identical(@inquiries, old @inquiries)
 
+  // Nobody can tell from a slip that named no shelter that there has been a transfer.
+  claim every _, asked in @inquiries {
+    was = (old self).slip_for(asked)
+    was.news is :located(_, _) or @slip_for(asked) == was
+  }
+
   person = @person(id)
   if person.stay.shelter == to.shelter { fail Refusal.same_shelter }
   @arrivals[id] = Arrival { ..person, stay: to, earlier_stays: person.stays() }

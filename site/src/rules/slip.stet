@@ -34,17 +34,27 @@ pub fn Slip.new(inquiry: Inquiry, person: Arrival?) -> Slip {
   }
 }
 
-// Two slips for one inquirer that have the same news and warning are the same in every part. So
-// nothing else about the person or the case shows on one, not even whether anyone was found.
+// A slip depends only on its inquiry's number and names, its news and the last slip. So nothing
+// else about the person or the case shows on one, not even whether anyone was found.
 pub proof fn shows_only_its_news(a: Inquiry, in_a: Arrival?, b: Inquiry, in_b: Arrival?) {
-  require a.id == b.id, a.inquirer == b.inquirer, a.sought == b.sought
+  require a.id == b.id, a.inquirer.name == b.inquirer.name, a.sought.name() == b.sought.name()
 
   spec first = Slip(a, in_a)
   spec second = Slip(b, in_b)
+  claim if first.news == second.news and a.found?.told == b.found?.told { first == second }
   claim if first.news == :no_news and second.news == :no_news { first == second }
   claim if first.news == second.news and first.warns_of_move == second.warns_of_move {
     first == second
   }
+}
+
+// A slip that names no shelter is the same wherever the person is, and wherever they have been.
+pub proof fn hides_whereabouts(inquiry: Inquiry, here: Arrival, there: Arrival) {
+  require there == Arrival { ..here, stay: there.stay, earlier_stays: there.earlier_stays }
+
+  spec first = Slip(inquiry, here)
+  spec second = Slip(inquiry, there)
+  claim first.news is :located(_, _) or second.news is :located(_, _) or first == second
 }
 
 // The answer that this person gave about this inquirer, if it can be acted on. In a child's case
