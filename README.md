@@ -13,16 +13,6 @@ Stet, whose pages are experimental.
     stet test           # runs the tests, some of them in Chromium
     stet release        # writes site/dist, for a host that answers unknown paths with index.html
 
-## Open questions
-
-The warning about a wrong address clashes with older rules in two places. The older rules are kept.
-
-- **Should a merge be able to add the warning?** A merge never makes a slip say more, so it doesn't.
-  If Elena's two records are merged at Northgate Arena, Marta's slip loses Upland Library and staff
-  are told that her last one is out of date, but she isn't warned until Elena answers again.
-- **Should a slip with no news have it?** It has to read as if nobody was found, so it doesn't. If
-  Margaret Doyle withdraws her answer, Tom isn't warned about the address that he holds.
-
 ## Using it
 
 Start with the seven exercises under **Practice shift** on the first screen. A case goes like this:
@@ -36,17 +26,12 @@ Start with the seven exercises under **Practice shift** on the first screen. A c
 Arrivals, family groups and transfers are kept under **Arrivals** and **Families**, and **Shelters**
 maps them. The arrow beside **Working as** restarts the practice, or empties the register.
 
-### When the last slip has the wrong address
+### When the last slip named a shelter
 
-If the last slip named a shelter and the person is now somewhere else, the slip has a line of its own
-before any message: "They have moved since your last slip, so don't rely on the address on it." The
-last slip is the latest that was marked as handed over on the present match, so the warning goes once
-the next one is. Printing or copying doesn't count.
-
-- A slip that says only that they're safe has it too. One with no news never does.
-- A merge never adds it. Where only a merge has put the person somewhere else, it waits for their
-  next answer on that inquiry, or their next transfer. A slip that already had it keeps it, unless
-  the chosen shelter is the one on the last slip.
+If the last slip named a shelter, and this one has news but doesn't name that shelter, it has a line
+of its own before any message: "Don't rely on the address on your earlier slip." That's so whether or
+not the person has moved. The last slip is the latest that was marked as handed over on the present
+match, so the warning goes once the next one is. Printing or copying doesn't count.
 
 ### One person with two records
 
@@ -81,7 +66,7 @@ After that, the matches, answers and refusals of both count as theirs, and not a
   to this inquirer hearing of it. Someone who did agree gets it named, unless a supervisor is still
   needed or has refused.
 - Proved: after any transfer, even back again, a slip that named a shelter says only that they're
-  safe, with their message and any warning of a move. The case then waits for a new answer.
+  safe, with their message and any warning. The case then waits for a new answer.
 - Proved: someone who said no, or hasn't answered, gets the very same slip as someone who was never
   found. A slip that's out of date, even just in its warning, can't be marked as handed over.
 - Proved: answers come only from the consent form and the practice cases. The register accepts one
@@ -100,16 +85,15 @@ After that, the matches, answers and refusals of both count as theirs, and not a
   browser may add the page's address and title, which have only the inquiry's number and the name
   that was asked for. The other screens are for staff, and print as they show.
 
-**Nobody is told that a person has moved when they haven't.**
+**A slip that names no shelter never shows where the person is or isn't.**
 
-- Proved: a slip has the warning only if it has news, the last slip named a shelter, and the register
-  now has the person at another. Every such slip has it, unless it's being held back after a merge.
+- Proved: a slip depends only on its inquiry's number and names, its news and the last slip. One that
+  names no shelter is the same wherever the person is or has been, and no transfer changes it.
+- Proved: a slip has the warning just when it has news, the last slip named a shelter, and this one
+  doesn't name that shelter. So every slip with news has it if the last one's address is wrong.
 - Proved: only a handover changes which slip is the last, and it always ends the warning. A new match
   starts with no last slip, so a relative who asks again isn't warned on the new inquiry.
-- Not proved: that the person really moved. If a merge picks another shelter than the one on the last
-  slip, their next answer brings the warning, even if they've been at that shelter all along.
-- Only tested: that nothing but a merge holds the warning back, that it does so only until the next
-  answer or transfer, and that an old save's slips get the warning.
+- Only tested: that an old save's slips follow this rule.
 
 **The slip on the screen, the printed one and the copied text always give the same news.**
 
@@ -229,10 +213,10 @@ spaces and punctuation. Filling one in counts, and so does blanking it.
   passes on as agreed, that a no leaves the form as it was typed, that other corrections ask nothing,
   and that a History's earlier entries keep the name that the person had at the time.
 
-**A merge never makes a slip say more, and never loses a match or a standing refusal.**
+**A merge never makes a slip say more about anyone, and never loses a match or a standing refusal.**
 
-- Proved: just after a merge, each slip's news is as it was, or has lost its shelter, or is no news,
-  and it warns of a move only if it did before.
+- Proved: just after a merge, each slip's news is as it was, or has lost its shelter, or is no news.
+  A slip that loses its shelter may gain the warning, which says nothing about the person.
 - Proved: every match with either record is with the merged one, and a refusal about either is about
   it. Each match's history gains the merge, and any different name. An inquiry rules out the merged
   record just if it had ruled out both. Matches with other people don't change.
@@ -247,7 +231,7 @@ spaces and punctuation. Filling one in counts, and so does blanking it.
   changed since it began, or if a choice is missing.
 - Proved: the lower number stays, at the chosen shelter, and the two family groups join. Nothing else
   changes on anyone else's record. A slip is made of its inquiry's own number and names, its news and
-  any warning of a move, so it never mentions a second record or a merge.
+  the last slip, so it never mentions a second record or a merge.
 - Only tested: which answer or withdrawal on a match is the latest, which details differ, the merged
   record's details and earlier stays, the transfers that Shelters lists, and that an old number leads
   to the merged record and isn't reused.
@@ -314,9 +298,8 @@ If the browser can't save, the page says so, and a reload then loses the change,
 Escape or a reload discards a form's typing. The exact time of an entry in a History shows only
 under the mouse.
 
-Someone who knows of the warning can tell, when a slip with news lacks it, that the person is
-probably at the address on their last one, even after a move there and back. A merge that was saved
-before there were warnings doesn't hold one back.
+A slip with no news has to read as if nobody was found, so it doesn't warn a relative who holds a
+wrong address. Once it's handed over, it's the last slip, and later ones don't either.
 
 The desk can't know that two inquirers are one person, so repeats go by the name alone, and not by
 the relation or the contact. A no to "Marta Kowalska" doesn't reach an inquiry from "Marta

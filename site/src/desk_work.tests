@@ -3,7 +3,7 @@ import test_tabs { BrowserTab, css }
 
 pub const for_a_supervisor = "This is a child's case, so only a supervisor can do that."
 pub const changed_meanwhile = "That record has changed since you began. Please look at it again."
-pub const moved = "They have moved since your last slip, so don't rely on the address on it."
+pub const warning = "Don't rely on the address on your earlier slip."
 pub const yes = "Say that I'm safe, and where"
 
 // The first arrival after the practice cases is A-120.

@@ -35,7 +35,7 @@
 .small-print { color: #6b6253; font-size: 0.72rem }
 
 /* Printers drop backgrounds and may have no color, so the border and the weight have to do. */
-.moved {
+.earlier-address {
   padding: 0.6rem 0.75rem;
   border: 3px solid;
   color: #8a2010;

@@ -43,7 +43,7 @@ view Paper(slip: Slip) {
     <p class="addressee">"For {slip.to}"</p>
     <p class="headline">{slip.headline()}</p>
     <p>{slip.detail()}</p>
-    if slip.warning() is some(warning) { <p class="moved">{warning}</p> }
+    if slip.warning() is some(warning) { <p class="earlier-address">{warning}</p> }
     if slip.message() is some(message) { <blockquote>"“{message}”"</blockquote> }
     <p class="small-print">"Practice slip. The people and places are invented."</p>
   </div>

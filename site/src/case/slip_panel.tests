@@ -1,5 +1,5 @@
 import test_tabs { BrowserTab, css, open_tab, role }
-import ../desk_work { moved }
+import ../desk_work { warning }
 
 with test_tabs
 
@@ -56,7 +56,7 @@ test "on every practice case, the paper has the words that are copied and no oth
       lines[2],
     ]
     for line in lines[3..] {
-      paper.push(if line == moved { moved } else { "“{line.replace("Their message: ", "")}”" })
+      paper.push(if line == warning { warning } else { "“{line.replace("Their message: ", "")}”" })
     }
 
     paper.push("Practice slip. The people and places are invented.")

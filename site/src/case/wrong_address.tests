@@ -1,14 +1,14 @@
-// The warning on a slip whose inquirer was last handed another shelter's address.
+// The warning on a slip whose inquirer was last handed an address that this one doesn't give.
 import test_tabs { BrowserTab, css, open_tab }
-import ../desk_work { correct, has_no_news, moved, record, slip, stage, transfer, yes }
+import ../desk_work { correct, has_no_news, record, slip, stage, transfer, warning, yes }
 
 with test_tabs
 
 // Reads the screen, and checks that the copied text agrees.
 fn is_warned(tab: BrowserTab, number: Int) -> Bool {
-  is_shown = slip(tab, number).contains(moved)
+  is_shown = slip(tab, number).contains(warning)
   tab.click("Copy")
-  expect tab.copied()?.contains(moved) == is_shown
+  expect tab.copied()?.contains(warning) == is_shown
   is_shown
 }
 
@@ -23,7 +23,7 @@ test "Tom's slip has the warning in the same place on screen, in print and when 
     For Tom Doyle (Q-007)
     Peggy Doyle is safe.
     They have agreed to our telling you this. We can't tell you where they are.
-    They have moved since your last slip, so don't rely on the address on it.
+    Don't rely on the address on your earlier slip.
     Their message: I am well. Please don't worry.
     """
 
@@ -31,7 +31,7 @@ test "Tom's slip has the warning in the same place on screen, in print and when 
     "For Tom Doyle",
     "Peggy Doyle is safe.",
     "They have agreed to our telling you this. We can't tell you where they are.",
-    moved,
+    warning,
     "“I am well. Please don't worry.”",
   ]
   expect tab.texts(css(".slip > *"))[1..6] == paper
@@ -64,10 +64,12 @@ test "a slip that was only copied isn't the last slip" {
   expect is_warned(tab, 5) and not is_warned(tab, 6)
 }
 
-test "there's no warning once they're back at the address on the last slip" {
+test "back at the address on the last slip, the warning stays until a slip names it again" {
   tab = open_tab("/")
+  expect is_warned(tab, 7)
+  (shown, copied) = (slip(tab, 7), tab.copied())
   transfer(tab, 108, "St Brendan's Hall")
-  expect not is_warned(tab, 7)
+  expect is_warned(tab, 7) and slip(tab, 7) == shown and tab.copied() == copied
   record(tab, yes)
   expect not is_warned(tab, 7) and slip(tab, 7).contains("St Brendan's Hall")
 }
@@ -79,6 +81,7 @@ test "a slip that says only that she's safe is the same after a transfer" {
   expect not is_warned(tab, 5) and has_no_news(tab)
   record(tab, "Say only that I'm safe")
   before = slip(tab, 5)
+  expect is_warned(tab, 5)
   transfer(tab, 107, "Hillcrest School")
   expect slip(tab, 5) == before and is_warned(tab, 5)
   tab.click("Mark as handed over")
@@ -137,16 +140,27 @@ test "in an old save of the practice cases, only Tom's slip has the warning" {
   for number in 1..=11 { expect is_warned(tab, number) == (number == 7) }
 }
 
+// The page that held the warning back after a merge wrote this, just after Elena was merged with a
+// record at Northgate Arena.
+const just_merged: [u8] = embed "../desk_v3_merged.json"
+
+test "in an old save of a merge, the warning is no longer held back" {
+  tab = open_tab("/")
+  tab.store(:local, "desk", just_merged.utf8())
+  expect not tab.screen().contains("can't be read")
+  for number in 1..=11 { expect is_warned(tab, number) == (number is 5 | 7) }
+}
+
 // Both slips say only that she's safe, so it's just the warning that tells them apart.
-test "a slip that was drawn before an unheard transfer can't be marked as handed over" {
-  (tab, elsewhere) = (open_tab("/inquiries/5"), open_tab("/", browser: "elsewhere"))
-  tab.click("Withdraw answer")
+test "a slip that was drawn before an unheard handover can't be marked as handed over" {
+  (tab, elsewhere) = (open_tab("/inquiries/6"), open_tab("/inquiries/6", browser: "elsewhere"))
   record(tab, "Say only that I'm safe")
-  elsewhere.store(:local, "desk", tab.stored(:local, "desk"))
-  transfer(elsewhere, 107, "Hillcrest School")
+  record(elsewhere, yes)
+  for button in ["Mark as handed over", "Withdraw answer"] { elsewhere.click(button) }
+  record(elsewhere, "Say only that I'm safe")
   tab.store(:local, "desk", elsewhere.stored(:local, "desk"), is_heard: false)
-  expect not tab.is_visible(moved)
+  expect not tab.is_visible(warning)
   tab.click("Mark as handed over")
   expect tab.is_visible("The case changed while you were working on it. Please look again.")
-  expect is_warned(tab, 5) and stage(tab) == "Slip ready"
+  expect is_warned(tab, 6) and stage(tab) == "Slip ready"
 }

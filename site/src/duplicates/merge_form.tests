@@ -1,8 +1,8 @@
 import test_tabs { BrowserTab, css, open_tab }
 import ../desk_work {
-  changed_meanwhile, compare, correct, for_a_supervisor, has_no_news, listed_pairs, moved,
+  changed_meanwhile, compare, correct, for_a_supervisor, has_no_news, listed_pairs,
   names_the_library, record, register_arrival, register_helena, slip, stage, take_inquiry, transfer,
-  yes,
+  warning, yes,
 }
 
 with test_tabs
@@ -96,27 +96,28 @@ test "a merge doesn't bring back a yes from an earlier stay, or end one for the 
   expect names_the_library(tab) and stage(tab) == "Answered"
 }
 
-test "a merge adds no warning of a move, until the next answer or transfer" {
+test "a merge that takes the shelter off a slip adds the warning" {
   set_time_limit(120s)
   tab = open_tab("/")
   register_helena(tab)
   compare(tab, 120, 107)
   merge(tab, ["Elena Kowalska", "Northgate Arena"])
   tab.reload()
-  expect says_only_safe(tab, 5) and not tab.is_visible(moved)
+  expect says_only_safe(tab, 5) and tab.is_visible(warning)
   expect tab.is_visible("The last slip that Marta Kowalska was given is out of date.")
-  if each(false, true) { record(tab, yes) } else { transfer(tab, 107, "Hillcrest School") }
-  expect slip(tab, 5).contains(moved)
+  is_asked = each(false, true)
+  if is_asked { record(tab, yes) } else { transfer(tab, 107, "Hillcrest School") }
+  expect slip(tab, 5).contains(warning) and slip(tab, 5).contains("Northgate Arena") == is_asked
 }
 
-test "a merge keeps a warning, unless it puts the person at the address on the last slip" {
+test "a merge keeps a warning, even if it puts the person at the address on the last slip" {
   set_time_limit(120s)
   shelter = each("St Brendan's Hall", "Northgate Arena")
   tab = open_tab("/")
   register_arrival(tab, "Peggy", "Doyle", "78", shelter: shelter)
   compare(tab, 120, 108)
   merge(tab, ["Peggy Doyle", shelter])
-  expect slip(tab, 7).contains(moved) == (shelter == "Northgate Arena")
+  expect slip(tab, 7).contains(warning)
 }
 
 test "an earlier no or withdrawal reaches the inquiry that becomes its repeat" {

@@ -44,8 +44,6 @@ data Note {
   has_moved_since: Bool = false,
   // The shelter on the last slip that was handed over on this match.
   address: Shelter? = none,
-  // Whether a merge found the slip with no warning, and there's been no move or answer since.
-  is_just_merged: Bool = false,
   // Those whom a supervisor has refused, and not approved since.
   refused: List<Sought> = [],
   // Whether a refusal of this inquirer and person has stood on another inquiry during this match.
@@ -80,7 +78,7 @@ fn Model.apply(edit self, asker: Asker, step: Step) -> Bool {
     moved = @record(named)
     @shelters[Int(moved)] = opposite(@shelters[Int(moved)])
     for edit it in @notes {
-      if it.sought == moved { (it.has_moved_since, it.is_just_merged) = (true, false) }
+      if it.sought == moved { it.has_moved_since = true }
     }
 
     return true
@@ -92,7 +90,7 @@ fn Model.apply(edit self, asker: Asker, step: Step) -> Bool {
   if step is :say(_) and not @may_answer(note) { return false }
 
   @notes[Int(asker)] = match step {
-    :say(told) => Note { ..note, told, word: told, has_moved_since: false, is_just_merged: false }
+    :say(told) => Note { ..note, told, word: told, has_moved_since: false }
     :hand_over => Note { ..note, address: if @news(asker) is :located(at, _) { at } else { none } }
     :withdraw => Note { ..note, told: none, word: :nothing }
     :approve => Note { ..note, told: none, review: :approved, refused: others_refused }
@@ -149,7 +147,6 @@ fn Model.merge(edit self, a: Sought, b: Sought, age: Side, shelter: Side) -> Boo
     other = if note.sought == kept { gone } else { kept }
     note.sought = kept
     note.has_moved_since = was.news(asker) != :located(@shelters[Int(kept)], [])
-    note.is_just_merged = not was.warns(asker)
 
     var is_refused = false, most = Told.place
     for it in Asker.all {
@@ -197,9 +194,8 @@ fn Model.news(self, asker: Asker) -> News {
 }
 
 fn Model.warns(self, asker: Asker) -> Bool {
-  note = @notes[Int(asker)]
-  (some(sought), some(address)) = (note.sought, note.address) else return false
-  address != @shelters[Int(sought)] and @news(asker) != :no_news and not note.is_just_merged
+  address = @notes[Int(asker)].address else return false
+  @news(asker) != :no_news and @news(asker) != :located(address, [])
 }
 
 // The real register, worked by a supervisor.
@@ -296,7 +292,7 @@ test "every slip says what a plain model allows" (
     for other in Asker.all {
       (asked, note) = (desk.inquiry(other), model.notes[Int(other)])
       expect desk.register.slip_for(asked).news == model.news(other)
-      expect desk.register.slip_for(asked).warns_of_move == model.warns(other)
+      expect desk.register.slip_for(asked).warns_off_address == model.warns(other)
       expect (asked.found?.consent is none) == (note.told is none)
       expect asked.found?.person == note.sought.map(sought => desk.people[Int(sought)])
       expect (asked.found?.review else :pending) == note.review

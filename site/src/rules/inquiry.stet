@@ -50,10 +50,9 @@ pub data Consent {
   taken: Stamp,
   // The stay during which they were asked.
   stay_number: Int = 0,
-  // A stay that a merge gave them while the slip had no warning of a move. A merge mustn't add one,
-  // so there's none until they move on or answer again.
-  unwarned_stay: Int? = none,
 }
+
+pub Consent is Json { removed = ["unwarned_stay"] }
 
 // Whether this is a yes to naming a shelter, for some other stay than the person's present one.
 pub fn Consent.is_for_another_stay(self, person: Arrival) -> Bool {

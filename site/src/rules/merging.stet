@@ -62,7 +62,6 @@ fn move_match(
   is_on_hold = slip.valid_consent(asked, person) is none
   is_still_there =
     slip.news_of(asked, person) is :located(shelter, _) and shelter == merged.stay.shelter
-  is_warned = slip.warns_of_move(asked, person)
 
   found.person = merged.id
   if found.refused_on is none { found.refused_on = refused_on }
@@ -70,7 +69,6 @@ fn move_match(
   if edit found.consent is some(consent) {
     consent.person = merged.id
     if is_still_there { consent.stay_number = merged.stay_number() }
-    consent.unwarned_stay = if is_warned { none } else { merged.stay_number() }
   }
 
   asked.found = found
@@ -176,8 +174,7 @@ spec fn keeps_match(
 }
 
 // An answer is lost just if it was on hold, or a refusal or a new repeat allows less. One that's
-// kept names the shelter only if it did before, and otherwise is for a stay that has ended. It
-// warns of a move only if it did before.
+// kept names the shelter only if it did before, and otherwise is for a stay that has ended.
 spec fn limits_answer(
   register: Register,
   was: Inquiry,
@@ -196,8 +193,7 @@ spec fn limits_answer(
   if is_limited { return now.found?.consent is none }
   is_still_there = slip.news_of(was, person) == :located(merged.stay.shelter, before.message)
   stay_number = if is_still_there { merged.stay_number() } else { before.stay_number }
-  unwarned_stay: Int? = if slip.warns_of_move(was, person) { none } else { merged.stay_number() }
-  now.found?.consent == Consent { ..before, person: merged.id, stay_number, unwarned_stay }
+  now.found?.consent == Consent { ..before, person: merged.id, stay_number }
 }
 
 // The history gains the merge, then any different name, and then a withdrawal if the answer went.

@@ -124,11 +124,12 @@ pub type Register {
       }
     }
   }
-  // Only a transfer starts a warning of a move, or an answer, or an age that takes one off hold.
-  claim every method except [transfer, record_consent, correct_arrival] {
+  // Only a transfer, a merge or an answer starts a warning, or an age that takes an answer off
+  // hold.
+  claim every method except [transfer, merge, record_consent, correct_arrival] {
     every id, asked in @inquiries {
-      if @slip_for(asked).warns_of_move {
-        (old @inquiries).get(id) is some(was) and (old self).slip_for(was).warns_of_move
+      if @slip_for(asked).warns_off_address {
+        (old @inquiries).get(id) is some(was) and (old self).slip_for(was).warns_off_address
       }
     }
   }
@@ -666,11 +667,10 @@ pub fn Register.merge(edit self, seen: Pair, shown: [Inquiry], choices: Choices,
   claim every id, _ in @arrivals { (old @arrivals).has(id) }
   claim if stamp.by == :volunteer { remembers_refusals(old self, self) }
 
-  // No slip says more than it did.
+  // No slip says more about the person than it did.
   claim every id, asked in @inquiries {
     (old @inquiries).get(id) is some(was)
       and merging.says_no_more(@slip_for(asked).news, (old self).slip_for(was).news)
-      and (if @slip_for(asked).warns_of_move { (old self).slip_for(was).warns_of_move })
   }
 
   claim if succeeds {
@@ -968,7 +968,7 @@ pub fn Register.record_consent(edit self, id: InquiryId, consent: Consent) {
       or @slip_for(asked).news == :no_news
       or ((old @inquiries).get(other) is some(was)
         and @slip_for(asked).news == (old self).slip_for(was).news
-        and @slip_for(asked).warns_of_move == (old self).slip_for(was).warns_of_move)
+        and @slip_for(asked).warns_off_address == (old self).slip_for(was).warns_off_address)
   }
 
   found = @match_with(id, consent.person)
@@ -1037,7 +1037,7 @@ pub fn Register.hand_over(edit self, id: InquiryId, person: PersonId, seen: Slip
       and (old self).slip_for(asked) == seen)
   claim if succeeds { @inquiries.get(id)?.found?.told == seen.news }
   claim if succeeds {
-    @inquiries.get(id) is some(asked) and not @slip_for(asked).warns_of_move
+    @inquiries.get(id) is some(asked) and not @slip_for(asked).warns_off_address
   }
 
   claim changes_only(id, old self, self)
@@ -1204,8 +1204,9 @@ pub fn Register.slip_for(self, asked: Inquiry) -> Slip {
   claim if asked.is_open() { result.news == :no_news }
   claim if asked.found is some(found) and @arrivals.get(found.person) is some(person) {
     result.news == slip.news_of(asked, person)
-      and result.warns_of_move == slip.warns_of_move(asked, person)
   }
+
+  claim result.warns_off_address == slip.warns_off_address(result.news, asked.found?.told)
 
   claim if @inquiries.get(asked.id) == asked
       and asked.found is some(found)

@@ -5,17 +5,18 @@ import ./places { Shelter }
 
 part slip_lemmas
 
-// Apart from the news and the warning of a move, a slip only repeats what the inquirer said.
+// Apart from the news and the warning about an earlier address, a slip only repeats what the
+// inquirer said.
 pub type Slip {
   pub readonly reference: Text,
   pub readonly to: Text,
   pub readonly about: Text,
   pub readonly news: News,
-  pub readonly warns_of_move: Bool,
+  pub readonly warns_off_address: Bool,
 }
   claim every c in @reference.bytes { c is 'Q' | '-' | '0'..='9' }
-  // Word of a move would show that someone was found.
-  claim if @news == :no_news { not @warns_of_move }
+  // The warning would show that someone was found.
+  claim if @news == :no_news { not @warns_off_address }
 
 // `person` is the arrival that the inquiry is matched to, if there is one.
 pub fn Slip.new(inquiry: Inquiry, person: Arrival?) -> Slip {
@@ -23,14 +24,22 @@ pub fn Slip.new(inquiry: Inquiry, person: Arrival?) -> Slip {
   claim result.reference == inquiry.reference()
   claim if person is some(arrival) { result.news == news_of(inquiry, arrival) }
   claim if person is none { result.news == :no_news }
-  claim result.warns_of_move == (person is some(arrival) and warns_of_move(inquiry, arrival))
+  claim result.warns_off_address == warns_off_address(result.news, inquiry.found?.told)
 
+  // Nobody gets news and is left to trust an address that's no longer the person's.
+  claim if result.news != :no_news
+      and inquiry.found?.told is some(:located(address, _))
+      and person?.stay.shelter != address {
+    result.warns_off_address
+  }
+
+  news: News = if person is some(arrival) { news_of(inquiry, arrival) } else { :no_news }
   Slip {
     reference: inquiry.reference(),
     to: inquiry.inquirer.name,
     about: inquiry.sought.name(),
-    news: if person is some(arrival) { news_of(inquiry, arrival) } else { :no_news },
-    warns_of_move: person is some(arrival) and warns_of_move(inquiry, arrival),
+    news,
+    warns_off_address: warns_off_address(news, inquiry.found?.told),
   }
 }
 
@@ -43,7 +52,7 @@ pub proof fn shows_only_its_news(a: Inquiry, in_a: Arrival?, b: Inquiry, in_b: A
   spec second = Slip(b, in_b)
   claim if first.news == second.news and a.found?.told == b.found?.told { first == second }
   claim if first.news == :no_news and second.news == :no_news { first == second }
-  claim if first.news == second.news and first.warns_of_move == second.warns_of_move {
+  claim if first.news == second.news and first.warns_off_address == second.warns_off_address {
     first == second
   }
 }
@@ -127,33 +136,20 @@ pub fn news_of(inquiry: Inquiry, person: Arrival) -> News {
   }
 }
 
-// Whether the slip has to say that the address on the last one is wrong.
-pub fn warns_of_move(inquiry: Inquiry, person: Arrival) -> Bool {
-  // Nobody is told of a move unless they were handed an address that's no longer the person's.
-  claim if result {
-    any shelter: Shelter {
-      inquiry.found?.told is some(told)
-        and locates_at(told, shelter)
-        and shelter != person.stay.shelter
-    }
-  }
+// Whether a slip with this news has to say not to rely on the address on the `last` one. This isn't
+// given the person, so that it can't show where they are.
+pub fn warns_off_address(news: News, last: read News?) -> Bool {
+  claim result
+    == (news != :no_news and any shelter: Shelter {
+      last is some(told) and locates_at(told, shelter) and not locates_at(news, shelter)
+    })
 
-  // Whoever was is warned, if the slip has any news and it isn't a merge that would add the
-  // warning.
-  claim every shelter: Shelter {
-    if inquiry.found is some(found)
-        and found.told is some(told)
-        and locates_at(told, shelter)
-        and shelter != person.stay.shelter
-        and found.consent?.unwarned_stay != person.earlier_stays.size {
-      result == (news_of(inquiry, person) != :no_news)
-    }
+  some(:located(address, _)) = last else return false
+  match news {
+    :no_news => false
+    :safe(_) => true
+    :located(shelter, _) => shelter != address
   }
-
-  inquiry.found?.told is some(:located(shelter, _))
-    and shelter != person.stay.shelter
-    and news_of(inquiry, person) != :no_news
-    and inquiry.found?.consent?.unwarned_stay != person.stay_number()
 }
 
 spec fn tells_of(text: Str, shelter: Shelter) -> Bool {
@@ -197,15 +193,15 @@ pub fn Slip.detail(self) -> Text {
   }
 }
 
-const move_warning = "They have moved since your last slip, so don't rely on the address on it."
+const address_warning = "Don't rely on the address on your earlier slip."
 
 pub fn Slip.warning(self) -> Text? {
-  claim (result is not none) == @warns_of_move
+  claim (result is not none) == @warns_off_address
   claim every shelter: Shelter {
     if result is some(words) { not tells_of(words, shelter) }
   }
 
-  if @warns_of_move { move_warning } else { none }
+  if @warns_off_address { address_warning } else { none }
 }
 
 pub fn Slip.message(self) -> Text? {
@@ -229,7 +225,7 @@ pub fn Slip.plain_text(self) -> Text {
     }
   }
 
-  claim if @warns_of_move { result.contains("{@detail()}\n{move_warning}") }
+  claim if @warns_off_address { result.contains("{@detail()}\n{address_warning}") }
 
   var lines: List<Text> = ["For {@to} ({@reference})", @headline(), @detail()]
   if @warning() is some(warning) { lines.push(warning) }
