@@ -164,3 +164,19 @@ test "a slip that was drawn before an unheard handover can't be marked as handed
   expect tab.is_visible("The case changed while you were working on it. Please look again.")
   expect is_warned(tab, 6) and stage(tab) == "Slip ready"
 }
+
+test "what staff are told of a transfer is as true after a move back as after a move away" {
+  tab = open_tab("/arrivals/108")
+  tab.click("Transfer")
+  expect tab.texts(css("dialog p.muted")) == [
+    "Consent covers one stay. After a transfer, no slip names their shelter until they agree again.",
+  ]
+  tab.click("Cancel")
+  transfer(tab, 108, each("St Brendan's Hall", "Northgate Arena"))
+  tab.visit("/inquiries/7")
+  expect tab.texts(css(".answer .alert"))
+    == ["Their yes was for an earlier stay, so the slip names no shelter until they agree again."]
+  expect tab.texts(css(".hint")) == [
+    "Ask again after a move. Peggy agreed to her shelter being named, and was then transferred.",
+  ]
+}
