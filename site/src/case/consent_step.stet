@@ -145,7 +145,7 @@ pub view Answer(asked: Inquiry, person: Arrival, consent: Consent) {
       </p>
     } else if @has_moved {
       <p class="alert warning">
-        "They agreed to their last shelter being named. The new one stays off the slip until they agree again."
+        "Their yes was for an earlier stay, so the slip names no shelter until they agree again."
       </p>
     }
   </article>

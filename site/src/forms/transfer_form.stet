@@ -70,7 +70,7 @@ pub view TransferForm(people: List<Arrival>, on.close) {
       }
     </fieldset>
     <p class="muted">
-      "Consent covers one shelter. The new one stays off every slip until they agree again."
+      "Consent covers one stay. After a transfer, no slip names their shelter until they agree again."
     </p>
   </FormDialog>
 }

@@ -11,7 +11,7 @@ pub table Exercise | inquiry_number: Int | title: Str                | task: Str
   family           | 2                   | "Follow the family"       | "Confirm Samira's brother first, then look for her niece. It takes a supervisor."
   swapped          | 4                   | "Tell two Weis apart"     | "One of them wrote his family name first."
   refusal          | 6                   | "Take no for an answer"   | "Elena doesn't want her former husband told anything."
-  transfer         | 7                   | "Ask again after a move"  | "Peggy agreed to one shelter, and is now at another."
+  transfer         | 7                   | "Ask again after a move"  | "Peggy agreed to her shelter being named, and was then transferred."
   mistake          | 8                   | "Undo a wrong match"      | "The last shift confirmed the wrong Daniel. Find the right one."
   late_arrival     | 11                  | "Register a late arrival" | "A Henrick Lindquist has just walked in. Add him under Arrivals, and match him."
 }
