@@ -1,0 +1,35 @@
+// People whom a relative asks for with a name or an age that's a little off.
+import test_tabs { BrowserTab, css, open_tab }
+import ../desk_work { listed_pairs, register_arrival, take_inquiry }
+
+with test_tabs
+
+fn offers(tab: BrowserTab) -> List<Text> { tab.texts(css("[role=tab]")) }
+
+fn add_gender_and_home(tab: BrowserTab) {
+  tab.click("Correct")
+  tab.type("Gender", "Female")
+  tab.type("Home district", "Millrace")
+  tab.click("Save")
+}
+
+test "Ann finds Anne, Chris finds Christopher, and Jeff finds Geoff" {
+  set_time_limit(120s)
+  tab = open_tab("/")
+  register_arrival(tab, "Anne", "Marsh", "40")
+  add_gender_and_home(tab)
+  take_inquiry(tab, "Jo Hale", "Ann", "Marsh", "40")
+  add_gender_and_home(tab)
+  expect offers(tab) == ["Anne Marsh Strong"] and tab.texts(css(".knot"))[0] == "Close"
+
+  for (registered, asked, family) in [
+    ("Christopher", "Chris", "Brown"), ("Geoff", "Jeff", "Tucker"),
+  ] {
+    register_arrival(tab, registered, family, "40")
+    take_inquiry(tab, "Jo Hale", asked, family, "")
+    expect offers(tab) == ["{registered} {family} Possible"]
+  }
+
+  register_arrival(tab, "Ann", "Marsh", "40")
+  expect listed_pairs(tab) == ["Anne Marsh (A-120) and Ann Marsh (A-123)"]
+}
