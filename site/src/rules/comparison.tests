@@ -31,6 +31,47 @@ test "each detail gets its own verdict, and the points add up" {
   expect found.strength() == :possible
 }
 
+// In each place where the desk looks for like names.
+fn expect_close(a: Str, b: Str) {
+  for (asked, registered) in [(a, b), (b, a)] {
+    expect weigh(named(asked, ""), named(registered, "")).given_name.verdict == :close
+    expect weigh(named("", asked), named("", registered)).is_worth_suggesting()
+    expect weigh(named(asked, ""), named("", registered)).is_worth_suggesting()
+    expect weigh(named(asked, ""), named("Wei {registered}", "")).is_worth_suggesting()
+    expect may_be_one_person(Profile(named(asked, "Wei")), Profile(named(registered, "Wei")))
+    (said, recorded) =
+      (Details { companions: [asked] }, Details { companions: ["Wei {registered}"] })
+    expect weigh(said, recorded).companions.verdict == :agrees
+  }
+}
+
+fn spelled(letters: [u8]) -> Text {
+  letters.map(n => 'a' + n % 26).utf8() else panic("ASCII is UTF-8")
+}
+
+test "a name of three letters or more is close to any longer one that starts with it" (
+  start: [u8; 3],
+  more: List<u8>,
+  next: u8,
+  rest: List<u8>,
+) {
+  short = spelled(start) + spelled(more)
+  long = short + spelled([next]) + spelled(rest)
+
+  // A word such as "none" is a blank.
+  if Name.read(short) is none or Name.read(long) is none { return }
+  expect_close(short, long)
+}
+
+test "common forms of one name are close, though neither starts the other" {
+  for (a, b) in [
+    ("Ian", "Iain"), ("Amy", "Aimee"), ("Jeff", "Geoff"), ("Shaun", "Sean"), ("Jenny", "Jennifer"),
+    ("Steve", "Stephen"),
+  ] {
+    expect_close(a, b)
+  }
+}
+
 test "names in the other order match, even if one is missing" {
   both = weigh(named("Wei", "Chen"), named("Chen", "Wei"))
   expect both.is_swapped and both.score() == 60

@@ -53,6 +53,22 @@ test "a confirmation turns up a relative who had no name, and undoing it takes t
   expect suggested(register, for_leo).is_empty() and leads(register, for_ana).is_empty()
 }
 
+test "inquirers whose names are only close share no lead, no answer and no refusal" {
+  (first, second) = each(("Chris", "Christopher"), ("Rui San", "Rui Santos"), ("Jeff", "Geoff"))
+  var register = Register()
+  ana = arrive(edit register, aged("Ana", "Silva", 40))
+  _ = arrive(edit register, aged("", "", 3), relative: ana)
+  ids = [first, second].map(name => ask(edit register, name, aged("Ana", "Silva", 40)))
+  confirm(edit register, ids[0], ana)
+  for_leo = ask(edit register, second, aged("Leo", "Silva", 3))
+  expect suggested(register, for_leo).is_empty()
+
+  confirm(edit register, ids[1], ana)
+  expect not inquiry_in(register, ids[0]).is_repeat_of(inquiry_in(register, ids[1]))
+  register.review(ids[0], ana, false, stamp(by: :supervisor))
+  expect not register.is_under_refusal(inquiry_in(register, ids[1]), ana)
+}
+
 test "another inquirer's search gains from a companion being confirmed" {
   var register = Register()
   ana = arrive(edit register, aged("Ana", "Silva", 40))

@@ -170,6 +170,7 @@ test "a placeholder is missing however it's punctuated" (gap: u8, end: u8, is_lo
 test "names that only look a little alike are different" {
   for (a, b) in [
     ("Tom", "Tim"), ("Omar", "Mary"), ("de Lima", "de Souza"), ("M", "Nora"), ("Ted", "Bob"),
+    ("Jo", "Joanna"), ("Ann", "Joanna"), ("Christine", "Christopher"),
   ] {
     expect likeness(a, b) == :different
   }
