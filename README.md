@@ -170,7 +170,8 @@ for repeats.
   never a conflict, and adds nothing to the score. Companions are never a conflict.
 - Proved: if the desk finds the given names alike, or the family names, the person is suggested
   however much is missing, unless something conflicts or they've been ruled out.
-- Only tested: which names the desk finds alike. It misses some, such as "Ann" and "Anne".
+- Only tested: which names the desk finds alike. A name of three letters or more is close to a longer
+  one that starts with it, so "Ann" finds "Anne". That never makes two inquirers the same.
 - Only tested: swapped names, names with a word left out, that "?" and "unknown" are blanks, that
   naming a companion lowers nobody's score, and that each case is given its own suggestions, from
   among everyone on the register.
@@ -287,12 +288,17 @@ the page says that it can't read the register. A save that was edited in other w
 ## Limits
 
 **Working as** is a switch and not a sign-in, and whoever has the browser can read the register, so
-don't put real people in it. The five shelters and five districts are fixed. Nicknames come from a
-short list, as do the words that count as a blank, such as "unknown". The rules of sound suit Latin
-spellings, and names in different scripts are left for a person to compare. Two letters are enough
-to be part of a longer name, so "Li" fits "Li Wei", and "de" alone fits "de Souza". With 500
-arrivals and 150 open inquiries, a change took about a quarter of a second, and a merge no longer.
-Looking for duplicates adds about 0.05 seconds to opening **Arrivals** or **Supervisor**.
+don't put real people in it. The five shelters and five districts are fixed. With 500 arrivals and
+150 open inquiries, a change took about a quarter of a second, and a merge no longer. Looking for
+duplicates adds about 0.05 seconds to opening **Arrivals** or **Supervisor**.
+
+The desk still misses some like names. A short form has to be the first three letters or more of the
+longer name, letter for letter, or be on a short list of nicknames. So "Jo" misses "Joanna", "Kris"
+misses "Christopher", "Tina" misses "Christina" and "Jeff" misses "Geoffrey". The rule also ties some
+that differ, such as "Ann" and "Annika". The words that count as a blank, such as "unknown", are a
+short list too. The rules of sound suit Latin spellings, and names in different scripts are left for
+a person to compare. Two letters are enough to be one word of a longer name, so "Li" fits "Li Wei",
+and "de" alone fits "de Souza".
 
 If the browser can't save, the page says so, and a reload then loses the change, even a withdrawal.
 Escape or a reload discards a form's typing. The exact time of an entry in a History shows only

@@ -77,6 +77,7 @@ fn compare_spellings(a: Spelling, b: Spelling) -> Likeness {
   if a.nickname_groups.any(group => b.nickname_groups.has(group)) { return :nickname }
   if a.sound == b.sound { return :sounds_alike }
   if are_near(a.letters, b.letters) or are_near(a.sound, b.sound) { return :near }
+  if is_start_of(a, b) or is_start_of(b, a) { return :partial }
   :different
 }
 
@@ -111,6 +112,12 @@ fn letters_of(text: Str) -> List<Char> {
 
 fn is_initial_of(short: Spelling, long: Spelling) -> Bool {
   short.letters.size == 1 and short.letters.first() == long.letters.first()
+}
+
+// Two letters start too many names.
+fn is_start_of(short: Spelling, long: Spelling) -> Bool {
+  size = short.letters.size
+  3 <= size < long.letters.size and long.letters[..size] == short.letters
 }
 
 // "Garsia" and "Garcia L." are part of "Garcia Lopez", and "Li" of "Li Wei". Every word has to fit,

@@ -105,6 +105,7 @@ test "variants are told apart by kind" {
   expect likeness("Okafor", "Okafro") == :near
   expect likeness("Kowalska", "Kovalski") == :near
   expect likeness("García López", "Garcia") == :partial
+  expect likeness("Chris", "Christopher") == :partial
   expect likeness("M.", "Margaret") == :initial
 }
 

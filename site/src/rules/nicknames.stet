@@ -4,6 +4,7 @@ const groups: List<Text> = [
   "abdullah abdallah abdu",
   "alexander alex sasha sandy alejandro aleksandr oleksandr",
   "alexandra alex sasha sandra alejandra",
+  "amy aimee",
   "andrew andy andres andrei andriy",
   "anthony tony antonio anton",
   "beatriz beatrice bea bia",
@@ -18,8 +19,11 @@ const groups: List<Text> = [
   "elizabeth liz lizzie beth betty eliza",
   "francisco francis frank paco pancho",
   "guadalupe lupe lupita",
+  "ian iain",
   "ibrahim abraham brahim abe",
   "james jim jimmy jamie",
+  "jeff geoff",
+  "jennifer jenny",
   "john jack johnny juan ivan joao",
   "joseph joe jose pepe josef yusuf youssef yousef",
   "lucia lucy lulu luci",
@@ -33,6 +37,8 @@ const groups: List<Text> = [
   "richard rick dick ricardo",
   "robert bob rob bobby roberto",
   "samuel sam sammy",
+  "sean shaun",
+  "stephen steve",
   "susan sue susie susana",
   "theodore theo ted teddy",
   "thomas tom tommy tomas tomasz",
