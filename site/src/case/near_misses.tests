@@ -1,6 +1,6 @@
 // People whom a relative asks for with a name or an age that's a little off.
 import test_tabs { BrowserTab, css, open_tab }
-import ../desk_work { listed_pairs, register_arrival, take_inquiry }
+import ../desk_work { listed_pairs, register_arrival, stage, take_inquiry }
 
 with test_tabs
 
@@ -32,4 +32,23 @@ test "Ann finds Anne, Chris finds Christopher, and Jeff finds Geoff" {
 
   register_arrival(tab, "Ann", "Marsh", "40")
   expect listed_pairs(tab) == ["Anne Marsh (A-120) and Ann Marsh (A-123)"]
+}
+
+test "one name finds someone whose age is up to five years out, and the conflict shows" {
+  set_time_limit(120s)
+  tab = open_tab("/")
+  for (name, age, found) in [
+    ("Mateo", "11", "Mateo García"), ("Mateo", "14", "Mateo García"),
+    ("Peggy", "80", "Margaret Doyle"),
+  ] {
+    take_inquiry(tab, "Jo Hale", name, "", age)
+    expect offers(tab) == ["{found} Faint"] and tab.texts(css(".knot"))[2] == "Conflicts"
+  }
+
+  take_inquiry(tab, "Jo Hale", "Mateo", "", "15")
+  expect stage(tab) == "Still searching"
+  for number in [2, 11] {
+    tab.visit("/inquiries/{number}")
+    expect stage(tab) == "Still searching"
+  }
 }
