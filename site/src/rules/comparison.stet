@@ -80,6 +80,18 @@ pub spec fn Comparison.counts_like_names(self, a: Details, b: Details) -> Bool {
   }
 }
 
+// With a name that's alike, an age that's five years out or less hides nobody by itself.
+pub spec fn Comparison.forgives_age(self, a: Details, b: Details) -> Bool {
+  others = [@given_name, @family_name, @gender, @home, @companions, @family]
+  if (@given_name.points >= 20 or @family_name.points >= 20)
+      and others.all(clue => clue.verdict != :conflicts)
+      and a.age is some(said)
+      and b.age is some(recorded)
+      and -5 <= said.years - recorded.years <= 5 {
+    @is_worth_suggesting()
+  }
+}
+
 spec fn are_alike(a: Str, b: Str) -> Bool {
   opaque
   names.compare(Name.read(a), Name.read(b)).is_alike()
@@ -96,6 +108,7 @@ pub fn compare(
   claim result.family.points == if confirmed_relative is none { 0 } else { 25 }
 
   claim result.counts_like_names(asked.details, registered.details)
+  claim result.forgives_age(asked.details, registered.details)
 
   straight = name_clues(asked, registered.given, registered.family)
   swapped = name_clues(asked, registered.family, registered.given)

@@ -117,6 +117,34 @@ test "one name is enough for a suggestion, but age, gender and district aren't" 
   expect not weigh(named("Sofia", "Marin"), named("Luca", "Marin")).is_worth_suggesting()
 }
 
+test "an age is forgiven up to five years out, but not for an initial or beside another conflict" {
+  (gap, is_estimate) = (each(-6..=6), each(false, true))
+  mateo = Details {
+    ..named("Mateo", "García"),
+    age: Age { years: 9 },
+    gender: :male,
+    home: :millrace,
+  }
+
+  age = Age { years: people.Years(9 + gap), is_estimate }
+  for (given, family) in [("Mateo", ""), ("Mat", ""), ("", "Gracia"), ("García", "")] {
+    expect weigh(Details { ..named(given, family), age }, mateo).is_worth_suggesting()
+      == (gap.abs() <= 5)
+  }
+
+  if gap.abs() < 4 { return }
+  for asked in [
+    named("M.", ""),
+    named("Mateo", "Lind"),
+    Details { given_name: "Mateo", gender: :female },
+    Details { given_name: "Mateo", home: :ferry_end },
+    Details { companions: ["Rosa"] },
+  ] {
+    expect not weigh(Details { ..asked, age }, Details { ..mateo, companions: ["Rosa"] })
+      .is_worth_suggesting()
+  }
+}
+
 type Word = blank | wei | chen | chan | olga
 
 fn Word.text(self) -> Text {

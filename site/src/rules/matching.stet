@@ -129,6 +129,7 @@ fn is_same_inquirer(a: Inquirer, b: Inquirer) -> Bool {
 pub fn Search.weigh(self, candidate: Candidate) -> Comparison {
   claim result.skips_gaps(@profile.details, candidate.profile.details)
   claim result.counts_like_names(@profile.details, candidate.profile.details)
+  claim result.forgives_age(@profile.details, candidate.profile.details)
   claim result.family.supports() == any tie in @ties { are_relatives(tie, candidate.person) }
 
   person = candidate.person
@@ -174,6 +175,7 @@ fn Search.suggest(self, candidate: Candidate) -> Suggestion? {
 pub fn weigh_one(register: Register, asked: Inquiry, person: Arrival) -> Suggestion {
   claim result.person == person and result.comparison.skips_gaps(asked.sought, person.details)
   claim result.comparison.counts_like_names(asked.sought, person.details)
+  claim result.comparison.forgives_age(asked.sought, person.details)
 
   Suggestion { person, comparison: Search(register, asked).weigh(Candidate(register, person)) }
 }
