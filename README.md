@@ -169,9 +169,11 @@ for repeats.
 - Proved: a name, age, gender or district that's blank on the inquiry or on the arrival's record is
   never a conflict, and adds nothing to the score. Companions are never a conflict.
 - Proved: if the desk finds the given names alike, or the family names, the person is suggested
-  however much is missing, unless something conflicts or they've been ruled out.
+  however much is missing, unless something conflicts or they've been ruled out. They're suggested
+  too if the only conflict is an age that's five years out or less. An initial isn't enough for either.
 - Only tested: which names the desk finds alike. A name of three letters or more is close to a longer
   one that starts with it, so "Ann" finds "Anne". That never makes two inquirers the same.
+- Only tested: that such an age still shows as a conflict, and where that rule stops.
 - Only tested: swapped names, names with a word left out, that "?" and "unknown" are blanks, that
   naming a companion lowers nobody's score, and that each case is given its own suggestions, from
   among everyone on the register.

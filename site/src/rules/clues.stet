@@ -18,6 +18,11 @@ pub type Clue { pub readonly verdict: Verdict, pub readonly points: Int, pub rea
 
 pub fn Clue.supports(self) -> Bool { @verdict is :agrees | :close }
 
+const slight_conflict = -8
+
+// A conflict that a slip of memory would explain.
+pub fn Clue.is_slight_conflict(self) -> Bool { @points == slight_conflict }
+
 fn not_counted(note: Str = "A gap isn't a conflict") -> Clue {
   Clue { verdict: :unknown, points: 0, note }
 }
@@ -49,6 +54,10 @@ pub fn of_age(asked: Age?, registered: Age?) -> Clue {
     result.supports()
   }
 
+  claim if asked is some(a) and registered is some(b) and result.verdict == :conflicts {
+    result.is_slight_conflict() == (-5 <= a.years - b.years <= 5)
+  }
+
   a = asked else return not_counted()
   b = registered else return not_counted()
   gap = (Int(a.years) - b.years).abs()
@@ -62,7 +71,7 @@ pub fn of_age(asked: Age?, registered: Age?) -> Clue {
     return Clue { verdict: :close, points: 10, note: "{apart}, which an estimate allows" }
   }
 
-  Clue { verdict: :conflicts, points: if gap <= 5 { -8 } else { -20 }, note: apart }
+  Clue { verdict: :conflicts, points: if gap <= 5 { slight_conflict } else { -20 }, note: apart }
 }
 
 pub fn of_gender(asked: Gender?, registered: Gender?) -> Clue {
@@ -86,7 +95,7 @@ pub fn of_home(asked: District?, registered: District?) -> Clue {
     return Clue { verdict: :agrees, points: 10, note: "The same district" }
   }
 
-  Clue { verdict: :conflicts, points: -8, note: "Different districts" }
+  Clue { verdict: :conflicts, points: slight_conflict, note: "Different districts" }
 }
 
 // A flood separates people, so companions can count for a match but never against one.

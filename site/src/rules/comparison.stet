@@ -174,10 +174,12 @@ pub fn Comparison.score(self) -> Int {
 
 pub fn Comparison.has_conflict(self) -> Bool { @clues().any(clue => clue.verdict == :conflicts) }
 
+fn Comparison.conflict_count(self) -> Int { @clues().count(clue => clue.verdict == :conflicts) }
+
 // Such as "4 details fit, 1 conflicts".
 pub fn Comparison.tally(self) -> Text {
   fitting = @clues().count(clue => clue.supports()).with_noun("detail fits", "details fit")
-  conflicting = @clues().count(clue => clue.verdict == :conflicts)
+  conflicting = @conflict_count()
   if conflicting == 0 { return "{fitting}, none conflict" }
   "{fitting}, {conflicting.with_noun("conflicts", "conflict")}"
 }
@@ -190,6 +192,10 @@ pub fn Comparison.is_worth_suggesting(self) -> Bool {
       and @clues().all(clue => clue.verdict != :conflicts) {
     result
   }
+
+  // Relatives often misremember ages.
+  has_like_name = @given_name.points >= 20 or @family_name.points >= 20
+  if has_like_name and @age.is_slight_conflict() and @conflict_count() == 1 { return true }
 
   is_personal = @given_name.supports()
     or @family_name.supports()
