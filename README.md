@@ -151,18 +151,24 @@ for repeats.
 - Proved: while a refusal stands, a slip for that inquirer has news of that arrival only if a
   supervisor has both approved its own match and heard its answer. A volunteer can't correct the
   refused inquiry to another inquirer's name.
-- Proved: short of starting over, nothing that a volunteer does ends a refusal, or takes away the
-  record that it's about. A supervisor who removes that record ends just the refusals about it, and
-  is turned away if one stands that wasn't agreed to, as when another tab has just made it.
-- Only tested: that a volunteer is told why they can't remove the record, and that the dialog names
-  the refusals that it passes on as agreed.
-- Proved: the desk finds exactly the refusals that stand between an inquirer and the rest of a
-  person's family group. Only tested: that their match with that person names each one, above the
-  consent step, and that a recheck says "Refused" beside their inquiries for the relative, unless a
-  supervisor has approved that match. This is for staff, and changes no stage or slip.
 - Only tested: that this rule is applied to an older save as it opens, which the proofs above rely
   on. Also that the dialog which confirms such a match says where it goes next, and that the
   supervisor's step names a refusal.
+
+**Short of starting over, nothing that a volunteer does ends a refusal, or makes a refused match a lead.**
+
+- Proved: no change that a volunteer makes ends a refusal, or takes away the record that it's about.
+  A supervisor who removes that record ends just the refusals about it, and is turned away if one
+  stands that wasn't agreed to, as when another tab has just made it.
+- Proved: while a refusal stands, no match between that inquirer and that person is a lead to anyone,
+  unless a supervisor has approved that match.
+- Proved: the desk finds exactly the refusals that stand between an inquirer and the rest of a
+  person's family group.
+- Only tested: that their match with that person names each of those above the consent step, which
+  changes no stage or slip. Also that a recheck says "Refused" beside each of their inquiries that it
+  lists for the relative, even an open one, unless a supervisor has approved its match.
+- Only tested: that a volunteer is told why they can't remove the record, and that the dialog names
+  the refusals that it passes on as agreed.
 
 **Missing details never count as disagreement.**
 
@@ -170,10 +176,11 @@ for repeats.
   never a conflict, and adds nothing to the score. Companions are never a conflict.
 - Proved: if the desk finds the given names alike, or the family names, the person is suggested
   however much is missing, unless something conflicts or they've been ruled out. They're suggested
-  too if the only conflict is an age that's five years out or less. An initial isn't enough for either.
+  too if the only conflict is an age that's five years out or less.
 - Only tested: which names the desk finds alike. A name of three letters or more is close to a longer
   one that starts with it, so "Ann" finds "Anne". That never makes two inquirers the same.
-- Only tested: that such an age still shows as a conflict, and where that rule stops.
+- Only tested: that an age within five years still shows as a conflict, and that one name doesn't
+  outweigh it if that's just an initial, or if something else conflicts too.
 - Only tested: swapped names, names with a word left out, that "?" and "unknown" are blanks, that
   naming a companion lowers nobody's score, and that each case is given its own suggestions, from
   among everyone on the register.
@@ -185,9 +192,7 @@ for repeats.
   have now, and any inquiry that's already matched to them is listed too.
 - Proved: another open inquiry with the very same inquirer's name gets each relative as a lead, even
   one with no name, unless something conflicts or they've been ruled out. That takes a real name for
-  the inquirer, and not "unknown", and a match that the next line doesn't rule out.
-- Proved: while a refusal stands, no match between that inquirer and that person is a lead to anyone,
-  unless a supervisor has approved that match.
+  the inquirer, and not "unknown", and a match that no standing refusal keeps from being a lead.
 - Only tested: whether an inquiry lists the person as a companion, the strength that a lead had
   before the match, and that the screen shows the recheck.
 
@@ -259,6 +264,8 @@ the page says that it can't read the register. A save that was edited in other w
   approved, a volunteer can hear the answer, unless it's a child's case for another reason.
 - If a supervisor corrects a refused inquirer's name, the refusal goes with it. Matches under the new
   name become children's cases, and an answer that a volunteer heard on one is put on hold.
+- Once a refusal has ended with the person's record, a volunteer can correct or remove its inquiry like
+  any other. In an older save whose record has already gone, that still takes a supervisor.
 - A volunteer may change the age that an inquiry gives, or whether its inquirer is under 18, so long
   as an inquiry that was a child's still is.
 - An age is a whole number of years from 0 to 120, or a blank. A form explains anything else, and
@@ -294,13 +301,13 @@ don't put real people in it. The five shelters and five districts are fixed. Wit
 150 open inquiries, a change took about a quarter of a second, and a merge no longer. Looking for
 duplicates adds about 0.05 seconds to opening **Arrivals** or **Supervisor**.
 
-The desk still misses some like names. A short form has to be the first three letters or more of the
-longer name, letter for letter, or be on a short list of nicknames. So "Jo" misses "Joanna", "Kris"
-misses "Christopher", "Tina" misses "Christina" and "Jeff" misses "Geoffrey". The rule also ties some
-that differ, such as "Ann" and "Annika". The words that count as a blank, such as "unknown", are a
-short list too. The rules of sound suit Latin spellings, and names in different scripts are left for
-a person to compare. Two letters are enough to be one word of a longer name, so "Li" fits "Li Wei",
-and "de" alone fits "de Souza".
+The desk still misses some like names. Unless two names sound alike or are a letter or two apart, the
+shorter has to be the first three letters or more of the longer, or both have to be on a short list
+of nicknames. So "Jo" misses "Joanna", "Kris" misses "Christopher", "Tina" misses "Christina" and
+"Jeff" misses "Geoffrey". It also ties some that differ, such as "Ann" and "Annika". The words that
+count as a blank, such as "unknown", are a short list too. The rules of sound suit Latin spellings,
+and names in different scripts are left for a person to compare. Two letters are enough to be one
+word of a longer name, so "Li" fits "Li Wei", and "de" alone fits "de Souza".
 
 If the browser can't save, the page says so, and a reload then loses the change, even a withdrawal.
 Escape or a reload discards a form's typing. The exact time of an entry in a History shows only
@@ -316,8 +323,9 @@ share a name count as one, so a no to either withdraws the other's yes.
 
 A no or a refusal reaches a second record of the same person once the two are merged, and not before.
 Until then, a volunteer can match that inquirer to the second record and take a yes. A refused
-inquirer's matches with other people go ahead as usual, and staff are warned only on those in the
-same family group. That goes by the group as it is now, so unlinking someone takes the warning away.
+inquirer's matches with other people go ahead as usual, and only those in the same family group name
+the refusal. That goes by the group as it is now, so a volunteer who unlinks someone takes the notice
+away, though the refusal stands.
 
 A register that was saved in the first version's format is brought into line as it opens: a yes from
 an earlier stay stops naming the shelter, and one that a repeat later overruled is withdrawn. That
