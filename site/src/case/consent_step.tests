@@ -1,4 +1,5 @@
 import test_tabs { BrowserTab, css, open_tab }
+import ../desk_work { warning }
 
 with test_tabs
 
@@ -210,8 +211,8 @@ const no_place = "They have agreed to our telling you this. We can't tell you wh
 test "moving back to a shelter doesn't revive the yes that was given there" {
   tab = open_tab("/inquiries/7")
   transfer(open_tab("/"), 108, ["St Brendan's Hall"])
-  expect tab.texts(css(".slip > *"))[2..5]
-    == ["Peggy Doyle is safe.", no_place, "“I am well. Please don't worry.”"]
+  expect tab.texts(css(".slip > *"))[2..6]
+    == ["Peggy Doyle is safe.", no_place, warning, "“I am well. Please don't worry.”"]
   expect stage(tab) == "Needs consent" and not tab.is_visible("Ask again after a move: done.")
 
   answer(tab, "Say that I'm safe, and where")
