@@ -147,7 +147,7 @@ table Asking      | address: Str    | opener: Str     | accept: Str          | s
 }
 
 test "a dialog goes ahead just when nobody has corrected what it showed" {
-  asking = Asking.all[each(0..5)]
+  asking = Asking.all[each(0..Asking.all.size)]
   (address, field) = each(
     ("/arrivals/104", "Given name"),
     ("/inquiries/4", "Description"),

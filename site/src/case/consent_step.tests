@@ -264,7 +264,7 @@ type Since = nothing | moved | age_blanked | found_to_be_a_child
 
 test "whatever has happened since an answer, a volunteer can withdraw it" {
   choice = each("Say that I'm safe, and where", "Say only that I'm safe", "Say nothing")
-  since = each(Since.nothing, :moved, :age_blanked, :found_to_be_a_child)
+  since = Since.all[each(0..Since.all.size)]
   was_approved = each(false, true)
   tab = open_tab("/inquiries/6")
   if was_approved {

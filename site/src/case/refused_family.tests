@@ -84,7 +84,7 @@ fn notices(tab: BrowserTab) -> List<Text> { tab.texts(css(".family-refusal")) }
 
 test "staff are told of a refusal in the family for just as long as it stands" {
   set_time_limit(120s)
-  sequel = Sequel.all[each(0..8)]
+  sequel = Sequel.all[each(0..Sequel.all.size)]
   tab = open_with_carl_refused()
   if sequel is :undone | :remade | :remade_and_approved | :removed { undo(tab) }
   if sequel is :remade | :remade_and_approved { confirm(tab) }

@@ -117,7 +117,7 @@ type Silence = no | withdrawal | on_hold
 
 test "a slip with no news reads as if nobody was found, whatever the last one said" {
   tab = open_tab("/inquiries/7")
-  match Silence.all[each(0..3)] {
+  match Silence.all[each(0..Silence.all.size)] {
     :no => record(tab, "Say nothing")
     :withdrawal => tab.click("Withdraw answer")
     :on_hold => correct(open_tab("/arrivals/108"), "Age", "16")

@@ -84,7 +84,7 @@ test "the list and each record's notices are what the whole comparison gives, ei
 type Concern = nothing | child | no_age | childs_case | refusal | undone_refusal
 
 test "a child, a child's case or a refusal on either record makes the pair a supervisor's" {
-  (concern, side) = (Concern.all[each(0..6)], each(0..2))
+  (concern, side) = (Concern.all[each(0..Concern.all.size)], each(0..2))
   var register = Register()
   ivy = aged("Ivy", "Marsh", 18)
   odd = match concern {

@@ -44,7 +44,7 @@ test "both family groups join, and every transfer is kept, with none added" {
   _ = arrive(edit register, aged("Carl", "Moss", 50))
   register.transfer(a, stay_at(:hall))
   for shelter in [Shelter.arena, :clinic] { register.transfer(b, stay_at(shelter)) }
-  side = Side.all[each(0..2)]
+  side = Side.all[each(0..Side.all.size)]
   merge(edit register, a, b, side: side)
   expect register.relatives_of(arrival_in(register, a)).map(person => person.id) == relatives
 
@@ -88,7 +88,7 @@ test "a match that was made again forgets the no on the one before it" {
 type Meanwhile = nothing | correction | there_and_back | new_match | undo | new_answer | childs_age
 
 test "a merge is turned away if either record or its inquiries have changed" {
-  (meanwhile, at) = (Meanwhile.all[each(0..7)], each(0..2))
+  (meanwhile, at) = (Meanwhile.all[each(0..Meanwhile.all.size)], each(0..2))
   var register = Register()
   ids = List.filled_by(3, _ => arrive(edit register, ivy()))
   (matched, open) = (ask(edit register, "Jo", ivy()), ask(edit register, "Carl", ivy()))
