@@ -1,5 +1,7 @@
 import test_tabs { BrowserTab, css, open_tab }
-import ./desk_work { changed_meanwhile, for_a_supervisor }
+import ./desk_work {
+  changed_meanwhile, correct, for_a_supervisor, has_no_news, history, slip, stage,
+}
 
 with test_tabs
 
@@ -11,11 +13,10 @@ const first_version: [u8] = embed "desk_v1.json"
 
 fn slips(tab: BrowserTab) -> List<Text> {
   List.filled_by(6, i => {
-    tab.visit("/inquiries/{i + 1}")
-    slip = tab.texts(css(".slip")).join("")
-    if slip.contains("they are at") {
+    words = slip(tab, i + 1)
+    if words.contains("they are at") {
       "located"
-    } else if slip.contains("is safe") {
+    } else if words.contains("is safe") {
       "safe"
     } else {
       "no news"
@@ -33,14 +34,14 @@ test "an old save opens with the consents that still stand, and without those th
   tab.click("Mark as handed over")
   expect slips(tab) == expected
   tab.visit("/inquiries/3")
-  expect tab.texts(css(".history li > span"))[..2]
+  expect history(tab)[..2]
     == ["Answer withdrawn, because of Q-004", "Agreed to share their location"]
 }
 
 test "an old save's History keeps the names that it opened with" {
   tab = open_tab("/inquiries/1")
   tab.store(:local, "desk", first_version.utf8())
-  correct("/arrivals/101", "Given name", "PEGGY")
+  correct(open_tab("/arrivals/101"), "Given name", "PEGGY")
   expect tab.is_visible("Matched to PEGGY") and tab.is_visible("Confirmed Peggy")
 }
 
@@ -78,7 +79,7 @@ test "only a supervisor corrects the child out of an inquiry, and the History sa
     }
   }
 
-  expect tab.texts(css(".history li > span")) == ["Details corrected", "Inquiry taken"]
+  expect history(tab) == ["Details corrected", "Inquiry taken"]
   expect tab.texts(css(".history small"))[0].starts_with("Supervisor")
 }
 
@@ -104,15 +105,7 @@ test "a volunteer's answer is turned away if another tab has made it a child's c
   tab.store(:local, "desk", elsewhere.stored(:local, "desk"), is_heard: false)
   tab.click("Record their answer")
   expect tab.is_visible(for_a_supervisor)
-  expect tab.has_text(css(".slip"), "We have no news")
-}
-
-fn correct(address: Str, field: Str, text: Str) {
-  tab = open_tab(address)
-  tab.click("Correct")
-  tab.type(field, text)
-  tab.click("Save")
-  tab.close()
+  expect has_no_news(tab)
 }
 
 test "a form that was left open doesn't put back the age that another tab has corrected" {
@@ -120,19 +113,19 @@ test "a form that was left open doesn't put back the age that another tab has co
   tab.type("Working as", "Supervisor")
   tab.click("Correct")
   tab.type("Description", "Red scarf")
-  correct("/arrivals/107", "Age", "16")
+  correct(open_tab("/arrivals/107"), "Age", "16")
   tab.click("Save")
   expect open_tab("/arrivals/107").texts(css(".facts dd"))[0] == "16"
-  expect open_tab("/inquiries/5").has_text(css(".slip"), "We have no news")
+  expect has_no_news(open_tab("/inquiries/5"))
   expect tab.is_visible(changed_meanwhile) and tab.value("Description") == "Red scarf"
 }
 
 test "a yes about Jun's father makes no match once the inquiry is Victor's" {
   tab = open_tab("/inquiries/4")
   tab.click("Confirm match")
-  correct("/inquiries/4", "Inquirer's name", "Victor Brandt")
+  correct(open_tab("/inquiries/4"), "Inquirer's name", "Victor Brandt")
   tab.click("Yes, it's them")
-  expect tab.texts(css("main .stage")) == ["Match to review"]
+  expect stage(tab) == "Match to review"
   expect tab.is_visible(changed_meanwhile)
 }
 
@@ -156,7 +149,7 @@ test "a dialog goes ahead just when nobody has corrected what it showed" {
   tab = open_tab(asking.address)
   tab.click(asking.opener)
   if asking.accept == "Save" { tab.type("Age", "68") }
-  correct(address, field, "Olga")
+  correct(open_tab(address), field, "Olga")
   before = tab.stored(:local, "desk")
   tab.click(asking.accept)
   is_stale = asking.shows.has(address)
@@ -169,7 +162,7 @@ test "a yes makes no match with someone whom another tab has just ruled out" {
   tab.click("Confirm match")
   open_tab("/inquiries/4").click("Not this person")
   tab.click("Yes, it's them")
-  expect tab.texts(css("main .stage")) == ["Match to review"]
+  expect stage(tab) == "Match to review"
 }
 
 // A tab that was asleep hears of the undo, the correction and the new match all at once.

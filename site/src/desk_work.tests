@@ -24,10 +24,18 @@ pub fn register_arrival(
 }
 
 // The first inquiry after the practice cases is Q-012. This leaves a volunteer at its screen.
-pub fn take_inquiry(tab: BrowserTab, inquirer: Str, given_name: Str, family_name: Str, age: Str) {
+pub fn take_inquiry(
+  tab: BrowserTab,
+  inquirer: Str,
+  given_name: Str,
+  family_name: Str,
+  age: Str,
+  contact: Str = "",
+) {
   tab.visit("/inquiries")
   tab.click("Take an inquiry")
   tab.type("Inquirer's name", inquirer)
+  if not contact.is_empty() { tab.type("How to reach them", contact) }
   tab.type("Given name", given_name)
   tab.type("Family name", family_name)
   tab.type("Age", age)
@@ -81,9 +89,22 @@ pub fn transfer(tab: BrowserTab, number: Int, shelter: Str) {
   tab.click("Record transfer")
 }
 
-pub fn slip(tab: BrowserTab, number: Int) -> Text {
-  tab.visit("/inquiries/{number}")
-  tab.texts(css(".slip")).join("")
+// Each of these three reads the case on the screen, or first goes to the one with this number.
+pub fn slip(tab: BrowserTab, number: Int? = none) -> Text {
+  read_case(tab, number, ".slip").join("")
+}
+
+pub fn history(tab: BrowserTab, number: Int? = none) -> List<Text> {
+  read_case(tab, number, ".history li > span")
+}
+
+pub fn offers(tab: BrowserTab, number: Int? = none) -> List<Text> {
+  read_case(tab, number, "[role=tab]")
+}
+
+fn read_case(tab: BrowserTab, number: Int?, selector: Str) -> List<Text> {
+  if number is some(it) { tab.visit("/inquiries/{it}") }
+  tab.texts(css(selector))
 }
 
 pub fn stage(tab: BrowserTab) -> Text { tab.texts(css("main .stage")).join("") }

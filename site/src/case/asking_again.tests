@@ -1,8 +1,8 @@
 // What a supervisor's refusal does to the same inquirer's other matches with that arrival.
 import test_tabs { BrowserTab, css, open_tab }
 import ../desk_work {
-  ask_for_ivy, changed_meanwhile, correct, for_a_supervisor, has_no_news, names_the_library, refuse,
-  register_arrival, stage, take_inquiry, undo,
+  ask_for_ivy, changed_meanwhile, correct, for_a_supervisor, has_no_news, names_the_library, record,
+  refuse, register_arrival, stage, take_inquiry, undo, yes,
 }
 
 with test_tabs
@@ -16,11 +16,6 @@ fn open_with_ivy() -> BrowserTab {
 fn refuse_carl(tab: BrowserTab) {
   ask_for_ivy(tab, "Carl Moss", age: "17")
   refuse(tab)
-}
-
-fn say_where(tab: BrowserTab) {
-  tab.click("Say that I'm safe, and where")
-  tab.click("Record their answer")
 }
 
 const refused_on_12 = "A supervisor refused this inquirer on Q-012."
@@ -45,7 +40,7 @@ test "a refused inquirer who asks again needs a supervisor, to approve and to he
   tab.type("Working as", "Volunteer")
   expect not tab.is_visible("Record their answer")
   tab.type("Working as", "Supervisor")
-  say_where(tab)
+  record(tab, yes)
   expect names_the_library(tab)
   tab.visit("/inquiries/12")
   expect tab.is_visible("A supervisor refused to share anything") and has_no_news(tab)
@@ -62,7 +57,7 @@ test "a refusal reaches that inquirer's earlier match, and nobody else's" {
   set_time_limit(120s)
   tab = open_with_ivy()
   ask_for_ivy(tab, "Carl Moss")
-  say_where(tab)
+  record(tab, yes)
   refuse_carl(tab)
   tab.visit("/inquiries/12")
   expect stage(tab) == "With supervisor" and has_no_news(tab)
@@ -107,7 +102,7 @@ test "a refusal goes with the name that a supervisor corrects it to" {
   refuse_carl(tab)
   undo(tab)
   ask_for_ivy(tab, "Carl Ross")
-  say_where(tab)
+  record(tab, yes)
   tab.visit("/inquiries/12")
   tab.type("Working as", "Supervisor")
   correct(tab, "Inquirer's name", "Carl Ross")
@@ -124,7 +119,7 @@ test "a volunteer's answer is turned away if another tab has refused that inquir
   tab.store(:local, "desk", elsewhere.stored(:local, "desk"))
   refuse_carl(elsewhere)
   tab.store(:local, "desk", elsewhere.stored(:local, "desk"), is_heard: false)
-  say_where(tab)
+  record(tab, yes)
   expect tab.is_visible(for_a_supervisor) and has_no_news(tab)
 }
 

@@ -1,14 +1,7 @@
 import test_tabs { BrowserTab, css, open_tab }
-import ../desk_work { warning }
+import ../desk_work { confirm, history, record, slip, stage, take_inquiry, transfer, warning, yes }
 
 with test_tabs
-
-fn answer(tab: BrowserTab, choice: Str) {
-  tab.click(choice)
-  tab.click("Record their answer")
-}
-
-fn slip_text(tab: BrowserTab) -> Text { tab.texts(css(".slip")).join("") }
 
 test "confirming opens the consent step, and the answer makes the slip" {
   tab = open_tab("/inquiries/1")
@@ -18,32 +11,32 @@ test "confirming opens the consent step, and the answer makes the slip" {
   expect tab.texts(css(".consent blockquote")) == [
     "“Samira Haddad, who says that they're your sister, is asking about you. What may we tell them? It's fine to say no.”",
   ]
-  tab.click("Say that I'm safe, and where")
+  tab.click(yes)
   tab.click("I love you.")
   tab.click("I am well.")
   expect not tab.screen().contains("Hillcrest")
 
   tab.click("Record their answer")
   expect tab.texts(css(".slip .headline")) == ["Yusuf Hadad is safe."]
-  expect slip_text(tab).contains("at Hillcrest School, 14 Beacon Road")
+  expect slip(tab).contains("at Hillcrest School, 14 Beacon Road")
   expect tab.texts(css(".slip blockquote")) == ["“I am well. I love you.”"]
 
   tab.click("Withdraw answer")
   expect not tab.screen().contains("Hillcrest") and tab.is_disabled("Record their answer")
-  answer(tab, "Say only that I'm safe")
-  expect slip_text(tab).contains("is safe.") and not tab.screen().contains("Hillcrest")
+  record(tab, "Say only that I'm safe")
+  expect slip(tab).contains("is safe.") and not tab.screen().contains("Hillcrest")
 }
 
 test "a no leaves the slip as it was, even if a message had been ticked" {
   tab = open_tab("/inquiries/6")
-  before = slip_text(tab)
+  before = slip(tab)
   tab.click("Show which shelter to call")
   expect tab.is_visible("Call Upland Library")
   tab.click("Say only that I'm safe")
   tab.click("I am well.")
-  answer(tab, "Say nothing")
+  record(tab, "Say nothing")
   expect tab.is_visible("They asked that nothing be shared")
-  expect slip_text(tab) == before
+  expect slip(tab) == before
 
   tab.click("Mark as handed over")
   expect history(tab)[..2] == ["Slip handed over, with no news", "Asked that nothing be shared"]
@@ -53,13 +46,13 @@ test "after a transfer, the new shelter takes a new yes" {
   tab = open_tab("/inquiries/7")
   expect tab.is_visible("They have moved since they agreed")
   expect not tab.screen().contains("Ridge Field Clinic")
-  answer(tab, "Say that I'm safe, and where")
-  expect slip_text(tab).contains("Ridge Field Clinic")
+  record(tab, yes)
+  expect slip(tab).contains("Ridge Field Clinic")
 }
 
 test "a transfer clears an answer that was ticked but not recorded" {
   tab = open_tab("/inquiries/6")
-  tab.click("Say that I'm safe, and where")
+  tab.click(yes)
   shelter = open_tab("/arrivals/107")
   shelter.click("Transfer")
   shelter.type("Moving to", "Northgate Arena")
@@ -80,14 +73,14 @@ test "in a child's case, a supervisor both approves and asks" {
   expect tab.is_visible("In a child's case, a supervisor asks for the consent too.")
 
   tab.type("Working as", "Supervisor")
-  answer(tab, "Say that I'm safe, and where")
-  expect slip_text(tab).contains("Northgate Arena")
+  record(tab, yes)
+  expect slip(tab).contains("Northgate Arena")
 
   expect tab.texts(css(".history small")).map(text => "{text.cut(' ').0}")
     == ["Supervisor", "Supervisor", "Volunteer", "Volunteer"]
 
   tab.click("Refuse, and share nothing")
-  expect slip_text(tab).contains("We have no news") and not tab.is_visible("Record their answer")
+  expect slip(tab).contains("We have no news") and not tab.is_visible("Record their answer")
 }
 
 test "a child who asks for an adult goes to a supervisor too" {
@@ -97,25 +90,14 @@ test "a child who asks for an adult goes to a supervisor too" {
   tab.click("Save")
   tab.click("Confirm match")
   tab.click("Yes, it's them")
-  expect tab.texts(css("main .stage")) == ["With supervisor"]
+  expect stage(tab) == "With supervisor"
   expect tab.is_visible("The inquirer is under 18.")
 }
 
-fn stage(tab: BrowserTab) -> Text { tab.texts(css("main .stage")).join("") }
-
-fn history(tab: BrowserTab) -> List<Text> { tab.texts(css(".history li > span")) }
-
 // Takes a new inquiry, with no relation and a new phone number, and confirms the first suggestion.
 fn ask_again(tab: BrowserTab, inquirer: Str, given_name: Str, family_name: Str) {
-  tab.visit("/inquiries")
-  tab.click("Take an inquiry")
-  tab.type("Inquirer's name", inquirer)
-  tab.type("How to reach them", "555-0199")
-  tab.type("Given name", given_name)
-  tab.type("Family name", family_name)
-  tab.click("Look for matches")
-  tab.click("Confirm match")
-  tab.click("Yes, it's them")
+  take_inquiry(tab, inquirer, given_name, family_name, "", contact: "555-0199")
+  confirm(tab)
 }
 
 const no_news_of_elena = "We have no news of Elena Kowalska that we can pass on."
@@ -124,7 +106,7 @@ test "a later no stops the earlier slip, and undoing its match brings nothing ba
   earlier = open_tab("/inquiries/5")
   later = open_tab("/")
   ask_again(later, "Marta Kowalska", "Elena", "Kowalska")
-  answer(later, "Say nothing")
+  record(later, "Say nothing")
   expect earlier.is_visible(no_news_of_elena)
   earlier.click("Copy")
   expect earlier.copied()?.lines().get(1) == no_news_of_elena
@@ -141,25 +123,25 @@ test "a later no stops the earlier slip, and undoing its match brings nothing ba
 test "an answer that shares less withdraws a repeat's, and a new yes isn't passed on" {
   tab = open_tab("/")
   ask_again(tab, "marta  KOWALSKA", "Elena", "Kowalska")
-  answer(tab, "Say only that I'm safe")
-  (said, noted) = (slip_text(tab), history(tab))
+  record(tab, "Say only that I'm safe")
+  (said, noted) = (slip(tab), history(tab))
   expect said.contains("Elena Kowalska is safe.") and not said.contains("Upland Library")
 
   tab.visit("/inquiries/5")
   expect tab.is_visible(no_news_of_elena)
-  answer(tab, "Say that I'm safe, and where")
-  expect slip_text(tab).contains("Upland Library")
+  record(tab, yes)
+  expect slip(tab).contains("Upland Library")
   tab.visit("/inquiries/12")
-  expect slip_text(tab) == said and history(tab) == noted
+  expect slip(tab) == said and history(tab) == noted
 }
 
 test "a repeat needs a yes of its own, and a withdrawal takes back both" {
   earlier = open_tab("/inquiries/5")
   later = open_tab("/")
   ask_again(later, "Marta Kowalska", "Elena", "Kowalska")
-  expect later.is_visible(no_news_of_elena) and slip_text(earlier).contains("Upland Library")
-  answer(later, "Say that I'm safe, and where")
-  for tab in [earlier, later] { expect slip_text(tab).contains("Upland Library") }
+  expect later.is_visible(no_news_of_elena) and slip(earlier).contains("Upland Library")
+  record(later, yes)
+  for tab in [earlier, later] { expect slip(tab).contains("Upland Library") }
 
   earlier.click("Withdraw answer")
   for tab in [earlier, later] { expect tab.is_visible(no_news_of_elena) }
@@ -171,11 +153,11 @@ test "a no to someone else, even with a like name, leaves a slip alone" {
   tab = open_tab("/inquiries/5")
   noted = history(tab)
   tab.visit("/inquiries/6")
-  answer(tab, "Say nothing")
+  record(tab, "Say nothing")
   ask_again(tab, "Marta Kowalski", "Elena", "Kowalska")
-  answer(tab, "Say nothing")
+  record(tab, "Say nothing")
   tab.visit("/inquiries/5")
-  expect slip_text(tab).contains("Upland Library")
+  expect slip(tab).contains("Upland Library")
   expect stage(tab) == "Answered" and history(tab) == noted
 }
 
@@ -184,7 +166,7 @@ test "refusing a repeat about a child sends the approved case back to the superv
   earlier.type("Working as", "Supervisor")
   earlier.click("I have checked who the inquirer is, and that contact is safe for the child")
   earlier.click("Approve")
-  answer(earlier, "Say that I'm safe, and where")
+  record(earlier, yes)
 
   later = open_tab("/")
   ask_again(later, "Rosa Garcia Lopez", "Mateo", "García")
@@ -197,26 +179,17 @@ test "refusing a repeat about a child sends the approved case back to the superv
   expect not earlier.is_visible("Record their answer")
 }
 
-fn transfer(tab: BrowserTab, arrival: Int, shelters: [Str]) {
-  tab.visit("/arrivals/{arrival}")
-  for shelter in shelters {
-    tab.click("Transfer")
-    tab.type("Moving to", shelter)
-    tab.click("Record transfer")
-  }
-}
-
 const no_place = "They have agreed to our telling you this. We can't tell you where they are."
 
 test "moving back to a shelter doesn't revive the yes that was given there" {
   tab = open_tab("/inquiries/7")
-  transfer(open_tab("/"), 108, ["St Brendan's Hall"])
+  transfer(open_tab("/"), 108, "St Brendan's Hall")
   expect tab.texts(css(".slip > *"))[2..6]
     == ["Peggy Doyle is safe.", no_place, warning, "“I am well. Please don't worry.”"]
   expect stage(tab) == "Needs consent" and not tab.is_visible("Ask again after a move: done.")
 
-  answer(tab, "Say that I'm safe, and where")
-  expect slip_text(tab).contains("St Brendan's Hall")
+  record(tab, yes)
+  expect slip(tab).contains("St Brendan's Hall")
   expect tab.is_visible("Ask again after a move: done.")
 }
 
@@ -224,18 +197,19 @@ test "a quick move there and back takes a new yes too" {
   tab = open_tab("/inquiries/1")
   tab.click("Confirm match")
   tab.click("Yes, it's them")
-  answer(tab, "Say that I'm safe, and where")
-  transfer(open_tab("/"), 101, ["Northgate Arena", "Hillcrest School"])
+  record(tab, yes)
+  other = open_tab("/")
+  for shelter in ["Northgate Arena", "Hillcrest School"] { transfer(other, 101, shelter) }
   expect tab.is_visible("Yusuf Hadad is safe.") and tab.is_visible(no_place)
-  answer(tab, "Say that I'm safe, and where")
-  expect slip_text(tab).contains("Hillcrest School")
+  record(tab, yes)
+  expect slip(tab).contains("Hillcrest School")
 }
 
 test "an answer that was ticked is cleared by a move there and back that's heard of at once" {
   elsewhere = open_tab("/", browser: "elsewhere")
-  transfer(elsewhere, 107, ["Northgate Arena", "Upland Library"])
+  for shelter in ["Northgate Arena", "Upland Library"] { transfer(elsewhere, 107, shelter) }
   tab = open_tab("/inquiries/6")
-  tab.click("Say that I'm safe, and where")
+  tab.click(yes)
   tab.store(:local, "desk", elsewhere.stored(:local, "desk"))
   expect tab.is_disabled("Record their answer")
 }
@@ -263,7 +237,7 @@ test "a yes can be taken back while it waits for a supervisor, and then stays wi
 type Since = nothing | moved | age_blanked | found_to_be_a_child
 
 test "whatever has happened since an answer, a volunteer can withdraw it" {
-  choice = each("Say that I'm safe, and where", "Say only that I'm safe", "Say nothing")
+  choice = each(yes, "Say only that I'm safe", "Say nothing")
   since = Since.all[each(0..Since.all.size)]
   was_approved = each(false, true)
   tab = open_tab("/inquiries/6")
@@ -276,10 +250,10 @@ test "whatever has happened since an answer, a volunteer can withdraw it" {
     set_elenas_age("36")
   }
 
-  answer(tab, choice)
+  record(tab, choice)
   match since {
     :nothing => {}
-    :moved => transfer(open_tab("/"), 107, ["Northgate Arena"])
+    :moved => transfer(open_tab("/"), 107, "Northgate Arena")
     :age_blanked => set_elenas_age("")
     :found_to_be_a_child => set_elenas_age("16")
   }
@@ -287,14 +261,14 @@ test "whatever has happened since an answer, a volunteer can withdraw it" {
   tab.click("Withdraw answer")
   set_elenas_age("36")
   expect history(tab)[0] == "Answer withdrawn" and stage(tab) == "Needs consent"
-  expect slip_text(tab).contains("We have no news")
+  expect slip(tab).contains("We have no news")
 }
 
 test "a no reaches a repeat whose inquirer's name has another kind of apostrophe" {
   (earlier, later) = (open_tab("/"), open_tab("/"))
   ask_again(earlier, "\u{2bf}Ali Nasser", "Elena", "Kowalska")
-  answer(earlier, "Say that I'm safe, and where")
+  record(earlier, yes)
   ask_again(later, "'Ali Nasser", "Elena", "Kowalska")
-  answer(later, "Say nothing")
+  record(later, "Say nothing")
   expect earlier.is_visible(no_news_of_elena)
 }

@@ -1,10 +1,8 @@
 // People whom a relative asks for with a name or an age that's a little off.
 import test_tabs { BrowserTab, css, open_tab }
-import ../desk_work { listed_pairs, register_arrival, stage, take_inquiry }
+import ../desk_work { listed_pairs, offers, register_arrival, stage, take_inquiry }
 
 with test_tabs
-
-fn offers(tab: BrowserTab) -> List<Text> { tab.texts(css("[role=tab]")) }
 
 fn add_gender_and_home(tab: BrowserTab) {
   tab.click("Correct")

@@ -1,4 +1,5 @@
 import test_tabs { css, open_tab }
+import ../desk_work { stage }
 
 with test_tabs
 
@@ -16,7 +17,7 @@ test "confirming the father turns up his daughter, and strengthens the lead to h
   tab.click("Samira Haddad is looking for Layla Haddad")
   expect tab.texts(css(".family-tie"))
     == ["In the same family group as Youssef Haddad, who is confirmed"]
-  expect tab.texts(css("main .stage")) == ["Match to review"]
+  expect stage(tab) == "Match to review"
 
   tab.back()
   tab.click("Undo match")
@@ -46,7 +47,7 @@ test "a relative who is already confirmed is no longer a lead, and gets no conse
     == "Amina Haddad Karim Nasser is looking for Ameena Nasser Already confirmed"
 
   tab.click("Karim Nasser is looking for Ameena Nasser")
-  expect tab.texts(css("main .stage")) == ["Needs consent"]
+  expect stage(tab) == "Needs consent"
   expect tab.texts(css(".slip .headline"))
     == ["We have no news of Ameena Nasser that we can pass on."]
 }

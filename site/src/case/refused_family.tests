@@ -1,6 +1,6 @@
 // What a supervisor's refusal does to that inquirer's search for the rest of the family.
 import test_tabs { BrowserTab, css, open_tab }
-import ../desk_work { approve, confirm, record, refuse, stage, take_inquiry, undo, yes }
+import ../desk_work { approve, confirm, offers, record, refuse, stage, take_inquiry, undo, yes }
 
 with test_tabs
 
@@ -127,11 +127,6 @@ test "each refusal shows on every match in the family, however old, and on none 
     "A supervisor refused this inquirer on Q-013, about Mateo García. Speak to a supervisor before sharing anything.",
     about_arun,
   ]
-}
-
-fn offers(tab: BrowserTab, number: Int) -> List<Text> {
-  tab.visit("/inquiries/{number}")
-  tab.texts(css("[role=tab]"))
 }
 
 test "a refused match that's made again is no lead to the parent, until a supervisor approves it" {

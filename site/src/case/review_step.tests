@@ -1,11 +1,11 @@
 import test_tabs { css, open_tab, wait }
-import ../desk_work { register_arrival, take_inquiry }
+import ../desk_work { offers, register_arrival, stage, take_inquiry }
 
 with test_tabs
 
 test "swapped names are laid out crosswise, and a gap isn't counted" {
   tab = open_tab("/inquiries/4")
-  expect tab.texts(css("[role=tab]")) == ["Chen Wei Strong", "Wei Chan Faint"]
+  expect offers(tab) == ["Chen Wei Strong", "Wei Chan Faint"]
   expect tab.texts(css(".pair"))[..6] == [
     "Given name Wei Agrees Entered as family name Wei",
     "Family name Chen Agrees Entered as given name Chen",
@@ -28,7 +28,7 @@ test "either part of Li Wei finds Li Wei Zhang, and another short name doesn't" 
   register_arrival(tab, "Li Wei", "Zhang", "30")
   for given_name in ["Wei", "Li"] {
     take_inquiry(tab, "Mei Zhang", given_name, "Zhang", "30")
-    expect tab.texts(css("[role=tab]")).first() == "Li Wei Zhang Possible"
+    expect offers(tab).first() == "Li Wei Zhang Possible"
     expect tab.texts(css(".pair"))[0]
       == "Given name {given_name} Close One is part of the other Given name Li Wei"
   }
@@ -41,17 +41,17 @@ test "a match takes a yes, and undoing it reopens the inquiry" {
   tab = open_tab("/inquiries/1")
   tab.click("Confirm match")
   tab.click("Cancel")
-  expect tab.texts(css("main .stage")) == ["Match to review"]
+  expect stage(tab) == "Match to review"
 
   tab.click("Confirm match")
   tab.click("Yes, it's them")
   expect tab.texts(css(".match h2")) == ["Matched to Youssef Haddad"]
-  expect tab.texts(css("main .stage")) == ["Needs consent"]
+  expect stage(tab) == "Needs consent"
 
   tab.click("Undo match")
   tab.click("Undo and reopen")
-  expect tab.texts(css("main .stage")) == ["Match to review"]
-  expect tab.texts(css("[role=tab]")) == ["Youssef Haddad Strong"]
+  expect stage(tab) == "Match to review"
+  expect offers(tab) == ["Youssef Haddad Strong"]
 }
 
 test "the dialog names the person who is then matched, whichever was picked" {
@@ -78,26 +78,26 @@ test "a yes makes no match if the person's record was removed while the dialog w
   shelter.click("Remove the record")
   tab.click("Yes, it's them")
   expect tab.is_visible("That record has been removed.")
-  expect tab.texts(css("main .stage")) == ["Match to review"]
-  expect tab.texts(css("[role=tab]")) == ["Wei Chan Faint"]
+  expect stage(tab) == "Match to review"
+  expect offers(tab) == ["Wei Chan Faint"]
 }
 
 test "a double click rules out just one person, who can be reconsidered" {
   tab = open_tab("/inquiries/4")
   tab.double_click("Not this person")
-  expect tab.texts(css("[role=tab]")) == ["Wei Chan Faint"]
+  expect offers(tab) == ["Wei Chan Faint"]
   wait(1s)
   tab.click("Not this person")
   expect tab.is_visible("Nobody on the register fits yet")
   tab.click("Reconsider Chen Wei")
-  expect tab.texts(css("[role=tab]")) == ["Chen Wei Strong"]
+  expect offers(tab) == ["Chen Wei Strong"]
 }
 
 test "anyone on the register can be compared by hand" {
   tab = open_tab("/inquiries/11")
   tab.type("Compare with anyone else on the register", "A-119")
   tab.press("enter")
-  expect tab.texts(css("[role=tab]")) == ["Name not known Not suggested"]
+  expect offers(tab) == ["Name not known Not suggested"]
   expect tab.texts(css(".tally")) == ["1 detail fits, none conflict"]
 }
 

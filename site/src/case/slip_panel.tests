@@ -1,5 +1,5 @@
 import test_tabs { BrowserTab, css, open_tab, role }
-import ../desk_work { warning }
+import ../desk_work { history, stage, warning }
 
 with test_tabs
 
@@ -31,8 +31,8 @@ test "a slip is copied as it reads, and handed over once" {
 
   tab.click("Mark as handed over")
   expect not tab.is_visible("Mark as handed over")
-  expect tab.texts(css("main .stage")) == ["Answered"]
-  expect tab.texts(css(".history li > span")) == [
+  expect stage(tab) == "Answered"
+  expect history(tab) == [
     "Slip handed over, with no location",
     "Agreed to say only that they're safe",
     "Confirmed Grace Okafor",

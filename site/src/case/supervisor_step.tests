@@ -29,7 +29,7 @@ test "a refused match that's made again goes back to a supervisor, even with an 
   tab.type("Working as", "Supervisor")
   correct(tab, "Age", "30")
   match_the_unnamed_man(tab)
-  expect tab.texts(css("main .stage")) == ["With supervisor"]
+  expect stage(tab) == "With supervisor"
   expect tab.is_visible("A supervisor refused this match before it was undone.")
   expect not tab.is_visible("Record their answer")
 
@@ -80,7 +80,7 @@ test "a refusal about the wrong person doesn't hold up the right one" {
   tab.press("enter")
   tab.click("Confirm match")
   tab.click("Yes, it's them")
-  expect tab.texts(css("main .stage")) == ["Needs consent"]
+  expect stage(tab) == "Needs consent"
 }
 
 test "only a supervisor takes a case from the supervisor by filling in an age" {

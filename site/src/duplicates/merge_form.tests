@@ -1,6 +1,6 @@
 import test_tabs { BrowserTab, css, open_tab }
 import ../desk_work {
-  changed_meanwhile, compare, correct, for_a_supervisor, has_no_news, listed_pairs,
+  changed_meanwhile, compare, correct, for_a_supervisor, has_no_news, history, listed_pairs,
   names_the_library, record, register_arrival, register_helena, slip, stage, take_inquiry, transfer,
   warning, yes,
 }
@@ -29,11 +29,6 @@ fn merge(tab: BrowserTab, choices: [Str]) {
 
 fn says_only_safe(tab: BrowserTab, number: Int) -> Bool {
   slip(tab, number).contains("We can't tell you where they are.")
-}
-
-fn history(tab: BrowserTab, number: Int) -> List<Text> {
-  tab.visit("/inquiries/{number}")
-  tab.texts(css(".history li > span"))
 }
 
 test "a merged record has all that both had, and only a yes for the chosen shelter names it" {

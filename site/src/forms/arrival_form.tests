@@ -1,13 +1,13 @@
 import test_tabs { BrowserTab, css, open_tab }
-import ../desk_work { changed_meanwhile, correct, for_a_supervisor, names_the_library, stage }
+import ../desk_work {
+  changed_meanwhile, correct, for_a_supervisor, history, names_the_library, stage,
+}
 
 with test_tabs
 
 const question = "Is A-107 still the same person?"
-const yes = "Yes, the same person"
-const no = "No, go back"
-
-fn history(tab: BrowserTab) -> List<Text> { tab.texts(css(".history li > span")) }
+const same_person = "Yes, the same person"
+const go_back = "No, go back"
 
 fn rename(tab: BrowserTab, given_name: Str, family_name: Str) {
   tab.click("Correct")
@@ -24,14 +24,14 @@ test "a matched person's new name takes a yes, which keeps their cases and goes 
   expect tab.screen().contains(
     "This changes the name from Elena Kowalska to Nadia Petrov, on a record that's matched to Q-005 and Q-006."
   )
-  tab.click(no)
+  tab.click(go_back)
   expect tab.value("Given name") == "Nadia" and tab.value("Family name") == "Petrov"
   expect tab.stored(:local, "desk") is none
 
   tab.type("Given name", "Helena")
   tab.type("Family name", "Kowalska")
   tab.click("Save")
-  tab.click(yes)
+  tab.click(same_person)
   expect tab.texts(css("h1")) == ["Helena Kowalska"] and not tab.is_visible("Save")
   tab.visit("/inquiries/5")
   expect names_the_library(tab) and stage(tab) == "Answered"
@@ -66,7 +66,7 @@ test "a correction that's going to be refused asks nothing" {
   tab.type("Given name", "Marco")
   tab.type("Age", "30")
   tab.click("Save")
-  expect tab.is_visible(for_a_supervisor) and not tab.is_visible(yes)
+  expect tab.is_visible(for_a_supervisor) and not tab.is_visible(same_person)
   expect tab.stored(:local, "desk") is none
 }
 
@@ -82,7 +82,7 @@ test "a yes doesn't overwrite what another tab has corrected since the question"
   tab = open_tab("/arrivals/107")
   rename(tab, "Nadia", "Petrov")
   correct(open_tab("/arrivals/107"), "Age", "16")
-  tab.click(yes)
+  tab.click(same_person)
   expect tab.is_visible(changed_meanwhile)
   tab.click("Cancel")
   expect tab.texts(css("h1")) == ["Elena Kowalska"]
@@ -99,7 +99,7 @@ test "a match that another tab has made unheard has to be asked about too" {
   tab = open_tab("/arrivals/{number}")
   tab.store(:local, "desk", elsewhere.stored(:local, "desk"), is_heard: false)
   rename(tab, "Nadia", "Petrov")
-  if number == 107 { tab.click(yes) }
+  if number == 107 { tab.click(same_person) }
   expect tab.is_visible(changed_meanwhile)
   expect tab.stored(:local, "desk") == elsewhere.stored(:local, "desk")
   tab.click("Save")
@@ -144,7 +144,7 @@ test "just a matched person's different name asks and is noted, and no entry is 
     rename(tab, given, family)
     expect tab.is_visible(question) == change.is_another
     if change.is_another {
-      tab.click(yes)
+      tab.click(same_person)
       noted.insert(0, "Name corrected from {was} to {now}")
     }
 

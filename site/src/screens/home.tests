@@ -1,4 +1,5 @@
 import test_tabs { BrowserTab, css, open_tab }
+import ../desk_work { confirm, record, yes }
 
 with test_tabs
 
@@ -34,16 +35,6 @@ test "an empty desk says how to begin, and has no exercises" {
     and not tab.is_visible("Practice shift")
 }
 
-fn confirm(tab: BrowserTab) {
-  tab.click("Confirm match")
-  tab.click("Yes, it's them")
-}
-
-fn answer(tab: BrowserTab, choice: Str) {
-  tab.click(choice)
-  tab.click("Record their answer")
-}
-
 // Does one exercise, and checks that it alone gets ticked.
 fn practice(tab: BrowserTab, title: Str, steps: fn()) {
   before = tab.texts(css(".done a"))
@@ -59,7 +50,7 @@ test "the practice shift can be worked through as it's written" {
   expect tab.is_visible("0 of 7 done")
   practice(tab, "See past a spelling", () => {
     confirm(tab)
-    answer(tab, "Say that I'm safe, and where")
+    record(tab, yes)
     tab.click("Mark as handed over")
   })
 
@@ -71,8 +62,8 @@ test "the practice shift can be worked through as it's written" {
   })
 
   practice(tab, "Tell two Weis apart", () => confirm(tab))
-  practice(tab, "Take no for an answer", () => answer(tab, "Say nothing"))
-  practice(tab, "Ask again after a move", () => answer(tab, "Say only that I'm safe"))
+  practice(tab, "Take no for an answer", () => record(tab, "Say nothing"))
+  practice(tab, "Ask again after a move", () => record(tab, "Say only that I'm safe"))
   practice(tab, "Undo a wrong match", () => {
     tab.click("Undo match")
     tab.click("Undo and reopen")

@@ -1,4 +1,5 @@
 import test_tabs { css, open_tab }
+import ../desk_work { stage }
 
 with test_tabs
 
@@ -43,12 +44,12 @@ test "the same inquirer can ask for someone else, and an inquiry can be correcte
   expect tab.value("Inquirer's name") == "Astrid Lindqvist" and tab.value("Given name") == ""
   tab.type("Given name", "Nils")
   tab.click("Look for matches")
-  expect tab.texts(css("main .stage")) == ["Still searching"]
+  expect stage(tab) == "Still searching"
 
   tab.click("Correct")
   tab.type("Given name", "Nour")
   tab.click("Save")
-  expect tab.texts(css("main .stage")) == ["Match to review"]
+  expect stage(tab) == "Match to review"
 
   tab.click("Remove")
   tab.click("Remove the inquiry")
