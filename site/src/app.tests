@@ -1,4 +1,5 @@
 import test_tabs { css, open_tab }
+import ./desk_work { confirm, correct }
 
 with test_tabs
 
@@ -20,9 +21,7 @@ test "every screen fits a phone" {
 test "the longest words that the forms take still fit a phone" {
   set_time_limit(120s)
   tab = open_tab("/arrivals/107")
-  tab.click("Correct")
-  tab.type("Given name", "w".repeat(60))
-  tab.click("Save")
+  correct(tab, "Given name", "w".repeat(60))
   tab.resize(360, 740)
   expect not tab.overflows_horizontally(css("dialog", showing: "still the same person?"))
   tab.click("Yes, the same person")
@@ -39,8 +38,7 @@ test "the longest words that the forms take still fit a phone" {
 
   tab.click("Look for matches")
   expect not tab.overflows_horizontally(css("html"))
-  tab.click("Confirm match")
-  tab.click("Yes, it's them")
+  confirm(tab)
   for screen in screens + ["/inquiries/5", "/inquiries/12", "/arrivals/107"] {
     tab.visit(screen)
     expect not tab.overflows_horizontally(css("html"))

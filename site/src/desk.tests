@@ -1,6 +1,7 @@
 import test_tabs { BrowserTab, css, open_tab }
 import ./desk_work {
-  changed_meanwhile, correct, for_a_supervisor, has_no_news, history, slip, stage,
+  changed_meanwhile, confirm, correct, for_a_supervisor, has_no_news, history, slip, stage,
+  start_over, undo, yes,
 }
 
 with test_tabs
@@ -70,9 +71,7 @@ test "only a supervisor corrects the child out of an inquiry, and the History sa
   tab = open_tab("/inquiries/2")
   for role in ["Volunteer", "Supervisor"] {
     tab.type("Working as", role)
-    tab.click("Correct")
-    tab.type("Age", "27")
-    tab.click("Save")
+    correct(tab, "Age", "27")
     if role == "Volunteer" {
       expect tab.is_visible(for_a_supervisor)
       tab.click("Cancel")
@@ -87,21 +86,17 @@ test "starting over leaves a volunteer at the desk" {
   tab = open_tab("/")
   for choice in ["Start with an empty register", "Restart the practice cases"] {
     tab.type("Working as", "Supervisor")
-    tab.click("Start over")
-    tab.click(choice)
-    tab.click("Erase and start over")
+    start_over(tab, choice)
     expect tab.value("Working as") == "volunteer"
   }
 }
 
 test "a volunteer's answer is turned away if another tab has made it a child's case unheard" {
   elsewhere = open_tab("/arrivals/107", browser: "elsewhere")
-  elsewhere.click("Correct")
-  elsewhere.type("Age", "16")
-  elsewhere.click("Save")
+  correct(elsewhere, "Age", "16")
 
   tab = open_tab("/inquiries/6")
-  tab.click("Say that I'm safe, and where")
+  tab.click(yes)
   tab.store(:local, "desk", elsewhere.stored(:local, "desk"), is_heard: false)
   tab.click("Record their answer")
   expect tab.is_visible(for_a_supervisor)
@@ -168,7 +163,7 @@ test "a yes makes no match with someone whom another tab has just ruled out" {
 // A tab that was asleep hears of the undo, the correction and the new match all at once.
 test "a tick that was made for one inquirer is cleared when the case becomes another's" {
   (address, working_as, tick, accept) = each(
-    ("/inquiries/6", "Volunteer", "Say that I'm safe, and where", "Record their answer"),
+    ("/inquiries/6", "Volunteer", yes, "Record their answer"),
     (
       "/inquiries/9",
       "Supervisor",
@@ -177,9 +172,9 @@ test "a tick that was made for one inquirer is cleared when the case becomes ano
     ),
   )
   elsewhere = open_tab(address, browser: "elsewhere")
-  for button in ["Undo match", "Undo and reopen", "Correct"] { elsewhere.click(button) }
-  elsewhere.type("Inquirer's name", "Olga Novak")
-  for button in ["Save", "Confirm match", "Yes, it's them"] { elsewhere.click(button) }
+  undo(elsewhere)
+  correct(elsewhere, "Inquirer's name", "Olga Novak")
+  confirm(elsewhere)
 
   tab = open_tab(address)
   tab.type("Working as", working_as)

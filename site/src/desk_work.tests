@@ -1,4 +1,5 @@
-// Short ways for the page's tests to work the desk, and to read a case back.
+// One helper for each step that the page's tests take at the desk, and for reading a case back. A
+// test clicks through a step by hand only if those clicks are what it's about.
 import test_tabs { BrowserTab, css }
 
 pub const for_a_supervisor = "This is a child's case, so only a supervisor can do that."
@@ -47,6 +48,12 @@ pub fn ask_for_ivy(tab: BrowserTab, inquirer: Str, age: Str = "") {
   confirm(tab)
 }
 
+// Compares the inquiry on the screen with someone who needn't have been suggested.
+pub fn pick(tab: BrowserTab, name_or_number: Str) {
+  tab.type("Compare with anyone else on the register", name_or_number)
+  tab.press("enter")
+}
+
 pub fn confirm(tab: BrowserTab) {
   tab.click("Confirm match")
   tab.click("Yes, it's them")
@@ -75,6 +82,27 @@ pub fn correct(tab: BrowserTab, field: Str, text: Str) {
   tab.click("Correct")
   tab.type(field, text)
   tab.click("Save")
+}
+
+pub fn remove_record(tab: BrowserTab) {
+  tab.click("Remove")
+  tab.click("Remove the record")
+}
+
+pub fn remove_inquiry(tab: BrowserTab) {
+  tab.click("Remove")
+  tab.click("Remove the inquiry")
+}
+
+pub fn link(tab: BrowserTab, name: Str) {
+  tab.type("Link someone already registered", name)
+  tab.press("enter")
+}
+
+pub fn start_over(tab: BrowserTab, choice: Str) {
+  tab.click("Start over")
+  tab.click(choice)
+  tab.click("Erase and start over")
 }
 
 pub fn record(tab: BrowserTab, answer: Str) {

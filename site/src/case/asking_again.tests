@@ -1,8 +1,9 @@
 // What a supervisor's refusal does to the same inquirer's other matches with that arrival.
 import test_tabs { BrowserTab, css, open_tab }
 import ../desk_work {
-  ask_for_ivy, changed_meanwhile, correct, for_a_supervisor, has_no_news, names_the_library, record,
-  refuse, register_arrival, stage, take_inquiry, undo, yes,
+  approve, ask_for_ivy, changed_meanwhile, correct, for_a_supervisor, has_no_news,
+  names_the_library, record, refuse, register_arrival, remove_inquiry, remove_record, stage,
+  take_inquiry, undo, yes,
 }
 
 with test_tabs
@@ -34,10 +35,7 @@ test "a refused inquirer who asks again needs a supervisor, to approve and to he
   expect tab.has_text(css(".deciding"), "Asked by carl MOSS")
 
   tab.visit("/inquiries/13")
-  tab.type("Working as", "Supervisor")
-  tab.click("I have checked who the inquirer is, and that contact is safe for the child")
-  tab.click("Approve")
-  tab.type("Working as", "Volunteer")
+  approve(tab)
   expect not tab.is_visible("Record their answer")
   tab.type("Working as", "Supervisor")
   record(tab, yes)
@@ -87,8 +85,7 @@ test "a refusal outlasts an undo, and a match that it has reached outlasts the r
   expect stage(tab) == "With supervisor"
   tab.visit("/inquiries/12")
   tab.type("Working as", "Supervisor")
-  tab.click("Remove")
-  tab.click("Remove the inquiry")
+  remove_inquiry(tab)
   tab.visit("/inquiries/13")
   tab.reload()
   expect stage(tab) == "With supervisor" and tab.is_visible(refused_on_12)
@@ -139,11 +136,6 @@ test "an old save opens with a refused inquirer's other answer on hold" {
   expect stage(tab) == "With supervisor" and not tab.is_visible("Withdraw answer")
   tab.visit("/inquiries/5")
   expect names_the_library(tab)
-}
-
-fn remove_record(tab: BrowserTab) {
-  tab.click("Remove")
-  tab.click("Remove the record")
 }
 
 const for_a_refusal =

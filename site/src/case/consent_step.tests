@@ -1,12 +1,14 @@
 import test_tabs { BrowserTab, css, open_tab }
-import ../desk_work { confirm, history, record, slip, stage, take_inquiry, transfer, warning, yes }
+import ../desk_work {
+  approve, confirm, correct, history, record, refuse, slip, stage, take_inquiry, transfer, undo,
+  warning, yes,
+}
 
 with test_tabs
 
 test "confirming opens the consent step, and the answer makes the slip" {
   tab = open_tab("/inquiries/1")
-  tab.click("Confirm match")
-  tab.click("Yes, it's them")
+  confirm(tab)
   expect tab.is_disabled("Record their answer")
   expect tab.texts(css(".consent blockquote")) == [
     "“Samira Haddad, who says that they're your sister, is asking about you. What may we tell them? It's fine to say no.”",
@@ -53,10 +55,7 @@ test "after a transfer, the new shelter takes a new yes" {
 test "a transfer clears an answer that was ticked but not recorded" {
   tab = open_tab("/inquiries/6")
   tab.click(yes)
-  shelter = open_tab("/arrivals/107")
-  shelter.click("Transfer")
-  shelter.type("Moving to", "Northgate Arena")
-  shelter.click("Record transfer")
+  transfer(open_tab("/"), 107, "Northgate Arena")
   expect tab.is_disabled("Record their answer")
 }
 
@@ -88,8 +87,7 @@ test "a child who asks for an adult goes to a supervisor too" {
   tab.click("Correct")
   tab.click("The inquirer is under 18")
   tab.click("Save")
-  tab.click("Confirm match")
-  tab.click("Yes, it's them")
+  confirm(tab)
   expect stage(tab) == "With supervisor"
   expect tab.is_visible("The inquirer is under 18.")
 }
@@ -114,8 +112,7 @@ test "a later no stops the earlier slip, and undoing its match brings nothing ba
   expect earlier.is_visible("The last slip that Marta Kowalska was given is out of date.")
   expect history(earlier)[0] == "Answer withdrawn, because of Q-012"
 
-  later.click("Undo match")
-  later.click("Undo and reopen")
+  undo(later)
   earlier.reload()
   expect earlier.is_visible(no_news_of_elena)
 }
@@ -163,15 +160,13 @@ test "a no to someone else, even with a like name, leaves a slip alone" {
 
 test "refusing a repeat about a child sends the approved case back to the supervisor" {
   earlier = open_tab("/inquiries/9")
+  approve(earlier)
   earlier.type("Working as", "Supervisor")
-  earlier.click("I have checked who the inquirer is, and that contact is safe for the child")
-  earlier.click("Approve")
   record(earlier, yes)
 
   later = open_tab("/")
   ask_again(later, "Rosa Garcia Lopez", "Mateo", "García")
-  later.type("Working as", "Supervisor")
-  later.click("Refuse, and share nothing")
+  refuse(later)
   expect earlier.is_visible("We have no news of Matteo García López that we can pass on.")
   expect earlier.is_visible("A supervisor approved this match")
   expect stage(earlier) == "With supervisor" and earlier.is_visible("Record their answer")
@@ -195,8 +190,7 @@ test "moving back to a shelter doesn't revive the yes that was given there" {
 
 test "a quick move there and back takes a new yes too" {
   tab = open_tab("/inquiries/1")
-  tab.click("Confirm match")
-  tab.click("Yes, it's them")
+  confirm(tab)
   record(tab, yes)
   other = open_tab("/")
   for shelter in ["Northgate Arena", "Hillcrest School"] { transfer(other, 101, shelter) }
@@ -217,9 +211,7 @@ test "an answer that was ticked is cleared by a move there and back that's heard
 fn set_elenas_age(years: Str) {
   tab = open_tab("/arrivals/107")
   tab.type("Working as", "Supervisor")
-  tab.click("Correct")
-  tab.type("Age", years)
-  tab.click("Save")
+  correct(tab, "Age", years)
   tab.close()
 }
 
@@ -243,10 +235,7 @@ test "whatever has happened since an answer, a volunteer can withdraw it" {
   tab = open_tab("/inquiries/6")
   if was_approved {
     set_elenas_age("")
-    tab.type("Working as", "Supervisor")
-    tab.click("I have checked who the inquirer is, and that contact is safe for the child")
-    tab.click("Approve")
-    tab.type("Working as", "Volunteer")
+    approve(tab)
     set_elenas_age("36")
   }
 

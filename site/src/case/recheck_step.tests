@@ -1,12 +1,11 @@
 import test_tabs { css, open_tab }
-import ../desk_work { stage }
+import ../desk_work { confirm, record, stage, undo, yes }
 
 with test_tabs
 
 test "confirming the father turns up his daughter, and strengthens the lead to his wife" {
   tab = open_tab("/inquiries/1")
-  tab.click("Confirm match")
-  tab.click("Yes, it's them")
+  confirm(tab)
 
   // Her brother gave her maiden name, so she scores 43 before this and 68 after.
   expect tab.texts(css(".recheck li > div")) == [
@@ -20,8 +19,7 @@ test "confirming the father turns up his daughter, and strengthens the lead to h
   expect stage(tab) == "Match to review"
 
   tab.back()
-  tab.click("Undo match")
-  tab.click("Undo and reopen")
+  undo(tab)
   tab.visit("/inquiries/2")
   expect tab.is_visible("Nobody on the register fits yet")
 }
@@ -36,13 +34,10 @@ test "a recheck says when there's nothing to find" {
 
 test "a relative who is already confirmed is no longer a lead, and gets no consent from it" {
   tab = open_tab("/inquiries/3")
-  tab.click("Confirm match")
-  tab.click("Yes, it's them")
+  confirm(tab)
   tab.visit("/inquiries/1")
-  tab.click("Confirm match")
-  tab.click("Yes, it's them")
-  tab.click("Say that I'm safe, and where")
-  tab.click("Record their answer")
+  confirm(tab)
+  record(tab, yes)
   expect tab.texts(css(".recheck li > div"))[0]
     == "Amina Haddad Karim Nasser is looking for Ameena Nasser Already confirmed"
 

@@ -1,6 +1,9 @@
 // What a supervisor's refusal does to that inquirer's search for the rest of the family.
 import test_tabs { BrowserTab, css, open_tab }
-import ../desk_work { approve, confirm, offers, record, refuse, stage, take_inquiry, undo, yes }
+import ../desk_work {
+  approve, confirm, link, offers, pick, record, refuse, remove_inquiry, stage, take_inquiry, undo,
+  yes,
+}
 
 with test_tabs
 
@@ -22,12 +25,6 @@ fn open_with_carl_refused() -> BrowserTab {
   ask_for_arun(tab, "Carl Moss")
   refuse(tab)
   tab
-}
-
-fn remove_inquiry(tab: BrowserTab) {
-  tab.type("Working as", "Supervisor")
-  tab.click("Remove")
-  tab.click("Remove the inquiry")
 }
 
 test "the parent's case tells staff of the refusal about the child, and her slip doesn't" {
@@ -62,6 +59,7 @@ test "the parent's case tells staff of the refusal about the child, and her slip
   expect not tab.is_visible(about_arun)
 
   tab.visit("/inquiries/12")
+  tab.type("Working as", "Supervisor")
   remove_inquiry(tab)
   tab.visit("/inquiries/13")
   expect stage(tab) == "Slip ready" and not tab.is_visible(about_arun)
@@ -90,7 +88,10 @@ test "staff are told of a refusal in the family for just as long as it stands" {
   if sequel is :remade | :remade_and_approved { confirm(tab) }
   if sequel is :asked_again | :approved_elsewhere { ask_for_arun(tab, "Carl Moss") }
   if sequel is :approved_elsewhere | :approved | :remade_and_approved { approve(tab) }
-  if sequel == :removed { remove_inquiry(tab) }
+  if sequel == :removed {
+    tab.type("Working as", "Supervisor")
+    remove_inquiry(tab)
+  }
 
   // The refusal is about Arun, so his own cases leave it to the supervisor's step.
   expect notices(tab).is_empty()
@@ -105,8 +106,7 @@ test "each refusal shows on every match in the family, however old, and on none 
   set_time_limit(120s)
   tab = open_with_carl_refused()
   undo(tab)
-  tab.type("Compare with anyone else on the register", "Priya")
-  tab.press("enter")
+  pick(tab, "Priya")
   confirm(tab)
   expect notices(tab) == [about_arun]
 
@@ -118,8 +118,7 @@ test "each refusal shows on every match in the family, however old, and on none 
   expect notices(tab) == [about_arun]
 
   tab.visit("/arrivals/111")
-  tab.type("Link someone already registered", "Priya")
-  tab.press("enter")
+  link(tab, "Priya")
   tab.visit("/inquiries/13")
   expect notices(tab) == [about_arun]
   tab.visit("/inquiries/12")

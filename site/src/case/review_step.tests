@@ -1,5 +1,7 @@
 import test_tabs { css, open_tab, wait }
-import ../desk_work { offers, register_arrival, stage, take_inquiry }
+import ../desk_work {
+  confirm, offers, pick, register_arrival, remove_record, stage, take_inquiry, undo,
+}
 
 with test_tabs
 
@@ -48,8 +50,7 @@ test "a match takes a yes, and undoing it reopens the inquiry" {
   expect tab.texts(css(".match h2")) == ["Matched to Youssef Haddad"]
   expect stage(tab) == "Needs consent"
 
-  tab.click("Undo match")
-  tab.click("Undo and reopen")
+  undo(tab)
   expect stage(tab) == "Match to review"
   expect offers(tab) == ["Youssef Haddad Strong"]
 }
@@ -65,17 +66,14 @@ test "the dialog names the person who is then matched, whichever was picked" {
     tab.click("Cancel")
     expect tab.texts(css(".match h2")) == ["Matched to {name}"]
     expect tab.has_text(css(".match header"), reference)
-    tab.click("Undo match")
-    tab.click("Undo and reopen")
+    undo(tab)
   }
 }
 
 test "a yes makes no match if the person's record was removed while the dialog was open" {
   tab = open_tab("/inquiries/4")
   tab.click("Confirm match")
-  shelter = open_tab("/arrivals/104")
-  shelter.click("Remove")
-  shelter.click("Remove the record")
+  remove_record(open_tab("/arrivals/104"))
   tab.click("Yes, it's them")
   expect tab.is_visible("That record has been removed.")
   expect stage(tab) == "Match to review"
@@ -95,8 +93,7 @@ test "a double click rules out just one person, who can be reconsidered" {
 
 test "anyone on the register can be compared by hand" {
   tab = open_tab("/inquiries/11")
-  tab.type("Compare with anyone else on the register", "A-119")
-  tab.press("enter")
+  pick(tab, "A-119")
   expect offers(tab) == ["Name not known Not suggested"]
   expect tab.texts(css(".tally")) == ["1 detail fits, none conflict"]
 }
@@ -106,8 +103,7 @@ test "when two tabs confirm different people, the first stands" {
   second = open_tab("/inquiries/4")
   second.click(css("[role=tab]", showing: "Wei Chan"))
   second.click("Confirm match")
-  first.click("Confirm match")
-  first.click("Yes, it's them")
+  confirm(first)
   second.click("Yes, it's them")
   expect second.is_visible("This inquiry already has a confirmed match. Undo that first.")
   expect second.texts(css(".match h2")) == ["Matched to Chen Wei"]

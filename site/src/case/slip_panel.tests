@@ -1,5 +1,5 @@
 import test_tabs { BrowserTab, css, open_tab, role }
-import ../desk_work { history, stage, warning }
+import ../desk_work { history, stage, transfer, warning }
 
 with test_tabs
 
@@ -66,10 +66,7 @@ test "on every practice case, the paper has the words that are copied and no oth
 
 test "a transfer in another tab takes the location off the slip" {
   tab = open_tab("/inquiries/5")
-  shelter = open_tab("/arrivals/107")
-  shelter.click("Transfer")
-  shelter.type("Moving to", "Northgate Arena")
-  shelter.click("Record transfer")
+  transfer(open_tab("/"), 107, "Northgate Arena")
   expect tab.is_visible(
     "They have agreed to our telling you this. We can't tell you where they are."
   )

@@ -1,6 +1,8 @@
 // The warning on a slip whose inquirer was last handed an address that this one doesn't give.
 import test_tabs { BrowserTab, css, open_tab }
-import ../desk_work { correct, has_no_news, record, slip, stage, transfer, warning, yes }
+import ../desk_work {
+  confirm, correct, has_no_news, record, slip, stage, transfer, undo, warning, yes,
+}
 
 with test_tabs
 
@@ -103,10 +105,8 @@ test "only the latest slip on the present match counts" {
     expect is_warned(tab, 7)
     tab.click("Mark as handed over")
   } else {
-    for button in ["Undo match", "Undo and reopen", "Confirm match", "Yes, it's them"] {
-      tab.click(button)
-    }
-
+    undo(tab)
+    confirm(tab)
     record(tab, yes)
   }
 
@@ -125,7 +125,7 @@ test "a slip with no news reads as if nobody was found, whatever the last one sa
 
   expect not is_warned(tab, 7) and is_out_of_date(tab)
   silent = slip(tab, 7)
-  for button in ["Undo match", "Undo and reopen"] { tab.click(button) }
+  undo(tab)
   expect slip(tab, 7) == silent
 }
 

@@ -1,8 +1,8 @@
 import test_tabs { BrowserTab, css, open_tab }
 import ../desk_work {
-  changed_meanwhile, compare, correct, for_a_supervisor, has_no_news, history, listed_pairs,
-  names_the_library, record, register_arrival, register_helena, slip, stage, take_inquiry, transfer,
-  warning, yes,
+  changed_meanwhile, compare, confirm, correct, for_a_supervisor, has_no_news, history, link,
+  listed_pairs, names_the_library, pick, record, refuse, register_arrival, register_helena, slip,
+  stage, take_inquiry, transfer, undo, warning, yes,
 }
 
 with test_tabs
@@ -11,10 +11,8 @@ with test_tabs
 fn ask(tab: BrowserTab, inquirer: Str, name: Str, number: Int, age: Str = "") {
   (given, some(family)) = name.cut(' ') else panic("a name has two parts")
   take_inquiry(tab, inquirer, given, family, age)
-  tab.type("Compare with anyone else on the register", "A-{number}")
-  tab.press("enter")
-  tab.click("Confirm match")
-  tab.click("Yes, it's them")
+  pick(tab, "A-{number}")
+  confirm(tab)
 }
 
 fn begin(tab: BrowserTab, choices: [Str]) {
@@ -36,8 +34,7 @@ test "a merged record has all that both had, and only a yes for the chosen shelt
   tab = open_tab("/")
   register_helena(tab)
   correct(tab, "Description", "Red scarf")
-  tab.type("Link someone already registered", "Wei Chan")
-  tab.press("enter")
+  link(tab, "Wei Chan")
   ask(tab, "Jo Marsh", "Helena Kowalska", 120)
   record(tab, yes)
   before = slip(tab, 12)
@@ -138,12 +135,8 @@ test "a refusal about one record takes a supervisor to merge, and then covers th
   register_arrival(tab, "Ivy", "Marsh", "23")
   register_arrival(tab, "Ivie", "Marsh", "23", shelter: "Northgate Arena")
   ask(tab, "Carl Moss", "Ivie Marsh", 121, age: "17")
-  tab.type("Working as", "Supervisor")
-  tab.click("Refuse, and share nothing")
-  if is_undone {
-    tab.click("Undo match")
-    tab.click("Undo and reopen")
-  }
+  refuse(tab)
+  if is_undone { undo(tab) }
 
   for inquirer in ["Carl Moss", "Jo Marsh"] {
     ask(tab, inquirer, "Ivy Marsh", 120)
@@ -196,8 +189,7 @@ test "an inquiry rules out the merged person only if it had ruled out both" {
   expect listed_pairs(tab) == ["Chen Wei (A-104) and Wei Chen (A-120)"]
   for number in ruled_out {
     tab.visit("/inquiries/4")
-    tab.type("Compare with anyone else on the register", "A-{number}")
-    tab.press("enter")
+    pick(tab, "A-{number}")
     tab.click("Not this person")
   }
 

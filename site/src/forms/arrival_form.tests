@@ -1,6 +1,7 @@
 import test_tabs { BrowserTab, css, open_tab }
 import ../desk_work {
-  changed_meanwhile, correct, for_a_supervisor, history, names_the_library, stage,
+  changed_meanwhile, confirm, correct, for_a_supervisor, history, names_the_library, pick, stage,
+  undo,
 }
 
 with test_tabs
@@ -92,9 +93,8 @@ test "a match that another tab has made unheard has to be asked about too" {
   set_time_limit(120s)
   (number, matched) = each((106, "Q-011"), (107, "Q-005 and Q-006 and Q-011"))
   elsewhere = open_tab("/inquiries/11", browser: "elsewhere")
-  elsewhere.type("Compare with anyone else on the register", "A-{number}")
-  elsewhere.press("enter")
-  for button in ["Confirm match", "Yes, it's them"] { elsewhere.click(button) }
+  pick(elsewhere, "A-{number}")
+  confirm(elsewhere)
 
   tab = open_tab("/arrivals/{number}")
   tab.store(:local, "desk", elsewhere.stored(:local, "desk"), is_heard: false)
@@ -133,7 +133,8 @@ test "just a matched person's different name asks and is noted, and no entry is 
 
   // Q-005 stays matched to her, and Q-006 no longer is.
   (matched, undone) = (open_tab("/inquiries/5"), open_tab("/inquiries/6"))
-  for button in ["Undo match", "Undo and reopen", "Not this person"] { undone.click(button) }
+  undo(undone)
+  undone.click("Not this person")
   var noted = history(matched)
   noted_on_undone = history(undone)
 

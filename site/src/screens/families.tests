@@ -1,4 +1,5 @@
 import test_tabs { css, open_tab }
+import ../desk_work { link }
 
 with test_tabs
 
@@ -37,8 +38,7 @@ test "a transfer takes the family along, apart from whoever is unticked" {
 test "relatives are linked, registered and unlinked from a record" {
   tab = open_tab("/arrivals/110")
   expect tab.is_visible("No relatives are linked.")
-  tab.type("Link someone already registered", "priya")
-  tab.press("enter")
+  link(tab, "priya")
   expect tab.texts(css(".relatives a")) == ["Priya Raman", "Arun Raman"]
   tab.click("Unlink Priya Raman")
 

@@ -1,5 +1,5 @@
 import test_tabs { BrowserTab, css, open_tab }
-import ../desk_work { confirm, record, yes }
+import ../desk_work { approve, confirm, record, start_over, undo, yes }
 
 with test_tabs
 
@@ -27,9 +27,7 @@ test "the desk counts its cases, and queues them by stage and then by age" {
 test "an empty desk says how to begin, and has no exercises" {
   tab = open_tab("/")
   expect tab.is_visible("Practice shift")
-  tab.click("Start over")
-  tab.click("Start with an empty register")
-  tab.click("Erase and start over")
+  start_over(tab, "Start with an empty register")
   expect tab.texts(css(".figures dd")) == ["0", "0", "0"]
   expect tab.has_text(css(".queue"), "Nobody has asked yet.")
     and not tab.is_visible("Practice shift")
@@ -56,21 +54,19 @@ test "the practice shift can be worked through as it's written" {
 
   practice(tab, "Follow the family", () => {
     confirm(tab)
-    tab.type("Working as", "Supervisor")
-    tab.click("I have checked who the inquirer is, and that contact is safe for the child")
-    tab.click("Approve")
+    approve(tab)
   })
 
   practice(tab, "Tell two Weis apart", () => confirm(tab))
   practice(tab, "Take no for an answer", () => record(tab, "Say nothing"))
   practice(tab, "Ask again after a move", () => record(tab, "Say only that I'm safe"))
   practice(tab, "Undo a wrong match", () => {
-    tab.click("Undo match")
-    tab.click("Undo and reopen")
+    undo(tab)
     confirm(tab)
   })
 
   practice(tab, "Register a late arrival", () => {
+    // By the links, as the exercise says, and so with no reload.
     tab.click("Arrivals")
     tab.click("Register an arrival")
     tab.type("Given name", "Henrick")

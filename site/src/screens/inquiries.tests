@@ -1,5 +1,5 @@
 import test_tabs { css, open_tab }
-import ../desk_work { stage }
+import ../desk_work { correct, remove_inquiry, stage }
 
 with test_tabs
 
@@ -46,12 +46,9 @@ test "the same inquirer can ask for someone else, and an inquiry can be correcte
   tab.click("Look for matches")
   expect stage(tab) == "Still searching"
 
-  tab.click("Correct")
-  tab.type("Given name", "Nour")
-  tab.click("Save")
+  correct(tab, "Given name", "Nour")
   expect stage(tab) == "Match to review"
 
-  tab.click("Remove")
-  tab.click("Remove the inquiry")
+  remove_inquiry(tab)
   expect tab.count(css("tbody .row-link")) == 11
 }

@@ -1,4 +1,5 @@
 import test_tabs { css, open_tab }
+import ../desk_work { correct, for_a_supervisor, register_arrival, remove_record }
 
 with test_tabs
 
@@ -38,41 +39,31 @@ test "a half-filled form says what it lacks, and keeps what was typed" {
 
 test "a volunteer can't correct a child into an adult, but a supervisor can" {
   tab = open_tab("/arrivals/111")
-  tab.click("Correct")
-  tab.type("Age", "29")
-  tab.click("Save")
-  expect tab.is_visible("This is a child's case, so only a supervisor can do that.")
+  correct(tab, "Age", "29")
+  expect tab.is_visible(for_a_supervisor)
   tab.click("Cancel")
   expect tab.texts(css(".facts dd"))[0] == "9"
 
   tab.type("Working as", "Supervisor")
-  tab.click("Correct")
-  tab.type("Age", "29")
-  tab.click("Save")
+  correct(tab, "Age", "29")
   expect tab.texts(css(".facts dd"))[0] == "29"
 }
 
 test "a record can be removed, unless an inquiry is matched to it" {
   tab = open_tab("/arrivals/107")
-  tab.click("Remove")
-  tab.click("Remove the record")
+  remove_record(tab)
   expect tab.is_visible("An inquiry is matched to this person. Undo that match first.")
 
   tab.visit("/arrivals/106")
-  tab.click("Remove")
-  tab.click("Remove the record")
+  remove_record(tab)
   expect tab.count(css("tbody .row-link")) == 18
   tab.visit("/arrivals/106")
   expect tab.is_visible("Nobody on the register has this number")
 }
 
 test "a new arrival is checked against the open inquiries at once" {
-  tab = open_tab("/arrivals")
-  tab.click("Register an arrival")
-  tab.type("Given name", "Henrick")
-  tab.type("Family name", "Lindquist")
-  tab.type("Shelter", "Upland Library")
-  tab.click("Register")
+  tab = open_tab("/")
+  register_arrival(tab, "Henrick", "Lindquist", "")
   expect tab.texts(css(".case-row"))
     == ["Henrik Lindqvist Asked by Astrid Lindqvist (niece) Match to review 1 suggestion"]
 }

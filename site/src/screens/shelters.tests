@@ -1,4 +1,5 @@
 import test_tabs { BrowserTab, css, open_tab }
+import ../desk_work { transfer }
 
 with test_tabs
 
@@ -21,10 +22,7 @@ test "the map, the rosters and the table agree, before and after a transfer" {
   expect tab.texts(css("tbody .row-link"))
     == ["Margaret Doyle", "Emeka Okafor", "Noor", "Ada Okafor"]
 
-  tab.visit("/arrivals/113")
-  tab.click("Transfer")
-  tab.type("Moving to", "St Brendan's Hall")
-  tab.click("Record transfer")
+  transfer(tab, 113, "St Brendan's Hall")
   tab.click("Shelters")
   expect tab.texts(css(".site text")) == [
     "Hillcrest School · 6",

@@ -1,4 +1,5 @@
 import test_tabs { css, open_tab }
+import ../desk_work { confirm, pick }
 
 with test_tabs
 
@@ -11,10 +12,8 @@ test "the supervisor sees every child's case, matched or not" {
 
 test "a match with someone of unknown age joins the queue, whatever the inquirer said" {
   tab = open_tab("/inquiries/11")
-  tab.type("Compare with anyone else on the register", "A-119")
-  tab.press("enter")
-  tab.click("Confirm match")
-  tab.click("Yes, it's them")
+  pick(tab, "A-119")
+  confirm(tab)
   tab.visit("/supervisor")
   expect tab.texts(css(".deciding a")) == ["Matteo García López", "Henrik Lindqvist"]
   expect tab.texts(css("nav .waiting")) == ["2"]
