@@ -1,7 +1,7 @@
 // What a supervisor's refusal does to the same inquirer's other matches with that arrival.
 import test_tabs { BrowserTab, css, open_tab }
 import ../desk_work {
-  approve, ask_for_ivy, changed_meanwhile, correct, for_a_supervisor, has_no_news,
+  approve, ask_for_ivy, changed_meanwhile, correct, for_a_supervisor, has_no_news, history,
   names_the_library, record, refuse, register_arrival, remove_inquiry, remove_record, stage,
   take_inquiry, undo, yes,
 }
@@ -182,4 +182,29 @@ test "a removal is turned away if a refusal has come since its dialog opened" {
   expect tab.address() == "/arrivals/120" and tab.is_visible(changed_meanwhile)
   remove_record(tab)
   expect tab.address() == "/arrivals"
+}
+
+test "the dialog names each refusal that ends with a record, and the History then names nobody" {
+  set_time_limit(120s)
+  tab = open_with_ivy()
+  for inquirer in ["Carl Moss", "Jo Hale"] {
+    ask_for_ivy(tab, inquirer, age: "17")
+    refuse(tab)
+    undo(tab)
+  }
+
+  tab.visit("/arrivals/120")
+  tab.type("Working as", "Supervisor")
+  tab.click("Remove")
+  sentences = ["Q-012", "Q-013"].map(
+    it => "A supervisor refused a match with them on {it}, and that refusal ends with the record."
+  )
+  expect tab.has_text(css("dialog"), sentences.join(" "))
+  tab.click("Remove the record")
+  expect history(tab, 12) == [
+    "Undid the match with a record that was later removed",
+    "Refused by a supervisor",
+    "Confirmed a record that was later removed",
+    "Inquiry taken",
+  ]
 }

@@ -1,7 +1,7 @@
 import test_tabs { BrowserTab, css, open_tab }
 import ../desk_work {
-  approve, confirm, correct, history, record, refuse, slip, stage, take_inquiry, transfer, undo,
-  warning, yes,
+  approve, confirm, correct, has_no_news, history, offers, record, refuse, slip, stage,
+  take_inquiry, transfer, undo, warning, yes,
 }
 
 with test_tabs
@@ -260,4 +260,24 @@ test "a no reaches a repeat whose inquirer's name has another kind of apostrophe
   ask_again(later, "'Ali Nasser", "Elena", "Kowalska")
   record(later, "Say nothing")
   expect earlier.is_visible(no_news_of_elena)
+}
+
+test "two inquirers called Unknown are the same for a no, but not for a lead" {
+  set_time_limit(120s)
+  tab = open_tab("/")
+  take_inquiry(tab, "Unknown", "Priya", "Raman", "33")
+  confirm(tab)
+  record(tab, yes)
+  take_inquiry(tab, "Unknown", "Leo", "Raman", "2")
+  expect stage(tab) == "Still searching"
+
+  take_inquiry(tab, "unknown", "Priya", "Raman", "33")
+  confirm(tab)
+  record(tab, "Say nothing")
+  expect history(tab, 12)[0] == "Answer withdrawn, because of Q-014" and has_no_news(tab)
+
+  take_inquiry(tab, "Jo Hale", "Priya", "Raman", "33")
+  confirm(tab)
+  take_inquiry(tab, "Jo Hale", "Leo", "Raman", "2")
+  expect offers(tab) == ["Arun Raman Faint"]
 }

@@ -1,6 +1,6 @@
 // People whom a relative asks for with a name or an age that's a little off.
 import test_tabs { BrowserTab, css, open_tab }
-import ../desk_work { listed_pairs, offers, register_arrival, stage, take_inquiry }
+import ../desk_work { correct, listed_pairs, offers, register_arrival, stage, take_inquiry }
 
 with test_tabs
 
@@ -49,4 +49,20 @@ test "one name finds someone whose age is up to five years out, and the conflict
     tab.visit("/inquiries/{number}")
     expect stage(tab) == "Still searching"
   }
+}
+
+test "a different district isn't forgiven as a near age is" {
+  set_time_limit(120s)
+  tab = open_tab("/")
+  take_inquiry(tab, "Jo Hale", "Peggy", "", "")
+  correct(tab, "Home district", "Millrace")
+  expect stage(tab) == "Still searching"
+  correct(tab, "Home district", "Willow Bank")
+  expect offers(tab) == ["Margaret Doyle Faint"]
+
+  take_inquiry(tab, "Jo Hale", "Peggy", "Doyle", "")
+  correct(tab, "Home district", "Millrace")
+  expect offers(tab) == ["Margaret Doyle Possible"]
+  expect tab.texts(css(".pair[data-verdict=conflicts]"))
+    == ["Home district Millrace Conflicts Different districts Home district Willow Bank"]
 }

@@ -150,3 +150,21 @@ test "a refused match that's made again is no lead to the parent, until a superv
   expect tab.texts(css(".finding")) == ["Carl Moss is looking for Meera Raman New lead"]
   expect offers(tab, 13) == ["Priya Raman Faint"] and stage(tab) == "Match to review"
 }
+
+test "unlinking the child takes the notice away, though not the refusal, and linking brings it back" {
+  set_time_limit(120s)
+  tab = open_with_carl_refused()
+  ask_for_priya(tab, "Carl Moss")
+  expect notices(tab) == [about_arun]
+  tab.visit("/arrivals/115")
+  tab.click("Unlink Arun Raman")
+  tab.visit("/inquiries/13")
+  expect stage(tab) == "Needs consent" and not tab.screen().contains("refused")
+  tab.visit("/inquiries/12")
+  expect tab.is_visible("A supervisor refused to share anything")
+
+  tab.visit("/arrivals/115")
+  link(tab, "Arun")
+  tab.visit("/inquiries/13")
+  expect notices(tab) == [about_arun] and tab.texts(css(".finding .badge")) == ["Refused"]
+}

@@ -1,7 +1,7 @@
 import test_tabs { BrowserTab, css, open_tab }
 import ../desk_work {
-  approve, ask_for_ivy, confirm, correct, for_a_supervisor, pick, record, refuse, register_arrival,
-  remove_inquiry, stage, undo,
+  approve, ask_for_ivy, confirm, correct, for_a_supervisor, has_no_news, history, pick, record,
+  refuse, register_arrival, remove_inquiry, stage, undo,
 }
 
 with test_tabs
@@ -102,4 +102,33 @@ test "with no age and no match, a volunteer can fill in anything but an adult's 
   tab.click("The age is a guess")
   tab.click("Save")
   expect tab.texts(css(".facts dd"))[0] == "about 21"
+}
+
+test "a refusal still shows once the person turns out to be an adult" {
+  tab = open_tab("/")
+  match_the_unnamed_man(tab)
+  expect tab.is_visible("The register has no age for them, so they may be a child.")
+  refuse(tab)
+  tab.visit("/arrivals/119")
+  tab.type("Working as", "Supervisor")
+  correct(tab, "Age", "30")
+  tab.visit("/inquiries/11")
+  expect tab.texts(css(".review :is(h2, p)"))
+    == ["A supervisor refused to share anything", "It was a child's case when it was reviewed."]
+  expect stage(tab) == "Slip ready" and has_no_news(tab)
+}
+
+test "an approved case stays with the supervisor, who asks the child with an adult there" {
+  tab = open_tab("/inquiries/9")
+  approve(tab)
+  expect history(tab)[0] == "Approved by a supervisor"
+  tab.type("Working as", "Supervisor")
+  expect tab.has_text(
+    css(".consent"),
+    "Speak to them out of the inquirer's hearing, with the adult who is looking after them.",
+  )
+  tab.visit("/")
+  expect tab.texts(css(".case-row", showing: "Matteo García López")) == [
+    "Matteo García López Child's case Asked by Rosa García López (mother) With supervisor Approved, and needs consent",
+  ]
 }

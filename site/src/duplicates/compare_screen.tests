@@ -67,3 +67,12 @@ test "a pair isn't dismissed on details that another tab has corrected unheard" 
   tab.click("Different people")
   expect tab.is_visible(changed_meanwhile) and listed_pairs(tab).size == 1
 }
+
+test "a volunteer is told when a pair is the supervisor's, and a supervisor isn't" {
+  notice = "A child or a refusal is involved, so a supervisor decides about this pair."
+  tab = open_tab("/")
+  compare(tab, 109, 111)
+  expect tab.is_visible(notice)
+  tab.type("Working as", "Supervisor")
+  expect not tab.is_visible(notice)
+}

@@ -261,3 +261,36 @@ test "a record whose two descriptions make a long one can still be corrected" {
   tab.click("Save")
   expect not tab.is_visible("Save")
 }
+
+test "of two new repeats, the one that shares least is named as the cause, though it came first" {
+  set_time_limit(120s)
+  tab = open_tab("/")
+  register_helena(tab)
+  ask(tab, "Jo Marsh", "Helena Kowalska", 120)
+  record(tab, yes)
+  for _ in 0..2 { ask(tab, "Jo Marsh", "Elena Kowalska", 107) }
+  record(tab, "Say nothing")
+  tab.visit("/inquiries/13")
+  record(tab, "Say only that I'm safe")
+  compare(tab, 120, 107)
+  merge(tab, ["Elena Kowalska", "Northgate Arena"])
+  expect history(tab, 12)[0] == "Answer withdrawn, because of Q-014"
+  expect stage(tab) == "Needs consent" and has_no_news(tab)
+  expect says_only_safe(tab, 13)
+}
+
+test "two records that agree take only a yes, and their comparison then says that they're one" {
+  set_time_limit(120s)
+  tab = open_tab("/")
+  for _ in 0..2 { register_arrival(tab, "Ivy", "Marsh", "23") }
+  compare(tab, 120, 121)
+  address = tab.address()
+  expect tab.texts(css(".merge p"))[0].ends_with("There's nothing to choose.")
+  begin(tab, [])
+  expect tab.is_visible(
+    "They become Ivy Marsh (A-120), at Upland Library. No inquiry is matched to either. This can't be undone."
+  )
+  tab.click("Yes, merge them")
+  tab.visit(address)
+  expect tab.is_visible("These are one record")
+}
