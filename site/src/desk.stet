@@ -8,7 +8,7 @@ import ./rules/duplicates
 import ./rules/inquiry { Inquiry }
 import ./rules/people { Role, Stamp }
 import ./rules/progress
-import ./rules/refusal { Refusal }
+import ./rules/turned_away { TurnedAway }
 import ./rules/register { Register }
 
 data Saved { register: Register, has_practice_cases: Bool }
@@ -83,17 +83,17 @@ fn start_with(saved: Saved) {
   @role = :volunteer
 }
 
-// Makes a change to the newest saved register. If that's refused, it says why and returns none.
-pub fn try_change<R: Owned>(make: pure fn(edit Register, Stamp) -> R fails Refusal) -> R? {
+// Makes a change to the newest saved register. If that's turned away, it says why and returns none.
+pub fn try_change<R: Owned>(make: pure fn(edit Register, Stamp) -> R fails TurnedAway) -> R? {
   stamp = stamp_now()
-  @store.change(saved => make(edit saved.register, stamp)) catch refusal {
-    toasts.show(refusal.message, kind: :error)
+  @store.change(saved => make(edit saved.register, stamp)) catch reason {
+    toasts.show(reason.message, kind: :error)
     return none
   }
 }
 
 // The same, for a change that has no result. It returns whether the change was made.
-pub fn change(make: pure fn(edit Register, Stamp) fails Refusal) -> ignorable Bool {
+pub fn change(make: pure fn(edit Register, Stamp) fails TurnedAway) -> ignorable Bool {
   outcome = try_change((edit register, stamp) => {
     make(edit register, stamp)
     true

@@ -40,12 +40,12 @@ pub view MergeForm(pair: Pair) {
 action ask_to_merge(pair: Pair, choices: Choices) {
   skip if running
 
-  // A merge that's going to be refused asks nothing.
+  // A merge that's going to be turned away asks nothing.
   (shown, merged) = (
     desk.register.check_merge(pair, desk.role),
     pair.merged(choices),
-  ) catch refusal {
-    toasts.show(refusal.message, kind: :error)
+  ) catch reason {
+    toasts.show(reason.message, kind: :error)
     return
   }
 

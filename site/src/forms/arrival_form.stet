@@ -86,7 +86,7 @@ pub view CorrectArrival(person: Arrival, on.close) {
     if @problem is not none { return }
     (was, details) = (copy @seen, @entered.finished())
 
-    // A correction that's going to be refused asks nothing, and the change below says why.
+    // A correction that's going to be turned away asks nothing, and the change below says why.
     matched = desk.register.check_correction(was, details, desk.role) catch _ { [] }
     if not matched.is_empty() and not await is_same_person(was, details, matched) { return }
     is_saved = desk.change(

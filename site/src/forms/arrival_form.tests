@@ -61,7 +61,7 @@ test "other corrections ask nothing, and change no History" {
   expect history(case) == noted
 }
 
-test "a correction that's going to be refused asks nothing" {
+test "a correction that's going to be turned away asks nothing" {
   tab = open_tab("/arrivals/111")
   tab.click("Correct")
   tab.type("Given name", "Marco")

@@ -22,7 +22,7 @@ pub fn Entered.finished(self) -> Details {
 }
 
 pub view DetailsFields(edit entered: Entered, takes_focus: Bool = false) {
-  var is_age_refused = false
+  var is_age_invalid = false
 
   // A merged record has two descriptions, and the browser wouldn't save an edit to one that's too
   // long.
@@ -55,11 +55,11 @@ pub view DetailsFields(edit entered: Entered, takes_focus: Bool = false) {
         id="age"
         inputmode="numeric"
         autocomplete="off"
-        aria-describedby={if @is_age_refused { "age-help" }}
+        aria-describedby={if @is_age_invalid { "age-help" }}
         value={edit @entered.years}
-        on.input={@is_age_refused = false}
+        on.input={@is_age_invalid = false}
         on.invalid.prevent={
-          @is_age_refused = true
+          @is_age_invalid = true
           Window.focus("age")
         }
       />
@@ -69,7 +69,7 @@ pub view DetailsFields(edit entered: Entered, takes_focus: Bool = false) {
       "The age is a guess"
     </label>
   </div>
-  if @is_age_refused {
+  if @is_age_invalid {
     <p id="age-help" class="alert danger" role="alert">
       "Give the age in whole years, from 0 to 120. For a baby, put 0."
     </p>

@@ -10,7 +10,7 @@ pub table Exercise | inquiry_number: Int | title: Str                | task: Str
   spelling         | 1                   | "See past a spelling"     | "Find Samira's brother, ask his consent, and hand her the slip."
   family           | 2                   | "Follow the family"       | "Confirm Samira's brother first, then look for her niece. It takes a supervisor."
   swapped          | 4                   | "Tell two Weis apart"     | "One of them wrote his family name first."
-  refusal          | 6                   | "Take no for an answer"   | "Elena doesn't want her former husband told anything."
+  saying_no        | 6                   | "Take no for an answer"   | "Elena doesn't want her former husband told anything."
   transfer         | 7                   | "Ask again after a move"  | "Peggy agreed to her shelter being named, and was then transferred."
   mistake          | 8                   | "Undo a wrong match"      | "The last shift confirmed the wrong Daniel. Find the right one."
   late_arrival     | 11                  | "Register a late arrival" | "A Henrick Lindquist has just walked in. Add him under Arrivals, and match him."
@@ -29,7 +29,7 @@ pub fn Exercise.is_done(self, register: Register) -> Bool {
     :spelling => person.id == youssef and found.told is not none
     :family => person.id == lulu and found.review != :pending
     :swapped => person.id == chen_wei
-    :refusal => found.consent?.sharing == :nothing
+    :saying_no => found.consent?.sharing == :nothing
     :transfer => not progress.needs_asking(asked, person)
     :mistake => person.id == danny
     :late_arrival => Int(person.id) > last_practice_arrival

@@ -5,7 +5,7 @@ import ./inquiry { InquiryId, News, Sharing }
 import ./pair { Pair, Side, Topic }
 import ./people { Age, Details }
 import ./places { Shelter }
-import ./refusal { Refusal }
+import ./turned_away { TurnedAway }
 import ./register { Register }
 
 // The first three are one inquirer, who has asked three times.
@@ -65,7 +65,7 @@ fn opposite(shelter: Shelter) -> Shelter {
   if shelter == :school { :hall } else { :school }
 }
 
-// Returns false if the desk should turn the step down.
+// Returns false if the desk should turn the step away.
 fn Model.apply(edit self, asker: Asker, step: Step) -> Bool {
   if step is :merge(a, b, age, shelter) { return @merge(@record(a), @record(b), age, shelter) }
   if step is :flip_age(named) {
@@ -252,7 +252,7 @@ fn Desk.apply(edit self, asker: Asker, step: Step) {
     }
     :merge(a, b, age, shelter) => {
       pair = Pair.of(@arrival(@people[Int(a)]), @arrival(@people[Int(b)]))
-        else fail Refusal.no_such_record
+        else fail TurnedAway.no_such_record
       choices = Map.of(Topic.all, topic => (topic, if topic == :age { age } else { shelter }))
       @register.merge(pair, @register.check_merge(pair, now.by), choices, now)
     }

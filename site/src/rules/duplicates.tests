@@ -1,7 +1,7 @@
 import ./fixtures { aged, arrival_in, arrive, ask, confirm, stamp }
 import ./people { Age, Details, Gender }
 import ./places { District }
-import ./refusal { Refusal }
+import ./turned_away { TurnedAway }
 
 fn are_paired(a: Details, b: Details) -> Bool {
   var register = Register()
@@ -104,8 +104,8 @@ test "a child, a child's case or a refusal on either record makes the pair a sup
   pair = Pair { first: arrival_in(register, ids[0]), second: arrival_in(register, ids[1]) }
   expect pairs(register) == [pair] and register.is_for_supervisor(pair) == (concern != :nothing)
   if concern != :nothing {
-    expect register.tell_apart(pair, :volunteer) fails Refusal.needs_supervisor
-    expect register.check_merge(pair, :volunteer) fails Refusal.needs_supervisor
+    expect register.tell_apart(pair, :volunteer) fails TurnedAway.needs_supervisor
+    expect register.check_merge(pair, :volunteer) fails TurnedAway.needs_supervisor
   }
 
   register.tell_apart(pair, if concern == :nothing { :volunteer } else { :supervisor })

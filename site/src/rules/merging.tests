@@ -3,7 +3,7 @@ import ./fixtures { aged, answer, arrival_in, arrive, ask, confirm, inquiry_in, 
 import ./pair { Topic }
 import ./people { Details, Role }
 import ./places { Shelter }
-import ./refusal { Refusal }
+import ./turned_away { TurnedAway }
 import ./transfers
 
 fn ivy() -> Details { aged("Ivy", "Marsh", 23) }
@@ -30,7 +30,7 @@ test "every number leads to the merged record, however many merges it took, and 
   merge(edit register, ids[1], ids[2])
   merge(edit register, ids[0], ids[1])
   expect register.people().size == 1 and ids.all(id => register.record_for(id)?.id == ids[0])
-  expect register.transfer(ids[2], stay_at(:hall)) fails Refusal.changed_meanwhile
+  expect register.transfer(ids[2], stay_at(:hall)) fails TurnedAway.changed_meanwhile
   expect not ids.has(arrive(edit register, ivy()))
 
   register.remove_arrival(arrival_in(register, ids[0]), :volunteer)
@@ -68,7 +68,7 @@ test "a yes that was being asked for during a merge never names a shelter afterw
   yes = answer(a, "Jo", :location(:hall), stay_number: 1)
   merge(edit register, a, b, side: :second)
   register.transfer(a, stay_at(:hall))
-  expect register.record_consent(id, yes) fails Refusal.out_of_date
+  expect register.record_consent(id, yes) fails TurnedAway.out_of_date
 }
 
 test "a match that was made again forgets the no on the one before it" {
@@ -118,7 +118,7 @@ test "a merge is turned away if either record or its inquiries have changed" {
     register.merge(seen, shown, Map(), stamp())
     expect register.relatives_of(arrival_in(register, ids[0])) == [arrival_in(register, ids[2])]
   } else {
-    expect register.merge(seen, shown, Map(), stamp()) fails Refusal.changed_meanwhile
+    expect register.merge(seen, shown, Map(), stamp()) fails TurnedAway.changed_meanwhile
     expect register == before
   }
 }

@@ -2,7 +2,7 @@
 import ./arrival { Arrival, PersonId, Stay }
 import ./names { Name }
 import ./people { Details }
-import ./refusal { Refusal }
+import ./turned_away { TurnedAway }
 
 pub data Pair { first: Arrival, second: Arrival } where Int(first.id) < Int(second.id)
 
@@ -58,7 +58,7 @@ pub fn Pair.differs_in(self, topic: Topic) -> Bool {
 }
 
 fn Pair.side_for(self, topic: Topic, choices: Choices) -> Side {
-  if @differs_in(topic) { return choices.get(topic) else fail Refusal.needs_choice }
+  if @differs_in(topic) { return choices.get(topic) else fail TurnedAway.needs_choice }
   is_second = if topic == :shelter {
     @second.stay.since > @first.stay.since
   } else {

@@ -57,7 +57,7 @@ test "each difference takes its own choice" (sides: [Side; 5]) {
   for topic in Topic.all {
     expect topic.value_in(merged) == topic.value_in(pair.on(sides[Int(topic)]))
     rest = Map.of(Topic.all.filter(it => it != topic), it => (it, Side.first))
-    expect pair.merged(rest) fails Refusal.needs_choice
+    expect pair.merged(rest) fails TurnedAway.needs_choice
   }
 }
 

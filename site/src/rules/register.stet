@@ -11,7 +11,7 @@ import ./old_saves
 import ./pair { Choices, Pair, Side }
 import ./people { Details, Role, Stamp }
 import ./places { Shelter }
-import ./refusal { Refusal }
+import ./turned_away { TurnedAway }
 import ./slip { Slip }
 
 pub type Register {
@@ -297,11 +297,15 @@ fn Register.name_of(self, id: PersonId) -> Text? { @arrivals.get(id)?.details.na
 
 fn Register.person(self, id: PersonId) -> read Arrival {
   if @arrivals.get(id) is some(person) { return person }
-  fail if @record_for(id) is none { Refusal.no_such_record } else { Refusal.changed_meanwhile }
+  fail if @record_for(id) is none {
+    TurnedAway.no_such_record
+  } else {
+    TurnedAway.changed_meanwhile
+  }
 }
 
 fn Register.inquiry(self, id: InquiryId) -> read Inquiry {
-  @inquiries.get(id) else fail Refusal.no_such_record
+  @inquiries.get(id) else fail TurnedAway.no_such_record
 }
 
 // A dialog can stay open while another tab changes what it shows. So a correction, a removal or a
@@ -320,14 +324,14 @@ spec fn still_has_open(register: Register, seen: Inquiry) -> Bool {
 
 fn Register.person_as_seen(self, seen: Arrival) -> read Arrival {
   person = @person(seen.id)
-  if person.details != seen.details { fail Refusal.changed_meanwhile }
+  if person.details != seen.details { fail TurnedAway.changed_meanwhile }
   person
 }
 
 fn Register.open_inquiry_as_seen(self, seen: Inquiry) -> read Inquiry {
   asked = @open_inquiry(seen.id)
   if asked.inquirer != seen.inquirer or asked.sought != seen.sought {
-    fail Refusal.changed_meanwhile
+    fail TurnedAway.changed_meanwhile
   }
 
   asked
@@ -409,7 +413,7 @@ pub fn Register.correct_arrival(
   }
 
   matched = @check_correction(seen, details, stamp.by)
-  if not matched.all(id => agreed.has(id)) { fail Refusal.changed_meanwhile }
+  if not matched.all(id => agreed.has(id)) { fail TurnedAway.changed_meanwhile }
   @arrivals[seen.id] = Arrival { ..@person(seen.id), details }
   entry = Entry { event: :renamed(seen.details.name(), details.name()), stamp }
   for id, edit asked in @inquiries {
@@ -435,7 +439,7 @@ pub fn Register.check_correction(
   }
 
   was = @person_as_seen(seen).details
-  if age_takes_supervisor(was, details) and by != :supervisor { fail Refusal.needs_supervisor }
+  if age_takes_supervisor(was, details) and by != :supervisor { fail TurnedAway.needs_supervisor }
   if not details.is_named_unlike(was) { return [] }
   @all_inquiries().filter(asked => asked.found?.person == seen.id).map(asked => asked.id)
 }
@@ -477,11 +481,11 @@ pub fn Register.remove_arrival(edit self, seen: Arrival, by: Role, agreed: List<
   }
 
   id = seen.id
-  if @person_as_seen(seen).may_be_child() and by != :supervisor { fail Refusal.needs_supervisor }
+  if @person_as_seen(seen).may_be_child() and by != :supervisor { fail TurnedAway.needs_supervisor }
   refusals = @refusals_about(id)
-  if not refusals.is_empty() and by != :supervisor { fail Refusal.person_refused }
-  if @inquiries.any((_, asked) => asked.found?.person == id) { fail Refusal.person_matched }
-  if not refusals.all(cause => agreed.has(cause)) { fail Refusal.changed_meanwhile }
+  if not refusals.is_empty() and by != :supervisor { fail TurnedAway.person_refused }
+  if @inquiries.any((_, asked) => asked.found?.person == id) { fail TurnedAway.person_matched }
+  if not refusals.all(cause => agreed.has(cause)) { fail TurnedAway.changed_meanwhile }
   _ = @arrivals.swap_remove(id)
   for _, edit asked in @inquiries {
     invariant every it: InquiryId { @inquiries.has(it) == (old @inquiries).has(it) }
@@ -515,7 +519,7 @@ pub fn Register.transfer(edit self, id: PersonId, to: Stay) {
   }
 
   person = @person(id)
-  if person.stay.shelter == to.shelter { fail Refusal.same_shelter }
+  if person.stay.shelter == to.shelter { fail TurnedAway.same_shelter }
   @arrivals[id] = Arrival { ..person, stay: to, earlier_stays: person.stays() }
 }
 
@@ -585,7 +589,7 @@ fn Register.pair_as_seen(self, seen: Pair, by: Role) -> Pair {
   }
 
   pair = Pair { first: @person_as_seen(seen.first), second: @person_as_seen(seen.second) }
-  if by != :supervisor and @is_for_supervisor(pair) { fail Refusal.needs_supervisor }
+  if by != :supervisor and @is_for_supervisor(pair) { fail TurnedAway.needs_supervisor }
   pair
 }
 
@@ -615,7 +619,7 @@ pub fn Register.check_merge(self, seen: Pair, by: Role) -> List<Inquiry> {
 
   pair = @pair_as_seen(seen, by)
   if not has_same_stays(pair.first, seen.first) or not has_same_stays(pair.second, seen.second) {
-    fail Refusal.changed_meanwhile
+    fail TurnedAway.changed_meanwhile
   }
 
   @all_inquiries().filter(asked => asked.found is some(found) and pair.has(found.person))
@@ -683,7 +687,7 @@ pub fn Register.merge(edit self, seen: Pair, shown: [Inquiry], choices: Choices,
     }
   }
 
-  if @check_merge(seen, stamp.by) != shown { fail Refusal.changed_meanwhile }
+  if @check_merge(seen, stamp.by) != shown { fail TurnedAway.changed_meanwhile }
   pair = @pair_as_seen(seen, stamp.by)
   merged = pair.merged(choices)
 
@@ -767,10 +771,10 @@ pub fn Register.correct_inquiry(
   moves_refusal = not was.refused_earlier.is_empty()
     and names.bare(was.inquirer.name) != names.bare(inquirer.name)
   if was.involves_child() and not now.involves_child() and stamp.by != :supervisor {
-    fail Refusal.needs_supervisor
+    fail TurnedAway.needs_supervisor
   }
 
-  if moves_refusal and stamp.by != :supervisor { fail Refusal.inquirer_refused }
+  if moves_refusal and stamp.by != :supervisor { fail TurnedAway.inquirer_refused }
   @inquiries[seen.id] = now.noting(:corrected, stamp)
   if moves_refusal { @spread_refusals() }
 }
@@ -787,8 +791,8 @@ pub fn Register.remove_inquiry(edit self, seen: Inquiry, by: Role) {
   claim if by == :volunteer { remembers_refusals(old self, self) }
 
   asked = @open_inquiry_as_seen(seen)
-  if asked.involves_child() and by != :supervisor { fail Refusal.needs_supervisor }
-  if not asked.refused_earlier.is_empty() and by != :supervisor { fail Refusal.was_refused }
+  if asked.involves_child() and by != :supervisor { fail TurnedAway.needs_supervisor }
+  if not asked.refused_earlier.is_empty() and by != :supervisor { fail TurnedAway.was_refused }
   _ = @inquiries.swap_remove(seen.id)
 }
 
@@ -809,7 +813,7 @@ pub fn Register.reconsider(edit self, id: InquiryId, person: PersonId) {
 
 fn Register.open_inquiry(self, id: InquiryId) -> read Inquiry {
   asked = @inquiry(id)
-  if not asked.is_open() { fail Refusal.already_matched }
+  if not asked.is_open() { fail TurnedAway.already_matched }
   asked
 }
 
@@ -832,7 +836,7 @@ pub fn Register.confirm(edit self, seen: Inquiry, seen_person: Arrival, stamp: S
 
   asked = @open_inquiry_as_seen(seen)
   person = copy @person_as_seen(seen_person).id
-  if asked.ruled_out.has(person) { fail Refusal.changed_meanwhile }
+  if asked.ruled_out.has(person) { fail TurnedAway.changed_meanwhile }
   found = Match { person, confirmed: stamp, refused_on: @refusal_elsewhere(asked, person) }
   @inquiries[seen.id] =
     Inquiry { ..asked, found }.noting(:confirmed(person), stamp, name: @name_of(person))
@@ -881,7 +885,7 @@ pub fn Register.review(
     changes_only(id, old self, self)
   }
 
-  if stamp.by != :supervisor { fail Refusal.needs_supervisor }
+  if stamp.by != :supervisor { fail TurnedAway.needs_supervisor }
   review = if is_approved { inquiry.Review.approved } else { :refused }
   found = Match { ..@match_with(id, person), review, consent: none }
   var asked = @inquiry(id).with_match(found, if is_approved { :approved } else { :refused }, stamp)
@@ -975,13 +979,13 @@ pub fn Register.record_consent(edit self, id: InquiryId, consent: Consent) {
   asked = @inquiry(id)
   person = @person(consent.person)
   is_for_child = is_childs_case(asked, person)
-  if is_for_child and consent.taken.by != :supervisor { fail Refusal.needs_supervisor }
+  if is_for_child and consent.taken.by != :supervisor { fail TurnedAway.needs_supervisor }
   if found.review == :refused or (is_for_child and found.review != :approved) {
-    fail Refusal.needs_approval
+    fail TurnedAway.needs_approval
   }
 
   has_moved = consent.is_for_another_stay(person)
-  if has_moved or consent.inquirer != asked.inquirer { fail Refusal.out_of_date }
+  if has_moved or consent.inquirer != asked.inquirer { fail TurnedAway.out_of_date }
   @inquiries[id] =
     asked.with_match(Match { ..found, consent }, :answered(consent.sharing), consent.taken)
   @limit_repeats(id, consent.sharing, consent.taken)
@@ -1044,13 +1048,13 @@ pub fn Register.hand_over(edit self, id: InquiryId, person: PersonId, seen: Slip
 
   found = Match { ..@match_with(id, person), told: seen.news }
   asked = @inquiry(id)
-  if @slip_for(asked) != seen { fail Refusal.out_of_date }
+  if @slip_for(asked) != seen { fail TurnedAway.out_of_date }
   @inquiries[id] = asked.with_match(found, :handed_over(seen.news), stamp)
 }
 
 fn Register.match_with(self, id: InquiryId, person: PersonId) -> Match {
-  found = @inquiry(id).found else fail Refusal.not_matched
-  if found.person != person { fail Refusal.out_of_date }
+  found = @inquiry(id).found else fail TurnedAway.not_matched
+  if found.person != person { fail TurnedAway.out_of_date }
   found
 }
 

@@ -24,7 +24,7 @@ test "a transfer keeps the earlier stays, and has to go somewhere else" {
   var register = Register()
   ana = arrive(edit register, aged("Ana", "Silva", 40))
   register.transfer(ana, stay_at(:clinic))
-  expect register.transfer(ana, stay_at(:clinic)) fails Refusal.same_shelter
+  expect register.transfer(ana, stay_at(:clinic)) fails TurnedAway.same_shelter
   expect register.person(ana).stays().map(stay => stay.shelter) == [Shelter.school, :clinic]
   expect register.headcount(:school) == 0 and register.headcount(:clinic) == 1
 }
@@ -38,13 +38,13 @@ test "only a supervisor can remove a child, or make them an adult" {
       arrival_in(register, leo),
       details,
       stamp(),
-    ) fails Refusal.needs_supervisor
+    ) fails TurnedAway.needs_supervisor
   }
 
   expect register.remove_arrival(
     arrival_in(register, leo),
     :volunteer,
-  ) fails Refusal.needs_supervisor
+  ) fails TurnedAway.needs_supervisor
   register.correct_arrival(
     arrival_in(register, leo),
     aged("Leo", "Silva", 19),
@@ -65,15 +65,15 @@ test "consent belongs to one inquirer, one shelter and one match" {
   for id in [by_rui, by_max] { confirm(edit register, id, ana) }
 
   yes_to_rui = answer(ana, "Rui", :location(:school))
-  expect register.record_consent(by_max, yes_to_rui) fails Refusal.out_of_date
+  expect register.record_consent(by_max, yes_to_rui) fails TurnedAway.out_of_date
   register.record_consent(by_rui, yes_to_rui)
   expect news(register, by_rui) == :located(:school, []) and news(register, by_max) == :no_news
 
   drawn = slip_in(register, by_rui)
   register.transfer(ana, stay_at(:clinic))
   expect news(register, by_rui) == :safe([])
-  expect register.record_consent(by_rui, yes_to_rui) fails Refusal.out_of_date
-  expect register.hand_over(by_rui, ana, drawn, stamp()) fails Refusal.out_of_date
+  expect register.record_consent(by_rui, yes_to_rui) fails TurnedAway.out_of_date
+  expect register.hand_over(by_rui, ana, drawn, stamp()) fails TurnedAway.out_of_date
 
   register.undo_match(by_rui, ana, stamp())
   expect register.inquiry(by_rui).is_open()
@@ -88,7 +88,7 @@ test "after a move there and back, a yes that was asked for before it is turned 
   confirm(edit register, id, ana)
   for shelter in [Shelter.clinic, :school] { register.transfer(ana, stay_at(shelter)) }
   yes = answer(ana, "Rui", :location(:school))
-  expect register.record_consent(id, yes) fails Refusal.out_of_date
+  expect register.record_consent(id, yes) fails TurnedAway.out_of_date
   expect register.record_consent(id, answer(ana, "Rui", :nothing)) succeeds
 }
 
@@ -98,22 +98,22 @@ test "a matched inquiry can't be changed under its match" {
   eva = arrive(edit register, aged("Eva", "Silva", 40))
   id = ask(edit register, "Rui", aged("Ana", "Silva", 40))
   confirm(edit register, id, ana)
-  expect confirm(edit register, id, eva) fails Refusal.already_matched
-  expect register.undo_match(id, eva, stamp()) fails Refusal.out_of_date
+  expect confirm(edit register, id, eva) fails TurnedAway.already_matched
+  expect register.undo_match(id, eva, stamp()) fails TurnedAway.out_of_date
   expect register.remove_arrival(
     arrival_in(register, ana),
     :supervisor,
-  ) fails Refusal.person_matched
+  ) fails TurnedAway.person_matched
   expect register.remove_inquiry(
     inquiry_in(register, id),
     :supervisor,
-  ) fails Refusal.already_matched
+  ) fails TurnedAway.already_matched
   expect register.correct_inquiry(
     inquiry_in(register, id),
     Inquirer { name: "Max" },
     Details {},
     stamp(),
-  ) fails Refusal.already_matched
+  ) fails TurnedAway.already_matched
 }
 
 test "an adult who turns out to be a child goes back to a supervisor" {
@@ -126,11 +126,14 @@ test "an adult who turns out to be a child goes back to a supervisor" {
   expect news(register, id) == :no_news
 
   supervised = answer(leo, "Rui", :location(:school), by: :supervisor)
-  expect register.review(id, leo, true, stamp()) fails Refusal.needs_supervisor
-  expect register.record_consent(id, supervised) fails Refusal.needs_approval
+  expect register.review(id, leo, true, stamp()) fails TurnedAway.needs_supervisor
+  expect register.record_consent(id, supervised) fails TurnedAway.needs_approval
   register.review(id, leo, true, stamp(by: :supervisor))
   expect news(register, id) == :no_news
-  expect register.record_consent(id, answer(leo, "Rui", :safe_only)) fails Refusal.needs_supervisor
+  expect register.record_consent(
+    id,
+    answer(leo, "Rui", :safe_only),
+  ) fails TurnedAway.needs_supervisor
   register.record_consent(id, supervised)
   expect news(register, id) == :located(:school, [])
   expect json.try_decode<Register>(json.encode(register)) == register
@@ -145,11 +148,11 @@ test "a volunteer can't edit the child out of an inquiry, or remove it" {
     rui,
     aged("Leo", "Silva", 29),
     stamp(),
-  ) fails Refusal.needs_supervisor
+  ) fails TurnedAway.needs_supervisor
   expect register.remove_inquiry(
     inquiry_in(register, id),
     :volunteer,
-  ) fails Refusal.needs_supervisor
+  ) fails TurnedAway.needs_supervisor
   register.correct_inquiry(
     inquiry_in(register, id),
     rui,
@@ -175,7 +178,7 @@ test "only a supervisor removes someone whose age is unknown, or is a guess unde
       expect register.remove_arrival(
         arrival_in(register, id),
         :volunteer,
-      ) fails Refusal.needs_supervisor
+      ) fails TurnedAway.needs_supervisor
     }
 
     register.remove_arrival(
@@ -202,8 +205,8 @@ test "a refusal outlasts a new age, a move and a withdrawal, and ends when it's 
   register.transfer(leo, stay_at(:clinic))
   register.withdraw_consent(id, leo, stamp())
   yes = answer(leo, "Rui", :safe_only, by: :supervisor)
-  expect register.review(id, leo, true, stamp()) fails Refusal.needs_supervisor
-  expect register.record_consent(id, yes) fails Refusal.needs_approval
+  expect register.review(id, leo, true, stamp()) fails TurnedAway.needs_supervisor
+  expect register.record_consent(id, yes) fails TurnedAway.needs_approval
 
   register.review(id, leo, true, stamp(by: :supervisor))
   register.record_consent(id, yes)
@@ -219,7 +222,10 @@ test "undoing a refused match and making it again sends a child back to a superv
   register.undo_match(id, leo, stamp())
   confirm(edit register, id, leo)
   expect register.inquiry(id).found?.review == :pending
-  expect register.record_consent(id, answer(leo, "Rui", :safe_only)) fails Refusal.needs_supervisor
+  expect register.record_consent(
+    id,
+    answer(leo, "Rui", :safe_only),
+  ) fails TurnedAway.needs_supervisor
 }
 
 test "once a missing age is filled in as an adult's, a refusal still reaches a new inquiry" {
@@ -232,11 +238,11 @@ test "once a missing age is filled in as an adult's, a refusal still reaches a n
   second = ask(edit register, "Rui", Details { given_name: "Leo" })
   confirm(edit register, second, leo)
   yes = answer(leo, "Rui", :safe_only)
-  expect register.record_consent(second, yes) fails Refusal.needs_supervisor
+  expect register.record_consent(second, yes) fails TurnedAway.needs_supervisor
 
   // An approval ends the refusal, but counts only where it was given.
   register.review(first, leo, true, stamp(by: :supervisor))
-  expect register.record_consent(second, yes) fails Refusal.needs_supervisor
+  expect register.record_consent(second, yes) fails TurnedAway.needs_supervisor
   register.undo_match(second, leo, stamp())
   confirm(edit register, second, leo)
   register.record_consent(second, yes)
@@ -250,8 +256,8 @@ test "a refusal ends with the record, and its inquiry is then a volunteer's to r
   confirm(edit register, id, ivy)
   register.review(id, ivy, false, stamp(by: :supervisor))
   seen = arrival_in(register, ivy)
-  expect register.remove_arrival(seen, :volunteer, agreed: [id]) fails Refusal.person_refused
-  expect register.remove_arrival(seen, :supervisor, agreed: [id]) fails Refusal.person_matched
+  expect register.remove_arrival(seen, :volunteer, agreed: [id]) fails TurnedAway.person_refused
+  expect register.remove_arrival(seen, :supervisor, agreed: [id]) fails TurnedAway.person_matched
 
   register.undo_match(id, ivy, stamp())
   register.remove_arrival(seen, :supervisor, agreed: [id])
