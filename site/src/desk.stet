@@ -8,8 +8,8 @@ import ./rules/duplicates
 import ./rules/inquiry { Inquiry }
 import ./rules/people { Role, Stamp }
 import ./rules/progress
-import ./rules/turned_away { TurnedAway }
 import ./rules/register { Register }
+import ./rules/turned_away { TurnedAway }
 
 data Saved { register: Register, has_practice_cases: Bool }
 

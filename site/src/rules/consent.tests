@@ -5,8 +5,8 @@ import ./inquiry { InquiryId, News, Sharing }
 import ./pair { Pair, Side, Topic }
 import ./people { Age, Details }
 import ./places { Shelter }
-import ./turned_away { TurnedAway }
 import ./register { Register }
+import ./turned_away { TurnedAway }
 
 // The first three are one inquirer, who has asked three times.
 table Asker | written: Str | is_rui: Bool {

@@ -3,8 +3,8 @@ import ./fixtures { aged, answer, arrival_in, arrive, ask, confirm, inquiry_in, 
 import ./pair { Topic }
 import ./people { Details, Role }
 import ./places { Shelter }
-import ./turned_away { TurnedAway }
 import ./transfers
+import ./turned_away { TurnedAway }
 
 fn ivy() -> Details { aged("Ivy", "Marsh", 23) }
 
