@@ -1,5 +1,4 @@
 // The register as this browser keeps it, and who is working on it.
-import json { Json }
 import storage
 import widgets/toasts
 import ./practice/flood
@@ -8,36 +7,8 @@ import ./rules/duplicates
 import ./rules/inquiry { Inquiry }
 import ./rules/people { Role, Stamp }
 import ./rules/progress
-import ./rules/register { Register }
+import ./rules/register { Register, Saved }
 import ./rules/turned_away { TurnedAway }
-
-data Saved { register: Register, has_practice_cases: Bool }
-
-Saved is Json {
-  is_saved = true
-  version = 3
-  fn upgrade(take old: SavedV2) -> Saved {
-    var saved = Saved {
-      register: old.register.with_names_in_histories(),
-      has_practice_cases: old.has_practice_cases,
-    }
-
-    saved.register.spread_refusals()
-    saved
-  }
-}
-
-data SavedV2 { register: Register, has_practice_cases: Bool }
-
-SavedV2 is Json {
-  version = 2
-  fn upgrade(take old: SavedV1) -> SavedV2 {
-    SavedV2 { register: old.register.upgraded(), has_practice_cases: old.has_practice_cases }
-  }
-}
-
-data SavedV1 { register: Register, has_practice_cases: Bool }
-SavedV1 is Json
 
 var opened_at = Clock.now()
 

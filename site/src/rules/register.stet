@@ -10,11 +10,10 @@ import json { Json }
 import ./arrival { Arrival, FamilyId, PersonId, Stay, are_relatives, are_told_apart }
 import ./inquiry {
   Consent, Entry, Event, Inquirer, Inquiry, InquiryId, Match, News, Sharing, are_repeats,
-  is_childs_case, refuses,
+  is_childs_case, refuses, shares_more,
 }
 import ./merging
 import ./names
-import ./old_saves
 import ./pair { Choices, Pair, Side }
 import ./people { Details, Role, Stamp }
 import ./places { Shelter }

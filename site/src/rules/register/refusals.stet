@@ -64,7 +64,7 @@ pub fn Register.refusals_in_family(
 }
 
 // Makes a child's case of each match whose inquirer and person stand refused on another inquiry.
-pub fn Register.spread_refusals(edit self) {
+fn Register.spread_refusals(edit self) {
   claim refusals_are_spread(self) and identical(@arrivals, old @arrivals)
   claim every id: InquiryId { unmarked(self, id) == unmarked(old self, id) }
 

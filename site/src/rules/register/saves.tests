@@ -1,7 +1,7 @@
-import ./arrival { FamilyId, Stay }
-import ./inquiry { Entry, Event, Inquirer }
-import ./people { Details }
-import ./places { Shelter }
+import ../arrival { FamilyId, Stay }
+import ../inquiry { Entry, Event, Inquirer }
+import ../people { Details }
+import ../places { Shelter }
 
 const ana = PersonId(1)
 
