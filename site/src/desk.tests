@@ -1,50 +1,10 @@
-import test_tabs { BrowserTab, css, open_tab }
+import test_tabs { css, open_tab }
 import ./desk_work {
-  changed_meanwhile, confirm, correct, for_a_supervisor, has_no_news, history, slip, stage,
-  start_over, undo, yes,
+  changed_meanwhile, confirm, correct, for_a_supervisor, has_no_news, history, stage, start_over,
+  undo, yes,
 }
 
 with test_tabs
-
-// The first version's own code wrote this register, in this order:
-// - Peggy says yes to Tom (Q-001), moves away and back, and then says yes to Rick (Q-002).
-// - Elena says yes to Marta (Q-003) and then no (Q-004), and no to Victor (Q-005) and then yes
-//   (Q-006).
-const first_version: [u8] = embed "desk_v1.json"
-
-fn slips(tab: BrowserTab) -> List<Text> {
-  List.filled_by(6, i => {
-    words = slip(tab, i + 1)
-    if words.contains("they are at") {
-      "located"
-    } else if words.contains("is safe") {
-      "safe"
-    } else {
-      "no news"
-    }
-  })
-}
-
-test "an old save opens with the consents that still stand, and without those that had ended" {
-  tab = open_tab("/")
-  tab.store(:local, "desk", first_version.utf8())
-  expected: List<Text> = ["safe", "located", "no news", "no news", "no news", "located"]
-  expect slips(tab) == expected
-
-  // A change saves it as the new version.
-  tab.click("Mark as handed over")
-  expect slips(tab) == expected
-  tab.visit("/inquiries/3")
-  expect history(tab)[..2]
-    == ["Answer withdrawn, because of Q-004", "Agreed to share their location"]
-}
-
-test "an old save's History keeps the names that it opened with" {
-  tab = open_tab("/inquiries/1")
-  tab.store(:local, "desk", first_version.utf8())
-  correct(open_tab("/arrivals/101"), "Given name", "PEGGY")
-  expect tab.is_visible("Matched to PEGGY") and tab.is_visible("Confirmed Peggy")
-}
 
 // Lulu (A-103) is about 6, and Layla (Q-002) is 7.
 test "removing a child's record or inquiry goes by this tab's latest choice of role" {

@@ -139,6 +139,14 @@ pub fn stage(tab: BrowserTab) -> Text { tab.texts(css("main .stage")).join("") }
 
 pub fn has_no_news(tab: BrowserTab) -> Bool { tab.has_text(css(".slip"), "We have no news") }
 
+// Reads the screen, and checks that the copied text agrees.
+pub fn is_warned(tab: BrowserTab, number: Int) -> Bool {
+  is_shown = slip(tab, number).contains(warning)
+  tab.click("Copy")
+  expect tab.copied()?.contains(warning) == is_shown
+  is_shown
+}
+
 pub fn names_the_library(tab: BrowserTab) -> Bool { tab.has_text(css(".slip"), "Upland Library") }
 
 // She is A-120, and may be Elena Kowalska (A-107).

@@ -120,24 +120,6 @@ test "a volunteer's answer is turned away if another tab has refused that inquir
   expect tab.is_visible(for_a_supervisor) and has_no_news(tab)
 }
 
-// The second version's own code wrote this register. It has the practice cases, and Ivy Marsh. Carl
-// Moss was refused on Q-012, and a volunteer then heard her yes to him on Q-013.
-const second_version: [u8] = embed "../desk_v2.json"
-
-test "an old save opens with a refused inquirer's other answer on hold" {
-  set_time_limit(120s)
-  tab = open_tab("/")
-  tab.store(:local, "desk", second_version.utf8())
-  tab.visit("/inquiries/13")
-  expect stage(tab) == "With supervisor" and has_no_news(tab) and tab.is_visible(refused_on_12)
-  expect tab.has_text(css(".answer"), "This answer is on hold")
-  tab.click("Withdraw answer")
-  tab.reload()
-  expect stage(tab) == "With supervisor" and not tab.is_visible("Withdraw answer")
-  tab.visit("/inquiries/5")
-  expect names_the_library(tab)
-}
-
 const for_a_refusal =
   "A supervisor refused a match with this person, so only a supervisor can remove them."
 

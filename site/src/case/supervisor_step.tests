@@ -48,20 +48,6 @@ test "only a supervisor removes an inquiry whose refused match was undone" {
   expect tab.address() == "/inquiries"
 }
 
-test "a refusal in a save from before `refused_earlier` outlasts its match too" {
-  tab = open_tab("/")
-  match_the_unnamed_man(tab)
-  refuse(tab)
-  saved = tab.stored(:local, "desk") else panic("the refusal was saved")
-  older = saved.replace(`"refused_earlier":[],`, "")
-  expect older != saved and not older.contains("refused_earlier")
-  tab.store(:local, "desk", older)
-  tab.reload()
-  undo(tab)
-  remove_inquiry(tab)
-  expect tab.address() == "/inquiries/11"
-}
-
 test "a refusal about the wrong person doesn't hold up the right one" {
   tab = open_tab("/")
   refuse_and_undo(tab)

@@ -1,18 +1,10 @@
 // The warning on a slip whose inquirer was last handed an address that this one doesn't give.
 import test_tabs { BrowserTab, css, open_tab }
 import ../desk_work {
-  confirm, correct, has_no_news, record, slip, stage, transfer, undo, warning, yes,
+  confirm, correct, has_no_news, is_warned, record, slip, stage, transfer, undo, warning, yes,
 }
 
 with test_tabs
-
-// Reads the screen, and checks that the copied text agrees.
-fn is_warned(tab: BrowserTab, number: Int) -> Bool {
-  is_shown = slip(tab, number).contains(warning)
-  tab.click("Copy")
-  expect tab.copied()?.contains(warning) == is_shown
-  is_shown
-}
 
 fn is_out_of_date(tab: BrowserTab) -> Bool { tab.screen().contains("was given is out of date.") }
 
@@ -127,28 +119,6 @@ test "a slip with no news reads as if nobody was found, whatever the last one sa
   silent = slip(tab, 7)
   undo(tab)
   expect slip(tab, 7) == silent
-}
-
-// The page wrote this save of the practice cases before it had the warning.
-const before_warnings: [u8] = embed "../desk_v3_practice.json"
-
-test "in an old save of the practice cases, only Tom's slip has the warning" {
-  tab = open_tab("/inquiries/7")
-  tab.click("Withdraw answer")
-  tab.store(:local, "desk", before_warnings.utf8())
-  expect not tab.screen().contains("can't be read")
-  for number in 1..=11 { expect is_warned(tab, number) == (number == 7) }
-}
-
-// The page that held the warning back after a merge wrote this, just after Elena was merged with a
-// record at Northgate Arena.
-const just_merged: [u8] = embed "../desk_v3_merged.json"
-
-test "in an old save of a merge, the warning is no longer held back" {
-  tab = open_tab("/")
-  tab.store(:local, "desk", just_merged.utf8())
-  expect not tab.screen().contains("can't be read")
-  for number in 1..=11 { expect is_warned(tab, number) == (number is 5 | 7) }
 }
 
 // Both slips say only that she's safe, so it's just the warning that tells them apart.

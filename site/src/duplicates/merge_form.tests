@@ -4,6 +4,7 @@ import ../desk_work {
   listed_pairs, names_the_library, pick, record, refuse, register_arrival, register_helena, slip,
   stage, take_inquiry, transfer, undo, warning, yes,
 }
+import ../old_saves/samples { before_duplicates }
 
 with test_tabs
 
@@ -201,8 +202,6 @@ test "an inquiry rules out the merged person only if it had ruled out both" {
   expect tab.texts(css(".ruled-out"))
     == if ruled_out.size == 1 { [] } else { ["Ruled out: Chen Wei (A-104) Reconsider"] }
 }
-
-const before_duplicates: [u8] = embed "../desk_v3.json"
 
 test "a merge takes every choice and a yes, and is turned away after a transfer in another tab" {
   set_time_limit(120s)

@@ -45,15 +45,6 @@ test "a second record is pointed out on both records and their cases, until it's
   expect tab.is_visible("These have been marked as different people.")
 }
 
-// The page wrote this before it knew of duplicates. It has the practice cases, and Helena.
-const before_duplicates: [u8] = embed "../desk_v3.json"
-
-test "an old save's pair is listed" {
-  tab = open_tab("/")
-  tab.store(:local, "desk", before_duplicates.utf8())
-  expect listed_pairs(tab) == [elena_and_helena]
-}
-
 test "a long list of pairs scrolls to its last, and isn't drawn all at once" {
   set_time_limit(120s)
   var register = Register()
