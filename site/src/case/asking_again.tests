@@ -51,7 +51,7 @@ test "a refused inquirer who asks again needs a supervisor, to approve and to he
     == ["The inquirer gave their age as 16.", refused_on_12]
 }
 
-test "a refusal reaches that inquirer's earlier match, and nobody else's" {
+test "a refusal spreads to that inquirer's earlier match, and nobody else's" {
   set_time_limit(120s)
   tab = open_with_ivy()
   ask_for_ivy(tab, "Carl Moss")
@@ -66,7 +66,7 @@ test "a refusal reaches that inquirer's earlier match, and nobody else's" {
   expect stage(tab) == "Needs consent" and not tab.is_visible("Child's case")
 }
 
-test "a refusal outlasts an undo, and a match that it has reached outlasts the refusal" {
+test "a refusal outlasts an undo, and a match that it has spread to outlasts the refusal" {
   set_time_limit(120s)
   tab = open_with_ivy()
   refuse_carl(tab)

@@ -57,7 +57,7 @@ view Finding(asked: Inquiry, relative: PersonId, children: view()) {
       "{asked.inquirer.name} is looking for {asked.sought.name()}"
     </a>
     " "
-    if desk.register.is_under_refusal(asked, relative) {
+    if desk.register.has_refusal_and_no_approval(asked, relative) {
       <span class="badge danger">"Refused"</span>
     } else {
       children()

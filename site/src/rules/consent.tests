@@ -5,7 +5,7 @@ import ./inquiry { InquiryId, News, Sharing }
 import ./pair { Pair, Side, Topic }
 import ./people { Age, Details }
 import ./places { Shelter }
-import ./register { Register }
+import ./register { Register, has_refusal_about }
 import ./turned_away { TurnedAway }
 
 // The first three are one inquirer, who has asked three times.
@@ -298,7 +298,7 @@ test "every slip says what a plain model allows" (
       expect (asked.found?.review else :pending) == note.review
       expect (asked.found?.refused_on is not none) == note.has_met_refusal
       for sought in Sought.all {
-        expect asked.has_refusal_about(desk.people[Int(sought)]) == note.refused.has(sought)
+        expect has_refusal_about(asked, desk.people[Int(sought)]) == note.refused.has(sought)
       }
     }
   }

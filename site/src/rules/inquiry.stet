@@ -73,8 +73,8 @@ pub data Match {
   consent: Consent? = none,
   // What the last slip that was handed over said.
   told: News? = none,
-  // Another inquiry on which a supervisor's refusal of this inquirer and person has stood during
-  // this match. It's kept here because the refusal may end, or its inquiry be removed.
+  // The other inquiry whose refusal has spread to this match. It's kept here because the refusal
+  // may end, or its inquiry be removed. register/refusals.stet says how refusals work.
   refused_on: InquiryId? = none,
 }
 
@@ -122,29 +122,6 @@ pub Inquiry is Json
 pub fn Inquiry.reference(self) -> Text { @id.reference() }
 
 pub fn Inquiry.is_open(self) -> Bool { @found is none }
-
-// Whether a supervisor's last word on matching this person was no, even if the match was undone.
-pub spec fn Inquiry.is_refused(self, person: PersonId) -> Bool {
-  @refused_earlier.has(person) or (@found?.person == person and @found?.review == :refused)
-}
-
-pub fn Inquiry.has_refusal_about(self, person: PersonId) -> Bool {
-  claim result == @is_refused(person)
-
-  @refused_earlier.has(person)
-    or (@found is some(found) and found.person == person and found.review == :refused)
-}
-
-// Whether a refusal stands on `cause` that's about this person, and an inquirer of this name.
-pub spec fn refuses(cause: Inquiry, inquirer: Inquirer, person: PersonId) -> Bool {
-  cause.is_refused(person) and names.bare(cause.inquirer.name) == names.bare(inquirer.name)
-}
-
-pub fn Inquiry.bars(self, inquirer: Inquirer, person: PersonId) -> Bool {
-  claim result == refuses(self, inquirer, person)
-
-  @has_refusal_about(person) and names.bare(@inquirer.name) == names.bare(inquirer.name)
-}
 
 // What the claims mean by repeats. It's kept apart from the code's test, so that it can judge it.
 pub spec fn are_repeats(a: Inquiry, b: Inquiry) -> Bool {

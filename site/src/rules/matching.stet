@@ -4,7 +4,7 @@ import ./comparison { Comparison, Profile, Strength, WholeName }
 import ./inquiry { Inquirer, Inquiry, InquiryId }
 import ./names { Name }
 import ./people { Details }
-import ./register { Register, is_refused_about }
+import ./register { Register, has_refusal_anywhere }
 
 pub data Suggestion { person: Arrival, comparison: Comparison }
 
@@ -70,7 +70,8 @@ pub fn Search.new(register: Register, inquiry: Inquiry, ignoring: InquiryId? = n
   claim every person in result.ties {
     any _, other in register.inquiries {
       other.found?.person == person.id
-        and (other.found?.review == :approved or not is_refused_about(register, other, person.id))
+        and (other.found?.review == :approved
+          or not has_refusal_anywhere(register, other, person.id))
     }
   }
 
@@ -100,17 +101,17 @@ pub fn Search.new(register: Register, inquiry: Inquiry, ignoring: InquiryId? = n
     is_tied = is_same_inquirer(inquiry.inquirer, other.inquirer)
       or mentions(profile, other.sought)
       or mentions(profile, person.details)
-    if is_tied and not register.is_under_refusal(other, person.id) { ties.push(person) }
+    if is_tied and not register.has_refusal_and_no_approval(other, person.id) { ties.push(person) }
   }
 
   Search { inquiry, profile, ties }
 }
 
 // Whether matching `other` to this person bears on `asked`. It does if the two have the same
-// inquirer, or `asked` lists the person as a companion, unless the match is under a refusal.
+// inquirer, or `asked` lists the person as a companion, unless it has a refusal and no approval.
 spec fn is_tie(register: Register, asked: Inquiry, other: Inquiry, person: Arrival) -> Bool {
   other.id != asked.id
-    and not register.is_under_refusal(other, person.id)
+    and not register.has_refusal_and_no_approval(other, person.id)
     and (names.compare(Name.read(asked.inquirer.name), Name.read(other.inquirer.name)) == :same
       or mentions(Profile(asked.sought), other.sought)
       or mentions(Profile(asked.sought), person.details))
@@ -258,7 +259,7 @@ pub proof fn match_leads_to_family(
   require register.inquiries.get(confirmed.id) == confirmed
   require register.matched_person(confirmed) == person
   require confirmed.found?.review == :approved
-    or not is_refused_about(register, confirmed, person.id)
+    or not has_refusal_anywhere(register, confirmed, person.id)
   require are_relatives(relative, person)
   require asked.id != confirmed.id, asked.found is none, not asked.ruled_out.has(relative.id)
   require asked.inquirer.name == confirmed.inquirer.name, Name.read(asked.inquirer.name) is not none

@@ -66,7 +66,7 @@ test "inquirers whose names are only close share no lead, no answer and no refus
   confirm(edit register, ids[1], ana)
   expect not inquiry_in(register, ids[0]).is_repeat_of(inquiry_in(register, ids[1]))
   register.review(ids[0], ana, false, stamp(by: :supervisor))
-  expect not register.is_under_refusal(inquiry_in(register, ids[1]), ana)
+  expect not register.has_refusal_and_no_approval(inquiry_in(register, ids[1]), ana)
 }
 
 test "another inquirer's search gains from a companion being confirmed" {

@@ -6,7 +6,9 @@ import ./inquiry {
 import ./names
 import ./pair { Pair, Side }
 import ./people { Stamp }
-import ./register { Register, is_refused_about, names_refusal }
+import ./register {
+  Register, has_refusal_about, has_refusal_about_spec, has_refusal_anywhere, refusal_elsewhere_spec,
+}
 import ./slip
 
 // `register` is as it was before `pair` became `merged`.
@@ -58,7 +60,7 @@ fn move_match(
 ) {
   var found = copy (asked.found else panic("the inquiry is matched"))
   refused_on = register.refusal_elsewhere(asked, other)
-  is_refused = refused_on is not none or asked.has_refusal_about(other)
+  is_refused = refused_on is not none or has_refusal_about(asked, other)
   is_on_hold = slip.valid_consent(asked, person) is none
   is_still_there =
     slip.news_of(asked, person) is :located(shelter, _) and shelter == merged.stay.shelter
@@ -127,12 +129,13 @@ pub spec fn is_carried_over(
   (now.id, now.inquirer, now.sought, now.opened_at)
       == (was.id, was.inquirer, was.sought, was.opened_at)
     // A refusal about either record is about the merged one, which is ruled out only if both were.
-    and now.is_refused(kept) == (was.is_refused(kept) or was.is_refused(gone))
-    and not now.is_refused(gone)
+    and has_refusal_about_spec(now, kept)
+      == (has_refusal_about_spec(was, kept) or has_refusal_about_spec(was, gone))
+    and not has_refusal_about_spec(now, gone)
     and now.ruled_out.has(kept) == (was.ruled_out.has(kept) and was.ruled_out.has(gone))
     and (every id: PersonId {
       pair.has(id)
-        or (now.is_refused(id) == was.is_refused(id)
+        or (has_refusal_about_spec(now, id) == has_refusal_about_spec(was, id)
           and now.ruled_out.has(id) == was.ruled_out.has(id))
     })
     and if is_matched_to(was, pair) {
@@ -160,11 +163,11 @@ spec fn keeps_match(
     and now.found is some(after)
     and (after.person, after.confirmed, after.told) == (merged.id, before.confirmed, before.told)
     and (if before.refused_on is none {
-      names_refusal(register, was, other, after.refused_on)
+      refusal_elsewhere_spec(register, was, other, after.refused_on)
     } else {
       after.refused_on == before.refused_on
     })
-    and if is_refused_about(register, was, other) {
+    and if has_refusal_anywhere(register, was, other) {
       is_childs_case(now, merged)
         and after.review
           == if before.review == :refused { inquiry.Review.refused } else { :pending }
@@ -184,7 +187,7 @@ spec fn limits_answer(
   now: Inquiry,
 ) -> Bool {
   before = slip.valid_consent(was, person) else return now.found?.consent is none
-  is_limited = is_refused_about(register, was, other) or any _, repeat in register.inquiries {
+  is_limited = has_refusal_anywhere(register, was, other) or any _, repeat in register.inquiries {
     becomes_repeat(repeat, was, other)
       and repeat.latest_word() is some(word)
       and shares_more(before.sharing, word)

@@ -109,8 +109,8 @@ test "nothing that a volunteer does erases a refusal, gives that inquirer news, 
     expect desk.register.inquiries.has(id) and desk.register.arrivals.has(refused)
     for _, asked in desk.register.inquiries {
       slip = desk.register.slip_for(asked)
-      is_barred = asked.id == id or slip.to != Asker.ruy.written
-      if is_barred and asked.found?.person == refused { expect slip.news == :no_news }
+      is_refused_inquirer = asked.id == id or slip.to != Asker.ruy.written
+      if is_refused_inquirer and asked.found?.person == refused { expect slip.news == :no_news }
     }
 
     is_found_by_stranger = desk.register.inquiries.any(

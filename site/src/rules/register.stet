@@ -10,7 +10,7 @@ import json { Json }
 import ./arrival { Arrival, FamilyId, PersonId, Stay, are_relatives, are_told_apart }
 import ./inquiry {
   Consent, Entry, Event, Inquirer, Inquiry, InquiryId, Match, News, Sharing, are_repeats,
-  is_childs_case, refuses, shares_more,
+  is_childs_case, shares_more,
 }
 import ./merging
 import ./names
@@ -86,20 +86,23 @@ pub type Register {
   ] { keeps_consents(old self, self) }
   claim every method except [transfer, merge] { moves_nobody(old self, self, none) }
   // A refused match stays refused until a supervisor approves after all, or it's undone.
-  claim every method except [review, undo_match, merge] { keeps_refusals(old self, self) }
-  // The refusal outlasts an undo. Each method that's left out claims this of a volunteer's call.
+  claim every method except [review, undo_match, merge] { keeps_refused_matches(old self, self) }
+  // A refusal stands even after an undo. Each method that's left out claims this of a volunteer's
+  // call.
   claim every method except [review, remove_inquiry, remove_arrival, merge] {
-    remembers_refusals(old self, self)
+    keeps_standing_refusals(old self, self)
   }
   claim every _, asked in @inquiries {
-    if asked.found is some(found) and asked.is_refused(found.person) { found.review != :approved }
+    if asked.found is some(found) and has_refusal_about_spec(asked, found.person) {
+      found.review != :approved
+    }
   }
-  // A refusal reaches that inquirer's other matches with the person. An old save is read before
+  // A refusal spreads to that inquirer's other matches with the person. An old save is read before
   // that's so, which is why this isn't claimed of every Register.
   claim every method {
     if refusals_are_spread(old self) { refusals_are_spread(self) }
   }
-  // Only such a refusal marks a match, and the mark lasts as long as the match does.
+  // Only a refusal that spreads sets a match's `refused_on`, which lasts as long as the match does.
   claim every method {
     every id, asked in @inquiries {
       if asked.found is some(found)
@@ -107,7 +110,7 @@ pub type Register {
         found.refused_on is some(other)
           and other != id
           and @inquiries.get(other) is some(cause)
-          and refuses(cause, asked.inquirer, found.person)
+          and has_refusal_between_spec(cause, asked.inquirer, found.person)
       }
     }
   }

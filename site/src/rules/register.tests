@@ -228,7 +228,7 @@ test "undoing a refused match and making it again sends a child back to a superv
   ) fails TurnedAway.needs_supervisor
 }
 
-test "once a missing age is filled in as an adult's, a refusal still reaches a new inquiry" {
+test "once a missing age is filled in as an adult's, a refusal still spreads to a new inquiry" {
   var register = Register()
   leo = arrive(edit register, Details { given_name: "Leo" })
   first = ask(edit register, "Rui", Details { given_name: "Leo" })

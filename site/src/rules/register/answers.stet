@@ -16,7 +16,7 @@ pub fn Register.record_consent(edit self, id: InquiryId, consent: Consent) {
   claim if succeeds
       and (old @inquiries).get(id) is some(asked)
       and (old @arrivals).get(consent.person) is some(person) {
-    not asked.is_refused(consent.person)
+    not has_refusal_about_spec(asked, consent.person)
       and (consent.taken.by == :supervisor or not is_childs_case(asked, person))
   }
 
@@ -125,7 +125,7 @@ pub fn Register.slip_for(self, asked: Inquiry) -> Slip {
 
   claim if @inquiries.get(asked.id) == asked
       and asked.found is some(found)
-      and asked.is_refused(found.person) {
+      and has_refusal_about_spec(asked, found.person) {
     result.news == :no_news
   }
 
@@ -135,7 +135,7 @@ pub fn Register.slip_for(self, asked: Inquiry) -> Slip {
       and asked.found is some(found)
       and result.news != :no_news {
     every _, cause in @inquiries {
-      if refuses(cause, asked.inquirer, found.person) {
+      if has_refusal_between_spec(cause, asked.inquirer, found.person) {
         found.review == :approved and found.consent?.taken.by == :supervisor
       }
     }
@@ -177,16 +177,16 @@ spec fn limits_only_repeats(
 ) -> Bool {
   every other: InquiryId {
     if was.inquiries.get(id) is some(cause)
-        and unmarked(was, other) is some(asked)
+        and without_refused_on(was, other) is some(asked)
         and are_repeats(asked, cause)
         and asked.found is some(found)
         and found.consent is some(consent)
         and rank(consent.sharing) > rank(most) {
-      unmarked(now, other) is some(it)
+      without_refused_on(now, other) is some(it)
         and it == Inquiry { ..asked, found: Match { ..found, consent: none }, history: it.history }
         and it.history == asked.history + [Entry { event: :withdrawn_because_of(id), stamp, most }]
     } else {
-      other == id or unmarked(now, other) == unmarked(was, other)
+      other == id or without_refused_on(now, other) == without_refused_on(was, other)
     }
   }
 }

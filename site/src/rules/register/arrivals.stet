@@ -180,12 +180,12 @@ pub fn Register.remove_arrival(edit self, seen: Arrival, by: Role, agreed: List<
         or (seen.details.age is not none and not seen.details.has_childs_age()))
       and every id, asked in old @inquiries {
         asked.found?.person != seen.id
-          and (not asked.is_refused(seen.id) or (by == :supervisor and agreed.has(id)))
+          and (not has_refusal_about_spec(asked, seen.id) or (by == :supervisor and agreed.has(id)))
       })
 
   claim if succeeds { not @arrivals.has(seen.id) } else { identical(self, old self) }
   claim keeps_arrivals(old self, self, seen.id)
-  claim if by == :volunteer { remembers_refusals(old self, self) }
+  claim if by == :volunteer { keeps_standing_refusals(old self, self) }
 
   // The refusals about this person end, and nothing else about any inquiry changes.
   claim if succeeds {

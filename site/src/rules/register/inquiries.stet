@@ -57,7 +57,7 @@ pub fn Register.correct_inquiry(
   // A volunteer can't move a refusal off the inquirer that it was for.
   claim if succeeds and stamp.by == :volunteer and (old @inquiries).get(seen.id) is some(was) {
     every person: PersonId {
-      if was.is_refused(person) { refuses(was, inquirer, person) }
+      if has_refusal_about_spec(was, person) { has_refusal_between_spec(was, inquirer, person) }
     }
   }
 
@@ -95,7 +95,7 @@ pub fn Register.remove_inquiry(edit self, seen: Inquiry, by: Role) {
 
   claim if succeeds { not @inquiries.has(seen.id) } else { identical(self, old self) }
   claim changes_only(seen.id, old self, self)
-  claim if by == :volunteer { remembers_refusals(old self, self) }
+  claim if by == :volunteer { keeps_standing_refusals(old self, self) }
 
   asked = @open_inquiry_as_seen(seen)
   if asked.involves_child() and by != :supervisor { fail TurnedAway.needs_supervisor }
@@ -136,5 +136,7 @@ spec fn keeps_inquiries(was: Register, now: Register) -> Bool {
 }
 
 spec fn changes_only(id: InquiryId, was: Register, now: Register) -> Bool {
-  every other: InquiryId { other == id or unmarked(now, other) == unmarked(was, other) }
+  every other: InquiryId {
+    other == id or without_refused_on(now, other) == without_refused_on(was, other)
+  }
 }

@@ -56,7 +56,7 @@ pub fn Register.review(
 ) {
   claim succeeds == (stamp.by == :supervisor and (old @inquiries).get(id)?.found?.person == person)
   claim if fails { identical(self, old self) }
-  claim if stamp.by == :volunteer { remembers_refusals(old self, self) }
+  claim if stamp.by == :volunteer { keeps_standing_refusals(old self, self) }
   claim if succeeds {
     @inquiries.get(id)?.found is some(found)
       and found.review == (if is_approved { inquiry.Review.approved } else { :refused })
@@ -66,7 +66,8 @@ pub fn Register.review(
   // It decides about this person, and leaves any refusal about another.
   claim if succeeds and (old @inquiries).get(id) is some(was) and @inquiries.get(id) is some(now) {
     every other: PersonId {
-      now.is_refused(other) == if other == person { not is_approved } else { was.is_refused(other) }
+      has_refusal_about_spec(now, other)
+        == if other == person { not is_approved } else { has_refusal_about_spec(was, other) }
     }
   }
 

@@ -12,7 +12,7 @@ pub fn Register.is_for_supervisor(self, pair: Pair) -> Bool {
 fn Register.is_protected(self, person: Arrival) -> Bool {
   person.may_be_child()
     or @inquiries.any(
-      (_, asked) => asked.has_refusal_about(person.id)
+      (_, asked) => has_refusal_about(asked, person.id)
         or (asked.found?.person == person.id and is_childs_case(asked, person))
     )
 }
@@ -99,7 +99,7 @@ pub fn Register.merge(edit self, seen: Pair, shown: [Inquiry], choices: Choices,
   }
 
   claim every id, _ in @arrivals { (old @arrivals).has(id) }
-  claim if stamp.by == :volunteer { remembers_refusals(old self, self) }
+  claim if stamp.by == :volunteer { keeps_standing_refusals(old self, self) }
 
   // No slip says more about the person than it did.
   claim every id, asked in @inquiries {
@@ -157,7 +157,7 @@ spec fn involves_child_or_refusal(register: Register, pair: Pair) -> Bool {
     person.details.age is none
       or person.details.has_childs_age()
       or any _, asked in register.inquiries {
-        asked.is_refused(person.id)
+        has_refusal_about_spec(asked, person.id)
           or (asked.found?.person == person.id and is_childs_case(asked, person))
       }
   }

@@ -69,7 +69,7 @@ fn Register.upgraded_from_v1(self) -> Register {
   // Nor does it touch a record, a match or a supervisor's decision.
   claim identical(result.arrivals, @arrivals) and keeps_inquiries(self, result)
   claim has_no_new_match(self, result) and has_no_new_approval(self, result)
-  claim keeps_refusals(self, result) and remembers_refusals(self, result)
+  claim keeps_refused_matches(self, result) and keeps_standing_refusals(self, result)
 
   var inquiries = copy @inquiries
   for id, edit asked in inquiries {
