@@ -1,7 +1,7 @@
 // A relative's question, and what has been decided about it. The register makes the changes.
 import json { Json }
 import ./arrival { Arrival, PersonId }
-import ./names
+import ./names { Name }
 import ./people { Details, Stamp }
 import ./places { Shelter }
 
@@ -20,6 +20,20 @@ pub data Inquirer {
 // Such as "Samira Haddad (sister)".
 pub fn Inquirer.label(self) -> Text {
   if @relation.is_blank() { @name } else { "{@name} ({@relation})" }
+}
+
+// The desk can't know that two inquirers are one person, so it has two tests that go by their names
+// alone. The spec functions write each one out again, so that they can judge it.
+//
+// This one only ever shares less, so even "Unknown" is the same as "unknown".
+pub fn Inquirer.is_same_for_repeats_and_refusals(self, other: Inquirer) -> Bool {
+  names.bare(@name) == names.bare(other.name)
+}
+
+// This one points an inquirer to a family, so it takes a real name, and "Unknown" isn't "Unknown".
+// It never carries a consent from one inquiry to another.
+pub fn Inquirer.is_same_for_leads(self, other: Inquirer) -> Bool {
+  names.compare(Name.read(@name), Name.read(other.name)) == :same
 }
 
 // A message is made of set phrases, so that it can't give away a place or another person.
@@ -133,14 +147,13 @@ pub spec fn are_repeats(a: Inquiry, b: Inquiry) -> Bool {
       or names.bare(a.inquirer.name) == names.bare(b.inquirer.name))
 }
 
-// The desk can't know that two inquirers are one person, so this goes by their names alone.
 pub fn Inquiry.is_repeat_of(self, other: Inquiry) -> Bool {
   claim result == are_repeats(self, other)
 
   @id != other.id
     and @found is some(found)
     and other.found?.person == found.person
-    and names.bare(@inquirer.name) == names.bare(other.inquirer.name)
+    and @inquirer.is_same_for_repeats_and_refusals(other.inquirer)
 }
 
 // Whether the inquirer has ever been handed a slip which said that the person is safe.

@@ -1,7 +1,7 @@
 // Suggests who an inquiry may be about. Nothing here can change the register.
 import ./arrival { Arrival, are_relatives }
 import ./comparison { Comparison, Profile, Strength, WholeName }
-import ./inquiry { Inquirer, Inquiry, InquiryId }
+import ./inquiry { Inquiry, InquiryId }
 import ./names { Name }
 import ./people { Details }
 import ./register { Register, has_refusal_anywhere }
@@ -98,7 +98,7 @@ pub fn Search.new(register: Register, inquiry: Inquiry, ignoring: InquiryId? = n
 
     if id == inquiry.id or id == ignoring { continue }
     person = register.matched_person(other) else continue
-    is_tied = is_same_inquirer(inquiry.inquirer, other.inquirer)
+    is_tied = inquiry.inquirer.is_same_for_leads(other.inquirer)
       or mentions(profile, other.sought)
       or mentions(profile, person.details)
     if is_tied and not register.has_refusal_and_no_approval(other, person.id) { ties.push(person) }
@@ -120,11 +120,6 @@ spec fn is_tie(register: Register, asked: Inquiry, other: Inquiry, person: Arriv
 fn mentions(profile: Profile, details: Details) -> Bool {
   if profile.details.companions.is_empty() or not details.has_name() { return false }
   WholeName.read(details.name()) is some(name) and profile.mentions(name)
-}
-
-// This only finds leads. Consent is never carried from one inquiry to another.
-fn is_same_inquirer(a: Inquirer, b: Inquirer) -> Bool {
-  names.compare(Name.read(a.name), Name.read(b.name)) == :same
 }
 
 pub fn Search.weigh(self, candidate: Candidate) -> Comparison {

@@ -94,7 +94,7 @@ fn new_repeat(register: Register, asked: Inquiry, other: PersonId, word: Sharing
   for id, repeat in register.inquiries {
     if repeat.found?.person == other
         and repeat.latest_word() == word
-        and names.bare(repeat.inquirer.name) == names.bare(asked.inquirer.name) {
+        and repeat.inquirer.is_same_for_repeats_and_refusals(asked.inquirer) {
       return id
     }
   }

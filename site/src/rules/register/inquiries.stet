@@ -76,7 +76,7 @@ pub fn Register.correct_inquiry(
   was = @open_inquiry_as_seen(seen)
   now = Inquiry { ..was, inquirer, sought }
   moves_refusal = not was.refused_earlier.is_empty()
-    and names.bare(was.inquirer.name) != names.bare(inquirer.name)
+    and not was.inquirer.is_same_for_repeats_and_refusals(inquirer)
   if was.involves_child() and not now.involves_child() and stamp.by != :supervisor {
     fail TurnedAway.needs_supervisor
   }

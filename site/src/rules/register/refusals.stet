@@ -29,7 +29,7 @@ pub fn has_refusal_about(asked: Inquiry, person: PersonId) -> Bool {
 fn has_refusal_between(cause: Inquiry, inquirer: Inquirer, person: PersonId) -> Bool {
   claim result == has_refusal_between_spec(cause, inquirer, person)
 
-  has_refusal_about(cause, person) and names.bare(cause.inquirer.name) == names.bare(inquirer.name)
+  has_refusal_about(cause, person) and cause.inquirer.is_same_for_repeats_and_refusals(inquirer)
 }
 
 // The inquiries on which a refusal about this person stands, whoever the inquirer is.

@@ -114,7 +114,7 @@ fn first_limit(consent: Consent, id: InquiryId, inquiries: Map<InquiryId, Inquir
       if matched == consent.person
           and entry.stamp.at >= consent.taken.at
           and shares_more(consent.sharing, most)
-          and names.bare(other.inquirer.name) == names.bare(consent.inquirer.name)
+          and other.inquirer.is_same_for_repeats_and_refusals(consent.inquirer)
           and not (first is some(found) and found.stamp.at <= entry.stamp.at) {
         first = Limit { cause, most, stamp: entry.stamp }
       }
