@@ -10,18 +10,29 @@ pub table Verdict | label: Str {
   unknown         | "Not counted"
 }
 
-pub type Clue { pub readonly verdict: Verdict, pub readonly points: Int, pub readonly note: Text }
+// The points are only for adding up to a score. A rule that asks what was found goes by the other
+// fields, so that retuning a weight can't change it.
+pub type Clue {
+  pub readonly verdict: Verdict,
+  pub readonly points: Int,
+  pub readonly note: Text,
+  // Two names that could well be one, which takes more than an initial.
+  pub readonly is_like_name: Bool = false,
+  // Two ages that conflict, but by so little that a slip of memory would explain it.
+  pub readonly is_near_age: Bool = false,
+}
   // Only a conflict counts against a match, and what isn't known counts for nothing.
   claim (@points < 0) == (@verdict == :conflicts)
   claim (@points == 0) == (@verdict == :unknown)
   claim -30 <= @points <= 30
+  // A like name outweighs an age, a gender, a district or a companion that agrees.
+  claim if @is_like_name { @points >= fewest_points_for_like_name }
+  claim if @is_near_age { @verdict == :conflicts }
+
+const fewest_points_for_like_name = 20
+const near_age_years = 5
 
 pub fn Clue.supports(self) -> Bool { @verdict is :agrees | :close }
-
-const slight_conflict = -8
-
-// A conflict that a slip of memory would explain.
-pub fn Clue.is_slight_conflict(self) -> Bool { @points == slight_conflict }
 
 fn not_counted(note: Str = "A gap isn't a conflict") -> Clue {
   Clue { verdict: :unknown, points: 0, note }
@@ -33,14 +44,14 @@ pub type NamePart = given | family
 pub fn of_name(likeness: Likeness, part: NamePart) -> Clue {
   claim if likeness == :missing { result.verdict == :unknown }
   claim (result.verdict == :conflicts) == (likeness == :different)
-  claim if likeness.is_alike() { result.points >= 20 }
+  claim result.is_like_name == likeness.is_alike()
 
-  note = likeness.note
+  (note, is_like_name) = (likeness.note, likeness.is_alike())
   match likeness {
-    :same => Clue { verdict: :agrees, points: 30, note }
-    :nickname | :sounds_alike => Clue { verdict: :close, points: 25, note }
-    :near | :partial => Clue { verdict: :close, points: 20, note }
-    :initial => Clue { verdict: :close, points: 8, note }
+    :same => Clue { verdict: :agrees, points: 30, note, is_like_name }
+    :nickname | :sounds_alike => Clue { verdict: :close, points: 25, note, is_like_name }
+    :near | :partial => Clue { verdict: :close, points: 20, note, is_like_name }
+    :initial => Clue { verdict: :close, points: 8, note, is_like_name }
     :different => Clue { verdict: :conflicts, points: if part == :given { -30 } else { -15 }, note }
     :other_script | :missing => not_counted(note)
   }
@@ -55,7 +66,7 @@ pub fn of_age(asked: Age?, registered: Age?) -> Clue {
   }
 
   claim if asked is some(a) and registered is some(b) and result.verdict == :conflicts {
-    result.is_slight_conflict() == (-5 <= a.years - b.years <= 5)
+    result.is_near_age == (-5 <= a.years - b.years <= 5)
   }
 
   a = asked else return not_counted()
@@ -71,7 +82,8 @@ pub fn of_age(asked: Age?, registered: Age?) -> Clue {
     return Clue { verdict: :close, points: 10, note: "{apart}, which an estimate allows" }
   }
 
-  Clue { verdict: :conflicts, points: if gap <= 5 { slight_conflict } else { -20 }, note: apart }
+  is_near_age = gap <= near_age_years
+  Clue { verdict: :conflicts, points: if is_near_age { -8 } else { -20 }, note: apart, is_near_age }
 }
 
 pub fn of_gender(asked: Gender?, registered: Gender?) -> Clue {
@@ -95,7 +107,7 @@ pub fn of_home(asked: District?, registered: District?) -> Clue {
     return Clue { verdict: :agrees, points: 10, note: "The same district" }
   }
 
-  Clue { verdict: :conflicts, points: slight_conflict, note: "Different districts" }
+  Clue { verdict: :conflicts, points: -8, note: "Different districts" }
 }
 
 // A flood separates people, so companions can count for a match but never against one.

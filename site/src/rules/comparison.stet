@@ -76,14 +76,14 @@ pub spec fn Comparison.skips_gaps(self, a: Details, b: Details) -> Bool {
 // A name that's alike counts, whatever else is missing.
 pub spec fn Comparison.counts_like_names(self, a: Details, b: Details) -> Bool {
   if are_alike(a.given_name, b.given_name) or are_alike(a.family_name, b.family_name) {
-    @given_name.points >= 20 or @family_name.points >= 20
+    @given_name.is_like_name or @family_name.is_like_name
   }
 }
 
 // With a name that's alike, an age that's five years out or less hides nobody by itself.
 pub spec fn Comparison.forgives_age(self, a: Details, b: Details) -> Bool {
   others = [@given_name, @family_name, @gender, @home, @companions, @family]
-  if (@given_name.points >= 20 or @family_name.points >= 20)
+  if (@given_name.is_like_name or @family_name.is_like_name)
       and others.all(clue => clue.verdict != :conflicts)
       and a.age is some(said)
       and b.age is some(recorded)
@@ -112,7 +112,7 @@ pub fn compare(
 
   straight = name_clues(asked, registered.given, registered.family)
   swapped = name_clues(asked, registered.family, registered.given)
-  is_swapped = (swapped.0.points >= 20 or swapped.1.points >= 20)
+  is_swapped = (swapped.0.is_like_name or swapped.1.is_like_name)
     and swapped.0.points + swapped.1.points > straight.0.points + straight.1.points
   (given_name, family_name) = if is_swapped { swapped } else { straight }
 
@@ -184,24 +184,32 @@ pub fn Comparison.tally(self) -> Text {
   "{fitting}, {conflicting.with_noun("conflicts", "conflict")}"
 }
 
+const score_to_suggest = 20
+const score_to_suggest_despite_conflict = 35
+const score_for_possible = 45
+const score_for_strong = 70
+
 // Age, gender and district fit too many people, so something personal has to point at this one.
 pub fn Comparison.is_worth_suggesting(self) -> Bool {
   // One name that's alike, or a confirmed relative, is enough when nothing conflicts, however much
   // else is missing.
-  claim if (@given_name.points >= 20 or @family_name.points >= 20 or @family.points >= 20)
+  claim if (@given_name.is_like_name or @family_name.is_like_name or @family.supports())
       and @clues().all(clue => clue.verdict != :conflicts) {
     result
   }
 
+  has_like_name = @given_name.is_like_name or @family_name.is_like_name
+
   // Relatives often misremember ages.
-  has_like_name = @given_name.points >= 20 or @family_name.points >= 20
-  if has_like_name and @age.is_slight_conflict() and @conflict_count() == 1 { return true }
+  if has_like_name and @age.is_near_age and @conflict_count() == 1 { return true }
 
   is_personal = @given_name.supports()
     or @family_name.supports()
     or @companions.supports()
     or @family.supports()
-  is_personal and @score() >= if @has_conflict() { 35 } else { 20 }
+  if not is_personal { return false }
+  if @has_conflict() { return @score() >= score_to_suggest_despite_conflict }
+  has_like_name or @family.supports() or @score() >= score_to_suggest
 }
 
 pub table Strength | label: Str {
@@ -213,6 +221,6 @@ pub table Strength | label: Str {
 pub fn Comparison.strength(self) -> Strength {
   claim if @clues().any(clue => clue.verdict == :conflicts) { result != :strong }
 
-  if @score() >= 70 and not @has_conflict() { return :strong }
-  if @score() >= 45 { :possible } else { :faint }
+  if @score() >= score_for_strong and not @has_conflict() { return :strong }
+  if @score() >= score_for_possible { :possible } else { :faint }
 }

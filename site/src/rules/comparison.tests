@@ -145,6 +145,27 @@ test "an age is forgiven up to five years out, but not for an initial or beside 
   }
 }
 
+fn at_thirty(details: Details) -> Details { Details { ..details, age: Age { years: 30 } } }
+
+test "a suggestion and each strength begin at their own score" {
+  ana = at_thirty(Details { ..named("Ana", "Silva"), gender: :female, home: :millrace })
+  cases: List<(Details, Int, Strength?)> = [
+    (Details { given_name: "A", home: :millrace }, 18, none),
+    (Details { given_name: "A", age: Age { years: 31 } }, 20, :faint),
+    (at_thirty(Details { given_name: "Anna", home: :ferry_end }), 32, none),
+    (at_thirty(Details { given_name: "Anna", gender: :female, home: :ferry_end }), 35, :faint),
+    (Details { given_name: "Ana", gender: :female, home: :millrace }, 43, :faint),
+    (at_thirty(named("Ana", "")), 45, :possible),
+    (Details { ..named("Anna", "Silva"), gender: :female, home: :millrace }, 68, :possible),
+    (Details { ..named("Ana", "Silva"), home: :millrace }, 70, :strong),
+  ]
+  for (asked, score, strength) in cases {
+    found = weigh(asked, ana)
+    expect found.score() == score
+    expect (if found.is_worth_suggesting() { found.strength() } else { none }) == strength
+  }
+}
+
 type Word = blank | wei | chen | chan | olga
 
 fn Word.text(self) -> Text {
