@@ -75,6 +75,7 @@ dialog.two-part { width: min(52rem, 100vw - 1.5rem); max-width: none }
 @media print {
   .toasts, .shell > header { display: none }
 
-  /* A page with a slip on it goes to the inquirer. All else is hidden, whatever is added later. */
-  body:has(.slip) :not(.slip, .slip *, :has(.slip)) { display: none !important }
+  /* A page with a slip on it goes to the inquirer. Each element around the slip hides its other
+     children, so all else is hidden, whatever is added later. */
+  :has(.slip) > :not(.slip, :has(.slip)) { display: none !important }
 }

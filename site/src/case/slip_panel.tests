@@ -153,3 +153,9 @@ test "a list of names, a toast or a warning isn't printed" {
   expect tab.has_text(css("main > [role=alert]"), "can't be read")
   expect_slip_alone(tab)
 }
+
+test "a screen with no slip prints what it shows" {
+  tab = open_tab("/arrivals/107")
+  tab.set_printing(true)
+  expect tab.is_visible("Elena Kowalska") and tab.has_text(css(".stays"), "Upland Library")
+}
