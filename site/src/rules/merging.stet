@@ -1,8 +1,6 @@
-// What merging two records does to an inquiry. The register makes the change.
+// What merging two records does to an inquiry. register/merges.stet makes the change.
 import ./arrival { Arrival, PersonId }
-import ./inquiry {
-  Consent, Entry, Inquiry, InquiryId, Match, News, Sharing, is_childs_case, shares_more,
-}
+import ./inquiry { Consent, Entry, Inquiry, InquiryId, News, Sharing, is_childs_case, shares_more }
 import ./names
 import ./pair { Pair, Side }
 import ./people { Stamp }
@@ -58,29 +56,36 @@ fn move_match(
   merged: Arrival,
   stamp: Stamp,
 ) {
-  var found = copy (asked.found else panic("the inquiry is matched"))
   refused_on = register.refusal_elsewhere(asked, other)
   is_refused = refused_on is not none or has_refusal_about(asked, other)
   is_on_hold = slip.valid_consent(asked, person) is none
   is_still_there =
     slip.news_of(asked, person) is :located(shelter, _) and shelter == merged.stay.shelter
 
-  found.person = merged.id
-  if found.refused_on is none { found.refused_on = refused_on }
-  if is_refused and found.review == :approved { found.review = :pending }
-  if edit found.consent is some(consent) {
-    consent.person = merged.id
-    if is_still_there { consent.stay_number = merged.stay_number() }
+  if edit asked.found is some(found) {
+    found.person = merged.id
+    if found.refused_on is none { found.refused_on = refused_on }
+    if is_refused and found.review == :approved { found.review = :pending }
+    if edit found.consent is some(consent) {
+      consent.person = merged.id
+
+      // The merged record's stay has a number that neither record had reached. So leaving a yes
+      // with its old number is what stops it from naming a shelter.
+      if is_still_there { consent.stay_number = merged.stay_number() }
+    }
   }
 
-  asked.found = found
+  // Only the first limit that withdraws the answer goes in the history, where it limits any later
+  // repeat in turn. So the strictest come first, and a no is tried before "only safe".
   if refused_on is some(cause) { asked.heed(cause, :nothing, stamp) }
   for most in [Sharing.nothing, :safe_only] {
     if new_repeat(register, asked, other, most) is some(cause) { asked.heed(cause, most, stamp) }
   }
 
-  if (is_refused or is_on_hold) and asked.found?.consent is not none {
-    asked.found = Match { ..found, consent: none }
+  // A refusal on this very inquiry has no other to name as the cause. An answer that was on hold
+  // goes too, or choosing an adult's age would put it in force.
+  if (is_refused or is_on_hold) and edit asked.found is some(found) and found.consent is not none {
+    found.consent = none
     asked.history.push(Entry { event: :withdrawn_by_merge, stamp })
   }
 }
