@@ -13,8 +13,8 @@ import ./consent_step { Answer, ConsentStep }
 import ./history { History }
 import ./match_step { MatchStep }
 import ./recheck_step { RecheckStep }
-import ./review_step { ReviewStep }
 import ./slip_panel { SlipPanel }
+import ./suggestions_step { SuggestionsStep }
 import ./supervisor_step { SupervisorStep }
 
 view CaseScreen(id: Int) at "/inquiries/{id}" in Shell {
@@ -60,11 +60,11 @@ view PracticeHint(id: Int) {
 view Steps(case: Case) {
   asked = case.inquiry
 
-  if asked.is_open() { <ReviewStep case={case}/> }
+  if asked.is_open() { <SuggestionsStep case={case}/> }
 
   (some(found), some(person)) = (asked.found, case.person) else return
 
-  is_held = found.review == :refused or (case.is_for_child() and found.review == :pending)
+  needs_approval = found.review == :refused or (case.is_for_child() and found.review == :pending)
 
   <MatchStep asked={asked} person={person}/>
   for (relative, cause) in desk.register.refusals_in_family(asked.inquirer, person)
@@ -73,13 +73,13 @@ view Steps(case: Case) {
       "A supervisor refused this inquirer on {cause.reference()}, about {relative.details.name()}. Speak to a supervisor before sharing anything."
     </p>
   }
-  if case.is_for_child() or is_held {
+  if case.is_for_child() or needs_approval {
     <SupervisorStep key={person.id} asked={asked} person={person} review={found.review}/>
   }
   if found.consent is some(consent) {
     <Answer asked={asked} person={person} consent={consent}/>
   }
-  if not is_held { <ConsentStep asked={asked} person={person}/> }
+  if not needs_approval { <ConsentStep asked={asked} person={person}/> }
   if found.review != :refused { <RecheckStep asked={asked}/> }
 }
 

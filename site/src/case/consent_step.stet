@@ -119,7 +119,7 @@ fn script(asked: Inquiry) -> Text {
 
 // An answer that's on hold is shown too. It can come back into force, so it has to be withdrawable.
 pub view Answer(asked: Inquiry, person: Arrival, consent: Consent) {
-  live has_moved = progress.has_moved_since_consent(asked, person)
+  live is_for_another_stay = progress.has_yes_for_another_stay(asked, person)
 
   fn withdraw() {
     (id, person_id) = (asked.id, person.id)
@@ -131,7 +131,7 @@ pub view Answer(asked: Inquiry, person: Arrival, consent: Consent) {
   <article class="card stack answer">
     <header class="spread">
       <div>
-        <h2>{headline(consent.sharing, @has_moved)}</h2>
+        <h2>{headline(consent.sharing, @is_for_another_stay)}</h2>
         <p class="muted">
           "For {consent.inquirer.name} only · heard by a {consent.taken.by.name} "
           <RelativeTime at={consent.taken.at} is_past={true}/>
@@ -143,7 +143,7 @@ pub view Answer(asked: Inquiry, person: Arrival, consent: Consent) {
       <p class="alert warning">
         "This answer is on hold while the case is a child's, and the slip has no news."
       </p>
-    } else if @has_moved {
+    } else if @is_for_another_stay {
       <p class="alert warning">
         "Their yes was for an earlier stay, so the slip names no shelter until they agree again."
       </p>
@@ -151,9 +151,9 @@ pub view Answer(asked: Inquiry, person: Arrival, consent: Consent) {
   </article>
 }
 
-fn headline(sharing: Sharing, has_moved: Bool) -> Str {
+fn headline(sharing: Sharing, is_for_another_stay: Bool) -> Str {
   match sharing {
-    :location(_) if has_moved => "They have moved since they agreed"
+    :location(_) if is_for_another_stay => "They have moved since they agreed"
     :location(_) => "They agreed to share where they are"
     :safe_only => "They agreed to say only that they're safe"
     :nothing => "They asked that nothing be shared"

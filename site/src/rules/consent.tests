@@ -41,7 +41,7 @@ data Note {
   // The most that the latest answer or withdrawal on this match allowed.
   word: Told? = none,
   review: inquiry.Review = :pending,
-  has_moved_since: Bool = false,
+  has_stay_ended: Bool = false,
   // The shelter on the last slip that was handed over on this match.
   address: Shelter? = none,
   // Those whom a supervisor has refused, and not approved since.
@@ -78,7 +78,7 @@ fn Model.apply(edit self, asker: Asker, step: Step) -> Bool {
     moved = @record(named)
     @shelters[Int(moved)] = opposite(@shelters[Int(moved)])
     for edit it in @notes {
-      if it.sought == moved { it.has_moved_since = true }
+      if it.sought == moved { it.has_stay_ended = true }
     }
 
     return true
@@ -90,7 +90,7 @@ fn Model.apply(edit self, asker: Asker, step: Step) -> Bool {
   if step is :say(_) and not @may_answer(note) { return false }
 
   @notes[Int(asker)] = match step {
-    :say(told) => Note { ..note, told, word: told, has_moved_since: false }
+    :say(told) => Note { ..note, told, word: told, has_stay_ended: false }
     :hand_over => Note { ..note, address: if @news(asker) is :located(at, _) { at } else { none } }
     :withdraw => Note { ..note, told: none, word: :nothing }
     :approve => Note { ..note, told: none, review: :approved, refused: others_refused }
@@ -146,7 +146,7 @@ fn Model.merge(edit self, a: Sought, b: Sought, age: Side, shelter: Side) -> Boo
     if note.sought != kept and note.sought != gone { continue }
     other = if note.sought == kept { gone } else { kept }
     note.sought = kept
-    note.has_moved_since = was.news(asker) != :located(@shelters[Int(kept)], [])
+    note.has_stay_ended = was.news(asker) != :located(@shelters[Int(kept)], [])
 
     var is_refused = false, most = Told.place
     for it in Asker.all {
@@ -188,7 +188,7 @@ fn Model.news(self, asker: Asker) -> News {
   if not @may_answer(note) { return :no_news }
   match note.told else :nothing {
     :nothing => :no_news
-    :place if not note.has_moved_since => :located(@shelters[Int(note.sought else :adult)], [])
+    :place if not note.has_stay_ended => :located(@shelters[Int(note.sought else :adult)], [])
     :safe | :place => :safe([])
   }
 }

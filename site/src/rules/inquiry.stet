@@ -165,7 +165,7 @@ pub fn Inquiry.noting(self, event: Event, stamp: Stamp, name: Text? = none) -> I
   Inquiry { ..self, history: @history + [Entry { event, stamp, name }] }
 }
 
-pub fn Inquiry.with_match(self, found: Match?, event: Event, stamp: Stamp) -> Inquiry {
+pub fn Inquiry.with_match(self, found: Match, event: Event, stamp: Stamp) -> Inquiry {
   Inquiry { ..self, found }.noting(event, stamp)
 }
 

@@ -89,9 +89,10 @@ pub fn stage_of(register: Register, asked: Inquiry, has_suggestions: Bool) -> St
 }
 
 pub fn needs_asking(asked: Inquiry, person: Arrival) -> Bool {
-  slip.valid_consent(asked, person) is none or has_moved_since_consent(asked, person)
+  slip.valid_consent(asked, person) is none or has_yes_for_another_stay(asked, person)
 }
 
-pub fn has_moved_since_consent(asked: Inquiry, person: Arrival) -> Bool {
+// That's so after a transfer, and after some merges, though nobody has moved then.
+pub fn has_yes_for_another_stay(asked: Inquiry, person: Arrival) -> Bool {
   asked.found?.consent is some(consent) and consent.is_for_another_stay(person)
 }

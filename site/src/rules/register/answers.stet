@@ -66,8 +66,10 @@ pub fn Register.record_consent(edit self, id: InquiryId, consent: Consent) {
     fail TurnedAway.needs_approval
   }
 
-  has_moved = consent.is_for_another_stay(person)
-  if has_moved or consent.inquirer != asked.inquirer { fail TurnedAway.out_of_date }
+  if consent.is_for_another_stay(person) or consent.inquirer != asked.inquirer {
+    fail TurnedAway.out_of_date
+  }
+
   @inquiries[id] =
     asked.with_match(Match { ..found, consent }, :answered(consent.sharing), consent.taken)
   @limit_repeats(id, consent.sharing, consent.taken)

@@ -12,7 +12,7 @@ import ../rules/matching { Suggestion }
 import ../rules/progress { Case }
 import ./ledger { Ledger }
 
-pub view ReviewStep(case: Case) {
+pub view SuggestionsStep(case: Case) {
   var chosen: PersonId? = none
 
   live asked = case.inquiry
