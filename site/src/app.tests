@@ -1,5 +1,5 @@
 import test_tabs { css, open_tab }
-import ./desk_work { confirm, correct }
+import ./desk_work { confirm, correct, has_no_news, offers, stage, yes }
 
 with test_tabs
 
@@ -7,6 +7,25 @@ const screens: List<Text> = [
   "/", "/inquiries", "/inquiries/4", "/inquiries/7", "/inquiries/9", "/arrivals", "/arrivals/101",
   "/families", "/shelters", "/supervisor", "/arrivals/107/compare/111",
 ]
+
+test "README.md's first case runs as it's shown" {
+  tab = open_tab("/")
+  tab.click("See past a spelling")
+  expect offers(tab) == ["Youssef Haddad Strong"]
+  confirm(tab)
+  expect has_no_news(tab)
+  for control in [yes, "I am well.", "Record their answer", "Copy"] { tab.click(control) }
+  expect tab.copied() == """
+    For Samira Haddad (Q-001)
+    Yusuf Hadad is safe.
+    They have agreed to our telling you that they are at Hillcrest School, 14 Beacon Road, by the gym entrance.
+    Their message: I am well.
+    """
+
+  tab.click("Mark as handed over")
+  expect stage(tab) == "Answered"
+  expect tab.texts(css(".finding")).has("Samira Haddad is looking for Layla Haddad New lead")
+}
 
 test "every screen fits a phone" {
   set_time_limit(120s)
