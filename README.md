@@ -429,8 +429,9 @@ don't put real people in it.
   no transfer.
 - The five shelters and five districts are fixed. The exact time of an entry in a History shows only
   under the mouse.
-- With 500 arrivals and 150 open inquiries, a change or a merge takes about a quarter of a second.
-  Looking for duplicates adds about 0.05 seconds to opening **Arrivals** or **Supervisor**.
+- With 500 arrivals and 150 open inquiries, a change or a merge took about a quarter of a second.
+  With 150 matched inquiries besides, and many names alike, a change took about a second. Looking
+  for duplicates adds about 0.05 seconds to opening **Arrivals** or **Supervisor**.
 
 ## The code
 
