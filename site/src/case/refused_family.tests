@@ -78,7 +78,7 @@ table Sequel          | stands: Bool | findings: List<Text> {
   removed             | false        | []
 }
 
-fn notices(tab: BrowserTab) -> List<Text> { tab.texts(css(".family-refusal")) }
+fn refusal_notices(tab: BrowserTab) -> List<Text> { tab.texts(css(".family-refusal")) }
 
 test "staff are told of a refusal in the family for just as long as it stands" {
   set_time_limit(120s)
@@ -94,10 +94,10 @@ test "staff are told of a refusal in the family for just as long as it stands" {
   }
 
   // The refusal is about Arun, so his own cases leave it to the supervisor's step.
-  expect notices(tab).is_empty()
+  expect refusal_notices(tab).is_empty()
   for (inquirer, is_carl) in [("carl MOSS", true), ("Carl Ross", false)] {
     ask_for_priya(tab, inquirer)
-    expect notices(tab) == if sequel.stands and is_carl { [about_arun] } else { [] }
+    expect refusal_notices(tab) == if sequel.stands and is_carl { [about_arun] } else { [] }
     expect tab.texts(css(".finding .badge")) == sequel.findings and stage(tab) == "Needs consent"
   }
 }
@@ -108,21 +108,21 @@ test "each refusal shows on every match in the family, however old, and on none 
   undo(tab)
   pick(tab, "Priya")
   confirm(tab)
-  expect notices(tab) == [about_arun]
+  expect refusal_notices(tab) == [about_arun]
 
   take_inquiry(tab, "Carl Moss", "Mateo", "García", "9")
   confirm(tab)
   refuse(tab)
-  expect notices(tab).is_empty()
+  expect refusal_notices(tab).is_empty()
   tab.visit("/inquiries/12")
-  expect notices(tab) == [about_arun]
+  expect refusal_notices(tab) == [about_arun]
 
   tab.visit("/arrivals/111")
   link(tab, "Priya")
   tab.visit("/inquiries/13")
-  expect notices(tab) == [about_arun]
+  expect refusal_notices(tab) == [about_arun]
   tab.visit("/inquiries/12")
-  expect notices(tab) == [
+  expect refusal_notices(tab) == [
     "A supervisor refused this inquirer on Q-013, about Mateo García. Speak to a supervisor before sharing anything.",
     about_arun,
   ]
@@ -155,7 +155,7 @@ test "unlinking the child takes the notice away, though not the refusal, and lin
   set_time_limit(120s)
   tab = open_with_carl_refused()
   ask_for_priya(tab, "Carl Moss")
-  expect notices(tab) == [about_arun]
+  expect refusal_notices(tab) == [about_arun]
   tab.visit("/arrivals/115")
   tab.click("Unlink Arun Raman")
   tab.visit("/inquiries/13")
@@ -166,5 +166,5 @@ test "unlinking the child takes the notice away, though not the refusal, and lin
   tab.visit("/arrivals/115")
   link(tab, "Arun")
   tab.visit("/inquiries/13")
-  expect notices(tab) == [about_arun] and tab.texts(css(".finding .badge")) == ["Refused"]
+  expect refusal_notices(tab) == [about_arun] and tab.texts(css(".finding .badge")) == ["Refused"]
 }
